@@ -1,0 +1,125 @@
+// Where shadows fall, and which cells a ray of light crosses. Every length is a whole number of
+// wall cells, so a shadow can't cover just part of one.
+pub const most_columns = 14
+pub const most_rows = 9
+
+pub type Column = Int where 0 <= it < most_columns
+pub type Row = Int where 0 <= it < most_rows
+
+// The panes stand a third of the way to the wall, half of the way, and right against it. So a
+// square's shadow is `scale` wall cells wide.
+pub table Depth | scale: Int | label: Str {
+  near          | 3          | "Near"
+  middle        | 2          | "Middle"
+  far           | 1          | "Far"
+}
+
+// The three places on its rail from which the lamp lights a puzzle.
+pub table Lamp | x: Int | label: Str {
+  left         | -1     | "Left"
+  center       | 0      | "Center"
+  right        | 1      | "Right"
+}
+
+// How many steps the lamp is to the right of the rail's center, and below it. A shadow play takes
+// it further than a puzzle does.
+pub data Offset { x: Int = 0, y: Int = 0 }
+
+// A place on a pane that can hold a square of paper.
+pub data Cell { depth: Depth, column: Column, row: Row }
+
+// A cell of the wall under one of the lamp's positions, and so the end of one ray.
+pub data Spot { lamp: Lamp, column: Column, row: Row }
+
+// A square of wall cells, which may reach past the wall's edges.
+pub data Block { left: Int, top: Int, size: Int }
+
+pub fn Lamp.offset(self) -> Offset { Offset { x: @x } }
+
+pub fn Block.covers(self, column: Int, row: Int) -> Bool {
+  @left <= column < @left + @size and @top <= row < @top + @size
+}
+
+// The shadow of a square in this cell. With the lamp on the left, every pane's first cell shades
+// the wall's top left corner.
+pub fn Cell.shadow(self, lamp: Offset) -> Block {
+  claim result.size == match @depth {
+    :near => 3
+    :middle => 2
+    :far => 1
+  }
+
+  scale = @depth.scale
+  Block {
+    left: scale * @column - (scale - 1) * (lamp.x + 1),
+    top: scale * @row - (scale - 1) * lamp.y,
+    size: scale,
+  }
+}
+
+// The cell in which the ray to this spot crosses a pane.
+pub fn Spot.crossing(self, depth: Depth) -> Cell {
+  // It's the only cell of that pane whose shadow falls on the spot.
+  claim every cell: Cell {
+    (cell == result) == (cell.depth == depth and cell.shadow(@lamp.offset()).covers(@column, @row))
+  }
+
+  scale = depth.scale
+  Cell { depth, column: (@column + (scale - 1) * (@lamp.x + 1)) / scale, row: @row / scale }
+}
+
+pub fn Spot.crosses(self, cell: Cell) -> Bool { @crossing(cell.depth) == cell }
+
+// A shadow moves against the lamp, and further the nearer its square is.
+pub proof fn shadows_shift(cell: Cell, from: Offset, to: Offset) {
+  spec pace = match cell.depth {
+    :near => 2
+    :middle => 1
+    :far => 0
+  }
+
+  claim cell.shadow(to).left - cell.shadow(from).left == pace * (from.x - to.x)
+  claim cell.shadow(to).top - cell.shadow(from).top == pace * (from.y - to.y)
+}
+
+pub table Wall | columns: Int | rows: Int | label: Str {
+  small        | 8            | 6         | "Small"
+  medium       | 11           | 9         | "Medium"
+  large        | 14           | 9         | "Large"
+}
+
+// Each pane is just large enough to catch every ray, from all three of the lamp's positions.
+pub fn Wall.pane_columns(self, depth: Depth) -> Int {
+  (@columns + 2 * (depth.scale - 1)).ceil_div(depth.scale)
+}
+
+pub fn Wall.pane_rows(self, depth: Depth) -> Int { @rows.ceil_div(depth.scale) }
+
+pub proof fn panes_catch_every_ray(wall: Wall, spot: Spot, depth: Depth) {
+  require spot.column < wall.columns and spot.row < wall.rows
+  claim spot.crossing(depth).column < wall.pane_columns(depth)
+  claim spot.crossing(depth).row < wall.pane_rows(depth)
+}
+
+// One pane's cells, in reading order.
+pub fn Wall.pane(self, depth: Depth) -> List<Cell> {
+  var cells = List<Cell>()
+  for row in 0..@pane_rows(depth) {
+    for column in 0..@pane_columns(depth) { cells.push(Cell { depth, column, row }) }
+  }
+
+  cells
+}
+
+// The wall's spots under one lamp, in reading order.
+pub fn Wall.spots_under(self, lamp: Lamp) -> List<Spot> {
+  var spots = List<Spot>()
+  for row in 0..@rows {
+    for column in 0..@columns { spots.push(Spot { lamp, column, row }) }
+  }
+
+  spots
+}
+
+pub fn Wall.cells(self) -> List<Cell> { Depth.all.flat_map(depth => @pane(depth)) }
+pub fn Wall.spots(self) -> List<Spot> { Lamp.all.flat_map(lamp => @spots_under(lamp)) }
