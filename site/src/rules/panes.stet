@@ -1,0 +1,82 @@
+// What's on the three panes, and the shadows that it casts.
+import ./optics { Cell, Depth, Offset, Spot, Wall, most_columns, most_rows }
+
+const cells_per_pane = most_columns * most_rows
+
+// Only paper casts a shadow. `clear` is a note that the cell has been ruled out.
+pub type Mark = blank | clear | paper
+
+pub type Panes { marks: [[Mark; cells_per_pane]; 3] }
+
+fn slot(cell: Cell) -> Int { cell.row * most_columns + cell.column }
+
+pub fn Panes.new() -> Panes {
+  claim every cell: Cell { result.at(cell) == :blank }
+
+  Panes { marks: [[Mark.blank; cells_per_pane]; 3] }
+}
+
+pub fn Panes.with_paper(squares: [Cell]) -> Panes {
+  var panes = Panes()
+  for cell in squares { panes.set(cell, :paper) }
+  panes
+}
+
+pub fn Panes.at(self, cell: Cell) -> Mark { @marks[Int(cell.depth)][slot(cell)] }
+pub fn Panes.has_paper(self, cell: Cell) -> Bool { @at(cell) == :paper }
+
+pub fn Panes.set(edit self, cell: Cell, mark: Mark) {
+  claim @at(cell) == mark
+  claim every other: Cell { other == cell or @at(other) == old @at(other) }
+
+  @marks[Int(cell.depth)][slot(cell)] = mark
+}
+
+pub fn Panes.paper_count(self, depth: Depth) -> Int {
+  @marks[Int(depth)].count(mark => mark == :paper)
+}
+
+pub fn Panes.squares(self, wall: Wall) -> List<Cell> {
+  wall.cells().filter(cell => @has_paper(cell))
+}
+
+// Whether paper stops the ray to this spot. It makes no difference how many squares do.
+pub fn Panes.shades(self, spot: Spot) -> Bool {
+  claim every cell: Cell {
+    if @has_paper(cell) and cell.shadow(spot.lamp.offset()).covers(spot.column, spot.row) { result }
+  }
+
+  claim if result {
+    any depth: Depth { @has_paper(spot.crossing(depth)) }
+  }
+
+  @has_paper(spot.crossing(:near))
+    or @has_paper(spot.crossing(:middle))
+    or @has_paper(spot.crossing(:far))
+}
+
+// Whether the spot is dark, and would be lit without this one square.
+pub fn Panes.shades_alone(self, cell: Cell, spot: Spot) -> Bool {
+  spot.crosses(cell)
+    and Depth.all.all(depth => @has_paper(spot.crossing(depth)) == (depth == cell.depth))
+}
+
+// Whether each cell of the wall is in shadow, in reading order, with the lamp anywhere at all.
+pub fn Panes.silhouette(self, wall: Wall, lamp: Offset) -> List<Bool> {
+  shadows = @squares(wall).map(cell => cell.shadow(lamp))
+  wall.spots_under(:center).map(spot => shadows.any(block => block.covers(spot.column, spot.row)))
+}
+
+// Panes can be written as three pictures, near to far, with a space between rows and a # for paper.
+pub fn Panes.from_pictures(near: Str, middle: Str, far: Str) -> Panes {
+  var panes = Panes()
+  for (depth, picture) in [(Depth.near, near), (Depth.middle, middle), (Depth.far, far)] {
+    for row, line in picture.words().list() {
+      for column, letter in line.bytes {
+        if letter == '#' { panes.set(Cell { depth, column, row }, :paper) }
+      }
+    }
+  }
+
+  panes
+}
