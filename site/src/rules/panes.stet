@@ -32,6 +32,16 @@ pub fn Panes.set(edit self, cell: Cell, mark: Mark) {
   @marks[Int(cell.depth)][slot(cell)] = mark
 }
 
+pub fn Panes.clear_ray(edit self, spot: Spot) {
+  claim every cell: Cell {
+    @at(cell) == if spot.crosses(cell) { :clear } else { old @at(cell) }
+  }
+
+  @set(spot.crossing(:near), :clear)
+  @set(spot.crossing(:middle), :clear)
+  @set(spot.crossing(:far), :clear)
+}
+
 pub fn Panes.paper_count(self, depth: Depth) -> Int {
   @marks[Int(depth)].count(mark => mark == :paper)
 }
@@ -79,4 +89,53 @@ pub fn Panes.from_pictures(near: Str, middle: Str, far: Str) -> Panes {
   }
 
   panes
+}
+
+pub spec fn Panes.has_same_paper(self, other: Panes) -> Bool {
+  every cell: Cell { @has_paper(cell) == other.has_paper(cell) }
+}
+
+// Whether these marks are all true of an arrangement of paper. A blank is true of anything.
+pub spec fn Panes.are_true_of(self, other: Panes) -> Bool {
+  every cell: Cell {
+    @at(cell) == :blank or @has_paper(cell) == other.has_paper(cell)
+  }
+}
+
+// Marks that are true of an arrangement can't have more paper on a pane than it has. If they have
+// as much, they have all of it.
+pub proof fn true_marks_count(marks: Panes, other: Panes, depth: Depth) {
+  require marks.are_true_of(other)
+  claim marks.paper_count(depth) <= other.paper_count(depth)
+  claim if marks.paper_count(depth) == other.paper_count(depth) {
+    every cell: Cell {
+      if cell.depth == depth { marks.has_paper(cell) == other.has_paper(cell) }
+    }
+  }
+
+  prove every i in 0..cells_per_pane {
+    if marks.marks[Int(depth)][i] == :paper { other.marks[Int(depth)][i] == :paper }
+  } by {
+    cell = Cell { depth, column: i % most_columns, row: i / most_columns }
+    prove if marks.has_paper(cell) { other.has_paper(cell) }
+  }
+
+  count_within(marks.marks[Int(depth)], other.marks[Int(depth)])
+}
+
+proof fn count_within(part: [Mark], whole: [Mark]) {
+  require part.size == whole.size
+  require every i, mark in part {
+    if mark == :paper { whole[i] == :paper }
+  }
+
+  spec missing = whole.count(mark => mark == :paper) - part.count(mark => mark == :paper)
+  claim missing >= 0
+  claim if missing == 0 {
+    every i, mark in whole {
+      if mark == :paper { part[i] == :paper }
+    }
+  }
+
+  if part.size > 0 { count_within(part[..part.size - 1], whole[..whole.size - 1]) }
 }

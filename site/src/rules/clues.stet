@@ -1,0 +1,59 @@
+// All that the player is told: some spots of the wall, and how many squares each pane holds.
+import ./optics { Cell, Depth, Spot, Wall }
+import ./panes { Panes }
+
+pub data Clues { wall: Wall, lit: List<Spot>, dark: List<Spot>, quotas: [Int; 3] }
+
+pub type Sight = lit | dark | covered
+
+// What someone would see of these panes, if only these spots were uncovered.
+pub fn Clues.of(panes: Panes, wall: Wall, uncovered: [Spot]) -> Clues {
+  claim result.fit(panes)
+
+  Clues {
+    wall,
+    lit: uncovered.filter(spot => not panes.shades(spot)),
+    dark: uncovered.filter(spot => panes.shades(spot)),
+    quotas: [panes.paper_count(:near), panes.paper_count(:middle), panes.paper_count(:far)],
+  }
+}
+
+pub fn Clues.quota(self, depth: Depth) -> Int { @quotas[Int(depth)] }
+
+pub fn Clues.sight(self, spot: Spot) -> Sight {
+  if @lit.has(spot) { :lit } else if @dark.has(spot) { :dark } else { :covered }
+}
+
+// Whether this paper solves the puzzle.
+pub fn Clues.fit(self, panes: Panes) -> Bool {
+  // Any lit spot clears a whole ray.
+  claim if result {
+    every spot in @lit {
+      every depth: Depth { not panes.has_paper(spot.crossing(depth)) }
+    }
+  }
+
+  @lit.all(spot => not panes.shades(spot))
+    and @dark.all(spot => panes.shades(spot))
+    and @are_quotas_met(panes)
+}
+
+pub fn Clues.are_quotas_met(self, panes: Panes) -> Bool {
+  panes.paper_count(:near) == @quota(:near)
+    and panes.paper_count(:middle) == @quota(:middle)
+    and panes.paper_count(:far) == @quota(:far)
+}
+
+// Whether every way of solving the puzzle has these marks right.
+pub spec fn Clues.imply(self, known: Panes) -> Bool {
+  every answer: Panes {
+    if @fit(answer) { known.are_true_of(answer) }
+  }
+}
+
+// Whether every way of solving the puzzle has paper in this cell.
+pub spec fn Clues.need(self, cell: Cell) -> Bool {
+  every answer: Panes {
+    if @fit(answer) { answer.has_paper(cell) }
+  }
+}

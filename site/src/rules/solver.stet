@@ -1,0 +1,159 @@
+// Solves a puzzle as a person would, by steps that can each be explained, and never by guessing.
+import ./clues { Clues }
+import ./optics { Cell, Depth, Spot }
+import ./panes { Panes, true_marks_count }
+
+// The solver clears every lit ray first, and then takes these steps.
+pub type Step =
+  // The other two cells on this dark spot's ray are clear.
+  | only_way(cell: Cell, spot: Spot)
+  // Without this square, these dark spots would need more squares than another pane has left.
+  | only_thrifty_way(cell: Cell, crowded: Depth, spots: List<Spot>)
+  // The pane has all of its squares, so the rest of it is clear.
+  | pane_full(depth: Depth)
+
+pub data Solution { panes: Panes, steps: List<Step> }
+
+// Returns none if the steps don't find every square. With `may_suppose`, they include asking what
+// would follow if a cell were clear.
+pub fn solve(clues: Clues, may_suppose: Bool) -> Solution? {
+  // No other arrangement of paper fits the clues.
+  claim if result is some(solution) {
+    every answer: Panes {
+      if clues.fit(answer) { answer.has_same_paper(solution.panes) }
+    }
+  }
+
+  var known = clear_lit_rays(clues), steps = List<Step>()
+  var unfinished: List<Depth> = [:near, :middle, :far]
+  loop {
+    invariant clues.imply(known)
+
+    if unfinished.first_where(depth => known.paper_count(depth) == clues.quota(depth))
+        is some(depth) {
+      clear_full_pane(edit known, clues, depth)
+      steps.push(:pane_full(depth))
+      unfinished.retain(other => other != depth)
+    } else if find_square(clues, known, may_suppose) is some((cell, step)) {
+      known.set(cell, :paper)
+      steps.push(step)
+    } else {
+      break
+    }
+  }
+
+  if not clues.are_quotas_met(known) { return none }
+  prove every answer: Panes {
+    if clues.fit(answer) { answer.has_same_paper(known) }
+  } by {
+    if clues.fit(answer) {
+      true_marks_count(known, answer, :near)
+      true_marks_count(known, answer, :middle)
+      true_marks_count(known, answer, :far)
+    }
+  }
+
+  Solution { panes: known, steps }
+}
+
+fn clear_lit_rays(clues: Clues) -> Panes {
+  claim clues.imply(result)
+
+  var known = Panes()
+  for spot in clues.lit {
+    invariant clues.imply(known)
+
+    known.clear_ray(spot)
+  }
+
+  known
+}
+
+fn clear_full_pane(edit known: Panes, clues: Clues, depth: Depth) {
+  proved require clues.imply(known) and known.paper_count(depth) == clues.quota(depth)
+  claim clues.imply(known)
+
+  prove every answer: Panes {
+    if clues.fit(answer) {
+      every cell: Cell {
+        cell.depth != depth or known.has_paper(cell) == answer.has_paper(cell)
+      }
+    }
+  } by {
+    if clues.fit(answer) { true_marks_count(known, answer, depth) }
+  }
+
+  for cell in clues.wall.pane(depth) {
+    invariant clues.imply(known)
+    invariant every other: Cell { known.has_paper(other) == old known.has_paper(other) }
+
+    if cell.depth == depth and known.at(cell) == :blank { known.set(cell, :clear) }
+  }
+}
+
+fn find_square(clues: Clues, known: Panes, may_suppose: Bool) -> (Cell, Step)? {
+  proved require clues.imply(known)
+  claim if result is some((cell, _)) { clues.need(cell) }
+
+  // The largest shadows come first, since they explain the most.
+  for depth in Depth.all {
+    for spot in clues.dark {
+      if is_last_chance(known, spot, depth) {
+        cell = spot.crossing(depth)
+        return (cell, :only_way(cell, spot))
+      }
+    }
+  }
+
+  if not may_suppose { return none }
+  for cell in clues.wall.pane(:near) + clues.wall.pane(:middle) {
+    if known.at(cell) != :blank { continue }
+    for crowded in Depth.all {
+      if overflow_without(clues, known, cell, crowded) is some(spots) {
+        return (cell, :only_thrifty_way(cell, crowded, spots))
+      }
+    }
+  }
+
+  none
+}
+
+// Whether the ray's cell on this pane is undecided, and its other two are clear.
+fn is_last_chance(known: Panes, spot: Spot, depth: Depth) -> Bool {
+  known.at(spot.crossing(depth)) == :blank
+    and (depth == :near or known.at(spot.crossing(:near)) == :clear)
+    and (depth == :middle or known.at(spot.crossing(:middle)) == :clear)
+    and (depth == :far or known.at(spot.crossing(:far)) == :clear)
+}
+
+// Supposes that the cell is clear. If that forces too many squares onto the crowded pane, this
+// returns a dark spot for each of them.
+fn overflow_without(clues: Clues, known: Panes, cell: Cell, crowded: Depth) -> List<Spot>? {
+  proved require clues.imply(known)
+  claim if result is not none { clues.need(cell) }
+
+  var supposed = copy known, spots = List<Spot>()
+  supposed.set(cell, :clear)
+  for spot in clues.dark {
+    invariant every answer: Panes {
+      if clues.fit(answer) and not answer.has_paper(cell) { supposed.are_true_of(answer) }
+    }
+
+    if not is_last_chance(supposed, spot, crowded) { continue }
+    supposed.set(spot.crossing(crowded), :paper)
+    spots.push(spot)
+    if supposed.paper_count(crowded) > clues.quota(crowded) {
+      prove every answer: Panes {
+        if clues.fit(answer) { answer.has_paper(cell) }
+      } by {
+        if clues.fit(answer) and not answer.has_paper(cell) {
+          true_marks_count(supposed, answer, crowded)
+        }
+      }
+
+      return spots
+    }
+  }
+
+  none
+}
