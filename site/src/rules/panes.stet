@@ -32,6 +32,12 @@ pub fn Panes.set(edit self, cell: Cell, mark: Mark) {
   @marks[Int(cell.depth)][slot(cell)] = mark
 }
 
+pub fn Panes.without(self, cell: Cell) -> Panes {
+  var rest = copy self
+  rest.set(cell, :blank)
+  rest
+}
+
 pub fn Panes.clear_ray(edit self, spot: Spot) {
   claim every cell: Cell {
     @at(cell) == if spot.crosses(cell) { :clear } else { old @at(cell) }
@@ -67,8 +73,17 @@ pub fn Panes.shades(self, spot: Spot) -> Bool {
 
 // Whether the spot is dark, and would be lit without this one square.
 pub fn Panes.shades_alone(self, cell: Cell, spot: Spot) -> Bool {
+  claim result == (@shades(spot) and not @without(cell).shades(spot))
+
   spot.crosses(cell)
-    and Depth.all.all(depth => @has_paper(spot.crossing(depth)) == (depth == cell.depth))
+    and @has_paper(spot.crossing(:near)) == (cell.depth == :near)
+    and @has_paper(spot.crossing(:middle)) == (cell.depth == :middle)
+    and @has_paper(spot.crossing(:far)) == (cell.depth == :far)
+}
+
+// Whether these spots would all look the same without this square.
+pub fn Panes.is_hidden(self, cell: Cell, spots: [Spot]) -> Bool {
+  not spots.any(spot => @shades_alone(cell, spot))
 }
 
 // Whether each cell of the wall is in shadow, in reading order, with the lamp anywhere at all.

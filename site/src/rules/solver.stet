@@ -12,48 +12,71 @@ pub type Step =
   // The pane has all of its squares, so the rest of it is clear.
   | pane_full(depth: Depth)
 
-pub data Solution { panes: Panes, steps: List<Step> }
+// The cell in which the step puts paper.
+pub fn Step.square(self) -> Cell? {
+  match self {
+    :only_way(cell, _) | :only_thrifty_way(cell, _, _) => cell
+    :pane_full(_) => none
+  }
+}
 
-// Returns none if the steps don't find every square. With `may_suppose`, they include asking what
-// would follow if a cell were clear.
-pub fn solve(clues: Clues, may_suppose: Bool) -> Solution? {
+pub spec fn are_sound(steps: [Step], clues: Clues) -> Bool {
+  every step in steps {
+    if step.square() is some(cell) { clues.need(cell) }
+  }
+}
+
+pub data Reasoning { known: Panes, steps: List<Step> }
+
+// Returns none if the steps don't find every square.
+pub fn solve(clues: Clues, may_suppose: Bool) -> Reasoning? {
   // No other arrangement of paper fits the clues.
-  claim if result is some(solution) {
+  claim if result is some(reasoning) {
     every answer: Panes {
-      if clues.fit(answer) { answer.has_same_paper(solution.panes) }
+      if clues.fit(answer) { answer.has_same_paper(reasoning.known) }
     }
   }
+
+  claim if result is some(reasoning) { are_sound(reasoning.steps, clues) }
+
+  reasoning = deduce(clues, may_suppose)
+  if not clues.are_quotas_met(reasoning.known) { return none }
+  prove every answer: Panes {
+    if clues.fit(answer) { answer.has_same_paper(reasoning.known) }
+  } by {
+    if clues.fit(answer) {
+      true_marks_count(reasoning.known, answer, :near)
+      true_marks_count(reasoning.known, answer, :middle)
+      true_marks_count(reasoning.known, answer, :far)
+    }
+  }
+
+  reasoning
+}
+
+// Takes steps until there are none left. With `may_suppose`, they include asking what would follow
+// if a cell were clear.
+pub fn deduce(clues: Clues, may_suppose: Bool) -> Reasoning {
+  claim clues.imply(result.known) and are_sound(result.steps, clues)
 
   var known = clear_lit_rays(clues), steps = List<Step>()
   var unfinished: List<Depth> = [:near, :middle, :far]
   loop {
-    invariant clues.imply(known)
+    invariant clues.imply(known) and are_sound(steps, clues)
 
-    if unfinished.first_where(depth => known.paper_count(depth) == clues.quota(depth))
-        is some(depth) {
+    full = unfinished.first_where(depth => known.paper_count(depth) == clues.quota(depth))
+    if full is some(depth) {
       clear_full_pane(edit known, clues, depth)
       steps.push(:pane_full(depth))
       unfinished.retain(other => other != depth)
-    } else if find_square(clues, known, may_suppose) is some((cell, step)) {
-      known.set(cell, :paper)
-      steps.push(step)
     } else {
-      break
+      step = find_square(clues, known, may_suppose) else break
+      known.set(step.square() else break, :paper)
+      steps.push(step)
     }
   }
 
-  if not clues.are_quotas_met(known) { return none }
-  prove every answer: Panes {
-    if clues.fit(answer) { answer.has_same_paper(known) }
-  } by {
-    if clues.fit(answer) {
-      true_marks_count(known, answer, :near)
-      true_marks_count(known, answer, :middle)
-      true_marks_count(known, answer, :far)
-    }
-  }
-
-  Solution { panes: known, steps }
+  Reasoning { known, steps }
 }
 
 fn clear_lit_rays(clues: Clues) -> Panes {
@@ -91,17 +114,14 @@ fn clear_full_pane(edit known: Panes, clues: Clues, depth: Depth) {
   }
 }
 
-fn find_square(clues: Clues, known: Panes, may_suppose: Bool) -> (Cell, Step)? {
+fn find_square(clues: Clues, known: Panes, may_suppose: Bool) -> Step? {
   proved require clues.imply(known)
-  claim if result is some((cell, _)) { clues.need(cell) }
+  claim if result is some(step) and step.square() is some(cell) { clues.need(cell) }
 
   // The largest shadows come first, since they explain the most.
   for depth in Depth.all {
     for spot in clues.dark {
-      if is_last_chance(known, spot, depth) {
-        cell = spot.crossing(depth)
-        return (cell, :only_way(cell, spot))
-      }
+      if is_last_chance(known, spot, depth) { return :only_way(spot.crossing(depth), spot) }
     }
   }
 
@@ -110,7 +130,7 @@ fn find_square(clues: Clues, known: Panes, may_suppose: Bool) -> (Cell, Step)? {
     if known.at(cell) != :blank { continue }
     for crowded in Depth.all {
       if overflow_without(clues, known, cell, crowded) is some(spots) {
-        return (cell, :only_thrifty_way(cell, crowded, spots))
+        return :only_thrifty_way(cell, crowded, spots)
       }
     }
   }

@@ -30,7 +30,7 @@ test "two dark spots that one far square can't both explain need the near one" {
   expect solve(clues, false) is none
   solution = solve(clues, true) else panic("unsolved")
   expect solution.steps[1] == :only_thrifty_way(near_square, :far, spots)
-  expect solution.panes.squares(:small) == [near_square, far_square]
+  expect solution.known.squares(:small) == [near_square, far_square]
 }
 
 test "clues that contradict each other have no solution" {

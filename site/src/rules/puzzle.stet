@@ -1,0 +1,31 @@
+// A puzzle that's fit to play. There's no way to make one that breaks these claims.
+import ./clues { Clues }
+import ./optics { Cell }
+import ./panes { Panes }
+import ./solver { Step, are_sound, solve }
+
+pub type Puzzle {
+  pub readonly clues: Clues,
+  pub readonly solution: Panes,
+  pub readonly steps: List<Step>,
+}
+  // It has an answer, and no other.
+  claim @clues.fit(@solution)
+  claim every answer: Panes {
+    if @clues.fit(answer) { answer.has_same_paper(@solution) }
+  }
+  // No square is hidden: each is all that shades some spot that the player can see.
+  claim every cell in @solution.squares(@clues.wall) {
+    any spot in @clues.dark { @solution.shades_alone(cell, spot) }
+  }
+  claim are_sound(@steps, @clues)
+
+// Returns none if the clues leave any doubt about these panes.
+pub fn Puzzle.of(panes: Panes, clues: Clues, may_suppose: Bool) -> Puzzle? {
+  claim if result is some(puzzle) { identical(puzzle.solution, panes) }
+
+  if not clues.fit(panes) { return none }
+  if panes.squares(clues.wall).any(cell => panes.is_hidden(cell, clues.dark)) { return none }
+  reasoning = try solve(clues, may_suppose)
+  Puzzle { clues, solution: panes, steps: reasoning.steps }
+}
