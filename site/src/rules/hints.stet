@@ -1,0 +1,162 @@
+// A hint is the first step of the solver's reasoning that the player's panes don't show yet. So it
+// rests only on the clues and on squares that are both placed and proved, and never on a guess.
+import ./clues { Clues }
+import ./optics { Cell, Depth, Spot }
+import ./panes { Panes }
+import ./puzzle { Puzzle }
+import ./solver { Step }
+
+pub type Reason = lit_ray | only_way | only_thrifty_way(crowded: Depth) | pane_full
+
+pub data Hint {
+  cell: Cell,
+  holds_paper: Bool,
+  reason: Reason,
+  // These are the rays that justify it.
+  dark: List<Spot> = [],
+  lit: List<Spot> = [],
+  // The rays' cells on these panes are clear because the pane has all of its squares.
+  full_panes: List<Depth> = [],
+}
+
+pub fn next_hint(puzzle: Puzzle, board: Panes) -> Hint? {
+  // A hint is never wrong, and never asks for what's there already.
+  claim if result is some(hint) { hint.holds_paper == puzzle.solution.has_paper(hint.cell) }
+  claim if result is some(hint) { hint.holds_paper != board.has_paper(hint.cell) }
+
+  if blocked_light(puzzle.clues, board) is some(hint) { return hint }
+  for step in puzzle.steps {
+    if hint_for(step, puzzle, board) is some(hint) { return hint }
+  }
+
+  none
+}
+
+fn blocked_light(clues: Clues, board: Panes) -> Hint? {
+  claim if result is some(hint) {
+    not hint.holds_paper
+      and board.has_paper(hint.cell)
+      and clues.lit.any(spot => spot.crosses(hint.cell))
+  }
+
+  for spot in clues.lit {
+    for depth in Depth.all {
+      cell = spot.crossing(depth)
+      if board.has_paper(cell) {
+        return Hint { cell, holds_paper: false, reason: :lit_ray, lit: [spot] }
+      }
+    }
+  }
+
+  none
+}
+
+// Returns none if the board shows what this step finds.
+fn hint_for(step: Step, puzzle: Puzzle, board: Panes) -> Hint? {
+  if step.square() is some(cell) and board.has_paper(cell) { return none }
+  match step {
+    :only_way(cell, spot) => {
+      hint = Hint { cell, holds_paper: true, reason: :only_way, dark: [spot] }
+      with_grounds(hint, puzzle.clues, [cell.depth])
+    }
+    :only_thrifty_way(cell, crowded, spots) => {
+      hint = Hint { cell, holds_paper: true, reason: :only_thrifty_way(crowded), dark: spots }
+      with_grounds(hint, puzzle.clues, [cell.depth, crowded])
+    }
+    :pane_full(depth) => {
+      pane = puzzle.clues.wall.pane(depth)
+      cell = try pane.first_where(it => board.has_paper(it) and not puzzle.solution.has_paper(it))
+      Hint { cell, holds_paper: false, reason: :pane_full, dark: witnesses(puzzle.steps, depth) }
+    }
+  }
+}
+
+// Adds the reason that each dark ray is clear where it crosses the panes that aren't in question.
+fn with_grounds(hint: Hint, clues: Clues, in_question: [Depth]) -> Hint {
+  claim result.cell == hint.cell and result.holds_paper == hint.holds_paper
+
+  var lit = List<Spot>(), full_panes = List<Depth>()
+  for spot in hint.dark {
+    for depth in Depth.all {
+      cell = spot.crossing(depth)
+      if in_question.has(depth) or lit.any(ray => ray.crosses(cell)) { continue }
+
+      // A ray from the same lamp is the easiest to compare with the dark one.
+      rays = clues.lit.filter(ray => ray.crosses(cell))
+      if rays.min_by(ray => ray.lamp != spot.lamp) is some(ray) {
+        lit.push(ray)
+      } else if not full_panes.has(depth) {
+        full_panes.push(depth)
+      }
+    }
+  }
+
+  Hint { ..hint, lit, full_panes }
+}
+
+// A dark spot for each of a pane's squares, from the step that found it.
+fn witnesses(steps: [Step], depth: Depth) -> List<Spot> {
+  steps.filter_map(step => match step {
+    :only_way(cell, spot) if cell.depth == depth => some(spot)
+    :only_thrifty_way(cell, _, spots) if cell.depth == depth => spots.first()
+    else => none
+  })
+}
+
+pub fn Hint.apply(self, edit board: Panes) {
+  for spot in @lit { board.clear_ray(spot) }
+  board.set(@cell, if @holds_paper { :paper } else { :clear })
+}
+
+pub fn Hint.explain(self, clues: Clues) -> Text {
+  pane = @cell.depth.name
+  match @reason {
+    :lit_ray => "This spot is lit, so its whole ray is clear. The ringed {pane} square has to go."
+    :only_way => "Something stops the blue ray, since its spot is dark. {@grounds()}"
+      + "So the ringed {pane} cell holds paper."
+    :only_thrifty_way(crowded) => {
+      left = (@dark.size - 1).with_noun("square", "squares")
+      "{@dark.size} dark rays cross the ringed {pane} cell. {@grounds()}"
+        + "The {crowded.name} pane has only {left} not yet proved, too few to stop them all. "
+        + "So the ringed cell holds paper."
+    }
+    :pane_full => {
+      quota = clues.quota(@cell.depth)
+      if quota == 0 {
+        return "The {pane} pane holds no paper, so the ringed square has to go."
+      }
+
+      "The {pane} pane holds {quota.with_noun("square", "squares")}, and the blue "
+        + "{if quota == 1 { "ray shows" } else { "rays show" }} where. The ringed one has to go."
+    }
+  }
+}
+
+// Says why the dark rays' other cells are clear, in sentences that each end with a space.
+fn Hint.grounds(self) -> Text {
+  var text = ""
+  cleared = @cells_cleared_by_light()
+  if not cleared.is_empty() {
+    panes = Depth.all.filter(depth => cleared.any(cell => cell.depth == depth))
+    text.add(if @lit.size == 1 { "The gold ray clears " } else { "The gold rays clear " })
+    text.add(if @dark.size == 1 { "its " } else { "their " })
+    text.add(panes.map(depth => depth.name).join(" and "))
+    text.add(if cleared.size == 1 { " cell. " } else { " cells. " })
+  }
+
+  for depth in @full_panes { text.add("The {depth.name} pane has no squares to spare. ") }
+  text
+}
+
+// The cells in which the hint's lit rays meet its dark ones.
+pub fn Hint.cells_cleared_by_light(self) -> List<Cell> {
+  var cells = List<Cell>()
+  for spot in @dark {
+    for depth in Depth.all {
+      cell = spot.crossing(depth)
+      if not cells.has(cell) and @lit.any(ray => ray.crosses(cell)) { cells.push(cell) }
+    }
+  }
+
+  cells
+}
