@@ -1,0 +1,115 @@
+// Where everything stands on the stage. The stage has a fixed size for each shape of window, and
+// the page scales it to fit.
+import ../rules/optics { Depth, Lamp, Spot, Wall }
+import ./plane { Plane, Point }
+
+pub table Shape | width: F64 | height: F64 {
+  wide          | 1240.0     | 620.0
+  tall          | 380.0      | 740.0
+}
+
+pub data Layout {
+  shape: Shape,
+  // The wall as each lamp lights it, from left to right.
+  views: List<Plane>,
+  // The bench has the lamp, the panes from near to far, and the wall.
+  lamp: Point,
+  lamp_step: Point,
+  panes: List<Plane>,
+  wall: Plane,
+}
+
+pub fn Layout.pane(self, depth: Depth) -> Plane { @panes[Int(depth)] }
+pub fn Layout.view_from(self, lamp: Lamp) -> Plane { @views[Int(lamp)] }
+
+// Where the lamp is when it's this many steps to the right of its rail's center, and below it.
+pub fn Layout.lamp_at(self, steps: Point) -> Point {
+  @lamp + @lamp_step * steps.x + Point { y: @lamp_step.x * steps.y }
+}
+
+// The points that a ray goes through: the lamp, each pane, and the wall.
+pub fn Layout.ray(self, spot: Spot) -> List<Point> {
+  crossings = Depth.all.map(depth => {
+    shift = (depth.scale - 1) * (spot.lamp.x + 1)
+    scale = F64(depth.scale)
+    @pane(depth).at((F64(spot.column + shift) + 0.5) / scale, (F64(spot.row) + 0.5) / scale)
+  })
+
+  [@lamp_at(Point { x: F64(spot.lamp.x) })] + crossings + [@wall.middle_of(spot.column, spot.row)]
+}
+
+pub fn workbench(shape: Shape, wall: Wall) -> Layout {
+  match shape {
+    :wide => wide_workbench(wall)
+    :tall => tall_workbench(wall)
+  }
+}
+
+// The light goes from left to right, with the three views above it.
+fn wide_workbench(wall: Wall) -> Layout {
+  facing = flat(wall.columns, wall.rows, 485.0, 345.0)
+  turned = Plane { ..facing, across: Point { x: 0.76, y: 0.2 } * facing.down }
+  screen = turned.centered_on(Point { x: 1035.0, y: 372.0 })
+  lamp = Point { x: 80.0, y: 490.0 }
+  Layout {
+    shape: :wide,
+    views: [150.0, 425.0, 700.0].map(
+      x => hung(flat(wall.columns, wall.rows, 256.0, 198.0), x, 46.0)
+    ),
+    lamp,
+    lamp_step: screen.across * 0.8,
+    panes: panes_between(lamp, screen, wall, 30.0),
+    wall: screen,
+  }
+}
+
+// Each pane is a copy of the wall that's been shrunk toward the lamp, which keeps the rays
+// straight. They stand as close to the wall as they can without overlapping, to be as large as they
+// can.
+fn panes_between(lamp: Point, screen: Plane, wall: Wall, gap: F64) -> List<Plane> {
+  var panes = List<Plane>(), edge = screen.origin.x
+  for depth in Depth.all.reversed() {
+    scale = F64(depth.scale)
+    (columns, rows) = (wall.pane_columns(depth), wall.pane_rows(depth))
+    corner = screen.at(1.0 - scale, 0.0)
+    right = corner.x + screen.across.x * scale * F64(columns)
+    shrink = (edge - gap - lamp.x) / (right - lamp.x)
+    origin = lamp + (corner - lamp) * shrink
+    (across, down) = (screen.across * scale * shrink, screen.down * scale * shrink)
+    panes.insert(0, Plane { origin, across, down, columns, rows })
+    edge = origin.x
+  }
+
+  panes
+}
+
+// The light goes from the bottom up. The panes are sized for a finger, so the rays bend a little.
+fn tall_workbench(wall: Wall) -> Layout {
+  Layout {
+    shape: :tall,
+    views: [65.0, 190.0, 315.0].map(x => hung(flat(wall.columns, wall.rows, 114.0, 84.0), x, 32.0)),
+    lamp: Point { x: 190.0, y: 712.0 },
+    lamp_step: Point { x: 34.0 },
+    panes: [
+      hung(flat_pane(wall, :near, 66.0), 190.0, 620.0),
+      hung(flat_pane(wall, :middle, 105.0), 190.0, 503.0),
+      hung(flat_pane(wall, :far, 189.0), 190.0, 302.0),
+    ],
+    wall: hung(flat(wall.columns, wall.rows, 340.0, 153.0), 190.0, 133.0),
+  }
+}
+
+// The largest grid of squares that fits in a box.
+fn flat(columns: Int, rows: Int, width: F64, height: F64) -> Plane {
+  side = min(width / F64(columns), height / F64(rows))
+  Plane { origin: Point {}, across: Point { x: side }, down: side, columns, rows }
+}
+
+fn flat_pane(wall: Wall, depth: Depth, height: F64) -> Plane {
+  flat(wall.pane_columns(depth), wall.pane_rows(depth), 340.0, height)
+}
+
+// Moves a flat grid so that the middle of its top edge is here.
+fn hung(plane: Plane, x: F64, y: F64) -> Plane {
+  Plane { ..plane, origin: Point { x: x - plane.across.x * F64(plane.columns) / 2.0, y } }
+}

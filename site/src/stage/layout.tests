@@ -1,0 +1,28 @@
+test "a ray is drawn through the cells that it really crosses" {
+  shape = each(Shape.wide, Shape.tall)
+  for wall in Wall.all {
+    layout = workbench(shape, wall)
+    for spot in wall.spots() {
+      points = layout.ray(spot)
+      expect layout.wall.locate(points[4]) == some((spot.column, spot.row))
+      for i, depth in Depth.all {
+        cell = spot.crossing(depth)
+        expect layout.pane(depth).locate(points[i + 1]) == some((cell.column, cell.row))
+      }
+    }
+  }
+}
+
+test "every grid is on the stage, and none overlaps another" {
+  shape = each(Shape.wide, Shape.tall)
+  for wall in Wall.all {
+    layout = workbench(shape, wall)
+    planes = layout.views + layout.panes + [layout.wall]
+    for plane in planes {
+      for corner in plane.outline(border: 4.0) {
+        expect 0.0 < corner.x < shape.width and 0.0 < corner.y < shape.height
+        expect planes.all(other => other.locate(corner) is none)
+      }
+    }
+  }
+}

@@ -1,0 +1,52 @@
+// Paints the whole stage.
+import browser
+import ../rules/clues { Clues }
+import ../rules/optics { Lamp }
+import ../rules/panes { Panes }
+import ./bench
+import ./brush { Pen }
+import ./layout { Layout }
+import ./plane { Point }
+import ./walls
+
+// Everything that the stage shows.
+pub data Picture { layout: Layout, clues: Clues, board: Panes, lamp: Lamp }
+
+pub fn paint(canvas: HTMLCanvasElement, picture: Picture) {
+  pen = fresh_pen(canvas, picture.layout) else return
+  layout = picture.layout
+  lamp = layout.lamp_at(Point { x: F64(picture.lamp.x) })
+  paint_views(pen, picture)
+  bench.paint_beam(pen, layout, lamp)
+  walls.paint_frame(pen, layout.wall, brush.wood)
+  walls.paint_clues(pen, layout.wall, picture.lamp, picture.clues, picture.board)
+  bench.paint_panes(pen, layout, picture.clues.wall, picture.board)
+  bench.paint_rail(pen, layout)
+  bench.paint_lamp(pen, lamp)
+}
+
+// Wipes the canvas, gives it a pixel for each of the screen's, and scales the pen to the stage.
+fn fresh_pen(canvas: HTMLCanvasElement, layout: Layout) -> Pen? {
+  scale = F64(canvas.client_width) * window.device_pixel_ratio / layout.shape.width
+  width = (layout.shape.width * scale).round().to_int_clamped(1, 8192)
+  height = (layout.shape.height * scale).round().to_int_clamped(1, 8192)
+  if canvas.width != width or canvas.height != height {
+    canvas.width = width
+    canvas.height = height
+  }
+
+  pen = try canvas.get_context("2d")
+  pen.set_transform(scale, 0, 0, scale, 0, 0)
+  pen.clear_rect(0, 0, layout.shape.width + 1.0, layout.shape.height + 1.0)
+  pen.line_cap = :round
+  pen.line_join = :round
+  pen
+}
+
+fn paint_views(pen: Pen, picture: Picture) {
+  for lamp in Lamp.all {
+    plane = picture.layout.view_from(lamp)
+    walls.paint_frame(pen, plane, if lamp == picture.lamp { brush.brass } else { "#3b2c2c" })
+    walls.paint_clues(pen, plane, lamp, picture.clues, picture.board)
+  }
+}

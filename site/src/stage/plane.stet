@@ -1,0 +1,50 @@
+// A grid as it appears on the stage. Its columns stand upright, and its rows may slope, which makes
+// it look turned toward the lamp.
+pub data Point { x: F64 = 0.0, y: F64 = 0.0 }
+pub Point is vector
+
+pub data Plane {
+  origin: Point,
+  // How far one cell reaches along a row, and down a column.
+  across: Point,
+  down: F64,
+  columns: Int,
+  rows: Int,
+}
+
+// The point that's this many cells from the top left corner.
+pub fn Plane.at(self, column: F64, row: F64) -> Point {
+  @origin + @across * column + Point { y: @down * row }
+}
+
+pub fn Plane.middle_of(self, column: Int, row: Int) -> Point {
+  @at(F64(column) + 0.5, F64(row) + 0.5)
+}
+
+pub fn Plane.center(self) -> Point { @at(F64(@columns) / 2.0, F64(@rows) / 2.0) }
+
+pub fn Plane.centered_on(self, center: Point) -> Plane {
+  Plane { ..self, origin: @origin + center - @center() }
+}
+
+// The column and row that a point is in, if it's on the grid.
+pub fn Plane.locate(self, point: Point) -> (Int, Int)? {
+  column = (point.x - @origin.x) / @across.x
+  row = (point.y - @origin.y - column * @across.y) / @down
+  (try column.floor().to_int(0, @columns - 1), try row.floor().to_int(0, @rows - 1))
+}
+
+// The corners of a rectangle of cells, clockwise from its top left. Whatever is off the grid is cut
+// off, and so is a `margin` all round, which is measured in cells.
+pub fn Plane.patch(self, left: Int, top: Int, size: Int, margin: F64 = 0.0) -> List<Point> {
+  x1 = F64(left.clamp(0, @columns)) + margin
+  x2 = F64((left + size).clamp(0, @columns)) - margin
+  y1 = F64(top.clamp(0, @rows)) + margin
+  y2 = F64((top + size).clamp(0, @rows)) - margin
+  [@at(x1, y1), @at(x2, y1), @at(x2, y2), @at(x1, y2)]
+}
+
+// The corners of the whole grid, with a border of this width on the stage.
+pub fn Plane.outline(self, border: F64 = 0.0) -> List<Point> {
+  @patch(0, 0, max(@columns, @rows), margin: -border / @down)
+}
