@@ -23,8 +23,48 @@ h1 { font-size: 1.45rem; font-weight: 500; color: #ffe9bd; }
 
 main { container-type: size; display: grid; place-items: center; min-height: 24rem; }
 
-/* These proportions are those of Shape, in src/stage/layout.stet. */
+/* These proportions are those of Shape, in src/paint/layout.stet. */
 .stage { position: relative; }
 .stage.wide { aspect-ratio: 1240 / 620; width: min(100cqw, 100cqh * 1240 / 620); }
 .stage.tall { aspect-ratio: 380 / 740; width: min(100cqw, 100cqh * 380 / 740); }
 .stage canvas { position: absolute; inset: 0; width: 100%; height: 100%; }
+.stage canvas { touch-action: pan-y pinch-zoom; }
+
+/* Labels are sized with the stage, so that they keep to the room that the layout leaves them. */
+.stage { container-type: inline-size; user-select: none; }
+.pinned { position: absolute; width: 0; height: 0; font-size: clamp(0.65rem, 1.2cqw, 1.3rem); }
+.tall .pinned { font-size: 3.3cqw; }
+.pinned > * { position: absolute; white-space: nowrap; font-size: inherit; }
+
+.lamp { translate: -50% calc(-100% - 0.55em); padding: 0.1em 0.7em; color: #a99cb5; }
+.lamp[aria-pressed="true"] { color: #ffd98a; }
+
+.tally {
+  translate: -50% 0;
+  padding: 0.2em 0.8em;
+  border: 1px solid color-mix(in srgb, var(--paper) 45%, transparent);
+  border-radius: 1em;
+  background: var(--room);
+  color: var(--paper);
+  pointer-events: none;
+}
+.tally.near { --paper: #ff8fb1; }
+.tally.middle { --paper: #5fd6b0; }
+.tally.far { --paper: #b9a3ff; }
+.tally b { color: #fff6e3; font-weight: 600; font-variant-numeric: tabular-nums; }
+.tally.met { background: var(--paper); color: var(--room); }
+.tally.met b { color: inherit; }
+.tally.over { background: #c62f35; border-color: #c62f35; color: white; }
+.tall .tally { display: grid; translate: 0.7em -50%; padding: 0.2em 0.4em; border-radius: 0.5em; line-height: 1.25; font-size: 0.9em; }
+
+.house > footer {
+  display: flex;
+  align-items: center;
+  gap: 0.5rem 2rem;
+  padding: 0.5rem 1.5rem;
+  border-top: 1px solid #ffffff14;
+  background: #0d0a14;
+}
+.words { flex: 1; }
+.words [role="status"] { font-size: 1.05rem; line-height: 1.35; color: #fff6e3; }
+.tools { display: flex; align-items: center; gap: 0.4rem; }

@@ -1,6 +1,8 @@
 import test_tabs { css, open_tab }
 
-test "the page opens on the stage" with test_tabs {
+with test_tabs
+
+test "the page opens on the stage" {
   tab = open_tab("/")
   expect tab.texts(css("h1")) == ["Cutouts Near the Lamp"] and tab.is_visible(css("canvas"))
 }

@@ -2,7 +2,8 @@
 import ./motion { Motion }
 import ./optics { Wall }
 import ./panes { Panes }
-import ./setter { Level }
+import ./puzzle { Puzzle }
+import ./setter { Level, set_puzzle }
 
 // The colored glass that's put over the lamp for a shadow play, from the wall's top to its foot.
 pub table Gel | top: Str  | foot: Str {
@@ -23,7 +24,11 @@ pub data Scene {
   motion: Motion,
   gel: Gel,
   panes: Panes,
+  // This decides which parts of the wall are covered.
+  seed: Int = 0,
 }
+
+pub fn Scene.puzzle(self) -> Puzzle { set_puzzle(@panes, @wall, @level, @seed) }
 
 pub const scenes: List<Scene> = [
   Scene {

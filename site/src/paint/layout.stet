@@ -1,6 +1,7 @@
 // Where everything stands on the stage. The stage has a fixed size for each shape of window, and
 // the page scales it to fit.
-import ../rules/optics { Depth, Lamp, Spot, Wall }
+import ../rules/moves { Target }
+import ../rules/optics { Cell, Depth, Lamp, Spot, Wall }
 import ./plane { Plane, Point }
 
 pub table Shape | width: F64 | height: F64 {
@@ -38,6 +39,33 @@ pub fn Layout.ray(self, spot: Spot) -> List<Point> {
   [@lamp_at(Point { x: F64(spot.lamp.x) })] + crossings + [@wall.middle_of(spot.column, spot.row)]
 }
 
+// The cell or spot that's at a point. The bench's wall is lit by `lamp`.
+pub fn Layout.target_at(self, point: Point, lamp: Lamp) -> Target? {
+  for depth in Depth.all {
+    if @pane(depth).locate(point) is some((column, row)) {
+      return :cell(Cell { depth, column, row })
+    }
+  }
+
+  for other in Lamp.all {
+    if @view_from(other).locate(point) is some((column, row)) {
+      return :spot(Spot { lamp: other, column, row })
+    }
+  }
+
+  (column, row) = try @wall.locate(point)
+  :spot(Spot { lamp, column, row })
+}
+
+pub fn Layout.is_on_rail(self, point: Point) -> Bool {
+  (point.x - @lamp.x).abs() < @lamp_step.x + 24.0 and -24.0 < point.y - @lamp.y < 44.0
+}
+
+pub fn Layout.nearest_stop(self, point: Point) -> Lamp {
+  steps = (point.x - @lamp.x) / @lamp_step.x
+  if steps < -0.5 { :left } else if steps > 0.5 { :right } else { :center }
+}
+
 pub fn workbench(shape: Shape, wall: Wall) -> Layout {
   match shape {
     :wide => wide_workbench(wall)
@@ -53,8 +81,8 @@ fn wide_workbench(wall: Wall) -> Layout {
   lamp = Point { x: 80.0, y: 490.0 }
   Layout {
     shape: :wide,
-    views: [150.0, 425.0, 700.0].map(
-      x => hung(flat(wall.columns, wall.rows, 256.0, 198.0), x, 46.0)
+    views: [146.0, 420.0, 694.0].map(
+      x => hung(flat(wall.columns, wall.rows, 246.0, 198.0), x, 44.0)
     ),
     lamp,
     lamp_step: screen.across * 0.8,

@@ -16,8 +16,8 @@ pub fn paint(canvas: HTMLCanvasElement, picture: Picture) {
   pen = fresh_pen(canvas, picture.layout) else return
   layout = picture.layout
   lamp = layout.lamp_at(Point { x: F64(picture.lamp.x) })
-  paint_views(pen, picture)
   bench.paint_beam(pen, layout, lamp)
+  paint_views(pen, picture)
   walls.paint_frame(pen, layout.wall, brush.wood)
   walls.paint_clues(pen, layout.wall, picture.lamp, picture.clues, picture.board)
   bench.paint_panes(pen, layout, picture.clues.wall, picture.board)

@@ -20,7 +20,7 @@ pub fn paint_clues(pen: Pen, plane: Plane, lamp: Lamp, clues: Clues, board: Pane
     if spot.lamp == lamp { paint_dark(pen, plane, spot, board.shades(spot)) }
   }
 
-  brush.grid_lines(pen, plane, "rgb(110 90 110 / 0.4)")
+  brush.grid_lines(pen, plane, "rgb(58 44 66 / 0.55)")
 }
 
 fn paint_covered(pen: Pen, plane: Plane, spot: Spot, is_shaded: Bool) {

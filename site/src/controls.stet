@@ -1,0 +1,54 @@
+// The bar under the stage, which says how things stand and has the tools.
+import icons { Icon }
+import ./game
+import ./rules/moves { progress }
+
+pub view Controls() {
+  <footer>
+    <div class="words">
+      <p role="status">{progress(game.clues, game.board)}</p>
+    </div>
+    <div class="tools">
+      <Tools/>
+    </div>
+  </footer>
+}
+
+view Tools() {
+  <div class="segmented" role="group" aria-label="Tool">
+    <button aria-pressed={game.tool == :paper} on.click={game.choose_tool(:paper)}>
+      <Icon name={icons.sticky_note}/>
+      "Paper"
+    </button>
+    <button aria-pressed={game.tool == :clear} on.click={game.choose_tool(:clear)}>
+      <Icon name={icons.x}/>
+      "Rule out"
+    </button>
+  </div>
+  <button
+    class="ghost icon"
+    aria-label="Undo"
+    data-tip="Undo"
+    disabled={not game.can_undo}
+    on.click={game.undo_move()}
+  >
+    <Icon name={icons.undo_2}/>
+  </button>
+  <button
+    class="ghost icon wide-only"
+    aria-label="Redo"
+    data-tip="Redo"
+    disabled={not game.can_redo}
+    on.click={game.redo_move()}
+  >
+    <Icon name={icons.redo_2}/>
+  </button>
+  <button
+    class="ghost icon"
+    aria-label="Clear the panes"
+    data-tip="Clear the panes"
+    on.click={game.start_over()}
+  >
+    <Icon name={icons.eraser}/>
+  </button>
+}

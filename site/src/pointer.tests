@@ -1,0 +1,73 @@
+import test_tabs { css, open_tab }
+import ./player { Player, far, middle, near }
+import ./rules/optics { Cell, Wall }
+
+with test_tabs
+
+fn is_ruled_out(player: Player, cell: Cell) -> Bool {
+  pixel = player.pixel(player.middle_of(cell))
+  player.tab.color_at(css("#stage"), pixel.x, pixel.y).r > 150
+}
+
+test "a quick drag fills every cell on its way, and is undone as one move" {
+  player = Player { tab: open_tab("/") }
+  player.point_at(player.middle_of(far(0, 2)))
+  player.tab.pointer_down()
+  player.point_at(player.middle_of(far(6, 2)))
+  player.tab.pointer_up()
+  expect player.tallies()[2] == "7 of 3"
+  player.tab.click("Undo")
+  expect player.tallies()[2] == "0 of 3" and player.tab.is_disabled("Undo")
+  player.tab.click("Redo")
+  expect player.tallies()[2] == "7 of 3"
+  player.tab.click("Clear the panes")
+  expect player.tallies()[2] == "0 of 3"
+  player.tab.click("Undo")
+  expect player.tallies()[2] == "7 of 3"
+}
+
+test "a cell is ruled out by the right button, or by the other tool" {
+  player = Player { tab: open_tab("/") }
+  player.point_at(player.middle_of(near(0, 0)))
+  player.tab.right_click(css("#stage"))
+  player.tab.click("Rule out")
+  player.click(near(2, 0))
+  expect [0, 1, 2].map(column => is_ruled_out(player, near(column, 0))) == [true, false, true]
+  expect player.tallies() == ["0 of 1", "0 of 1", "0 of 3"]
+}
+
+test "a click on a lit spot clears its whole ray, and a click on a dark one does nothing" {
+  player = Player { tab: open_tab("/") }
+  right = player.layout().view_from(:right)
+  player.click_at(right.middle_of(5, 0))
+  expect player.tab.is_disabled("Undo")
+  player.click_at(right.middle_of(3, 1))
+  player.tab.hover("Undo")
+  expect Wall.small.cells().filter(cell => is_ruled_out(player, cell))
+    == [near(2, 0), middle(2, 0), far(3, 1)]
+}
+
+test "the lamp can be dragged along its rail" {
+  player = Player { tab: open_tab("/") }
+  player.point_at(player.layout().lamp)
+  player.tab.pointer_down()
+  player.point_at(player.middle_of(near(0, 0)))
+  player.tab.pointer_up()
+  expect player.tab.texts(css(".lamp[aria-pressed=true]")) == ["Right lamp"]
+  expect player.tallies()[0] == "0 of 1"
+}
+
+test "a touch that's interrupted leaves no paper, and a second finger is ignored" {
+  player = Player { tab: open_tab("/") }
+  (first, second) =
+    (player.pixel(player.middle_of(far(1, 1))), player.pixel(player.middle_of(near(1, 1))))
+  player.tab.finger_down(css("#stage"), first.x, first.y)
+  player.tab.finger_down(css("#stage"), second.x, second.y, finger: 2)
+  expect player.tallies() == ["0 of 1", "0 of 1", "1 of 3"]
+  player.tab.cancel_touch()
+  expect player.tallies() == ["0 of 1", "0 of 1", "0 of 3"] and player.tab.is_disabled("Undo")
+
+  player.tab.finger_down(css("#stage"), second.x, second.y)
+  player.tab.finger_up()
+  expect player.tallies() == ["1 of 1", "0 of 1", "0 of 3"]
+}

@@ -1,0 +1,84 @@
+// The canvas, and the labels that lie over it.
+import browser
+import ./game
+import ./pointer
+import ./rules/optics { Depth, Lamp }
+import ./paint/layout { Shape, workbench }
+import ./paint/picture { Picture, paint }
+import ./paint/plane { Point }
+
+var window_size = Window.size()
+
+live shape = if @window_size.0 < @window_size.1 { Shape.tall } else { Shape.wide }
+live layout = workbench(@shape, game.scene.wall)
+live picture = Picture { layout: @layout, clues: game.clues, board: game.board, lamp: game.lamp }
+
+task follow_window {
+  loop {
+    await Window.wait_for(["resize"])
+    @window_size = Window.size()
+  }
+}
+
+pub view Stage() {
+  task repaint {
+    restart on @picture, @window_size
+
+    await next_draw()
+    paint(document.element("canvas#stage"), @picture)
+  }
+
+  <div class="stage {@shape.name}">
+    <canvas
+      id="stage"
+      role="img"
+      aria-label="The lamp, the three panes and the wall"
+      on.pointerdown={pointer.press(event, @layout)}
+      on.pointermove={pointer.move(event, @layout)}
+      on.pointerup={pointer.release(event)}
+      on.pointercancel={pointer.cancel(event)}
+      on.contextmenu.prevent={}
+    ></canvas>
+    for lamp in Lamp.all { <LampButton lamp={lamp}/> }
+    for depth in Depth.all { <PaneLabel depth={depth}/> }
+  </div>
+}
+
+view LampButton(lamp: Lamp) {
+  live plane = @layout.view_from(lamp)
+
+  <Pinned at={@plane.at(F64(@plane.columns) / 2.0, 0.0)}>
+    <button class="plain lamp" aria-pressed={game.lamp == lamp} on.click={game.move_lamp(lamp)}>
+      "{lamp.label} lamp"
+    </button>
+  </Pinned>
+}
+
+view PaneLabel(depth: Depth) {
+  live plane = @layout.pane(depth)
+  live placed = game.board.paper_count(depth)
+  live quota = game.clues.quota(depth)
+  live place = match @shape {
+    :wide => @plane.at(F64(@plane.columns) / 2.0, F64(@plane.rows)) + Point { y: 30.0 }
+    :tall => @plane.at(F64(@plane.columns), F64(@plane.rows) / 2.0)
+  }
+
+  <Pinned at={@place}>
+    <p class="tally {depth.name}" class.met={@placed == @quota} class.over={@placed > @quota}>
+      <span>{depth.label}</span>
+      " "
+      <b>"{@placed} of {@quota}"</b>
+    </p>
+  </Pinned>
+}
+
+// Puts its children at a point of the stage, whatever size that's drawn at.
+view Pinned(at: Point, children: view()) {
+  <div
+    class="pinned"
+    style.left="{at.x / @shape.width * 100.0}%"
+    style.top="{at.y / @shape.height * 100.0}%"
+  >
+    children()
+  </div>
+}

@@ -1,0 +1,36 @@
+import test_tabs { css, open_tab }
+import ./player { Player, far, middle, near }
+
+with test_tabs
+
+test "the first puzzle shows its three views, and the bench's wall follows the lamp" {
+  player = Player { tab: open_tab("/") }
+  left = player.read_view(:left)
+  expect left == [".....o..", "o.......", "..??...o", "..??oo..", "...ooooo", "...ooooo"]
+  expect player.read_view(:right)
+    == [".....o??", "o.....??", "..??...o", "oo??....", "??..????", "??..????"]
+  expect player.read_wall(player.layout().wall)
+    == [".....o..", "o.......", "????..??", "????..??", ".ooo.oo.", ".ooo.oo."]
+  expect player.tallies() == ["0 of 1", "0 of 1", "0 of 3"]
+  expect player.status() == "32 dark spots need a shadow."
+
+  player.tab.click("Left lamp")
+  expect player.read_wall(player.layout().wall) == left
+}
+
+test "a square casts its shadow in every view, and a wrong one shows red" {
+  player = Player { tab: open_tab("/") }
+  player.click(near(1, 1))
+  expect player.color_at(player.middle_of(near(1, 1))) == "#ff8fb1"
+  expect player.read_view(:left)[3..] == ["..??##..", "...###oo", "...###oo"]
+  expect player.read_view(:right)[3] == "##??...."
+  expect player.status() == "16 dark spots need a shadow."
+
+  player.click(middle(3, 0))
+  expect player.read_view(:center)[..2] == [".....#!.", "o....!!."]
+  expect player.tallies() == ["1 of 1", "1 of 1", "0 of 3"]
+  expect player.status() == "Your paper shades 10 spots that should be lit."
+
+  player.click(middle(3, 0))
+  expect player.tallies() == ["1 of 1", "0 of 1", "0 of 3"]
+}
