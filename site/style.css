@@ -66,5 +66,9 @@ main { container-type: size; display: grid; place-items: center; min-height: 24r
   background: #0d0a14;
 }
 .words { flex: 1; }
+.words p { margin: 0.1rem 0; }
 .words [role="status"] { font-size: 1.05rem; line-height: 1.35; color: #fff6e3; }
 .tools { display: flex; align-items: center; gap: 0.4rem; }
+.words .aside { color: #a99cb5; font-size: 0.9rem; }
+.words .hint { max-width: 46rem; font-size: 1rem; }
+.hint-button { min-width: 5.8rem; }

@@ -1,12 +1,22 @@
 // The bar under the stage, which says how things stand and has the tools.
 import icons { Icon }
 import ./game
-import ./rules/moves { progress }
+import ./rules/moves { describe, progress }
+
+live aside = match game.pointed {
+  some(target) => describe(target, game.clues, game.board)
+  none => "Press a pane to place paper. Nearer squares cast larger shadows, which shift further as the lamp moves."
+}
 
 pub view Controls() {
   <footer>
     <div class="words">
-      <p role="status">{progress(game.clues, game.board)}</p>
+      if game.hint is some(hint) {
+        <p role="status" class="hint">{hint.explain(game.clues)}</p>
+      } else {
+        <p role="status">{progress(game.clues, game.board)}</p>
+        <p class="aside" id="pointed">{@aside}</p>
+      }
     </div>
     <div class="tools">
       <Tools/>
@@ -50,5 +60,9 @@ view Tools() {
     on.click={game.start_over()}
   >
     <Icon name={icons.eraser}/>
+  </button>
+  <button class="primary hint-button" on.click={game.take_hint()}>
+    <Icon name={if game.hint is none { icons.lightbulb } else { icons.check }}/>
+    if game.hint is none { "Hint" } else { "Do it" }
   </button>
 }

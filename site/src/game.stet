@@ -1,7 +1,8 @@
 // The state of the puzzle that's being played, and every way to change it.
 import extra/undo
+import ./rules/hints { Hint, next_hint }
 import ./rules/moves { Stroke, Target }
-import ./rules/optics { Lamp }
+import ./rules/optics { Lamp, Spot }
 import ./rules/panes { Mark, Panes }
 import ./rules/scenes { scenes }
 
@@ -13,9 +14,14 @@ var puzzle = @scene.puzzle()
 pub var board = Panes()
 pub var lamp = Lamp.center
 pub var tool = Mark.paper
+pub var pointed: Target? = none
 var gesture: Gesture? = none
 var history = undo.History<Panes>.new()
 
+// The panes as they were when the player asked for a hint. It shows until they change.
+var board_at_hint: Panes? = none
+
+pub live hint: Hint? = if @board_at_hint == @board { next_hint(@puzzle, @board) } else { none }
 pub live clues = @puzzle.clues
 
 // A drag that only passes through the answer doesn't count.
@@ -24,7 +30,13 @@ pub live can_undo = @history.can_undo() and not @is_solved
 pub live can_redo = @history.can_redo() and not @is_solved
 
 pub fn choose_tool(mark: Mark) { @tool = mark }
-pub fn move_lamp(to: Lamp) { @lamp = to }
+
+pub fn move_lamp(to: Lamp) {
+  @lamp = to
+  if @pointed is some(:spot(spot)) { @pointed = :spot(Spot { ..spot, lamp: to }) }
+}
+
+pub fn point_at(target: Target?) { @pointed = target }
 
 pub fn begin_stroke(target: Target, mark: Mark) {
   end_stroke()
@@ -38,7 +50,10 @@ pub fn continue_stroke(target: Target) {
 }
 
 pub fn end_stroke() {
-  if @gesture.take() is some(ended) and ended.before != @board { @history.record(ended.before) }
+  ended = @gesture.take() else return
+  if ended.before == @board { return }
+  @history.record(ended.before)
+  dismiss_hint()
 }
 
 // The browser cancels a touch that turns out to be a scroll, which shouldn't leave paper behind.
@@ -55,6 +70,23 @@ pub fn redo_move() {
   end_stroke()
   if @can_redo { @history.redo(edit @board) }
 }
+
+// The first call shows a hint, and the second does what it says.
+pub fn take_hint() {
+  end_stroke()
+  if @hint is some(shown) {
+    followed = copy shown
+    @history.change(edit @board, it => followed.apply(edit it))
+    dismiss_hint()
+    return
+  }
+
+  @board_at_hint = @board
+  @pointed = none
+  if @hint is some(shown) and (shown.dark + shown.lit).first() is some(spot) { @lamp = spot.lamp }
+}
+
+pub fn dismiss_hint() { @board_at_hint = none }
 
 pub fn start_over() {
   end_stroke()

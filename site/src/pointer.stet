@@ -22,6 +22,7 @@ pub fn press(event: PointerEvent, layout: Layout) {
     holds_lamp: target is none and layout.is_on_rail(point),
   }
 
+  game.point_at(target)
   match target {
     // A finger can't hover, so its first tap on another view only brings the lamp there.
     some(:spot(spot)) if spot.lamp != game.lamp => game.move_lamp(spot.lamp)
@@ -43,7 +44,14 @@ pub fn move(event: PointerEvent, layout: Layout) {
     @drag = Drag { ..drag, last: point }
   }
 
-  if layout.target_at(point, game.lamp) is some(:spot(spot)) { game.move_lamp(spot.lamp) }
+  target = layout.target_at(point, game.lamp)
+  game.point_at(target)
+  if target is some(:spot(spot)) { game.move_lamp(spot.lamp) }
+}
+
+// What a finger last touched stays marked, since that's its only way to look at a ray.
+pub fn leave(event: PointerEvent) {
+  if not event.touch { game.point_at(none) }
 }
 
 // A quick drag is reported in leaps, so this visits the cells in between.

@@ -1,5 +1,6 @@
 // The canvas, and the labels that lie over it.
 import browser
+import ./animation
 import ./game
 import ./pointer
 import ./rules/optics { Depth, Lamp }
@@ -11,7 +12,17 @@ var window_size = Window.size()
 
 live shape = if @window_size.0 < @window_size.1 { Shape.tall } else { Shape.wide }
 live layout = workbench(@shape, game.scene.wall)
-live picture = Picture { layout: @layout, clues: game.clues, board: game.board, lamp: game.lamp }
+
+live picture = Picture {
+  layout: @layout,
+  clues: game.clues,
+  board: game.board,
+  lamp: game.lamp,
+  lamp_x: animation.lamp_x,
+  pointed: game.pointed,
+  hint: game.hint,
+  hint_progress: animation.hint_progress,
+}
 
 task follow_window {
   loop {
@@ -37,6 +48,7 @@ pub view Stage() {
       on.pointermove={pointer.move(event, @layout)}
       on.pointerup={pointer.release(event)}
       on.pointercancel={pointer.cancel(event)}
+      on.pointerleave={pointer.leave(event)}
       on.contextmenu.prevent={}
     ></canvas>
     for lamp in Lamp.all { <LampButton lamp={lamp}/> }

@@ -21,6 +21,9 @@ test "the first puzzle shows its three views, and the bench's wall follows the l
 test "a square casts its shadow in every view, and a wrong one shows red" {
   player = Player { tab: open_tab("/") }
   player.click(near(1, 1))
+
+  // The pointer's highlight would tint the paper.
+  player.tab.hover("Undo")
   expect player.color_at(player.middle_of(near(1, 1))) == "#ff8fb1"
   expect player.read_view(:left)[3..] == ["..??##..", "...###oo", "...###oo"]
   expect player.read_view(:right)[3] == "##??...."

@@ -10,6 +10,7 @@ pub const light = "#ffd98a"
 pub const shadow = "#0a0710"
 pub const cover = "#5d5470"
 pub const cover_in_shadow = "#3a3349"
+pub const lit_ray = "#ffae2e"
 pub const dark_ray = "#6ec1ff"
 pub const mistake = "#e5484d"
 pub const wood = "#7a5436"

@@ -1,21 +1,33 @@
 // Paints the whole stage.
 import browser
 import ../rules/clues { Clues }
+import ../rules/hints { Hint }
+import ../rules/moves { Target }
 import ../rules/optics { Lamp }
 import ../rules/panes { Panes }
 import ./bench
 import ./brush { Pen }
 import ./layout { Layout }
 import ./plane { Point }
+import ./rays
 import ./walls
 
 // Everything that the stage shows.
-pub data Picture { layout: Layout, clues: Clues, board: Panes, lamp: Lamp }
+pub data Picture {
+  layout: Layout,
+  clues: Clues,
+  board: Panes,
+  lamp: Lamp,
+  lamp_x: F64,
+  pointed: Target?,
+  hint: Hint?,
+  hint_progress: F64,
+}
 
 pub fn paint(canvas: HTMLCanvasElement, picture: Picture) {
   pen = fresh_pen(canvas, picture.layout) else return
   layout = picture.layout
-  lamp = layout.lamp_at(Point { x: F64(picture.lamp.x) })
+  lamp = layout.lamp_at(Point { x: picture.lamp_x })
   bench.paint_beam(pen, layout, lamp)
   paint_views(pen, picture)
   walls.paint_frame(pen, layout.wall, brush.wood)
@@ -23,6 +35,19 @@ pub fn paint(canvas: HTMLCanvasElement, picture: Picture) {
   bench.paint_panes(pen, layout, picture.clues.wall, picture.board)
   bench.paint_rail(pen, layout)
   bench.paint_lamp(pen, lamp)
+  if picture.hint is some(hint) {
+    rays.paint_hint(pen, layout, picture.lamp, hint, picture.hint_progress)
+  }
+
+  if picture.pointed is some(target) {
+    // A hint's rays are what matter while it shows.
+    opacity = if picture.hint is none { 1.0 } else { 0.45 }
+    brush.faded(
+      pen,
+      opacity,
+      () => rays.paint_target(pen, layout, picture.lamp, picture.clues, target),
+    )
+  }
 }
 
 // Wipes the canvas, gives it a pixel for each of the screen's, and scales the pen to the stage.

@@ -1,5 +1,7 @@
 // A grid as it appears on the stage. Its columns stand upright, and its rows may slope, which makes
 // it look turned toward the lamp.
+import ../rules/optics { Block }
+
 pub data Point { x: F64 = 0.0, y: F64 = 0.0 }
 pub Point is vector
 
@@ -34,7 +36,12 @@ pub fn Plane.locate(self, point: Point) -> (Int, Int)? {
   (try column.floor().to_int(0, @columns - 1), try row.floor().to_int(0, @rows - 1))
 }
 
-// The corners of a rectangle of cells, clockwise from its top left. Whatever is off the grid is cut
+// Whether any of the block is on the grid.
+pub fn Plane.shows(self, block: Block) -> Bool {
+  -block.size < block.left < @columns and -block.size < block.top < @rows
+}
+
+// The corners of a square of cells, clockwise from its top left. Whatever is off the grid is cut
 // off, and so is a `margin` all round, which is measured in cells.
 pub fn Plane.patch(self, left: Int, top: Int, size: Int, margin: F64 = 0.0) -> List<Point> {
   x1 = F64(left.clamp(0, @columns)) + margin

@@ -1,0 +1,62 @@
+import test_tabs { css, open_tab, wait }
+import ./player { Player, far, middle, near }
+import ./rules/optics { Lamp, Spot }
+
+with test_tabs
+
+const blue = "#6ec1ff"
+const gold = "#ffae2e"
+
+// The color of a spot's ray, in the gap between the near and middle panes.
+fn ray_color(player: Player, lamp: Lamp, column: Int, row: Int) -> Text {
+  points = player.layout().ray(Spot { lamp, column, row })
+  player.color_at((points[1] + points[2]) / 2.0)
+}
+
+test "pointing at a spot draws its ray, and says what it shows" {
+  player = Player { tab: open_tab("/") }
+  player.point_at(player.layout().view_from(:right).middle_of(5, 0))
+  expect player.tab.texts(css("#pointed"))
+    == ["Right lamp, column 6, row 1: dark, so there's paper on its ray."]
+  expect ray_color(player, :right, 5, 0) == blue
+  player.point_at(player.layout().wall.middle_of(2, 5))
+  expect ray_color(player, :right, 2, 5) == gold and ray_color(player, :right, 5, 0) != blue
+}
+
+test "pointing at a cell outlines its shadow under each lamp" {
+  player = Player { tab: open_tab("/") }
+  player.point_at(player.middle_of(near(1, 0)))
+  for (lamp, right_edge) in [(Lamp.left, 6.0), (Lamp.center, 4.0), (Lamp.right, 2.0)] {
+    expect player.color_at(player.layout().view_from(lamp).at(right_edge, 1.5)) == "#ff8fb1"
+  }
+}
+
+test "a hint draws its rays, and changes nothing until it's taken" {
+  player = Player { tab: open_tab("/") }
+  player.tab.click("Hint")
+  wait(1s)
+  expect player.status()
+    == "Something stops the blue ray, since its spot is dark. "
+      + "The gold rays clear its middle and far cells. So the ringed near cell holds paper."
+  expect player.tab.texts(css(".lamp[aria-pressed=true]")) == ["Left lamp"]
+  expect ray_color(player, :left, 4, 3) == blue
+  expect player.tallies() == ["0 of 1", "0 of 1", "0 of 3"]
+
+  player.tab.click("Do it")
+  expect player.color_at(player.middle_of(near(1, 1))) == "#ff8fb1"
+  expect ray_color(player, :left, 4, 3) != blue
+  player.tab.click("Undo")
+  expect player.status() == "32 dark spots need a shadow." and player.tab.is_visible("Hint")
+}
+
+test "a hint points out paper on a lit ray, and goes once that's taken off" {
+  player = Player { tab: open_tab("/") }
+  player.click(far(2, 0))
+  player.tab.click("Hint")
+  wait(1s)
+  expect player.status()
+    == "This spot is lit, so its whole ray is clear. The ringed far square has to go."
+  expect ray_color(player, :left, 2, 0) == gold
+  player.click(far(2, 0))
+  expect player.status() == "32 dark spots need a shadow."
+}

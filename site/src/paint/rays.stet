@@ -1,0 +1,109 @@
+// Paints rays of light: those of whatever is pointed at, and those that justify a hint.
+import browser
+import ../rules/clues { Clues }
+import ../rules/hints { Hint }
+import ../rules/moves { Target }
+import ../rules/optics { Block, Cell, Depth, Lamp, Spot }
+import ./brush { Pen }
+import ./layout { Layout }
+import ./plane { Plane, Point }
+
+pub fn paint_target(pen: Pen, layout: Layout, lamp: Lamp, clues: Clues, target: Target) {
+  match target {
+    :cell(cell) => paint_reach(pen, layout, lamp, cell)
+    :spot(spot) => {
+      color = match clues.sight(spot) {
+        :lit => brush.lit_ray
+        :dark => brush.dark_ray
+        :covered => "#ddd6e8"
+      }
+
+      for depth in Depth.all { highlight_cell(pen, layout, spot.crossing(depth), color) }
+      paint_ray(pen, layout, lamp, spot, color, 1.0)
+    }
+  }
+}
+
+// Shows where a square in this cell would cast its shadow, under each lamp.
+fn paint_reach(pen: Pen, layout: Layout, lamp: Lamp, cell: Cell) {
+  color = brush.paper_color(cell.depth)
+  shadow = cell.shadow(lamp.offset())
+  brush.faded(pen, 0.13, () => paint_shaft(pen, layout, cell, shadow, color))
+  highlight_cell(pen, layout, cell, color)
+  highlight(pen, layout.wall, shadow, color)
+  for other in Lamp.all {
+    highlight(pen, layout.view_from(other), cell.shadow(other.offset()), color)
+  }
+}
+
+// The space between a square and its shadow.
+fn paint_shaft(pen: Pen, layout: Layout, cell: Cell, shadow: Block, color: Str) {
+  if not layout.wall.shows(shadow) { return }
+  from = layout.pane(cell.depth).patch(cell.column, cell.row, 1)
+  to = layout.wall.patch(shadow.left, shadow.top, shadow.size)
+  for i in 0..4 {
+    next = (i + 1) % 4
+    brush.fill(pen, [from[i], from[next], to[next], to[i]], color)
+  }
+}
+
+// The rays grow from the lamp as `progress` goes from 0 to 1.
+pub fn paint_hint(pen: Pen, layout: Layout, lamp: Lamp, hint: Hint, progress: F64) {
+  for spot in hint.lit { paint_ray(pen, layout, lamp, spot, brush.lit_ray, progress) }
+  for spot in hint.dark { paint_ray(pen, layout, lamp, spot, brush.dark_ray, progress) }
+  brush.faded(pen, progress, () => {
+    for cell in hint.cells_cleared_by_light() { highlight_cell(pen, layout, cell, brush.lit_ray) }
+    highlight_cell(pen, layout, hint.cell, "white")
+    plane = layout.pane(hint.cell.depth)
+    center = plane.middle_of(hint.cell.column, hint.cell.row)
+    radius = plane.down * (0.8 + 0.6 * (1.0 - progress))
+    brush.ring(pen, center, radius, brush.shadow, 4.5)
+    brush.ring(pen, center, radius, "white", 2.0)
+  })
+}
+
+// The bench's wall only shows one lamp's light. So a ray from another position stops at the far
+// pane, and dots lead from there to its spot in that lamp's view.
+fn paint_ray(pen: Pen, layout: Layout, lamp: Lamp, spot: Spot, color: Str, progress: F64) {
+  points = layout.ray(spot)
+  drawn = first_part(if spot.lamp == lamp { points[..] } else { points[..4] }, progress)
+  brush.line(pen, drawn, "rgb(10 7 16 / 0.55)", 5.0)
+  brush.line(pen, drawn, color, 2.4)
+  for point in drawn { brush.dot(pen, point, 3.6, color) }
+  if progress < 1.0 { return }
+
+  block = Block { left: spot.column, top: spot.row, size: 1 }
+  card = layout.view_from(spot.lamp)
+  highlight(pen, card, block, color)
+  if spot.lamp == lamp {
+    highlight(pen, layout.wall, block, color)
+  } else {
+    leader: List<Point> = [points[3], card.middle_of(spot.column, spot.row)]
+    pen.set_line_dash([0.1, 7.0])
+    brush.line(pen, leader, brush.shadow, 4.6)
+    brush.line(pen, leader, color, 2.6)
+    pen.set_line_dash(List<F64>())
+  }
+}
+
+fn first_part(points: [Point], share: F64) -> List<Point> {
+  reached = share * F64(points.size - 1)
+  whole = reached.floor().to_int_clamped(0, points.size - 2)
+  tip = points[whole] + (points[whole + 1] - points[whole]) * (reached - F64(whole))
+  points[..whole + 1] + [tip]
+}
+
+fn highlight_cell(pen: Pen, layout: Layout, cell: Cell, color: Str) {
+  corners = layout.pane(cell.depth).patch(cell.column, cell.row, 1)
+  brush.faded(pen, 0.2, () => brush.fill(pen, corners, color))
+  brush.outline(pen, corners, color, 2.0)
+}
+
+// A dark edge lets the outline show on a lit wall too.
+fn highlight(pen: Pen, plane: Plane, block: Block, color: Str) {
+  if not plane.shows(block) { return }
+  corners = plane.patch(block.left, block.top, block.size)
+  width = (plane.down / 9.0).clamp(1.6, 3.4)
+  brush.outline(pen, corners, brush.shadow, width * 2.2)
+  brush.outline(pen, corners, color, width)
+}
