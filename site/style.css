@@ -72,3 +72,5 @@ main { container-type: size; display: grid; place-items: center; min-height: 24r
 .words .aside { color: #a99cb5; font-size: 0.9rem; }
 .words .hint { max-width: 46rem; font-size: 1rem; }
 .hint-button { min-width: 5.8rem; }
+.words .caption { font: italic 1.45rem/1.25 var(--font-heading); color: #ffe9bd; }
+.stage.playing canvas { cursor: grab; }

@@ -2,6 +2,7 @@
 import icons { Icon }
 import ./game
 import ./rules/moves { describe, progress }
+import ./show
 
 live aside = match game.pointed {
   some(target) => describe(target, game.clues, game.board)
@@ -11,7 +12,10 @@ live aside = match game.pointed {
 pub view Controls() {
   <footer>
     <div class="words">
-      if game.hint is some(hint) {
+      if show.is_on {
+        <p role="status" class="caption">{game.scene.caption}</p>
+        <p class="aside">"Solved. Drag on the stage to move the lamp yourself."</p>
+      } else if game.hint is some(hint) {
         <p role="status" class="hint">{hint.explain(game.clues)}</p>
       } else {
         <p role="status">{progress(game.clues, game.board)}</p>
@@ -19,7 +23,7 @@ pub view Controls() {
       }
     </div>
     <div class="tools">
-      <Tools/>
+      if show.is_on { <Encore/> } else { <Tools/> }
     </div>
   </footer>
 }
@@ -64,5 +68,18 @@ view Tools() {
   <button class="primary hint-button" on.click={game.take_hint()}>
     <Icon name={if game.hint is none { icons.lightbulb } else { icons.check }}/>
     if game.hint is none { "Hint" } else { "Do it" }
+  </button>
+}
+
+view Encore() {
+  // These buttons take the place of Hint, so a second click on that mustn't skip the play.
+  live is_too_soon = show.entrance < 1.0
+
+  <button class="ghost" on.click={show.toggle_pause()}>
+    <Icon name={if show.is_paused { icons.play } else { icons.pause }}/>
+    if show.is_paused { "Play" } else { "Pause" }
+  </button>
+  <button class="ghost" disabled={@is_too_soon} on.click={game.start_over()}>
+    "Solve it again"
   </button>
 }

@@ -68,3 +68,8 @@ pub fn Player.read_wall(self, plane: Plane) -> List<Text> {
 }
 
 pub fn Player.read_view(self, lamp: Lamp) -> List<Text> { @read_wall(@layout().view_from(lamp)) }
+
+// Solves the first puzzle.
+pub fn Player.solve_first(self) {
+  for cell in [near(1, 1), middle(3, 2), far(5, 0), far(0, 1), far(7, 2)] { @click(cell) }
+}

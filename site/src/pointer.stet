@@ -2,9 +2,18 @@
 import ./game
 import ./paint/layout { Layout }
 import ./paint/plane { Point }
+import ./rules/moves { Target }
+import ./rules/optics { Offset }
+import ./show
+
+// In a shadow play, the lamp takes a step each time that the pointer has moved this far.
+const stride = 28.0
+
+// What a drag has hold of.
+type Grip = stroke(last: Point) | lamp_on_rail | lamp_in_play(pressed: Point, lamp: Offset)
 
 // Only the pointer that pressed first is followed, until it's lifted.
-data Drag { pointer: Int, last: Point, holds_lamp: Bool }
+data Drag { pointer: Int, grip: Grip }
 
 var drag: Drag? = none
 
@@ -16,34 +25,49 @@ pub fn press(event: PointerEvent, layout: Layout) {
   if @drag is some(drag) and drag.pointer != event.id { return }
   point = position(event, layout)
   target = layout.target_at(point, game.lamp)
-  @drag = Drag {
-    pointer: event.id,
-    last: point,
-    holds_lamp: target is none and layout.is_on_rail(point),
+  if show.is_on {
+    @drag = Drag { pointer: event.id, grip: :lamp_in_play(point, show.lamp) }
+  } else if target is none and layout.is_on_rail(point) {
+    @drag = Drag { pointer: event.id, grip: :lamp_on_rail }
+    game.move_lamp(layout.nearest_stop(point))
+  } else {
+    @drag = Drag { pointer: event.id, grip: :stroke(point) }
+    game.point_at(target)
+    if target is some(pressed) { press_target(pressed, event) }
   }
+}
 
-  game.point_at(target)
-  match target {
-    // A finger can't hover, so its first tap on another view only brings the lamp there.
-    some(:spot(spot)) if spot.lamp != game.lamp => game.move_lamp(spot.lamp)
-    some(pressed) => game.begin_stroke(pressed, if event.button == 2 { :clear } else { game.tool })
-    none => if layout.is_on_rail(point) { game.move_lamp(layout.nearest_stop(point)) }
+fn press_target(target: Target, event: PointerEvent) {
+  // A finger can't hover, so its first tap on another view only brings the lamp there.
+  if target is :spot(spot) and spot.lamp != game.lamp {
+    game.move_lamp(spot.lamp)
+  } else {
+    game.begin_stroke(target, if event.button == 2 { :clear } else { game.tool })
   }
 }
 
 pub fn move(event: PointerEvent, layout: Layout) {
   point = position(event, layout)
-  if @drag is some(drag) {
-    if drag.pointer != event.id { return }
-    if drag.holds_lamp {
-      game.move_lamp(layout.nearest_stop(point))
-      return
+  held = @drag else return hover(point, layout)
+  if held.pointer != event.id { return }
+  match held.grip {
+    :stroke(last) => {
+      sweep(last, point, layout)
+      hover(point, layout)
+      @drag = Drag { pointer: event.id, grip: :stroke(point) }
     }
-
-    sweep(drag.last, point, layout)
-    @drag = Drag { ..drag, last: point }
+    :lamp_on_rail => game.move_lamp(layout.nearest_stop(point))
+    :lamp_in_play(pressed, lamp) => {
+      steps = (point - pressed) / stride
+      show.carry_lamp(Offset { x: lamp.x + whole(steps.x), y: lamp.y + whole(steps.y) })
+    }
   }
+}
 
+fn whole(steps: F64) -> Int { steps.round().to_int_clamped(-100, 100) }
+
+fn hover(point: Point, layout: Layout) {
+  if show.is_on { return }
   target = layout.target_at(point, game.lamp)
   game.point_at(target)
   if target is some(:spot(spot)) { game.move_lamp(spot.lamp) }
@@ -59,7 +83,7 @@ fn sweep(from: Point, to: Point, layout: Layout) {
   leap = to - from
   steps = (leap.x.hypot(leap.y) / 4.0).ceil().to_int_clamped(1, 500)
   for step in 1..=steps {
-    point = from + leap * (F64(step) / F64(steps))
+    point = from.toward(to, F64(step) / F64(steps))
     if layout.target_at(point, game.lamp) is some(target) { game.continue_stroke(target) }
   }
 }

@@ -3,15 +3,22 @@ import browser
 import ./animation
 import ./game
 import ./pointer
+import ./show
 import ./rules/optics { Depth, Lamp }
 import ./paint/layout { Shape, workbench }
-import ./paint/picture { Picture, paint }
+import ./paint/picture { Performance, Picture, paint }
 import ./paint/plane { Point }
 
 var window_size = Window.size()
 
 live shape = if @window_size.0 < @window_size.1 { Shape.tall } else { Shape.wide }
 live layout = workbench(@shape, game.scene.wall)
+
+live performance: Performance? = if show.entrance > 0.0 {
+  Performance { entrance: show.entrance, lamp_steps: show.lamp_steps, frame: show.frame }
+} else {
+  none
+}
 
 live picture = Picture {
   layout: @layout,
@@ -22,6 +29,7 @@ live picture = Picture {
   pointed: game.pointed,
   hint: game.hint,
   hint_progress: animation.hint_progress,
+  performance: @performance,
 }
 
 task follow_window {
@@ -39,7 +47,7 @@ pub view Stage() {
     paint(document.element("canvas#stage"), @picture)
   }
 
-  <div class="stage {@shape.name}">
+  <div class="stage {@shape.name}" class.playing={show.is_on}>
     <canvas
       id="stage"
       role="img"
@@ -51,8 +59,10 @@ pub view Stage() {
       on.pointerleave={pointer.leave(event)}
       on.contextmenu.prevent={}
     ></canvas>
-    for lamp in Lamp.all { <LampButton lamp={lamp}/> }
-    for depth in Depth.all { <PaneLabel depth={depth}/> }
+    if @performance is none {
+      for lamp in Lamp.all { <LampButton lamp={lamp}/> }
+      for depth in Depth.all { <PaneLabel depth={depth}/> }
+    }
   </div>
 }
 

@@ -84,7 +84,7 @@ pub fn faded(pen: Pen, opacity: F64, paint: fn()) {
   pen.restore()
 }
 
-fn stroke(pen: Pen, color: Str, width: F64) {
+pub fn stroke(pen: Pen, color: Str, width: F64) {
   pen.stroke_style = color
   pen.line_width = width
   pen.stroke()

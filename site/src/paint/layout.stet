@@ -66,6 +66,17 @@ pub fn Layout.nearest_stop(self, point: Point) -> Lamp {
   if steps < -0.5 { :left } else if steps > 0.5 { :right } else { :center }
 }
 
+// The bench part of the way to another layout.
+pub fn Layout.toward(self, other: Layout, share: F64) -> Layout {
+  Layout {
+    ..self,
+    lamp: @lamp.toward(other.lamp, share),
+    lamp_step: @lamp_step.toward(other.lamp_step, share),
+    panes: Depth.all.map(depth => @pane(depth).toward(other.pane(depth), share)),
+    wall: @wall.toward(other.wall, share),
+  }
+}
+
 pub fn workbench(shape: Shape, wall: Wall) -> Layout {
   match shape {
     :wide => wide_workbench(wall)
@@ -125,6 +136,39 @@ fn tall_workbench(wall: Wall) -> Layout {
     ],
     wall: hung(flat(wall.columns, wall.rows, 340.0, 153.0), 190.0, 133.0),
   }
+}
+
+// Where things stand for a shadow play, with the wall large and facing the audience.
+pub fn playhouse(shape: Shape, wall: Wall) -> Layout {
+  bench = workbench(shape, wall)
+  match shape {
+    :wide => Layout {
+      ..bench,
+      lamp: Point { x: 84.0, y: 350.0 },
+      lamp_step: Point { x: 11.0, y: 6.0 },
+      panes: [
+        edge_on(flat_pane(wall, :near, 80.0), 176.0, 346.0),
+        edge_on(flat_pane(wall, :middle, 135.0), 252.0, 342.0),
+        edge_on(flat_pane(wall, :far, 200.0), 352.0, 336.0),
+      ],
+      wall: flat(wall.columns, wall.rows, 680.0, 480.0).centered_on(Point { x: 825.0, y: 316.0 }),
+    }
+    :tall => Layout {
+      ..bench,
+      lamp: Point { x: 190.0, y: 670.0 },
+      lamp_step: Point { x: 12.0 },
+      panes: [
+        hung(flat_pane(wall, :near, 39.0), 190.0, 586.0),
+        hung(flat_pane(wall, :middle, 65.0), 190.0, 505.0),
+        hung(flat_pane(wall, :far, 117.0), 190.0, 372.0),
+      ],
+      wall: flat(wall.columns, wall.rows, 318.0, 260.0).centered_on(Point { x: 190.0, y: 186.0 }),
+    }
+  }
+}
+
+fn edge_on(plane: Plane, x: F64, y: F64) -> Plane {
+  Plane { ..plane, across: Point { x: 0.3, y: 0.16 } * plane.down }.centered_on(Point { x, y })
 }
 
 // The largest grid of squares that fits in a box.

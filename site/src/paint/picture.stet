@@ -7,9 +7,10 @@ import ../rules/optics { Lamp }
 import ../rules/panes { Panes }
 import ./bench
 import ./brush { Pen }
-import ./layout { Layout }
+import ./layout { Layout, playhouse }
 import ./plane { Point }
 import ./rays
+import ./theater { Frame }
 import ./walls
 
 // Everything that the stage shows.
@@ -22,10 +23,29 @@ pub data Picture {
   pointed: Target?,
   hint: Hint?,
   hint_progress: F64,
+  performance: Performance?,
+}
+
+// A shadow play, and the change of scene that leads to it.
+pub data Performance {
+  // The workbench turns into a theater as this goes from 0 to 1, and from there to 2 the curtains
+  // open.
+  entrance: F64,
+  lamp_steps: Point,
+  frame: Frame,
 }
 
 pub fn paint(canvas: HTMLCanvasElement, picture: Picture) {
   pen = fresh_pen(canvas, picture.layout) else return
+  if picture.performance is some(performance) {
+    paint_performance(pen, picture, performance)
+  } else {
+    paint_workbench(pen, picture)
+    paint_rays(pen, picture)
+  }
+}
+
+fn paint_workbench(pen: Pen, picture: Picture) {
   layout = picture.layout
   lamp = layout.lamp_at(Point { x: picture.lamp_x })
   bench.paint_beam(pen, layout, lamp)
@@ -35,19 +55,42 @@ pub fn paint(canvas: HTMLCanvasElement, picture: Picture) {
   bench.paint_panes(pen, layout, picture.clues.wall, picture.board)
   bench.paint_rail(pen, layout)
   bench.paint_lamp(pen, lamp)
+}
+
+fn paint_rays(pen: Pen, picture: Picture) {
+  (layout, lamp) = (picture.layout, picture.lamp)
   if picture.hint is some(hint) {
-    rays.paint_hint(pen, layout, picture.lamp, hint, picture.hint_progress)
+    rays.paint_hint(pen, layout, lamp, hint, picture.hint_progress)
   }
 
   if picture.pointed is some(target) {
     // A hint's rays are what matter while it shows.
     opacity = if picture.hint is none { 1.0 } else { 0.45 }
-    brush.faded(
-      pen,
-      opacity,
-      () => rays.paint_target(pen, layout, picture.lamp, picture.clues, target),
-    )
+    brush.faded(pen, opacity, () => rays.paint_target(pen, layout, lamp, picture.clues, target))
   }
+}
+
+fn paint_performance(pen: Pen, picture: Picture, performance: Performance) {
+  wall = picture.clues.wall
+  moved = min(performance.entrance, 1.0)
+  layout = picture.layout.toward(playhouse(picture.layout.shape, wall), moved)
+
+  // The lamp's longest journeys are drawn shorter, to keep it on the stage.
+  steps = performance.lamp_steps
+  drawn_steps = Point { x: (steps.x / 4.0).tanh(), y: (steps.y / 4.0).tanh() } * 4.0
+  lamp = layout.lamp_at(Point { x: picture.lamp_x }.toward(drawn_steps, moved))
+  bench.paint_beam(pen, layout, lamp)
+  brush.faded(pen, max(1.0 - 2.0 * moved, 0.0), () => paint_views(pen, picture))
+  if moved < 1.0 {
+    walls.paint_clues(pen, layout.wall, picture.lamp, picture.clues, picture.board)
+  } else {
+    theater.paint_shadows(pen, layout.wall, performance.frame)
+  }
+
+  opening = performance.entrance - moved
+  brush.faded(pen, moved.powi(4), () => theater.paint_curtains(pen, layout.wall, opening))
+  bench.paint_panes(pen, layout, wall, Panes.with_paper(picture.board.squares(wall)))
+  bench.paint_lamp(pen, lamp)
 }
 
 // Wipes the canvas, gives it a pixel for each of the screen's, and scales the pen to the stage.

@@ -5,6 +5,8 @@ import ../rules/optics { Block }
 pub data Point { x: F64 = 0.0, y: F64 = 0.0 }
 pub Point is vector
 
+pub fn Point.toward(self, other: Point, share: F64) -> Point { self + (other - self) * share }
+
 pub data Plane {
   origin: Point,
   // How far one cell reaches along a row, and down a column.
@@ -54,4 +56,14 @@ pub fn Plane.patch(self, left: Int, top: Int, size: Int, margin: F64 = 0.0) -> L
 // The corners of the whole grid, with a border of this width on the stage.
 pub fn Plane.outline(self, border: F64 = 0.0) -> List<Point> {
   @patch(0, 0, max(@columns, @rows), margin: -border / @down)
+}
+
+// The same grid, part of the way to another place.
+pub fn Plane.toward(self, other: Plane, share: F64) -> Plane {
+  Plane {
+    ..self,
+    origin: @origin.toward(other.origin, share),
+    across: @across.toward(other.across, share),
+    down: @down + (other.down - @down) * share,
+  }
 }

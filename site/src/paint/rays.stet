@@ -89,7 +89,7 @@ fn paint_ray(pen: Pen, layout: Layout, lamp: Lamp, spot: Spot, color: Str, progr
 fn first_part(points: [Point], share: F64) -> List<Point> {
   reached = share * F64(points.size - 1)
   whole = reached.floor().to_int_clamped(0, points.size - 2)
-  tip = points[whole] + (points[whole + 1] - points[whole]) * (reached - F64(whole))
+  tip = points[whole].toward(points[whole + 1], reached - F64(whole))
   points[..whole + 1] + [tip]
 }
 

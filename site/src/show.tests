@@ -1,0 +1,84 @@
+import test_tabs { css, open_blank_tab, open_tab, wait }
+import ./paint/layout { playhouse }
+import ./player { Player, far, middle, near }
+
+with test_tabs
+
+// Reads the wall of a shadow play, with a # for each cell that's in shadow.
+fn read_play(player: Player) -> List<Text> {
+  plane = playhouse(player.shape, player.wall).wall
+  scale = player.pixel(Point { x: 1.0 }).x
+  List.filled_by(
+    plane.rows,
+    row => List
+      .filled_by(plane.columns, column => {
+        pixel = plane.middle_of(column, row) * scale
+        if player.tab.color_at(css("#stage"), pixel.x, pixel.y).g < 40 { "#" } else { "." }
+      })
+      .join(""),
+  )
+}
+
+const solved: List<Text> = [".....#..", "#.......", ".......#", ".###....", ".###.##.", ".###.##."]
+
+test "the last square starts a play, in which the frogs hop and the flies stay still" {
+  player = Player { tab: open_tab("/") }
+  player.solve_first()
+  expect player.status() == "A big frog and a little frog are jumping for flies."
+  wait(2500ms)
+  expect read_play(player) == solved
+  wait(480ms)
+  expect read_play(player)
+    == [".....#..", "#..###..", "...###.#", "...#####", "......##", "........"]
+}
+
+test "the play can be paused, and the lamp carried by hand" {
+  player = Player { tab: open_tab("/") }
+  player.solve_first()
+  player.tab.click("Pause")
+  wait(4s)
+  expect read_play(player) == solved
+
+  player.point_at(Point { x: 300.0, y: 300.0 })
+  player.tab.pointer_down()
+  player.point_at(Point { x: 300.0 + 28.0, y: 300.0 })
+  player.tab.pointer_up()
+  wait(1s)
+  carried = read_play(player)
+  expect carried == [".....#..", "#.......", ".......#", "##......", "##..##..", "##..##.."]
+  player.tab.click("Play")
+  wait(700ms)
+  expect read_play(player) != carried
+}
+
+test "solved panes can't be changed by a stray click, but they can be solved again" {
+  player = Player { tab: open_tab("/") }
+  player.solve_first()
+  player.click(near(1, 1))
+  expect player.tab.is_visible("Pause")
+  expect player.tab.is_disabled("Solve it again")
+  wait(2s)
+  player.tab.click("Solve it again")
+  expect player.tallies() == ["0 of 1", "0 of 1", "0 of 3"]
+  expect player.read_view(:left)[0] == ".....o.."
+}
+
+test "a drag that passes through the answer doesn't solve the puzzle" {
+  player = Player { tab: open_tab("/") }
+  for cell in [near(1, 1), middle(3, 2), far(0, 1), far(7, 2)] { player.click(cell) }
+  player.point_at(player.middle_of(far(5, 0)))
+  player.tab.pointer_down()
+  wait(1s)
+  player.point_at(player.middle_of(far(6, 0)))
+  player.tab.pointer_up()
+  expect player.tallies() == ["1 of 1", "1 of 1", "4 of 3"]
+}
+
+test "for someone who asks for less motion, the play waits to be started" {
+  player = Player { tab: open_blank_tab() }
+  player.tab.set_reduced_motion(true)
+  player.tab.visit("/")
+  player.solve_first()
+  wait(2s)
+  expect read_play(player) == solved and player.tab.is_visible("Play")
+}
