@@ -74,3 +74,10 @@ main { container-type: size; display: grid; place-items: center; min-height: 24r
 .hint-button { min-width: 5.8rem; }
 .words .caption { font: italic 1.45rem/1.25 var(--font-heading); color: #ffe9bd; }
 .stage.playing canvas { cursor: grab; }
+
+.house > header h2 { flex: 1; margin: 0 0 0 1rem; font-size: 1.15rem; font-weight: 400; color: #d9cde4; }
+.house > header h2 small { display: inline; margin-left: 0.4rem; font: 0.8rem var(--font-sans); color: #a99cb5; }
+
+dialog { background: #1b1526; }
+dialog > header { display: flex; align-items: center; gap: 1rem; }
+dialog > header h2 { flex: 1; margin: 0; font-size: 1.5rem; font-weight: 500; color: #ffe9bd; }

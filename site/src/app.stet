@@ -1,12 +1,31 @@
+import icons { Icon }
+import site
+import widgets/toasts
 import widgets/tooltips
 import ./controls { Controls }
+import ./game
+import ./program { Program }
 import ./stage { Stage }
+
+const config = site.Config { base: "./" }
+
+var shows_program = false
 
 view Page() {
   <div class="house dark">
-    <header><h1>"Cutouts Near the Lamp"</h1></header>
+    <title>"{game.scene.title} · Cutouts Near the Lamp"</title>
+    <header>
+      <h1>"Cutouts Near the Lamp"</h1>
+      <h2>{game.scene.title} " " <small>{game.scene.level.label}</small></h2>
+      <button class="ghost" on.click={@shows_program = true}>
+        <Icon name={icons.ticket}/>
+        "Program"
+      </button>
+    </header>
     <main><Stage/></main>
     <Controls/>
+    if @shows_program { <Program on.close={@shows_program = false}/> }
+    <toasts.ToastList/>
     <tooltips.Tooltips/>
   </div>
 }

@@ -1,6 +1,7 @@
 // The bar under the stage, which says how things stand and has the tools.
 import icons { Icon }
 import ./game
+import ./navigation { go_to_next }
 import ./rules/moves { describe, progress }
 import ./show
 
@@ -81,5 +82,9 @@ view Encore() {
   </button>
   <button class="ghost" disabled={@is_too_soon} on.click={game.start_over()}>
     "Solve it again"
+  </button>
+  <button class="primary" disabled={@is_too_soon} on.click={go_to_next()}>
+    "Next"
+    <Icon name={icons.arrow_right}/>
   </button>
 }

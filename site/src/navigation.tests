@@ -1,0 +1,49 @@
+import test_tabs { css, open_blank_tab, open_tab, wait }
+import ./player { Player, far, near }
+
+with test_tabs
+
+test "Next leads on, and a later visit starts at the first scene that's unsolved" {
+  player = Player { tab: open_tab("/") }
+  player.solve_first()
+  wait(2s)
+  player.tab.click("Next")
+  expect player.tab.texts(css("h2")) == ["2. Match Point Gentle"]
+  expect player.tallies() == ["0 of 0", "0 of 1", "0 of 6"] and player.tab.is_disabled("Undo")
+  player.tab.back()
+  expect player.tab.is_visible("Solve it again")
+  player.tab.visit("/")
+  expect player.tab.address() == "/?play=2"
+}
+
+test "each puzzle's panes are kept, through a reload too" {
+  player = Player { tab: open_tab("/?play=3") }
+  player.click(near(0, 0))
+  player.tab.visit("/?play=1")
+  expect player.tallies() == ["0 of 1", "0 of 1", "0 of 3"]
+  player.tab.visit("/?play=3")
+  expect player.tallies() == ["1 of 1", "0 of 2", "0 of 6"]
+}
+
+test "two tabs on one puzzle share their moves, and neither can undo the other's" {
+  (first, second) = (Player { tab: open_tab("/?play=1") }, Player { tab: open_tab("/?play=1") })
+  first.click(near(1, 1))
+  second.click(far(5, 0))
+  expect first.tallies() == ["1 of 1", "0 of 1", "1 of 3"] and second.tallies() == first.tallies()
+  expect first.tab.is_disabled("Undo")
+}
+
+test "a puzzle can be played while nothing can be saved" {
+  player = Player { tab: open_tab("/") }
+  player.tab.set_storage_full(true)
+  player.solve_first()
+  expect player.tab.is_visible("Solve it again")
+}
+
+test "a broken link and a damaged record still give a puzzle" {
+  tab = open_blank_tab()
+  tab.store(:local, "record", `{"boards":[{"code":"1","marks":"##"}],"solved":[99]}`)
+  tab.visit("/?play=nonsense")
+  expect tab.is_visible("That link doesn't lead to a puzzle, so here's another.")
+  expect Player { tab }.tallies() == ["0 of 1", "0 of 1", "0 of 3"]
+}

@@ -1,0 +1,44 @@
+// What's on the stage. Each place has a code, which is both its address and the name it's saved by.
+import ./motion { Motion }
+import ./optics { Wall }
+import ./scenes { Gel, Scene, scenes }
+import ./setter { Level, scatter, trimmed }
+
+pub type SceneNumber = Int where 1 <= it <= scenes.size
+
+pub type Place = scene(number: SceneNumber) | improvised(wall: Wall, level: Level, seed: u32)
+
+pub fn Place.code(self) -> Text {
+  match self {
+    :scene(number) => "{number}"
+    :improvised(wall, level, seed) => "improvised-{wall.name}-{level.name}-{seed}"
+  }
+}
+
+pub fn Place.from_code(code: Str) -> Place? {
+  match code.split('-').list()[..] {
+    [number] => :scene(try SceneNumber.of(try number.to_int()))
+    ["improvised", wall, level, seed] => :improvised(
+      try Wall.from_name(wall),
+      try Level.from_name(level),
+      try u32.of(try seed.to_int()),
+    )
+    else => none
+  }
+}
+
+pub fn Place.staging(self) -> Scene {
+  match self {
+    :scene(number) => Scene { ..scenes[number - 1], title: "{number}. {scenes[number - 1].title}" }
+    :improvised(wall, level, seed) => Scene {
+      title: "Improvisation {seed}",
+      caption: "A dance for paper squares, which nobody has rehearsed.",
+      wall,
+      level,
+      motion: [Motion.sway, Motion.hop, Motion.circle][seed % 3],
+      gel: Gel.all[Int(seed) % Gel.all.size],
+      panes: trimmed(scatter(wall, seed), wall),
+      seed,
+    }
+  }
+}

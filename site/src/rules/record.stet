@@ -1,0 +1,63 @@
+// What the browser keeps between visits: the panes as they were left, and which scenes are solved.
+import json { Json }
+import ./optics { Wall }
+import ./panes { Mark, Panes }
+import ./place { Place, SceneNumber }
+import ./scenes { scenes }
+
+// There's no end to puzzles from outside the program, so only the latest are kept.
+const most_extra_boards = 30
+
+// `marks` has a letter for each of the wall's cells.
+pub data SavedBoard { code: Text, marks: Text }
+pub data Record { boards: List<SavedBoard> = [], solved: List<Int> = [] }
+
+pub SavedBoard is Json
+pub Record is Json
+
+table letter(mark: Mark) -> Str {
+  :blank => "."
+  :clear => "x"
+  :paper => "#"
+}
+
+pub fn Record.board(self, place: Place, wall: Wall) -> Panes {
+  var board = Panes()
+  cells = wall.cells()
+  saved = @boards.first_where(it => it.code == place.code()) else return board
+  if saved.marks.size != cells.size { return board }
+  for i, cell in cells {
+    board.set(cell, Mark.all.first_where(mark => letter(mark)[0] == saved.marks[i]) else :blank)
+  }
+
+  board
+}
+
+pub fn Record.keep_board(edit self, place: Place, wall: Wall, board: Panes) {
+  code = place.code()
+  @boards.retain(it => it.code != code)
+  @boards.push(SavedBoard {
+    code,
+    marks: wall.cells().map(cell => letter(board.at(cell))).join(""),
+  })
+
+  if @boards.count(is_extra) > most_extra_boards and @boards.find_where(is_extra) is some(oldest) {
+    _ = @boards.remove(oldest)
+  }
+}
+
+fn is_extra(saved: SavedBoard) -> Bool { Place.from_code(saved.code) is not some(:scene(_)) }
+
+pub fn Record.mark_solved(edit self, place: Place) {
+  if place is :scene(number) and not @solved.has(number) { @solved.push(number) }
+}
+
+// The first scene after this one that's still unsolved, going round to the start if need be.
+pub fn Record.next_unsolved(self, after: Int) -> SceneNumber? {
+  for ahead in 0..scenes.size {
+    number = (after + ahead).floor_mod(scenes.size) + 1
+    if not @solved.has(number) { return number }
+  }
+
+  none
+}

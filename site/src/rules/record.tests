@@ -1,0 +1,32 @@
+import ./optics { Cell }
+
+test "a board comes back as it was left" (marks: List<(Cell, Mark)>, wall: Wall) {
+  var board = Panes(), record = Record {}
+  for (cell, mark) in marks {
+    if wall.cells().has(cell) { board.set(cell, mark) }
+  }
+
+  record.keep_board(:scene(1), wall, Panes.from_pictures("#", "#", "#"))
+  record.keep_board(:scene(1), wall, board)
+  expect record.board(:scene(1), wall) == board and record.board(:scene(2), wall) == Panes()
+}
+
+test "old improvisations are forgotten, but a scene never is" {
+  board = Panes.from_pictures("#", "", "")
+  var record = Record {}
+  record.keep_board(:scene(1), :small, board)
+  for seed in 0..=30 {
+    record.keep_board(:improvised(:small, :gentle, u32(seed)), :small, board)
+  }
+
+  expect record.board(:scene(1), :small) == board
+  expect record.board(:improvised(:small, :gentle, 0), :small) == Panes()
+  expect record.board(:improvised(:small, :gentle, 1), :small) == board
+}
+
+test "the next scene is the next one that's unsolved" {
+  expect Record {}.next_unsolved(0) == 1
+  expect Record { solved: [2, 3] }.next_unsolved(2) == 4
+  expect Record { solved: [1, 12] }.next_unsolved(12) == 2
+  expect Record { solved: List.filled_by(12, i => i + 1) }.next_unsolved(5) is none
+}
