@@ -19,7 +19,7 @@
 
 .house > header { display: flex; align-items: center; gap: 0.5rem; padding: 0.6rem 1.5rem; }
 .house > footer { min-height: 6rem; }
-h1 { font-size: 1.45rem; font-weight: 500; color: #ffe9bd; }
+h1 { margin: 0; font-size: 1.45rem; font-weight: 500; color: #ffe9bd; }
 
 main { container-type: size; display: grid; place-items: center; min-height: 24rem; }
 
@@ -80,4 +80,5 @@ main { container-type: size; display: grid; place-items: center; min-height: 24r
 
 dialog { background: #1b1526; }
 dialog > header { display: flex; align-items: center; gap: 1rem; }
+dialog > header p { margin: 0; }
 dialog > header h2 { flex: 1; margin: 0; font-size: 1.5rem; font-weight: 500; color: #ffe9bd; }

@@ -36,3 +36,4 @@
 }
 .improviser p { display: grid; flex: 1 1 16rem; margin: 0; }
 .improviser select { width: auto; }
+.improviser button { margin: 0; align-self: center; }

@@ -79,8 +79,8 @@ pub const scenes: List<Scene> = [
     motion: :fall,
     gel: :moon,
     panes: Panes.from_pictures(
-      "...# ....",
-      "..#.. ..... ...#.",
+      "..#. ....",
+      ".#... ..... ...#.",
       """
         ........
         ........
@@ -113,14 +113,14 @@ pub const scenes: List<Scene> = [
   },
   Scene {
     title: "Going South",
-    caption: "Geese fly by: one close, one high, and one far, far away.",
+    caption: "Geese fly by: one close, one high, and two far away.",
     wall: :medium,
     level: :gentle,
     motion: :swim,
     gel: :dusk,
     panes: Panes.from_pictures(
-      "..... #.#.. .#...",
-      "...#.#. ....#.. ....... ....... .......",
+      "..... .#.#. ..#..",
+      "..#.#.. ...#... ....... ....... .......",
       """
         ...........
         ...........
@@ -128,9 +128,9 @@ pub const scenes: List<Scene> = [
         ...........
         ...........
         ...........
-        ........#.#
-        .........#.
         ...........
+        #.#.....#.#
+        .#.......#.
         """,
     ),
   },
@@ -142,18 +142,18 @@ pub const scenes: List<Scene> = [
     motion: :rise,
     gel: :ember,
     panes: Panes.from_pictures(
-      "....# ..... .....",
-      "....... ...#... ...#... ..###.. .......",
+      "..... ..... .....",
+      "...#... ...#... ..###.. ..#.#.. .......",
       """
-        ...........
+        .........#.
         .#.........
         ...........
-        ...........
-        ###........
+        ..........#
+        ##.........
         #..........
         ##.........
         #..........
-        #..........
+        #........##
         """,
     ),
   },
@@ -188,8 +188,8 @@ pub const scenes: List<Scene> = [
     motion: :fall,
     gel: :moon,
     panes: Panes.from_pictures(
-      "#.... ..... .....",
-      "....... ..###.. ...#... ....... .......",
+      ".#... ..... .....",
+      "....... ....... ..###.. ...#... .......",
       """
         ...........
         ...........
@@ -265,33 +265,33 @@ pub const scenes: List<Scene> = [
         ..............
         ..............
         ..............
+        ..............
         ...........#..
-        ..........#.#.
-        .........#...#
-        #.##.#..#.....
+        ..........###.
+        .........#####
         """,
     ),
   },
   Scene {
     title: "Something Stirs",
-    caption: "A whale glides under a very small boat.",
+    caption: "A whale comes up to blow, beside a very small boat.",
     wall: :large,
     level: :fiendish,
     motion: :swim,
     gel: :sea,
     panes: Panes.from_pictures(
-      "...... #.##.. .###..",
-      "........ ........ .......# ......#. ........",
+      "...... .#.##. ..###.",
+      ".....#.. ........ ........ ........ ........",
       """
-        ..........#...
-        ........#####.
-        .........###..
+        ....#.........
+        ..#####.......
         ..............
         ..............
         ..............
         ..............
         ..............
-        .............#
+        #.............
+        .#...........#
         """,
     ),
   },

@@ -15,3 +15,10 @@ test "something moves in every scene's play" {
     expect Set.of(path.map(lamp => scene.panes.silhouette(scene.wall, lamp))).size >= 4
   }
 }
+
+test "a scene takes counting to solve if it's fiendish, and otherwise doesn't" {
+  for scene in scenes {
+    needs_counting = scene.puzzle().steps.any(step => step is :only_thrifty_way(_, _, _))
+    expect (scene.title, needs_counting) == (scene.title, scene.level == :fiendish)
+  }
+}

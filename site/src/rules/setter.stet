@@ -7,6 +7,8 @@ import ./panes { Panes }
 import ./puzzle { Puzzle }
 import ./solver { deduce, solve }
 
+const patch_size = 2
+
 // The setter stops covering the wall when this much of it is left, or when no more can be spared.
 pub table Level | label: Str | percent_in_view: Int | may_suppose: Bool {
   gentle        | "Gentle"   | 75                   | false
@@ -63,38 +65,30 @@ fn without_hidden(draft: Panes, wall: Wall, spots: [Spot]) -> Panes {
   panes
 }
 
-// Covers patches of four spots first, so that what's left is in parts and not just specks.
+// Covers a patch at a time, so that what's left is parts of the wall and not just specks.
 fn cover(whole_wall: Clues, level: Level, may_suppose: Bool, seed: Int) -> Clues {
   var rng = random.new(seed), clues = copy whole_wall
   spots = whole_wall.wall.spots()
-  for size in [2, 1] {
-    var corners = spots.filter(spot => spot.column % size == 0 and spot.row % size == 0)
-    rng.shuffle(edit corners)
-    for corner in corners {
-      in_view = clues.lit.size + clues.dark.size
-      if in_view * 100 <= spots.size * level.percent_in_view { return clues }
-      fewer = without_patch(clues, corner, size)
-      if fewer.lit.size + fewer.dark.size < in_view and solve(fewer, may_suppose) is not none {
-        clues = fewer
-      }
+  var corners = spots.filter(spot => spot.column % patch_size == 0 and spot.row % patch_size == 0)
+  rng.shuffle(edit corners)
+  for corner in corners {
+    if (clues.lit.size + clues.dark.size) * 100 <= spots.size * level.percent_in_view { break }
+    fewer = Clues {
+      ..clues,
+      lit: clues.lit.filter(spot => not is_in_patch(spot, corner)),
+      dark: clues.dark.filter(spot => not is_in_patch(spot, corner)),
     }
+
+    if solve(fewer, may_suppose) is not none { clues = fewer }
   }
 
   clues
 }
 
-fn without_patch(clues: Clues, corner: Spot, size: Int) -> Clues {
-  Clues {
-    ..clues,
-    lit: clues.lit.filter(spot => not is_in_patch(spot, corner, size)),
-    dark: clues.dark.filter(spot => not is_in_patch(spot, corner, size)),
-  }
-}
-
-fn is_in_patch(spot: Spot, corner: Spot, size: Int) -> Bool {
+fn is_in_patch(spot: Spot, corner: Spot) -> Bool {
   spot.lamp == corner.lamp
-    and 0 <= spot.column - corner.column < size
-    and 0 <= spot.row - corner.row < size
+    and 0 <= spot.column - corner.column < patch_size
+    and 0 <= spot.row - corner.row < patch_size
 }
 
 // A draft with squares at random, and few enough that plenty of light gets through.
