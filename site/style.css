@@ -34,7 +34,7 @@ main { container-type: size; display: grid; place-items: center; min-height: 24r
 .stage { container-type: inline-size; user-select: none; }
 .pinned { position: absolute; width: 0; height: 0; font-size: clamp(0.65rem, 1.2cqw, 1.3rem); }
 .tall .pinned { font-size: 3.3cqw; }
-.pinned > * { position: absolute; white-space: nowrap; font-size: inherit; }
+.pinned > * { position: absolute; margin: 0; white-space: nowrap; font-size: inherit; }
 
 .lamp { translate: -50% calc(-100% - 0.55em); padding: 0.1em 0.7em; color: #a99cb5; }
 .lamp[aria-pressed="true"] { color: #ffd98a; }
@@ -48,9 +48,9 @@ main { container-type: size; display: grid; place-items: center; min-height: 24r
   color: var(--paper);
   pointer-events: none;
 }
-.tally.near { --paper: #ff8fb1; }
-.tally.middle { --paper: #5fd6b0; }
-.tally.far { --paper: #b9a3ff; }
+.near { --paper: #ff8fb1; }
+.middle { --paper: #5fd6b0; }
+.far { --paper: #b9a3ff; }
 .tally b { color: #fff6e3; font-weight: 600; font-variant-numeric: tabular-nums; }
 .tally.met { background: var(--paper); color: var(--room); }
 .tally.met b { color: inherit; }

@@ -4,27 +4,35 @@ import widgets/toasts
 import widgets/tooltips
 import ./controls { Controls }
 import ./game
+import ./help { Help }
+import ./keyboard
 import ./program { Program }
 import ./stage { Stage }
 
 const config = site.Config { base: "./" }
 
 var shows_program = false
+var shows_help = false
 
 view Page() {
-  <div class="house dark">
+  <div class="house dark" on.keydown={keyboard.press_shortcut(event)}>
     <title>"{game.scene.title} · Cutouts Near the Lamp"</title>
     <header>
       <h1>"Cutouts Near the Lamp"</h1>
       <h2>{game.scene.title} " " <small>{game.scene.level.label}</small></h2>
+      <button class="ghost" on.click={@shows_help = true}>
+        <Icon name={icons.circle_help}/>
+        <span>"How to play"</span>
+      </button>
       <button class="ghost" on.click={@shows_program = true}>
         <Icon name={icons.ticket}/>
-        "Program"
+        <span>"Program"</span>
       </button>
     </header>
     <main><Stage/></main>
     <Controls/>
     if @shows_program { <Program on.close={@shows_program = false}/> }
+    if @shows_help { <Help on.close={@shows_help = false}/> }
     <toasts.ToastList/>
     <tooltips.Tooltips/>
   </div>

@@ -20,7 +20,7 @@ pub view Controls() {
         <p role="status" class="hint">{hint.explain(game.clues)}</p>
       } else {
         <p role="status">{progress(game.clues, game.board)}</p>
-        <p class="aside" id="pointed">{@aside}</p>
+        <p class="aside" id="pointed" aria-live="polite">{@aside}</p>
       }
     </div>
     <div class="tools">

@@ -6,6 +6,9 @@ import ./rules/moves { Target }
 import ./rules/optics { Offset }
 import ./show
 
+const middle_button = 1
+const right_button = 2
+
 // In a shadow play, the lamp takes a step each time that the pointer has moved this far.
 const stride = 28.0
 
@@ -22,6 +25,7 @@ fn position(event: PointerEvent, layout: Layout) -> Point {
 }
 
 pub fn press(event: PointerEvent, layout: Layout) {
+  if event.button == middle_button { return }
   if @drag is some(drag) and drag.pointer != event.id { return }
   point = position(event, layout)
   target = layout.target_at(point, game.lamp)
@@ -42,7 +46,7 @@ fn press_target(target: Target, event: PointerEvent) {
   if target is :spot(spot) and spot.lamp != game.lamp {
     game.move_lamp(spot.lamp)
   } else {
-    game.begin_stroke(target, if event.button == 2 { :clear } else { game.tool })
+    game.begin_stroke(target, if event.button == right_button { :clear } else { game.tool })
   }
 }
 

@@ -2,6 +2,8 @@
 import browser
 import ./animation
 import ./game
+import ./help { Legend }
+import ./keyboard
 import ./pointer
 import ./show
 import ./rules/optics { Depth, Lamp }
@@ -50,8 +52,10 @@ pub view Stage() {
   <div class="stage {@shape.name}" class.playing={show.is_on}>
     <canvas
       id="stage"
-      role="img"
-      aria-label="The lamp, the three panes and the wall"
+      role="application"
+      tabindex="0"
+      aria-label="The lamp, the three panes and the wall. The arrow keys move, and Space places paper."
+      on.keydown={keyboard.press_on_stage(event)}
       on.pointerdown={pointer.press(event, @layout)}
       on.pointermove={pointer.move(event, @layout)}
       on.pointerup={pointer.release(event)}
@@ -62,6 +66,9 @@ pub view Stage() {
     if @performance is none {
       for lamp in Lamp.all { <LampButton lamp={lamp}/> }
       for depth in Depth.all { <PaneLabel depth={depth}/> }
+      if @shape == :wide {
+        <Pinned at={Point { x: 905.0, y: 44.0 }}><Legend/></Pinned>
+      }
     }
   </div>
 }

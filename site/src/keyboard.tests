@@ -1,0 +1,60 @@
+import test_tabs { css, open_tab, role, wait }
+import ./player { Player, far }
+
+with test_tabs
+
+fn press_all(player: Player, keys: Str) {
+  for key in keys.words() { player.tab.press(key) }
+}
+
+test "the first puzzle can be solved with keys alone" {
+  player = Player { tab: open_tab("/") }
+  player.tab.focus(css("#stage"))
+  press_all(player, "down x down right space")
+  expect player.tab.texts(css("#pointed")) == ["Near pane, column 2, row 2: paper."]
+  press_all(player, "right right right right right right down enter")
+  press_all(player, "right right up space up right right right right right space")
+  expect player.tallies() == ["1 of 1", "1 of 1", "2 of 3"]
+  press_all(player, "down down right right space")
+  expect player.tab.is_visible("Pause")
+
+  // Nothing that changes the panes works during the play, and an arrow takes the lamp.
+  press_all(player, "space ctrl+z h")
+  wait(3s)
+  press_all(player, "left")
+  expect player.tab.is_visible("Play")
+}
+
+test "the shortcuts that the help lists do what it says" {
+  player = Player { tab: open_tab("/") }
+  press_all(player, "3")
+  expect player.tab.texts(css(".lamp[aria-pressed=true]")) == ["Right lamp"]
+  press_all(player, "h escape h")
+  expect player.tab.is_visible("Do it") and player.tallies()[0] == "0 of 1"
+  press_all(player, "h")
+  expect player.tallies()[0] == "1 of 1"
+  press_all(player, "ctrl+z")
+  expect player.tallies()[0] == "0 of 1"
+  press_all(player, "ctrl+shift+z")
+  expect player.tallies()[0] == "1 of 1"
+}
+
+test "Undo in the middle of a drag takes back that drag, and ends it" {
+  player = Player { tab: open_tab("/") }
+  player.click(far(0, 0))
+  player.point_at(player.middle_of(far(0, 3)))
+  player.tab.pointer_down()
+  press_all(player, "ctrl+z")
+  player.point_at(player.middle_of(far(4, 3)))
+  player.tab.pointer_up()
+  expect player.tallies()[2] == "1 of 3"
+}
+
+test "keys don't reach the puzzle while the help is open" {
+  player = Player { tab: open_tab("/") }
+  player.tab.click("How to play")
+  press_all(player, "h h")
+  expect player.tab.is_visible(role(:dialog))
+  press_all(player, "escape")
+  expect player.tab.count(role(:dialog)) == 0 and player.status() == "32 dark spots need a shadow."
+}
