@@ -47,3 +47,12 @@ test "a broken link and a damaged record still give a puzzle" {
   expect tab.is_visible("That link doesn't lead to a puzzle, so here's another.")
   expect Player { tab }.tallies() == ["0 of 1", "0 of 1", "0 of 3"]
 }
+
+test "a link can hold a whole puzzle, and the setter removes its hidden square" {
+  // This has two near squares side by side, and a far one that's always in their shadow.
+  player = Player { tab: open_tab("/?play=cut-small-gentle-hop-sea-060000000800000000") }
+  expect player.tallies() == ["0 of 2", "0 of 0", "0 of 0"]
+  player.click(near(1, 0))
+  player.click(near(2, 0))
+  expect player.status() == "Applause for whoever cut this one."
+}

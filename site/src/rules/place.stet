@@ -1,4 +1,5 @@
 // What's on the stage. Each place has a code, which is both its address and the name it's saved by.
+import ./design { Design }
 import ./motion { Motion }
 import ./optics { Wall }
 import ./scenes { Gel, Scene, scenes }
@@ -6,16 +7,21 @@ import ./setter { Level, scatter, trimmed }
 
 pub type SceneNumber = Int where 1 <= it <= scenes.size
 
-pub type Place = scene(number: SceneNumber) | improvised(wall: Wall, level: Level, seed: u32)
+pub type Place =
+  | scene(number: SceneNumber)
+  | improvised(wall: Wall, level: Level, seed: u32)
+  | shared(design: Design)
 
 pub fn Place.code(self) -> Text {
   match self {
     :scene(number) => "{number}"
     :improvised(wall, level, seed) => "improvised-{wall.name}-{level.name}-{seed}"
+    :shared(design) => "cut-{design.code()}"
   }
 }
 
 pub fn Place.from_code(code: Str) -> Place? {
+  if code.strip_prefix("cut-") is some(rest) { return :shared(try Design.from_code(rest)) }
   match code.split('-').list()[..] {
     [number] => :scene(try SceneNumber.of(try number.to_int()))
     ["improvised", wall, level, seed] => :improvised(
@@ -39,6 +45,15 @@ pub fn Place.staging(self) -> Scene {
       gel: Gel.all[Int(seed) % Gel.all.size],
       panes: trimmed(scatter(wall, seed), wall),
       seed,
+    }
+    :shared(design) => Scene {
+      title: "Cut by Hand",
+      caption: "Applause for whoever cut this one.",
+      wall: design.wall,
+      level: design.level,
+      motion: design.motion,
+      gel: design.gel,
+      panes: design.panes,
     }
   }
 }

@@ -1,7 +1,10 @@
 import ./optics { Depth }
 
-test "a place's code leads back to it" (place: Place) {
-  expect Place.from_code(place.code()) == place
+test "a place's code leads back to it" (number: SceneNumber, wall: Wall, level: Level, seed: u32) {
+  design = Design { wall, level, motion: :hop, gel: :sea, panes: scatter(wall, seed) }
+  for place in [Place.scene(number), Place.improvised(wall, level, seed), Place.shared(design)] {
+    expect Place.from_code(place.code()) == place
+  }
 }
 
 test "a code that's been mangled leads nowhere" {
