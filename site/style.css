@@ -80,5 +80,31 @@ main { container-type: size; display: grid; place-items: center; min-height: 24r
 
 dialog { background: #1b1526; }
 dialog > header { display: flex; align-items: center; gap: 1rem; }
-dialog > header p { margin: 0; }
 dialog > header h2 { flex: 1; margin: 0; font-size: 1.5rem; font-weight: 500; color: #ffe9bd; }
+.tools select { width: auto; }
+
+/* An upright window gets the tall stage, and scrolls rather than make it too small for a finger. */
+@media (orientation: portrait) {
+  main { min-height: min(100vw * 740 / 380 - 3rem, 46rem); }
+  .house { background: radial-gradient(ellipse 90% 45% at 50% 82%, #2e2027, transparent), var(--room); }
+  .house > footer { position: sticky; bottom: 0; }
+}
+
+@media (max-width: 50rem) {
+  .house > header { display: grid; grid-template-columns: 1fr auto auto; gap: 0 0.1rem; padding: 0.35rem 0.5rem 0 0.8rem; }
+  .house > header h1 { font-size: 1.1rem; line-height: 1.2; }
+  .house > header h2 { grid-row: 2; margin: 0; font-size: 0.85rem; line-height: 1.2; }
+  .house > header button { grid-row: 1 / 3; }
+
+  .house > footer { flex-direction: column; align-items: stretch; gap: 0.3rem; min-height: 0; padding: 0.3rem 0.8rem 0.5rem; }
+  .words [role="status"], .words .hint { font-size: 0.88rem; }
+  .words .caption { font-size: 1.15rem; }
+  .words .aside { font-size: 0.78rem; line-height: 1.3; }
+  .tools { justify-content: space-between; gap: 0.2rem; }
+
+  /* These buttons keep only their icons, and their words are left for screen readers. */
+  .folding span { position: absolute; clip-path: inset(50%); width: 1px; overflow: hidden; }
+}
+
+/* Toasts would otherwise cover the tools. */
+.toasts { --toasts-inset: 3.5rem 1rem auto auto; }

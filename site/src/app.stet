@@ -8,6 +8,7 @@ import ./help { Help }
 import ./keyboard
 import ./program { Program }
 import ./stage { Stage }
+import ./workshop { WorkshopControls }
 
 const config = site.Config { base: "./" }
 
@@ -19,18 +20,20 @@ view Page() {
     <title>"{game.scene.title} · Cutouts Near the Lamp"</title>
     <header>
       <h1>"Cutouts Near the Lamp"</h1>
-      <h2>{game.scene.title} " " <small>{game.scene.level.label}</small></h2>
-      <button class="ghost" on.click={@shows_help = true}>
+      <h2>
+        {game.scene.title} " " if not game.is_workshop { <small>{game.scene.level.label}</small> }
+      </h2>
+      <button class="ghost folding" on.click={@shows_help = true}>
         <Icon name={icons.circle_help}/>
         <span>"How to play"</span>
       </button>
-      <button class="ghost" on.click={@shows_program = true}>
+      <button class="ghost folding" on.click={@shows_program = true}>
         <Icon name={icons.ticket}/>
         <span>"Program"</span>
       </button>
     </header>
     <main><Stage/></main>
-    <Controls/>
+    if game.is_workshop { <WorkshopControls/> } else { <Controls/> }
     if @shows_program { <Program on.close={@shows_program = false}/> }
     if @shows_help { <Help on.close={@shows_help = false}/> }
     <toasts.ToastList/>

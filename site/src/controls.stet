@@ -40,6 +40,28 @@ view Tools() {
       "Rule out"
     </button>
   </div>
+  <HistoryButtons/>
+  <button class="primary hint-button" on.click={game.take_hint()}>
+    <Icon name={if game.hint is none { icons.lightbulb } else { icons.check }}/>
+    if game.hint is none { "Hint" } else { "Do it" }
+  </button>
+}
+
+view Encore() {
+  // These buttons take the place of Hint, so a second click on that mustn't skip the play.
+  live is_too_soon = show.entrance < 1.0
+
+  <PauseButton/>
+  <button class="ghost" disabled={@is_too_soon} on.click={game.start_over()}>
+    "Solve it again"
+  </button>
+  <button class="primary" disabled={@is_too_soon} on.click={go_to_next()}>
+    "Next"
+    <Icon name={icons.arrow_right}/>
+  </button>
+}
+
+pub view HistoryButtons() {
   <button
     class="ghost icon"
     aria-label="Undo"
@@ -66,25 +88,13 @@ view Tools() {
   >
     <Icon name={icons.eraser}/>
   </button>
-  <button class="primary hint-button" on.click={game.take_hint()}>
-    <Icon name={if game.hint is none { icons.lightbulb } else { icons.check }}/>
-    if game.hint is none { "Hint" } else { "Do it" }
-  </button>
 }
 
-view Encore() {
-  // These buttons take the place of Hint, so a second click on that mustn't skip the play.
-  live is_too_soon = show.entrance < 1.0
-
-  <button class="ghost" on.click={show.toggle_pause()}>
+pub view PauseButton() {
+  <button class="ghost folding" on.click={show.toggle_pause()}>
     <Icon name={if show.is_paused { icons.play } else { icons.pause }}/>
-    if show.is_paused { "Play" } else { "Pause" }
-  </button>
-  <button class="ghost" disabled={@is_too_soon} on.click={game.start_over()}>
-    "Solve it again"
-  </button>
-  <button class="primary" disabled={@is_too_soon} on.click={go_to_next()}>
-    "Next"
-    <Icon name={icons.arrow_right}/>
+    <span>
+      if show.is_paused { "Play" } else { "Pause" }
+    </span>
   </button>
 }

@@ -1,19 +1,37 @@
 // The state of the puzzle that's being played, and every way to change it.
 import storage
 import extra/undo
+import ./rules/clues { Clues }
 import ./rules/hints { Hint, next_hint }
+import ./rules/motion { Motion }
 import ./rules/moves { Stroke, Target }
-import ./rules/optics { Lamp, Spot }
+import ./rules/optics { Cell, Lamp, Spot }
 import ./rules/panes { Mark, Panes }
 import ./rules/place { Place }
+import ./rules/puzzle { Puzzle }
 import ./rules/record { Record }
+import ./rules/scenes { Gel, Scene }
+import ./rules/setter { trimmed }
 
 // A stroke that's under way, and the panes as it found them.
 data Gesture { stroke: Stroke, before: Panes }
 
 pub var place = Place.scene(1)
-pub var scene = @place.staging()
-var puzzle = @scene.puzzle()
+
+// The workshop's choices last while its puzzle is tried out.
+var chosen_motion = Motion.sway
+var chosen_gel = Gel.dusk
+
+pub live scene = if @place is :workshop(_) {
+  Scene { ..@place.staging(), motion: @chosen_motion, gel: @chosen_gel }
+} else {
+  @place.staging()
+}
+
+// There's no puzzle in the workshop, where the wall shows whatever the panes cast.
+live puzzle: Puzzle? = if @place is :workshop(_) { none } else { @scene.puzzle() }
+
+pub var is_rehearsing = false
 pub var board = Panes()
 pub var lamp = Lamp.center
 pub var tool = Mark.paper
@@ -27,18 +45,35 @@ var board_at_hint: Panes? = none
 live saved = storage.slot("record", Record {}, on.outside_change: catch_up())
 
 pub live record = @saved.value
-pub live hint: Hint? = if @board_at_hint == @board { next_hint(@puzzle, @board) } else { none }
-pub live clues = @puzzle.clues
+
+pub live hint: Hint? = if @board_at_hint == @board and @puzzle is some(puzzle) {
+  next_hint(puzzle, @board)
+} else {
+  none
+}
+
+pub live is_workshop = @puzzle is none
+pub live clues = @puzzle?.clues else Clues.of(@board, @scene.wall, @scene.wall.spots())
+
+// The squares that take part in a shadow play, and those of a draft that the setter will remove.
+// Trimming can be slow, so it waits for a drag to end.
+live settled_board = @gesture?.before else @board
+pub live cast = @puzzle?.solution else trimmed(@settled_board, @scene.wall)
+
+pub live doomed: List<Cell> = if @is_workshop {
+  @settled_board.squares(@scene.wall).filter(cell => not @cast.has_paper(cell))
+} else {
+  []
+}
 
 // A drag that only passes through the answer doesn't count.
-pub live is_solved = @gesture is none and @clues.fit(@board)
+pub live is_solved = not @is_workshop and @gesture is none and @clues.fit(@board)
 pub live can_undo = @history.can_undo() and not @is_solved
 pub live can_redo = @history.can_redo() and not @is_solved
 
 pub fn open(next: Place) {
   @place = next
-  @scene = next.staging()
-  @puzzle = @scene.puzzle()
+  @is_rehearsing = false
   @lamp = :center
   @pointed = none
   restore_board()
@@ -53,7 +88,7 @@ fn restore_board() {
 
 // Another tab has saved. If it changed these panes, Undo mustn't erase its work.
 fn catch_up() {
-  if @record.board(@place, @scene.wall) != (@gesture?.before else @board) { restore_board() }
+  if @record.board(@place, @scene.wall) != @settled_board { restore_board() }
 }
 
 // Every move ends here.
@@ -67,6 +102,9 @@ fn finish_move() {
 }
 
 pub fn choose_tool(mark: Mark) { @tool = mark }
+pub fn rehearse(is_on: Bool) { @is_rehearsing = is_on }
+pub fn choose_motion(motion: Motion) { @chosen_motion = motion }
+pub fn choose_gel(gel: Gel) { @chosen_gel = gel }
 
 pub fn move_lamp(to: Lamp) {
   @lamp = to
@@ -77,8 +115,12 @@ pub fn point_at(target: Target?) { @pointed = target }
 
 pub fn begin_stroke(target: Target, mark: Mark) {
   end_stroke()
-  if @is_solved { return }
-  @gesture = Gesture { stroke: Stroke.starting_at(target, mark, @board), before: @board }
+  if @is_solved or @is_rehearsing { return }
+
+  // There's nothing to rule out in the workshop.
+  if @is_workshop and target is :spot(_) { return }
+  stroke = Stroke.starting_at(target, if @is_workshop { :paper } else { mark }, @board)
+  @gesture = Gesture { stroke, before: @board }
   continue_stroke(target)
 }
 

@@ -1,18 +1,11 @@
 // The rules of the puzzle, and the key to the wall's colors.
-import icons { Icon }
-import widgets/dialog
 import widgets/shortcuts
 import ./keyboard
+import ./notice { Notice }
 import ./rules/optics { Depth }
 
 pub view Help(on.close) {
-  <dialog.Dialog class="help" aria-label="How to play" on.close={on.close()}>
-    <header>
-      <h2>"How to play"</h2>
-      <button class="ghost icon" aria-label="Close" on.click={on.close()}>
-        <Icon name={icons.x}/>
-      </button>
-    </header>
+  <Notice class="help" heading="How to play" on.close={on.close()}>
     <p>
       "Three panes of glass stand between a lamp and a wall. You see parts of the wall with the "
       "lamp in three places. Put paper on the panes so that it casts just those shadows, with the "
@@ -44,7 +37,7 @@ pub view Help(on.close) {
       </p>
       <shortcuts.Sheet commands={keyboard.commands}/>
     </details>
-  </dialog.Dialog>
+  </Notice>
 }
 
 // A square's shadow, which shifts as it would if the lamp went to and fro.

@@ -25,7 +25,7 @@
 .tickets a:hover > :first-child { filter: brightness(1.15); }
 .tickets a[aria-current] > :first-child { outline: 2px solid #ffd98a; outline-offset: 2px; }
 
-.improviser {
+.extra {
   display: flex;
   flex-flow: row wrap;
   align-items: center;
@@ -34,6 +34,6 @@
   padding-top: 1rem;
   border-top: 1px solid #ffffff1c;
 }
-.improviser p { display: grid; flex: 1 1 16rem; margin: 0; }
-.improviser select { width: auto; }
-.improviser button { margin: 0; align-self: center; }
+.extra p { display: grid; flex: 1 1 16rem; margin: 0; }
+.extra select { width: auto; }
+.extra :is(button, a) { margin: 0; align-self: center; }

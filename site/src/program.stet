@@ -1,8 +1,7 @@
 // The list of scenes, and the way to puzzles beyond them.
-import icons { Icon }
-import widgets/dialog
 import ./game
 import ./navigation { improvise, link_to }
+import ./notice { Notice }
 import ./rules/optics { Offset, Wall }
 import ./rules/place { SceneNumber }
 import ./rules/scenes { Scene, scenes }
@@ -11,21 +10,24 @@ import ./rules/setter { Level }
 pub view Program(on.close) {
   live solved_count = game.record.solved.count(number => SceneNumber.of(number) is not none)
 
-  <dialog.Dialog class="program" aria-label="Program" on.close={on.close()}>
-    <header>
-      <h2>"Tonight's program"</h2>
-      <p class="muted">"{@solved_count} of {scenes.size} solved"</p>
-      <button class="ghost icon" aria-label="Close" on.click={on.close()}>
-        <Icon name={icons.x}/>
-      </button>
-    </header>
+  <Notice class="program" heading="Tonight's program" on.close={on.close()}>
+    <p class="muted">"{@solved_count} of {scenes.size} solved"</p>
     <ol class="tickets">
       for i, scene in scenes key i {
         <li><Ticket number={i + 1} scene={scene} on.choose={on.close()}/></li>
       }
     </ol>
     <Improviser on.choose={on.close()}/>
-  </dialog.Dialog>
+    <div class="extra">
+      <p>
+        <b>"Cut your own"</b>
+        <small>"Make a shadow play, and send it to a friend as a puzzle."</small>
+      </p>
+      <a class="button" href={link_to(:workshop(:medium))} on.click={on.close()}>
+        "Open the workshop"
+      </a>
+    </div>
+  </Notice>
 }
 
 view Ticket(number: SceneNumber, scene: Scene, on.choose) {
@@ -67,7 +69,7 @@ view Improviser(on.choose) {
   var level = Level.tricky
 
   <form
-    class="improviser"
+    class="extra"
     on.submit={
       improvise(@wall, @level)
       on.choose()

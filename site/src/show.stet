@@ -8,7 +8,7 @@ import ./rules/optics { Offset }
 const step_time = 380ms
 const furthest_step = 14
 
-pub live is_on = game.is_solved
+pub live is_on = game.is_solved or game.is_rehearsing
 
 // This goes from 0 to 1 as the workbench turns into a theater, and on to 2 as the curtains open.
 pub var entrance = 0.0
@@ -19,8 +19,8 @@ var last_lamp = Offset {}
 // How far the wall has faded from the last lamp's shadows to this one's.
 var fade = 1.0
 
-live was_dark = game.board.silhouette(game.scene.wall, @last_lamp)
-live is_dark = game.board.silhouette(game.scene.wall, @lamp)
+live was_dark = game.cast.silhouette(game.scene.wall, @last_lamp)
+live is_dark = game.cast.silhouette(game.scene.wall, @lamp)
 
 pub live frame = Frame {
   gel: game.scene.gel,
@@ -35,7 +35,7 @@ pub live lamp_steps = Point {
 fn mix(from: Int, to: Int, share: F64) -> F64 { F64(from) + F64(to - from) * share }
 
 task enter {
-  restart on @is_on, game.scene
+  restart on @is_on, game.place
 
   @entrance = 0.0
   @lamp = Offset {}
@@ -44,15 +44,16 @@ task enter {
   if not @is_on { return }
 
   // The player gets a moment to see the last square fall into place.
-  await sleep(500ms)
+  if game.is_solved { await sleep(500ms) }
   await ease(900ms, share => @entrance = share)
   await ease(900ms, share => @entrance = 1.0 + share)
 }
 
 task perform {
   run while @entrance == 2.0 and not @is_paused
+  restart on game.scene.motion, game.cast
 
-  path = game.scene.motion.path(game.board, game.scene.wall)
+  path = game.scene.motion.path(game.cast, game.scene.wall)
   var step = path.find(@lamp) else path.size - 1
   loop {
     await sleep(step_time)

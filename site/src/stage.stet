@@ -17,7 +17,12 @@ live shape = if @window_size.0 < @window_size.1 { Shape.tall } else { Shape.wide
 live layout = workbench(@shape, game.scene.wall)
 
 live performance: Performance? = if show.entrance > 0.0 {
-  Performance { entrance: show.entrance, lamp_steps: show.lamp_steps, frame: show.frame }
+  Performance {
+    entrance: show.entrance,
+    lamp_steps: show.lamp_steps,
+    cast: game.cast,
+    frame: show.frame,
+  }
 } else {
   none
 }
@@ -26,6 +31,7 @@ live picture = Picture {
   layout: @layout,
   clues: game.clues,
   board: game.board,
+  doomed: game.doomed,
   lamp: game.lamp,
   lamp_x: animation.lamp_x,
   pointed: game.pointed,
@@ -66,7 +72,7 @@ pub view Stage() {
     if @performance is none {
       for lamp in Lamp.all { <LampButton lamp={lamp}/> }
       for depth in Depth.all { <PaneLabel depth={depth}/> }
-      if @shape == :wide {
+      if @shape == :wide and not game.is_workshop {
         <Pinned at={Point { x: 905.0, y: 44.0 }}><Legend/></Pinned>
       }
     }
@@ -93,10 +99,16 @@ view PaneLabel(depth: Depth) {
   }
 
   <Pinned at={@place}>
-    <p class="tally {depth.name}" class.met={@placed == @quota} class.over={@placed > @quota}>
+    <p
+      class="tally {depth.name}"
+      class.met={@placed == @quota and not game.is_workshop}
+      class.over={@placed > @quota}
+    >
       <span>{depth.label}</span>
       " "
-      <b>"{@placed} of {@quota}"</b>
+      <b>
+        if game.is_workshop { "{@placed}" } else { "{@placed} of {@quota}" }
+      </b>
     </p>
   </Pinned>
 }

@@ -64,6 +64,12 @@ fn paint_paper(pen: Pen, plane: Plane, cell: Cell) {
   brush.fill(pen, [curl[0], curl[0] + curl[2] - corner, curl[2]], "rgb(255 255 255 / 0.5)")
 }
 
+pub fn paint_doomed(pen: Pen, layout: Layout, cell: Cell) {
+  plane = layout.pane(cell.depth)
+  brush.fill(pen, plane.patch(cell.column, cell.row, 1, margin: 0.05), brush.mistake)
+  brush.cross(pen, plane, cell.column, cell.row, 0.25, "white")
+}
+
 // A brass post holds each part up, and fades into the dark of the room.
 pub fn paint_post(pen: Pen, top: Point) {
   metal = pen.create_linear_gradient(0, top.y, 0, top.y + 70.0)

@@ -3,7 +3,7 @@ import browser
 import ../rules/clues { Clues }
 import ../rules/hints { Hint }
 import ../rules/moves { Target }
-import ../rules/optics { Lamp }
+import ../rules/optics { Cell, Lamp }
 import ../rules/panes { Panes }
 import ./bench
 import ./brush { Pen }
@@ -18,6 +18,8 @@ pub data Picture {
   layout: Layout,
   clues: Clues,
   board: Panes,
+  // These are crossed out, since the setter will remove them.
+  doomed: List<Cell>,
   lamp: Lamp,
   lamp_x: F64,
   pointed: Target?,
@@ -32,6 +34,7 @@ pub data Performance {
   // open.
   entrance: F64,
   lamp_steps: Point,
+  cast: Panes,
   frame: Frame,
 }
 
@@ -53,6 +56,7 @@ fn paint_workbench(pen: Pen, picture: Picture) {
   walls.paint_frame(pen, layout.wall, brush.wood)
   walls.paint_clues(pen, layout.wall, picture.lamp, picture.clues, picture.board)
   bench.paint_panes(pen, layout, picture.clues.wall, picture.board)
+  for cell in picture.doomed { bench.paint_doomed(pen, layout, cell) }
   bench.paint_rail(pen, layout)
   bench.paint_lamp(pen, lamp)
 }
@@ -89,7 +93,7 @@ fn paint_performance(pen: Pen, picture: Picture, performance: Performance) {
 
   opening = performance.entrance - moved
   brush.faded(pen, moved.powi(4), () => theater.paint_curtains(pen, layout.wall, opening))
-  bench.paint_panes(pen, layout, wall, Panes.with_paper(picture.board.squares(wall)))
+  bench.paint_panes(pen, layout, wall, performance.cast)
   bench.paint_lamp(pen, lamp)
 }
 

@@ -2,6 +2,7 @@
 import ./design { Design }
 import ./motion { Motion }
 import ./optics { Wall }
+import ./panes { Panes }
 import ./scenes { Gel, Scene, scenes }
 import ./setter { Level, scatter, trimmed }
 
@@ -11,12 +12,14 @@ pub type Place =
   | scene(number: SceneNumber)
   | improvised(wall: Wall, level: Level, seed: u32)
   | shared(design: Design)
+  | workshop(wall: Wall)
 
 pub fn Place.code(self) -> Text {
   match self {
     :scene(number) => "{number}"
     :improvised(wall, level, seed) => "improvised-{wall.name}-{level.name}-{seed}"
     :shared(design) => "cut-{design.code()}"
+    :workshop(wall) => "workshop-{wall.name}"
   }
 }
 
@@ -29,6 +32,7 @@ pub fn Place.from_code(code: Str) -> Place? {
       try Level.from_name(level),
       try u32.of(try seed.to_int()),
     )
+    ["workshop", wall] => :workshop(try Wall.from_name(wall))
     else => none
   }
 }
@@ -54,6 +58,15 @@ pub fn Place.staging(self) -> Scene {
       motion: design.motion,
       gel: design.gel,
       panes: design.panes,
+    }
+    :workshop(wall) => Scene {
+      title: "Workshop",
+      caption: "",
+      wall,
+      level: :gentle,
+      motion: :sway,
+      gel: :dusk,
+      panes: Panes(),
     }
   }
 }

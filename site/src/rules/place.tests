@@ -2,7 +2,12 @@ import ./optics { Depth }
 
 test "a place's code leads back to it" (number: SceneNumber, wall: Wall, level: Level, seed: u32) {
   design = Design { wall, level, motion: :hop, gel: :sea, panes: scatter(wall, seed) }
-  for place in [Place.scene(number), Place.improvised(wall, level, seed), Place.shared(design)] {
+  for place in [
+    Place.scene(number),
+    Place.improvised(wall, level, seed),
+    Place.shared(design),
+    Place.workshop(wall),
+  ] {
     expect Place.from_code(place.code()) == place
   }
 }

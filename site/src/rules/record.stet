@@ -5,7 +5,7 @@ import ./panes { Mark, Panes }
 import ./place { Place, SceneNumber }
 import ./scenes { scenes }
 
-// There's no end to puzzles from outside the program, so only the latest are kept.
+// There's no end to improvised and shared puzzles, so only the latest are kept.
 const most_extra_boards = 30
 
 // `marks` has a letter for each of the wall's cells.
@@ -46,7 +46,9 @@ pub fn Record.keep_board(edit self, place: Place, wall: Wall, board: Panes) {
   }
 }
 
-fn is_extra(saved: SavedBoard) -> Bool { Place.from_code(saved.code) is not some(:scene(_)) }
+fn is_extra(saved: SavedBoard) -> Bool {
+  Place.from_code(saved.code) is not some(:scene(_) | :workshop(_))
+}
 
 pub fn Record.mark_solved(edit self, place: Place) {
   if place is :scene(number) and not @solved.has(number) { @solved.push(number) }

@@ -6,13 +6,13 @@ import ./puzzle { Puzzle }
 import ./setter { Level, set_puzzle }
 
 // The colored glass that's put over the lamp for a shadow play, from the wall's top to its foot.
-pub table Gel | top: Literal | foot: Literal {
-  dusk        | "#f2789f"    | "#ffd98a"
-  noon        | "#7cc7f2"    | "#fff1c2"
-  moon        | "#7f8ff0"    | "#d9e6ff"
-  sea         | "#b7f3e4"    | "#2fa3c4"
-  meadow      | "#fff3b0"    | "#8fd694"
-  ember       | "#ffd36b"    | "#f5703b"
+pub table Gel | label: Str | top: Literal | foot: Literal {
+  dusk        | "Dusk"     | "#f2789f"    | "#ffd98a"
+  noon        | "Noon"     | "#7cc7f2"    | "#fff1c2"
+  moon        | "Moon"     | "#7f8ff0"    | "#d9e6ff"
+  sea         | "Sea"      | "#b7f3e4"    | "#2fa3c4"
+  meadow      | "Meadow"   | "#fff3b0"    | "#8fd694"
+  ember       | "Ember"    | "#ffd36b"    | "#f5703b"
 }
 
 pub data Scene {

@@ -1,0 +1,104 @@
+// The controls with which someone cuts a puzzle of their own, and sends it to a friend.
+import browser
+import router
+import widgets/toasts
+import ./controls { HistoryButtons, PauseButton }
+import ./game
+import ./navigation { link_to }
+import ./notice { Notice }
+import ./rules/design { Design }
+import ./rules/motion { Motion }
+import ./rules/optics { Wall }
+import ./rules/place { Place }
+import ./rules/scenes { Gel }
+import ./rules/setter { Level }
+
+live kept_count = game.cast.squares(game.scene.wall).size
+
+live verdict = if game.is_rehearsing {
+  "Choose how the shadows move, and the color of the light."
+} else if not game.doomed.is_empty() {
+  squares = game.doomed.size.with_noun("crossed-out square", "crossed-out squares")
+  "The setter will remove {squares}, which a player couldn't find."
+} else if @kept_count == 0 {
+  "Put paper on the panes to make a puzzle of your own."
+} else {
+  "The three views show all of your paper."
+}
+
+pub view WorkshopControls() {
+  var is_sharing = false
+
+  <footer>
+    <div class="words">
+      <p role="status">{@verdict}</p>
+      <p class="aside">"Far squares make the scenery, and nearer ones are the actors."</p>
+    </div>
+    <div class="tools">
+      if game.is_rehearsing { <RehearsalTools/> } else { <CuttingTools/> }
+      <button class="primary" disabled={@kept_count == 0} on.click={@is_sharing = true}>
+        "Share"
+      </button>
+    </div>
+    if @is_sharing { <Share on.close={@is_sharing = false}/> }
+  </footer>
+}
+
+view CuttingTools() {
+  <select
+    aria-label="Wall"
+    value={game.scene.wall}
+    on.change={router.push(link_to(:workshop(value)))}
+  >
+    for choice in Wall.all { <option value={choice.name}>{choice.label}</option> }
+  </select>
+  <HistoryButtons/>
+  <button disabled={@kept_count == 0} on.click={game.rehearse(true)}>"Rehearse"</button>
+}
+
+view RehearsalTools() {
+  <select aria-label="Motion" value={game.scene.motion} on.change={game.choose_motion(value)}>
+    for choice in Motion.all { <option value={choice.name}>{choice.label}</option> }
+  </select>
+  <select aria-label="Light" value={game.scene.gel} on.change={game.choose_gel(value)}>
+    for choice in Gel.all { <option value={choice.name}>{choice.label}</option> }
+  </select>
+  <PauseButton/>
+  <button on.click={game.rehearse(false)}>"Edit"</button>
+}
+
+view Share(on.close) {
+  var level = Level.tricky
+  live place = Place.shared(Design {
+    wall: game.scene.wall,
+    level: @level,
+    motion: game.scene.motion,
+    gel: game.scene.gel,
+    panes: game.cast,
+  })
+
+  <Notice heading="Share your puzzle" on.close={on.close()}>
+    <p>
+      "The link holds the whole puzzle. The setter covers parts of the wall, and leaves just one answer."
+    </p>
+    <label>
+      "Level"
+      <select value={edit @level}>
+        for choice in Level.all { <option value={choice.name}>{choice.label}</option> }
+      </select>
+    </label>
+    <footer>
+      <a class="button" href={link_to(@place)}>"Try it"</a>
+      <button class="primary" on.click={await copy_link(@place)}>"Copy the link"</button>
+    </footer>
+  </Notice>
+}
+
+fn copy_link(place: Place) {
+  link = "{window.location.origin}{window.location.pathname}?play={place.code()}"
+  if await Clipboard.write(link) {
+    toasts.show("The link is copied.", kind: :success)
+  } else {
+    toasts.show("This browser wouldn't copy it. Press Try it, and copy the address.", kind: :error)
+  }
+}

@@ -1,0 +1,63 @@
+import test_tabs { css, open_tab, wait }
+import ./player { Player, far, near }
+
+with test_tabs
+
+// The far square in the top row is hidden by the two near ones under every lamp.
+fn cut_draft() -> Player {
+  player = Player { tab: open_tab("/?play=workshop-small") }
+  for cell in [near(1, 0), near(2, 0), far(4, 0), far(0, 5)] { player.click(cell) }
+  player
+}
+
+test "the workshop starts empty, with nothing to share" {
+  player = Player { tab: open_tab("/"), wall: :medium }
+  player.tab.click("Program")
+  player.tab.click("Open the workshop")
+  expect player.status() == "Put paper on the panes to make a puzzle of your own."
+  expect player.tab.is_disabled("Share") and player.tab.is_disabled("Rehearse")
+  player.tab.press("h")
+  player.click_at(player.layout().wall.middle_of(0, 0))
+  expect player.tab.is_disabled("Undo")
+}
+
+test "the wall shows the draft's shadows, and a hidden square is crossed out until it shows" {
+  player = cut_draft()
+  expect player.tallies() == ["2", "0", "2"]
+  expect player.read_view(:right)
+    == ["#####...", "#####...", "#####...", "........", "........", "#......."]
+  expect player.status()
+    == "The setter will remove 1 crossed-out square, which a player couldn't find."
+  expect player.color_at(player.layout().pane(:far).at(4.5, 0.2)) == "#e5484d"
+  player.click(near(2, 0))
+  expect player.status() == "The three views show all of your paper."
+}
+
+test "each wall has a draft of its own" {
+  player = cut_draft()
+  player.tab.type("Wall", "Large")
+  expect player.tallies() == ["0", "0", "0"]
+  player.tab.type("Wall", "Small")
+  expect player.tallies() == ["2", "0", "2"]
+}
+
+test "a friend gets the puzzle as it was rehearsed, without its hidden square" {
+  maker = cut_draft()
+  maker.tab.click("Rehearse")
+  maker.click(near(0, 0))
+  maker.tab.type("Motion", "Rise")
+  maker.tab.type("Light", "Sea")
+  maker.tab.click("Share")
+  maker.tab.type("Level", "Fiendish")
+  maker.tab.click("Copy the link")
+  (_, query) = (maker.tab.copied() else "").cut('?')
+  expect query == "play=cut-small-fiendish-rise-sea-060000000000008000"
+
+  friend = Player { tab: open_tab("/?{query else ""}", browser: "friend") }
+  expect friend.tallies() == ["0 of 2", "0 of 0", "0 of 1"]
+  maker.tab.click("Try it")
+  expect maker.tallies() == friend.tallies()
+  maker.tab.back()
+  maker.tab.click("Rehearse")
+  expect maker.tab.value("Motion") == "rise"
+}
