@@ -55,7 +55,7 @@ main { container-type: size; display: grid; place-items: center; min-height: 24r
 .tally.met { background: var(--paper); color: var(--room); }
 .tally.met b { color: inherit; }
 .tally.over { background: #c62f35; border-color: #c62f35; color: white; }
-.tall .tally { display: grid; translate: 0.7em -50%; padding: 0.2em 0.4em; border-radius: 0.5em; line-height: 1.25; font-size: 0.9em; }
+.tall .tally { display: grid; translate: 0.55em -50%; padding: 0.2em 0.3em; border-radius: 0.5em; line-height: 1.25; font-size: 0.9em; }
 
 .house > footer {
   display: flex;
@@ -85,7 +85,7 @@ dialog > header h2 { flex: 1; margin: 0; font-size: 1.5rem; font-weight: 500; co
 
 /* An upright window gets the tall stage, and scrolls rather than make it too small for a finger. */
 @media (orientation: portrait) {
-  main { min-height: min(100vw * 740 / 380 - 3rem, 46rem); }
+  main { min-height: min(100vw * 740 / 380, 41.5rem); }
   .house { background: radial-gradient(ellipse 90% 45% at 50% 82%, #2e2027, transparent), var(--room); }
   .house > footer { position: sticky; bottom: 0; }
 }
@@ -97,10 +97,13 @@ dialog > header h2 { flex: 1; margin: 0; font-size: 1.5rem; font-weight: 500; co
   .house > header button { grid-row: 1 / 3; }
 
   .house > footer { flex-direction: column; align-items: stretch; gap: 0.3rem; min-height: 0; padding: 0.3rem 0.8rem 0.5rem; }
+  .words { flex: none; min-height: 3.8rem; align-content: center; }
   .words [role="status"], .words .hint { font-size: 0.88rem; }
   .words .caption { font-size: 1.15rem; }
   .words .aside { font-size: 0.78rem; line-height: 1.3; }
-  .tools { justify-content: space-between; gap: 0.2rem; }
+  .tools { flex-wrap: wrap; justify-content: space-between; gap: 0.2rem; }
+  .tools .segmented svg { display: none; }
+  .tools > button:not(.icon) { min-width: 0; padding-inline: 0.6rem; }
 
   /* These buttons keep only their icons, and their words are left for screen readers. */
   .folding span { position: absolute; clip-path: inset(50%); width: 1px; overflow: hidden; }

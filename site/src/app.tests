@@ -1,8 +1,65 @@
-import test_tabs { css, open_tab }
+import test_tabs { css, open_blank_tab, open_tab, wait }
+import ./paint/plane { Point }
+import ./player { Player, far, middle, near }
 
 with test_tabs
 
-test "the page opens on the stage" {
+fn open_phone(address: Str) -> Player {
+  tab = open_blank_tab()
+  tab.add_touch_screen()
+  tab.resize(390, 844, pixel_ratio: 2.0)
+  tab.visit(address)
+  Player { tab, shape: :tall }
+}
+
+fn tap(player: Player, point: Point) {
+  pixel = player.pixel(point)
+  player.tab.finger_down(css("#stage"), pixel.x, pixel.y)
+  player.tab.finger_up()
+}
+
+test "the page opens on the first scene" {
   tab = open_tab("/")
   expect tab.texts(css("h1")) == ["Cutouts Near the Lamp"] and tab.is_visible(css("canvas"))
+  expect tab.title() == "1. First Steps · Cutouts Near the Lamp"
+}
+
+test "a puzzle can be solved on a phone, where a tap on a view only moves the lamp" {
+  player = open_phone("/")
+  tap(player, player.layout().view_from(:right).middle_of(3, 1))
+  expect player.tab.texts(css(".lamp[aria-pressed=true]")) == ["Right lamp"]
+  expect player.tab.is_disabled("Undo")
+  expect player.read_wall(player.layout().wall)[0] == ".....o??"
+
+  for cell in [near(1, 1), middle(3, 2), far(5, 0), far(0, 1), far(7, 2)] {
+    tap(player, player.middle_of(cell))
+  }
+
+  expect player.tab.is_visible("Next")
+}
+
+test "everything fits on a phone, and the canvas has a pixel for each of the screen's" {
+  player = open_phone(each("/?play=10", "/?play=workshop-large"))
+  tab = player.tab
+  expect not tab.overflows_horizontally(css("html"))
+  stage = tab.bounding_box(css("#stage"))
+  expect not stage.overlaps(tab.bounding_box(css("footer")))
+  expect ((tab.attribute(css("#stage"), "width") else "").to_float() else 0.0).is_near(
+    stage.width * 2.0,
+    2.0,
+  )
+}
+
+test "the stage is drawn again when the window turns" {
+  tab = open_tab("/")
+  tab.resize(600, 900)
+  wait(100ms)
+  expect Player { tab, shape: :tall }.read_view(:left)[0] == ".....o.."
+}
+
+test "the page stands up to being used at random" {
+  set_time_limit(2m)
+  tab = open_tab(each("/", "/?play=workshop-small"))
+  tab.run_random_steps(60)
+  expect tab.is_visible(css("canvas"))
 }

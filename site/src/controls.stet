@@ -7,7 +7,7 @@ import ./show
 
 live aside = match game.pointed {
   some(target) => describe(target, game.clues, game.board)
-  none => "Press a pane to place paper. Nearer squares cast larger shadows, which shift further as the lamp moves."
+  none => "Press a pane to place paper. Nearer squares cast larger shadows."
 }
 
 pub view Controls() {

@@ -37,3 +37,8 @@
 .extra p { display: grid; flex: 1 1 16rem; margin: 0; }
 .extra select { width: auto; }
 .extra :is(button, a) { margin: 0; align-self: center; }
+
+@media (max-width: 30rem) {
+  .tickets { grid-template-columns: repeat(3, 1fr); gap: 0.7rem 0.5rem; }
+  .tickets a { font-size: 0.75rem; line-height: 1.25; }
+}

@@ -127,14 +127,14 @@ fn tall_workbench(wall: Wall) -> Layout {
   Layout {
     shape: :tall,
     views: [65.0, 190.0, 315.0].map(x => hung(flat(wall.columns, wall.rows, 114.0, 84.0), x, 32.0)),
-    lamp: Point { x: 190.0, y: 712.0 },
+    lamp: Point { x: 190.0, y: 706.0 },
     lamp_step: Point { x: 34.0 },
     panes: [
-      hung(flat_pane(wall, :near, 66.0), 190.0, 620.0),
-      hung(flat_pane(wall, :middle, 105.0), 190.0, 503.0),
-      hung(flat_pane(wall, :far, 189.0), 190.0, 302.0),
+      hung(flat_pane(wall, :near, 66.0), 190.0, 616.0),
+      hung(flat_pane(wall, :middle, 105.0), 190.0, 499.0),
+      hung(flat_pane(wall, :far, 180.0), 190.0, 307.0),
     ],
-    wall: hung(flat(wall.columns, wall.rows, 340.0, 153.0), 190.0, 133.0),
+    wall: hung(flat(wall.columns, wall.rows, 340.0, 159.0), 190.0, 133.0),
   }
 }
 
