@@ -26,11 +26,21 @@ pub fn Clues.sight(self, spot: Spot) -> Sight {
 
 // Whether this paper solves the puzzle.
 pub fn Clues.fit(self, panes: Panes) -> Bool {
-  // Any lit spot clears a whole ray.
+  // Any lit spot clears a whole ray, a dark one has paper on its ray, and the counts are exact.
   claim if result {
     every spot in @lit {
       every depth: Depth { not panes.has_paper(spot.crossing(depth)) }
     }
+  }
+
+  claim if result {
+    every spot in @dark {
+      any depth: Depth { panes.has_paper(spot.crossing(depth)) }
+    }
+  }
+
+  claim if result {
+    every depth: Depth { panes.paper_count(depth) == @quota(depth) }
   }
 
   @lit.all(spot => not panes.shades(spot))

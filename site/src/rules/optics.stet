@@ -95,17 +95,35 @@ pub fn Wall.pane_columns(self, depth: Depth) -> Int {
 
 pub fn Wall.pane_rows(self, depth: Depth) -> Int { @rows.ceil_div(depth.scale) }
 
+pub spec fn Wall.has_cell(self, cell: Cell) -> Bool {
+  cell.column < @pane_columns(cell.depth) and cell.row < @pane_rows(cell.depth)
+}
+
 pub proof fn panes_catch_every_ray(wall: Wall, spot: Spot, depth: Depth) {
   require spot.column < wall.columns and spot.row < wall.rows
-  claim spot.crossing(depth).column < wall.pane_columns(depth)
-  claim spot.crossing(depth).row < wall.pane_rows(depth)
+  claim wall.has_cell(spot.crossing(depth))
 }
 
 // One pane's cells, in reading order.
 pub fn Wall.pane(self, depth: Depth) -> List<Cell> {
+  claim every cell: Cell {
+    result.has(cell) == (cell.depth == depth and @has_cell(cell))
+  }
+
   var cells = List<Cell>()
   for row in 0..@pane_rows(depth) {
-    for column in 0..@pane_columns(depth) { cells.push(Cell { depth, column, row }) }
+    invariant every cell: Cell {
+      cells.has(cell) == (cell.depth == depth and @has_cell(cell) and cell.row < row)
+    }
+
+    for column in 0..@pane_columns(depth) {
+      invariant every cell: Cell {
+        cells.has(cell)
+          == (cell.depth == depth and @has_cell(cell) and (cell.row, cell.column) < (row, column))
+      }
+
+      cells.push(Cell { depth, column, row })
+    }
   }
 
   cells
@@ -121,5 +139,10 @@ pub fn Wall.spots_under(self, lamp: Lamp) -> List<Spot> {
   spots
 }
 
-pub fn Wall.cells(self) -> List<Cell> { Depth.all.flat_map(depth => @pane(depth)) }
+pub fn Wall.cells(self) -> List<Cell> {
+  claim every cell: Cell { result.has(cell) == @has_cell(cell) }
+
+  @pane(:near) + @pane(:middle) + @pane(:far)
+}
+
 pub fn Wall.spots(self) -> List<Spot> { Lamp.all.flat_map(lamp => @spots_under(lamp)) }

@@ -53,6 +53,10 @@ pub fn Panes.paper_count(self, depth: Depth) -> Int {
 }
 
 pub fn Panes.squares(self, wall: Wall) -> List<Cell> {
+  claim every cell: Cell {
+    result.has(cell) == (wall.has_cell(cell) and @has_paper(cell))
+  }
+
   wall.cells().filter(cell => @has_paper(cell))
 }
 

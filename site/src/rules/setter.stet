@@ -29,6 +29,8 @@ pub fn set_puzzle(draft: Panes, wall: Wall, level: Level, seed: Int) -> Puzzle {
 
 // The squares of a draft that can be worked out from the three views.
 pub fn trimmed(draft: Panes, wall: Wall) -> Panes {
+  claim every cell in result.squares(wall) { not result.is_hidden(cell, wall.spots()) }
+
   spots = wall.spots()
   var panes = Panes.with_paper(draft.squares(wall))
   loop {
