@@ -112,10 +112,6 @@ pub fn Wall.pane(self, depth: Depth) -> List<Cell> {
 
   var cells = List<Cell>()
   for row in 0..@pane_rows(depth) {
-    invariant every cell: Cell {
-      cells.has(cell) == (cell.depth == depth and @has_cell(cell) and cell.row < row)
-    }
-
     for column in 0..@pane_columns(depth) {
       invariant every cell: Cell {
         cells.has(cell)

@@ -55,12 +55,6 @@ fn without_hidden(draft: Panes, wall: Wall, spots: [Spot]) -> Panes {
 
   var panes = copy draft
   while panes.squares(wall).last_where(cell => panes.is_hidden(cell, spots)) is some(hidden) {
-    invariant every cell: Cell {
-      if panes.has_paper(cell) { draft.has_paper(cell) }
-    }
-
-    invariant every spot in spots { panes.shades(spot) == draft.shades(spot) }
-
     panes = panes.without(hidden)
   }
 

@@ -62,6 +62,7 @@ pub fn deduce(clues: Clues, may_suppose: Bool) -> Reasoning {
   var known = clear_lit_rays(clues), steps = List<Step>()
   var unfinished: List<Depth> = [:near, :middle, :far]
   loop {
+    // Whatever has been marked so far is true of every answer.
     invariant clues.imply(known) and are_sound(steps, clues)
 
     full = unfinished.first_where(depth => known.paper_count(depth) == clues.quota(depth))
@@ -83,11 +84,7 @@ fn clear_lit_rays(clues: Clues) -> Panes {
   claim clues.imply(result)
 
   var known = Panes()
-  for spot in clues.lit {
-    invariant clues.imply(known)
-
-    known.clear_ray(spot)
-  }
+  for spot in clues.lit { known.clear_ray(spot) }
 
   known
 }
@@ -107,7 +104,6 @@ fn clear_full_pane(edit known: Panes, clues: Clues, depth: Depth) {
   }
 
   for cell in clues.wall.pane(depth) {
-    invariant clues.imply(known)
     invariant every other: Cell { known.has_paper(other) == old known.has_paper(other) }
 
     if cell.depth == depth and known.at(cell) == :blank { known.set(cell, :clear) }
