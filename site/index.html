@@ -6,6 +6,7 @@
   <title>Cutouts Near the Lamp</title>
   <meta name="description" content="A puzzle of paper, glass and shadows. Work out where the squares are, and watch them put on a play.">
   <meta name="theme-color" content="#120e1a">
+  <link rel="icon" href="icon.svg">
   %SCRIPTS%
   %STYLES%
 </head>

@@ -18,26 +18,48 @@
 }
 
 .house > header { display: flex; align-items: center; gap: 0.5rem; padding: 0.6rem 1.5rem; }
-.house > footer { min-height: 6rem; }
 h1 { margin: 0; font-size: 1.45rem; font-weight: 500; color: #ffe9bd; }
+.house > header h2 {
+  flex: 1;
+  margin: 0 0 0 1rem;
+  font-size: 1.15rem;
+  font-weight: 400;
+  color: #d9cde4;
+}
+.house > header h2 small {
+  display: inline;
+  margin-left: 0.4rem;
+  font: 0.8rem var(--font-sans);
+  color: #a99cb5;
+}
 
 main { container-type: size; display: grid; place-items: center; min-height: 24rem; }
 
 /* These proportions are those of Shape, in src/paint/layout.stet. */
-.stage { position: relative; }
+.stage { position: relative; container-type: inline-size; user-select: none; }
 .stage.wide { aspect-ratio: 1240 / 620; width: min(100cqw, 100cqh * 1240 / 620); }
 .stage.tall { aspect-ratio: 380 / 740; width: min(100cqw, 100cqh * 380 / 740); }
-.stage canvas { position: absolute; inset: 0; width: 100%; height: 100%; }
-.stage canvas { touch-action: pan-y pinch-zoom; }
+.stage canvas {
+  position: absolute;
+  inset: 0;
+  width: 100%;
+  height: 100%;
+  touch-action: pan-y pinch-zoom;
+}
+.stage.playing canvas { cursor: grab; }
 
 /* Labels are sized with the stage, so that they keep to the room that the layout leaves them. */
-.stage { container-type: inline-size; user-select: none; }
 .pinned { position: absolute; width: 0; height: 0; font-size: clamp(0.65rem, 1.2cqw, 1.3rem); }
 .tall .pinned { font-size: 3.3cqw; }
 .pinned > * { position: absolute; margin: 0; white-space: nowrap; font-size: inherit; }
 
 .lamp { translate: -50% calc(-100% - 0.55em); padding: 0.1em 0.7em; color: #a99cb5; }
 .lamp[aria-pressed="true"] { color: #ffd98a; }
+
+/* These match paper_color, in src/paint/brush.stet. */
+.near { --paper: #ff8fb1; }
+.middle { --paper: #5fd6b0; }
+.far { --paper: #b9a3ff; }
 
 .tally {
   translate: -50% 0;
@@ -48,19 +70,24 @@ main { container-type: size; display: grid; place-items: center; min-height: 24r
   color: var(--paper);
   pointer-events: none;
 }
-.near { --paper: #ff8fb1; }
-.middle { --paper: #5fd6b0; }
-.far { --paper: #b9a3ff; }
 .tally b { color: #fff6e3; font-weight: 600; font-variant-numeric: tabular-nums; }
 .tally.met { background: var(--paper); color: var(--room); }
 .tally.met b { color: inherit; }
 .tally.over { background: #c62f35; border-color: #c62f35; color: white; }
-.tall .tally { display: grid; translate: 0.55em -50%; padding: 0.2em 0.3em; border-radius: 0.5em; line-height: 1.25; font-size: 0.9em; }
+.tall .tally {
+  display: grid;
+  translate: 0.55em -50%;
+  padding: 0.2em 0.3em;
+  border-radius: 0.5em;
+  line-height: 1.25;
+  font-size: 0.9em;
+}
 
 .house > footer {
   display: flex;
   align-items: center;
   gap: 0.5rem 2rem;
+  min-height: 6rem;
   padding: 0.5rem 1.5rem;
   border-top: 1px solid #ffffff14;
   background: #0d0a14;
@@ -68,35 +95,48 @@ main { container-type: size; display: grid; place-items: center; min-height: 24r
 .words { flex: 1; }
 .words p { margin: 0.1rem 0; }
 .words [role="status"] { font-size: 1.05rem; line-height: 1.35; color: #fff6e3; }
-.tools { display: flex; align-items: center; gap: 0.4rem; }
 .words .aside { color: #a99cb5; font-size: 0.9rem; }
 .words .hint { max-width: 46rem; font-size: 1rem; }
-.hint-button { min-width: 5.8rem; }
 .words .caption { font: italic 1.45rem/1.25 var(--font-heading); color: #ffe9bd; }
-.stage.playing canvas { cursor: grab; }
 
-.house > header h2 { flex: 1; margin: 0 0 0 1rem; font-size: 1.15rem; font-weight: 400; color: #d9cde4; }
-.house > header h2 small { display: inline; margin-left: 0.4rem; font: 0.8rem var(--font-sans); color: #a99cb5; }
+.tools { display: flex; align-items: center; gap: 0.4rem; }
+.tools select { width: auto; }
+.hint-button { min-width: 5.8rem; }
+
+/* Toasts would otherwise cover the tools. */
+.toasts { --toasts-inset: 3.5rem 1rem auto auto; }
 
 dialog { background: #1b1526; }
 dialog > header { display: flex; align-items: center; gap: 1rem; }
 dialog > header h2 { flex: 1; margin: 0; font-size: 1.5rem; font-weight: 500; color: #ffe9bd; }
-.tools select { width: auto; }
 
 /* An upright window gets the tall stage, and scrolls rather than make it too small for a finger. */
 @media (orientation: portrait) {
   main { min-height: min(100vw * 740 / 380, 41.5rem); }
-  .house { background: radial-gradient(ellipse 90% 45% at 50% 82%, #2e2027, transparent), var(--room); }
+  .house {
+    background: radial-gradient(ellipse 90% 45% at 50% 82%, #2e2027, transparent), var(--room);
+  }
   .house > footer { position: sticky; bottom: 0; }
 }
 
 @media (max-width: 50rem) {
-  .house > header { display: grid; grid-template-columns: 1fr auto auto; gap: 0 0.1rem; padding: 0.35rem 0.5rem 0 0.8rem; }
+  .house > header {
+    display: grid;
+    grid-template-columns: 1fr auto auto;
+    gap: 0 0.1rem;
+    padding: 0.35rem 0.5rem 0 0.8rem;
+  }
   .house > header h1 { font-size: 1.1rem; line-height: 1.2; }
   .house > header h2 { grid-row: 2; margin: 0; font-size: 0.85rem; line-height: 1.2; }
   .house > header button { grid-row: 1 / 3; }
 
-  .house > footer { flex-direction: column; align-items: stretch; gap: 0.3rem; min-height: 0; padding: 0.3rem 0.8rem 0.5rem; }
+  .house > footer {
+    flex-direction: column;
+    align-items: stretch;
+    gap: 0.3rem;
+    min-height: 0;
+    padding: 0.3rem 0.8rem 0.5rem;
+  }
   .words { flex: none; min-height: 3.8rem; align-content: center; }
   .words [role="status"], .words .hint { font-size: 0.88rem; }
   .words .caption { font-size: 1.15rem; }
@@ -108,6 +148,3 @@ dialog > header h2 { flex: 1; margin: 0; font-size: 1.5rem; font-weight: 500; co
   /* These buttons keep only their icons, and their words are left for screen readers. */
   .folding span { position: absolute; clip-path: inset(50%); width: 1px; overflow: hidden; }
 }
-
-/* Toasts would otherwise cover the tools. */
-.toasts { --toasts-inset: 3.5rem 1rem auto auto; }

@@ -3,11 +3,12 @@ import icons { Icon }
 import ./game
 import ./navigation { go_to_next }
 import ./rules/moves { describe, progress }
+import ./rules/panes { Panes }
 import ./show
 
 live aside = match game.pointed {
   some(target) => describe(target, game.clues, game.board)
-  none => "Press a pane to place paper. Nearer squares cast larger shadows."
+  none => "Press the glass to place paper, and match all three views. Nearer squares cast larger shadows."
 }
 
 pub view Controls() {
@@ -84,6 +85,7 @@ pub view HistoryButtons() {
     class="ghost icon"
     aria-label="Clear the panes"
     data-tip="Clear the panes"
+    disabled={game.board == Panes()}
     on.click={game.start_over()}
   >
     <Icon name={icons.eraser}/>

@@ -40,6 +40,9 @@ test "a hint draws its rays, and changes nothing until it's taken" {
       + "The gold rays clear its middle and far cells. So the ringed near cell holds paper."
   expect player.tab.texts(css(".lamp[aria-pressed=true]")) == ["Left lamp"]
   expect ray_color(player, :left, 4, 3) == blue
+  expect ray_color(player, :left, 4, 2) == gold and ray_color(player, :center, 4, 3) == gold
+  expect player.color_at(player.layout().view_from(:center).at(4.5, 4.0)) == gold
+  expect player.color_at(player.layout().pane(:near).at(1.5, 2.0)) == "#ffffff"
   expect player.tallies() == ["0 of 1", "0 of 1", "0 of 3"]
 
   player.tab.click("Do it")

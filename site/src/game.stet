@@ -94,10 +94,12 @@ fn catch_up() {
 // Every move ends here.
 fn finish_move() {
   dismiss_hint()
-  (where_now, wall, panes, is_done) = (@place, @scene.wall, @board, @is_solved)
+
+  // The closure may run again later, so it can't read the vars.
+  (played, wall, panes, is_done) = (@place, @scene.wall, @board, @is_solved)
   @saved.change(it => {
-    it.keep_board(where_now, wall, panes)
-    if is_done { it.mark_solved(where_now) }
+    it.keep_board(played, wall, panes)
+    if is_done { it.mark_solved(played) }
   })
 }
 
@@ -170,5 +172,6 @@ pub fn dismiss_hint() { @board_at_hint = none }
 pub fn start_over() {
   end_stroke()
   @history.change(edit @board, it => it = Panes())
+  @pointed = none
   finish_move()
 }

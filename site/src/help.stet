@@ -9,7 +9,7 @@ pub view Help(on.close) {
     <p>
       "Three panes of glass stand between a lamp and a wall. You see parts of the wall with the "
       "lamp in three places. Put paper on the panes so that it casts just those shadows, with the "
-      "number of squares that's under each pane."
+      "number of squares that each pane's label asks for."
     </p>
     <div class="shadows">
       for depth in Depth.all { <ShadowSample depth={depth}/> }
@@ -21,7 +21,8 @@ pub view Help(on.close) {
       </li>
       <li><b>"No square is hidden."</b>" Each casts a shadow of its own that you can see."</li>
       <li>
-        <b>"There's one answer, and you never have to guess."</b>" Fiendish puzzles need counting."
+        <b>"There's one answer, and you never have to guess."</b>
+        " A fiendish puzzle may take counting."
       </li>
     </ul>
     <p>

@@ -16,6 +16,7 @@ test "a quick drag fills every cell on its way, and is undone as one move" {
   player.point_at(player.middle_of(far(6, 2)))
   player.tab.pointer_up()
   expect player.tallies()[2] == "7 of 3"
+  expect player.tab.texts(css(".tally.over")) == ["Far 7 of 3"]
   player.tab.click("Undo")
   expect player.tallies()[2] == "0 of 3" and player.tab.is_disabled("Undo")
   player.tab.click("Redo")

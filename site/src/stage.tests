@@ -27,6 +27,7 @@ test "a square casts its shadow in every view, and a wrong one shows red" {
   expect player.color_at(player.middle_of(near(1, 1))) == "#ff8fb1"
   expect player.read_view(:left)[3..] == ["..??##..", "...###oo", "...###oo"]
   expect player.read_view(:right)[3] == "##??...."
+  expect player.tab.texts(css(".tally.met")) == ["Near 1 of 1"]
   expect player.status() == "16 dark spots need a shadow."
 
   player.click(middle(3, 0))

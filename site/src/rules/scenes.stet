@@ -205,7 +205,7 @@ pub const scenes: List<Scene> = [
   },
   Scene {
     title: "Right on Time",
-    caption: "The evening train crosses the viaduct, trailing smoke.",
+    caption: "The evening train crosses the viaduct, and loses a race with a cloud.",
     wall: :large,
     level: :tricky,
     motion: :cross,
