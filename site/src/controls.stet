@@ -8,7 +8,8 @@ import ./show
 
 live aside = match game.pointed {
   some(target) => describe(target, game.clues, game.board)
-  none => "Press the glass to place paper, and match all three views. Nearer squares cast larger shadows."
+  none =>
+    "Press the glass to place paper, and match all three views. Nearer squares cast larger shadows."
 }
 
 pub view Controls() {

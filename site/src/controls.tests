@@ -63,3 +63,14 @@ test "a hint points out paper on a lit ray, and goes once that's taken off" {
   player.click(far(2, 0))
   expect player.status() == "32 dark spots need a shadow."
 }
+
+test "a hint's ray reaches the bench's wall only while that shows its lamp" {
+  player = Player { tab: open_tab("/") }
+  player.tab.click("Hint")
+  wait(1s)
+  points = player.layout().ray(Spot { lamp: :left, column: 4, row: 3 })
+  expect player.color_at(points[3].toward(points[4], 0.5)) == blue
+  player.tab.click("Right lamp")
+  expect player.color_at(points[3].toward(points[4], 0.5)) != blue
+  expect ray_color(player, :left, 4, 3) == blue
+}

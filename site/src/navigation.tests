@@ -56,3 +56,16 @@ test "a link can hold a whole puzzle, and the setter removes its hidden square" 
   player.click(near(2, 0))
   expect player.status() == "Applause for whoever cut this one."
 }
+
+test "an improvisation leads to another, and only a solved scene counts as solved" {
+  player = Player { tab: open_tab("/?play=1") }
+  player.click(near(1, 1))
+  player.tab.visit("/?play=improvised-small-gentle-7")
+  while player.tab.count(css(".hint-button")) == 1 { player.tab.click(css(".hint-button")) }
+  wait(2s)
+  player.tab.click("Next")
+  expect player.tab.address().starts_with("/?play=improvised-small-gentle-")
+  expect player.tab.is_visible("Hint")
+  player.tab.click("Program")
+  expect player.tab.is_visible("0 of 12 solved")
+}

@@ -1,6 +1,6 @@
 // Helpers with which a page test plays as a person would, and reads the canvas back.
 import test_tabs { BrowserTab, css, role }
-import ./paint/layout { Layout, Shape, workbench }
+import ./paint/layout { Layout, Shape, playhouse, workbench }
 import ./paint/plane { Plane, Point }
 import ./rules/optics { Cell, Depth, Lamp, Wall }
 
@@ -72,4 +72,19 @@ pub fn Player.read_view(self, lamp: Lamp) -> List<Text> { @read_wall(@layout().v
 // Solves the first puzzle.
 pub fn Player.solve_first(self) {
   for cell in [near(1, 1), middle(3, 2), far(5, 0), far(0, 1), far(7, 2)] { @click(cell) }
+}
+
+// Reads the wall of a shadow play, with a # for each cell that's in shadow.
+pub fn Player.read_play(self) -> List<Text> {
+  plane = playhouse(@shape, @wall).wall
+  scale = @pixel(Point { x: 1.0 }).x
+  List.filled_by(
+    plane.rows,
+    row => List
+      .filled_by(plane.columns, column => {
+        pixel = plane.middle_of(column, row) * scale
+        if @tab.color_at(css("#stage"), pixel.x, pixel.y).g < 40 { "#" } else { "." }
+      })
+      .join(""),
+  )
 }

@@ -1,23 +1,7 @@
 import test_tabs { css, open_blank_tab, open_tab, wait }
-import ./paint/layout { playhouse }
 import ./player { Player, far, middle, near }
 
 with test_tabs
-
-// Reads the wall of a shadow play, with a # for each cell that's in shadow.
-fn read_play(player: Player) -> List<Text> {
-  plane = playhouse(player.shape, player.wall).wall
-  scale = player.pixel(Point { x: 1.0 }).x
-  List.filled_by(
-    plane.rows,
-    row => List
-      .filled_by(plane.columns, column => {
-        pixel = plane.middle_of(column, row) * scale
-        if player.tab.color_at(css("#stage"), pixel.x, pixel.y).g < 40 { "#" } else { "." }
-      })
-      .join(""),
-  )
-}
 
 const solved: List<Text> = [".....#..", "#.......", ".......#", ".###....", ".###.##.", ".###.##."]
 
@@ -26,9 +10,9 @@ test "the last square starts a play, in which the frogs hop and the flies stay s
   player.solve_first()
   expect player.status() == "A big frog and a little frog are jumping for flies."
   wait(2500ms)
-  expect read_play(player) == solved
+  expect player.read_play() == solved
   wait(480ms)
-  expect read_play(player)
+  expect player.read_play()
     == [".....#..", "#..###..", "...###.#", "...#####", "......##", "........"]
 }
 
@@ -37,18 +21,18 @@ test "the play can be paused, and the lamp carried by hand" {
   player.solve_first()
   player.tab.click("Pause")
   wait(4s)
-  expect read_play(player) == solved
+  expect player.read_play() == solved
 
   player.point_at(Point { x: 300.0, y: 300.0 })
   player.tab.pointer_down()
   player.point_at(Point { x: 300.0 + 28.0, y: 300.0 })
   player.tab.pointer_up()
   wait(1s)
-  carried = read_play(player)
+  carried = player.read_play()
   expect carried == [".....#..", "#.......", ".......#", "##......", "##..##..", "##..##.."]
   player.tab.click("Play")
   wait(700ms)
-  expect read_play(player) != carried
+  expect player.read_play() != carried
 }
 
 test "solved panes can't be changed by a stray click, but they can be solved again" {
@@ -80,5 +64,5 @@ test "for someone who asks for less motion, the play waits to be started" {
   player.tab.visit("/")
   player.solve_first()
   wait(2s)
-  expect read_play(player) == solved and player.tab.is_visible("Play")
+  expect player.read_play() == solved and player.tab.is_visible("Play")
 }

@@ -27,6 +27,10 @@ test "a square casts its shadow in every view, and a wrong one shows red" {
   expect player.color_at(player.middle_of(near(1, 1))) == "#ff8fb1"
   expect player.read_view(:left)[3..] == ["..??##..", "...###oo", "...###oo"]
   expect player.read_view(:right)[3] == "##??...."
+
+  // The shadow also darkens the covered spots that it falls on.
+  left = player.layout().view_from(:left)
+  expect [2.375, 3.375].map(x => player.color_at(left.at(x, 3.375))) == ["#5d5470", "#3a3349"]
   expect player.tab.texts(css(".tally.met")) == ["Near 1 of 1"]
   expect player.status() == "16 dark spots need a shadow."
 

@@ -61,3 +61,14 @@ test "a friend gets the puzzle as it was rehearsed, without its hidden square" {
   maker.tab.click("Rehearse")
   expect maker.tab.value("Motion") == "rise"
 }
+
+test "a rehearsal leaves out the hidden square, even where the lamp would show it" {
+  player = cut_draft()
+  player.tab.click("Rehearse")
+  player.tab.click("Pause")
+  wait(2s)
+  player.tab.press_in(css("#stage"), "down")
+  player.tab.press("down")
+  wait(1s)
+  expect player.read_play()[0] == "........" and player.read_play()[5] == "#......."
+}
