@@ -1,5 +1,5 @@
 import test_tabs { css, open_blank_tab, open_tab, wait }
-import ./player { Player, far, near }
+import ./player { Player, far, middle, near }
 
 with test_tabs
 
@@ -68,4 +68,23 @@ test "an improvisation leads to another, and only a solved scene counts as solve
   expect player.tab.is_visible("Hint")
   player.tab.click("Program")
   expect player.tab.is_visible("0 of 12 solved")
+}
+
+// rules/links.tests has this puzzle too. Here the setter runs as JavaScript, on a record from an
+// earlier visit.
+test "an old link gives its old puzzle in the browser, with the panes that were saved for it" {
+  marks = ["..#. x...", "..#.. ..... ....x", "........ #......."].join("").replace(" ", "")
+  board = `{"code":"improvised-small-fiendish-7","marks":"` + marks.pad_end(71, '.') + `"}`
+  player = Player { tab: open_blank_tab() }
+  player.tab.store(:local, "record", `{"boards":[` + board + `],"solved":[]}`)
+  player.tab.visit("/?play=improvised-small-fiendish-7")
+  expect player.tallies() == ["1 of 2", "1 of 3", "1 of 4"]
+  expect player.read_view(:right)
+    == ["..??????", "#.??????", "??????..", "??????..", "????oooo", "????oooo"]
+
+  for cell in [near(2, 1), middle(3, 2), middle(4, 2), far(3, 2), far(2, 3), far(3, 4)] {
+    player.click(cell)
+  }
+
+  expect player.tab.is_visible("Solve it again")
 }
