@@ -8,7 +8,11 @@ pub type Sight = lit | dark | covered
 
 // What someone would see of these panes, if only these spots were uncovered.
 pub fn Clues.of(panes: Panes, wall: Wall, uncovered: [Spot]) -> Clues {
-  claim result.fit(panes)
+  claim result.fit(panes) and result.wall == wall
+  claim every spot: Spot {
+    result.lit.has(spot) == (uncovered.has(spot) and not panes.shades(spot))
+      and result.dark.has(spot) == (uncovered.has(spot) and panes.shades(spot))
+  }
 
   Clues {
     wall,
@@ -27,21 +31,18 @@ pub fn Clues.sight(self, spot: Spot) -> Sight {
 // Whether this paper solves the puzzle.
 pub fn Clues.fit(self, panes: Panes) -> Bool {
   // Any lit spot clears a whole ray, a dark one has paper on its ray, and the counts are exact.
-  claim if result {
-    every spot in @lit {
-      every depth: Depth { not panes.has_paper(spot.crossing(depth)) }
-    }
+  spec is_light_let_through = every spot in @lit {
+    every depth: Depth { not panes.has_paper(spot.crossing(depth)) }
   }
 
-  claim if result {
-    every spot in @dark {
-      any depth: Depth { panes.has_paper(spot.crossing(depth)) }
-    }
+  spec is_dark_explained = every spot in @dark {
+    any depth: Depth { panes.has_paper(spot.crossing(depth)) }
   }
 
-  claim if result {
-    every depth: Depth { panes.paper_count(depth) == @quota(depth) }
-  }
+  spec are_counts_exact = every depth: Depth { panes.paper_count(depth) == @quota(depth) }
+
+  // Paper is accepted if it does all three, and only then.
+  claim result == (is_light_let_through and is_dark_explained and are_counts_exact)
 
   @lit.all(spot => not panes.shades(spot))
     and @dark.all(spot => panes.shades(spot))

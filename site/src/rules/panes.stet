@@ -12,11 +12,16 @@ fn slot(cell: Cell) -> Int { cell.row * most_columns + cell.column }
 
 pub fn Panes.new() -> Panes {
   claim every cell: Cell { result.at(cell) == :blank }
+  claim every depth: Depth { result.paper_count(depth) == 0 }
 
   Panes { marks: [[Mark.blank; cells_per_pane]; 3] }
 }
 
 pub fn Panes.with_paper(squares: [Cell]) -> Panes {
+  claim every cell: Cell {
+    result.at(cell) == if squares.has(cell) { :paper } else { :blank }
+  }
+
   var panes = Panes()
   for cell in squares { panes.set(cell, :paper) }
   panes
@@ -28,6 +33,12 @@ pub fn Panes.has_paper(self, cell: Cell) -> Bool { @at(cell) == :paper }
 pub fn Panes.set(edit self, cell: Cell, mark: Mark) {
   claim @at(cell) == mark
   claim every other: Cell { other == cell or @at(other) == old @at(other) }
+
+  // A pane's count starts at zero and follows each square, so it's the number that the pane holds.
+  spec gain = Int(mark == :paper) - Int(old @has_paper(cell))
+  claim every depth: Depth {
+    @paper_count(depth) == old @paper_count(depth) + if depth == cell.depth { gain } else { 0 }
+  }
 
   @marks[Int(cell.depth)][slot(cell)] = mark
 }
