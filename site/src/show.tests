@@ -35,6 +35,23 @@ test "the play can be paused, and the lamp carried by hand" {
   expect player.read_play() != carried
 }
 
+test "carrying the lamp down lifts the shadows, and carrying it up drops them" {
+  player = Player { tab: open_tab("/") }
+  player.solve_first()
+  player.tab.click("Pause")
+  wait(4s)
+  player.point_at(Point { x: 300.0, y: 300.0 })
+  player.tab.pointer_down()
+  player.point_at(Point { x: 300.0, y: 300.0 + 28.0 })
+  wait(1s)
+  expect player.read_play()
+    == [".....#..", "####....", ".###...#", ".###.##.", ".....##.", "........"]
+  player.point_at(Point { x: 300.0, y: 300.0 - 28.0 })
+  wait(1s)
+  expect player.read_play()
+    == [".....#..", "#.......", ".......#", "........", "........", ".###.##."]
+}
+
 test "solved panes can't be changed by a stray click, but they can be solved again" {
   player = Player { tab: open_tab("/") }
   player.solve_first()

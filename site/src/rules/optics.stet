@@ -99,8 +99,10 @@ pub spec fn Wall.has_cell(self, cell: Cell) -> Bool {
   cell.column < @pane_columns(cell.depth) and cell.row < @pane_rows(cell.depth)
 }
 
+pub spec fn Wall.has_spot(self, spot: Spot) -> Bool { spot.column < @columns and spot.row < @rows }
+
 pub proof fn panes_catch_every_ray(wall: Wall, spot: Spot, depth: Depth) {
-  require spot.column < wall.columns and spot.row < wall.rows
+  require wall.has_spot(spot)
   claim wall.has_cell(spot.crossing(depth))
 }
 
@@ -127,9 +129,28 @@ pub fn Wall.pane(self, depth: Depth) -> List<Cell> {
 
 // The wall's spots under one lamp, in reading order.
 pub fn Wall.spots_under(self, lamp: Lamp) -> List<Spot> {
+  claim result.size == @rows * @columns
+  claim every i, spot in result {
+    spot.lamp == lamp and spot.column < @columns and i == spot.row * @columns + spot.column
+  }
+
+  claim every spot: Spot { result.has(spot) == (spot.lamp == lamp and @has_spot(spot)) }
+
   var spots = List<Spot>()
   for row in 0..@rows {
-    for column in 0..@columns { spots.push(Spot { lamp, column, row }) }
+    for column in 0..@columns {
+      invariant spots.size == row * @columns + column
+      invariant every i, spot in spots {
+        spot.lamp == lamp and spot.column < @columns and i == spot.row * @columns + spot.column
+      }
+
+      invariant every spot: Spot {
+        spots.has(spot)
+          == (spot.lamp == lamp and @has_spot(spot) and (spot.row, spot.column) < (row, column))
+      }
+
+      spots.push(Spot { lamp, column, row })
+    }
   }
 
   spots
@@ -141,4 +162,8 @@ pub fn Wall.cells(self) -> List<Cell> {
   @pane(:near) + @pane(:middle) + @pane(:far)
 }
 
-pub fn Wall.spots(self) -> List<Spot> { Lamp.all.flat_map(lamp => @spots_under(lamp)) }
+pub fn Wall.spots(self) -> List<Spot> {
+  claim every spot: Spot { result.has(spot) == @has_spot(spot) }
+
+  @spots_under(:left) + @spots_under(:center) + @spots_under(:right)
+}

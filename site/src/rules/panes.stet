@@ -103,8 +103,26 @@ pub fn Panes.is_hidden(self, cell: Cell, spots: [Spot]) -> Bool {
 
 // Whether each cell of the wall is in shadow, in reading order, with the lamp anywhere at all.
 pub fn Panes.silhouette(self, wall: Wall, lamp: Offset) -> List<Bool> {
+  claim result.size == wall.rows * wall.columns
+
+  // A cell is dark just when some square's shadow falls on it, however many do.
+  claim every row in 0..wall.rows {
+    every column in 0..wall.columns {
+      result[row * wall.columns + column] == any cell: Cell {
+        wall.has_cell(cell) and @has_paper(cell) and cell.shadow(lamp).covers(column, row)
+      }
+    }
+  }
+
   shadows = @squares(wall).map(cell => cell.shadow(lamp))
   wall.spots_under(:center).map(spot => shadows.any(block => block.covers(spot.column, spot.row)))
+}
+
+// From the puzzle's three positions, a shadow play shows the walls that the player was solving.
+pub proof fn play_matches_puzzle(panes: Panes, wall: Wall, spot: Spot) {
+  require wall.has_spot(spot)
+  claim panes.silhouette(wall, spot.lamp.offset())[spot.row * wall.columns + spot.column]
+    == panes.shades(spot)
 }
 
 // Panes can be written as three pictures, near to far, with a space between rows and a # for paper.
