@@ -106,6 +106,21 @@ pub proof fn panes_catch_every_ray(wall: Wall, spot: Spot, depth: Depth) {
   claim wall.has_cell(spot.crossing(depth))
 }
 
+// No pane is larger than it needs to be, so every square casts a shadow in some view.
+pub proof fn rays_reach_every_cell(wall: Wall, cell: Cell) {
+  require wall.has_cell(cell)
+  claim any spot: Spot { wall.has_spot(spot) and spot.crosses(cell) }
+
+  spec scale = cell.depth.scale
+  spec spot = if scale * cell.column < wall.columns {
+    Spot { lamp: :left, column: scale * cell.column, row: scale * cell.row }
+  } else {
+    Spot { lamp: :right, column: scale * cell.column - 2 * (scale - 1), row: scale * cell.row }
+  }
+
+  prove wall.has_spot(spot) and spot.crosses(cell)
+}
+
 // One pane's cells, in reading order.
 pub fn Wall.pane(self, depth: Depth) -> List<Cell> {
   claim every cell: Cell {

@@ -63,6 +63,13 @@ pub fn Panes.paper_count(self, depth: Depth) -> Int {
   @marks[Int(depth)].count(mark => mark == :paper)
 }
 
+pub spec fn Panes.total(self) -> Int {
+  @paper_count(:near) + @paper_count(:middle) + @paper_count(:far)
+}
+
+// How many more squares there's room for.
+pub spec fn Panes.room(self) -> Int { 3 * cells_per_pane - @total() }
+
 pub fn Panes.squares(self, wall: Wall) -> List<Cell> {
   claim every cell: Cell {
     result.has(cell) == (wall.has_cell(cell) and @has_paper(cell))
@@ -150,10 +157,27 @@ pub spec fn Panes.are_true_of(self, other: Panes) -> Bool {
   }
 }
 
-// Marks that are true of an arrangement can't have more paper on a pane than it has. If they have
-// as much, they have all of it.
+// Whether all of this paper is in the other arrangement too.
+pub spec fn Panes.is_part_of(self, other: Panes) -> Bool {
+  every cell: Cell {
+    if @has_paper(cell) { other.has_paper(cell) }
+  }
+}
+
+// Whether all of the paper is on this wall's panes. There's room in a Panes for more.
+pub spec fn Panes.is_within(self, wall: Wall) -> Bool {
+  every cell: Cell {
+    if @has_paper(cell) { wall.has_cell(cell) }
+  }
+}
+
+// If one pane's squares are all in another arrangement, there can't be more of them than it has
+// there. If there are as many, they're all that it has.
 pub proof fn true_marks_count(marks: Panes, other: Panes, depth: Depth) {
-  require marks.are_true_of(other)
+  require every cell: Cell {
+    if cell.depth == depth and marks.has_paper(cell) { other.has_paper(cell) }
+  }
+
   claim marks.paper_count(depth) <= other.paper_count(depth)
   claim if marks.paper_count(depth) == other.paper_count(depth) {
     every cell: Cell {

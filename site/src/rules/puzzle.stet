@@ -22,7 +22,9 @@ pub type Puzzle {
 
 // Returns none if the clues leave any doubt about these panes.
 pub fn Puzzle.of(panes: Panes, clues: Clues, may_suppose: Bool) -> Puzzle? {
-  claim if result is some(puzzle) { identical(puzzle.solution, panes) }
+  claim if result is some(puzzle) {
+    identical(puzzle.solution, panes) and identical(puzzle.clues, clues)
+  }
 
   if not clues.fit(panes) { return none }
   if panes.squares(clues.wall).any(cell => panes.is_hidden(cell, clues.dark)) { return none }

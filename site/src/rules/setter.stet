@@ -2,10 +2,12 @@
 // couldn't find, and then covers as much of the wall as the level asks for.
 import random
 import ./clues { Clues }
-import ./optics { Cell, Depth, Spot, Wall }
-import ./panes { Panes }
+import ./optics { Cell, Depth, Spot, Wall, panes_catch_every_ray, rays_reach_every_cell }
+import ./panes { Panes, true_marks_count }
 import ./puzzle { Puzzle }
-import ./solver { deduce, solve }
+import ./solver { deduce, is_exhausted, solve }
+
+part proofs/setter
 
 const patch_size = 2
 
@@ -18,6 +20,9 @@ pub table Level | label: Str | percent_in_view: Int | may_suppose: Bool {
 
 // The same arguments always give the same puzzle, so a link can stand for one.
 pub fn set_puzzle(draft: Panes, wall: Wall, level: Level, seed: Int) -> Puzzle {
+  claim identical(result.solution, trimmed(draft, wall)) and result.clues.wall == wall
+  claim terminates
+
   panes = trimmed(draft, wall)
   whole_wall = Clues.of(panes, wall, wall.spots())
 
@@ -30,15 +35,99 @@ pub fn set_puzzle(draft: Panes, wall: Wall, level: Level, seed: Int) -> Puzzle {
 // The squares of a draft that can be worked out from the three views.
 pub fn trimmed(draft: Panes, wall: Wall) -> Panes {
   claim every cell in result.squares(wall) { not result.is_hidden(cell, wall.spots()) }
+  claim is_all_found(result, wall)
+  claim result.is_part_of(draft) and result.is_within(wall)
+  claim terminates
+
+  // It leaves a draft whole if nothing is wrong with it.
+  spec whole = Panes.with_paper(draft.squares(wall))
+  spec has_hidden = any cell in whole.squares(wall) { whole.is_hidden(cell, wall.spots()) }
+  claim if not has_hidden and is_all_found(whole, wall) { identical(result, whole) }
+
+  // From any draft, it keeps every square that stands out, and never takes the last one.
+  claim every cell: Cell {
+    if stands_out(cell, draft, wall) { result.has_paper(cell) }
+  }
+
+  claim if any cell: Cell { wall.has_cell(cell) and draft.has_paper(cell) } {
+    any cell: Cell { result.has_paper(cell) }
+  }
 
   spots = wall.spots()
   var panes = Panes.with_paper(draft.squares(wall))
   loop {
+    invariant panes.is_part_of(draft) and panes.is_within(wall)
+    invariant every cell: Cell {
+      if stands_out(cell, draft, wall) { panes.has_paper(cell) }
+    }
+
+    invariant if any cell: Cell { wall.has_cell(cell) and draft.has_paper(cell) } {
+      any cell: Cell { panes.has_paper(cell) }
+    }
+
+    invariant if not has_hidden and is_all_found(whole, wall) { identical(panes, whole) }
+    decreases panes.total()
+
+    spec before = panes
     panes = without_hidden(panes, wall, spots)
-    known = deduce(Clues.of(panes, wall, spots), true).known
+    prove every cell: Cell {
+      if stands_out(cell, draft, wall) { panes.has_paper(cell) and stands_out(cell, panes, wall) }
+    } by {
+      still_stands_out(cell, draft, before, wall)
+      is_needed_for_views(cell, before, panes, wall)
+      still_stands_out(cell, draft, panes, wall)
+    }
+
+    prove every cell: Cell {
+      if before.has_paper(cell) {
+        any other: Cell { panes.has_paper(other) }
+      }
+    } by {
+      views_need_paper(cell, before, panes, wall)
+    }
+
+    clues = Clues.of(panes, wall, spots)
+    known = deduce(clues, true).known
+    prove every cell: Cell {
+      if stands_out(cell, panes, wall) { known.has_paper(cell) }
+    } by {
+      solver_finds(cell, panes, clues, known)
+    }
+
     doubtful = panes.squares(wall).last_where(cell => not known.has_paper(cell)) else return panes
+    proof has_company(doubtful, panes, wall)
     panes = panes.without(doubtful)
   }
+}
+
+// Whether the solver finds every square, with nothing covered.
+spec fn is_all_found(panes: Panes, wall: Wall) -> Bool {
+  known = deduce(Clues.of(panes, wall, wall.spots()), true).known
+  every cell in panes.squares(wall) { known.has_paper(cell) }
+}
+
+// Whether this square is on a ray whose other two cells are plainly clear.
+pub spec fn stands_out(cell: Cell, panes: Panes, wall: Wall) -> Bool {
+  panes.has_paper(cell) and any spot: Spot {
+    wall.has_spot(spot) and is_alone_on_ray(cell, spot, panes, wall)
+  }
+}
+
+spec fn is_alone_on_ray(cell: Cell, spot: Spot, panes: Panes, wall: Wall) -> Bool {
+  spot.crosses(cell) and every depth: Depth {
+    depth == cell.depth or is_plainly_clear(spot.crossing(depth), panes, wall)
+  }
+}
+
+// Whether the cell is on a lit ray, or on a pane whose count is zero.
+spec fn is_plainly_clear(cell: Cell, panes: Panes, wall: Wall) -> Bool {
+  has_bare_pane(panes, cell.depth) or any spot: Spot {
+    wall.has_spot(spot) and spot.crosses(cell) and not panes.shades(spot)
+  }
+}
+
+spec fn has_bare_pane(panes: Panes, depth: Depth) -> Bool {
+  every cell: Cell { cell.depth != depth or not panes.has_paper(cell) }
 }
 
 // Two squares can hide each other, so they go one at a time, and the one with the smaller shadow
@@ -47,14 +136,14 @@ fn without_hidden(draft: Panes, wall: Wall, spots: [Spot]) -> Panes {
   claim every cell in result.squares(wall) { not result.is_hidden(cell, spots) }
 
   // That adds no paper, and changes none of the views.
-  claim every cell: Cell {
-    if result.has_paper(cell) { draft.has_paper(cell) }
-  }
-
+  claim result.is_part_of(draft) and result.total() <= draft.total()
   claim every spot in spots { result.shades(spot) == draft.shades(spot) }
+  claim identical(result, draft) or any cell in draft.squares(wall) { draft.is_hidden(cell, spots) }
 
   var panes = copy draft
   while panes.squares(wall).last_where(cell => panes.is_hidden(cell, spots)) is some(hidden) {
+    decreases panes.total()
+
     panes = panes.without(hidden)
   }
 

@@ -1,6 +1,6 @@
 // Solves a puzzle as a person would, by steps that can each be explained, and never by guessing.
 import ./clues { Clues }
-import ./optics { Cell, Depth, Spot }
+import ./optics { Cell, Depth, Spot, Wall }
 import ./panes { Panes, true_marks_count }
 
 // The solver clears every lit ray first, and then takes these steps.
@@ -58,12 +58,20 @@ pub fn solve(clues: Clues, may_suppose: Bool) -> Reasoning? {
 // if a cell were clear.
 pub fn deduce(clues: Clues, may_suppose: Bool) -> Reasoning {
   claim clues.imply(result.known) and are_sound(result.steps, clues)
+  claim terminates
+  claim is_exhausted(result.known, clues)
 
   var known = clear_lit_rays(clues), steps = List<Step>()
   var unfinished: List<Depth> = [:near, :middle, :far]
   loop {
     // Whatever has been marked so far is true of every answer.
     invariant clues.imply(known) and are_sound(steps, clues)
+    invariant are_lit_rays_clear(known, clues)
+    invariant every depth: Depth {
+      unfinished.has(depth) or is_decided(known, clues.wall, depth)
+    }
+
+    decreases (unfinished.size, known.room())
 
     full = unfinished.first_where(depth => known.paper_count(depth) == clues.quota(depth))
     if full is some(depth) {
@@ -80,8 +88,36 @@ pub fn deduce(clues: Clues, may_suppose: Bool) -> Reasoning {
   Reasoning { known, steps }
 }
 
+// Whether every lit ray, every full pane and every last chance has been used.
+pub spec fn is_exhausted(known: Panes, clues: Clues) -> Bool {
+  are_lit_rays_clear(known, clues) and has_no_last_chance(known, clues) and every depth: Depth {
+    known.paper_count(depth) != clues.quota(depth) or is_decided(known, clues.wall, depth)
+  }
+}
+
+spec fn are_lit_rays_clear(known: Panes, clues: Clues) -> Bool {
+  every spot in clues.lit {
+    every depth: Depth { known.at(spot.crossing(depth)) == :clear }
+  }
+}
+
+spec fn is_decided(known: Panes, wall: Wall, depth: Depth) -> Bool {
+  every cell: Cell {
+    if cell.depth == depth and wall.has_cell(cell) { known.at(cell) != :blank }
+  }
+}
+
+spec fn has_no_last_chance(known: Panes, clues: Clues) -> Bool {
+  every spot in clues.dark {
+    every depth: Depth { not is_last_chance(known, spot, depth) }
+  }
+}
+
 fn clear_lit_rays(clues: Clues) -> Panes {
   claim clues.imply(result)
+  claim every cell: Cell {
+    result.at(cell) == if clues.lit.any(spot => spot.crosses(cell)) { :clear } else { :blank }
+  }
 
   var known = Panes()
   for spot in clues.lit { known.clear_ray(spot) }
@@ -91,7 +127,15 @@ fn clear_lit_rays(clues: Clues) -> Panes {
 
 fn clear_full_pane(edit known: Panes, clues: Clues, depth: Depth) {
   proved require clues.imply(known) and known.paper_count(depth) == clues.quota(depth)
-  claim clues.imply(known)
+  claim clues.imply(known) and known.total() == old known.total()
+  claim every cell: Cell {
+    known.at(cell)
+      == if cell.depth == depth and clues.wall.has_cell(cell) and old known.at(cell) == :blank {
+        :clear
+      } else {
+        old known.at(cell)
+      }
+  }
 
   prove every answer: Panes {
     if clues.fit(answer) {
@@ -103,8 +147,17 @@ fn clear_full_pane(edit known: Panes, clues: Clues, depth: Depth) {
     if clues.fit(answer) { true_marks_count(known, answer, depth) }
   }
 
-  for cell in clues.wall.pane(depth) {
+  cells = clues.wall.pane(depth)
+  for i, cell in cells {
     invariant every other: Cell { known.has_paper(other) == old known.has_paper(other) }
+    invariant every other: Cell {
+      known.at(other)
+        == if cells[..i].has(other) and old known.at(other) == :blank {
+          :clear
+        } else {
+          old known.at(other)
+        }
+    }
 
     if cell.depth == depth and known.at(cell) == :blank { known.set(cell, :clear) }
   }
@@ -112,7 +165,11 @@ fn clear_full_pane(edit known: Panes, clues: Clues, depth: Depth) {
 
 fn find_square(clues: Clues, known: Panes, may_suppose: Bool) -> Step? {
   proved require clues.imply(known)
-  claim if result is some(step) and step.square() is some(cell) { clues.need(cell) }
+  claim if result is some(step) {
+    step.square() is some(cell) and clues.need(cell) and known.at(cell) == :blank
+  }
+
+  claim if result is none { has_no_last_chance(known, clues) }
 
   // The largest shadows come first, since they explain the most.
   for depth in Depth.all {
