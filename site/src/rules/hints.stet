@@ -2,9 +2,11 @@
 // rests only on the clues and on squares that are both placed and proved, and never on a guess.
 import ./clues { Clues }
 import ./optics { Cell, Depth, Spot }
-import ./panes { Panes }
+import ./panes { Panes, same_paper_counts }
 import ./puzzle { Puzzle }
 import ./solver { Step }
+
+part proofs/hints
 
 pub type Reason = lit_ray | only_way | only_thrifty_way(crowded: Depth) | pane_full
 
@@ -24,19 +26,44 @@ pub fn next_hint(puzzle: Puzzle, board: Panes) -> Hint? {
   claim if result is some(hint) { hint.holds_paper == puzzle.solution.has_paper(hint.cell) }
   claim if result is some(hint) { hint.holds_paper != board.has_paper(hint.cell) }
 
+  // There's a hint for as long as the puzzle is unsolved.
+  claim if board.is_within(puzzle.clues.wall) { (result is none) == puzzle.clues.fit(board) }
+
+  // Its gold rays are ones that the player can see are lit.
+  claim if result is some(hint) {
+    every spot in hint.lit { puzzle.clues.lit.has(spot) }
+  }
+
   if blocked_light(puzzle.clues, board) is some(hint) { return hint }
-  for step in puzzle.steps {
+  for i, step in puzzle.steps {
+    invariant every earlier in puzzle.steps[..i] { is_shown(earlier, puzzle, board) }
+
     if hint_for(step, puzzle, board) is some(hint) { return hint }
   }
 
+  proof shown_steps_solve(puzzle, board)
   none
+}
+
+// Whether the board shows what this step finds.
+spec fn is_shown(step: Step, puzzle: Puzzle, board: Panes) -> Bool {
+  match step {
+    :only_way(cell, _) | :only_thrifty_way(cell, _, _) => board.has_paper(cell)
+    :pane_full(depth) => every cell: Cell {
+      if cell.depth == depth and puzzle.clues.wall.has_cell(cell) and board.has_paper(cell) {
+        puzzle.solution.has_paper(cell)
+      }
+    }
+  }
 }
 
 fn blocked_light(clues: Clues, board: Panes) -> Hint? {
   claim if result is some(hint) {
     not hint.holds_paper
       and board.has_paper(hint.cell)
-      and clues.lit.any(spot => spot.crosses(hint.cell))
+      and hint.lit.size == 1
+      and clues.lit.has(hint.lit[0])
+      and hint.lit[0].crosses(hint.cell)
   }
 
   for spot in clues.lit {
@@ -51,8 +78,9 @@ fn blocked_light(clues: Clues, board: Panes) -> Hint? {
   none
 }
 
-// Returns none if the board shows what this step finds.
 fn hint_for(step: Step, puzzle: Puzzle, board: Panes) -> Hint? {
+  claim (result is none) == is_shown(step, puzzle, board)
+
   if step.square() is some(cell) and board.has_paper(cell) { return none }
   match step {
     :only_way(cell, spot) => {
@@ -74,6 +102,7 @@ fn hint_for(step: Step, puzzle: Puzzle, board: Panes) -> Hint? {
 // Adds the reason that each dark ray is clear where it crosses the panes that aren't in question.
 fn with_grounds(hint: Hint, clues: Clues, in_question: [Depth]) -> Hint {
   claim result.cell == hint.cell and result.holds_paper == hint.holds_paper
+  claim every spot in result.lit { clues.lit.has(spot) }
 
   var lit = List<Spot>(), full_panes = List<Depth>()
   for spot in hint.dark {
@@ -104,6 +133,14 @@ fn witnesses(steps: [Step], depth: Depth) -> List<Spot> {
 }
 
 pub fn Hint.apply(self, edit board: Panes) {
+  // It settles the ringed cell, rules out the cells on its gold rays, and touches nothing else.
+  claim board.at(@cell) == if @holds_paper { :paper } else { :clear }
+  claim every cell: Cell {
+    cell == @cell
+      or board.at(cell)
+        == if @lit.any(ray => ray.crosses(cell)) { :clear } else { old board.at(cell) }
+  }
+
   for spot in @lit { board.clear_ray(spot) }
   board.set(@cell, if @holds_paper { :paper } else { :clear })
 }

@@ -94,3 +94,11 @@ test "hints lead from any muddle to the answer, and each is justified by its own
     expect puzzle.clues.fit(board)
   }
 }
+
+test "it takes a hint for each missing square, and none for a solved puzzle" {
+  puzzle = puzzle_showing(Wall.small.spots())
+  var board = Panes()
+  expect take_every_hint(puzzle, edit board) == 2
+  expect board.squares(:small) == [near_square, far_square]
+  expect take_every_hint(puzzle, edit board) == 0
+}

@@ -195,6 +195,14 @@ pub proof fn true_marks_count(marks: Panes, other: Panes, depth: Depth) {
   count_within(marks.marks[Int(depth)], other.marks[Int(depth)])
 }
 
+pub proof fn same_paper_counts(panes: Panes, other: Panes) {
+  require panes.has_same_paper(other)
+  claim every depth: Depth { panes.paper_count(depth) == other.paper_count(depth) } by {
+    true_marks_count(panes, other, depth)
+    true_marks_count(other, panes, depth)
+  }
+}
+
 proof fn count_within(part: [Mark], whole: [Mark]) {
   require part.size == whole.size
   require every i, mark in part {

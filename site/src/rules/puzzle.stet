@@ -1,8 +1,8 @@
 // A puzzle that's fit to play. There's no way to make one that breaks these claims.
 import ./clues { Clues }
 import ./optics { Cell }
-import ./panes { Panes }
-import ./solver { Step, are_sound, solve }
+import ./panes { Panes, same_paper_counts }
+import ./solver { Step, account_for, are_sound, solve }
 
 pub type Puzzle {
   pub readonly clues: Clues,
@@ -18,10 +18,13 @@ pub type Puzzle {
   claim every cell in @solution.squares(@clues.wall) {
     any spot in @clues.dark { @solution.shades_alone(cell, spot) }
   }
-  claim are_sound(@steps, @clues)
+  claim @solution.is_within(@clues.wall)
+  // The steps that hints come from are right, and leave nothing out.
+  claim are_sound(@steps, @clues) and account_for(@steps, @solution, @clues)
 
 // Returns none if the clues leave any doubt about these panes.
 pub fn Puzzle.of(panes: Panes, clues: Clues, may_suppose: Bool) -> Puzzle? {
+  proved require panes.is_within(clues.wall)
   claim if result is some(puzzle) {
     identical(puzzle.solution, panes) and identical(puzzle.clues, clues)
   }
@@ -29,5 +32,6 @@ pub fn Puzzle.of(panes: Panes, clues: Clues, may_suppose: Bool) -> Puzzle? {
   if not clues.fit(panes) { return none }
   if panes.squares(clues.wall).any(cell => panes.is_hidden(cell, clues.dark)) { return none }
   reasoning = try solve(clues, may_suppose)
+  proof same_paper_counts(panes, reasoning.known)
   Puzzle { clues, solution: panes, steps: reasoning.steps }
 }

@@ -152,6 +152,8 @@ fn without_hidden(draft: Panes, wall: Wall, spots: [Spot]) -> Panes {
 
 // Covers a patch at a time, so that what's left is parts of the wall and not just specks.
 fn cover(whole_wall: Clues, level: Level, may_suppose: Bool, seed: Int) -> Clues {
+  claim result.wall == whole_wall.wall
+
   var rng = random.new(seed), clues = copy whole_wall
   spots = whole_wall.wall.spots()
   var corners = spots.filter(spot => spot.column % patch_size == 0 and spot.row % patch_size == 0)

@@ -26,6 +26,17 @@ pub spec fn are_sound(steps: [Step], clues: Clues) -> Bool {
   }
 }
 
+pub spec fn is_found_by(steps: [Step], cell: Cell) -> Bool {
+  any step in steps { step.square() == cell }
+}
+
+// Whether the steps find each of these squares, and close each pane that has all of its own.
+pub spec fn account_for(steps: [Step], panes: Panes, clues: Clues) -> Bool {
+  (every cell: Cell { panes.has_paper(cell) == is_found_by(steps, cell) }) and every depth: Depth {
+    panes.paper_count(depth) != clues.quota(depth) or steps.has(:pane_full(depth))
+  }
+}
+
 pub data Reasoning { known: Panes, steps: List<Step> }
 
 // Returns none if the steps don't find every square.
@@ -37,7 +48,11 @@ pub fn solve(clues: Clues, may_suppose: Bool) -> Reasoning? {
     }
   }
 
-  claim if result is some(reasoning) { are_sound(reasoning.steps, clues) }
+  claim if result is some(reasoning) {
+    are_sound(reasoning.steps, clues) and account_for(reasoning.steps, reasoning.known, clues)
+  }
+
+  claim (result is none) == not clues.are_quotas_met(deduce(clues, may_suppose).known)
 
   reasoning = deduce(clues, may_suppose)
   if not clues.are_quotas_met(reasoning.known) { return none }
@@ -59,7 +74,7 @@ pub fn solve(clues: Clues, may_suppose: Bool) -> Reasoning? {
 pub fn deduce(clues: Clues, may_suppose: Bool) -> Reasoning {
   claim clues.imply(result.known) and are_sound(result.steps, clues)
   claim terminates
-  claim is_exhausted(result.known, clues)
+  claim is_exhausted(result.known, clues) and account_for(result.steps, result.known, clues)
 
   var known = clear_lit_rays(clues), steps = List<Step>()
   var unfinished: List<Depth> = [:near, :middle, :far]
@@ -71,6 +86,8 @@ pub fn deduce(clues: Clues, may_suppose: Bool) -> Reasoning {
       unfinished.has(depth) or is_decided(known, clues.wall, depth)
     }
 
+    invariant every depth: Depth { unfinished.has(depth) or steps.has(:pane_full(depth)) }
+    invariant every cell: Cell { known.has_paper(cell) == is_found_by(steps, cell) }
     decreases (unfinished.size, known.room())
 
     full = unfinished.first_where(depth => known.paper_count(depth) == clues.quota(depth))
