@@ -74,3 +74,32 @@ test "a hint's ray reaches the bench's wall only while that shows its lamp" {
   expect player.color_at(points[3].toward(points[4], 0.5)) != blue
   expect ray_color(player, :left, 4, 3) == blue
 }
+
+test "a hint about a full pane draws gold rays too, and faint ones for the squares that it counts" {
+  player = Player { tab: open_tab("/?play=4") }
+  player.click(middle(0, 1))
+  for _ in 0..2 * 12 { player.tab.click(css(".hint-button")) }
+  player.tab.click("Left lamp")
+  wait(1s)
+
+  // These are on a faint blue ray and a faint gold one, and on the outlines of their spots.
+  (layout, view) = (player.layout(), player.layout().view_from(:left))
+  threads = [(5, 4), (6, 0)].map(((column, row)) => {
+    points = layout.ray(Spot { lamp: :left, column, row })
+    points[3].toward(points[4], 0.3)
+  })
+
+  probes = threads + [view.at(5.5, 4.12), view.at(6.5, 0.12)]
+  before = probes.map(point => player.color_at(point))
+  player.tab.click("Hint")
+  wait(1s)
+  expect player.status()
+    == "The middle pane holds 4 squares, and the blue and gold rays show where. "
+      + "The ringed one has to go. Faint rays prove the counted squares."
+  expect ray_color(player, :left, 4, 2) == blue
+  expect player.color_at(layout.view_from(:right).at(0.5, 1.0)) == gold
+  for i, point in probes { expect player.color_at(point) != before[i] }
+
+  player.tab.click("Do it")
+  expect player.tab.is_visible("Solve it again")
+}

@@ -49,6 +49,11 @@ fn paint_shaft(pen: Pen, layout: Layout, cell: Cell, shadow: Block, color: Str) 
 
 // The rays grow from the lamp as `progress` goes from 0 to 1.
 pub fn paint_hint(pen: Pen, layout: Layout, lamp: Lamp, hint: Hint, progress: F64) {
+  brush.faded(pen, progress, () => {
+    for spot in hint.faint_lit { paint_faint_ray(pen, layout, lamp, spot, brush.lit_ray) }
+    for spot in hint.faint_dark { paint_faint_ray(pen, layout, lamp, spot, brush.dark_ray) }
+  })
+
   for spot in hint.lit { paint_ray(pen, layout, lamp, spot, brush.lit_ray, progress) }
   for spot in hint.dark { paint_ray(pen, layout, lamp, spot, brush.dark_ray, progress) }
   brush.faded(pen, progress, () => {
@@ -84,6 +89,15 @@ fn paint_ray(pen: Pen, layout: Layout, lamp: Lamp, spot: Spot, color: Str, progr
     brush.line(pen, leader, color, 2.6)
     pen.set_line_dash(List<F64>())
   }
+}
+
+// A hint can have dozens of these, so each is just a thread, and a thin outline on its spot.
+fn paint_faint_ray(pen: Pen, layout: Layout, lamp: Lamp, spot: Spot, color: Str) {
+  points = layout.ray(spot)
+  drawn = if spot.lamp == lamp { points[..] } else { points[..4] }
+  brush.faded(pen, 0.25, () => brush.line(pen, drawn, color, 1.0))
+  corners = layout.view_from(spot.lamp).patch(spot.column, spot.row, 1, margin: 0.12)
+  brush.faded(pen, 0.7, () => brush.outline(pen, corners, color, 1.2))
 }
 
 fn first_part(points: [Point], share: F64) -> List<Point> {

@@ -1,5 +1,5 @@
-// A hint is the first step of the solver's reasoning that the player's panes don't show yet. So it
-// rests only on the clues and on squares that are both placed and proved, and never on a guess.
+// A hint is the first step of the solver's reasoning that the player's panes don't show yet. Its
+// rays and the panes' counts are enough to justify it, whatever the player has placed or guessed.
 import ./clues { Clues }
 import ./optics { Cell, Depth, Spot }
 import ./panes { Panes, same_paper_counts }
@@ -14,11 +14,14 @@ pub data Hint {
   cell: Cell,
   holds_paper: Bool,
   reason: Reason,
-  // These are the rays that justify it.
+  // These are the rays that its words speak of.
   dark: List<Spot> = [],
   lit: List<Spot> = [],
   // The rays' cells on these panes are clear because the pane has all of its squares.
   full_panes: List<Depth> = [],
+  // If it counts squares that earlier steps found, these are the rest of the rays that found them.
+  faint_dark: List<Spot> = [],
+  faint_lit: List<Spot> = [],
 }
 
 pub fn next_hint(puzzle: Puzzle, board: Panes) -> Hint? {
@@ -36,9 +39,12 @@ pub fn next_hint(puzzle: Puzzle, board: Panes) -> Hint? {
 
   if blocked_light(puzzle.clues, board) is some(hint) { return hint }
   for i, step in puzzle.steps {
-    invariant every earlier in puzzle.steps[..i] { is_shown(earlier, puzzle, board) }
+    invariant every done in puzzle.steps[..i] { is_shown(done, puzzle, board) }
 
-    if hint_for(step, puzzle, board) is some(hint) { return hint }
+    earlier = puzzle.steps[..i]
+    if hint_for(step, earlier, puzzle, board) is some(hint) {
+      return with_faint_rays(hint, earlier, puzzle.clues)
+    }
   }
 
   proof shown_steps_solve(puzzle, board)
@@ -78,29 +84,76 @@ fn blocked_light(clues: Clues, board: Panes) -> Hint? {
   none
 }
 
-fn hint_for(step: Step, puzzle: Puzzle, board: Panes) -> Hint? {
+fn hint_for(step: Step, earlier: [Step], puzzle: Puzzle, board: Panes) -> Hint? {
   claim (result is none) == is_shown(step, puzzle, board)
 
   if step.square() is some(cell) and board.has_paper(cell) { return none }
+  :pane_full(depth) = step else return hint_to_place(step, puzzle.clues)
+  pane = puzzle.clues.wall.pane(depth)
+  extra = try pane.first_where(it => board.has_paper(it) and not puzzle.solution.has_paper(it))
+  hint_to_remove(extra, earlier, puzzle.clues)
+}
+
+// Returns none if the step finds no square.
+fn hint_to_place(step: Step, clues: Clues) -> Hint? {
   match step {
     :only_way(cell, spot) => {
       hint = Hint { cell, holds_paper: true, reason: :only_way, dark: [spot] }
-      with_grounds(hint, puzzle.clues, [cell.depth])
+      with_grounds(hint, clues, [])
     }
     :only_thrifty_way(cell, crowded, spots) => {
       hint = Hint { cell, holds_paper: true, reason: :only_thrifty_way(crowded), dark: spots }
-      with_grounds(hint, puzzle.clues, [cell.depth, crowded])
+      with_grounds(hint, clues, [crowded])
     }
-    :pane_full(depth) => {
-      pane = puzzle.clues.wall.pane(depth)
-      cell = try pane.first_where(it => board.has_paper(it) and not puzzle.solution.has_paper(it))
-      Hint { cell, holds_paper: false, reason: :pane_full, dark: witnesses(puzzle.steps, depth) }
-    }
+    :pane_full(_) => none
   }
 }
 
-// Adds the reason that each dark ray is clear where it crosses the panes that aren't in question.
-fn with_grounds(hint: Hint, clues: Clues, in_question: [Depth]) -> Hint {
+// An extra square on a full pane is ruled out by the rays that found the pane's own squares.
+fn hint_to_remove(extra: Cell, earlier: [Step], clues: Clues) -> Hint {
+  var dark = List<Spot>(), lit = List<Spot>()
+  for step in earlier {
+    if hint_to_place(step, clues) is some(found) and found.cell.depth == extra.depth {
+      add_rays(edit dark, found.dark, [])
+      add_rays(edit lit, found.lit, [])
+    }
+  }
+
+  Hint { cell: extra, holds_paper: false, reason: :pane_full, dark, lit }
+}
+
+// The panes whose squares the hint counts.
+fn Hint.counted_panes(self) -> List<Depth> {
+  match @reason {
+    :lit_ray | :only_way => @full_panes
+    :only_thrifty_way(crowded) => @full_panes + [crowded]
+    :pane_full => [@cell.depth]
+  }
+}
+
+// The steps that found the counted squares may have counted others, so this works backward.
+fn with_faint_rays(hint: Hint, earlier: [Step], clues: Clues) -> Hint {
+  var counted = hint.counted_panes(), faint_dark = List<Spot>(), faint_lit = List<Spot>()
+  for step in earlier.reversed() {
+    if hint_to_place(step, clues) is some(found) and counted.has(found.cell.depth) {
+      add_rays(edit faint_dark, found.dark, hint.dark)
+      add_rays(edit faint_lit, found.lit, hint.lit)
+      counted.append(found.counted_panes())
+    }
+  }
+
+  Hint { ..hint, faint_dark, faint_lit }
+}
+
+// No ray is drawn twice.
+fn add_rays(edit rays: List<Spot>, more: [Spot], drawn_already: [Spot]) {
+  for spot in more {
+    if not rays.has(spot) and not drawn_already.has(spot) { rays.push(spot) }
+  }
+}
+
+// Adds the reason that each dark ray is clear at its other cells, on the panes that aren't crowded.
+fn with_grounds(hint: Hint, clues: Clues, crowded: [Depth]) -> Hint {
   claim result.cell == hint.cell and result.holds_paper == hint.holds_paper
   claim every spot in result.lit { clues.lit.has(spot) }
 
@@ -108,7 +161,7 @@ fn with_grounds(hint: Hint, clues: Clues, in_question: [Depth]) -> Hint {
   for spot in hint.dark {
     for depth in Depth.all {
       cell = spot.crossing(depth)
-      if in_question.has(depth) or lit.any(ray => ray.crosses(cell)) { continue }
+      if cell == hint.cell or crowded.has(depth) or lit.any(ray => ray.crosses(cell)) { continue }
 
       // A ray from the same lamp is the easiest to compare with the dark one.
       rays = clues.lit.filter(ray => ray.crosses(cell))
@@ -121,15 +174,6 @@ fn with_grounds(hint: Hint, clues: Clues, in_question: [Depth]) -> Hint {
   }
 
   Hint { ..hint, lit, full_panes }
-}
-
-// A dark spot for each of a pane's squares, from the step that found it.
-fn witnesses(steps: [Step], depth: Depth) -> List<Spot> {
-  steps.filter_map(step => match step {
-    :only_way(cell, spot) if cell.depth == depth => some(spot)
-    :only_thrifty_way(cell, _, spots) if cell.depth == depth => spots.first()
-    else => none
-  })
 }
 
 pub fn Hint.apply(self, edit board: Panes) {
@@ -146,6 +190,11 @@ pub fn Hint.apply(self, edit board: Panes) {
 }
 
 pub fn Hint.explain(self, clues: Clues) -> Text {
+  if @faint_dark.is_empty() and @faint_lit.is_empty() { return @argument(clues) }
+  "{@argument(clues)} Faint rays prove the counted squares."
+}
+
+fn Hint.argument(self, clues: Clues) -> Text {
   pane = @cell.depth.name
   match @reason {
     :lit_ray => "This spot is lit, so its whole ray is clear. The ringed {pane} square has to go."
@@ -163,8 +212,10 @@ pub fn Hint.explain(self, clues: Clues) -> Text {
         return "The {pane} pane holds no paper, so the ringed square has to go."
       }
 
-      "The {pane} pane holds {quota.with_noun("square", "squares")}, and the blue "
-        + "{if quota == 1 { "ray shows" } else { "rays show" }} where. The ringed one has to go."
+      colors = if @lit.is_empty() { "blue" } else { "blue and gold" }
+      rays_show = if @dark.size + @lit.size == 1 { "ray shows" } else { "rays show" }
+      "The {pane} pane holds {quota.with_noun("square", "squares")}, and the {colors} {rays_show} "
+        + "where. The ringed one has to go."
     }
   }
 }

@@ -1,5 +1,7 @@
 import random
 import ./optics { Lamp, Wall }
+import ./scenes { scenes }
+import ./search { choices }
 import ./setter { Level, scatter, set_puzzle }
 
 fn at(lamp: Lamp, column: Int, row: Int) -> Spot { Spot { lamp, column, row } }
@@ -41,12 +43,30 @@ test "a hint can count squares" {
       + "So the ringed cell holds paper."
 
   extra = hint_on(puzzle, [near_square, Cell { depth: :near, column: 0, row: 1 }])
-  expect extra.dark == [at(:left, 3, 0)]
+  expect extra.dark == [at(:left, 3, 0), at(:left, 4, 0)]
+  expect extra.explain(puzzle.clues)
+    == "The near pane holds 1 square, and the blue rays show where. The ringed one has to go."
+}
+
+test "one blue ray can show where a full pane's square is" {
+  panes = Panes.with_paper([near_square])
+  puzzle =
+    Puzzle.of(panes, Clues.of(panes, :small, [at(:left, 3, 0)]), false) else panic("unsolved")
+  extra = hint_on(puzzle, [near_square, Cell { depth: :near, column: 0, row: 1 }])
   expect extra.explain(puzzle.clues)
     == "The near pane holds 1 square, and the blue ray shows where. The ringed one has to go."
 }
 
-// Checks a hint as a doubtful player would, from its own rays and the squares that are proved.
+test "paper on a pane whose count is zero needs no ray" {
+  puzzle = puzzle_showing([at(:left, 3, 0), at(:left, 4, 0), at(:left, 7, 5)])
+  wrong = Cell { depth: :middle, column: 0, row: 2 }
+  hint = hint_on(puzzle, [wrong])
+  expect hint == Hint { cell: wrong, holds_paper: false, reason: :pane_full }
+  expect hint.explain(puzzle.clues)
+    == "The middle pane holds no paper, so the ringed square has to go."
+}
+
+// Checks the argument that a hint puts in words, from its bright rays and the proved squares.
 fn expect_justified(hint: Hint, puzzle: Puzzle, board: Panes) {
   clues = puzzle.clues
   expect hint.lit.all(spot => clues.lit.has(spot)) and hint.dark.all(spot => clues.dark.has(spot))
@@ -54,6 +74,13 @@ fn expect_justified(hint: Hint, puzzle: Puzzle, board: Panes) {
   placed = found.find_where(cell => not board.has_paper(cell)) else found.size
   proved = Panes.with_paper(found[..placed])
   expect hint.full_panes.all(depth => proved.paper_count(depth) == clues.quota(depth))
+
+  // No ray is drawn twice, and there are only faint ones if some proved square is counted.
+  rays = hint.dark + hint.lit + hint.faint_dark + hint.faint_lit
+  expect Set.of(rays).size == rays.size
+  if hint.reason is :lit_ray | :only_way and hint.full_panes.all(depth => clues.quota(depth) == 0) {
+    expect rays == hint.dark + hint.lit
+  }
 
   // These are the cells that could stop each dark ray.
   ways = hint.dark.map(spot => Depth.all.map(depth => spot.crossing(depth)).filter(cell => {
@@ -101,4 +128,68 @@ test "it takes a hint for each missing square, and none for a solved puzzle" {
   expect take_every_hint(puzzle, edit board) == 2
   expect board.squares(:small) == [near_square, far_square]
   expect take_every_hint(puzzle, edit board) == 0
+}
+
+// Looks for paper that the hint's rays and the counts allow, but that the hint is wrong about. It
+// tries every arrangement of the near and middle squares, and shares none of the solver's
+// reasoning.
+fn can_be_doubted(hint: Hint, clues: Clues) -> Bool {
+  (lit, dark) = (hint.lit + hint.faint_lit, hint.dark + hint.faint_dark)
+  open = clues.wall.cells().filter(cell => not lit.any(ray => ray.crosses(cell)))
+  for near in choices(open.filter(cell => cell.depth == :near), clues.quota(:near)) {
+    for middle in choices(open.filter(cell => cell.depth == :middle), clues.quota(:middle)) {
+      var paper = near + middle
+      for spot in dark {
+        if not paper.any(cell => spot.crosses(cell)) { paper.push(spot.crossing(:far)) }
+      }
+
+      spare = clues.quota(:far) - paper.count(cell => cell.depth == :far)
+      if spare < 0 or not paper.all(cell => open.has(cell)) { continue }
+      if paper.has(hint.cell) != hint.holds_paper { return true }
+      if not hint.holds_paper and hint.cell.depth == :far and spare > 0 and open.has(hint.cell) {
+        return true
+      }
+    }
+  }
+
+  false
+}
+
+// Takes hints until one rings this square.
+fn hint_against(extra: Cell, puzzle: Puzzle) -> Hint {
+  var board = Panes.with_paper([extra])
+  loop {
+    hint = next_hint(puzzle, board) else panic("no hint rang it")
+    if hint.cell == extra { return hint }
+    hint.apply(edit board)
+  }
+}
+
+test "the rays for a full pane rule out its extra square" {
+  puzzle = scenes[3].puzzle()
+  hint = hint_against(Cell { depth: :middle, column: 0, row: 1 }, puzzle)
+  expect hint.reason == :pane_full
+  expect not can_be_doubted(hint, puzzle.clues)
+
+  // Three of the four middle squares are found by counting the far pane's eight.
+  expect (hint.dark.size, hint.lit.size) == (4, 3)
+  expect Set.of(hint.faint_dark.map(spot => spot.crossing(:far)))
+    == Set.of(puzzle.solution.squares(:small).filter(cell => cell.depth == :far))
+  expect can_be_doubted(Hint { ..hint, faint_dark: [], faint_lit: [] }, puzzle.clues)
+}
+
+test "no arrangement that a hint's rays and the counts allow goes against it" {
+  seed = each(0..4)
+  puzzle = set_puzzle(scatter(:small, seed), :small, :fiendish, seed)
+  var board = Panes.with_paper(Wall.small.cells())
+  while next_hint(puzzle, board) is some(hint) {
+    if hint.reason != :lit_ray { expect not can_be_doubted(hint, puzzle.clues) }
+    hint.apply(edit board)
+  }
+
+  board = Panes()
+  while next_hint(puzzle, board) is some(hint) {
+    expect not can_be_doubted(hint, puzzle.clues)
+    hint.apply(edit board)
+  }
 }

@@ -1,3 +1,5 @@
+import ./search { choices }
+
 test "a square that stays in other shadows in all three views is removed" {
   draft = Panes.from_pictures(".##.", "", "........ #...#...")
   expect trimmed(draft, :small) == Panes.from_pictures(".##.", "", "........ #.......")
@@ -61,12 +63,6 @@ fn count_answers(clues: Clues) -> Int {
   }
 
   answers
-}
-
-fn choices(cells: [Cell], count: Int) -> List<List<Cell>> {
-  if count == 0 { return [[]] }
-  first = cells.first() else return []
-  choices(cells[1..], count - 1).map(rest => rest + [first]) + choices(cells[1..], count)
 }
 
 test "a search of every arrangement finds just one answer" {
