@@ -55,6 +55,11 @@ pub fn Clues.are_quotas_met(self, panes: Panes) -> Bool {
     and panes.paper_count(:far) == @quota(:far)
 }
 
+// Whether no pane has more paper than its count.
+pub spec fn Clues.can_afford(self, panes: Panes) -> Bool {
+  every depth: Depth { panes.paper_count(depth) <= @quota(depth) }
+}
+
 // Whether every way of solving the puzzle has these marks right.
 pub spec fn Clues.imply(self, known: Panes) -> Bool {
   every answer: Panes {

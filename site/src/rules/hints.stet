@@ -4,7 +4,7 @@ import ./clues { Clues }
 import ./optics { Cell, Depth, Spot }
 import ./panes { Panes, same_paper_counts }
 import ./puzzle { Puzzle }
-import ./solver { Step }
+import ./steps { Step, has_finds, is_spare }
 
 part proofs/hints
 

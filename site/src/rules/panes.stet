@@ -164,6 +164,12 @@ pub spec fn Panes.is_part_of(self, other: Panes) -> Bool {
   }
 }
 
+pub spec fn Panes.pane_is_part_of(self, other: Panes, depth: Depth) -> Bool {
+  every cell: Cell {
+    if cell.depth == depth and @has_paper(cell) { other.has_paper(cell) }
+  }
+}
+
 // Whether all of the paper is on this wall's panes. There's room in a Panes for more.
 pub spec fn Panes.is_within(self, wall: Wall) -> Bool {
   every cell: Cell {
@@ -174,10 +180,7 @@ pub spec fn Panes.is_within(self, wall: Wall) -> Bool {
 // If one pane's squares are all in another arrangement, there can't be more of them than it has
 // there. If there are as many, they're all that it has.
 pub proof fn true_marks_count(marks: Panes, other: Panes, depth: Depth) {
-  require every cell: Cell {
-    if cell.depth == depth and marks.has_paper(cell) { other.has_paper(cell) }
-  }
-
+  require marks.pane_is_part_of(other, depth)
   claim marks.paper_count(depth) <= other.paper_count(depth)
   claim if marks.paper_count(depth) == other.paper_count(depth) {
     every cell: Cell {

@@ -2,7 +2,8 @@
 import ./clues { Clues }
 import ./optics { Cell }
 import ./panes { Panes, same_paper_counts }
-import ./solver { Step, account_for, are_sound, solve }
+import ./solver { solve }
+import ./steps { Step, account_for, are_sound, follow_in_order }
 
 pub type Puzzle {
   pub readonly clues: Clues,
@@ -21,6 +22,7 @@ pub type Puzzle {
   claim @solution.is_within(@clues.wall)
   // The steps that hints come from are right, and leave nothing out.
   claim are_sound(@steps, @clues) and account_for(@steps, @solution, @clues)
+  claim follow_in_order(@steps, @clues)
 
 // Returns none if the clues leave any doubt about these panes.
 pub fn Puzzle.of(panes: Panes, clues: Clues, may_suppose: Bool) -> Puzzle? {

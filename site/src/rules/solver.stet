@@ -2,40 +2,11 @@
 import ./clues { Clues }
 import ./optics { Cell, Depth, Spot, Wall }
 import ./panes { Panes, true_marks_count }
-
-// The solver clears every lit ray first, and then takes these steps.
-pub type Step =
-  // The other two cells on this dark spot's ray are clear.
-  | only_way(cell: Cell, spot: Spot)
-  // Without this square, these dark spots would need more squares than another pane has left.
-  | only_thrifty_way(cell: Cell, crowded: Depth, spots: List<Spot>)
-  // The pane has all of its squares, so the rest of it is clear.
-  | pane_full(depth: Depth)
-
-// The cell in which the step puts paper.
-pub fn Step.square(self) -> Cell? {
-  match self {
-    :only_way(cell, _) | :only_thrifty_way(cell, _, _) => cell
-    :pane_full(_) => none
-  }
+import ./steps {
+  Step, account_for, are_sound, follow_in_order, has_finds, is_found_by, is_ruled_out, is_spare,
 }
 
-pub spec fn are_sound(steps: [Step], clues: Clues) -> Bool {
-  every step in steps {
-    if step.square() is some(cell) { clues.need(cell) }
-  }
-}
-
-pub spec fn is_found_by(steps: [Step], cell: Cell) -> Bool {
-  any step in steps { step.square() == cell }
-}
-
-// Whether the steps find each of these squares, and close each pane that has all of its own.
-pub spec fn account_for(steps: [Step], panes: Panes, clues: Clues) -> Bool {
-  (every cell: Cell { panes.has_paper(cell) == is_found_by(steps, cell) }) and every depth: Depth {
-    panes.paper_count(depth) != clues.quota(depth) or steps.has(:pane_full(depth))
-  }
-}
+part proofs/solver
 
 pub data Reasoning { known: Panes, steps: List<Step> }
 
@@ -52,6 +23,7 @@ pub fn solve(clues: Clues, may_suppose: Bool) -> Reasoning? {
     are_sound(reasoning.steps, clues) and account_for(reasoning.steps, reasoning.known, clues)
   }
 
+  claim if result is some(reasoning) { follow_in_order(reasoning.steps, clues) }
   claim (result is none) == not clues.are_quotas_met(deduce(clues, may_suppose).known)
 
   reasoning = deduce(clues, may_suppose)
@@ -73,6 +45,7 @@ pub fn solve(clues: Clues, may_suppose: Bool) -> Reasoning? {
 // if a cell were clear.
 pub fn deduce(clues: Clues, may_suppose: Bool) -> Reasoning {
   claim clues.imply(result.known) and are_sound(result.steps, clues)
+  claim follow_in_order(result.steps, clues)
   claim terminates
   claim is_exhausted(result.known, clues) and account_for(result.steps, result.known, clues)
 
@@ -87,16 +60,20 @@ pub fn deduce(clues: Clues, may_suppose: Bool) -> Reasoning {
     }
 
     invariant every depth: Depth { unfinished.has(depth) or steps.has(:pane_full(depth)) }
-    invariant every cell: Cell { known.has_paper(cell) == is_found_by(steps, cell) }
+    invariant is_traced_to(known, steps, clues) and follow_in_order(steps, clues)
     decreases (unfinished.size, known.room())
 
     full = unfinished.first_where(depth => known.paper_count(depth) == clues.quota(depth))
     if full is some(depth) {
+      proof full_pane_follows(depth, known, steps, clues)
+      proof one_more_step(steps, :pane_full(depth), clues)
       clear_full_pane(edit known, clues, depth)
       steps.push(:pane_full(depth))
       unfinished.retain(other => other != depth)
     } else {
       step = find_square(clues, known, may_suppose) else break
+      proof square_follows(step, known, steps, clues)
+      proof one_more_step(steps, step, clues)
       known.set(step.square() else break, :paper)
       steps.push(step)
     }
@@ -186,6 +163,7 @@ fn find_square(clues: Clues, known: Panes, may_suppose: Bool) -> Step? {
     step.square() is some(cell) and clues.need(cell) and known.at(cell) == :blank
   }
 
+  claim if result is some(step) { is_forced(step, known, clues) }
   claim if result is none { has_no_last_chance(known, clues) }
 
   // The largest shadows come first, since they explain the most.
@@ -221,6 +199,9 @@ fn is_last_chance(known: Panes, spot: Spot, depth: Depth) -> Bool {
 fn overflow_without(clues: Clues, known: Panes, cell: Cell, crowded: Depth) -> List<Spot>? {
   proved require clues.imply(known)
   claim if result is not none { clues.need(cell) }
+  claim if result is some(found) {
+    is_forced(:only_thrifty_way(cell, crowded, found), known, clues)
+  }
 
   var supposed = copy known, spots = List<Spot>()
   supposed.set(cell, :clear)
@@ -228,6 +209,18 @@ fn overflow_without(clues: Clues, known: Panes, cell: Cell, crowded: Depth) -> L
     invariant every answer: Panes {
       if clues.fit(answer) and not answer.has_paper(cell) { supposed.are_true_of(answer) }
     }
+
+    invariant every other: Cell {
+      if supposed.at(other) == :clear { other == cell or known.at(other) == :clear }
+    }
+
+    invariant every other: Cell {
+      if supposed.has_paper(other) {
+        known.has_paper(other) or any ray in spots { ray.crossing(crowded) == other }
+      }
+    }
+
+    invariant every ray in spots { is_cornered(ray, cell, crowded, known, clues) }
 
     if not is_last_chance(supposed, spot, crowded) { continue }
     supposed.set(spot.crossing(crowded), :paper)
@@ -241,6 +234,7 @@ fn overflow_without(clues: Clues, known: Panes, cell: Cell, crowded: Depth) -> L
         }
       }
 
+      proof overflows(spots, crowded, known, supposed, clues)
       return spots
     }
   }

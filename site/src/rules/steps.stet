@@ -1,0 +1,102 @@
+// The steps by which a puzzle is solved, and what makes each of them a good one.
+import ./clues { Clues }
+import ./optics { Cell, Depth, Spot }
+import ./panes { Panes }
+
+// The solver clears every lit ray first, and then takes these steps.
+pub type Step =
+  // The other two cells on this dark spot's ray are clear.
+  | only_way(cell: Cell, spot: Spot)
+  // Without this square, these dark spots would need more squares than another pane has left.
+  | only_thrifty_way(cell: Cell, crowded: Depth, spots: List<Spot>)
+  // The pane has all of its squares, so the rest of it is clear.
+  | pane_full(depth: Depth)
+
+// The cell in which the step puts paper.
+pub fn Step.square(self) -> Cell? {
+  match self {
+    :only_way(cell, _) | :only_thrifty_way(cell, _, _) => cell
+    :pane_full(_) => none
+  }
+}
+
+pub spec fn are_sound(steps: [Step], clues: Clues) -> Bool {
+  every step in steps {
+    if step.square() is some(cell) { clues.need(cell) }
+  }
+}
+
+pub spec fn is_found_by(steps: [Step], cell: Cell) -> Bool {
+  any step in steps { step.square() == cell }
+}
+
+// Whether the steps find each of these squares, and close each pane that has all of its own.
+pub spec fn account_for(steps: [Step], panes: Panes, clues: Clues) -> Bool {
+  (every cell: Cell { panes.has_paper(cell) == is_found_by(steps, cell) }) and every depth: Depth {
+    panes.paper_count(depth) != clues.quota(depth) or steps.has(:pane_full(depth))
+  }
+}
+
+// Whether each step follows from its own rays and the steps before it.
+pub spec fn follow_in_order(steps: [Step], clues: Clues) -> Bool {
+  every i, step in steps { step.follows(steps[..i], clues) }
+}
+
+pub spec fn Step.follows(self, earlier: [Step], clues: Clues) -> Bool {
+  match self {
+    :only_way(cell, spot) =>
+      spot.crosses(cell) and is_hemmed_in(spot, cell, cell.depth, earlier, clues)
+    :only_thrifty_way(cell, crowded, spots) => spots.size > 0
+      and (every spot in spots { is_hemmed_in(spot, cell, crowded, earlier, clues) })
+      and are_too_many(spots, crowded, earlier, clues)
+    :pane_full(depth) => (clues.quota(depth) == 0
+        or any step in earlier { step.square() is some(found) and found.depth == depth })
+      and every cell: Cell {
+        cell.depth != depth or is_found_by(earlier, cell) or is_spare(cell, earlier, clues)
+      }
+  }
+}
+
+// Whether this is a dark ray that can only be stopped in the cell, or on the open pane.
+pub spec fn is_hemmed_in(
+  spot: Spot,
+  cell: Cell,
+  open: Depth,
+  earlier: [Step],
+  clues: Clues,
+) -> Bool {
+  clues.dark.has(spot) and every depth: Depth {
+    depth == open
+      or spot.crossing(depth) == cell
+      or is_ruled_out(spot.crossing(depth), earlier, clues)
+  }
+}
+
+pub spec fn is_ruled_out(cell: Cell, earlier: [Step], clues: Clues) -> Bool {
+  clues.lit.any(spot => spot.crosses(cell)) or is_spare(cell, earlier, clues)
+}
+
+// Whether the steps' squares leave this cell's pane no paper for it.
+pub spec fn is_spare(cell: Cell, earlier: [Step], clues: Clues) -> Bool {
+  every panes: Panes {
+    if clues.can_afford(panes) and has_finds(panes, earlier, cell.depth) {
+      not panes.has_paper(cell)
+    }
+  }
+}
+
+// Whether the steps' squares leave this pane too little paper to stop all of these rays.
+pub spec fn are_too_many(spots: [Spot], depth: Depth, earlier: [Step], clues: Clues) -> Bool {
+  every panes: Panes {
+    if clues.can_afford(panes) and has_finds(panes, earlier, depth) {
+      any spot in spots { not panes.has_paper(spot.crossing(depth)) }
+    }
+  }
+}
+
+// Whether this paper has every square that the steps find on one pane.
+pub spec fn has_finds(panes: Panes, steps: [Step], depth: Depth) -> Bool {
+  every step in steps {
+    if step.square() is some(cell) and cell.depth == depth { panes.has_paper(cell) }
+  }
+}
