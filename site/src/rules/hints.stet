@@ -4,7 +4,9 @@ import ./clues { Clues }
 import ./optics { Cell, Depth, Spot }
 import ./panes { Panes, same_paper_counts }
 import ./puzzle { Puzzle }
-import ./steps { Step, has_finds, is_spare }
+import ./steps {
+  Step, are_sound, find_any, follow_in_order, has_finds, is_found_by, is_ruled_out, is_spare,
+}
 
 part proofs/hints
 
@@ -24,6 +26,26 @@ pub data Hint {
   faint_lit: List<Spot> = [],
 }
 
+// Whether each of its gold rays ends on a spot that's seen to be lit, and each blue one on a dark
+// one.
+pub spec fn Hint.quotes(self, clues: Clues) -> Bool {
+  (every spot in @lit + @faint_lit { clues.lit.has(spot) })
+    and every spot in @dark + @faint_dark { clues.dark.has(spot) }
+}
+
+// Whether this paper lets its gold rays through, and stops its blue ones.
+pub spec fn Hint.allows(self, panes: Panes) -> Bool {
+  (every spot in @lit + @faint_lit { not panes.shades(spot) })
+    and every spot in @dark + @faint_dark { panes.shades(spot) }
+}
+
+// Whether it's right about any paper that its rays allow, if no pane has more than its count.
+pub spec fn Hint.is_justified(self, clues: Clues) -> Bool {
+  every panes: Panes {
+    if @allows(panes) and clues.can_afford(panes) { panes.has_paper(@cell) == @holds_paper }
+  }
+}
+
 pub fn next_hint(puzzle: Puzzle, board: Panes) -> Hint? {
   // A hint is never wrong, and never asks for what's there already.
   claim if result is some(hint) { hint.holds_paper == puzzle.solution.has_paper(hint.cell) }
@@ -32,9 +54,14 @@ pub fn next_hint(puzzle: Puzzle, board: Panes) -> Hint? {
   // There's a hint for as long as the puzzle is unsolved.
   claim if board.is_within(puzzle.clues.wall) { (result is none) == puzzle.clues.fit(board) }
 
-  // Its gold rays are ones that the player can see are lit.
+  // Its rays show what the player can see on the wall, and with the counts they justify it.
   claim if result is some(hint) {
-    every spot in hint.lit { puzzle.clues.lit.has(spot) }
+    hint.quotes(puzzle.clues) and hint.is_justified(puzzle.clues)
+  }
+
+  // It has a bright ray, unless it's about paper on a pane whose count is zero.
+  claim if result is some(hint) and hint.dark.is_empty() and hint.lit.is_empty() {
+    not hint.holds_paper and puzzle.clues.quota(hint.cell.depth) == 0
   }
 
   if blocked_light(puzzle.clues, board) is some(hint) { return hint }
@@ -67,9 +94,8 @@ fn blocked_light(clues: Clues, board: Panes) -> Hint? {
   claim if result is some(hint) {
     not hint.holds_paper
       and board.has_paper(hint.cell)
-      and hint.lit.size == 1
-      and clues.lit.has(hint.lit[0])
-      and hint.lit[0].crosses(hint.cell)
+      and hint.quotes(clues)
+      and hint.lit.any(spot => spot.crosses(hint.cell))
   }
 
   for spot in clues.lit {
@@ -85,17 +111,33 @@ fn blocked_light(clues: Clues, board: Panes) -> Hint? {
 }
 
 fn hint_for(step: Step, earlier: [Step], puzzle: Puzzle, board: Panes) -> Hint? {
+  proved require step.follows(earlier, puzzle.clues) and follow_in_order(earlier, puzzle.clues)
+  proved require are_sound(earlier, puzzle.clues) and are_sound([step], puzzle.clues)
   claim (result is none) == is_shown(step, puzzle, board)
+  claim if result is some(hint) {
+    hint.holds_paper == puzzle.solution.has_paper(hint.cell)
+      and hint.holds_paper != board.has_paper(hint.cell)
+      and hint.rests_on(earlier, puzzle.clues)
+      and (hint.dark.size > 0
+        or (not hint.holds_paper and puzzle.clues.quota(hint.cell.depth) == 0))
+  }
 
-  if step.square() is some(cell) and board.has_paper(cell) { return none }
-  :pane_full(depth) = step else return hint_to_place(step, puzzle.clues)
-  pane = puzzle.clues.wall.pane(depth)
-  extra = try pane.first_where(it => board.has_paper(it) and not puzzle.solution.has_paper(it))
-  hint_to_remove(extra, earlier, puzzle.clues)
+  if step is :pane_full(depth) {
+    pane = puzzle.clues.wall.pane(depth)
+    extra = try pane.first_where(it => board.has_paper(it) and not puzzle.solution.has_paper(it))
+    prove not is_found_by(earlier, extra)
+    return hint_to_remove(extra, earlier, puzzle.clues)
+  }
+
+  if board.has_paper(try step.square()) { return none }
+  hint = try hint_to_place(step, puzzle.clues)
+  proof placing_rests_on(hint, step, earlier, puzzle.clues)
+  hint
 }
 
-// Returns none if the step finds no square.
 fn hint_to_place(step: Step, clues: Clues) -> Hint? {
+  claim if result is some(hint) { hint.presents(step, clues) } else { step is :pane_full(_) }
+
   match step {
     :only_way(cell, spot) => {
       hint = Hint { cell, holds_paper: true, reason: :only_way, dark: [spot] }
@@ -111,42 +153,82 @@ fn hint_to_place(step: Step, clues: Clues) -> Hint? {
 
 // An extra square on a full pane is ruled out by the rays that found the pane's own squares.
 fn hint_to_remove(extra: Cell, earlier: [Step], clues: Clues) -> Hint {
-  var dark = List<Spot>(), lit = List<Spot>()
-  for step in earlier {
+  proved require follow_in_order(earlier, clues) and is_spare(extra, earlier, clues)
+  claim result.cell == extra and not result.holds_paper and result.rests_on(earlier, clues)
+  claim if find_any(earlier, extra.depth) { result.dark.size > 0 }
+
+  var hint = Hint { cell: extra, holds_paper: false, reason: :pane_full }
+  for i, step in earlier {
+    invariant identical(hint, Hint {
+      cell: extra,
+      holds_paper: false,
+      reason: :pane_full,
+      dark: hint.dark,
+      lit: hint.lit,
+    })
+
+    invariant hint.quotes(clues)
+    invariant if find_any(earlier[..i], extra.depth) { hint.dark.size > 0 }
+
     if hint_to_place(step, clues) is some(found) and found.cell.depth == extra.depth {
-      add_rays(edit dark, found.dark, [])
-      add_rays(edit lit, found.lit, [])
+      proof placing_rests_on(found, step, earlier[..i], clues)
+      add_rays(edit hint.dark, found.dark, [])
+      add_rays(edit hint.lit, found.lit, [])
+      prove hint.dark.has(found.dark[0])
     }
   }
 
-  Hint { cell: extra, holds_paper: false, reason: :pane_full, dark, lit }
+  hint
 }
 
-// The panes whose squares the hint counts.
-fn Hint.counted_panes(self) -> List<Depth> {
-  match @reason {
-    :lit_ray | :only_way => @full_panes
-    :only_thrifty_way(crowded) => @full_panes + [crowded]
-    :pane_full => [@cell.depth]
+// Whether the hint relies on how many squares have been found on this pane.
+fn Hint.counts(self, depth: Depth) -> Bool {
+  @full_panes.has(depth) or match @reason {
+    :lit_ray | :only_way => false
+    :only_thrifty_way(crowded) => depth == crowded
+    :pane_full => depth == @cell.depth
   }
 }
 
 // The steps that found the counted squares may have counted others, so this works backward.
 fn with_faint_rays(hint: Hint, earlier: [Step], clues: Clues) -> Hint {
-  var counted = hint.counted_panes(), faint_dark = List<Spot>(), faint_lit = List<Spot>()
-  for step in earlier.reversed() {
+  proved require follow_in_order(earlier, clues) and hint.rests_on(earlier, clues)
+  claim result.looks_like(hint) and result.quotes(clues) and result.is_justified(clues)
+
+  var whole = copy hint, counted = Depth.all.filter(depth => hint.counts(depth))
+  for i, step in reverse earlier {
+    invariant whole.looks_like(hint) and whole.quotes(clues)
+    invariant whole.is_justified_given(earlier[..i], counted, clues)
+
+    spec (before, counted_before) = (whole, counted)
     if hint_to_place(step, clues) is some(found) and counted.has(found.cell.depth) {
-      add_rays(edit faint_dark, found.dark, hint.dark)
-      add_rays(edit faint_lit, found.lit, hint.lit)
-      counted.append(found.counted_panes())
+      add_rays(edit whole.faint_dark, found.dark, hint.dark)
+      add_rays(edit whole.faint_lit, found.lit, hint.lit)
+      counted = Depth.all.filter(depth => counted.has(depth) or found.counts(depth))
+      proof placing_rests_on(found, step, earlier[..i], clues)
+      prove every panes: Panes {
+        if whole.allows(panes) { before.allows(panes) and found.allows(panes) }
+      }
+    }
+
+    prove every panes: Panes {
+      every depth: Depth {
+        if has_finds(panes, earlier[..i], depth) and has_finds(panes, [step], depth) {
+          has_finds(panes, earlier[..i + 1], depth)
+        }
+      }
     }
   }
 
-  Hint { ..hint, faint_dark, faint_lit }
+  whole
 }
 
 // No ray is drawn twice.
 fn add_rays(edit rays: List<Spot>, more: [Spot], drawn_already: [Spot]) {
+  claim every spot: Spot {
+    rays.has(spot) == (old rays.has(spot) or (more.has(spot) and not drawn_already.has(spot)))
+  }
+
   for spot in more {
     if not rays.has(spot) and not drawn_already.has(spot) { rays.push(spot) }
   }
@@ -154,12 +236,23 @@ fn add_rays(edit rays: List<Spot>, more: [Spot], drawn_already: [Spot]) {
 
 // Adds the reason that each dark ray is clear at its other cells, on the panes that aren't crowded.
 fn with_grounds(hint: Hint, clues: Clues, crowded: [Depth]) -> Hint {
-  claim result.cell == hint.cell and result.holds_paper == hint.holds_paper
+  claim identical(result, Hint { ..hint, lit: result.lit, full_panes: result.full_panes })
   claim every spot in result.lit { clues.lit.has(spot) }
+  claim result.has_grounds(crowded, clues)
 
   var lit = List<Spot>(), full_panes = List<Depth>()
-  for spot in hint.dark {
-    for depth in Depth.all {
+  for i, spot in hint.dark {
+    for j, depth in Depth.all {
+      invariant every done in hint.dark[..i] {
+        every pane: Depth {
+          has_ground(done.crossing(pane), hint.cell, crowded, lit, full_panes, clues)
+        }
+      }
+
+      invariant every pane in Depth.all[..j] {
+        has_ground(spot.crossing(pane), hint.cell, crowded, lit, full_panes, clues)
+      }
+
       cell = spot.crossing(depth)
       if cell == hint.cell or crowded.has(depth) or lit.any(ray => ray.crosses(cell)) { continue }
 

@@ -49,12 +49,16 @@ pub spec fn Step.follows(self, earlier: [Step], clues: Clues) -> Bool {
     :only_thrifty_way(cell, crowded, spots) => spots.size > 0
       and (every spot in spots { is_hemmed_in(spot, cell, crowded, earlier, clues) })
       and are_too_many(spots, crowded, earlier, clues)
-    :pane_full(depth) => (clues.quota(depth) == 0
-        or any step in earlier { step.square() is some(found) and found.depth == depth })
+    :pane_full(depth) => (clues.quota(depth) == 0 or find_any(earlier, depth))
       and every cell: Cell {
         cell.depth != depth or is_found_by(earlier, cell) or is_spare(cell, earlier, clues)
       }
   }
+}
+
+// Whether the steps find a square on this pane.
+pub spec fn find_any(steps: [Step], depth: Depth) -> Bool {
+  any step in steps { step.square() is some(cell) and cell.depth == depth }
 }
 
 // Whether this is a dark ray that can only be stopped in the cell, or on the open pane.

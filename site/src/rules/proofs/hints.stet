@@ -53,3 +53,97 @@ proof fn shown_steps_solve(puzzle: Puzzle, board: Panes) {
     same_paper_counts(board, puzzle.solution)
   }
 }
+
+// Whether the hint is justified once the steps' squares on these panes are taken for granted.
+spec fn Hint.is_justified_given(self, steps: [Step], counted: [Depth], clues: Clues) -> Bool {
+  every panes: Panes {
+    if @allows(panes)
+        and clues.can_afford(panes)
+        and every depth in counted { has_finds(panes, steps, depth) } {
+      panes.has_paper(@cell) == @holds_paper
+    }
+  }
+}
+
+// Whether it would be a good hint if the player could take the counted squares for granted.
+spec fn Hint.rests_on(self, earlier: [Step], clues: Clues) -> Bool {
+  @faint_dark.is_empty() and @faint_lit.is_empty() and @quotes(clues) and every panes: Panes {
+    if @grants(panes, earlier, clues) { panes.has_paper(@cell) == @holds_paper }
+  }
+}
+
+// Whether this paper agrees with the hint's rays, the counts and the squares that it counts.
+spec fn Hint.grants(self, panes: Panes, earlier: [Step], clues: Clues) -> Bool {
+  @allows(panes)
+    and clues.can_afford(panes)
+    and every depth: Depth { not @counts(depth) or has_finds(panes, earlier, depth) }
+}
+
+// Whether the two hints are the same apart from their faint rays.
+spec fn Hint.looks_like(self, other: Hint) -> Bool {
+  identical(self, Hint { ..other, faint_dark: @faint_dark, faint_lit: @faint_lit })
+}
+
+// Whether the hint has the step's square and its dark rays, and a reason for each other cell on
+// them.
+spec fn Hint.presents(self, step: Step, clues: Clues) -> Bool {
+  @holds_paper
+    and step.square() == @cell
+    and @faint_dark.is_empty()
+    and @faint_lit.is_empty()
+    and (every spot in @lit { clues.lit.has(spot) })
+    and match step {
+      :only_way(_, spot) => @dark == [spot] and @has_grounds([], clues)
+      :only_thrifty_way(_, crowded, spots) =>
+        @dark == spots and @counts(crowded) and @has_grounds([crowded], clues)
+      :pane_full(_) => false
+    }
+}
+
+spec fn Hint.has_grounds(self, crowded: [Depth], clues: Clues) -> Bool {
+  every spot in @dark {
+    every depth: Depth {
+      has_ground(spot.crossing(depth), @cell, crowded, @lit, @full_panes, clues)
+    }
+  }
+}
+
+// A cell needs no reason if it's ringed or on the crowded pane. Otherwise one of the lit rays
+// clears it, or else none could and its pane is named as full.
+spec fn has_ground(
+  cell: Cell,
+  ringed: Cell,
+  crowded: [Depth],
+  lit: [Spot],
+  full_panes: [Depth],
+  clues: Clues,
+) -> Bool {
+  cell == ringed
+    or crowded.has(cell.depth)
+    or lit.any(ray => ray.crosses(cell))
+    or (full_panes.has(cell.depth) and not clues.lit.any(ray => ray.crosses(cell)))
+}
+
+proof fn placing_rests_on(hint: Hint, step: Step, earlier: [Step], clues: Clues) {
+  require step.follows(earlier, clues) and hint.presents(step, clues)
+  claim hint.rests_on(earlier, clues) and hint.dark.size > 0
+
+  // The cells that the hint passes over really are clear, so each dark ray is stopped where it
+  // says.
+  prove every panes: Panes {
+    if hint.grants(panes, earlier, clues) { panes.has_paper(hint.cell) }
+  } by {
+    prove every cell: Cell {
+      if is_ruled_out(cell, earlier, clues)
+          and has_ground(cell, hint.cell, [], hint.lit, hint.full_panes, clues) {
+        cell == hint.cell or not panes.has_paper(cell)
+      }
+    }
+
+    if step is :only_thrifty_way(_, crowded, spots) {
+      prove every spot in spots {
+        panes.has_paper(hint.cell) or panes.has_paper(spot.crossing(crowded))
+      }
+    }
+  }
+}
