@@ -3,7 +3,7 @@ import ./clues { Clues }
 import ./optics { Cell }
 import ./panes { Panes, same_paper_counts }
 import ./solver { solve }
-import ./steps { Step, account_for, are_sound, follow_in_order }
+import ./steps { Step, account_for, are_sound, follow_in_order, found_squares_show }
 
 pub type Puzzle {
   pub readonly clues: Clues,
@@ -27,13 +27,17 @@ pub type Puzzle {
 // Returns none if the clues leave any doubt about these panes.
 pub fn Puzzle.of(panes: Panes, clues: Clues, may_suppose: Bool) -> Puzzle? {
   proved require panes.is_within(clues.wall)
+  claim (result is none) == (not clues.fit(panes) or solve(clues, may_suppose) is none)
   claim if result is some(puzzle) {
     identical(puzzle.solution, panes) and identical(puzzle.clues, clues)
   }
 
   if not clues.fit(panes) { return none }
-  if panes.squares(clues.wall).any(cell => panes.is_hidden(cell, clues.dark)) { return none }
   reasoning = try solve(clues, may_suppose)
   proof same_paper_counts(panes, reasoning.known)
+  prove every cell in panes.squares(clues.wall) { not panes.is_hidden(cell, clues.dark) } by {
+    found_squares_show(cell, panes, reasoning.steps, clues)
+  }
+
   Puzzle { clues, solution: panes, steps: reasoning.steps }
 }

@@ -3,7 +3,7 @@
 import random
 import ./clues { Clues }
 import ./optics { Cell, Depth, Spot, Wall, panes_catch_every_ray, rays_reach_every_cell }
-import ./panes { Panes, true_marks_count }
+import ./panes { Panes, same_paper_counts, true_marks_count }
 import ./puzzle { Puzzle }
 import ./solver { deduce, is_exhausted, solve }
 
@@ -22,13 +22,18 @@ pub table Level | label: Str | percent_in_view: Int | may_suppose: Bool {
 pub fn set_puzzle(draft: Panes, wall: Wall, level: Level, seed: Int) -> Puzzle {
   claim identical(result.solution, trimmed(draft, wall)) and result.clues.wall == wall
   claim terminates
+  claim never panics
 
   panes = trimmed(draft, wall)
   whole_wall = Clues.of(panes, wall, wall.spots())
+  proof whole_wall_is_solved(panes, wall, whole_wall)
 
   // Some pictures can't be solved without supposing, even with nothing covered.
   may_suppose = level.may_suppose or solve(whole_wall, false) is none
   clues = cover(whole_wall, level, may_suppose, seed)
+  prove clues.fit(panes)
+  prove solve(whole_wall, may_suppose) is not none
+  prove solve(clues, may_suppose) is not none
   Puzzle.of(panes, clues, may_suppose) else panic("the setter covered a spot that was needed")
 }
 
@@ -153,6 +158,13 @@ fn without_hidden(draft: Panes, wall: Wall, spots: [Spot]) -> Panes {
 // Covers a patch at a time, so that what's left is parts of the wall and not just specks.
 fn cover(whole_wall: Clues, level: Level, may_suppose: Bool, seed: Int) -> Clues {
   claim result.wall == whole_wall.wall
+
+  // It only takes clues away, and never one that the solver needs.
+  claim every panes: Panes {
+    if whole_wall.fit(panes) { result.fit(panes) }
+  }
+
+  claim if solve(whole_wall, may_suppose) is not none { solve(result, may_suppose) is not none }
 
   var rng = random.new(seed), clues = copy whole_wall
   spots = whole_wall.wall.spots()

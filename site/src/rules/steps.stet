@@ -104,3 +104,36 @@ pub spec fn has_finds(panes: Panes, steps: [Step], depth: Depth) -> Bool {
     if step.square() is some(cell) and cell.depth == depth { panes.has_paper(cell) }
   }
 }
+
+// A square that the steps find is never hidden, since the paper would do just as well without it.
+pub proof fn found_squares_show(cell: Cell, answer: Panes, steps: [Step], clues: Clues) {
+  require clues.fit(answer) and follow_in_order(steps, clues) and is_found_by(steps, cell)
+  claim not answer.is_hidden(cell, clues.dark)
+
+  if answer.is_hidden(cell, clues.dark) { finds_are_needed(answer.without(cell), steps, clues) }
+}
+
+proof fn finds_are_needed(panes: Panes, steps: [Step], clues: Clues) {
+  require follow_in_order(steps, clues) and clues.can_afford(panes)
+  require every spot in clues.lit { not panes.shades(spot) }
+  require every spot in clues.dark { panes.shades(spot) }
+  claim every depth: Depth { has_finds(panes, steps, depth) }
+
+  if steps.last() is some(step) {
+    earlier = steps[..steps.size - 1]
+    prove every i in 0..=earlier.size { earlier[..i] == steps[..i] }
+    finds_are_needed(panes, earlier, clues)
+    prove step.follows(earlier, clues)
+    prove every cell: Cell {
+      if is_ruled_out(cell, earlier, clues) { not panes.has_paper(cell) }
+    }
+
+    if step is :only_thrifty_way(cell, crowded, spots) {
+      prove every spot in spots {
+        panes.has_paper(cell) or panes.has_paper(spot.crossing(crowded))
+      }
+    }
+
+    prove if step.square() is some(cell) { panes.has_paper(cell) }
+  }
+}

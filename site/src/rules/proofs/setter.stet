@@ -79,3 +79,14 @@ proof fn solver_finds(cell: Cell, panes: Panes, clues: Clues, known: Panes) {
     panes_catch_every_ray(clues.wall, spot, :far)
   }
 }
+
+proof fn whole_wall_is_solved(panes: Panes, wall: Wall, clues: Clues) {
+  require is_all_found(panes, wall) and panes.is_within(wall)
+  require identical(clues, Clues.of(panes, wall, wall.spots()))
+  claim solve(clues, true) is not none
+
+  known = deduce(clues, true).known
+  prove known.are_true_of(panes)
+  prove panes.has_same_paper(known)
+  same_paper_counts(panes, known)
+}
