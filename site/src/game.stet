@@ -5,7 +5,7 @@ import ./rules/clues { Clues }
 import ./rules/hints { Hint, next_hint }
 import ./rules/motion { Motion }
 import ./rules/moves { Stroke, Target }
-import ./rules/optics { Cell, Lamp, Spot }
+import ./rules/optics { Cell, Depth, Lamp, Spot }
 import ./rules/panes { Mark, Panes }
 import ./rules/place { Place }
 import ./rules/puzzle { Puzzle }
@@ -70,6 +70,9 @@ pub live doomed: List<Cell> = if @is_workshop {
 pub live is_solved = not @is_workshop and @gesture is none and @clues.fit(@board)
 pub live can_undo = @history.can_undo() and not @is_solved
 pub live can_redo = @history.can_redo() and not @is_solved
+
+// The proof that there's always a hint takes it for granted that all the paper is on the panes.
+tested claim @board.squares(@scene.wall).size == Depth.all.sum(depth => @board.paper_count(depth))
 
 pub fn open(next: Place) {
   @place = next

@@ -52,6 +52,7 @@ pub fn next_hint(puzzle: Puzzle, board: Panes) -> Hint? {
   claim if result is some(hint) { hint.holds_paper != board.has_paper(hint.cell) }
 
   // There's a hint for as long as the puzzle is unsolved.
+  claim never panics
   claim if board.is_within(puzzle.clues.wall) { (result is none) == puzzle.clues.fit(board) }
 
   // Its rays show what the player can see on the wall, and with the counts they justify it.

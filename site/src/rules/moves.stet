@@ -20,6 +20,11 @@ pub fn Stroke.apply(self, target: Target, clues: Clues, edit board: Panes) {
   // A drag over the wall never marks a cell wrongly, whichever spots it passes.
   claim if self == :clearing_rays and clues.imply(old board) { clues.imply(board) }
 
+  // Paper only goes in the cell that's pointed at.
+  claim every cell: Cell {
+    if board.has_paper(cell) { old board.has_paper(cell) or target == :cell(cell) }
+  }
+
   match (self, target) {
     (:marking(depth, from, to), :cell(cell)) => {
       if cell.depth == depth and board.at(cell) == from { board.set(cell, to) }
@@ -31,6 +36,8 @@ pub fn Stroke.apply(self, target: Target, clues: Clues, edit board: Panes) {
 
 // Says what's left to do, starting with anything that's wrong.
 pub fn progress(clues: Clues, board: Panes) -> Text {
+  claim (result == "Solved.") == clues.fit(board)
+
   spoiled = clues.lit.count(spot => board.shades(spot))
   if spoiled > 0 {
     return "Your paper shades {spoiled.with_noun("spot", "spots")} that should be lit."

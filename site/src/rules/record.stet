@@ -22,6 +22,9 @@ table letter(mark: Mark) -> Str {
 }
 
 pub fn Record.board(self, place: Place, wall: Wall) -> Panes {
+  // However the record was damaged, it puts no paper where the player couldn't take it off.
+  claim result.is_within(wall)
+
   var board = Panes()
   cells = wall.cells()
   saved = @boards.first_where(it => it.code == place.code()) else return board

@@ -24,6 +24,19 @@ test "old improvisations are forgotten, but a scene never is" {
   expect record.board(:improvised(:small, :gentle, 1), :small) == board
 }
 
+test "a draft for each wall is kept too, and a puzzle that's played again counts as new" {
+  board = Panes.from_pictures("#", "", "")
+  var record = Record {}
+  for wall in Wall.all { record.keep_board(:workshop(wall), wall, board) }
+  for seed in List.filled_by(30, i => i) + [0, 30] {
+    record.keep_board(:improvised(:small, :gentle, u32(seed)), :small, board)
+  }
+
+  expect Wall.all.all(wall => record.board(:workshop(wall), wall) == board)
+  expect record.board(:improvised(:small, :gentle, 0), :small) == board
+  expect record.board(:improvised(:small, :gentle, 1), :small) == Panes()
+}
+
 test "the next scene is the next one that's unsolved" {
   expect Record {}.next_unsolved(0) == 1
   expect Record { solved: [2, 3] }.next_unsolved(2) == 4
