@@ -16,7 +16,7 @@ pub data Hint {
   cell: Cell,
   holds_paper: Bool,
   reason: Reason,
-  // These are the rays that its words speak of.
+  // These rays are drawn brightly, and are the ones that its words argue from.
   dark: List<Spot> = [],
   lit: List<Spot> = [],
   // The rays' cells on these panes are clear because the pane has all of its squares.
@@ -52,8 +52,8 @@ pub fn next_hint(puzzle: Puzzle, board: Panes) -> Hint? {
   claim if result is some(hint) { hint.holds_paper != board.has_paper(hint.cell) }
 
   // There's a hint for as long as the puzzle is unsolved.
-  claim never panics
   claim if board.is_within(puzzle.clues.wall) { (result is none) == puzzle.clues.fit(board) }
+  claim never panics
 
   // Its rays show what the player can see on the wall, and with the counts they justify it.
   claim if result is some(hint) {
@@ -67,6 +67,7 @@ pub fn next_hint(puzzle: Puzzle, board: Panes) -> Hint? {
 
   if blocked_light(puzzle.clues, board) is some(hint) { return hint }
   for i, step in puzzle.steps {
+    // So any square that a hint counts is already on the board.
     invariant every done in puzzle.steps[..i] { is_shown(done, puzzle, board) }
 
     earlier = puzzle.steps[..i]
@@ -126,7 +127,6 @@ fn hint_for(step: Step, earlier: [Step], puzzle: Puzzle, board: Panes) -> Hint? 
   if step is :pane_full(depth) {
     pane = puzzle.clues.wall.pane(depth)
     extra = try pane.first_where(it => board.has_paper(it) and not puzzle.solution.has_paper(it))
-    prove not is_found_by(earlier, extra)
     return hint_to_remove(extra, earlier, puzzle.clues)
   }
 
@@ -160,16 +160,7 @@ fn hint_to_remove(extra: Cell, earlier: [Step], clues: Clues) -> Hint {
 
   var hint = Hint { cell: extra, holds_paper: false, reason: :pane_full }
   for i, step in earlier {
-    invariant identical(hint, Hint {
-      cell: extra,
-      holds_paper: false,
-      reason: :pane_full,
-      dark: hint.dark,
-      lit: hint.lit,
-    })
-
     invariant hint.quotes(clues)
-    invariant if find_any(earlier[..i], extra.depth) { hint.dark.size > 0 }
 
     if hint_to_place(step, clues) is some(found) and found.cell.depth == extra.depth {
       proof placing_rests_on(found, step, earlier[..i], clues)
@@ -199,9 +190,11 @@ fn with_faint_rays(hint: Hint, earlier: [Step], clues: Clues) -> Hint {
   var whole = copy hint, counted = Depth.all.filter(depth => hint.counts(depth))
   for i, step in reverse earlier {
     invariant whole.looks_like(hint) and whole.quotes(clues)
+
+    // All that's still taken for granted is what the remaining steps find on the counted panes.
     invariant whole.is_justified_given(earlier[..i], counted, clues)
 
-    spec (before, counted_before) = (whole, counted)
+    spec before = whole
     if hint_to_place(step, clues) is some(found) and counted.has(found.cell.depth) {
       add_rays(edit whole.faint_dark, found.dark, hint.dark)
       add_rays(edit whole.faint_lit, found.lit, hint.lit)
@@ -209,14 +202,6 @@ fn with_faint_rays(hint: Hint, earlier: [Step], clues: Clues) -> Hint {
       proof placing_rests_on(found, step, earlier[..i], clues)
       prove every panes: Panes {
         if whole.allows(panes) { before.allows(panes) and found.allows(panes) }
-      }
-    }
-
-    prove every panes: Panes {
-      every depth: Depth {
-        if has_finds(panes, earlier[..i], depth) and has_finds(panes, [step], depth) {
-          has_finds(panes, earlier[..i + 1], depth)
-        }
       }
     }
   }

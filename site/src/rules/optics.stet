@@ -153,19 +153,7 @@ pub fn Wall.spots_under(self, lamp: Lamp) -> List<Spot> {
 
   var spots = List<Spot>()
   for row in 0..@rows {
-    for column in 0..@columns {
-      invariant spots.size == row * @columns + column
-      invariant every i, spot in spots {
-        spot.lamp == lamp and spot.column < @columns and i == spot.row * @columns + spot.column
-      }
-
-      invariant every spot: Spot {
-        spots.has(spot)
-          == (spot.lamp == lamp and @has_spot(spot) and (spot.row, spot.column) < (row, column))
-      }
-
-      spots.push(Spot { lamp, column, row })
-    }
+    for column in 0..@columns { spots.push(Spot { lamp, column, row }) }
   }
 
   spots

@@ -80,7 +80,6 @@ pub fn trimmed(draft: Panes, wall: Wall) -> Panes {
     } by {
       still_stands_out(cell, draft, before, wall)
       is_needed_for_views(cell, before, panes, wall)
-      still_stands_out(cell, draft, panes, wall)
     }
 
     prove every cell: Cell {

@@ -28,6 +28,8 @@ pub fn solve(clues: Clues, may_suppose: Bool) -> Reasoning? {
 
   reasoning = deduce(clues, may_suppose)
   if not clues.are_quotas_met(reasoning.known) { return none }
+
+  // Every answer has the squares that were found, and the counts leave it none besides.
   prove every answer: Panes {
     if clues.fit(answer) { answer.has_same_paper(reasoning.known) }
   } by {
@@ -54,7 +56,6 @@ pub fn deduce(clues: Clues, may_suppose: Bool) -> Reasoning {
   loop {
     // Whatever has been marked so far is true of every answer.
     invariant clues.imply(known) and are_sound(steps, clues)
-    invariant are_lit_rays_clear(known, clues)
     invariant every depth: Depth {
       unfinished.has(depth) or is_decided(known, clues.wall, depth)
     }
@@ -143,7 +144,6 @@ fn clear_full_pane(edit known: Panes, clues: Clues, depth: Depth) {
 
   cells = clues.wall.pane(depth)
   for i, cell in cells {
-    invariant every other: Cell { known.has_paper(other) == old known.has_paper(other) }
     invariant every other: Cell {
       known.at(other)
         == if cells[..i].has(other) and old known.at(other) == :blank {

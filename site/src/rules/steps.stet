@@ -121,7 +121,6 @@ proof fn finds_are_needed(panes: Panes, steps: [Step], clues: Clues) {
 
   if steps.last() is some(step) {
     earlier = steps[..steps.size - 1]
-    prove every i in 0..=earlier.size { earlier[..i] == steps[..i] }
     finds_are_needed(panes, earlier, clues)
     prove step.follows(earlier, clues)
     prove every cell: Cell {
@@ -133,7 +132,5 @@ proof fn finds_are_needed(panes: Panes, steps: [Step], clues: Clues) {
         panes.has_paper(cell) or panes.has_paper(spot.crossing(crowded))
       }
     }
-
-    prove if step.square() is some(cell) { panes.has_paper(cell) }
   }
 }

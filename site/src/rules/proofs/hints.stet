@@ -48,10 +48,7 @@ proof fn shown_steps_solve(puzzle: Puzzle, board: Panes) {
   require every step in puzzle.steps { is_shown(step, puzzle, board) }
   claim if board.is_within(puzzle.clues.wall) { puzzle.clues.fit(board) }
 
-  if board.is_within(puzzle.clues.wall) {
-    prove board.has_same_paper(puzzle.solution)
-    same_paper_counts(board, puzzle.solution)
-  }
+  if board.is_within(puzzle.clues.wall) { same_paper_counts(board, puzzle.solution) }
 }
 
 // Whether the hint is justified once the steps' squares on these panes are taken for granted.

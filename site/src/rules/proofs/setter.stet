@@ -18,10 +18,6 @@ proof fn is_needed_for_views(cell: Cell, panes: Panes, fewer: Panes, wall: Wall)
   }
 
   claim fewer.has_paper(cell)
-
-  prove every other: Cell {
-    if is_plainly_clear(other, panes, wall) { not fewer.has_paper(other) }
-  }
 }
 
 // A square that's all alone stands out.
@@ -42,7 +38,6 @@ proof fn views_need_paper(cell: Cell, panes: Panes, fewer: Panes, wall: Wall) {
   claim any other: Cell { fewer.has_paper(other) }
 
   rays_reach_every_cell(wall, cell)
-  prove any spot: Spot { wall.has_spot(spot) and fewer.shades(spot) }
 }
 
 // With nothing covered, the solver finds every square that stands out.
@@ -63,9 +58,6 @@ proof fn solver_finds(cell: Cell, panes: Panes, clues: Clues, known: Panes) {
     if has_bare_pane(panes, other.depth) {
       true_marks_count(known, panes, other.depth)
       true_marks_count(panes, known, other.depth)
-      prove known.paper_count(other.depth) == clues.quota(other.depth)
-    } else {
-      prove any spot in clues.lit { spot.crosses(other) }
     }
   }
 
@@ -86,7 +78,5 @@ proof fn whole_wall_is_solved(panes: Panes, wall: Wall, clues: Clues) {
   claim solve(clues, true) is not none
 
   known = deduce(clues, true).known
-  prove known.are_true_of(panes)
-  prove panes.has_same_paper(known)
   same_paper_counts(panes, known)
 }

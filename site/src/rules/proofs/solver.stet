@@ -56,12 +56,6 @@ proof fn overflows(spots: [Spot], depth: Depth, known: Panes, supposed: Panes, c
 proof fn square_follows(step: Step, known: Panes, steps: [Step], clues: Clues) {
   require is_traced_to(known, steps, clues) and is_forced(step, known, clues)
   claim step.follows(steps, clues)
-
-  prove every panes: Panes {
-    every depth: Depth {
-      if has_finds(panes, steps, depth) { known.pane_is_part_of(panes, depth) }
-    }
-  }
 }
 
 proof fn full_pane_follows(depth: Depth, known: Panes, steps: [Step], clues: Clues) {
@@ -88,12 +82,5 @@ proof fn one_more_step(steps: [Step], step: Step, clues: Clues) {
   claim follow_in_order(steps + [step], clues)
   claim every cell: Cell {
     if is_ruled_out(cell, steps, clues) { is_ruled_out(cell, steps + [step], clues) }
-  }
-
-  prove every i in 0..=steps.size { (steps + [step])[..i] == steps[..i] }
-  prove every panes: Panes {
-    every depth: Depth {
-      if has_finds(panes, steps + [step], depth) { has_finds(panes, steps, depth) }
-    }
   }
 }
