@@ -72,3 +72,24 @@ test "a touch that's interrupted leaves no paper, and a second finger is ignored
   player.tab.finger_up()
   expect player.tallies() == ["1 of 1", "0 of 1", "0 of 3"]
 }
+
+test "a click that puts a long hint away places one square, though the hand shakes" {
+  player = Player { tab: open_tab("/?play=11"), wall: :large }
+  player.tab.resize(900, 600)
+  for _ in 0..3 { player.tab.click(css(".hint-button")) }
+  expect player.tallies() == ["1 of 1", "0 of 10", "0 of 9"]
+
+  // The pointer moves by one pixel in the window, wherever the stage is by then.
+  point = player.layout().pane(:middle).at(4.5, 3.2)
+  (pixel, before) = (player.pixel(point), player.tab.bounding_box(css("#stage")))
+  player.point_at(point)
+  player.tab.pointer_down()
+  after = player.tab.bounding_box(css("#stage"))
+  player.tab.point_at(
+    css("#stage"),
+    pixel.x + before.x - after.x + 1.0,
+    pixel.y + before.y - after.y,
+  )
+  player.tab.pointer_up()
+  expect player.tallies() == ["1 of 1", "1 of 10", "0 of 9"]
+}
