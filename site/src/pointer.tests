@@ -1,4 +1,5 @@
 import test_tabs { css, open_tab }
+import ./paint/layout { Shape }
 import ./player { Player, far, middle, near }
 import ./rules/optics { Cell, Wall }
 
@@ -92,4 +93,28 @@ test "a click that puts a long hint away places one square, though the hand shak
   )
   player.tab.pointer_up()
   expect player.tallies() == ["1 of 1", "1 of 10", "0 of 9"]
+}
+
+test "the stage stays where it is for as long as it's pressed, whatever the words under it say" {
+  set_time_limit(2m)
+  (width, height) = each((320, 800), (390, 844), (820, 1180), (810, 560), (900, 600))
+  shape = if width < height { Shape.tall } else { Shape.wide }
+  player = Player { tab: open_tab("/?play=11"), wall: :large, shape }
+  player.tab.resize(width, height)
+
+  // The presses come after the opening words, a short hint and a long one.
+  for row, presses in [0, 1, 3] {
+    for _ in 0..presses { player.tab.click(css(".hint-button")) }
+    player.point_at(player.middle_of(far(2, row)))
+    stage = player.tab.bounding_box(css("#stage"))
+    player.tab.pointer_down()
+    expect player.tab.bounding_box(css("#stage")) == stage
+    for point in [player.layout().wall.center(), player.layout().lamp] {
+      player.point_at(point)
+      expect player.tab.bounding_box(css("#stage")) == stage
+    }
+
+    player.tab.pointer_up()
+    player.tab.click("Undo")
+  }
 }
