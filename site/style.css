@@ -88,6 +88,7 @@ main { container-type: size; display: grid; place-items: center; min-height: 24r
   align-items: center;
   gap: 0.5rem 2rem;
   min-height: 6rem;
+  overflow-y: clip;
   padding: 0.5rem 1.5rem;
   border-top: 1px solid #ffffff14;
   background: #0d0a14;
@@ -133,6 +134,7 @@ dialog > header h2 { flex: 1; margin: 0; font-size: 1.5rem; font-weight: 500; co
   .house > footer {
     flex-direction: column;
     align-items: stretch;
+    justify-content: end;
     gap: 0.3rem;
     min-height: 0;
     padding: 0.3rem 0.8rem 0.5rem;

@@ -6,6 +6,7 @@ import ./controls { Controls }
 import ./game
 import ./help { Help }
 import ./keyboard
+import ./pointer
 import ./program { Program }
 import ./stage { Stage }
 import ./workshop { WorkshopControls }
@@ -33,7 +34,9 @@ view Page() {
       </button>
     </header>
     <main><Stage/></main>
-    if game.is_workshop { <WorkshopControls/> } else { <Controls/> }
+    <footer id="bar" style.height={if pointer.held_bar_height is some(height) { "{height}px" }}>
+      if game.is_workshop { <WorkshopControls/> } else { <Controls/> }
+    </footer>
     if @shows_program { <Program on.close={@shows_program = false}/> }
     if @shows_help { <Help on.close={@shows_help = false}/> }
     <toasts.ToastList/>

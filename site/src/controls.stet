@@ -13,22 +13,20 @@ live aside = match game.pointed {
 }
 
 pub view Controls() {
-  <footer>
-    <div class="words">
-      if show.is_on {
-        <p role="status" class="caption">{game.scene.caption}</p>
-        <p class="aside">"Solved. Drag on the stage to move the lamp yourself."</p>
-      } else if game.hint is some(hint) {
-        <p role="status" class="hint">{hint.explain(game.clues)}</p>
-      } else {
-        <p role="status">{progress(game.clues, game.board)}</p>
-        <p class="aside" id="pointed" aria-live="polite">{@aside}</p>
-      }
-    </div>
-    <div class="tools">
-      if show.is_on { <Encore/> } else { <Tools/> }
-    </div>
-  </footer>
+  <div class="words">
+    if show.is_on {
+      <p role="status" class="caption">{game.scene.caption}</p>
+      <p class="aside">"Solved. Drag on the stage to move the lamp yourself."</p>
+    } else if game.hint is some(hint) {
+      <p role="status" class="hint">{hint.explain(game.clues)}</p>
+    } else {
+      <p role="status">{progress(game.clues, game.board)}</p>
+      <p class="aside" id="pointed" aria-live="polite">{@aside}</p>
+    }
+  </div>
+  <div class="tools">
+    if show.is_on { <Encore/> } else { <Tools/> }
+  </div>
 }
 
 view Tools() {

@@ -1,4 +1,5 @@
 // Turns what a mouse, a pen or a finger does on the stage into moves.
+import page
 import ./game
 import ./paint/layout { Layout }
 import ./paint/plane { Point }
@@ -16,9 +17,17 @@ const stride = 28.0
 type Grip = stroke(last: Point) | lamp_on_rail | lamp_in_play(pressed: Point, lamp: Offset)
 
 // Only the pointer that pressed first is followed, until it's lifted.
-data Drag { pointer: Int, grip: Grip }
+data Drag { pointer: Int, grip: Grip, bar_height: F64? }
 
 var drag: Drag? = none
+
+// The bar under the stage keeps this height during a drag. If it followed its words, the stage
+// would move under the pointer, and a click would become a drag across cells.
+pub live held_bar_height = @drag?.bar_height
+
+fn take_hold(event: PointerEvent, grip: Grip) {
+  @drag = Drag { pointer: event.id, grip, bar_height: page.rect("#bar")?.height }
+}
 
 fn position(event: PointerEvent, layout: Layout) -> Point {
   Point { x: event.x, y: event.y } * (layout.shape.width / event.width)
@@ -30,12 +39,12 @@ pub fn press(event: PointerEvent, layout: Layout) {
   point = position(event, layout)
   target = layout.target_at(point, game.lamp)
   if show.is_on {
-    @drag = Drag { pointer: event.id, grip: :lamp_in_play(point, show.lamp) }
+    take_hold(event, :lamp_in_play(point, show.lamp))
   } else if target is none and layout.is_on_rail(point) {
-    @drag = Drag { pointer: event.id, grip: :lamp_on_rail }
+    take_hold(event, :lamp_on_rail)
     game.move_lamp(layout.nearest_stop(point))
   } else {
-    @drag = Drag { pointer: event.id, grip: :stroke(point) }
+    take_hold(event, :stroke(point))
     game.point_at(target)
     if target is some(pressed) { press_target(pressed, event) }
   }
@@ -58,7 +67,7 @@ pub fn move(event: PointerEvent, layout: Layout) {
     :stroke(last) => {
       sweep(last, point, layout)
       hover(point, layout)
-      @drag = Drag { pointer: event.id, grip: :stroke(point) }
+      @drag = Drag { ..held, grip: :stroke(point) }
     }
     :lamp_on_rail => game.move_lamp(layout.nearest_stop(point))
     :lamp_in_play(pressed, lamp) => {

@@ -49,7 +49,8 @@ task follow_window {
 
 pub view Stage() {
   task repaint {
-    restart on @picture, @window_size
+    // The last two can change the canvas's size.
+    restart on @picture, @window_size, pointer.held_bar_height
 
     await next_draw()
     paint(document.element("canvas#stage"), @picture)

@@ -29,19 +29,17 @@ live verdict = if game.is_rehearsing {
 pub view WorkshopControls() {
   var is_sharing = false
 
-  <footer>
-    <div class="words">
-      <p role="status">{@verdict}</p>
-      <p class="aside">"Far squares make the scenery, and nearer ones are the actors."</p>
-    </div>
-    <div class="tools">
-      if game.is_rehearsing { <RehearsalTools/> } else { <CuttingTools/> }
-      <button class="primary" disabled={@kept_count == 0} on.click={@is_sharing = true}>
-        "Share"
-      </button>
-    </div>
-    if @is_sharing { <Share on.close={@is_sharing = false}/> }
-  </footer>
+  <div class="words">
+    <p role="status">{@verdict}</p>
+    <p class="aside">"Far squares make the scenery, and nearer ones are the actors."</p>
+  </div>
+  <div class="tools">
+    if game.is_rehearsing { <RehearsalTools/> } else { <CuttingTools/> }
+    <button class="primary" disabled={@kept_count == 0} on.click={@is_sharing = true}>
+      "Share"
+    </button>
+  </div>
+  if @is_sharing { <Share on.close={@is_sharing = false}/> }
 }
 
 view CuttingTools() {
