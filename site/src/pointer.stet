@@ -3,12 +3,11 @@ import page
 import ./game
 import ./paint/layout { Layout }
 import ./paint/plane { Point }
+import ./rules/buttons { mark_for }
 import ./rules/moves { Target }
 import ./rules/optics { Offset }
+import ./rules/panes { Mark }
 import ./show
-
-const middle_button = 1
-const right_button = 2
 
 // In a shadow play, the lamp takes a step each time that the pointer has moved this far.
 const stride = 28.0
@@ -34,7 +33,7 @@ fn position(event: PointerEvent, layout: Layout) -> Point {
 }
 
 pub fn press(event: PointerEvent, layout: Layout) {
-  if event.button == middle_button { return }
+  mark = mark_for(event.button, game.tool) else return
   if @drag is some(drag) and drag.pointer != event.id { return }
   point = position(event, layout)
   target = layout.target_at(point, game.lamp)
@@ -46,16 +45,16 @@ pub fn press(event: PointerEvent, layout: Layout) {
   } else {
     take_hold(event, :stroke(point))
     game.point_at(target)
-    if target is some(pressed) { press_target(pressed, event) }
+    if target is some(pressed) { press_target(pressed, mark) }
   }
 }
 
-fn press_target(target: Target, event: PointerEvent) {
+fn press_target(target: Target, mark: Mark) {
   // A finger can't hover, so its first tap on another view only brings the lamp there.
   if target is :spot(spot) and spot.lamp != game.lamp {
     game.move_lamp(spot.lamp)
   } else {
-    game.begin_stroke(target, if event.button == right_button { :clear } else { game.tool })
+    game.begin_stroke(target, mark)
   }
 }
 
