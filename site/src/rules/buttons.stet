@@ -2,10 +2,10 @@
 import ./panes { Mark }
 
 // These are the browser's numbers.
-const middle_button = 1
+const main_button = 0
 const right_button = 2
 
 // The mark that a press makes, or none if the stage should ignore it.
 pub fn mark_for(button: Int, tool: Mark) -> Mark? {
-  if button == middle_button { none } else if button == right_button { :clear } else { tool }
+  if button == main_button { tool } else if button == right_button { :clear } else { none }
 }
