@@ -58,3 +58,16 @@ test "keys don't reach the puzzle while the help is open" {
   press_all(player, "escape")
   expect player.tab.count(role(:dialog)) == 0 and player.status() == "32 dark spots need a shadow."
 }
+
+fn hold(player: Player, key: Str) {
+  player.tab.key_down(key)
+  for _ in 0..11 { player.tab.key_repeat(key) }
+  player.tab.key_up(key)
+}
+
+test "holding H down shows one hint, and doesn't give the puzzle away" {
+  player = Player { tab: open_tab("/") }
+  hold(player, "h")
+  expect player.tab.count(css(".hint")) == 1
+  expect player.tallies() == ["0 of 1", "0 of 1", "0 of 3"]
+}
