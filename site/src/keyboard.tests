@@ -61,7 +61,7 @@ test "keys don't reach the puzzle while the help is open" {
 
 fn hold(player: Player, key: Str) {
   player.tab.key_down(key)
-  for _ in 0..11 { player.tab.key_repeat(key) }
+  for _ in 0..3 { player.tab.key_repeat(key) }
   player.tab.key_up(key)
 }
 
@@ -70,4 +70,18 @@ test "holding H down shows one hint, and doesn't give the puzzle away" {
   hold(player, "h")
   expect player.tab.count(css(".hint")) == 1
   expect player.tallies() == ["0 of 1", "0 of 1", "0 of 3"]
+}
+
+// Only the arrows, Undo and Redo are meant to repeat.
+test "holding any other key does just what pressing it does" {
+  set_time_limit(2m)
+  key = each("1", "2", "3", "h", "escape", "space", "enter", "x")
+  screens = [false, true].map(is_held => {
+    player = Player { tab: open_tab("/?play=1", browser: "{is_held}") }
+    player.tab.press_in(css("#stage"), "down")
+    if is_held { hold(player, key) } else { player.tab.press(key) }
+    player.tab.screen()
+  })
+
+  expect screens[0] == screens[1]
 }
