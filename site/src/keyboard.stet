@@ -25,7 +25,7 @@ pub fn press_shortcut(event: KeyEvent) {
   if show.is_on { return }
   match @listener.press(event, commands) else return {
     :lamp(lamp) => game.move_lamp(lamp)
-    :hint => game.take_hint()
+    :hint => if not event.repeat { game.take_hint() }
     :dismiss_hint => game.dismiss_hint()
     :undo => game.undo_move()
     :redo => game.redo_move()
