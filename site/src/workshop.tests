@@ -72,3 +72,13 @@ test "a rehearsal leaves out the hidden square, even where the lamp would show i
   wait(1s)
   expect player.read_play()[0] == "........" and player.read_play()[5] == "#......."
 }
+
+test "the motion and the light that were rehearsed are still there after a reload" {
+  maker = cut_draft()
+  maker.tab.click("Rehearse")
+  maker.tab.type("Motion", "Rise")
+  maker.tab.type("Light", "Sea")
+  maker.tab.reload()
+  maker.tab.click("Rehearse")
+  expect (maker.tab.value("Motion"), maker.tab.value("Light")) == ("rise", "sea")
+}
