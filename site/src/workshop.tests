@@ -82,3 +82,26 @@ test "the motion and the light that were rehearsed are still there after a reloa
   maker.tab.click("Rehearse")
   expect (maker.tab.value("Motion"), maker.tab.value("Light")) == ("rise", "sea")
 }
+
+fn shared_link(maker: Player) -> Text {
+  maker.tab.click("Share")
+  maker.tab.click("Copy the link")
+  maker.tab.click("Close")
+  maker.tab.copied() else panic("nothing was copied")
+}
+
+// A link holds all that a draft is made of, so it shows if any of that is lost.
+test "a draft gives the same link in a tab that's open already, and on a later visit" {
+  set_time_limit(2m)
+  other = Player { tab: open_tab("/?play=workshop-small") }
+  maker = cut_draft()
+  maker.tab.click("Rehearse")
+  maker.tab.type("Motion", "Fall")
+  maker.tab.type("Light", "Ember")
+  link = shared_link(maker)
+  maker.tab.close()
+  expect shared_link(other) == link
+  other.tab.visit("/?play=1")
+  other.tab.visit("/?play=workshop-small")
+  expect shared_link(other) == link
+}
