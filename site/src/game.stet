@@ -9,7 +9,7 @@ import ./rules/optics { Cell, Depth, Lamp, Spot }
 import ./rules/panes { Mark, Panes }
 import ./rules/place { Place }
 import ./rules/puzzle { Puzzle }
-import ./rules/record { Record }
+import ./rules/record { Record, Rehearsal }
 import ./rules/scenes { Gel, Scene }
 import ./rules/setter { trimmed }
 
@@ -18,12 +18,10 @@ data Gesture { stroke: Stroke, before: Panes }
 
 pub var place = Place.scene(1)
 
-// The workshop's choices last while its puzzle is tried out.
-var chosen_motion = Motion.sway
-var chosen_gel = Gel.dusk
+live rehearsal = storage.slot("rehearsal", Rehearsal {})
 
 pub live scene = if @place is :workshop(_) {
-  Scene { ..@place.staging(), motion: @chosen_motion, gel: @chosen_gel }
+  Scene { ..@place.staging(), motion: @rehearsal.value.motion, gel: @rehearsal.value.gel }
 } else {
   @place.staging()
 }
@@ -108,8 +106,8 @@ fn finish_move() {
 
 pub fn choose_tool(mark: Mark) { @tool = mark }
 pub fn rehearse(is_on: Bool) { @is_rehearsing = is_on }
-pub fn choose_motion(motion: Motion) { @chosen_motion = motion }
-pub fn choose_gel(gel: Gel) { @chosen_gel = gel }
+pub fn choose_motion(motion: Motion) { @rehearsal.change(it => it.motion = motion) }
+pub fn choose_gel(gel: Gel) { @rehearsal.change(it => it.gel = gel) }
 
 pub fn move_lamp(to: Lamp) {
   @lamp = to

@@ -1,9 +1,11 @@
-// What the browser keeps between visits: the panes as they were left, and which scenes are solved.
+// What the browser keeps between visits: the panes as they were left, which scenes are solved, and
+// the workshop's choices.
 import json { Json }
+import ./motion { Motion }
 import ./optics { Wall }
 import ./panes { Mark, Panes }
 import ./place { Place, SceneNumber }
-import ./scenes { scenes }
+import ./scenes { Gel, scenes }
 
 // There's no end to improvised and shared puzzles, so only the latest are kept.
 const most_extra_boards = 30
@@ -12,8 +14,12 @@ const most_extra_boards = 30
 pub data SavedBoard { code: Text, marks: Text }
 pub data Record { boards: List<SavedBoard> = [], solved: List<Int> = [] }
 
+// The motion and the light that were last chosen in the workshop, for drafts of every size.
+pub data Rehearsal { motion: Motion = :sway, gel: Gel = :dusk }
+
 pub SavedBoard is Json
 pub Record is Json
+pub Rehearsal is Json
 
 table letter(mark: Mark) -> Str {
   :blank => "."
