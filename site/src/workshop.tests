@@ -105,3 +105,13 @@ test "a draft gives the same link in a tab that's open already, and on a later v
   other.tab.visit("/?play=workshop-small")
   expect shared_link(other) == link
 }
+
+test "Share offers no link while there's no paper, as after going back to an empty draft" {
+  maker = Player { tab: open_tab("/?play=workshop-large") }
+  maker.tab.type("Wall", "Small")
+  maker.click(near(1, 0))
+  maker.tab.click("Share")
+  expect maker.tab.is_visible("Copy the link") and maker.tab.is_visible("Try it")
+  maker.tab.back()
+  expect not maker.tab.is_visible("Copy the link") and not maker.tab.is_visible("Try it")
+}
