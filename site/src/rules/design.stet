@@ -7,6 +7,8 @@ import ./scenes { Gel }
 import ./setter { Level }
 
 pub data Design { wall: Wall, level: Level, motion: Motion, gel: Gel, panes: Panes }
+  // A link with no paper would lead nowhere.
+  where not @panes.squares(@wall).is_empty()
 
 // The paper is written in hex, with a bit for each of the wall's cells.
 pub fn Design.code(self) -> Text {
