@@ -67,13 +67,7 @@ view RehearsalTools() {
 
 view Share(on.close) {
   var level = Level.tricky
-  live place = Place.shared(Design {
-    wall: game.scene.wall,
-    level: @level,
-    motion: game.scene.motion,
-    gel: game.scene.gel,
-    panes: game.cast,
-  })
+  live design = Design.cut(game.scene.wall, @level, game.scene.motion, game.scene.gel, game.cast)
 
   <Notice heading="Share your puzzle" on.close={on.close()}>
     <p>
@@ -85,10 +79,14 @@ view Share(on.close) {
         for choice in Level.all { <option value={choice.name}>{choice.label}</option> }
       </select>
     </label>
-    <footer>
-      <a class="button" href={link_to(@place)}>"Try it"</a>
-      <button class="primary" on.click={await copy_link(@place)}>"Copy the link"</button>
-    </footer>
+    if @design is some(design) {
+      <footer>
+        <a class="button" href={link_to(:shared(design))}>"Try it"</a>
+        <button class="primary" on.click={await copy_link(:shared(design))}>"Copy the link"</button>
+      </footer>
+    } else {
+      <p role="alert">"The panes are empty now, so there's nothing to share."</p>
+    }
   </Notice>
 }
 

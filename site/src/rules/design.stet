@@ -10,6 +10,11 @@ pub data Design { wall: Wall, level: Level, motion: Motion, gel: Gel, panes: Pan
   // A link with no paper would lead nowhere.
   where not @panes.squares(@wall).is_empty()
 
+// Returns none if there's no paper.
+pub fn Design.cut(wall: Wall, level: Level, motion: Motion, gel: Gel, panes: Panes) -> Design? {
+  if panes.squares(wall).is_empty() { none } else { Design { wall, level, motion, gel, panes } }
+}
+
 // The paper is written in hex, with a bit for each of the wall's cells.
 pub fn Design.code(self) -> Text {
   bytes = @wall.cells().chunks(8).map(cells => pack(cells, @panes))
@@ -38,12 +43,11 @@ pub fn Design.from_code(code: Str) -> Design? {
     if (bytes[i / 8] >> (i % 8)) & 1 == 1 { squares.push(cell) }
   }
 
-  if squares.is_empty() { return none }
-  Design {
+  Design.cut(
     wall,
-    level: try Level.from_name(level),
-    motion: try Motion.from_name(motion),
-    gel: try Gel.from_name(gel),
-    panes: Panes.with_paper(squares),
-  }
+    try Level.from_name(level),
+    try Motion.from_name(motion),
+    try Gel.from_name(gel),
+    Panes.with_paper(squares),
+  )
 }
