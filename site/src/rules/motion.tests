@@ -9,3 +9,11 @@ test "every play starts from the solved picture, even if nothing in it can move"
     expect motion.path(Panes.from_pictures("", "", "#"), :small).first() == Offset {}
   }
 }
+
+fn moves(motion: Motion, panes: Panes, wall: Wall) -> Bool {
+  Set.of(motion.path(panes, wall).map(lamp => panes.silhouette(wall, lamp))).size > 1
+}
+
+test "a square that only the right lamp shows still takes part in a play that rises" {
+  expect moves(:rise, Panes.from_pictures("", "......#", ""), :medium)
+}
