@@ -16,6 +16,15 @@ pub table Motion | label: Str {
 
 // One turn of the play, which then repeats. It starts from the picture that the player has solved.
 pub fn Motion.path(self, panes: Panes, wall: Wall) -> List<Offset> {
+  chosen = @route(panes, wall)
+  picture = panes.silhouette(wall, Offset {})
+  if chosen.any(lamp => panes.silhouette(wall, lamp) != picture) { return chosen }
+
+  // The moving shadows stay off the wall, or behind scenery. A crossing always brings them out.
+  Motion.cross.route(panes, wall)
+}
+
+fn Motion.route(self, panes: Panes, wall: Wall) -> List<Offset> {
   match self {
     :sway => [0, -1, -2, -3, -2, -1, 0, 1, 2, 3, 2, 1].map(x => Offset { x })
     :hop => [(0, 0), (-1, 1), (-2, 0), (-1, 1), (0, 0), (1, 1), (2, 0), (1, 1)].map(to_offset)
