@@ -63,3 +63,28 @@ test "the page stands up to being used at random" {
   tab.run_random_steps(60)
   expect tab.is_visible(css("canvas"))
 }
+
+fn open_paused_play() -> Player {
+  player = open_phone("/")
+  player.solve_first()
+  player.tab.click("Pause")
+  wait(3s)
+  player
+}
+
+// Slides a finger by this many of the lamp's steps.
+fn slide(player: Player, x: F64, y: F64) {
+  from = player.pixel(Point { x: 190.0, y: 400.0 })
+  to = from + player.pixel(Point { x, y } * 28.0)
+  player.tab.finger_down(css("#stage"), from.x, from.y)
+  player.tab.finger_move(css("#stage"), to.x, to.y)
+  player.tab.finger_up()
+  wait(1s)
+}
+
+test "a finger can carry the lamp down, until the frogs have left the wall" {
+  player = open_paused_play()
+  slide(player, 0.0, 6.0)
+  expect player.read_play()
+    == [".....#..", "#.......", ".......#", "........", "........", "........"]
+}
