@@ -88,3 +88,20 @@ test "a finger can carry the lamp down, until the frogs have left the wall" {
   expect player.read_play()
     == [".....#..", "#.......", ".......#", "........", "........", "........"]
 }
+
+test "in any direction, a finger carries the lamp as far as a mouse does" {
+  set_time_limit(2m)
+  (x, y) = each((0.0, -2.0), (2.0, 0.0), (-1.0, 2.0))
+  player = open_paused_play()
+  slide(player, x, y)
+  by_finger = player.read_play()
+
+  player.tab.reload()
+  player.tab.click("Pause")
+  wait(3s)
+  player.point_at(Point { x: 190.0, y: 400.0 })
+  player.tab.pointer_down()
+  player.point_at(Point { x: 190.0, y: 400.0 } + Point { x, y } * 28.0)
+  wait(1s)
+  expect player.read_play() == by_finger
+}
