@@ -46,7 +46,9 @@ main { container-type: size; display: grid; place-items: center; min-height: 24r
   height: 100%;
   touch-action: pan-y pinch-zoom;
 }
-.stage.playing canvas { cursor: grab; }
+
+/* In a play, a finger that goes up or down is carrying the lamp, so it mustn't scroll. */
+.stage.playing canvas { cursor: grab; touch-action: pinch-zoom; }
 
 /* Labels are sized with the stage, so that they keep to the room that the layout leaves them. */
 .pinned { position: absolute; width: 0; height: 0; font-size: clamp(0.65rem, 1.2cqw, 1.3rem); }
