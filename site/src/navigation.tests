@@ -1,5 +1,8 @@
+import json
 import test_tabs { css, open_blank_tab, open_tab, wait }
 import ./player { Player, far, middle, near }
+import ./rules/panes { Panes }
+import ./rules/record { Record }
 
 with test_tabs
 
@@ -87,4 +90,19 @@ test "an old link gives its old puzzle in the browser, with the panes that were 
   }
 
   expect player.tab.is_visible("Solve it again")
+}
+
+// Saves three near squares for a scene, as another tab would, without this tab being told.
+fn save_unheard(player: Player, scene: Int) {
+  var record = json.decode<Record>(player.tab.stored(:local, "record") else "\{}")
+  record.keep_board(:scene(scene), :small, Panes.from_pictures("###", "", ""))
+  player.tab.store(:local, "record", json.encode(record), is_heard: false)
+}
+
+test "a tab that missed another's save doesn't write over it" {
+  player = Player { tab: open_tab("/?play=1") }
+  save_unheard(player, 1)
+  player.click(far(1, 0))
+  player.tab.reload()
+  expect player.tallies() == ["3 of 1", "0 of 1", "1 of 3"]
 }
