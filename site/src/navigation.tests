@@ -92,17 +92,39 @@ test "an old link gives its old puzzle in the browser, with the panes that were 
   expect player.tab.is_visible("Solve it again")
 }
 
-// Saves three near squares for a scene, as another tab would, without this tab being told.
-fn save_unheard(player: Player, scene: Int) {
+// Saves three near squares for a scene, as another tab would.
+fn save_elsewhere(player: Player, scene: Int, is_heard: Bool) {
   var record = json.decode<Record>(player.tab.stored(:local, "record") else "\{}")
   record.keep_board(:scene(scene), :small, Panes.from_pictures("###", "", ""))
-  player.tab.store(:local, "record", json.encode(record), is_heard: false)
+  player.tab.store(:local, "record", json.encode(record), is_heard: is_heard)
 }
 
 test "a tab that missed another's save doesn't write over it" {
   player = Player { tab: open_tab("/?play=1") }
-  save_unheard(player, 1)
+  save_elsewhere(player, 1, is_heard: false)
   player.click(far(1, 0))
   player.tab.reload()
   expect player.tallies() == ["3 of 1", "0 of 1", "1 of 3"]
+}
+
+test "every move ends the same way, whether or not the tab had heard of another's save" {
+  set_time_limit(2m)
+  move = each("press", "ctrl+z", "ctrl+shift+z", "h", "clear")
+  scene = each(1, 2)
+  endings = [true, false].map(is_heard => {
+    player = Player { tab: open_tab("/?play=1", browser: "{is_heard}") }
+
+    // This leaves a move to undo, one to redo, and a hint to take.
+    for key in ["h", "h", "h", "h", "ctrl+z", "h"] { player.tab.press(key) }
+    save_elsewhere(player, scene, is_heard)
+    match move {
+      "press" => player.click(far(1, 0))
+      "clear" => player.tab.click("Clear the panes")
+      else => player.tab.press(move)
+    }
+
+    (player.tallies(), player.tab.stored(:local, "record"))
+  })
+
+  expect endings[0] == endings[1]
 }
