@@ -92,6 +92,12 @@ fn catch_up() {
   if @record.board(@place, @scene.wall) != @settled_board { restore_board() }
 }
 
+// Every move begins here, so that it builds on a save that this tab hasn't heard of yet.
+fn begin_move() {
+  end_stroke()
+  @saved.read_again()
+}
+
 // Every move ends here.
 fn finish_move() {
   dismiss_hint()
@@ -117,7 +123,7 @@ pub fn move_lamp(to: Lamp) {
 pub fn point_at(target: Target?) { @pointed = target }
 
 pub fn begin_stroke(target: Target, mark: Mark) {
-  end_stroke()
+  begin_move()
   if @is_solved or @is_rehearsing { return }
 
   // There's nothing to rule out in the workshop.
@@ -144,18 +150,18 @@ pub fn cancel_stroke() {
 }
 
 pub fn undo_move() {
-  end_stroke()
+  begin_move()
   if @can_undo and @history.undo(edit @board) { finish_move() }
 }
 
 pub fn redo_move() {
-  end_stroke()
+  begin_move()
   if @can_redo and @history.redo(edit @board) { finish_move() }
 }
 
 // The first call shows a hint, and the second does what it says.
 pub fn take_hint() {
-  end_stroke()
+  begin_move()
   if @hint is some(shown) {
     followed = copy shown
     @history.change(edit @board, it => followed.apply(edit it))
@@ -171,7 +177,7 @@ pub fn take_hint() {
 pub fn dismiss_hint() { @board_at_hint = none }
 
 pub fn start_over() {
-  end_stroke()
+  begin_move()
   @history.change(edit @board, it => it = Panes())
   @pointed = none
   finish_move()
