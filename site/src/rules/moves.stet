@@ -20,6 +20,18 @@ pub fn Stroke.apply(self, target: Target, clues: Clues, edit board: Panes) {
   // A drag over the wall never marks a cell wrongly, whichever spots it passes.
   claim if self == :clearing_rays and clues.imply(old board) { clues.imply(board) }
 
+  // Any lit spot clears its whole ray.
+  claim if self == :clearing_rays and target is :spot(spot) and clues.lit.has(spot) {
+    every depth: Depth { board.at(spot.crossing(depth)) == :clear }
+  }
+
+  // The player's other marks are safe: it only touches what's pointed at, or a lit spot's ray.
+  claim every cell: Cell {
+    board.at(cell) == old board.at(cell)
+      or target == :cell(cell)
+      or (target is :spot(spot) and clues.lit.has(spot) and spot.crosses(cell))
+  }
+
   // Paper only goes in the cell that's pointed at.
   claim every cell: Cell {
     if board.has_paper(cell) { old board.has_paper(cell) or target == :cell(cell) }
