@@ -26,3 +26,21 @@ test "every grid is on the stage, and none overlaps another" {
     }
   }
 }
+
+test "wherever the pointer is, a cell that it finds is on this wall's panes" {
+  shape = each(Shape.wide, Shape.tall)
+  for wall in Wall.all {
+    layout = workbench(shape, wall)
+    var found = Set<Cell>()
+
+    // A drag can leave the stage, so this goes past its edges.
+    for x in -40..1280 by 4 {
+      for y in -40..780 by 4 {
+        target = layout.target_at(Point { x: F64(x), y: F64(y) }, :center)
+        if target is some(:cell(cell)) { found.add(cell) }
+      }
+    }
+
+    expect found == Set.of(wall.cells())
+  }
+}

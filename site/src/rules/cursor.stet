@@ -7,6 +7,9 @@ import ./optics { Cell, Depth, Lamp, Offset, Spot, Wall }
 const wall_grid = 3
 
 pub fn moved(from: Target?, by: Offset, wall: Wall, lamp: Lamp) -> Target {
+  // The keys can't put paper off the panes, where nothing could take it off again.
+  claim if result is :cell(cell) { wall.has_cell(cell) }
+
   (grid, column, row) = match from {
     some(:cell(cell)) => (Int(cell.depth), cell.column + by.x, cell.row + by.y)
     some(:spot(spot)) => (wall_grid, spot.column + by.x, spot.row + by.y)
