@@ -24,6 +24,9 @@ pub fn set_puzzle(draft: Panes, wall: Wall, level: Level, seed: Int) -> Puzzle {
   claim terminates
   claim never panics
 
+  // Every clue is on the wall, where the player can see it.
+  claim every spot in result.clues.lit + result.clues.dark { wall.has_spot(spot) }
+
   panes = trimmed(draft, wall)
   whole_wall = Clues.of(panes, wall, wall.spots())
   proof whole_wall_is_solved(panes, wall, whole_wall)
@@ -163,6 +166,8 @@ fn cover(whole_wall: Clues, level: Level, may_suppose: Bool, seed: Int) -> Clues
     if whole_wall.fit(panes) { result.fit(panes) }
   }
 
+  claim every spot in result.lit { whole_wall.lit.has(spot) }
+  claim every spot in result.dark { whole_wall.dark.has(spot) }
   claim if solve(whole_wall, may_suppose) is not none { solve(result, may_suppose) is not none }
 
   var rng = random.new(seed), clues = copy whole_wall
