@@ -102,3 +102,9 @@ test "so do the twelve scenes" {
     "3eedfe3cd7a2f40b", "67c4591564bba120", "32a6cf9de657f0ba", "4ffb71c9ce43fa8f",
   ]
 }
+
+test "an improvised link keeps its motion and its light, whichever they are" {
+  plays = List.filled_by(6, seed => staged("improvised-small-gentle-{seed}"))
+  expect plays.map(scene => "{scene.motion.name} {scene.gel.name}")
+    == ["sway dusk", "hop noon", "circle moon", "sway sea", "hop meadow", "circle ember"]
+}
