@@ -7,7 +7,7 @@ import ./optics { Cell, Depth, Lamp, Offset, Spot, Wall }
 const wall_grid = 3
 
 pub fn moved(from: Target?, by: Offset, wall: Wall, lamp: Lamp) -> Target {
-  // The keys can't put paper off the panes, where nothing could take it off again.
+  // The keys can't put paper off the panes, where it would count but never be drawn.
   claim if result is :cell(cell) { wall.has_cell(cell) }
 
   (grid, column, row) = match from {
