@@ -2,6 +2,7 @@ import json
 import test_tabs { css, open_blank_tab, open_tab, wait }
 import ./player { Player, far, middle, near }
 import ./rules/panes { Panes }
+import ./rules/place { Place }
 import ./rules/record { Record }
 
 with test_tabs
@@ -90,6 +91,32 @@ test "an old link gives its old puzzle in the browser, with the panes that were 
   }
 
   expect player.tab.is_visible("Solve it again")
+}
+
+test "a friend's half-finished puzzle is still there after the 30th improvisation is solved" {
+  friends_link = "cut-small-gentle-sway-dusk-720040088861000000"
+  player = Player { tab: open_tab("/?play={friends_link}") }
+  player.click(near(1, 0))
+
+  // The first 29 are solved without the page, which would take minutes.
+  var record = json.decode<Record>(player.tab.stored(:local, "record") else panic("not saved"))
+  for seed in 1..30 {
+    place = Place.improvised(:small, :gentle, u32(seed))
+    record.keep_board(place, :small, place.staging().panes)
+  }
+
+  player.tab.store(:local, "record", json.encode(record))
+  player.tab.visit("/?play=improvised-small-gentle-30")
+  for cell in Place.improvised(:small, :gentle, 30).staging().panes.squares(:small) {
+    player.click(cell)
+  }
+
+  player.tab.visit("/?play={friends_link}")
+  expect player.tallies() == ["1 of 4", "0 of 1", "0 of 6"]
+  for seed in [1, 2, 30] {
+    player.tab.visit("/?play=improvised-small-gentle-{seed}")
+    expect player.tab.is_visible("Solve it again") == (seed != 1)
+  }
 }
 
 // Saves three near squares for a scene, as another tab would.

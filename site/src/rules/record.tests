@@ -37,6 +37,40 @@ test "a draft for each wall is kept too, and a puzzle that's played again counts
   expect record.board(:improvised(:small, :gentle, 1), :small) == Panes()
 }
 
+const friends_link = "cut-small-gentle-sway-dusk-720040088861000000"
+const one_square = Panes.from_pictures("#", "", "")
+
+fn improvisation(seed: Int) -> Place { :improvised(:small, :gentle, u32(seed)) }
+fn answer(place: Place) -> Panes { place.staging().puzzle().solution }
+
+test "a friend's half-finished puzzle outlasts 30 solved improvisations" {
+  friends = Place.from_code(friends_link) else panic("a broken link")
+  var record = Record {}
+  record.keep_board(friends, :small, one_square)
+  for seed in 1..=30 {
+    record.keep_board(improvisation(seed), :small, one_square)
+    record.keep_board(improvisation(seed), :small, answer(improvisation(seed)))
+  }
+
+  expect record.board(friends, :small) == one_square
+  expect record.board(improvisation(1), :small) == Panes()
+  for seed in 2..=30 {
+    expect record.board(improvisation(seed), :small) == answer(improvisation(seed))
+  }
+}
+
+test "the oldest unfinished puzzle goes only if there's no other, and never the one being played" {
+  var record = Record {}
+  for seed in 1..=30 { record.keep_board(improvisation(seed), :small, one_square) }
+  record.keep_board(improvisation(31), :small, answer(improvisation(31)))
+  expect [1, 2, 31].map(seed => record.board(improvisation(seed), :small))
+    == [Panes(), one_square, answer(improvisation(31))]
+
+  record.keep_board(improvisation(32), :small, one_square)
+  expect [2, 31, 32].map(seed => record.board(improvisation(seed), :small))
+    == [one_square, Panes(), one_square]
+}
+
 test "the next scene is the next one that's unsolved" {
   expect Record {}.next_unsolved(0) == 1
   expect Record { solved: [2, 3] }.next_unsolved(2) == 4
