@@ -31,18 +31,46 @@ pub fn Record.board(self, place: Place, wall: Wall) -> Panes {
   // However the record was damaged, it puts no paper where the player couldn't take it off.
   claim result.is_within(wall)
 
+  saved = @boards.first_where(it => it.code == place.code()) else return Panes()
+  saved.panes(wall)
+}
+
+fn SavedBoard.panes(self, wall: Wall) -> Panes {
+  claim result.is_within(wall)
+
   var board = Panes()
   cells = wall.cells()
-  saved = @boards.first_where(it => it.code == place.code()) else return board
-  if saved.marks.size != cells.size { return board }
+  if @marks.size != cells.size { return board }
   for i, cell in cells {
-    board.set(cell, Mark.all.first_where(mark => letter(mark)[0] == saved.marks[i]) else :blank)
+    board.set(cell, Mark.all.first_where(mark => letter(mark)[0] == @marks[i]) else :blank)
   }
 
   board
 }
 
+// Whether its link opens on panes that have been marked, and that aren't accepted as the answer.
+spec fn is_unfinished(saved: SavedBoard) -> Bool {
+  place = Place.from_code(saved.code) else return false
+  scene = place.staging()
+  board = saved.panes(scene.wall)
+  board != Panes() and not scene.puzzle().clues.fit(board)
+}
+
 pub fn Record.keep_board(edit self, place: Place, wall: Wall, board: Panes) {
+  // The puzzle that's being played never goes.
+  claim @boards.last() is some(latest) and latest.code == place.code()
+
+  // Another only goes if it's random or shared, and 30 of those are left.
+  spec others = (old @boards).filter(it => it.code != place.code())
+  claim every saved in others {
+    @boards.has(saved) or (is_extra(saved) and @boards.count(is_extra) >= 30)
+  }
+
+  // An unfinished one is never dropped while a solved or blank one could go in its place.
+  claim if any lost in others { is_unfinished(lost) and not @boards.has(lost) } {
+    every saved in others { not is_extra(saved) or is_unfinished(saved) }
+  }
+
   code = place.code()
   @boards.retain(it => it.code != code)
   @boards.push(SavedBoard {

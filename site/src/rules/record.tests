@@ -71,6 +71,50 @@ test "the oldest unfinished puzzle goes only if there's no other, and never the 
     == [one_square, Panes(), one_square]
 }
 
+type Ending = solved | solved_with_notes | blank | begun | only_notes | overshot
+
+fn left_as(ending: Ending, place: Place) -> Panes {
+  var board = if ending is :solved | :solved_with_notes | :overshot {
+    answer(place)
+  } else {
+    Panes()
+  }
+
+  cell = Wall.small.cells().first_where(it => not board.has_paper(it)) else panic("full panes")
+  match ending {
+    :solved | :blank => {}
+    :solved_with_notes | :only_notes => board.set(cell, :clear)
+    :begun | :overshot => board.set(cell, :paper)
+  }
+
+  board
+}
+
+// The odd ones are shared, with squares that the setter removes.
+fn numbered(number: Int) -> Place {
+  if number % 2 == 0 { return improvisation(number) }
+  code = "cut-small-gentle-hop-sea-0600000008{number.hex(2)}000000"
+  Place.from_code(code) else panic("a broken link")
+}
+
+test "whatever is played, the puzzles that are kept are those that the rule says" (
+  plays: List<(u8, Ending)>,
+) {
+  var record = Record {}, kept = List<(Int, Ending)>()
+  opening = List.filled_by(30, i => (i, Ending.begun))
+  for (number, ending) in opening + plays.map(((n, ending)) => (Int(n) * 7 % 45, ending)) {
+    record.keep_board(numbered(number), :small, left_as(ending, numbered(number)))
+    kept.retain(((other, _)) => other != number)
+    if kept.size == 30 {
+      spare = kept.find_where(((_, left)) => left is :solved | :solved_with_notes | :blank)
+      _ = kept.remove(spare else 0)
+    }
+
+    kept.push((number, ending))
+    expect record.boards.map(it => it.code) == kept.map(((n, _)) => numbered(n).code())
+  }
+}
+
 test "the next scene is the next one that's unsolved" {
   expect Record {}.next_unsolved(0) == 1
   expect Record { solved: [2, 3] }.next_unsolved(2) == 4
