@@ -41,3 +41,9 @@ pub fn Puzzle.of(panes: Panes, clues: Clues, may_suppose: Bool) -> Puzzle? {
 
   Puzzle { clues, solution: panes, steps: reasoning.steps }
 }
+
+pub proof fn only_answer_fits(puzzle: Puzzle, board: Panes) {
+  claim puzzle.clues.fit(board) == board.has_same_paper(puzzle.solution)
+
+  if board.has_same_paper(puzzle.solution) { same_paper_counts(board, puzzle.solution) }
+}

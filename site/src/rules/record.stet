@@ -5,13 +5,17 @@ import ./motion { Motion }
 import ./optics { Wall }
 import ./panes { Mark, Panes }
 import ./place { Place, SceneNumber }
+import ./puzzle { only_answer_fits }
 import ./scenes { Gel, scenes }
+import ./setter { trimmed }
 
-// There's no end to improvised and shared puzzles, so only the latest are kept.
+// There's no end to improvised and shared puzzles, so only this many are kept.
 const most_extra_boards = 30
 
 // `marks` has a letter for each of the wall's cells.
 pub data SavedBoard { code: Text, marks: Text }
+
+// The least recently played board comes first.
 pub data Record { boards: List<SavedBoard> = [], solved: List<Int> = [] }
 
 // The motion and the light that were last chosen in the workshop, for drafts of every size.
@@ -78,9 +82,39 @@ pub fn Record.keep_board(edit self, place: Place, wall: Wall, board: Panes) {
     marks: wall.cells().map(cell => letter(board.at(cell))).join(""),
   })
 
-  if @boards.count(is_extra) > most_extra_boards and @boards.find_where(is_extra) is some(oldest) {
-    _ = @boards.remove(oldest)
+  if @boards.count(is_extra) <= most_extra_boards { return }
+  if first_to_go(@boards[..@boards.size - 1]) is some(i) { _ = @boards.remove(i) }
+}
+
+fn first_to_go(boards: [SavedBoard]) -> Int? {
+  claim if result is some(i) { 0 <= i < boards.size and is_extra(boards[i]) }
+  claim if result is some(i) and is_unfinished(boards[i]) {
+    every saved in boards { not is_extra(saved) or is_unfinished(saved) }
   }
+
+  for i, saved in boards {
+    invariant every other in boards[..i] { not is_extra(other) or is_unfinished(other) }
+
+    if is_extra(saved) and is_solved_or_blank(saved) { return i }
+  }
+
+  boards.find_where(is_extra)
+}
+
+// Comparing the panes with the trimmed draft saves setting the whole puzzle.
+fn is_solved_or_blank(saved: SavedBoard) -> Bool {
+  claim result == not is_unfinished(saved)
+
+  place = Place.from_code(saved.code) else return true
+  scene = place.staging()
+  board = saved.panes(scene.wall)
+  if board == Panes() { return true }
+  answer = trimmed(scene.panes, scene.wall)
+  is_solved = scene.wall.cells().all(cell => board.has_paper(cell) == answer.has_paper(cell))
+  prove is_solved == board.has_same_paper(answer)
+  prove identical(scene.puzzle().solution, answer)
+  proof only_answer_fits(scene.puzzle(), board)
+  is_solved
 }
 
 fn is_extra(saved: SavedBoard) -> Bool {
