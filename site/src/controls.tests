@@ -1,6 +1,10 @@
+import json
 import test_tabs { css, open_tab, wait }
 import ./player { Player, far, middle, near }
 import ./rules/optics { Lamp, Spot }
+import ./rules/panes { Panes }
+import ./rules/record { Record }
+import ./rules/scenes { scenes }
 
 with test_tabs
 
@@ -102,4 +106,30 @@ test "a hint about a full pane draws gold rays too, and faint ones for the squar
 
   player.tab.click("Do it")
   expect player.tab.is_visible("Solve it again")
+}
+
+fn saved_night_watch(player: Player) -> Panes {
+  record = json.decode<Record>(player.tab.stored(:local, "record") else panic("not saved"))
+  record.board(:scene(10), :large)
+}
+
+test "the hint for a 35th far square leaves the other 34 in plain sight, and changes one cell" {
+  set_time_limit(2m)
+  player = Player { tab: open_tab("/?play=10"), wall: :large }
+  player.click(far(4, 0))
+  for _ in 0..2 * 35 { player.tab.press("h") }
+  var expected = saved_night_watch(player)
+  player.tab.click("Hint")
+  wait(1s)
+
+  proved = scenes[9].panes.squares(:large).filter(cell => cell.depth == :far)
+  expect proved.count(cell => player.color_at(player.middle_of(cell)) == "#b9a3ff") == 34
+  expect player.color_at(player.layout().pane(:far).at(4.5, 1.0)) == "#ffffff"
+  expect player.status()
+    == "The far pane holds 34 squares, and the faint rays prove the outlined ones. "
+      + "The ringed one has to go."
+
+  player.tab.click("Do it")
+  expected.set(far(4, 0), :clear)
+  expect saved_night_watch(player) == expected
 }
