@@ -65,6 +65,11 @@ pub fn next_hint(puzzle: Puzzle, board: Panes) -> Hint? {
     not hint.holds_paper and puzzle.clues.quota(hint.cell.depth) == 0
   }
 
+  // A square that has to go isn't buried. At most one ray is bright: a gold one that it's stopping.
+  claim if result is some(hint) and not hint.holds_paper {
+    hint.dark.is_empty() and hint.lit.size <= 1 and every ray in hint.lit { ray.crosses(hint.cell) }
+  }
+
   if blocked_light(puzzle.clues, board) is some(hint) { return hint }
   for i, step in puzzle.steps {
     // So any square that a hint counts is already on the board.
