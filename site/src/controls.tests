@@ -79,7 +79,7 @@ test "a hint's ray reaches the bench's wall only while that shows its lamp" {
   expect ray_color(player, :left, 4, 3) == blue
 }
 
-test "a hint about a full pane draws gold rays too, and faint ones for the squares that it counts" {
+test "a hint about a full pane draws its blue and gold rays faintly, and outlines the squares" {
   player = Player { tab: open_tab("/?play=4") }
   player.click(middle(0, 1))
   for _ in 0..2 * 12 { player.tab.click(css(".hint-button")) }
@@ -98,10 +98,11 @@ test "a hint about a full pane draws gold rays too, and faint ones for the squar
   player.tab.click("Hint")
   wait(1s)
   expect player.status()
-    == "The middle pane holds 4 squares, and the blue and gold rays show where. "
-      + "The ringed one has to go. Faint rays prove the counted squares."
-  expect ray_color(player, :left, 4, 2) == blue
-  expect player.color_at(layout.view_from(:right).at(0.5, 1.0)) == gold
+    == "The middle pane holds 4 squares, and the faint rays prove the outlined ones. "
+      + "The ringed one has to go."
+  expect ray_color(player, :left, 4, 2) != blue
+  expect player.color_at(layout.view_from(:right).at(0.5, 1.0)) != gold
+  expect player.color_at(layout.pane(:middle).at(2.5, 0.0)) == blue
   for i, point in probes { expect player.color_at(point) != before[i] }
 
   player.tab.click("Do it")

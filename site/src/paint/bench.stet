@@ -53,7 +53,7 @@ fn paint_glass(pen: Pen, plane: Plane, depth: Depth) {
   brush.faded(pen, 0.85, () => brush.outline(pen, corners, brush.paper_color(depth), 2.0))
 }
 
-fn paint_paper(pen: Pen, plane: Plane, cell: Cell) {
+pub fn paint_paper(pen: Pen, plane: Plane, cell: Cell) {
   corners = plane.patch(cell.column, cell.row, 1, margin: 0.05)
   brush.fill(pen, corners, brush.paper_color(cell.depth))
 

@@ -4,6 +4,7 @@ import ../rules/clues { Clues }
 import ../rules/hints { Hint }
 import ../rules/moves { Target }
 import ../rules/optics { Block, Cell, Depth, Lamp, Spot }
+import ./bench
 import ./brush { Pen }
 import ./layout { Layout }
 import ./plane { Plane, Point }
@@ -52,6 +53,7 @@ pub fn paint_hint(pen: Pen, layout: Layout, lamp: Lamp, hint: Hint, progress: F6
   brush.faded(pen, progress, () => {
     for spot in hint.faint_lit { paint_faint_ray(pen, layout, lamp, spot, brush.lit_ray) }
     for spot in hint.faint_dark { paint_faint_ray(pen, layout, lamp, spot, brush.dark_ray) }
+    for cell in hint.outlined { paint_proved(pen, layout, cell) }
   })
 
   for spot in hint.lit { paint_ray(pen, layout, lamp, spot, brush.lit_ray, progress) }
@@ -98,6 +100,13 @@ fn paint_faint_ray(pen: Pen, layout: Layout, lamp: Lamp, spot: Spot, color: Str)
   brush.faded(pen, 0.25, () => brush.line(pen, drawn, color, 1.0))
   corners = layout.view_from(spot.lamp).patch(spot.column, spot.row, 1, margin: 0.12)
   brush.faded(pen, 0.7, () => brush.outline(pen, corners, color, 1.2))
+}
+
+// The square is painted again, over the faint rays.
+fn paint_proved(pen: Pen, layout: Layout, cell: Cell) {
+  plane = layout.pane(cell.depth)
+  bench.paint_paper(pen, plane, cell)
+  highlight(pen, plane, Block { left: cell.column, top: cell.row, size: 1 }, brush.dark_ray)
 }
 
 fn first_part(points: [Point], share: F64) -> List<Point> {

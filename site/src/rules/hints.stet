@@ -4,9 +4,7 @@ import ./clues { Clues }
 import ./optics { Cell, Depth, Spot }
 import ./panes { Panes, same_paper_counts }
 import ./puzzle { Puzzle }
-import ./steps {
-  Step, are_sound, find_any, follow_in_order, has_finds, is_found_by, is_ruled_out, is_spare,
-}
+import ./steps { Step, are_sound, follow_in_order, has_finds, is_found_by, is_ruled_out, is_spare }
 
 part proofs/hints
 
@@ -24,6 +22,8 @@ pub data Hint {
   // If it counts squares that earlier steps found, these are the rest of the rays that found them.
   faint_dark: List<Spot> = [],
   faint_lit: List<Spot> = [],
+  // If it takes an extra square off a full pane, these are the pane's own, which are outlined.
+  outlined: List<Cell> = [],
 }
 
 // Whether each of its gold rays ends on a spot that's seen to be lit, and each blue one on a dark
@@ -39,10 +39,14 @@ pub spec fn Hint.allows(self, panes: Panes) -> Bool {
     and every spot in @dark + @faint_dark { panes.shades(spot) }
 }
 
+spec fn Hint.is_right_about(self, panes: Panes) -> Bool {
+  panes.has_paper(@cell) == @holds_paper and every cell in @outlined { panes.has_paper(cell) }
+}
+
 // Whether it's right about any paper that its rays allow, if no pane has more than its count.
 pub spec fn Hint.is_justified(self, clues: Clues) -> Bool {
   every panes: Panes {
-    if @allows(panes) and clues.can_afford(panes) { panes.has_paper(@cell) == @holds_paper }
+    if @allows(panes) and clues.can_afford(panes) { @is_right_about(panes) }
   }
 }
 
@@ -60,9 +64,14 @@ pub fn next_hint(puzzle: Puzzle, board: Panes) -> Hint? {
     hint.quotes(puzzle.clues) and hint.is_justified(puzzle.clues)
   }
 
-  // It has a bright ray, unless it's about paper on a pane whose count is zero.
-  claim if result is some(hint) and hint.dark.is_empty() and hint.lit.is_empty() {
-    not hint.holds_paper and puzzle.clues.quota(hint.cell.depth) == 0
+  // It has a bright ray, unless it takes a square off a full pane. Then it has none, and outlines
+  // the pane's own squares.
+  claim if result is some(hint) {
+    (hint.dark.is_empty() and hint.lit.is_empty()) == (hint.reason == :pane_full)
+  }
+
+  claim if result is some(hint) and hint.reason == :pane_full {
+    not hint.holds_paper and hint.outlines_pane_of(puzzle.solution)
   }
 
   // A square that has to go isn't buried. At most one ray is bright: a gold one that it's stopping.
@@ -85,6 +94,12 @@ pub fn next_hint(puzzle: Puzzle, board: Panes) -> Hint? {
   none
 }
 
+spec fn Hint.outlines_pane_of(self, answer: Panes) -> Bool {
+  every cell: Cell {
+    @outlined.has(cell) == (cell.depth == @cell.depth and answer.has_paper(cell))
+  }
+}
+
 // Whether the board shows what this step finds.
 spec fn is_shown(step: Step, puzzle: Puzzle, board: Panes) -> Bool {
   match step {
@@ -102,7 +117,11 @@ fn blocked_light(clues: Clues, board: Panes) -> Hint? {
     not hint.holds_paper
       and board.has_paper(hint.cell)
       and hint.quotes(clues)
-      and hint.lit.any(spot => spot.crosses(hint.cell))
+      and hint.outlined.is_empty()
+      and hint.reason == :lit_ray
+      and hint.dark.is_empty()
+      and hint.lit.size == 1
+      and hint.lit[0].crosses(hint.cell)
   }
 
   for spot in clues.lit {
@@ -125,14 +144,28 @@ fn hint_for(step: Step, earlier: [Step], puzzle: Puzzle, board: Panes) -> Hint? 
     hint.holds_paper == puzzle.solution.has_paper(hint.cell)
       and hint.holds_paper != board.has_paper(hint.cell)
       and hint.rests_on(earlier, puzzle.clues)
-      and (hint.dark.size > 0
-        or (not hint.holds_paper and puzzle.clues.quota(hint.cell.depth) == 0))
+  }
+
+  claim if result is some(hint) {
+    if hint.reason == :pane_full {
+      not hint.holds_paper
+        and hint.dark.is_empty()
+        and hint.lit.is_empty()
+        and hint.outlines_pane_of(puzzle.solution)
+    } else {
+      hint.holds_paper and hint.dark.size > 0
+    }
   }
 
   if step is :pane_full(depth) {
     pane = puzzle.clues.wall.pane(depth)
     extra = try pane.first_where(it => board.has_paper(it) and not puzzle.solution.has_paper(it))
-    return hint_to_remove(extra, earlier, puzzle.clues)
+    outlined = pane.filter(it => puzzle.solution.has_paper(it))
+    prove every cell in outlined { is_found_by(earlier, cell) } by {
+      prove has_finds(puzzle.solution, earlier, depth) and not is_spare(cell, earlier, puzzle.clues)
+    }
+
+    return Hint { cell: extra, holds_paper: false, reason: :pane_full, outlined }
   }
 
   if board.has_paper(try step.square()) { return none }
@@ -155,27 +188,6 @@ fn hint_to_place(step: Step, clues: Clues) -> Hint? {
     }
     :pane_full(_) => none
   }
-}
-
-// An extra square on a full pane is ruled out by the rays that found the pane's own squares.
-fn hint_to_remove(extra: Cell, earlier: [Step], clues: Clues) -> Hint {
-  proved require follow_in_order(earlier, clues) and is_spare(extra, earlier, clues)
-  claim result.cell == extra and not result.holds_paper and result.rests_on(earlier, clues)
-  claim if find_any(earlier, extra.depth) { result.dark.size > 0 }
-
-  var hint = Hint { cell: extra, holds_paper: false, reason: :pane_full }
-  for i, step in earlier {
-    invariant hint.quotes(clues)
-
-    if hint_to_place(step, clues) is some(found) and found.cell.depth == extra.depth {
-      proof placing_rests_on(found, step, earlier[..i], clues)
-      add_rays(edit hint.dark, found.dark, [])
-      add_rays(edit hint.lit, found.lit, [])
-      prove hint.dark.has(found.dark[0])
-    }
-  }
-
-  hint
 }
 
 // Whether the hint relies on how many squares have been found on this pane.
@@ -274,7 +286,10 @@ pub fn Hint.apply(self, edit board: Panes) {
 }
 
 pub fn Hint.explain(self, clues: Clues) -> Text {
-  if @faint_dark.is_empty() and @faint_lit.is_empty() { return @argument(clues) }
+  if @reason == :pane_full or (@faint_dark.is_empty() and @faint_lit.is_empty()) {
+    return @argument(clues)
+  }
+
   "{@argument(clues)} Faint rays prove the counted squares."
 }
 
@@ -296,10 +311,10 @@ fn Hint.argument(self, clues: Clues) -> Text {
         return "The {pane} pane holds no paper, so the ringed square has to go."
       }
 
-      colors = if @lit.is_empty() { "blue" } else { "blue and gold" }
-      rays_show = if @dark.size + @lit.size == 1 { "ray shows" } else { "rays show" }
-      "The {pane} pane holds {quota.with_noun("square", "squares")}, and the {colors} {rays_show} "
-        + "where. The ringed one has to go."
+      rays_prove = if @faint_dark.size + @faint_lit.size == 1 { "ray proves" } else { "rays prove" }
+      ones = if quota == 1 { "one" } else { "ones" }
+      "The {pane} pane holds {quota.with_noun("square", "squares")}, and the faint {rays_prove} "
+        + "the outlined {ones}. The ringed one has to go."
     }
   }
 }

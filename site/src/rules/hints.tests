@@ -43,18 +43,20 @@ test "a hint can count squares" {
       + "So the ringed cell holds paper."
 
   extra = hint_on(puzzle, [near_square, Cell { depth: :near, column: 0, row: 1 }])
-  expect extra.dark == [at(:left, 3, 0), at(:left, 4, 0)]
+  expect extra.faint_dark == [at(:left, 3, 0), at(:left, 4, 0)]
   expect extra.explain(puzzle.clues)
-    == "The near pane holds 1 square, and the blue rays show where. The ringed one has to go."
+    == "The near pane holds 1 square, and the faint rays prove the outlined one. "
+      + "The ringed one has to go."
 }
 
-test "one blue ray can show where a full pane's square is" {
+test "one faint ray can show where a full pane's square is" {
   panes = Panes.with_paper([near_square])
   puzzle =
     Puzzle.of(panes, Clues.of(panes, :small, [at(:left, 3, 0)]), false) else panic("unsolved")
   extra = hint_on(puzzle, [near_square, Cell { depth: :near, column: 0, row: 1 }])
   expect extra.explain(puzzle.clues)
-    == "The near pane holds 1 square, and the blue ray shows where. The ringed one has to go."
+    == "The near pane holds 1 square, and the faint ray proves the outlined one. "
+      + "The ringed one has to go."
 }
 
 test "paper on a pane whose count is zero needs no ray" {
@@ -98,9 +100,11 @@ fn expect_justified(hint: Hint, puzzle: Puzzle, board: Panes) {
       expect proved.paper_count(crowded) + others.size - 1 == clues.quota(crowded)
     }
     :pane_full => {
-      squares = Set.of(hint.dark.map(spot => spot.crossing(hint.cell.depth)))
+      squares = Set.of(hint.outlined)
       expect squares.size == clues.quota(hint.cell.depth) and not squares.has(hint.cell)
-      expect squares.all(cell => proved.has_paper(cell))
+      expect squares.all(cell => proved.has_paper(cell) and cell.depth == hint.cell.depth)
+      expect squares.all(cell => hint.faint_dark.any(spot => spot.crosses(cell)))
+      expect rays == hint.faint_dark + hint.faint_lit
     }
   }
 }
@@ -172,10 +176,13 @@ test "the rays for a full pane rule out its extra square" {
   expect not can_be_doubted(hint, puzzle.clues)
 
   // Three of the four middle squares are found by counting the far pane's eight.
-  expect (hint.dark.size, hint.lit.size) == (4, 3)
-  expect Set.of(hint.faint_dark.map(spot => spot.crossing(:far)))
-    == Set.of(puzzle.solution.squares(:small).filter(cell => cell.depth == :far))
-  expect can_be_doubted(Hint { ..hint, faint_dark: [], faint_lit: [] }, puzzle.clues)
+  squares = puzzle.solution.squares(:small)
+  for_middle = hint.faint_dark.filter(spot => hint.outlined.has(spot.crossing(:middle)))
+  for_far = hint.faint_dark.filter(spot => not for_middle.has(spot))
+  expect for_middle.size == 4
+  expect Set.of(for_far.map(spot => spot.crossing(:far)))
+    == Set.of(squares.filter(cell => cell.depth == :far))
+  expect can_be_doubted(Hint { ..hint, faint_dark: for_middle }, puzzle.clues)
 }
 
 test "no arrangement that a hint's rays and the counts allow goes against it" {

@@ -57,7 +57,7 @@ spec fn Hint.is_justified_given(self, steps: [Step], counted: [Depth], clues: Cl
     if @allows(panes)
         and clues.can_afford(panes)
         and every depth in counted { has_finds(panes, steps, depth) } {
-      panes.has_paper(@cell) == @holds_paper
+      @is_right_about(panes)
     }
   }
 }
@@ -65,7 +65,7 @@ spec fn Hint.is_justified_given(self, steps: [Step], counted: [Depth], clues: Cl
 // Whether it would be a good hint if the player could take the counted squares for granted.
 spec fn Hint.rests_on(self, earlier: [Step], clues: Clues) -> Bool {
   @faint_dark.is_empty() and @faint_lit.is_empty() and @quotes(clues) and every panes: Panes {
-    if @grants(panes, earlier, clues) { panes.has_paper(@cell) == @holds_paper }
+    if @grants(panes, earlier, clues) { @is_right_about(panes) }
   }
 }
 
@@ -86,6 +86,8 @@ spec fn Hint.looks_like(self, other: Hint) -> Bool {
 spec fn Hint.presents(self, step: Step, clues: Clues) -> Bool {
   @holds_paper
     and step.square() == @cell
+    and @reason != :pane_full
+    and @outlined.is_empty()
     and @faint_dark.is_empty()
     and @faint_lit.is_empty()
     and (every spot in @lit { clues.lit.has(spot) })
