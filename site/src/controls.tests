@@ -56,6 +56,17 @@ test "a hint draws its rays, and changes nothing until it's taken" {
   expect player.status() == "32 dark spots need a shadow." and player.tab.is_visible("Hint")
 }
 
+test "a hint draws no gold ray or outline for a pane whose count is zero" {
+  player = Player { tab: open_tab("/?play=2") }
+  player.tab.click("Hint")
+  wait(1s)
+  expect player.status().contains("The near pane holds no paper.")
+  expect ray_color(player, :left, 4, 2) == blue and ray_color(player, :right, 4, 2) == gold
+  expect ray_color(player, :left, 3, 0) != gold
+  expect player.color_at(player.layout().pane(:far).at(4.5, 3.0)) == gold
+  expect player.color_at(player.layout().pane(:near).at(1.2, 0.0)) != gold
+}
+
 test "a hint points out paper on a lit ray, and goes once that's taken off" {
   player = Player { tab: open_tab("/") }
   player.click(far(2, 0))

@@ -68,6 +68,26 @@ test "paper on a pane whose count is zero needs no ray" {
     == "The middle pane holds no paper, so the ringed square has to go."
 }
 
+test "it has none even if it's on a lit ray" {
+  hint = hint_on(scenes[1].puzzle(), [Cell { depth: :near, column: 0, row: 0 }])
+  expect hint == Hint {
+    cell: Cell { depth: :near, column: 0, row: 0 },
+    holds_paper: false,
+    reason: :pane_full,
+  }
+}
+
+test "no gold ray is spent on a pane whose count is zero" {
+  puzzle = scenes[1].puzzle()
+  hint = hint_on(puzzle, [])
+  expect hint.cell == Cell { depth: :middle, column: 2, row: 1 }
+  expect hint.dark + hint.faint_dark == [at(:left, 4, 2)]
+  expect hint.lit + hint.faint_lit == [at(:right, 4, 2)]
+  expect hint.explain(puzzle.clues)
+    == "Something stops the blue ray, since its spot is dark. The gold ray clears its far cell. "
+      + "The near pane holds no paper. So the ringed middle cell holds paper."
+}
+
 // Checks the argument that a hint puts in words, from its bright rays and the proved squares.
 fn expect_justified(hint: Hint, puzzle: Puzzle, board: Panes) {
   clues = puzzle.clues
