@@ -50,6 +50,18 @@ pub spec fn Hint.is_justified(self, clues: Clues) -> Bool {
   }
 }
 
+// Whether each gold ray meets the ringed cell or a blue ray, on a pane whose count isn't zero.
+spec fn Hint.wastes_no_light(self, clues: Clues) -> Bool {
+  every ray in @lit + @faint_lit {
+    any cell: Cell {
+      ray.crosses(cell)
+        and clues.quota(cell.depth) != 0
+        and ((cell == @cell and not @holds_paper)
+          or any spot in @dark + @faint_dark { spot.crosses(cell) })
+    }
+  }
+}
+
 pub fn next_hint(puzzle: Puzzle, board: Panes) -> Hint? {
   // A hint is never wrong, and never asks for what's there already.
   claim if result is some(hint) { hint.holds_paper == puzzle.solution.has_paper(hint.cell) }
@@ -78,6 +90,9 @@ pub fn next_hint(puzzle: Puzzle, board: Panes) -> Hint? {
   claim if result is some(hint) and not hint.holds_paper {
     hint.dark.is_empty() and hint.lit.size <= 1 and every ray in hint.lit { ray.crosses(hint.cell) }
   }
+
+  // No gold ray is there only to clear a cell on a pane whose count is zero.
+  claim if result is some(hint) { hint.wastes_no_light(puzzle.clues) }
 
   if blocked_light(puzzle.clues, board) is some(hint) { return hint }
   for i, step in puzzle.steps {

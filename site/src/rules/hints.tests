@@ -220,3 +220,28 @@ test "no arrangement that a hint's rays and the counts allow goes against it" {
     hint.apply(edit board)
   }
 }
+
+test "the words say of an empty pane that it holds no paper, and nothing else" {
+  empty = each("near", "middle", "far", "near far")
+    .words()
+    .list()
+    .filter_map(name => Depth.from_name(name))
+  for seed in 0..12 {
+    wall = Wall.all[seed % 3]
+    squares = scatter(wall, seed).squares(wall).filter(cell => not empty.has(cell.depth))
+    puzzle = set_puzzle(Panes.with_paper(squares), wall, Level.all[seed / 4], seed)
+    var board = Panes.with_paper(wall.pane(empty[0]))
+    while next_hint(puzzle, board) is some(hint) {
+      expect_justified(hint, puzzle, board)
+      words = hint.explain(puzzle.clues)
+      for depth in empty {
+        is_argued = hint.holds_paper or hint.cell.depth == depth
+        sentence = "The {depth.name} pane holds no paper"
+        expect words.contains(sentence) == is_argued
+        expect not words.replace(sentence, "").contains(depth.name)
+      }
+
+      hint.apply(edit board)
+    }
+  }
+}
