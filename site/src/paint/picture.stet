@@ -64,7 +64,7 @@ fn paint_workbench(pen: Pen, picture: Picture) {
 fn paint_rays(pen: Pen, picture: Picture) {
   (layout, lamp) = (picture.layout, picture.lamp)
   if picture.hint is some(hint) {
-    rays.paint_hint(pen, layout, lamp, hint, picture.hint_progress)
+    rays.paint_hint(pen, layout, lamp, picture.clues, hint, picture.hint_progress)
   }
 
   if picture.pointed is some(target) {

@@ -49,7 +49,7 @@ fn paint_shaft(pen: Pen, layout: Layout, cell: Cell, shadow: Block, color: Str) 
 }
 
 // The rays grow from the lamp as `progress` goes from 0 to 1.
-pub fn paint_hint(pen: Pen, layout: Layout, lamp: Lamp, hint: Hint, progress: F64) {
+pub fn paint_hint(pen: Pen, layout: Layout, lamp: Lamp, clues: Clues, hint: Hint, progress: F64) {
   brush.faded(pen, progress, () => {
     for spot in hint.faint_lit { paint_faint_ray(pen, layout, lamp, spot, brush.lit_ray) }
     for spot in hint.faint_dark { paint_faint_ray(pen, layout, lamp, spot, brush.dark_ray) }
@@ -59,7 +59,7 @@ pub fn paint_hint(pen: Pen, layout: Layout, lamp: Lamp, hint: Hint, progress: F6
   for spot in hint.lit { paint_ray(pen, layout, lamp, spot, brush.lit_ray, progress) }
   for spot in hint.dark { paint_ray(pen, layout, lamp, spot, brush.dark_ray, progress) }
   brush.faded(pen, progress, () => {
-    for cell in hint.cells_cleared_by_light() { highlight_cell(pen, layout, cell, brush.lit_ray) }
+    for cell in hint.cells_cleared_by_light(clues) { highlight_cell(pen, layout, cell, brush.lit_ray) }
     highlight_cell(pen, layout, hint.cell, "white")
     plane = layout.pane(hint.cell.depth)
     center = plane.middle_of(hint.cell.column, hint.cell.row)

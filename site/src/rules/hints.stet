@@ -2,7 +2,7 @@
 // rays and the panes' counts are enough to justify it, whatever the player has placed or guessed.
 import ./clues { Clues }
 import ./optics { Cell, Depth, Spot }
-import ./panes { Panes, same_paper_counts }
+import ./panes { Panes, same_paper_counts, true_marks_count }
 import ./puzzle { Puzzle }
 import ./steps { Step, are_sound, follow_in_order, has_finds, is_found_by, is_ruled_out, is_spare }
 
@@ -53,11 +53,15 @@ pub spec fn Hint.is_justified(self, clues: Clues) -> Bool {
 // Whether each gold ray meets the ringed cell or a blue ray, on a pane whose count isn't zero.
 spec fn Hint.wastes_no_light(self, clues: Clues) -> Bool {
   every ray in @lit + @faint_lit {
-    any cell: Cell {
-      ray.crosses(cell)
-        and clues.quota(cell.depth) != 0
-        and ((cell == @cell and not @holds_paper)
-          or any spot in @dark + @faint_dark { spot.crosses(cell) })
+    meets(ray, @dark + @faint_dark, clues)
+      or (not @holds_paper and ray.crosses(@cell) and clues.quota(@cell.depth) != 0)
+  }
+}
+
+spec fn meets(ray: Spot, others: [Spot], clues: Clues) -> Bool {
+  any other in others {
+    any depth: Depth {
+      clues.quota(depth) != 0 and ray.crosses(other.crossing(depth))
     }
   }
 }
@@ -127,6 +131,7 @@ spec fn is_shown(step: Step, puzzle: Puzzle, board: Panes) -> Bool {
   }
 }
 
+// Paper on a pane whose count is zero is left to the solver's first steps, which need no ray.
 fn blocked_light(clues: Clues, board: Panes) -> Hint? {
   claim if result is some(hint) {
     not hint.holds_paper
@@ -137,12 +142,13 @@ fn blocked_light(clues: Clues, board: Panes) -> Hint? {
       and hint.dark.is_empty()
       and hint.lit.size == 1
       and hint.lit[0].crosses(hint.cell)
+      and clues.quota(hint.cell.depth) != 0
   }
 
   for spot in clues.lit {
     for depth in Depth.all {
       cell = spot.crossing(depth)
-      if board.has_paper(cell) {
+      if board.has_paper(cell) and clues.quota(depth) != 0 {
         return Hint { cell, holds_paper: false, reason: :lit_ray, lit: [spot] }
       }
     }
@@ -159,6 +165,7 @@ fn hint_for(step: Step, earlier: [Step], puzzle: Puzzle, board: Panes) -> Hint? 
     hint.holds_paper == puzzle.solution.has_paper(hint.cell)
       and hint.holds_paper != board.has_paper(hint.cell)
       and hint.rests_on(earlier, puzzle.clues)
+      and hint.wastes_no_light(puzzle.clues)
   }
 
   claim if result is some(hint) {
@@ -191,6 +198,9 @@ fn hint_for(step: Step, earlier: [Step], puzzle: Puzzle, board: Panes) -> Hint? 
 
 fn hint_to_place(step: Step, clues: Clues) -> Hint? {
   claim if result is some(hint) { hint.presents(step, clues) } else { step is :pane_full(_) }
+  claim if result is some(hint) {
+    every ray in hint.lit { meets(ray, hint.dark, clues) }
+  }
 
   match step {
     :only_way(cell, spot) => {
@@ -217,11 +227,13 @@ fn Hint.counts(self, depth: Depth) -> Bool {
 // The steps that found the counted squares may have counted others, so this works backward.
 fn with_faint_rays(hint: Hint, earlier: [Step], clues: Clues) -> Hint {
   proved require follow_in_order(earlier, clues) and hint.rests_on(earlier, clues)
+  proved require hint.wastes_no_light(clues)
   claim result.looks_like(hint) and result.quotes(clues) and result.is_justified(clues)
+  claim result.wastes_no_light(clues)
 
   var whole = copy hint, counted = Depth.all.filter(depth => hint.counts(depth))
   for i, step in reverse earlier {
-    invariant whole.looks_like(hint) and whole.quotes(clues)
+    invariant whole.looks_like(hint) and whole.quotes(clues) and whole.wastes_no_light(clues)
 
     // All that's still taken for granted is what the remaining steps find on the counted panes.
     invariant whole.is_justified_given(earlier[..i], counted, clues)
@@ -232,6 +244,7 @@ fn with_faint_rays(hint: Hint, earlier: [Step], clues: Clues) -> Hint {
       add_rays(edit whole.faint_lit, found.lit, hint.lit)
       counted = Depth.all.filter(depth => counted.has(depth) or found.counts(depth))
       proof placing_rests_on(found, step, earlier[..i], clues)
+      proof still_wastes_no_light(before, found, whole, clues)
       prove every panes: Panes {
         if whole.allows(panes) { before.allows(panes) and found.allows(panes) }
       }
@@ -253,9 +266,10 @@ fn add_rays(edit rays: List<Spot>, more: [Spot], drawn_already: [Spot]) {
 }
 
 // Adds the reason that each dark ray is clear at its other cells, on the panes that aren't crowded.
+// A pane whose count is zero needs none.
 fn with_grounds(hint: Hint, clues: Clues, crowded: [Depth]) -> Hint {
   claim identical(result, Hint { ..hint, lit: result.lit, full_panes: result.full_panes })
-  claim every spot in result.lit { clues.lit.has(spot) }
+  claim every spot in result.lit { clues.lit.has(spot) and meets(spot, hint.dark, clues) }
   claim result.has_grounds(crowded, clues)
 
   var lit = List<Spot>(), full_panes = List<Depth>()
@@ -272,7 +286,8 @@ fn with_grounds(hint: Hint, clues: Clues, crowded: [Depth]) -> Hint {
       }
 
       cell = spot.crossing(depth)
-      if cell == hint.cell or crowded.has(depth) or lit.any(ray => ray.crosses(cell)) { continue }
+      if cell == hint.cell or crowded.has(depth) or clues.quota(depth) == 0 { continue }
+      if lit.any(ray => ray.crosses(cell)) { continue }
 
       // A ray from the same lamp is the easiest to compare with the dark one.
       rays = clues.lit.filter(ray => ray.crosses(cell))
@@ -312,11 +327,11 @@ fn Hint.argument(self, clues: Clues) -> Text {
   pane = @cell.depth.name
   match @reason {
     :lit_ray => "This spot is lit, so its whole ray is clear. The ringed {pane} square has to go."
-    :only_way => "Something stops the blue ray, since its spot is dark. {@grounds()}"
+    :only_way => "Something stops the blue ray, since its spot is dark. {@grounds(clues)}"
       + "So the ringed {pane} cell holds paper."
     :only_thrifty_way(crowded) => {
       left = (@dark.size - 1).with_noun("square", "squares")
-      "{@dark.size} dark rays cross the ringed {pane} cell. {@grounds()}"
+      "{@dark.size} dark rays cross the ringed {pane} cell. {@grounds(clues)}"
         + "The {crowded.name} pane has only {left} not yet proved, too few to stop them all. "
         + "So the ringed cell holds paper."
     }
@@ -335,9 +350,9 @@ fn Hint.argument(self, clues: Clues) -> Text {
 }
 
 // Says why the dark rays' other cells are clear, in sentences that each end with a space.
-fn Hint.grounds(self) -> Text {
+fn Hint.grounds(self, clues: Clues) -> Text {
   var text = ""
-  cleared = @cells_cleared_by_light()
+  cleared = @cells_cleared_by_light(clues)
   if not cleared.is_empty() {
     panes = Depth.all.filter(depth => cleared.any(cell => cell.depth == depth))
     text.add(if @lit.size == 1 { "The gold ray clears " } else { "The gold rays clear " })
@@ -346,15 +361,19 @@ fn Hint.grounds(self) -> Text {
     text.add(if cleared.size == 1 { " cell. " } else { " cells. " })
   }
 
+  for depth in Depth.all {
+    if clues.quota(depth) == 0 { text.add("The {depth.name} pane holds no paper. ") }
+  }
+
   for depth in @full_panes { text.add("The {depth.name} pane has no squares to spare. ") }
   text
 }
 
-// The cells in which the hint's lit rays meet its dark ones.
-pub fn Hint.cells_cleared_by_light(self) -> List<Cell> {
+// The cells in which the hint's lit rays meet its dark ones, on panes whose count isn't zero.
+pub fn Hint.cells_cleared_by_light(self, clues: Clues) -> List<Cell> {
   var cells = List<Cell>()
   for spot in @dark {
-    for depth in Depth.all {
+    for depth in Depth.all.filter(it => clues.quota(it) != 0) {
       cell = spot.crossing(depth)
       if not cells.has(cell) and @lit.any(ray => ray.crosses(cell)) { cells.push(cell) }
     }

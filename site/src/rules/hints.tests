@@ -8,9 +8,11 @@ fn at(lamp: Lamp, column: Int, row: Int) -> Spot { Spot { lamp, column, row } }
 
 const near_square = Cell { depth: :near, column: 1, row: 0 }
 const far_square = Cell { depth: :far, column: 7, row: 5 }
+const middle_square = Cell { depth: :middle, column: 2, row: 2 }
 
-fn puzzle_showing(spots: [Spot]) -> Puzzle {
-  panes = Panes.with_paper([near_square, far_square])
+fn puzzle_showing(spots: [Spot], also: Cell? = none) -> Puzzle {
+  var panes = Panes.with_paper([near_square, far_square])
+  if also is some(cell) { panes.set(cell, :paper) }
   Puzzle.of(panes, Clues.of(panes, :small, spots), true) else panic("not a puzzle")
 }
 
@@ -19,7 +21,7 @@ fn hint_on(puzzle: Puzzle, paper: [Cell]) -> Hint {
 }
 
 test "a hint for a square has its dark ray, and the lit ray that rules out another cell" {
-  puzzle = puzzle_showing(Wall.small.spots_under(:left) + [at(:right, 3, 0)])
+  puzzle = puzzle_showing(Wall.small.spots_under(:left) + [at(:right, 3, 0)], also: middle_square)
   hint = hint_on(puzzle, [])
   expect (hint.cell, hint.dark) == (near_square, [at(:left, 3, 0)])
   expect hint.lit == [at(:left, 2, 0), at(:right, 3, 0)]
@@ -29,7 +31,7 @@ test "a hint for a square has its dark ray, and the lit ray that rules out anoth
 }
 
 test "paper on a lit ray is pointed out before anything else" {
-  puzzle = puzzle_showing(Wall.small.spots())
+  puzzle = puzzle_showing(Wall.small.spots(), also: middle_square)
   wrong = Cell { depth: :middle, column: 0, row: 2 }
   hint = hint_on(puzzle, [wrong])
   expect hint == Hint { cell: wrong, holds_paper: false, reason: :lit_ray, lit: [at(:left, 0, 4)] }
@@ -38,7 +40,7 @@ test "paper on a lit ray is pointed out before anything else" {
 test "a hint can count squares" {
   puzzle = puzzle_showing([at(:left, 3, 0), at(:left, 4, 0), at(:left, 7, 5)])
   expect hint_on(puzzle, []).explain(puzzle.clues)
-    == "2 dark rays cross the ringed near cell. The middle pane has no squares to spare. "
+    == "2 dark rays cross the ringed near cell. The middle pane holds no paper. "
       + "The far pane has only 1 square not yet proved, too few to stop them all. "
       + "So the ringed cell holds paper."
 
@@ -100,13 +102,14 @@ fn expect_justified(hint: Hint, puzzle: Puzzle, board: Panes) {
   // No ray is drawn twice, and there are only faint ones if some proved square is counted.
   rays = hint.dark + hint.lit + hint.faint_dark + hint.faint_lit
   expect Set.of(rays).size == rays.size
-  if hint.reason is :lit_ray | :only_way and hint.full_panes.all(depth => clues.quota(depth) == 0) {
+  if hint.reason is :lit_ray | :only_way and hint.full_panes.is_empty() {
     expect rays == hint.dark + hint.lit
   }
 
   // These are the cells that could stop each dark ray.
   ways = hint.dark.map(spot => Depth.all.map(depth => spot.crossing(depth)).filter(cell => {
-    is_spare = hint.full_panes.has(cell.depth) and not proved.has_paper(cell)
+    is_full = hint.full_panes.has(cell.depth) or clues.quota(cell.depth) == 0
+    is_spare = is_full and not proved.has_paper(cell)
     not is_spare and not hint.lit.any(ray => ray.crosses(cell))
   }))
 

@@ -107,8 +107,8 @@ spec fn Hint.has_grounds(self, crowded: [Depth], clues: Clues) -> Bool {
   }
 }
 
-// A cell needs no reason if it's ringed or on the crowded pane. Otherwise one of the lit rays
-// clears it, or else none could and its pane is named as full.
+// A cell needs no reason if it's ringed, on the crowded pane, or on one whose count is zero.
+// Otherwise one of the lit rays clears it, or else none could and its pane is named as full.
 spec fn has_ground(
   cell: Cell,
   ringed: Cell,
@@ -119,6 +119,7 @@ spec fn has_ground(
 ) -> Bool {
   cell == ringed
     or crowded.has(cell.depth)
+    or clues.quota(cell.depth) == 0
     or lit.any(ray => ray.crosses(cell))
     or (full_panes.has(cell.depth) and not clues.lit.any(ray => ray.crosses(cell)))
 }
@@ -137,6 +138,8 @@ proof fn placing_rests_on(hint: Hint, step: Step, earlier: [Step], clues: Clues)
           and has_ground(cell, hint.cell, [], hint.lit, hint.full_panes, clues) {
         cell == hint.cell or not panes.has_paper(cell)
       }
+    } by {
+      true_marks_count(Panes(), panes, cell.depth)
     }
 
     if step is :only_thrifty_way(_, crowded, spots) {
@@ -145,4 +148,20 @@ proof fn placing_rests_on(hint: Hint, step: Step, earlier: [Step], clues: Clues)
       }
     }
   }
+}
+
+// If a hint takes on another's rays, each gold one still meets the blue one that it did.
+proof fn still_wastes_no_light(before: Hint, found: Hint, after: Hint, clues: Clues) {
+  require before.wastes_no_light(clues) and after.looks_like(before)
+  require every ray in found.lit { meets(ray, found.dark, clues) }
+  require every ray in after.faint_lit { before.faint_lit.has(ray) or found.lit.has(ray) }
+  require every ray in before.faint_dark + found.dark { (after.dark + after.faint_dark).has(ray) }
+  claim after.wastes_no_light(clues)
+
+  spec dark = after.dark + after.faint_dark
+  prove every ray: Spot {
+    if meets(ray, before.dark + before.faint_dark, clues) { meets(ray, dark, clues) }
+  }
+
+  prove every ray in found.lit { meets(ray, dark, clues) }
 }
