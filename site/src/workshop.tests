@@ -1,5 +1,5 @@
 import test_tabs { css, open_tab, wait }
-import ./player { Player, far, near }
+import ./player { Player, far, middle, near }
 
 with test_tabs
 
@@ -114,4 +114,21 @@ test "Share offers no link while there's no paper, as after going back to an emp
   expect maker.tab.is_visible("Copy the link") and maker.tab.is_visible("Try it")
   maker.tab.back()
   expect not maker.tab.is_visible("Copy the link") and not maker.tab.is_visible("Try it")
+}
+
+const needs_actor = "The play needs a near or middle square to move, so there's no link yet."
+
+test "a draft with only far squares gets no link until it has a nearer one" {
+  maker = Player { tab: open_tab("/?play=workshop-small") }
+  for column in 1..=3 { maker.click(far(column, 1)) }
+  expect maker.tab.is_disabled("Share") and maker.tab.is_visible(needs_actor)
+  maker.click(middle(2, 2))
+  expect not maker.tab.is_visible(needs_actor)
+  expect shared_link(maker).ends_with("?play=cut-small-tricky-sway-dusk-000010000700000000")
+}
+
+test "a link with only far squares that was sent already can still be solved" {
+  player = Player { tab: open_tab("/?play=cut-small-gentle-sway-dusk-000000000700000000") }
+  for column in 1..=3 { player.click(far(column, 1)) }
+  expect player.status() == "Applause for whoever cut this one."
 }
