@@ -4,7 +4,7 @@ import ./motion { Motion }
 import ./optics { Cell, Wall }
 import ./panes { Panes }
 import ./scenes { Gel }
-import ./setter { Level }
+import ./setter { Level, trimmed }
 
 pub data Design { wall: Wall, level: Level, motion: Motion, gel: Gel, panes: Panes }
   // A link with no paper would lead nowhere.
@@ -12,6 +12,10 @@ pub data Design { wall: Wall, level: Level, motion: Motion, gel: Gel, panes: Pan
 
 // Returns none if there's no paper.
 pub fn Design.cut(wall: Wall, level: Level, motion: Motion, gel: Gel, panes: Panes) -> Design? {
+  // There's a link just when the setter would keep a square whose shadow moves.
+  claim (result is not none)
+    == any cell: Cell { cell.depth != :far and trimmed(panes, wall).has_paper(cell) }
+
   if panes.squares(wall).is_empty() { none } else { Design { wall, level, motion, gel, panes } }
 }
 
