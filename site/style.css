@@ -99,6 +99,7 @@ main { container-type: size; display: grid; place-items: center; min-height: 24r
 .words p { margin: 0.1rem 0; }
 .words [role="status"] { font-size: 1.05rem; line-height: 1.35; color: #fff6e3; }
 .words .aside { color: #a99cb5; font-size: 0.9rem; }
+.caution, .words .caution { color: #ffd98a; }
 .words .hint { max-width: 46rem; font-size: 1rem; }
 .words .caption { font: italic 1.45rem/1.25 var(--font-heading); color: #ffe9bd; }
 

@@ -7,13 +7,16 @@ import ./game
 import ./navigation { link_to }
 import ./notice { Notice }
 import ./rules/design { Design }
-import ./rules/motion { Motion }
+import ./rules/motion { Motion, can_move }
 import ./rules/optics { Wall }
 import ./rules/place { Place }
 import ./rules/scenes { Gel }
 import ./rules/setter { Level }
 
+const no_actor_words = "The play needs a near or middle square to move, so there's no link yet."
+
 live kept_count = game.cast.squares(game.scene.wall).size
+live has_actor = can_move(game.cast, game.scene.wall)
 
 live verdict = if game.is_rehearsing {
   "Choose how the shadows move, and the color of the light."
@@ -31,13 +34,17 @@ pub view WorkshopControls() {
 
   <div class="words">
     <p role="status">{@verdict}</p>
-    <p class="aside">"Far squares make the scenery, and nearer ones are the actors."</p>
+    <p class="aside" class.caution={not @has_actor} aria-live="polite">
+      if @has_actor {
+        "Far squares make the scenery, and nearer ones are the actors."
+      } else {
+        {no_actor_words}
+      }
+    </p>
   </div>
   <div class="tools">
     if game.is_rehearsing { <RehearsalTools/> } else { <CuttingTools/> }
-    <button class="primary" disabled={@kept_count == 0} on.click={@is_sharing = true}>
-      "Share"
-    </button>
+    <button class="primary" disabled={not @has_actor} on.click={@is_sharing = true}>"Share"</button>
   </div>
   if @is_sharing { <Share on.close={@is_sharing = false}/> }
 }
@@ -85,7 +92,7 @@ view Share(on.close) {
         <button class="primary" on.click={await copy_link(:shared(design))}>"Copy the link"</button>
       </footer>
     } else {
-      <p role="alert">"The panes are empty now, so there's nothing to share."</p>
+      <p role="alert" class="caution">{no_actor_words}</p>
     }
   </Notice>
 }

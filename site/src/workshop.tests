@@ -132,3 +132,27 @@ test "a link with only far squares that was sent already can still be solved" {
   for column in 1..=3 { player.click(far(column, 1)) }
   expect player.status() == "Applause for whoever cut this one."
 }
+
+test "a middle square that the setter will remove doesn't count, in a rehearsal either" {
+  maker = Player { tab: open_tab("/?play=workshop-small") }
+  expect maker.tab.is_visible(needs_actor)
+  for column in 2..=5 {
+    for row in 0..=1 { maker.click(far(column, row)) }
+  }
+
+  maker.click(middle(2, 0))
+  expect maker.status().starts_with("The setter will remove")
+  expect maker.tab.is_disabled("Share") and maker.tab.is_visible(needs_actor)
+  maker.tab.click("Rehearse")
+  expect maker.tab.is_disabled("Share") and maker.tab.is_visible(needs_actor)
+}
+
+test "the link goes if another tab takes the last nearer square while Share is open" {
+  (maker, other) = (cut_draft(), Player { tab: open_tab("/?play=workshop-small") })
+  maker.tab.click("Share")
+  other.click(near(1, 0))
+  expect maker.tab.is_visible("Copy the link") and maker.tab.is_visible("Try it")
+  other.click(near(2, 0))
+  expect not maker.tab.is_visible("Copy the link") and not maker.tab.is_visible("Try it")
+  expect maker.tab.texts(css("dialog [role=alert]")) == [needs_actor]
+}

@@ -1,6 +1,6 @@
 // A puzzle that someone has cut for themselves, in a form that fits in a link.
 import codec
-import ./motion { Motion }
+import ./motion { Motion, can_move }
 import ./optics { Cell, Wall }
 import ./panes { Panes }
 import ./scenes { Gel }
@@ -10,13 +10,14 @@ pub data Design { wall: Wall, level: Level, motion: Motion, gel: Gel, panes: Pan
   // A link with no paper would lead nowhere.
   where not @panes.squares(@wall).is_empty()
 
-// Returns none if there's no paper.
+// Returns none if its play would stand still.
 pub fn Design.cut(wall: Wall, level: Level, motion: Motion, gel: Gel, panes: Panes) -> Design? {
   // There's a link just when the setter would keep a square whose shadow moves.
   claim (result is not none)
     == any cell: Cell { cell.depth != :far and trimmed(panes, wall).has_paper(cell) }
 
-  if panes.squares(wall).is_empty() { none } else { Design { wall, level, motion, gel, panes } }
+  if not can_move(trimmed(panes, wall), wall) { return none }
+  Design { wall, level, motion, gel, panes }
 }
 
 // The paper is written in hex, with a bit for each of the wall's cells.
@@ -34,7 +35,8 @@ fn pack(cells: [Cell], panes: Panes) -> u8 {
   byte
 }
 
-// Returns none for a code that's been damaged, or that has no paper.
+// Returns none for a code that's been damaged, or that has no paper. One with only far squares may
+// have been sent by an earlier version, so it still opens.
 pub fn Design.from_code(code: Str) -> Design? {
   [wall_name, level, motion, gel, hex] = code.split('-').list()[..] else return none
   wall = try Wall.from_name(wall_name)
@@ -47,11 +49,13 @@ pub fn Design.from_code(code: Str) -> Design? {
     if (bytes[i / 8] >> (i % 8)) & 1 == 1 { squares.push(cell) }
   }
 
-  Design.cut(
+  panes = Panes.with_paper(squares)
+  if panes.squares(wall).is_empty() { return none }
+  Design {
     wall,
-    try Level.from_name(level),
-    try Motion.from_name(motion),
-    try Gel.from_name(gel),
-    Panes.with_paper(squares),
-  )
+    level: try Level.from_name(level),
+    motion: try Motion.from_name(motion),
+    gel: try Gel.from_name(gel),
+    panes,
+  }
 }

@@ -14,6 +14,11 @@ pub table Motion | label: Str {
   fall           | "Fall"
 }
 
+// A far square's shadow stays where it is, wherever the lamp goes.
+pub fn can_move(cast: Panes, wall: Wall) -> Bool {
+  cast.squares(wall).any(cell => cell.depth != :far)
+}
+
 // One turn of the play, which then repeats. It starts from the picture that the player has solved.
 pub fn Motion.path(self, panes: Panes, wall: Wall) -> List<Offset> {
   chosen = @route(panes, wall)
