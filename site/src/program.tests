@@ -1,5 +1,6 @@
 import test_tabs { css, open_tab, role, wait }
 import ./player { Player }
+import ./rules/counting { hints_count }
 
 with test_tabs
 
@@ -27,4 +28,27 @@ test "an improvisation has the wall and level that were asked for, and its link 
   expect player.tab.address().starts_with("/?play=improvised-small-fiendish-")
   friend = Player { tab: open_tab(player.tab.address(), browser: "friend") }
   expect friend.read_view(:left) == player.read_view(:left) and friend.tallies() == player.tallies()
+}
+
+fn link_takes_counting(player: Player) -> Bool {
+  hints_count(player.tab.address().strip_prefix("/?play=") else panic("not a puzzle"))
+}
+
+test "a Fiendish puzzle from New puzzle or Next takes counting" {
+  set_time_limit(2m)
+  player = Player { tab: open_tab("/") }
+  for _ in 0..4 {
+    player.tab.click("Program")
+    player.tab.type("Wall", "Small")
+    player.tab.type("Level", "Fiendish")
+    player.tab.click("New puzzle")
+    expect link_takes_counting(player)
+  }
+
+  for _ in 0..2 {
+    while player.tab.count(css(".hint-button")) == 1 { player.tab.click(css(".hint-button")) }
+    wait(2s)
+    player.tab.click("Next")
+    expect link_takes_counting(player)
+  }
 }
