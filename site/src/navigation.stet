@@ -3,7 +3,7 @@ import router
 import widgets/toasts
 import ./game
 import ./rules/optics { Wall }
-import ./rules/place { Place }
+import ./rules/place { Place, new_seeds }
 import ./rules/setter { Level }
 
 live code = router.query("play")
@@ -26,7 +26,7 @@ task follow_address {
 pub fn link_to(place: Place) -> Href { "?play={place.code()}" }
 
 pub fn improvise(wall: Wall, level: Level) {
-  router.push(link_to(:improvised(wall, level, u32(Random.below(100_000)))))
+  router.push(link_to(Place.new_improvisation(wall, level, u32(Random.below(new_seeds)))))
 }
 
 // An improvisation leads to another, and so does the end of the program.

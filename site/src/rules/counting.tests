@@ -1,6 +1,8 @@
 import ./hints { next_hint }
+import ./optics { Wall }
 import ./panes { Panes }
-import ./place { Place }
+import ./place { Place, new_seeds }
+import ./setter { Level }
 
 // Takes a link's hints from empty panes, and listens for one that argues by counting.
 pub fn hints_count(code: Str) -> Bool {
@@ -12,4 +14,14 @@ pub fn hints_count(code: Str) -> Bool {
   }
 
   false
+}
+
+test "a new improvisation's hints count just when it's Fiendish, whatever seed is drawn" {
+  wall = each(Wall.small, Wall.medium, Wall.large)
+  for level in Level.all {
+    for seed in List.filled_by(12, i => i) + [108, new_seeds - 1] {
+      code = Place.new_improvisation(wall, level, u32(seed)).code()
+      expect hints_count(code) == (level == :fiendish)
+    }
+  }
 }

@@ -8,11 +8,23 @@ import ./setter { Level, scatter, trimmed }
 
 pub type SceneNumber = Int where 1 <= it <= scenes.size
 
+// New improvisations have numbers below this, so that their titles are short.
+pub const new_seeds = 100_000
+
 pub type Place =
   | scene(number: SceneNumber)
   | improvised(wall: Wall, level: Level, seed: u32)
   | shared(design: Design)
   | workshop(wall: Wall)
+
+pub fn Place.new_improvisation(wall: Wall, level: Level, first_seed: u32) -> Place {
+  claim result is :improvised(its_wall, its_level, _) and (its_wall, its_level) == (wall, level)
+
+  // It never takes counting if it's Gentle or Tricky, and always does if it's Fiendish.
+  claim result.staging().puzzle().takes_counting() == (level == :fiendish)
+
+  :improvised(wall, level, first_seed)
+}
 
 pub fn Place.code(self) -> Text {
   match self {
