@@ -25,3 +25,13 @@ test "a new improvisation's hints count just when it's Fiendish, whatever seed i
     }
   }
 }
+
+test "a seed that doesn't suit its level is passed over, and still opens as a link" {
+  for (level, seed) in [(Level.gentle, 6), (Level.tricky, 108), (Level.fiendish, 1)] {
+    code = "improvised-medium-{level.name}-{seed}"
+    expect hints_count(code) == (level != :fiendish)
+    expect Place.new_improvisation(:medium, level, u32(seed)).code() != code
+  }
+
+  expect Place.new_improvisation(:medium, :gentle, 7).code() == "improvised-medium-gentle-7"
+}

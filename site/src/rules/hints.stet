@@ -98,6 +98,9 @@ pub fn next_hint(puzzle: Puzzle, board: Panes) -> Hint? {
   // No gold ray is there only to clear a cell on a pane whose count is zero.
   claim if result is some(hint) { hint.wastes_no_light(puzzle.clues) }
 
+  // Whatever the player has done, it only argues by counting in a puzzle that's said to take that.
+  claim if result is some(hint) and hint.reason is :only_thrifty_way(_) { puzzle.takes_counting() }
+
   if blocked_light(puzzle.clues, board) is some(hint) { return hint }
   for i, step in puzzle.steps {
     // So any square that a hint counts is already on the board.

@@ -17,13 +17,19 @@ pub type Place =
   | shared(design: Design)
   | workshop(wall: Wall)
 
+// Passes over the seeds that don't suit the level. Their links still give the puzzles that they did.
 pub fn Place.new_improvisation(wall: Wall, level: Level, first_seed: u32) -> Place {
   claim result is :improvised(its_wall, its_level, _) and (its_wall, its_level) == (wall, level)
 
   // It never takes counting if it's Gentle or Tricky, and always does if it's Fiendish.
   claim result.staging().puzzle().takes_counting() == (level == :fiendish)
 
-  :improvised(wall, level, first_seed)
+  var seed = first_seed
+  loop {
+    place = Place.improvised(wall, level, seed)
+    if place.staging().puzzle().takes_counting() == (level == :fiendish) { return place }
+    seed = u32((Int(seed) + 1) % new_seeds)
+  }
 }
 
 pub fn Place.code(self) -> Text {
