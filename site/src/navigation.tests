@@ -61,6 +61,13 @@ test "a link can hold a whole puzzle, and the setter removes its hidden square" 
   expect player.status() == "Applause for whoever cut this one."
 }
 
+test "the heading of a Gentle link says if it takes counting" {
+  tab = open_tab("/?play=improvised-medium-gentle-6")
+  expect tab.texts(css("h2")) == ["Improvisation 6 Gentle, takes counting"]
+  tab.visit("/?play=improvised-medium-gentle-7")
+  expect tab.texts(css("h2")) == ["Improvisation 7 Gentle"]
+}
+
 test "an improvisation leads to another, and only a solved scene counts as solved" {
   player = Player { tab: open_tab("/?play=1") }
   player.click(near(1, 1))

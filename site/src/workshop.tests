@@ -156,3 +156,23 @@ test "the link goes if another tab takes the last nearer square while Share is o
   expect not maker.tab.is_visible("Copy the link") and not maker.tab.is_visible("Try it")
   expect maker.tab.texts(css("dialog [role=alert]")) == [needs_actor]
 }
+
+const counting_warning = "This puzzle takes counting, which players only expect of a Fiendish one."
+
+test "Share warns if a Gentle or Tricky puzzle would take counting" {
+  maker = Player { tab: open_tab("/?play=workshop-small") }
+  for cell in [near(1, 0), near(0, 1), near(1, 1), near(2, 1), middle(4, 2)] { maker.click(cell) }
+  for cell in [far(4, 0), far(4, 1), far(0, 2), far(1, 2), far(6, 2), far(7, 2)] {
+    maker.click(cell)
+  }
+
+  maker.tab.click("Share")
+  for level in ["Tricky", "Fiendish", "Gentle"] {
+    maker.tab.type("Level", level)
+    expect maker.tab.is_visible(counting_warning) == (level != "Fiendish")
+  }
+
+  maker.tab.click("Try it")
+  expect maker.tab.address() == "/?play=cut-small-gentle-sway-dusk-720040088861000000"
+  expect maker.tab.texts(css("h2")) == ["Cut by Hand Gentle, takes counting"]
+}
