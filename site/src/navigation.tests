@@ -1,6 +1,7 @@
 import json
 import test_tabs { css, open_blank_tab, open_tab, wait }
 import ./player { Player, far, middle, near }
+import ./rules/counting { hints_count }
 import ./rules/panes { Panes }
 import ./rules/place { Place }
 import ./rules/record { Record }
@@ -66,6 +67,24 @@ test "the heading of a Gentle link says if it takes counting" {
   expect tab.texts(css("h2")) == ["Improvisation 6 Gentle, takes counting"]
   tab.visit("/?play=improvised-medium-gentle-7")
   expect tab.texts(css("h2")) == ["Improvisation 7 Gentle"]
+}
+
+test "a link of any kind has that warning just when its hints count, unless it's Fiendish" {
+  set_time_limit(2m)
+  tab = open_tab("/")
+  others = ["gentle", "tricky", "fiendish"].flat_map(level => [
+    "improvised-medium-{level}-108",
+    "improvised-medium-{level}-109",
+    "cut-small-{level}-sway-dusk-720040088861000000",
+    "cut-small-{level}-hop-sea-060000000800000000",
+  ])
+
+  for code in List.filled_by(12, i => "{i + 1}") + others {
+    tab.visit("/?play={code}")
+    heading = tab.texts(css("h2"))[0]
+    expect heading.ends_with("takes counting")
+      == (hints_count(code) and not heading.contains("Fiendish"))
+  }
 }
 
 test "an improvisation leads to another, and only a solved scene counts as solved" {
