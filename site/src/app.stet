@@ -22,7 +22,12 @@ view Page() {
     <header>
       <h1>"Cutouts Near the Lamp"</h1>
       <h2>
-        {game.scene.title} " " if not game.is_workshop { <small>{game.scene.level.label}</small> }
+        {game.scene.title} " "
+        if not game.is_workshop {
+          <small>
+            {game.scene.level.label} if game.warns_of_counting { ", takes counting" }
+          </small>
+        }
       </h2>
       <button class="ghost folding" on.click={@shows_help = true}>
         <Icon name={icons.circle_help}/>

@@ -51,6 +51,7 @@ pub live hint: Hint? = if @board_at_hint == @board and @puzzle is some(puzzle) {
 }
 
 pub live is_workshop = @puzzle is none
+pub live warns_of_counting = @puzzle is some(puzzle) and @scene.level.understates(puzzle)
 pub live clues = @puzzle?.clues else Clues.of(@board, @scene.wall, @scene.wall.spots())
 
 // The squares that take part in a shadow play, and those of a draft that the setter will remove.

@@ -22,7 +22,7 @@ pub view Help(on.close) {
       <li><b>"No square is hidden."</b>" Each casts a shadow of its own that you can see."</li>
       <li>
         <b>"There's one answer, and you never have to guess."</b>
-        " A fiendish puzzle may take counting."
+        " A Fiendish puzzle may take counting. If any other does, its heading says so."
       </li>
     </ul>
     <p>

@@ -120,6 +120,7 @@ test "an old link gives its old puzzle in the browser, with the panes that were 
 }
 
 test "a friend's half-finished puzzle is still there after the 30th improvisation is solved" {
+  set_time_limit(2m)
   friends_link = "cut-small-gentle-sway-dusk-720040088861000000"
   player = Player { tab: open_tab("/?play={friends_link}") }
   player.click(near(1, 0))

@@ -75,6 +75,8 @@ view RehearsalTools() {
 view Share(on.close) {
   var level = Level.tricky
   live design = Design.cut(game.scene.wall, @level, game.scene.motion, game.scene.gel, game.cast)
+  live warns_of_counting =
+    @design is some(design) and @level.understates(Place.shared(design).staging().puzzle())
 
   <Notice heading="Share your puzzle" on.close={on.close()}>
     <p>
@@ -86,6 +88,11 @@ view Share(on.close) {
         for choice in Level.all { <option value={choice.name}>{choice.label}</option> }
       </select>
     </label>
+    if @warns_of_counting {
+      <p role="alert" class="caution">
+        "This puzzle takes counting, which players only expect of a Fiendish one."
+      </p>
+    }
     if @design is some(design) {
       <footer>
         <a class="button" href={link_to(:shared(design))}>"Try it"</a>

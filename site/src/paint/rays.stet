@@ -59,7 +59,10 @@ pub fn paint_hint(pen: Pen, layout: Layout, lamp: Lamp, clues: Clues, hint: Hint
   for spot in hint.lit { paint_ray(pen, layout, lamp, spot, brush.lit_ray, progress) }
   for spot in hint.dark { paint_ray(pen, layout, lamp, spot, brush.dark_ray, progress) }
   brush.faded(pen, progress, () => {
-    for cell in hint.cells_cleared_by_light(clues) { highlight_cell(pen, layout, cell, brush.lit_ray) }
+    for cell in hint.cells_cleared_by_light(clues) {
+      highlight_cell(pen, layout, cell, brush.lit_ray)
+    }
+
     highlight_cell(pen, layout, hint.cell, "white")
     plane = layout.pane(hint.cell.depth)
     center = plane.middle_of(hint.cell.column, hint.cell.row)

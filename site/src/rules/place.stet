@@ -17,7 +17,8 @@ pub type Place =
   | shared(design: Design)
   | workshop(wall: Wall)
 
-// Passes over the seeds that don't suit the level. Their links still give the puzzles that they did.
+// Passes over the seeds that don't suit the level. Their links still give the puzzles that they
+// did.
 pub fn Place.new_improvisation(wall: Wall, level: Level, first_seed: u32) -> Place {
   claim result is :improvised(its_wall, its_level, _) and (its_wall, its_level) == (wall, level)
 

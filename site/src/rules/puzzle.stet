@@ -43,7 +43,9 @@ pub fn Puzzle.of(panes: Panes, clues: Clues, may_suppose: Bool) -> Puzzle? {
 }
 
 // Whether one of its hints argues that a pane has too few squares to stop several rays.
-pub fn Puzzle.takes_counting(self) -> Bool { @steps.any(step => step is :only_thrifty_way(_, _, _)) }
+pub fn Puzzle.takes_counting(self) -> Bool {
+  @steps.any(step => step is :only_thrifty_way(_, _, _))
+}
 
 pub proof fn only_answer_fits(puzzle: Puzzle, board: Panes) {
   claim puzzle.clues.fit(board) == board.has_same_paper(puzzle.solution)

@@ -18,6 +18,11 @@ pub table Level | label: Str | percent_in_view: Int | may_suppose: Bool {
   fiendish      | "Fiendish" | 0                    | true
 }
 
+// Players only expect counting of a Fiendish puzzle, so they're warned of it in any other.
+pub fn Level.understates(self, puzzle: Puzzle) -> Bool {
+  self != :fiendish and puzzle.takes_counting()
+}
+
 // The same arguments always give the same puzzle, so a link can stand for one.
 pub fn set_puzzle(draft: Panes, wall: Wall, level: Level, seed: Int) -> Puzzle {
   claim identical(result.solution, trimmed(draft, wall)) and result.clues.wall == wall
