@@ -1,13 +1,13 @@
-import test_tabs { css, open_blank_tab, open_tab, wait }
+import test_tabs { BrowserTab, css, open_blank_tab, open_tab, wait }
 import ./paint/plane { Point }
 import ./player { Player, far, middle, near }
 
 with test_tabs
 
-fn open_phone(address: Str) -> Player {
+fn open_phone(address: Str, width: Int = 390, height: Int = 844) -> Player {
   tab = open_blank_tab()
   tab.add_touch_screen()
-  tab.resize(390, 844, pixel_ratio: 2.0)
+  tab.resize(width, height, pixel_ratio: 2.0)
   tab.visit(address)
   Player { tab, shape: :tall }
 }
@@ -48,6 +48,22 @@ test "everything fits on a phone, and the canvas has a pixel for each of the scr
     stage.width * 2.0,
     2.0,
   )
+}
+
+fn expect_in_window(tab: BrowserTab, selector: Str, width: Int, height: Int) {
+  for box in tab.bounding_boxes(css(selector)) {
+    expect box.x >= 0.0 and box.x + box.width <= F64(width)
+    expect box.y >= 0.0 and box.y + box.height <= F64(height)
+  }
+}
+
+test "on a phone's side, a hint's rays and its words are in the window together" {
+  tab = open_phone("/?play=10", 844, 390).tab
+  tab.tap("Hint")
+  expect tab.count(css(".tally")) == 3 and tab.is_visible("Do it")
+  for selector in [".tally", "#stage", ".hint", ".hint-button", "html"] {
+    expect_in_window(tab, selector, 844, 390)
+  }
 }
 
 test "the stage is drawn again when the window turns" {
