@@ -1,4 +1,5 @@
 import test_tabs { BrowserTab, css, open_blank_tab, open_tab, wait }
+import ./paint/layout { Shape }
 import ./paint/plane { Point }
 import ./player { Player, far, middle, near }
 
@@ -9,7 +10,7 @@ fn open_phone(address: Str, width: Int = 390, height: Int = 844) -> Player {
   tab.add_touch_screen()
   tab.resize(width, height, pixel_ratio: 2.0)
   tab.visit(address)
-  Player { tab, shape: :tall }
+  Player { tab, shape: Shape.for_window(width, height) }
 }
 
 fn tap(player: Player, point: Point) {
@@ -64,6 +65,59 @@ test "on a phone's side, a hint's rays and its words are in the window together"
   for selector in [".tally", "#stage", ".hint", ".hint-button", "html"] {
     expect_in_window(tab, selector, 844, 390)
   }
+}
+
+// Everything is in the window, no two labels overlap, and the tools are large enough for a finger.
+fn expect_to_fit(tab: BrowserTab, width: Int, height: Int) {
+  labels = "h1, h2, .tally, .words, .house button, .house select"
+  expect_in_window(tab, "html, #stage, .words p, {labels}", width, height)
+  expect not tab.overflows_horizontally(css("html"))
+  expect not tab.bounding_box(css("#stage")).overlaps(tab.bounding_box(css("#bar")))
+  boxes = tab.bounding_boxes(css(labels))
+  for i, box in boxes { expect not boxes[..i].any(other => other.overlaps(box)) }
+  for box in tab.bounding_boxes(css("header button, .tools button, .tools select")) {
+    expect box.width >= 36.0 and box.height >= 36.0
+  }
+}
+
+test "every screen fits on the side of any phone" {
+  set_time_limit(3m)
+  (width, height) = each((568, 320), (667, 375), (740, 360), (844, 340), (844, 390), (932, 430))
+  player = open_phone("/?play=improvised-medium-tricky-108", width, height)
+  tab = player.tab
+  expect_to_fit(tab, width, height)
+
+  // No hint has more words than scene 11's tenth.
+  tab.visit("/?play=11")
+  for _ in 0..2 * 9 + 1 { tab.press("h") }
+  expect player.status().size > 260
+  expect_to_fit(tab, width, height)
+
+  tab.visit("/?play=1")
+  for cell in [near(1, 1), middle(3, 2), far(5, 0), far(0, 1), far(7, 2)] {
+    tap(player, player.middle_of(cell))
+  }
+
+  expect tab.is_visible("Next")
+  expect_to_fit(tab, width, height)
+
+  tab.visit("/?play=workshop-small")
+  tap(player, player.middle_of(far(0, 0)))
+  expect_to_fit(tab, width, height)
+  tab.tap("Rehearse")
+  expect_to_fit(tab, width, height)
+}
+
+test "turning a phone on its side leaves the cells and spots as large as they were, or nearly" {
+  sizes = [(390, 844), (844, 390)].map(((width, height)) => {
+    player = Player { ..open_phone("/?play=10", width, height), wall: :large }
+    layout = player.layout()
+    (layout.panes + layout.views).map(
+      plane => player.pixel(Point { x: min(plane.across.x, plane.down) }).x
+    )
+  })
+
+  for i, upright in sizes[0] { expect sizes[1][i] >= upright * 0.9 }
 }
 
 test "the stage is drawn again when the window turns" {

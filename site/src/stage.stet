@@ -13,7 +13,7 @@ import ./paint/plane { Point }
 
 var window_size = Window.size()
 
-live shape = if @window_size.0 < @window_size.1 { Shape.tall } else { Shape.wide }
+live shape = Shape.for_window(@window_size.0, @window_size.1)
 live layout = workbench(@shape, game.scene.wall)
 
 live performance: Performance? = if show.entrance > 0.0 {

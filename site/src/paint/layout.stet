@@ -9,6 +9,10 @@ pub table Shape | width: F64 | height: F64 {
   tall          | 380.0      | 740.0
 }
 
+pub fn Shape.for_window(width: Int, height: Int) -> Shape {
+  if width < height { :tall } else { :wide }
+}
+
 pub data Layout {
   shape: Shape,
   // The wall as each lamp lights it, from left to right.
