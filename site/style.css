@@ -39,6 +39,7 @@ main { container-type: size; display: grid; place-items: center; min-height: 24r
 .stage { position: relative; container-type: inline-size; user-select: none; }
 .stage.wide { aspect-ratio: 1240 / 620; width: min(100cqw, 100cqh * 1240 / 620); }
 .stage.tall { aspect-ratio: 380 / 740; width: min(100cqw, 100cqh * 380 / 740); }
+.stage.low { aspect-ratio: 844 / 312; width: min(100cqw, 100cqh * 844 / 312); }
 .stage canvas {
   position: absolute;
   inset: 0;
@@ -152,4 +153,49 @@ dialog > header h2 { flex: 1; margin: 0; font-size: 1.5rem; font-weight: 500; co
 
   /* These buttons keep only their icons, and their words are left for screen readers. */
   .folding span { position: absolute; clip-path: inset(50%); width: 1px; overflow: hidden; }
+}
+
+/* On a phone's side nothing scrolls, and the heading takes the stage's empty corner. */
+.on-its-side {
+  position: relative;
+  grid-template: minmax(0, 1fr) auto / minmax(0, 1fr);
+  height: 100dvh;
+}
+.house.on-its-side > header {
+  position: absolute;
+  z-index: 1;
+  display: grid;
+  grid-template-columns: 1fr auto auto;
+  gap: 0;
+  width: 44%;
+  padding: 0.3rem 0 0 0.8rem;
+}
+.house.on-its-side > header h1 { font-size: clamp(0.85rem, 2.3vw, 1.1rem); line-height: 1.2; }
+.house.on-its-side > header h2 { grid-row: 2; margin: 0; font-size: 0.85rem; line-height: 1.2; }
+.house.on-its-side > header button { grid-row: 1 / 3; }
+.on-its-side main { min-height: 0; }
+.low canvas { touch-action: pinch-zoom; }
+.low .pinned { font-size: max(0.7rem, 1.55cqw); line-height: 1.2; }
+.low .lamp { translate: -50% calc(-100% - 0.2em); padding-block: 0; line-height: inherit; }
+.low .tally { padding: 0 0.7em; line-height: inherit; }
+
+.house.on-its-side > footer {
+  flex-direction: row;
+  align-items: center;
+  gap: 0.7rem;
+  min-height: 4.85rem;
+  padding: 0.2rem 0.8rem;
+}
+.on-its-side .words { flex: 1; min-height: 0; }
+.on-its-side .words [role="status"]:not(.caption) { font-size: 0.85rem; line-height: 1.2; }
+.on-its-side .words .caption { font-size: 1.15rem; }
+.on-its-side .words .aside { font-size: 0.78rem; line-height: 1.2; }
+.on-its-side .tools { flex-wrap: wrap; justify-content: end; gap: 0.2rem; }
+.on-its-side .tools .segmented svg { display: none; }
+.on-its-side .tools > button:not(.icon) { min-width: 2.5rem; padding-inline: 0.6rem; }
+.on-its-side .folding span { position: absolute; clip-path: inset(50%); width: 1px; overflow: hidden; }
+@media (max-width: 50rem) {
+  .on-its-side .tools { width: 15.5rem; }
+  .on-its-side .segmented { width: 100%; }
+  .on-its-side .segmented button { flex: 1; }
 }

@@ -17,7 +17,11 @@ var shows_program = false
 var shows_help = false
 
 view Page() {
-  <div class="house dark" on.keydown={keyboard.press_shortcut(event)}>
+  <div
+    class="house dark"
+    class.on-its-side={stage.shape == :low}
+    on.keydown={keyboard.press_shortcut(event)}
+  >
     <title>"{game.scene.title} · Cutouts Near the Lamp"</title>
     <header>
       <h1>"Cutouts Near the Lamp"</h1>

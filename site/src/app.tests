@@ -2,6 +2,7 @@ import test_tabs { BrowserTab, css, open_blank_tab, open_tab, wait }
 import ./paint/layout { Shape }
 import ./paint/plane { Point }
 import ./player { Player, far, middle, near }
+import ./rules/optics { Lamp, Spot }
 
 with test_tabs
 
@@ -174,4 +175,24 @@ test "in any direction, a finger carries the lamp as far as a mouse does" {
   player.point_at(Point { x: 190.0, y: 400.0 } + Point { x, y } * 28.0)
   wait(1s)
   expect player.read_play() == by_finger
+}
+
+test "on a phone's side, a gold ray shows beside a blue one in the same row" {
+  player = Player { ..open_phone("/?play=10", 844, 390), wall: :large }
+  player.tab.tap("Hint")
+  wait(1s)
+  for (lamp, color) in [(Lamp.left, "#6ec1ff"), (Lamp.center, "#ffae2e")] {
+    points = player.layout().ray(Spot { lamp, column: 5, row: 4 })
+    expect player.color_at(points[2].toward(points[3], 0.5)) == color
+  }
+}
+
+test "on a phone's side, where nothing scrolls, a drag down a pane lays paper" {
+  player = open_phone("/", 844, 390)
+  (from, to) =
+    (player.pixel(player.middle_of(far(2, 0))), player.pixel(player.middle_of(far(2, 4))))
+  player.tab.finger_down(css("#stage"), from.x, from.y)
+  player.tab.finger_move(css("#stage"), to.x, to.y)
+  player.tab.finger_up()
+  expect player.tallies()[2] == "5 of 3"
 }

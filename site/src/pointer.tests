@@ -97,8 +97,8 @@ test "a click that puts a long hint away places one square, though the hand shak
 
 test "the stage stays where it is for as long as it's pressed, whatever the words under it say" {
   set_time_limit(2m)
-  (width, height) = each((320, 800), (390, 844), (820, 1180), (810, 560), (900, 600))
-  shape = if width < height { Shape.tall } else { Shape.wide }
+  (width, height) = each((320, 800), (390, 844), (820, 1180), (810, 560), (900, 600), (568, 320))
+  shape = Shape.for_window(width, height)
   player = Player { tab: open_tab("/?play=11"), wall: :large, shape }
   player.tab.resize(width, height)
 

@@ -13,7 +13,7 @@ import ./paint/plane { Point }
 
 var window_size = Window.size()
 
-live shape = Shape.for_window(@window_size.0, @window_size.1)
+pub live shape = Shape.for_window(@window_size.0, @window_size.1)
 live layout = workbench(@shape, game.scene.wall)
 
 live performance: Performance? = if show.entrance > 0.0 {
@@ -96,6 +96,7 @@ view PaneLabel(depth: Depth) {
   live quota = game.clues.quota(depth)
   live place = match @shape {
     :wide => @plane.at(F64(@plane.columns) / 2.0, F64(@plane.rows)) + Point { y: 30.0 }
+    :low => Point { x: @plane.center().x, y: @shape.height - 19.5 }
     :tall => @plane.at(F64(@plane.columns), F64(@plane.rows) / 2.0)
   }
 

@@ -7,10 +7,12 @@ import ./plane { Plane, Point }
 pub table Shape | width: F64 | height: F64 {
   wide          | 1240.0     | 620.0
   tall          | 380.0      | 740.0
+  low           | 844.0      | 312.0
 }
 
+// A low window is a phone on its side.
 pub fn Shape.for_window(width: Int, height: Int) -> Shape {
-  if width < height { :tall } else { :wide }
+  if width < height { :tall } else if height <= 500 { :low } else { :wide }
 }
 
 pub data Layout {
@@ -22,6 +24,9 @@ pub data Layout {
   lamp_step: Point,
   panes: List<Plane>,
   wall: Plane,
+  // Where the light runs along level rows, neighboring rays keep to lanes this far apart, or one
+  // would hide another.
+  ray_gap: F64 = 0.0,
 }
 
 pub fn Layout.pane(self, depth: Depth) -> Plane { @panes[Int(depth)] }
@@ -34,10 +39,16 @@ pub fn Layout.lamp_at(self, steps: Point) -> Point {
 
 // The points that a ray goes through: the lamp, each pane, and the wall.
 pub fn Layout.ray(self, spot: Spot) -> List<Point> {
+  lane = Point { y: @ray_gap * F64((spot.column - spot.lamp.x).floor_mod(3) - 1) }
   crossings = Depth.all.map(depth => {
     shift = (depth.scale - 1) * (spot.lamp.x + 1)
     scale = F64(depth.scale)
-    @pane(depth).at((F64(spot.column + shift) + 0.5) / scale, (F64(spot.row) + 0.5) / scale)
+    point = @pane(depth).at((F64(spot.column + shift) + 0.5) / scale, (F64(spot.row) + 0.5) / scale)
+    if @ray_gap == 0.0 { return point }
+
+    // It's drawn in from the cell's edges, to leave room for the lanes.
+    cell = spot.crossing(depth)
+    point.toward(@pane(depth).middle_of(cell.column, cell.row), 0.5) + lane
   })
 
   [@lamp_at(Point { x: F64(spot.lamp.x) })] + crossings + [@wall.middle_of(spot.column, spot.row)]
@@ -85,6 +96,7 @@ pub fn workbench(shape: Shape, wall: Wall) -> Layout {
   match shape {
     :wide => wide_workbench(wall)
     :tall => tall_workbench(wall)
+    :low => low_workbench(wall)
   }
 }
 
@@ -142,6 +154,28 @@ fn tall_workbench(wall: Wall) -> Layout {
   }
 }
 
+// The light goes from left to right, through panes that are sized for a finger. The top left corner
+// is left for the page's heading.
+fn low_workbench(wall: Wall) -> Layout {
+  y = 203.0
+  Layout {
+    shape: :low,
+    views: [462.0, 612.0, 762.0].map(
+      x => hung(flat(wall.columns, wall.rows, 136.0, 84.0), x, 24.0)
+    ),
+    lamp: Point { x: 42.0, y },
+    lamp_step: Point { x: 10.0 },
+    panes: [
+      narrowed(flat_pane(wall, :near, 84.0), 120.0).centered_on(Point { x: 134.0, y }),
+      narrowed(flat_pane(wall, :middle, 125.0), 160.0).centered_on(Point { x: 286.0, y }),
+      narrowed(flat_pane(wall, :far, 171.0), 266.0).centered_on(Point { x: 511.0, y }),
+    ],
+    wall: narrowed(flat(wall.columns, wall.rows, 340.0, 171.0), 176.0)
+      .centered_on(Point { x: 746.0, y }),
+    ray_gap: 4.2,
+  }
+}
+
 // Where things stand for a shadow play, with the wall large and facing the audience.
 pub fn playhouse(shape: Shape, wall: Wall) -> Layout {
   bench = workbench(shape, wall)
@@ -168,6 +202,17 @@ pub fn playhouse(shape: Shape, wall: Wall) -> Layout {
       ],
       wall: flat(wall.columns, wall.rows, 318.0, 260.0).centered_on(Point { x: 190.0, y: 186.0 }),
     }
+    :low => Layout {
+      ..bench,
+      lamp: Point { x: 84.0, y: 190.0 },
+      lamp_step: Point { x: 9.0, y: 5.0 },
+      panes: [
+        edge_on(flat_pane(wall, :near, 54.0), 166.0, 188.0),
+        edge_on(flat_pane(wall, :middle, 90.0), 232.0, 186.0),
+        edge_on(flat_pane(wall, :far, 135.0), 316.0, 184.0),
+      ],
+      wall: flat(wall.columns, wall.rows, 380.0, 250.0).centered_on(Point { x: 608.0, y: 158.0 }),
+    }
   }
 }
 
@@ -183,6 +228,11 @@ fn flat(columns: Int, rows: Int, width: F64, height: F64) -> Plane {
 
 fn flat_pane(wall: Wall, depth: Depth, height: F64) -> Plane {
   flat(wall.pane_columns(depth), wall.pane_rows(depth), 340.0, height)
+}
+
+// Squeezes a flat grid's columns, if it's wider than this.
+fn narrowed(plane: Plane, width: F64) -> Plane {
+  Plane { ..plane, across: Point { x: min(plane.across.x, width / F64(plane.columns)) } }
 }
 
 // Moves a flat grid so that the middle of its top edge is here.

@@ -1,5 +1,5 @@
 test "a ray is drawn through the cells that it really crosses" {
-  shape = each(Shape.wide, Shape.tall)
+  shape = each(Shape.wide, Shape.tall, Shape.low)
   for wall in Wall.all {
     layout = workbench(shape, wall)
     for spot in wall.spots() {
@@ -14,7 +14,7 @@ test "a ray is drawn through the cells that it really crosses" {
 }
 
 test "every grid is on the stage, and none overlaps another" {
-  shape = each(Shape.wide, Shape.tall)
+  shape = each(Shape.wide, Shape.tall, Shape.low)
   for wall in Wall.all {
     layout = workbench(shape, wall)
     planes = layout.views + layout.panes + [layout.wall]
@@ -28,7 +28,7 @@ test "every grid is on the stage, and none overlaps another" {
 }
 
 test "wherever the pointer is, a cell that it finds is on this wall's panes" {
-  shape = each(Shape.wide, Shape.tall)
+  shape = each(Shape.wide, Shape.tall, Shape.low)
   for wall in Wall.all {
     layout = workbench(shape, wall)
     var found = Set<Cell>()
