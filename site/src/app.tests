@@ -196,3 +196,12 @@ test "on a phone's side, where nothing scrolls, a drag down a pane lays paper" {
   player.tab.finger_up()
   expect player.tallies()[2] == "5 of 3"
 }
+
+test "on a narrow phone, Redo brings back a move that was undone" {
+  player = open_phone("/", 360, 740)
+  tap(player, player.middle_of(far(2, 2)))
+  player.tab.tap("Undo")
+  expect player.tallies()[2] == "0 of 3" and player.tab.is_visible("Redo")
+  player.tab.tap("Redo")
+  expect player.tallies()[2] == "1 of 3"
+}
