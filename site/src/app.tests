@@ -205,3 +205,22 @@ test "on a narrow phone, Redo brings back a move that was undone" {
   player.tab.tap("Redo")
   expect player.tallies()[2] == "1 of 3"
 }
+
+test "a phone has every tool that a desktop has, and upright they're in one row" {
+  set_time_limit(2m)
+  address = each("/?play=1", "/?play=workshop-medium")
+  tools = ".tools button, .tools select"
+  tab = open_phone(address, 1280, 800).tab
+  tab.press("h")
+  on_desktop = tab.texts(css(tools))
+  for (width, height) in [(360, 740), (375, 667), (390, 844), (430, 932), (667, 375)] {
+    tab.resize(width, height)
+    expect tab.texts(css(tools)) == on_desktop
+    expect_in_window(tab, tools, width, height)
+    boxes = tab.bounding_boxes(css(tools))
+    for box in boxes {
+      expect box.width >= 36.0 and box.height >= 36.0
+      expect width > height or box.y < boxes[0].y + boxes[0].height
+    }
+  }
+}
