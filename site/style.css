@@ -155,6 +155,15 @@ dialog > header h2 { flex: 1; margin: 0; font-size: 1.5rem; font-weight: 500; co
   .folding span { position: absolute; clip-path: inset(50%); width: 1px; overflow: hidden; }
 }
 
+/* The tools keep to one row, down to a width of 360 pixels. */
+@media (max-width: 27rem) {
+  .house > footer { padding-inline: 0.5rem; }
+  .tools { gap: 0.1rem; }
+  .tools > button:not(.icon), .tools .segmented button { padding-inline: 0.5rem; font-size: 0.9rem; }
+  .tools > button.icon { width: 2.3rem; min-width: 0; padding-inline: 0; }
+  .tools select { padding-inline: 0.4rem 1.6rem; }
+}
+
 /* On a phone's side nothing scrolls, and the heading takes the stage's empty corner. */
 .on-its-side {
   position: relative;

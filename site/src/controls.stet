@@ -72,7 +72,7 @@ pub view HistoryButtons() {
     <Icon name={icons.undo_2}/>
   </button>
   <button
-    class="ghost icon wide-only"
+    class="ghost icon"
     aria-label="Redo"
     data-tip="Redo"
     disabled={not game.can_redo}
