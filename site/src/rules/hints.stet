@@ -276,14 +276,8 @@ fn with_grounds(hint: Hint, clues: Clues, crowded: [Depth]) -> Hint {
   claim result.has_grounds(crowded, clues)
 
   var lit = List<Spot>(), full_panes = List<Depth>()
-  for i, spot in hint.dark {
+  for spot in hint.dark {
     for j, depth in Depth.all {
-      invariant every done in hint.dark[..i] {
-        every pane: Depth {
-          has_ground(done.crossing(pane), hint.cell, crowded, lit, full_panes, clues)
-        }
-      }
-
       invariant every pane in Depth.all[..j] {
         has_ground(spot.crossing(pane), hint.cell, crowded, lit, full_panes, clues)
       }

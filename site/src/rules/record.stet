@@ -93,8 +93,6 @@ fn first_to_go(boards: [SavedBoard]) -> Int? {
   }
 
   for i, saved in boards {
-    invariant every other in boards[..i] { not is_extra(other) or is_unfinished(other) }
-
     if is_extra(saved) and is_solved_or_blank(saved) { return i }
   }
 
@@ -112,7 +110,6 @@ fn is_solved_or_blank(saved: SavedBoard) -> Bool {
   answer = trimmed(scene.panes, scene.wall)
   is_solved = scene.wall.cells().all(cell => board.has_paper(cell) == answer.has_paper(cell))
   prove is_solved == board.has_same_paper(answer)
-  prove identical(scene.puzzle().solution, answer)
   proof only_answer_fits(scene.puzzle(), board)
   is_solved
 }

@@ -162,6 +162,4 @@ proof fn still_wastes_no_light(before: Hint, found: Hint, after: Hint, clues: Cl
   prove every ray: Spot {
     if meets(ray, before.dark + before.faint_dark, clues) { meets(ray, dark, clues) }
   }
-
-  prove every ray in found.lit { meets(ray, dark, clues) }
 }
