@@ -28,6 +28,17 @@ pub fn Clues.sight(self, spot: Spot) -> Sight {
   if @lit.has(spot) { :lit } else if @dark.has(spot) { :dark } else { :covered }
 }
 
+// Whether the cell is on a pane whose count is zero, or on a lit ray.
+pub fn Clues.rule_out(self, cell: Cell) -> Bool {
+  @quota(cell.depth) == 0 or @lit.any(ray => ray.crosses(cell))
+}
+
+// Whether the spot's ray crosses this cell, and the clues alone rule out its other two.
+pub fn Clues.leave_only(self, cell: Cell, spot: Spot) -> Bool {
+  spot.crosses(cell)
+    and Depth.all.all(depth => depth == cell.depth or @rule_out(spot.crossing(depth)))
+}
+
 // Whether this paper solves the puzzle.
 pub fn Clues.fit(self, panes: Panes) -> Bool {
   // Any lit spot clears a whole ray, a dark one has paper on its ray, and the counts are exact.

@@ -4,7 +4,9 @@ import ./clues { Clues }
 import ./optics { Cell, Depth, Spot }
 import ./panes { Panes, same_paper_counts, true_marks_count }
 import ./puzzle { Puzzle }
-import ./steps { Step, are_sound, follow_in_order, has_finds, is_found_by, is_ruled_out, is_spare }
+import ./steps {
+  Step, are_sound, follow_in_order, has_finds, is_found_by, is_ruled_out, is_spare, with_shortcuts,
+}
 
 part proofs/hints
 
@@ -19,10 +21,14 @@ pub data Hint {
   lit: List<Spot> = [],
   // The rays' cells on these panes are clear because the pane has all of its squares.
   full_panes: List<Depth> = [],
-  // If it counts squares that earlier steps found, these are the rest of the rays that found them.
+  // It rests on these squares: those that it counts, and those that they count in turn. They're in
+  // the order that the solver finds them.
+  counted: List<Cell> = [],
+  // These are the rest of the rays that found those squares.
   faint_dark: List<Spot> = [],
   faint_lit: List<Spot> = [],
-  // If it takes an extra square off a full pane, these are the pane's own, which are outlined.
+  // If its cell is clear because the pane is full, these are the pane's squares, which are
+  // outlined.
   outlined: List<Cell> = [],
 }
 
@@ -40,7 +46,8 @@ pub spec fn Hint.allows(self, panes: Panes) -> Bool {
 }
 
 spec fn Hint.is_right_about(self, panes: Panes) -> Bool {
-  panes.has_paper(@cell) == @holds_paper and every cell in @outlined { panes.has_paper(cell) }
+  panes.has_paper(@cell) == @holds_paper
+    and every cell in @outlined + @counted { panes.has_paper(cell) }
 }
 
 // Whether it's right about any paper that its rays allow, if no pane has more than its count.
@@ -114,6 +121,28 @@ pub fn next_hint(puzzle: Puzzle, board: Panes) -> Hint? {
 
   proof shown_steps_solve(puzzle, board)
   none
+}
+
+// The hint that rings this cell. It depends on nothing that the player has marked.
+pub fn answer_for(cell: Cell, puzzle: Puzzle) -> Hint {
+  claim result.cell == cell and result.holds_paper == puzzle.solution.has_paper(cell)
+  claim result.quotes(puzzle.clues) and result.is_justified(puzzle.clues)
+
+  clues = puzzle.clues
+  if clues.quota(cell.depth) == 0 { return Hint { cell, holds_paper: false, reason: :pane_full } }
+  if clues.lit.first_where(ray => ray.crosses(cell)) is some(ray) {
+    return Hint { cell, holds_paper: false, reason: :lit_ray, lit: [ray] }
+  }
+
+  steps = with_shortcuts(puzzle.steps, clues)
+  for i, step in steps {
+    if step.square() == cell and hint_to_place(step, clues) is some(hint) {
+      return with_faint_rays(hint, steps[..i], clues)
+    }
+  }
+
+  outlined = clues.wall.pane(cell.depth).filter(it => puzzle.solution.has_paper(it))
+  with_faint_rays(Hint { cell, holds_paper: false, reason: :pane_full, outlined }, steps, clues)
 }
 
 spec fn Hint.outlines_pane_of(self, answer: Panes) -> Bool {
@@ -234,18 +263,19 @@ fn with_faint_rays(hint: Hint, earlier: [Step], clues: Clues) -> Hint {
   claim result.looks_like(hint) and result.quotes(clues) and result.is_justified(clues)
   claim result.wastes_no_light(clues)
 
-  var whole = copy hint, counted = Depth.all.filter(depth => hint.counts(depth))
+  var whole = copy hint, depths = Depth.all.filter(depth => hint.counts(depth))
   for i, step in reverse earlier {
     invariant whole.looks_like(hint) and whole.quotes(clues) and whole.wastes_no_light(clues)
 
     // All that's still taken for granted is what the remaining steps find on the counted panes.
-    invariant whole.is_justified_given(earlier[..i], counted, clues)
+    invariant whole.is_justified_given(earlier[..i], depths, clues)
 
     spec before = whole
-    if hint_to_place(step, clues) is some(found) and counted.has(found.cell.depth) {
+    if hint_to_place(step, clues) is some(found) and depths.has(found.cell.depth) {
+      whole.counted.insert(0, found.cell)
       add_rays(edit whole.faint_dark, found.dark, hint.dark)
       add_rays(edit whole.faint_lit, found.lit, hint.lit)
-      counted = Depth.all.filter(depth => counted.has(depth) or found.counts(depth))
+      depths = Depth.all.filter(depth => depths.has(depth) or found.counts(depth))
       proof placing_rests_on(found, step, earlier[..i], clues)
       proof still_wastes_no_light(before, found, whole, clues)
       prove every panes: Panes {

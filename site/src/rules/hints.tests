@@ -248,3 +248,17 @@ test "the words say of an empty pane that it holds no paper, and nothing else" {
     }
   }
 }
+
+test "no arrangement that an answer's rays and the counts allow goes against it, or its squares" {
+  set_time_limit(2m)
+  seed = each(0..4)
+  puzzle = set_puzzle(scatter(:small, seed), :small, :fiendish, seed)
+  for cell in Wall.small.cells() {
+    answer = answer_for(cell, puzzle)
+    if answer.reason == :lit_ray { continue }
+    expect not can_be_doubted(answer, puzzle.clues)
+    for square in answer.counted {
+      expect not can_be_doubted(Hint { ..answer, cell: square, holds_paper: true }, puzzle.clues)
+    }
+  }
+}

@@ -20,6 +20,18 @@ pub fn Step.square(self) -> Cell? {
   }
 }
 
+// The solver takes the first ray that will do, which may count squares where another ray wouldn't.
+// These steps find the same squares in the same order, and count none if one dark ray is enough.
+pub fn with_shortcuts(steps: [Step], clues: Clues) -> List<Step> {
+  steps.map(step => step.shortcut(clues))
+}
+
+fn Step.shortcut(self, clues: Clues) -> Step {
+  cell = @square() else return self
+  spot = clues.dark.first_where(it => clues.leave_only(cell, it)) else return self
+  :only_way(cell, spot)
+}
+
 pub spec fn are_sound(steps: [Step], clues: Clues) -> Bool {
   every step in steps {
     if step.square() is some(cell) { clues.need(cell) }

@@ -76,9 +76,14 @@ spec fn Hint.grants(self, panes: Panes, earlier: [Step], clues: Clues) -> Bool {
     and every depth: Depth { not @counts(depth) or has_finds(panes, earlier, depth) }
 }
 
-// Whether the two hints are the same apart from their faint rays.
+// Whether the two hints are the same apart from their faint rays, and the squares that those prove.
 spec fn Hint.looks_like(self, other: Hint) -> Bool {
-  identical(self, Hint { ..other, faint_dark: @faint_dark, faint_lit: @faint_lit })
+  identical(self, Hint {
+    ..other,
+    counted: @counted,
+    faint_dark: @faint_dark,
+    faint_lit: @faint_lit,
+  })
 }
 
 // Whether the hint has the step's square and its dark rays, and a reason for each other cell on
@@ -88,6 +93,7 @@ spec fn Hint.presents(self, step: Step, clues: Clues) -> Bool {
     and step.square() == @cell
     and @reason != :pane_full
     and @outlined.is_empty()
+    and @counted.is_empty()
     and @faint_dark.is_empty()
     and @faint_lit.is_empty()
     and (every spot in @lit { clues.lit.has(spot) })

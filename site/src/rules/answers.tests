@@ -1,0 +1,127 @@
+// Tests the answer for each cell against a slow model, which is written from the README's rules.
+import ./hints { Hint, answer_for, next_hint }
+import ./optics { Cell, Depth, Spot, Wall }
+import ./panes { Panes }
+import ./puzzle { Puzzle }
+import ./scenes { scenes }
+import ./setter { Level, scatter, set_puzzle }
+
+// These count from 1, as the page does.
+pub fn near(column: Int, row: Int) -> Cell { at(:near, column, row) }
+pub fn middle(column: Int, row: Int) -> Cell { at(:middle, column, row) }
+pub fn far(column: Int, row: Int) -> Cell { at(:far, column, row) }
+pub fn scene(number: Int) -> Puzzle { scenes[number - 1].puzzle() }
+
+fn at(depth: Depth, column: Int, row: Int) -> Cell {
+  Cell { depth, column: column - 1, row: row - 1 }
+}
+
+// The twelve scenes, and then an improvisation for each wall and level.
+pub const sample_count = 21
+
+pub fn sample(index: Int) -> Puzzle {
+  if index < scenes.size { return scenes[index].puzzle() }
+  wall = Wall.all[index % 3]
+  set_puzzle(scatter(wall, index), wall, Level.all[index / 3 % 3], index)
+}
+
+// Which of the four rules answers the cell.
+fn rule_for(cell: Cell, puzzle: Puzzle) -> Int {
+  if plain_rule_for(cell, puzzle) is some(rule) { return rule }
+  for spot in puzzle.clues.dark {
+    others = Depth.all.map(depth => spot.crossing(depth)).filter(other => other != cell)
+    if others.size == 2 and others.all(other => plain_rule_for(other, puzzle) is not none) {
+      return 3
+    }
+  }
+
+  4
+}
+
+fn plain_rule_for(cell: Cell, puzzle: Puzzle) -> Int? {
+  if puzzle.solution.paper_count(cell.depth) == 0 { return 1 }
+  if puzzle.clues.lit.any(spot => spot.crossing(cell.depth) == cell) { 2 } else { none }
+}
+
+// What Hint says of a square, and the squares that were on the panes by then.
+data Argument { hint: Hint, placed: List<Cell> }
+
+fn arguments(puzzle: Puzzle) -> Map<Cell, Argument> {
+  var board = Panes(), found = Map<Cell, Argument>()
+  while next_hint(puzzle, board) is some(hint) {
+    found[hint.cell] = Argument { hint, placed: board.squares(puzzle.clues.wall) }
+    hint.apply(edit board)
+  }
+
+  found
+}
+
+// For each cell, the squares that its own argument counts.
+pub fn counted_directly(puzzle: Puzzle) -> Map<Cell, List<Cell>> {
+  by_hint = arguments(puzzle)
+  Map.of(puzzle.clues.wall.cells(), cell => {
+    if rule_for(cell, puzzle) < 4 { return (cell, List<Cell>()) }
+    argument = by_hint.get(cell)
+      else return (cell, by_hint.keys().filter(square => square.depth == cell.depth))
+    (
+      cell,
+      argument.placed.filter(square => {
+        argument.hint.full_panes.has(square.depth)
+          or argument.hint.reason == :only_thrifty_way(square.depth)
+      }),
+    )
+  })
+}
+
+pub fn rests_on(cell: Cell, direct: Map<Cell, List<Cell>>) -> Set<Cell> {
+  var squares = Set<Cell>(), waiting: List<Cell> = [cell]
+  while waiting.pop() is some(next) {
+    for square in direct.get(next) else panic("not on the panes") {
+      if not squares.has(square) { waiting.push(square) }
+      squares.add(square)
+    }
+  }
+
+  squares
+}
+
+test "every cell is answered by the first rule that applies, and rests on what the model says" {
+  set_time_limit(2m)
+  puzzle = sample(each(0..sample_count))
+  (by_hint, direct) = (arguments(puzzle), counted_directly(puzzle))
+  for cell in puzzle.clues.wall.cells() {
+    answer = answer_for(cell, puzzle)
+    expect answer.cell == cell and answer.holds_paper == puzzle.solution.has_paper(cell)
+    expect Set.of(answer.counted) == rests_on(cell, direct)
+    expect Set.of(answer.counted).size == answer.counted.size
+
+    // There's no faint blue ray but those of the squares that it rests on.
+    expect answer.faint_dark.all(spot => answer.counted.any(square => spot.crosses(square)))
+    has_faint = not (answer.faint_dark + answer.faint_lit).is_empty()
+    expect has_faint == not answer.counted.is_empty()
+    bright = (answer.dark.size, answer.lit.size)
+    match rule_for(cell, puzzle) {
+      1 => expect bright == (0, 0)
+      2 => expect bright == (0, 1) and answer.lit[0].crosses(cell)
+      3 => expect answer.reason == :only_way and bright.0 == 1 and bright.1 <= 2
+      else => if by_hint.get(cell) is some(argument) {
+        expect (answer.reason, answer.dark) == (argument.hint.reason, argument.hint.dark)
+      } else {
+        expect answer.reason == :pane_full and bright == (0, 0)
+      }
+    }
+  }
+}
+
+test "two rays settle the far square that Hint leaves until late in scene 10" {
+  answer = answer_for(far(8, 9), scene(10))
+  expect answer.holds_paper and answer.dark == [Spot { lamp: :right, column: 7, row: 8 }]
+  expect answer.lit.size == 1 and answer.lit[0].crosses(middle(5, 5))
+  expect answer.faint_dark.is_empty() and answer.faint_lit.is_empty()
+}
+
+test "a square doesn't rest on those that Hint only happened to use for the ones that it counts" {
+  answer = answer_for(middle(4, 3), scene(3))
+  expect Set.of(answer.counted)
+    == Set.of([far(1, 5), far(2, 5), far(1, 6), far(2, 4), far(3, 5), far(3, 6)])
+}
