@@ -18,7 +18,7 @@ pub view Controls() {
       <p role="status" class="caption">{game.scene.caption}</p>
       <p class="aside">"Solved. Drag on the stage to move the lamp yourself."</p>
     } else if game.hint is some(hint) {
-      <p role="status" class="hint">{hint.explain(game.clues)}</p>
+      <p role="status" class="hint">{hint.explain(game.clues, game.board)}</p>
     } else {
       <p role="status">{progress(game.clues, game.board)}</p>
       <p class="aside" id="pointed" aria-live="polite">{@aside}</p>

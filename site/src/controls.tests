@@ -73,7 +73,8 @@ test "a hint points out paper on a lit ray, and goes once that's taken off" {
   player.tab.click("Hint")
   wait(1s)
   expect player.status()
-    == "This spot is lit, so its whole ray is clear. The ringed far square has to go."
+    == "This spot is lit, so its whole ray is clear. The ringed far square has to go. "
+      + "You placed it wrongly."
   expect ray_color(player, :left, 2, 0) == gold
   player.click(far(2, 0))
   expect player.status() == "32 dark spots need a shadow."
@@ -110,7 +111,7 @@ test "a hint about a full pane draws its blue and gold rays faintly, and outline
   wait(1s)
   expect player.status()
     == "The middle pane holds 4 squares, and the faint rays prove the outlined ones. "
-      + "The ringed one has to go."
+      + "The ringed one has to go. You placed it wrongly."
   expect ray_color(player, :left, 4, 2) != blue
   expect player.color_at(layout.view_from(:right).at(0.5, 1.0)) != gold
   expect player.color_at(layout.pane(:middle).at(2.5, 0.0)) == blue
@@ -139,7 +140,7 @@ test "the hint for a 35th far square leaves the other 34 in plain sight, and cha
   expect player.color_at(player.layout().pane(:far).at(4.5, 1.0)) == "#ffffff"
   expect player.status()
     == "The far pane holds 34 squares, and the faint rays prove the outlined ones. "
-      + "The ringed one has to go."
+      + "The ringed one has to go. You placed it wrongly."
 
   player.tab.click("Do it")
   expected.set(far(4, 0), :clear)

@@ -2,7 +2,7 @@
 // rays and the panes' counts are enough to justify it, whatever the player has placed or guessed.
 import ./clues { Clues }
 import ./optics { Cell, Depth, Spot }
-import ./panes { Panes, same_paper_counts, true_marks_count }
+import ./panes { Mark, Panes, same_paper_counts, true_marks_count }
 import ./puzzle { Puzzle }
 import ./steps {
   Step, are_sound, follow_in_order, has_finds, is_found_by, is_ruled_out, is_spare, with_shortcuts,
@@ -342,18 +342,51 @@ pub fn Hint.apply(self, edit board: Panes) {
   board.set(@cell, if @holds_paper { :paper } else { :clear })
 }
 
-pub fn Hint.explain(self, clues: Clues) -> Text {
-  if @reason == :pane_full or (@faint_dark.is_empty() and @faint_lit.is_empty()) {
-    return @argument(clues)
-  }
-
-  "{@argument(clues)} Faint rays prove the counted squares."
+// Whether the player has marked its cell rightly, which leaves nothing to do.
+pub fn Hint.confirms(self, board: Panes) -> Bool {
+  board.at(@cell) == if @holds_paper { :paper } else { :clear }
 }
 
-fn Hint.argument(self, clues: Clues) -> Text {
+// The player's other squares that taking it would take off.
+fn Hint.casualties(self, clues: Clues, board: Panes) -> List<Cell> {
+  board.squares(clues.wall).filter(cell => cell != @cell and @lit.any(ray => ray.crosses(cell)))
+}
+
+pub fn Hint.explain(self, clues: Clues, board: Panes) -> Text {
+  var text = @argument(clues, board.has_paper(@cell)) + verdict(board.at(@cell), @holds_paper)
+  if @reason != :pane_full and not @counted.is_empty() {
+    text.add(" Faint rays prove the counted squares.")
+  }
+
+  casualties = @casualties(clues, board)
+  if not casualties.is_empty() and not @confirms(board) {
+    squares = if casualties.size == 1 { "square has" } else { "squares have" }
+    rays = if @lit.size == 1 { "ray" } else { "rays" }
+    text.add(" On the gold {rays}, your {name_panes(casualties)} {squares} to go.")
+  }
+
+  text
+}
+
+table verdict(mark: Mark, holds_paper: Bool) -> Str {
+  :blank | _     => ""
+  :paper | true  => " Your square is right."
+  :paper | false => " You placed it wrongly."
+  :clear | true  => " You ruled it out wrongly."
+  :clear | false => " Your mark is right."
+}
+
+// Names the panes that these cells are on, as in "near and far".
+fn name_panes(cells: [Cell]) -> Text {
+  panes = Depth.all.filter(depth => cells.any(cell => cell.depth == depth))
+  panes.map(depth => depth.name).join(" and ")
+}
+
+fn Hint.argument(self, clues: Clues, has_paper: Bool) -> Text {
   pane = @cell.depth.name
+  is_clear = if has_paper { "square has to go" } else { "cell is clear" }
   match @reason {
-    :lit_ray => "This spot is lit, so its whole ray is clear. The ringed {pane} square has to go."
+    :lit_ray => "This spot is lit, so its whole ray is clear. The ringed {pane} {is_clear}."
     :only_way => "Something stops the blue ray, since its spot is dark. {@grounds(clues)}"
       + "So the ringed {pane} cell holds paper."
     :only_thrifty_way(crowded) => {
@@ -365,13 +398,13 @@ fn Hint.argument(self, clues: Clues) -> Text {
     :pane_full => {
       quota = clues.quota(@cell.depth)
       if quota == 0 {
-        return "The {pane} pane holds no paper, so the ringed square has to go."
+        return "The {pane} pane holds no paper, so the ringed {is_clear}."
       }
 
       rays_prove = if @faint_dark.size + @faint_lit.size == 1 { "ray proves" } else { "rays prove" }
       ones = if quota == 1 { "one" } else { "ones" }
       "The {pane} pane holds {quota.with_noun("square", "squares")}, and the faint {rays_prove} "
-        + "the outlined {ones}. The ringed one has to go."
+        + "the outlined {ones}. The ringed {if has_paper { "one has to go" } else { is_clear }}."
     }
   }
 }
@@ -381,10 +414,9 @@ fn Hint.grounds(self, clues: Clues) -> Text {
   var text = ""
   cleared = @cells_cleared_by_light(clues)
   if not cleared.is_empty() {
-    panes = Depth.all.filter(depth => cleared.any(cell => cell.depth == depth))
     text.add(if @lit.size == 1 { "The gold ray clears " } else { "The gold rays clear " })
     text.add(if @dark.size == 1 { "its " } else { "their " })
-    text.add(panes.map(depth => depth.name).join(" and "))
+    text.add(name_panes(cleared))
     text.add(if cleared.size == 1 { " cell. " } else { " cells. " })
   }
 

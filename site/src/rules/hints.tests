@@ -25,7 +25,7 @@ test "a hint for a square has its dark ray, and the lit ray that rules out anoth
   hint = hint_on(puzzle, [])
   expect (hint.cell, hint.dark) == (near_square, [at(:left, 3, 0)])
   expect hint.lit == [at(:left, 2, 0), at(:right, 3, 0)]
-  expect hint.explain(puzzle.clues)
+  expect hint.explain(puzzle.clues, Panes())
     == "Something stops the blue ray, since its spot is dark. "
       + "The gold rays clear its middle and far cells. So the ringed near cell holds paper."
 }
@@ -39,16 +39,16 @@ test "paper on a lit ray is pointed out before anything else" {
 
 test "a hint can count squares" {
   puzzle = puzzle_showing([at(:left, 3, 0), at(:left, 4, 0), at(:left, 7, 5)])
-  expect hint_on(puzzle, []).explain(puzzle.clues)
+  expect hint_on(puzzle, []).explain(puzzle.clues, Panes())
     == "2 dark rays cross the ringed near cell. The middle pane holds no paper. "
       + "The far pane has only 1 square not yet proved, too few to stop them all. "
       + "So the ringed cell holds paper."
 
   extra = hint_on(puzzle, [near_square, Cell { depth: :near, column: 0, row: 1 }])
   expect extra.faint_dark == [at(:left, 3, 0), at(:left, 4, 0)]
-  expect extra.explain(puzzle.clues)
+  expect extra.explain(puzzle.clues, Panes.with_paper([near_square, extra.cell]))
     == "The near pane holds 1 square, and the faint rays prove the outlined one. "
-      + "The ringed one has to go."
+      + "The ringed one has to go. You placed it wrongly."
 }
 
 test "one faint ray can show where a full pane's square is" {
@@ -56,9 +56,9 @@ test "one faint ray can show where a full pane's square is" {
   puzzle =
     Puzzle.of(panes, Clues.of(panes, :small, [at(:left, 3, 0)]), false) else panic("unsolved")
   extra = hint_on(puzzle, [near_square, Cell { depth: :near, column: 0, row: 1 }])
-  expect extra.explain(puzzle.clues)
+  expect extra.explain(puzzle.clues, Panes.with_paper([near_square, extra.cell]))
     == "The near pane holds 1 square, and the faint ray proves the outlined one. "
-      + "The ringed one has to go."
+      + "The ringed one has to go. You placed it wrongly."
 }
 
 test "paper on a pane whose count is zero needs no ray" {
@@ -66,8 +66,8 @@ test "paper on a pane whose count is zero needs no ray" {
   wrong = Cell { depth: :middle, column: 0, row: 2 }
   hint = hint_on(puzzle, [wrong])
   expect hint == Hint { cell: wrong, holds_paper: false, reason: :pane_full }
-  expect hint.explain(puzzle.clues)
-    == "The middle pane holds no paper, so the ringed square has to go."
+  expect hint.explain(puzzle.clues, Panes.with_paper([wrong]))
+    == "The middle pane holds no paper, so the ringed square has to go. You placed it wrongly."
 }
 
 test "it has none even if it's on a lit ray" {
@@ -85,7 +85,7 @@ test "no gold ray is spent on a pane whose count is zero" {
   expect hint.cell == Cell { depth: :middle, column: 2, row: 1 }
   expect hint.dark + hint.faint_dark == [at(:left, 4, 2)]
   expect hint.lit + hint.faint_lit == [at(:right, 4, 2)]
-  expect hint.explain(puzzle.clues)
+  expect hint.explain(puzzle.clues, Panes())
     == "Something stops the blue ray, since its spot is dark. The gold ray clears its far cell. "
       + "The near pane holds no paper. So the ringed middle cell holds paper."
 }
@@ -236,7 +236,7 @@ test "the words say of an empty pane that it holds no paper, and nothing else" {
     var board = Panes.with_paper(wall.pane(empty[0]))
     while next_hint(puzzle, board) is some(hint) {
       expect_justified(hint, puzzle, board)
-      words = hint.explain(puzzle.clues)
+      words = hint.explain(puzzle.clues, board)
       for depth in empty {
         is_argued = hint.holds_paper or hint.cell.depth == depth
         sentence = "The {depth.name} pane holds no paper"
