@@ -191,3 +191,78 @@ test "the words name the pane of each other square that Do it takes off, and no 
     }
   }
 }
+
+fn hint_on(board: Panes, puzzle: Puzzle) -> Hint { next_hint(puzzle, board) else panic("no hint") }
+
+test "Hint takes the cells that were ruled out wrongly, and then goes on as it did" {
+  puzzle = scene(10)
+  var board = marked([], [far(8, 9), far(3, 3)])
+  for cell in [far(3, 3), far(8, 9), middle(3, 3)] {
+    hint = hint_on(board, puzzle)
+    expect hint.cell == cell
+    expect hint.explain(puzzle.clues, board).ends_with("You ruled it out wrongly.")
+      == (cell.depth == :far)
+    hint.apply(edit board)
+  }
+}
+
+test "Hint says nothing of a mistake that it can't yet prove" {
+  puzzle = scene(4)
+  (board, first) = (marked([middle(1, 2)]), hint_on(Panes(), puzzle))
+  expect first.cell == middle(3, 1) and hint_on(board, puzzle) == first
+  expect first.explain(puzzle.clues, board) == first.explain(puzzle.clues, Panes())
+}
+
+test "paper on a lit ray comes before a nearer mistake, even on a pane whose count is zero" {
+  expect hint_on(marked([far(1, 1)], [middle(3, 2)]), scene(2)).cell == far(1, 1)
+  expect hint_on(marked([near(1, 1), far(1, 1)]), scene(2)).cell == far(1, 1)
+
+  panes = marked([near(2, 1)])
+  puzzle = set_puzzle(panes, :small, :gentle, 0)
+  expect hint_on(marked([far(1, 6)], [near(2, 1)]), puzzle).cell == far(1, 6)
+}
+
+// Some of the answer's squares, with a few marks of each kind anywhere.
+pub fn muddle(puzzle: Puzzle, seed: Int) -> Panes {
+  var rng = random.new(seed)
+  (cells, squares) = (puzzle.clues.wall.cells(), puzzle.solution.squares(puzzle.clues.wall))
+  unlit = cells.filter(cell => plain_rule_for(cell, puzzle) != 2)
+  paper = rng.sample(squares, rng.below(squares.size + 1))
+    + rng.sample(unlit, rng.below(3))
+    + rng.sample(cells, rng.below(2))
+  marked(paper, rng.sample(unlit, rng.below(4)) + rng.sample(cells, rng.below(4)))
+}
+
+test "from any muddle, each hint is Ask's answer for the first provable mistake, or the next square" {
+  set_time_limit(2m)
+  puzzle = sample(each(0..sample_count))
+  (clues, by_hint, direct) = (puzzle.clues, arguments(puzzle), counted_directly(puzzle))
+  for seed in 0..8 {
+    var board = muddle(puzzle, seed)
+    while next_hint(puzzle, board) is some(hint) {
+      provable = clues.wall.cells().filter(cell => {
+        board.at(cell) != :blank
+          and board.has_paper(cell) != puzzle.solution.has_paper(cell)
+          and rests_on(cell, direct).all(square => board.has_paper(square))
+      })
+
+      lit = provable.filter(cell => clues.lit.any(spot => spot.crosses(cell)))
+      first = (if lit.is_empty() { provable } else { lit }).min_by(
+        cell => (Int(cell.depth), cell.row, cell.column)
+      )
+      if lit.any(cell => clues.quota(cell.depth) != 0) {
+        expect lit.has(hint.cell) and hint.reason == :lit_ray
+        expect hint == answer_for(hint.cell, puzzle)
+      } else if first is some(cell) {
+        expect hint == answer_for(cell, puzzle)
+      } else {
+        expect hint == by_hint.values().first_where(it => not board.has_paper(it.hint.cell))?.hint
+        expect board.at(hint.cell) == :blank
+      }
+
+      hint.apply(edit board)
+    }
+
+    expect clues.fit(board)
+  }
+}

@@ -1,5 +1,6 @@
-// A hint is the first step of the solver's reasoning that the player's panes don't show yet. Its
-// rays and the panes' counts are enough to justify it, whatever the player has placed or guessed.
+// A hint settles one cell: one that the player asked about or has wrong, or else the first square
+// of the solver's that their panes lack. Its rays and the panes' counts are enough to justify it,
+// whatever the player has placed or guessed.
 import ./clues { Clues }
 import ./optics { Cell, Depth, Spot }
 import ./panes { Mark, Panes, same_paper_counts, true_marks_count }
@@ -109,18 +110,41 @@ pub fn next_hint(puzzle: Puzzle, board: Panes) -> Hint? {
   claim if result is some(hint) and hint.reason is :only_thrifty_way(_) { puzzle.takes_counting() }
 
   if blocked_light(puzzle.clues, board) is some(hint) { return hint }
+  if provable_mistake(puzzle, board) is some(hint) { return hint }
   for i, step in puzzle.steps {
     // So any square that a hint counts is already on the board.
-    invariant every done in puzzle.steps[..i] { is_shown(done, puzzle, board) }
-
-    earlier = puzzle.steps[..i]
-    if hint_for(step, earlier, puzzle, board) is some(hint) {
-      return with_faint_rays(hint, earlier, puzzle.clues)
+    invariant every cell: Cell {
+      if is_found_by(puzzle.steps[..i], cell) { board.has_paper(cell) }
     }
+
+    if board.has_paper(step.square() else continue) { continue }
+    return hint_from(step, puzzle.steps[..i], puzzle.clues)
   }
 
-  proof shown_steps_solve(puzzle, board)
   none
+}
+
+// The answer for the first wrong mark that can be answered at once.
+fn provable_mistake(puzzle: Puzzle, board: Panes) -> Hint? {
+  wrong = puzzle.clues.wall.cells().filter(cell => is_mistake(cell, puzzle, board))
+
+  // Paper on a lit ray comes first even on a pane whose count is zero, where it needs no ray.
+  on_lit_rays = wrong.filter(cell => puzzle.clues.lit.any(ray => ray.crosses(cell)))
+  for cell in on_lit_rays + wrong {
+    answer = answer_for(cell, puzzle)
+    if answer.missing_from(board).is_empty() { return answer }
+  }
+
+  none
+}
+
+fn is_mistake(cell: Cell, puzzle: Puzzle, board: Panes) -> Bool {
+  board.at(cell) == if puzzle.solution.has_paper(cell) { :clear } else { :paper }
+}
+
+// The squares that it rests on and that these panes lack. With none, it can be shown at once.
+pub fn Hint.missing_from(self, board: Panes) -> List<Cell> {
+  @counted.filter(cell => not board.has_paper(cell))
 }
 
 // The hint that rings this cell. It depends on nothing that the player has marked.
@@ -135,10 +159,8 @@ pub fn answer_for(cell: Cell, puzzle: Puzzle) -> Hint {
   }
 
   steps = with_shortcuts(puzzle.steps, clues)
-  for i, step in steps {
-    if step.square() == cell and hint_to_place(step, clues) is some(hint) {
-      return with_faint_rays(hint, steps[..i], clues)
-    }
+  if steps.find_where(step => step.square() == cell) is some(i) {
+    return hint_from(steps[i], steps[..i], clues)
   }
 
   outlined = clues.wall.pane(cell.depth).filter(it => puzzle.solution.has_paper(it))
@@ -151,19 +173,7 @@ spec fn Hint.outlines_pane_of(self, answer: Panes) -> Bool {
   }
 }
 
-// Whether the board shows what this step finds.
-spec fn is_shown(step: Step, puzzle: Puzzle, board: Panes) -> Bool {
-  match step {
-    :only_way(cell, _) | :only_thrifty_way(cell, _, _) => board.has_paper(cell)
-    :pane_full(depth) => every cell: Cell {
-      if cell.depth == depth and puzzle.clues.wall.has_cell(cell) and board.has_paper(cell) {
-        puzzle.solution.has_paper(cell)
-      }
-    }
-  }
-}
-
-// Paper on a pane whose count is zero is left to the solver's first steps, which need no ray.
+// Paper on a pane whose count is zero is left to `provable_mistake`, since it needs no ray.
 fn blocked_light(clues: Clues, board: Panes) -> Hint? {
   claim if result is some(hint) {
     not hint.holds_paper
@@ -189,43 +199,14 @@ fn blocked_light(clues: Clues, board: Panes) -> Hint? {
   none
 }
 
-fn hint_for(step: Step, earlier: [Step], puzzle: Puzzle, board: Panes) -> Hint? {
-  proved require step.follows(earlier, puzzle.clues) and follow_in_order(earlier, puzzle.clues)
-  proved require are_sound(earlier, puzzle.clues) and are_sound([step], puzzle.clues)
-  claim (result is none) == is_shown(step, puzzle, board)
-  claim if result is some(hint) {
-    hint.holds_paper == puzzle.solution.has_paper(hint.cell)
-      and hint.holds_paper != board.has_paper(hint.cell)
-      and hint.rests_on(earlier, puzzle.clues)
-      and hint.wastes_no_light(puzzle.clues)
-  }
+// The hint for the square that this step finds.
+fn hint_from(step: Step, earlier: [Step], clues: Clues) -> Hint {
+  proved require step.square() is not none
+  proved require step.follows(earlier, clues) and follow_in_order(earlier, clues)
 
-  claim if result is some(hint) {
-    if hint.reason == :pane_full {
-      not hint.holds_paper
-        and hint.dark.is_empty()
-        and hint.lit.is_empty()
-        and hint.outlines_pane_of(puzzle.solution)
-    } else {
-      hint.holds_paper and hint.dark.size > 0
-    }
-  }
-
-  if step is :pane_full(depth) {
-    pane = puzzle.clues.wall.pane(depth)
-    extra = try pane.first_where(it => board.has_paper(it) and not puzzle.solution.has_paper(it))
-    outlined = pane.filter(it => puzzle.solution.has_paper(it))
-    prove every cell in outlined { is_found_by(earlier, cell) } by {
-      prove has_finds(puzzle.solution, earlier, depth) and not is_spare(cell, earlier, puzzle.clues)
-    }
-
-    return Hint { cell: extra, holds_paper: false, reason: :pane_full, outlined }
-  }
-
-  if board.has_paper(try step.square()) { return none }
-  hint = try hint_to_place(step, puzzle.clues)
-  proof placing_rests_on(hint, step, earlier, puzzle.clues)
-  hint
+  hint = hint_to_place(step, clues) else panic("the step finds no square")
+  proof placing_rests_on(hint, step, earlier, clues)
+  with_faint_rays(hint, earlier, clues)
 }
 
 fn hint_to_place(step: Step, clues: Clues) -> Hint? {

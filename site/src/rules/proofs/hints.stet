@@ -44,13 +44,6 @@ proof fn count_falls(cells: [Cell], mended: Cell, answer: Panes, before: Panes, 
   }
 }
 
-proof fn shown_steps_solve(puzzle: Puzzle, board: Panes) {
-  require every step in puzzle.steps { is_shown(step, puzzle, board) }
-  claim if board.is_within(puzzle.clues.wall) { puzzle.clues.fit(board) }
-
-  if board.is_within(puzzle.clues.wall) { same_paper_counts(board, puzzle.solution) }
-}
-
 // Whether the hint is justified once the steps' squares on these panes are taken for granted.
 spec fn Hint.is_justified_given(self, steps: [Step], counted: [Depth], clues: Clues) -> Bool {
   every panes: Panes {
