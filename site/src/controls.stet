@@ -17,8 +17,8 @@ pub view Controls() {
     if show.is_on {
       <p role="status" class="caption">{game.scene.caption}</p>
       <p class="aside">"Solved. Drag on the stage to move the lamp yourself."</p>
-    } else if game.hint is some(hint) {
-      <p role="status" class="hint">{hint.explain(game.clues, game.board)}</p>
+    } else if game.reply is some(reply) {
+      <p role="status" class="hint">{reply.explain(game.clues, game.board)}</p>
     } else {
       <p role="status">{progress(game.clues, game.board)}</p>
       <p class="aside" id="pointed" aria-live="polite">{@aside}</p>
@@ -42,8 +42,8 @@ view Tools() {
   </div>
   <HistoryButtons/>
   <button class="primary hint-button" on.click={game.take_hint()}>
-    <Icon name={if game.hint is none { icons.lightbulb } else { icons.check }}/>
-    if game.hint is none { "Hint" } else { "Do it" }
+    <Icon name={if game.can_take_hint { icons.check } else { icons.lightbulb }}/>
+    if game.can_take_hint { "Do it" } else { "Hint" }
   </button>
 }
 

@@ -2,19 +2,24 @@
 import storage
 import extra/undo
 import ./rules/clues { Clues }
-import ./rules/hints { Hint, next_hint }
+import ./rules/hints { next_hint }
 import ./rules/motion { Motion }
 import ./rules/moves { Stroke, Target }
 import ./rules/optics { Cell, Depth, Lamp, Spot }
 import ./rules/panes { Mark, Panes }
 import ./rules/place { Place }
 import ./rules/puzzle { Puzzle }
+import ./rules/questions { Reply, reply_to }
 import ./rules/record { Record, Rehearsal }
 import ./rules/scenes { Gel, Scene }
 import ./rules/setter { trimmed }
 
 // A stroke that's under way, and the panes as it found them.
 data Gesture { stroke: Stroke, before: Panes }
+
+// The help that the player asked for, and the panes as they were then. It shows until they change.
+data Request { topic: Topic, board: Panes }
+type Topic = next_step | cell(Cell)
 
 pub var place = Place.scene(1)
 
@@ -36,19 +41,23 @@ pub var tool = Mark.paper
 pub var pointed: Target? = none
 var gesture: Gesture? = none
 var history = undo.History<Panes>.new()
-
-// The panes as they were when the player asked for a hint. It shows until they change.
-var board_at_hint: Panes? = none
+var request: Request? = none
 
 live saved = storage.slot("record", Record {}, on.outside_change: catch_up())
 
 pub live record = @saved.value
 
-pub live hint: Hint? = if @board_at_hint == @board and @puzzle is some(puzzle) {
-  next_hint(puzzle, @board)
+pub live reply: Reply? = if @request is some(request) and request.board == @board and @puzzle is some(puzzle) {
+  match request.topic {
+    :next_step => next_hint(puzzle, @board).map(hint => Reply { hint })
+    :cell(cell) => reply_to(cell, puzzle, @board)
+  }
 } else {
   none
 }
+
+pub live hint = @reply?.hint
+pub live can_take_hint = @hint is some(hint) and not hint.confirms(@board)
 
 pub live is_workshop = @puzzle is none
 pub live warns_of_counting = @puzzle is some(puzzle) and @scene.level.understates(puzzle)
@@ -163,19 +172,30 @@ pub fn redo_move() {
 // The first call shows a hint, and the second does what it says.
 pub fn take_hint() {
   begin_move()
-  if @hint is some(shown) {
+  if @can_take_hint and @reply is some(shown) {
     followed = copy shown
-    @history.change(edit @board, it => followed.apply(edit it))
+    @history.change(edit @board, it => followed.hint.apply(edit it))
     finish_move()
+    if followed.waiting is some(waiting) { ask(waiting.cell) }
     return
   }
 
-  @board_at_hint = @board
   @pointed = none
+  show_help(:next_step)
+}
+
+pub fn ask(cell: Cell) {
+  if @is_workshop { return }
+  begin_move()
+  if not @is_solved { show_help(:cell(cell)) }
+}
+
+fn show_help(topic: Topic) {
+  @request = Request { topic, board: @board }
   if @hint is some(shown) and (shown.dark + shown.lit).first() is some(spot) { @lamp = spot.lamp }
 }
 
-pub fn dismiss_hint() { @board_at_hint = none }
+pub fn dismiss_hint() { @request = none }
 
 pub fn start_over() {
   begin_move()

@@ -6,14 +6,15 @@ import ./rules/optics { Lamp, Offset }
 import ./rules/panes { Mark }
 import ./show
 
-pub type Shortcut = lamp(Lamp) | hint | dismiss_hint | undo | redo
+pub type Shortcut = lamp(Lamp) | hint | ask | dismiss_hint | undo | redo
 
 pub const commands: List<Command<Shortcut>> = [
   Command { id: :lamp(:left), label: "Left lamp", keys: "1" },
   Command { id: :lamp(:center), label: "Center lamp", keys: "2" },
   Command { id: :lamp(:right), label: "Right lamp", keys: "3" },
   Command { id: :hint, label: "Show a hint, or take it", keys: "h" },
-  Command { id: :dismiss_hint, label: "Put a hint away", keys: "escape" },
+  Command { id: :ask, label: "Ask about the cursor's cell", keys: "a" },
+  Command { id: :dismiss_hint, label: "Put a hint or a question away", keys: "escape" },
   Command { id: :undo, label: "Undo", keys: "mod+z" },
   Command { id: :redo, label: "Redo", keys: "mod+shift+z" },
 ]
@@ -26,6 +27,7 @@ pub fn press_shortcut(event: KeyEvent) {
   match @listener.press(event, commands) else return {
     :lamp(lamp) => game.move_lamp(lamp)
     :hint => if not event.repeat { game.take_hint() }
+    :ask => if not event.repeat and game.pointed is some(:cell(cell)) { game.ask(copy cell) }
     :dismiss_hint => game.dismiss_hint()
     :undo => game.undo_move()
     :redo => game.redo_move()

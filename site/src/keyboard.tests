@@ -75,7 +75,7 @@ test "holding H down shows one hint, and doesn't give the puzzle away" {
 // Only the arrows, Undo and Redo are meant to repeat.
 test "holding any other key does just what pressing it does" {
   set_time_limit(2m)
-  key = each("1", "2", "3", "h", "escape", "space", "enter", "x")
+  key = each("1", "2", "3", "h", "a", "escape", "space", "enter", "x")
   screens = [false, true].map(is_held => {
     player = Player { tab: open_tab("/?play=1", browser: "{is_held}") }
     player.tab.press_in(css("#stage"), "down")

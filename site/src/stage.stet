@@ -36,6 +36,7 @@ live picture = Picture {
   lamp_x: animation.lamp_x,
   pointed: game.pointed,
   hint: game.hint,
+  unanswered: game.reply?.waiting?.cell,
   hint_progress: animation.hint_progress,
   performance: @performance,
 }

@@ -13,6 +13,7 @@ pub const cover_in_shadow = "#3a3349"
 pub const lit_ray = "#ffae2e"
 pub const dark_ray = "#6ec1ff"
 pub const mistake = "#e5484d"
+pub const question = "#d4ff5c"
 pub const wood = "#7a5436"
 pub const brass = "#c9974d"
 

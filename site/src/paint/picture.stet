@@ -24,6 +24,8 @@ pub data Picture {
   lamp_x: F64,
   pointed: Target?,
   hint: Hint?,
+  // This was asked about, and the hint is only a step on the way to it.
+  unanswered: Cell?,
   hint_progress: F64,
   performance: Performance?,
 }
@@ -72,6 +74,8 @@ fn paint_rays(pen: Pen, picture: Picture) {
     opacity = if picture.hint is none { 1.0 } else { 0.45 }
     brush.faded(pen, opacity, () => rays.paint_target(pen, layout, lamp, picture.clues, target))
   }
+
+  if picture.unanswered is some(cell) { rays.paint_question(pen, layout, cell) }
 }
 
 fn paint_performance(pen: Pen, picture: Picture, performance: Performance) {

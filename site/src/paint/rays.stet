@@ -72,6 +72,26 @@ pub fn paint_hint(pen: Pen, layout: Layout, lamp: Lamp, clues: Clues, hint: Hint
   })
 }
 
+// A cell that's waiting for its answer has a question mark in a dashed box, and no ring.
+pub fn paint_question(pen: Pen, layout: Layout, cell: Cell) {
+  plane = layout.pane(cell.depth)
+  corners = plane.patch(cell.column, cell.row, 1)
+  brush.outline(pen, corners, brush.shadow, 4.0)
+  pen.set_line_dash([3.0, 4.0])
+  brush.outline(pen, corners, brush.question, 2.0)
+  pen.set_line_dash(List<F64>())
+
+  center = plane.middle_of(cell.column, cell.row)
+  size = plane.down * 0.85
+  pen.font = "bold {size}px sans-serif"
+  pen.text_align = :center
+  pen.stroke_style = brush.shadow
+  pen.line_width = size / 4.0
+  pen.stroke_text("?", center.x, center.y + size * 0.36)
+  pen.fill_style = brush.question
+  pen.fill_text("?", center.x, center.y + size * 0.36)
+}
+
 // The bench's wall only shows one lamp's light. So a ray from another position stops at the far
 // pane, and dots lead from there to its spot in that lamp's view.
 fn paint_ray(pen: Pen, layout: Layout, lamp: Lamp, spot: Spot, color: Str, progress: F64) {
