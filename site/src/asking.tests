@@ -1,6 +1,6 @@
 // Asks about cells on the page. Cells count from 1 here, as they do in the page's words.
 import json
-import test_tabs { css, open_tab, wait }
+import test_tabs { css, open_blank_tab, open_tab, wait }
 import ./paint/plane { Point }
 import ./player { Player }
 import ./rules/answers { far, marked, middle, near }
@@ -196,4 +196,79 @@ test "the A key does nothing on the wall, or in the workshop" {
   before = player.tab.screen()
   ask_by_key(player, far(1, 3))
   expect player.tab.screen() == before and not has_question_mark(player, far(1, 3))
+}
+
+test "with the Ask tool, a press or Space asks about a cell, and a drag about its first" {
+  player = open_scene(4)
+  player.tab.click("Ask")
+  expect player.tab.texts(css(".segmented [aria-pressed=true]")) == ["Ask"]
+  player.click(near(1, 1))
+  expect player.status().starts_with("The near pane holds no paper")
+
+  player.point_at(player.middle_of(far(1, 3)))
+  player.tab.pointer_down()
+  player.point_at(player.middle_of(far(8, 2)))
+  player.point_at(player.layout().wall.middle_of(0, 0))
+  player.tab.pointer_up()
+  expect player.status().starts_with("8 squares are missing")
+    and has_question_mark(player, far(1, 3))
+
+  player.point_at(player.middle_of(far(8, 2)))
+  player.tab.press_in(css("#stage"), "space")
+  settle(player)
+  expect is_ringed(player, far(8, 2)) and not has_question_mark(player, far(1, 3))
+  expect player.tab.is_disabled("Undo") and player.tab.is_disabled("Clear the panes")
+}
+
+test "with the Ask tool, the wall and the right button still rule cells out" {
+  player = open_scene(1)
+  player.tab.click("Ask")
+  player.click_at(player.layout().view_from(:right).middle_of(3, 1))
+  player.point_at(player.middle_of(near(1, 1)))
+  player.tab.right_click(css("#stage"))
+  expect saved(player, 1) == marked([], [near(3, 1), middle(3, 1), far(4, 2), near(1, 1)])
+  expect not is_asking(player)
+}
+
+test "a touch that scrolls asks nothing, and leaves the last question as it was" {
+  tab = open_blank_tab()
+  tab.add_touch_screen()
+  tab.resize(360, 640)
+  tab.visit("/?play=4")
+  player = Player { tab, shape: :tall }
+  tab.tap("Ask")
+  (first, second) =
+    (player.pixel(player.middle_of(far(1, 3))), player.pixel(player.middle_of(far(8, 2))))
+  tab.finger_down(css("#stage"), first.x, first.y)
+  tab.cancel_touch()
+  expect not is_asking(player)
+
+  tab.finger_down(css("#stage"), first.x, first.y)
+  tab.finger_up()
+  top = tab.bounding_box(css("#stage")).y
+  tab.finger_down(css("#stage"), second.x, second.y)
+  tab.finger_move(css("#stage"), second.x, second.y - 80.0)
+  tab.finger_up()
+  expect tab.bounding_box(css("#stage")).y < top
+  expect player.status().starts_with("8 squares are missing")
+}
+
+test "H in the middle of a press shows a hint, and takes no answer unseen" {
+  player = open_scene(4)
+  player.tab.click("Ask")
+  player.point_at(player.middle_of(far(8, 2)))
+  player.tab.pointer_down()
+  player.tab.press("h")
+  player.tab.pointer_up()
+  expect player.status().ends_with("So the ringed middle cell holds paper.")
+  expect player.tab.is_disabled("Undo")
+}
+
+test "the workshop has no Ask, and a press there places paper even if Ask was on" {
+  player = open_scene(7)
+  player.tab.click("Ask")
+  player.tab.click("Program")
+  player.tab.click("Open the workshop")
+  player.click(far(1, 3))
+  expect not player.tab.is_visible("Ask") and player.tallies() == ["0", "0", "1"]
 }

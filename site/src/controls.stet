@@ -8,6 +8,7 @@ import ./show
 
 live aside = match game.pointed {
   some(target) => describe(target, game.clues, game.board)
+  none if game.tool == :ask => "Press a cell of the glass to ask what it holds."
   none =>
     "Press the glass to place paper, and match all three views. Nearer squares cast larger shadows."
 }
@@ -38,6 +39,10 @@ view Tools() {
     <button aria-pressed={game.tool == :clear} on.click={game.choose_tool(:clear)}>
       <Icon name={icons.x}/>
       "Rule out"
+    </button>
+    <button aria-pressed={game.tool == :ask} on.click={game.choose_tool(:ask)}>
+      <Icon name={icons.message_circle_question_mark}/>
+      "Ask"
     </button>
   </div>
   <HistoryButtons/>

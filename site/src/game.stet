@@ -4,9 +4,9 @@ import extra/undo
 import ./rules/clues { Clues }
 import ./rules/hints { next_hint }
 import ./rules/motion { Motion }
-import ./rules/moves { Stroke, Target }
+import ./rules/moves { Stroke, Target, Tool }
 import ./rules/optics { Cell, Depth, Lamp, Spot }
-import ./rules/panes { Mark, Panes }
+import ./rules/panes { Panes }
 import ./rules/place { Place }
 import ./rules/puzzle { Puzzle }
 import ./rules/questions { Reply, reply_to }
@@ -37,7 +37,7 @@ live puzzle: Puzzle? = if @place is :workshop(_) { none } else { @scene.puzzle()
 pub var is_rehearsing = false
 pub var board = Panes()
 pub var lamp = Lamp.center
-pub var tool = Mark.paper
+pub var tool = Tool.paper
 pub var pointed: Target? = none
 var gesture: Gesture? = none
 var history = undo.History<Panes>.new()
@@ -104,6 +104,8 @@ fn catch_up() {
 
 // Every move begins here, so that it builds on a save that this tab hasn't heard of yet.
 fn begin_move() {
+  // A press that's interrupted asks nothing, or H would take an answer that was never shown.
+  if @gesture?.stroke is some(:asking(_)) { cancel_stroke() }
   end_stroke()
   @saved.read_again()
 }
@@ -120,7 +122,7 @@ fn finish_move() {
   })
 }
 
-pub fn choose_tool(mark: Mark) { @tool = mark }
+pub fn choose_tool(chosen: Tool) { @tool = chosen }
 pub fn rehearse(is_on: Bool) { @is_rehearsing = is_on }
 pub fn choose_motion(motion: Motion) { @rehearsal.change(it => it.motion = motion) }
 pub fn choose_gel(gel: Gel) { @rehearsal.change(it => it.gel = gel) }
@@ -132,13 +134,13 @@ pub fn move_lamp(to: Lamp) {
 
 pub fn point_at(target: Target?) { @pointed = target }
 
-pub fn begin_stroke(target: Target, mark: Mark) {
+pub fn begin_stroke(target: Target, used: Tool) {
   begin_move()
   if @is_solved or @is_rehearsing { return }
 
-  // There's nothing to rule out in the workshop.
+  // There's nothing to rule out or ask about in the workshop.
   if @is_workshop and target is :spot(_) { return }
-  stroke = Stroke.starting_at(target, if @is_workshop { :paper } else { mark }, @board)
+  stroke = Stroke.starting_at(target, if @is_workshop { :paper } else { used }, @board)
   @gesture = Gesture { stroke, before: @board }
   continue_stroke(target)
 }
@@ -149,6 +151,9 @@ pub fn continue_stroke(target: Target) {
 
 pub fn end_stroke() {
   ended = @gesture.take() else return
+
+  // A question waits for the press to end, since a touch may turn out to be a scroll.
+  if ended.stroke is :asking(cell) { return ask(cell) }
   if ended.before == @board { return }
   @history.record(ended.before)
   finish_move()

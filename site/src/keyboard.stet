@@ -2,8 +2,8 @@
 import widgets/shortcuts { Command }
 import ./game
 import ./rules/cursor
+import ./rules/moves { Tool }
 import ./rules/optics { Lamp, Offset }
-import ./rules/panes { Mark }
 import ./show
 
 pub type Shortcut = lamp(Lamp) | hint | ask | dismiss_hint | undo | redo
@@ -42,8 +42,8 @@ pub fn press_on_stage(event: KeyEvent) {
     "ArrowRight" => step(Offset { x: 1 })
     "ArrowUp" => step(Offset { y: -1 })
     "ArrowDown" => step(Offset { y: 1 })
-    " " | "Enter" => if not event.repeat { mark(game.tool) }
-    "x" | "X" => if not event.repeat { mark(:clear) }
+    " " | "Enter" => if not event.repeat { use_tool(game.tool) }
+    "x" | "X" => if not event.repeat { use_tool(:clear) }
     else => return
   }
 
@@ -58,7 +58,7 @@ fn step(by: Offset) {
   }
 }
 
-fn mark(tool: Mark) {
+fn use_tool(tool: Tool) {
   target = copy game.pointed else return
   game.begin_stroke(target, tool)
   game.end_stroke()

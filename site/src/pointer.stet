@@ -3,10 +3,9 @@ import page
 import ./game
 import ./paint/layout { Layout }
 import ./paint/plane { Point }
-import ./rules/buttons { mark_for }
-import ./rules/moves { Target }
+import ./rules/buttons { tool_for }
+import ./rules/moves { Target, Tool }
 import ./rules/optics { Offset }
-import ./rules/panes { Mark }
 import ./show
 
 // In a shadow play, the lamp takes a step each time that the pointer has moved this far.
@@ -33,7 +32,7 @@ fn position(event: PointerEvent, layout: Layout) -> Point {
 }
 
 pub fn press(event: PointerEvent, layout: Layout) {
-  mark = mark_for(event.button, game.tool) else return
+  tool = tool_for(event.button, game.tool) else return
   if @drag is some(drag) and drag.pointer != event.id { return }
   point = position(event, layout)
   target = layout.target_at(point, game.lamp)
@@ -45,16 +44,16 @@ pub fn press(event: PointerEvent, layout: Layout) {
   } else {
     take_hold(event, :stroke(point))
     game.point_at(target)
-    if target is some(pressed) { press_target(pressed, mark) }
+    if target is some(pressed) { press_target(pressed, tool) }
   }
 }
 
-fn press_target(target: Target, mark: Mark) {
+fn press_target(target: Target, tool: Tool) {
   // A finger can't hover, so its first tap on another view only brings the lamp there.
   if target is :spot(spot) and spot.lamp != game.lamp {
     game.move_lamp(spot.lamp)
   } else {
-    game.begin_stroke(target, mark)
+    game.begin_stroke(target, tool)
   }
 }
 

@@ -62,7 +62,7 @@ pub view Stage() {
       id="stage"
       role="application"
       tabindex="0"
-      aria-label="The lamp, the three panes and the wall. The arrow keys move, and Space places paper."
+      aria-label="The lamp, the three panes and the wall. The arrow keys move, Space uses the tool, and A asks about a cell."
       on.keydown={keyboard.press_on_stage(event)}
       on.pointerdown={pointer.press(event, @layout)}
       on.pointermove={pointer.move(event, @layout)}

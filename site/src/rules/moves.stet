@@ -4,16 +4,19 @@ import ./optics { Cell, Depth, Spot }
 import ./panes { Mark, Panes }
 
 pub type Target = cell(Cell) | spot(Spot)
+pub type Tool = paper | clear | ask
 
 // A drag keeps doing what its first press did. On a pane, that's changing one mark into another, so
-// a row of paper doesn't run over the player's notes. On the wall, it's clearing lit rays.
-pub type Stroke = marking(depth: Depth, from: Mark, to: Mark) | clearing_rays
+// a row of paper doesn't run over the player's notes. On the wall, it's clearing lit rays. A
+// question is only about the cell where it began.
+pub type Stroke = marking(depth: Depth, from: Mark, to: Mark) | clearing_rays | asking(cell: Cell)
 
 // Pressing a cell that has the tool's mark takes it off again.
-pub fn Stroke.starting_at(target: Target, tool: Mark, board: Panes) -> Stroke {
+pub fn Stroke.starting_at(target: Target, tool: Tool, board: Panes) -> Stroke {
   :cell(cell) = target else return :clearing_rays
-  mark = board.at(cell)
-  :marking(cell.depth, mark, if mark == tool { :blank } else { tool })
+  if tool == :ask { return :asking(cell) }
+  (from, to) = (board.at(cell), if tool == :paper { Mark.paper } else { Mark.clear })
+  :marking(cell.depth, from, if from == to { :blank } else { to })
 }
 
 pub fn Stroke.apply(self, target: Target, clues: Clues, edit board: Panes) {
@@ -31,6 +34,9 @@ pub fn Stroke.apply(self, target: Target, clues: Clues, edit board: Panes) {
       or target == :cell(cell)
       or (target is :spot(spot) and clues.lit.has(spot) and spot.crosses(cell))
   }
+
+  // Asking changes no mark.
+  claim if self is :asking(_) { identical(board, old board) }
 
   // Paper only goes in the cell that's pointed at.
   claim every cell: Cell {

@@ -4,7 +4,7 @@ fn far(column: Int) -> Cell { Cell { depth: :far, column, row: 0 } }
 
 const answer = Panes.from_pictures("", "", "##")
 
-fn drag(edit board: Panes, tool: Mark, targets: [Target]) {
+fn drag(edit board: Panes, tool: Tool, targets: [Target]) {
   clues = Clues.of(answer, :small, Wall.small.spots())
   stroke = Stroke.starting_at(targets[0], tool, board)
   for target in targets { stroke.apply(target, clues, edit board) }
