@@ -124,6 +124,10 @@ dialog > header h2 { flex: 1; margin: 0; font-size: 1.5rem; font-weight: 500; co
   .house > footer { position: sticky; bottom: 0; }
 }
 
+@media (max-width: 62rem) {
+  .tools .segmented svg { display: none; }
+}
+
 @media (max-width: 50rem) {
   .house > header {
     display: grid;
@@ -148,7 +152,6 @@ dialog > header h2 { flex: 1; margin: 0; font-size: 1.5rem; font-weight: 500; co
   .words .caption { font-size: 1.15rem; }
   .words .aside { font-size: 0.78rem; line-height: 1.3; }
   .tools { flex-wrap: wrap; justify-content: space-between; gap: 0.2rem; }
-  .tools .segmented svg { display: none; }
   .tools > button:not(.icon) { min-width: 0; padding-inline: 0.6rem; }
 
   /* These buttons keep only their icons, and their words are left for screen readers. */
@@ -156,10 +159,12 @@ dialog > header h2 { flex: 1; margin: 0; font-size: 1.5rem; font-weight: 500; co
 }
 
 /* The tools keep to one row, down to a width of 360 pixels. */
-@media (max-width: 27rem) {
+@media (max-width: 30rem) {
   .house > footer { padding-inline: 0.5rem; }
   .tools { gap: 0.1rem; }
   .tools > button:not(.icon), .tools .segmented button { padding-inline: 0.5rem; font-size: 0.9rem; }
+  .tools .segmented button { flex: none; min-width: 2.5rem; padding-inline: 0.4rem; }
+  .hint-button svg { display: none; }
   .tools > button.icon { width: 2.3rem; min-width: 0; padding-inline: 0; }
   .tools select { padding-inline: 0.4rem 1.6rem; }
 }
@@ -197,6 +202,7 @@ dialog > header h2 { flex: 1; margin: 0; font-size: 1.5rem; font-weight: 500; co
 }
 .on-its-side .words { flex: 1; min-height: 0; }
 .on-its-side .words [role="status"]:not(.caption) { font-size: 0.85rem; line-height: 1.2; }
+.on-its-side .words [role="status"].lengthy { font-size: 0.75rem; line-height: 1.15; }
 .on-its-side .words .caption { font-size: 1.15rem; }
 .on-its-side .words .aside { font-size: 0.78rem; line-height: 1.2; }
 .on-its-side .tools { flex-wrap: wrap; justify-content: end; gap: 0.2rem; }
@@ -205,6 +211,7 @@ dialog > header h2 { flex: 1; margin: 0; font-size: 1.5rem; font-weight: 500; co
 .on-its-side .folding span { position: absolute; clip-path: inset(50%); width: 1px; overflow: hidden; }
 @media (max-width: 50rem) {
   .on-its-side .tools { width: 15.5rem; }
+  .on-its-side .tools:has(.segmented) { width: 13.75rem; }
   .on-its-side .segmented { width: 100%; }
-  .on-its-side .segmented button { flex: 1; }
+  .on-its-side .segmented button { flex: auto; padding-inline: 0.4rem; }
 }

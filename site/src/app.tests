@@ -1,8 +1,12 @@
+import json
 import test_tabs { BrowserTab, css, open_blank_tab, open_tab, wait }
 import ./paint/layout { Shape }
 import ./paint/plane { Point }
 import ./player { Player, far, middle, near }
-import ./rules/optics { Lamp, Spot }
+import ./rules/answers { marked, scene }
+import ./rules/hints { answer_for }
+import ./rules/optics { Depth, Lamp, Spot }
+import ./rules/record { Record }
 
 with test_tabs
 
@@ -88,7 +92,7 @@ test "every screen fits on the side of any phone" {
   tab = player.tab
   expect_to_fit(tab, width, height)
 
-  // No hint has more words than scene 11's tenth.
+  // Scene 11's tenth hint has the longest argument.
   tab.visit("/?play=11")
   for _ in 0..2 * 9 + 1 { tab.press("h") }
   expect player.status().size > 260
@@ -213,7 +217,9 @@ test "a phone has every tool that a desktop has, and upright they're in one row"
   tab = open_phone(address, 1280, 800).tab
   tab.press("h")
   on_desktop = tab.texts(css(tools))
-  for (width, height) in [(360, 740), (375, 667), (390, 844), (430, 932), (667, 375)] {
+  for (width, height) in [
+    (360, 740), (375, 667), (390, 844), (430, 932), (440, 956), (481, 900), (667, 375),
+  ] {
     tab.resize(width, height)
     expect tab.texts(css(tools)) == on_desktop
     expect_in_window(tab, tools, width, height)
@@ -223,4 +229,56 @@ test "a phone has every tool that a desktop has, and upright they're in one row"
       expect width > height or box.y < boxes[0].y + boxes[0].height
     }
   }
+}
+
+test "on a phone, every tool and all of a question's words are in the window" {
+  (width, height) = each((360, 740), (844, 390))
+  player = open_phone("/?play=4", width, height)
+  tab = player.tab
+  tools = ["Paper", "Rule out", "Ask", "Undo", "Redo", "Clear the panes", "Hint"]
+  expect tools.all(name => tab.is_visible(name))
+  expect_in_window(tab, ".tools button", width, height)
+  expect not tools.any(name => tab.overflows_horizontally(name))
+  tab.tap("Ask")
+  tap(player, player.middle_of(far(0, 2)))
+  expect player.status().starts_with("8 squares are missing")
+  wait(1s)
+  expect_in_window(tab, ".hint, .tools button", width, height)
+  if width > height { expect_to_fit(tab, width, height) }
+}
+
+// The next step for scene 11's first far cell then takes counting, has been ruled out, and has a
+// square on each cell of its gold ray.
+fn wordiest_record() -> Record {
+  step = answer_for(middle(4, 0), scene(11))
+  on_gold_ray = Depth.all.map(depth => step.lit[0].crossing(depth))
+  found = scene(11).steps.filter_map(it => it.square())[..9]
+  var record = Record {}
+  record.keep_board(:scene(11), :large, marked(found + on_gold_ray, [step.cell]))
+  record
+}
+
+test "the longest words for any scene's question fit on any phone" {
+  set_time_limit(3m)
+  (width, height) = each(
+    (360, 740),
+    (375, 667),
+    (568, 320),
+    (667, 375),
+    (740, 360),
+    (844, 340),
+    (844, 390),
+    (932, 430),
+  )
+  player = Player { ..open_phone("/", width, height), wall: :large }
+  tab = player.tab
+  tab.store(:local, "record", json.encode(wordiest_record()))
+  tab.visit("/?play=11")
+  tab.tap("Ask")
+  tap(player, player.middle_of(far(0, 0)))
+  expect player.status().char_count() > 400
+  expect player.status().ends_with("your near, middle and far squares have to go.")
+  wait(1s)
+  expect_in_window(tab, ".hint, .tools button", width, height)
+  if width > height { expect_to_fit(tab, width, height) }
 }

@@ -6,6 +6,9 @@ import ./rules/moves { describe, progress }
 import ./rules/panes { Panes }
 import ./show
 
+// On a phone's side, longer words than this are set smaller, to leave the stage its room.
+const lengthy_size = 230
+
 live aside = match game.pointed {
   some(target) => describe(target, game.clues, game.board)
   none if game.tool == :ask => "Press a cell of the glass to ask what it holds."
@@ -19,7 +22,8 @@ pub view Controls() {
       <p role="status" class="caption">{game.scene.caption}</p>
       <p class="aside">"Solved. Drag on the stage to move the lamp yourself."</p>
     } else if game.reply is some(reply) {
-      <p role="status" class="hint">{reply.explain(game.clues, game.board)}</p>
+      words = reply.explain(game.clues, game.board)
+      <p role="status" class="hint" class.lengthy={words.size > lengthy_size}>{words}</p>
     } else {
       <p role="status">{progress(game.clues, game.board)}</p>
       <p class="aside" id="pointed" aria-live="polite">{@aside}</p>

@@ -360,7 +360,7 @@ table verdict(mark: Mark, holds_paper: Bool) -> Str {
 // Names the panes that these cells are on, as in "near and far".
 fn name_panes(cells: [Cell]) -> Text {
   panes = Depth.all.filter(depth => cells.any(cell => cell.depth == depth))
-  panes.map(depth => depth.name).join(" and ")
+  if panes.size == 3 { "near, middle and far" } else { panes.map(depth => depth.name).join(" and ") }
 }
 
 fn Hint.argument(self, clues: Clues, has_paper: Bool) -> Text {
