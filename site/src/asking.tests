@@ -272,3 +272,11 @@ test "the workshop has no Ask, and a press there places paper even if Ask was on
   player.click(far(1, 3))
   expect not player.tab.is_visible("Ask") and player.tallies() == ["0", "0", "1"]
 }
+
+test "How to play explains Ask, and lists its key" {
+  tab = open_tab("/")
+  tab.click("How to play")
+  tab.click("Keys")
+  expect tab.screen().contains("Choose Ask and press it")
+  expect tab.is_visible("Ask about the cursor's cell")
+}

@@ -29,6 +29,13 @@ pub view Help(on.close) {
       "Press or drag on a pane to place paper, and again to take it off. The right mouse button rules "
       "a cell out. Point at a cell to see where its shadow would fall, or at a spot to see its ray."
     </p>
+    <p>
+      <b>"Stuck on a cell?"</b>
+      " Choose Ask and press it, or point at it and press A. The answer rings your cell, and draws "
+      "the rays that prove it. If it rests on squares that you haven't placed, your cell gets a “?”, "
+      "and Do it leads you through just those. Hint chooses a cell for you, starting with any mark "
+      "of yours that it can prove wrong."
+    </p>
     <Legend/>
     <details>
       <summary>"Keys"</summary>
