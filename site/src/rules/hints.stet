@@ -6,7 +6,7 @@ import ./optics { Cell, Depth, Spot }
 import ./panes { Mark, Panes, same_paper_counts, true_marks_count }
 import ./puzzle { Puzzle }
 import ./steps {
-  Step, are_sound, follow_in_order, has_finds, is_found_by, is_ruled_out, is_spare, with_shortcuts,
+  Step, are_sound, follow_in_order, has_finds, is_found_by, is_ruled_out, is_spare,
 }
 
 part proofs/hints
@@ -158,7 +158,7 @@ pub fn answer_for(cell: Cell, puzzle: Puzzle) -> Hint {
     return Hint { cell, holds_paper: false, reason: :lit_ray, lit: [ray] }
   }
 
-  steps = with_shortcuts(puzzle.steps, clues)
+  steps = puzzle.shortcuts
   if steps.find_where(step => step.square() == cell) is some(i) {
     return hint_from(steps[i], steps[..i], clues)
   }

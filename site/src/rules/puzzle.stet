@@ -3,12 +3,14 @@ import ./clues { Clues }
 import ./optics { Cell }
 import ./panes { Panes, same_paper_counts }
 import ./solver { solve }
-import ./steps { Step, account_for, are_sound, follow_in_order, found_squares_show }
+import ./steps { Step, account_for, are_sound, follow_in_order, found_squares_show, with_shortcuts }
 
 pub type Puzzle {
   pub readonly clues: Clues,
   pub readonly solution: Panes,
   pub readonly steps: List<Step>,
+  // The same steps as a question takes them.
+  pub readonly shortcuts: List<Step>,
 }
   // It has an answer, and no other.
   claim @clues.fit(@solution)
@@ -39,7 +41,8 @@ pub fn Puzzle.of(panes: Panes, clues: Clues, may_suppose: Bool) -> Puzzle? {
     found_squares_show(cell, panes, reasoning.steps, clues)
   }
 
-  Puzzle { clues, solution: panes, steps: reasoning.steps }
+  shortcuts = with_shortcuts(reasoning.steps, clues)
+  Puzzle { clues, solution: panes, steps: reasoning.steps, shortcuts }
 }
 
 // Whether one of its hints argues that a pane has too few squares to stop several rays.
