@@ -47,7 +47,9 @@ live saved = storage.slot("record", Record {}, on.outside_change: catch_up())
 
 pub live record = @saved.value
 
-pub live reply: Reply? = if @request is some(request) and request.board == @board and @puzzle is some(puzzle) {
+pub live reply: Reply? = if @request is some(request)
+    and request.board == @board
+    and @puzzle is some(puzzle) {
   match request.topic {
     :next_step => next_hint(puzzle, @board).map(hint => Reply { hint })
     :cell(cell) => reply_to(cell, puzzle, @board)

@@ -6,7 +6,8 @@ import ./optics { Cell, Depth, Spot }
 import ./panes { Mark, Panes, same_paper_counts, true_marks_count }
 import ./puzzle { Puzzle }
 import ./steps {
-  Step, are_sound, follow_in_order, has_finds, is_found_by, is_ruled_out, is_spare,
+  Step, follow_in_order, groundwork, groundwork_at, has_finds, is_found_by, is_left_open,
+  is_ruled_out, is_spare,
 }
 
 part proofs/hints
@@ -109,6 +110,16 @@ pub fn next_hint(puzzle: Puzzle, board: Panes) -> Hint? {
   // Whatever the player has done, it only argues by counting in a puzzle that's said to take that.
   claim if result is some(hint) and hint.reason is :only_thrifty_way(_) { puzzle.takes_counting() }
 
+  // Every square that it rests on is on the player's panes.
+  claim if result is some(hint) {
+    every cell in hint.counted { board.has_paper(cell) }
+  }
+
+  // If Ask would show a mark to be wrong at once, it rings a wrong mark.
+  claim if any cell: Cell { is_provable_mistake(cell, puzzle, board) } {
+    result is some(hint) and is_mistake(hint.cell, puzzle, board)
+  }
+
   if blocked_light(puzzle.clues, board) is some(hint) { return hint }
   if provable_mistake(puzzle, board) is some(hint) { return hint }
   for i, step in puzzle.steps {
@@ -121,18 +132,29 @@ pub fn next_hint(puzzle: Puzzle, board: Panes) -> Hint? {
     return hint_from(step, puzzle.steps[..i], puzzle.clues)
   }
 
+  proof nothing_left_to_mend(puzzle, board)
   none
 }
 
 // The answer for the first wrong mark that can be answered at once.
 fn provable_mistake(puzzle: Puzzle, board: Panes) -> Hint? {
+  claim if result is some(hint) {
+    is_provable_mistake(hint.cell, puzzle, board) and hint.answers(hint.cell, puzzle)
+  } else {
+    every cell: Cell { not is_provable_mistake(cell, puzzle, board) }
+  }
+
   wrong = puzzle.clues.wall.cells().filter(cell => is_mistake(cell, puzzle, board))
 
   // Paper on a lit ray comes first even on a pane whose count is zero, where it needs no ray.
   on_lit_rays = wrong.filter(cell => puzzle.clues.lit.any(ray => ray.crosses(cell)))
-  for cell in on_lit_rays + wrong {
+  candidates = on_lit_rays + wrong
+  for i, cell in candidates {
+    invariant every passed in candidates[..i] { not is_provable_mistake(passed, puzzle, board) }
+
     answer = answer_for(cell, puzzle)
     if answer.missing_from(board).is_empty() { return answer }
+    proof still_missing(answer.counted, board)
   }
 
   none
@@ -149,22 +171,78 @@ pub fn Hint.missing_from(self, board: Panes) -> List<Cell> {
 
 // The hint that rings this cell. It depends on nothing that the player has marked.
 pub fn answer_for(cell: Cell, puzzle: Puzzle) -> Hint {
-  claim result.cell == cell and result.holds_paper == puzzle.solution.has_paper(cell)
-  claim result.quotes(puzzle.clues) and result.is_justified(puzzle.clues)
+  claim result.answers(cell, puzzle)
+  claim never panics
+
+  // The first rule that applies gives it, and only the last rests on other squares.
+  spec blue = result.dark.size
+  spec gold = result.lit.size
+  spec stands_alone =
+    result.counted.is_empty() and (result.faint_dark + result.faint_lit).is_empty()
+  claim if puzzle.clues.quota(cell.depth) == 0 {
+    not result.holds_paper and blue == 0 and gold == 0 and stands_alone
+  } else if puzzle.clues.lit.any(ray => ray.crosses(cell)) {
+    not result.holds_paper and blue == 0 and gold == 1 and stands_alone
+  } else if any spot in puzzle.clues.dark { puzzle.clues.leave_only(cell, spot) } {
+    result.holds_paper and blue == 1 and gold <= 2 and stands_alone
+  } else {
+    result.holds_paper or every square in result.outlined { result.counted.has(square) }
+  }
 
   clues = puzzle.clues
-  if clues.quota(cell.depth) == 0 { return Hint { cell, holds_paper: false, reason: :pane_full } }
+  if clues.quota(cell.depth) == 0 {
+    proof bare_pane_is_clear(cell.depth, clues)
+    return Hint { cell, holds_paper: false, reason: :pane_full }
+  }
+
   if clues.lit.first_where(ray => ray.crosses(cell)) is some(ray) {
     return Hint { cell, holds_paper: false, reason: :lit_ray, lit: [ray] }
   }
 
   steps = puzzle.shortcuts
+  proof shortcuts_find_all(puzzle)
   if steps.find_where(step => step.square() == cell) is some(i) {
     return hint_from(steps[i], steps[..i], clues)
   }
 
   outlined = clues.wall.pane(cell.depth).filter(it => puzzle.solution.has_paper(it))
-  with_faint_rays(Hint { cell, holds_paper: false, reason: :pane_full, outlined }, steps, clues)
+  hint = Hint { cell, holds_paper: false, reason: :pane_full, outlined }
+  proof clearing_rests_on(hint, puzzle)
+  proof last_chance_holds_paper(cell, puzzle)
+  with_faint_rays(hint, steps, clues)
+}
+
+// Whether it rings the cell, is right about it, and has the rays that any hint must.
+pub spec fn Hint.answers(self, cell: Cell, puzzle: Puzzle) -> Bool {
+  @cell == cell
+    and @holds_paper == puzzle.solution.has_paper(cell)
+    and @counted == squares_under(cell, puzzle)
+    and @quotes(puzzle.clues)
+    and @is_justified(puzzle.clues)
+    and @wastes_no_light(puzzle.clues)
+    and (@dark.is_empty() and @lit.is_empty()) == (@reason == :pane_full)
+    and (@reason != :pane_full or (not @holds_paper and @outlines_pane_of(puzzle.solution)))
+    and (@holds_paper
+      or (@dark.is_empty() and @lit.size <= 1 and every ray in @lit { ray.crosses(cell) }))
+    and (@reason is not :only_thrifty_way(_) or is_found_by_counting(cell, puzzle))
+}
+
+// The squares that a cell's answer rests on.
+pub spec fn squares_under(cell: Cell, puzzle: Puzzle) -> [Cell] {
+  if puzzle.clues.rule_out(cell) { return [] }
+  i = puzzle.shortcuts.find_where(step => step.square() == cell)
+    else return groundwork(puzzle.shortcuts, [cell.depth], puzzle.clues)
+  groundwork_at(i, puzzle.shortcuts, puzzle.clues)
+}
+
+spec fn is_found_by_counting(cell: Cell, puzzle: Puzzle) -> Bool {
+  any step in puzzle.steps { step is :only_thrifty_way(_, _, _) and step.square() == cell }
+}
+
+spec fn is_provable_mistake(cell: Cell, puzzle: Puzzle, board: Panes) -> Bool {
+  puzzle.clues.wall.has_cell(cell)
+    and is_mistake(cell, puzzle, board)
+    and every square in squares_under(cell, puzzle) { board.has_paper(square) }
 }
 
 spec fn Hint.outlines_pane_of(self, answer: Panes) -> Bool {
@@ -180,6 +258,7 @@ fn blocked_light(clues: Clues, board: Panes) -> Hint? {
       and board.has_paper(hint.cell)
       and hint.quotes(clues)
       and hint.outlined.is_empty()
+      and hint.counted.is_empty()
       and hint.reason == :lit_ray
       and hint.dark.is_empty()
       and hint.lit.size == 1
@@ -203,6 +282,16 @@ fn blocked_light(clues: Clues, board: Panes) -> Hint? {
 fn hint_from(step: Step, earlier: [Step], clues: Clues) -> Hint {
   proved require step.square() is not none
   proved require step.follows(earlier, clues) and follow_in_order(earlier, clues)
+  claim result.holds_paper and step.square() == result.cell and result.dark.size > 0
+  claim result.reason != :pane_full
+    and (result.reason is :only_thrifty_way(_)) == (step is :only_thrifty_way(_, _, _))
+  claim result.quotes(clues) and result.is_justified(clues) and result.wastes_no_light(clues)
+  claim result.counted == groundwork(earlier, step.widen([], clues), clues)
+  claim if result.counted.is_empty() {
+    result.faint_dark.is_empty() and result.faint_lit.is_empty()
+  }
+
+  claim if step is :only_way(_, _) { result.dark.size == 1 and result.lit.size <= 2 }
 
   hint = hint_to_place(step, clues) else panic("the step finds no square")
   proof placing_rests_on(hint, step, earlier, clues)
@@ -213,6 +302,18 @@ fn hint_to_place(step: Step, clues: Clues) -> Hint? {
   claim if result is some(hint) { hint.presents(step, clues) } else { step is :pane_full(_) }
   claim if result is some(hint) {
     every ray in hint.lit { meets(ray, hint.dark, clues) }
+  }
+
+  claim if result is some(hint) {
+    every depth: Depth { hint.counts(depth) == step.counts(depth, clues) }
+  }
+
+  claim if result is some(hint) {
+    if step is :only_way(cell, spot) {
+      hint.reason == :only_way and (not spot.crosses(cell) or hint.lit.size <= 2)
+    } else {
+      hint.reason is :only_thrifty_way(_)
+    }
   }
 
   match step {
@@ -243,9 +344,19 @@ fn with_faint_rays(hint: Hint, earlier: [Step], clues: Clues) -> Hint {
   proved require hint.wastes_no_light(clues)
   claim result.looks_like(hint) and result.quotes(clues) and result.is_justified(clues)
   claim result.wastes_no_light(clues)
+  claim result.counted == groundwork(earlier, Depth.all.filter(depth => hint.counts(depth)), clues)
+  claim if result.counted.is_empty() {
+    result.faint_dark.is_empty() and result.faint_lit.is_empty()
+  }
 
   var whole = copy hint, depths = Depth.all.filter(depth => hint.counts(depth))
+  spec all_counted = groundwork(earlier, depths, clues)
   for i, step in reverse earlier {
+    invariant groundwork(earlier[..i], depths, clues) + whole.counted == all_counted
+    invariant if whole.counted.is_empty() {
+      whole.faint_dark.is_empty() and whole.faint_lit.is_empty()
+    }
+
     invariant whole.looks_like(hint) and whole.quotes(clues) and whole.wastes_no_light(clues)
 
     // All that's still taken for granted is what the remaining steps find on the counted panes.
@@ -285,6 +396,11 @@ fn with_grounds(hint: Hint, clues: Clues, crowded: [Depth]) -> Hint {
   claim identical(result, Hint { ..hint, lit: result.lit, full_panes: result.full_panes })
   claim every spot in result.lit { clues.lit.has(spot) and meets(spot, hint.dark, clues) }
   claim result.has_grounds(crowded, clues)
+  claim every depth in result.full_panes {
+    any spot in hint.dark { is_left_open(spot.crossing(depth), hint.cell, clues) }
+  }
+
+  claim if hint.dark is [spot] and spot.crosses(hint.cell) { result.lit.size <= 2 }
 
   var lit = List<Spot>(), full_panes = List<Depth>()
   for spot in hint.dark {
@@ -360,7 +476,11 @@ table verdict(mark: Mark, holds_paper: Bool) -> Str {
 // Names the panes that these cells are on, as in "near and far".
 fn name_panes(cells: [Cell]) -> Text {
   panes = Depth.all.filter(depth => cells.any(cell => cell.depth == depth))
-  if panes.size == 3 { "near, middle and far" } else { panes.map(depth => depth.name).join(" and ") }
+  if panes.size == 3 {
+    "near, middle and far"
+  } else {
+    panes.map(depth => depth.name).join(" and ")
+  }
 }
 
 fn Hint.argument(self, clues: Clues, has_paper: Bool) -> Text {

@@ -3,7 +3,10 @@ import ./clues { Clues }
 import ./optics { Cell }
 import ./panes { Panes, same_paper_counts }
 import ./solver { solve }
-import ./steps { Step, account_for, are_sound, follow_in_order, found_squares_show, with_shortcuts }
+import ./steps {
+  Step, account_for, are_shortcuts, are_sound, follow_in_order, found_squares_show,
+  shortcuts_follow, with_shortcuts,
+}
 
 pub type Puzzle {
   pub readonly clues: Clues,
@@ -25,6 +28,7 @@ pub type Puzzle {
   // The steps that hints come from are right, and leave nothing out.
   claim are_sound(@steps, @clues) and account_for(@steps, @solution, @clues)
   claim follow_in_order(@steps, @clues)
+  claim are_shortcuts(@shortcuts, @steps, @clues) and follow_in_order(@shortcuts, @clues)
 
 // Returns none if the clues leave any doubt about these panes.
 pub fn Puzzle.of(panes: Panes, clues: Clues, may_suppose: Bool) -> Puzzle? {
@@ -42,6 +46,7 @@ pub fn Puzzle.of(panes: Panes, clues: Clues, may_suppose: Bool) -> Puzzle? {
   }
 
   shortcuts = with_shortcuts(reasoning.steps, clues)
+  proof shortcuts_follow(shortcuts, reasoning.steps, clues)
   Puzzle { clues, solution: panes, steps: reasoning.steps, shortcuts }
 }
 

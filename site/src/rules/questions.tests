@@ -86,3 +86,12 @@ test "from any muddle, a question shows just the missing squares, one at a time,
     expect reply_to(cell, puzzle, board) == Reply { hint: last }
   }
 }
+
+test "a question is followed to its end from panes that are wholly wrong" {
+  puzzle = scene(11)
+  (cells, squares) = (puzzle.clues.wall.cells(), puzzle.solution.squares(:large))
+  var board = marked(cells.filter(cell => not squares.has(cell)), squares)
+  (last, shown) = follow_question(far(1, 1), puzzle, edit board)
+  expect last.cell == far(1, 1) and board.at(far(1, 1)) == :clear
+  expect Set.of(shown) == Set.of(squares) and shown.size == 20
+}

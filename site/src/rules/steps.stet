@@ -1,7 +1,9 @@
 // The steps by which a puzzle is solved, and what makes each of them a good one.
 import ./clues { Clues }
 import ./optics { Cell, Depth, Spot }
-import ./panes { Panes }
+import ./panes { Panes, true_marks_count }
+
+part proofs/steps
 
 // The solver clears every lit ray first, and then takes these steps.
 pub type Step =
@@ -23,10 +25,14 @@ pub fn Step.square(self) -> Cell? {
 // The solver takes the first ray that will do, which may count squares where another ray wouldn't.
 // These steps find the same squares in the same order, and count none if one dark ray is enough.
 pub fn with_shortcuts(steps: [Step], clues: Clues) -> List<Step> {
+  claim are_shortcuts(result, steps, clues)
+
   steps.map(step => step.shortcut(clues))
 }
 
 fn Step.shortcut(self, clues: Clues) -> Step {
+  claim is_shortcut(result, self, clues)
+
   cell = @square() else return self
   spot = clues.dark.first_where(it => clues.leave_only(cell, it)) else return self
   :only_way(cell, spot)

@@ -44,6 +44,83 @@ proof fn count_falls(cells: [Cell], mended: Cell, answer: Panes, before: Panes, 
   }
 }
 
+// With every square on the board, any extra one would be a mistake that can be proved.
+proof fn nothing_left_to_mend(puzzle: Puzzle, board: Panes) {
+  require every cell: Cell {
+    if is_found_by(puzzle.steps, cell) { board.has_paper(cell) }
+  }
+
+  require every cell: Cell { not is_provable_mistake(cell, puzzle, board) }
+  claim if board.is_within(puzzle.clues.wall) { puzzle.clues.fit(board) }
+
+  shortcuts_find_all(puzzle)
+  if board.is_within(puzzle.clues.wall) {
+    prove every cell: Cell { board.has_paper(cell) == puzzle.solution.has_paper(cell) } by {
+      prove every square in squares_under(cell, puzzle) { is_found_by(puzzle.shortcuts, square) }
+      prove not is_provable_mistake(cell, puzzle, board)
+    }
+
+    same_paper_counts(board, puzzle.solution)
+  }
+}
+
+pub proof fn shortcuts_find_all(puzzle: Puzzle) {
+  claim every cell: Cell {
+    is_found_by(puzzle.shortcuts, cell) == puzzle.solution.has_paper(cell)
+  }
+
+  prove every i, step in puzzle.steps { step.square() == puzzle.shortcuts[i].square() }
+}
+
+proof fn bare_pane_is_clear(depth: Depth, clues: Clues) {
+  require clues.quota(depth) == 0
+  claim every panes: Panes {
+    if clues.can_afford(panes) {
+      every cell: Cell { cell.depth != depth or not panes.has_paper(cell) }
+    }
+  } by {
+    true_marks_count(Panes(), panes, depth)
+  }
+}
+
+proof fn last_chance_holds_paper(cell: Cell, puzzle: Puzzle) {
+  claim every spot in puzzle.clues.dark {
+    if puzzle.clues.leave_only(cell, spot) { puzzle.solution.has_paper(cell) }
+  }
+
+  prove every other: Cell {
+    if puzzle.clues.rule_out(other) { not puzzle.solution.has_paper(other) }
+  } by {
+    true_marks_count(Panes(), puzzle.solution, other.depth)
+  }
+}
+
+proof fn still_missing(squares: [Cell], board: Panes) {
+  require not squares.filter(cell => not board.has_paper(cell)).is_empty()
+  claim any square in squares { not board.has_paper(square) }
+}
+
+// A pane that has all of its squares has no paper for another cell.
+proof fn clearing_rests_on(hint: Hint, puzzle: Puzzle) {
+  require identical(hint, Hint {
+    cell: hint.cell,
+    holds_paper: false,
+    reason: :pane_full,
+    outlined: hint.outlined,
+  })
+
+  require hint.outlines_pane_of(puzzle.solution) and not puzzle.solution.has_paper(hint.cell)
+  claim hint.rests_on(puzzle.shortcuts, puzzle.clues)
+
+  shortcuts_find_all(puzzle)
+  prove every panes: Panes {
+    if hint.grants(panes, puzzle.shortcuts, puzzle.clues) { hint.is_right_about(panes) }
+  } by {
+    prove has_finds(panes, puzzle.shortcuts, hint.cell.depth)
+    true_marks_count(puzzle.solution, panes, hint.cell.depth)
+  }
+}
+
 // Whether the hint is justified once the steps' squares on these panes are taken for granted.
 spec fn Hint.is_justified_given(self, steps: [Step], counted: [Depth], clues: Clues) -> Bool {
   every panes: Panes {
@@ -57,9 +134,13 @@ spec fn Hint.is_justified_given(self, steps: [Step], counted: [Depth], clues: Cl
 
 // Whether it would be a good hint if the player could take the counted squares for granted.
 spec fn Hint.rests_on(self, earlier: [Step], clues: Clues) -> Bool {
-  @faint_dark.is_empty() and @faint_lit.is_empty() and @quotes(clues) and every panes: Panes {
-    if @grants(panes, earlier, clues) { @is_right_about(panes) }
-  }
+  @counted.is_empty()
+    and @faint_dark.is_empty()
+    and @faint_lit.is_empty()
+    and @quotes(clues)
+    and every panes: Panes {
+      if @grants(panes, earlier, clues) { @is_right_about(panes) }
+    }
 }
 
 // Whether this paper agrees with the hint's rays, the counts and the squares that it counts.
