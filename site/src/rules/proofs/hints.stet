@@ -68,8 +68,6 @@ pub proof fn shortcuts_find_all(puzzle: Puzzle) {
   claim every cell: Cell {
     is_found_by(puzzle.shortcuts, cell) == puzzle.solution.has_paper(cell)
   }
-
-  prove every i, step in puzzle.steps { step.square() == puzzle.shortcuts[i].square() }
 }
 
 proof fn bare_pane_is_clear(depth: Depth, clues: Clues) {
@@ -90,8 +88,6 @@ proof fn last_chance_holds_paper(cell: Cell, puzzle: Puzzle) {
 
   prove every other: Cell {
     if puzzle.clues.rule_out(other) { not puzzle.solution.has_paper(other) }
-  } by {
-    true_marks_count(Panes(), puzzle.solution, other.depth)
   }
 }
 

@@ -29,11 +29,6 @@ pub fn follow_question(cell: Cell, puzzle: Puzzle, edit board: Panes) -> (Hint, 
   var shown = List<Cell>()
   loop {
     invariant every square in shown { squares_under(cell, puzzle).has(square) }
-    invariant every other: Cell {
-      if board.has_paper(other) { old board.has_paper(other) or shown.has(other) }
-    }
-
-    invariant keeps_right_squares(old board, board, puzzle)
     decreases squares_under(cell, puzzle).count(square => not board.has_paper(square))
 
     reply = reply_to(cell, puzzle, board)
@@ -91,7 +86,6 @@ proof fn first_missing_is_ready(first: Cell, cell: Cell, puzzle: Puzzle, board: 
       and steps.find_where(step => step.square() == first) is some(i) {
     prove squares[at] == first and is_first_find(i, first, steps)
     if steps.find_where(step => step.square() == cell) is some(last) {
-      prove i < last and steps[..last][..i] == steps[..i]
       groundwork_is_in_order(at, i, steps[..last], steps[last].widen([], clues), clues)
     } else {
       groundwork_is_in_order(at, i, steps, [cell.depth], clues)

@@ -104,7 +104,6 @@ pub proof fn shortcuts_follow(shortcuts: [Step], steps: [Step], clues: Clues) {
   claim follow_in_order(shortcuts, clues)
 
   prove every i, shortcut in shortcuts { shortcut.follows(shortcuts[..i], clues) } by {
-    prove steps[i].follows(steps[..i], clues) and is_shortcut(shortcut, steps[i], clues)
     same_squares_suffice(steps[i], steps[..i], shortcuts[..i], clues)
     if shortcut is :only_way(cell, spot) and clues.dark.has(spot) and clues.leave_only(cell, spot) {
       one_ray_suffices(cell, spot, shortcuts[..i], clues)
@@ -121,13 +120,6 @@ pub proof fn same_squares_suffice(step: Step, earlier: [Step], others: [Step], c
   require step.follows(earlier, clues) and find_the_same(earlier, others)
   claim step.follows(others, clues)
 
-  prove every panes: Panes {
-    every depth: Depth {
-      has_finds(panes, earlier, depth) == has_finds(panes, others, depth)
-    }
-  }
-
-  prove every cell: Cell { is_found_by(earlier, cell) == is_found_by(others, cell) }
   prove every cell: Cell {
     if is_spare(cell, earlier, clues) { is_spare(cell, others, clues) }
   }
@@ -136,14 +128,4 @@ pub proof fn same_squares_suffice(step: Step, earlier: [Step], others: [Step], c
 proof fn one_ray_suffices(cell: Cell, spot: Spot, earlier: [Step], clues: Clues) {
   require clues.dark.has(spot) and clues.leave_only(cell, spot)
   claim Step.only_way(cell, spot).follows(earlier, clues)
-
-  prove every other: Cell {
-    if clues.quota(other.depth) == 0 { is_spare(other, earlier, clues) }
-  } by {
-    prove every panes: Panes {
-      if clues.can_afford(panes) { not panes.has_paper(other) }
-    } by {
-      true_marks_count(Panes(), panes, other.depth)
-    }
-  }
 }
