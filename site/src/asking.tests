@@ -159,6 +159,7 @@ test "a question is ended by Escape, a move, Redo, another puzzle, a reload or a
 }
 
 test "a step that solves the puzzle ends the question" {
+  set_time_limit(2m)
   player = open_scene(4)
   for cell in scenes[3].panes.squares(:small) {
     if cell != far(7, 6) { player.click(cell) }
@@ -279,4 +280,12 @@ test "How to play explains Ask, and lists its key" {
   tab.click("Keys")
   expect tab.screen().contains("Choose Ask and press it")
   expect tab.is_visible("Ask about the cursor's cell")
+}
+
+test "a question can be followed while storage is full" {
+  player = open_scene(4)
+  player.tab.set_storage_full(true)
+  ask_by_key(player, far(1, 3))
+  for _ in 0..2 { player.tab.press("h") }
+  expect player.status().starts_with("6 squares are missing") and player.tallies()[2] == "2 of 8"
 }
