@@ -35,6 +35,13 @@ pub fn Clues.rule_out(self, cell: Cell) -> Bool {
 
 // Whether the spot's ray crosses this cell, and the clues alone rule out its other two.
 pub fn Clues.leave_only(self, cell: Cell, spot: Spot) -> Bool {
+  claim result
+    == (spot.crossing(cell.depth) == cell and every depth: Depth {
+      depth == cell.depth
+        or @quota(depth) == 0
+        or any ray in @lit { ray.crossing(depth) == spot.crossing(depth) }
+    })
+
   spot.crosses(cell)
     and Depth.all.all(depth => depth == cell.depth or @rule_out(spot.crossing(depth)))
 }

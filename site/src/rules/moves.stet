@@ -13,6 +13,8 @@ pub type Stroke = marking(depth: Depth, from: Mark, to: Mark) | clearing_rays | 
 
 // Pressing a cell that has the tool's mark takes it off again.
 pub fn Stroke.starting_at(target: Target, tool: Tool, board: Panes) -> Stroke {
+  claim (result is :asking(_)) == (tool == :ask and target is :cell(_))
+
   :cell(cell) = target else return :clearing_rays
   if tool == :ask { return :asking(cell) }
   (from, to) = (board.at(cell), if tool == :paper { Mark.paper } else { Mark.clear })
