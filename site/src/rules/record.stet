@@ -83,7 +83,11 @@ pub fn Record.keep_board(edit self, place: Place, wall: Wall, board: Panes) {
   })
 
   if @boards.count(is_extra) <= most_extra_boards { return }
-  if first_to_go(@boards[..@boards.size - 1]) is some(i) { _ = @boards.remove(i) }
+  prove identical(@boards[..@boards.size - 1], others[..])
+  if first_to_go(@boards[..@boards.size - 1]) is some(i) {
+    _ = @boards.remove(i)
+    prove every saved in others { @boards.has(saved) or identical(saved, others[i]) }
+  }
 }
 
 fn first_to_go(boards: [SavedBoard]) -> Int? {
