@@ -161,7 +161,7 @@ test "a finger can carry the lamp down, until the frogs have left the wall" {
   player = open_paused_play()
   slide(player, 0.0, 6.0)
   expect player.read_play()
-    == [".....#..", "#.......", ".......#", "........", "........", "........"]
+    == [".....2..", "2.......", ".......2", "........", "........", "........"]
 }
 
 test "in any direction, a finger carries the lamp as far as a mouse does" {

@@ -3,6 +3,7 @@ import test_tabs { BrowserTab, css, role }
 import ./paint/layout { Layout, Shape, playhouse, workbench }
 import ./paint/plane { Plane, Point }
 import ./rules/optics { Cell, Depth, Lamp, Wall }
+import ./rules/scenes { Gel }
 
 pub data Player { tab: BrowserTab, wall: Wall = :small, shape: Shape = :wide }
 
@@ -74,16 +75,48 @@ pub fn Player.solve_first(self) {
   for cell in [near(1, 1), middle(3, 2), far(5, 0), far(0, 1), far(7, 2)] { @click(cell) }
 }
 
-// Reads the wall of a shadow play, with a # for each cell that's in shadow.
-pub fn Player.read_play(self) -> List<Text> {
+// The red, green and blue at a pixel of the canvas.
+pub fn Player.channels_at(self, pixel: Point) -> List<F64> {
+  color = @tab.color_at(css("#stage"), pixel.x, pixel.y)
+  [F64(color.r), F64(color.g), F64(color.b)]
+}
+
+fn channels(color: Str) -> List<F64> {
+  [1, 3, 5].map(at => F64(color[at..at + 2].parse_digits(16) else panic("not a color")))
+}
+
+fn blend(from: [F64], to: [F64], share: F64) -> List<F64> {
+  List.filled_by(3, i => from[i] + (to[i] - from[i]) * share)
+}
+
+// The color of the middle of a cell in a play, if it gets this share of its light. When it's lit, it
+// has the gel's color for its row, and a glow that fades from the wall's center to its sides.
+pub fn Player.play_color(self, gel: Gel, column: Int, row: Int, light: F64) -> List<F64> {
+  (x, y) = (F64(column) + 0.5, F64(row) + 0.5)
+  (width, height) = (F64(@wall.columns), F64(@wall.rows))
+  tint = blend(channels(gel.top), channels(gel.foot), y / height)
+  glow = 0.55 * max(1.0 - (x - width / 2.0).hypot(y - height / 2.0) / (width / 2.0), 0.0)
+  blend(channels("#0a0710"), blend(tint, channels("#fffceb"), glow), light)
+}
+
+// The largest difference between two colors, in any one channel.
+pub fn contrast(color: [F64], other: [F64]) -> F64 {
+  max((color[0] - other[0]).abs(), max((color[1] - other[1]).abs(), (color[2] - other[2]).abs()))
+}
+
+// Reads the wall of a shadow play, to within 3 in 255. A cell is . if it's lit, and otherwise has a
+// digit that says how many quarters of its light it gets. It's ? if it has any other color.
+pub fn Player.read_play(self, gel: Gel = :meadow) -> List<Text> {
   plane = playhouse(@shape, @wall).wall
   scale = @pixel(Point { x: 1.0 }).x
+  shades: List<(Text, F64)> = [("0", 0.0), ("1", 0.25), ("2", 0.5), (".", 1.0)]
   List.filled_by(
     plane.rows,
     row => List
       .filled_by(plane.columns, column => {
-        pixel = plane.middle_of(column, row) * scale
-        if @tab.color_at(css("#stage"), pixel.x, pixel.y).g < 40 { "#" } else { "." }
+        seen = @channels_at(plane.middle_of(column, row) * scale)
+        shade = shades.first_where(it => contrast(seen, @play_color(gel, column, row, it.1)) <= 3.0)
+        shade?.0 else "?"
       })
       .join(""),
   )

@@ -4,6 +4,7 @@ import ./game
 import ./paint/plane { Point }
 import ./paint/theater { Frame }
 import ./rules/optics { Offset }
+import ./rules/shades { full_light, light_on_wall }
 
 const step_time = 380ms
 const furthest_step = 14
@@ -19,12 +20,15 @@ var last_lamp = Offset {}
 // How far the wall has faded from the last lamp's shadows to this one's.
 var fade = 1.0
 
-live was_dark = game.cast.silhouette(game.scene.wall, @last_lamp)
-live is_dark = game.cast.silhouette(game.scene.wall, @lamp)
+live last_light = light_on_wall(game.cast, game.scene.wall, @last_lamp)
+live light = light_on_wall(game.cast, game.scene.wall, @lamp)
 
 pub live frame = Frame {
   gel: game.scene.gel,
-  darkness: List.filled_by(@is_dark.size, i => mix(Int(@was_dark[i]), Int(@is_dark[i]), @fade)),
+  darkness: List.filled_by(
+    @light.size,
+    i => 1.0 - mix(@last_light[i], @light[i], @fade) / F64(full_light),
+  ),
 }
 
 pub live lamp_steps = Point {

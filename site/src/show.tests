@@ -3,7 +3,7 @@ import ./player { Player, far, middle, near }
 
 with test_tabs
 
-const solved: List<Text> = [".....#..", "#.......", ".......#", ".###....", ".###.##.", ".###.##."]
+const solved: List<Text> = [".....2..", "2.......", ".......2", ".000....", ".000.11.", ".000.11."]
 
 test "the last square starts a play, in which the frogs hop and the flies stay still" {
   player = Player { tab: open_tab("/") }
@@ -13,7 +13,7 @@ test "the last square starts a play, in which the frogs hop and the flies stay s
   expect player.read_play() == solved
   wait(480ms)
   expect player.read_play()
-    == [".....#..", "#..###..", "...###.#", "...#####", "......##", "........"]
+    == [".....2..", "2..000..", "...000.2", "...00011", "......11", "........"]
 }
 
 test "the play can be paused, and the lamp carried by hand" {
@@ -29,7 +29,7 @@ test "the play can be paused, and the lamp carried by hand" {
   player.tab.pointer_up()
   wait(1s)
   carried = player.read_play()
-  expect carried == [".....#..", "#.......", ".......#", "##......", "##..##..", "##..##.."]
+  expect carried == [".....2..", "2.......", ".......2", "00......", "00..11..", "00..11.."]
   player.tab.click("Play")
   wait(700ms)
   expect player.read_play() != carried
@@ -45,11 +45,11 @@ test "carrying the lamp down lifts the shadows, and carrying it up drops them" {
   player.point_at(Point { x: 300.0, y: 300.0 + 28.0 })
   wait(1s)
   expect player.read_play()
-    == [".....#..", "####....", ".###...#", ".###.##.", ".....##.", "........"]
+    == [".....2..", "2000....", ".000...2", ".000.11.", ".....11.", "........"]
   player.point_at(Point { x: 300.0, y: 300.0 - 28.0 })
   wait(1s)
   expect player.read_play()
-    == [".....#..", "#.......", ".......#", "........", "........", ".###.##."]
+    == [".....2..", "2.......", ".......2", "........", "........", ".000.11."]
 }
 
 test "solved panes can't be changed by a stray click, but they can be solved again" {

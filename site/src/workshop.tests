@@ -1,5 +1,6 @@
 import test_tabs { css, open_tab, wait }
 import ./player { Player, far, middle, near }
+import ./rules/scenes { Gel }
 
 with test_tabs
 
@@ -70,7 +71,33 @@ test "a rehearsal leaves out the hidden square, even where the lamp would show i
   player.tab.press_in(css("#stage"), "down")
   player.tab.press("down")
   wait(1s)
-  expect player.read_play()[0] == "........" and player.read_play()[5] == "#......."
+  expect player.read_play(gel: :dusk)[0] == "........"
+    and player.read_play(gel: :dusk)[5] == "2......."
+}
+
+test "three shadows look alike while they're cut, and have three shades in every rehearsal's light" {
+  set_time_limit(2m)
+  player = Player { tab: open_tab("/?play=workshop-small") }
+  for cell in [near(1, 0), middle(3, 2), far(0, 5)] { player.click(cell) }
+  player.tab.hover(css("h1"))
+  walls = [player.layout().wall, player.layout().view_from(:center)]
+  for plane in walls {
+    for (column, row) in [(2, 1), (5, 4), (0, 5)] {
+      expect player.color_at(plane.middle_of(column, row)) == "#0a0710"
+    }
+  }
+
+  player.tab.click("Rehearse")
+  player.tab.click("Pause")
+  wait(2s)
+  for gel in Gel.all {
+    player.tab.type("Light", gel.label)
+    expect player.read_play(gel: gel)
+      == [".000....", ".000....", ".000....", "........", ".....11.", "2....11."]
+  }
+
+  player.tab.click("Edit")
+  expect walls.all(plane => player.color_at(plane.middle_of(0, 5)) == "#0a0710")
 }
 
 test "the motion and the light that were rehearsed are still there after a reload" {

@@ -6,8 +6,8 @@ import ./brush { Pen }
 import ./plane { Plane, Point }
 
 // One moment of a play. Shadows never slide between the wall's cells. Instead each cell fades from
-// one step of the lamp to the next, so `darkness` has a share from 0 to 1 for each, in reading
-// order.
+// one step of the lamp to the next, so `darkness` has the share of its light that each has lost,
+// from 0 to 1, in reading order.
 pub data Frame { gel: Gel, darkness: List<F64> }
 
 pub fn paint_shadows(pen: Pen, plane: Plane, frame: Frame) {
@@ -27,13 +27,27 @@ pub fn paint_shadows(pen: Pen, plane: Plane, frame: Frame) {
   pen.fill()
   brush.grid_lines(pen, plane, "rgb(60 30 50 / 0.12)")
 
+  scale = pen.get_transform().a
+  xs = pixel_edges(top.x, plane.across.x, plane.columns, scale)
+  ys = pixel_edges(top.y, plane.down, plane.rows, scale)
+  pen.fill_style = brush.shadow
   for i, darkness in frame.darkness {
     if darkness == 0.0 { continue }
-
-    // Cells overlap by a hair, or light would leak along the seams of a shadow.
-    corners = plane.patch(i % plane.columns, i / plane.columns, 1, margin: -0.6 / plane.down)
-    brush.faded(pen, darkness, () => brush.fill(pen, corners, brush.shadow))
+    (column, row) = (i % plane.columns, i / plane.columns)
+    (x, y) = (xs[column], ys[row])
+    brush.faded(pen, darkness, () => pen.fill_rect(x, y, xs[column + 1] - x, ys[row + 1] - y))
   }
+}
+
+// The edges of a line of cells, moved onto the edges of the canvas's pixels. Two cells that shared
+// a pixel would leave a seam: a light one if they just met, and a dark one if they overlapped. The
+// outer edges move outward, so that no light leaks round a shadow there.
+fn pixel_edges(start: F64, cell_size: F64, count: Int, scale: F64) -> List<F64> {
+  List.filled_by(count + 1, i => {
+    exact = (start + cell_size * F64(i)) * scale
+    whole = if i == 0 { exact.floor() } else if i == count { exact.ceil() } else { exact.round() }
+    whole / scale
+  })
 }
 
 // The curtains are drawn back to the wall's sides as `opening` goes from 0 to 1.
