@@ -1,5 +1,9 @@
+import json
 import test_tabs { css, open_blank_tab, open_tab, wait }
-import ./player { Player, far, middle, near }
+import ./paint/layout { Shape, playhouse }
+import ./player { Player, contrast, far, middle, near }
+import ./rules/record { Record }
+import ./rules/scenes { scenes }
 
 with test_tabs
 
@@ -82,4 +86,86 @@ test "for someone who asks for less motion, the play waits to be started" {
   player.solve_first()
   wait(2s)
   expect player.read_play() == solved and player.tab.is_visible("Play")
+}
+
+fn open_paused_viaduct(width: Int, height: Int, pixel_ratio: F64) -> Player {
+  tab = open_blank_tab()
+  tab.resize(width, height, pixel_ratio: pixel_ratio)
+  var record = Record {}
+  record.keep_board(:scene(9), :large, scenes[8].panes)
+  tab.store(:local, "record", json.encode(record))
+  tab.visit("/?play=9")
+  tab.click("Pause")
+  wait(3s)
+  Player { tab, wall: :large, shape: Shape.for_window(width, height) }
+}
+
+test "the cloud, the train and the viaduct each have their own shade" {
+  expect open_paused_viaduct(1280, 800, 1.0).read_play(gel: :dusk) == [
+    ".000..........",
+    ".000..........",
+    ".000...11..11.",
+    ".......11..11.",
+    ".1111..111111.",
+    ".1111..111111.",
+    "22222222222222",
+    ".2...2..2...2.",
+    ".2...2..2...2.",
+  ]
+}
+
+// The colors of five pixels in a line, whose middle is at this place on the play's wall.
+fn colors_across(player: Player, column: F64, row: F64, step: Point) -> List<List<F64>> {
+  center = player.pixel(playhouse(player.shape, player.wall).wall.at(column, row))
+  [-2.0, -1.0, 0.0, 1.0, 2.0].map(i => player.channels_at(center + step * i))
+}
+
+fn line_strength(colors: [List<F64>]) -> F64 {
+  var strength = 0.0
+  for color in colors { strength = max(strength, contrast(color, colors[0])) }
+  strength
+}
+
+test "a figure has no seams, and no light leaks between two shades, at any size" {
+  set_time_limit(3m)
+  (width, height, ratio) =
+    each((1280, 800, 1.0), (1111, 700, 1.25), (360, 740, 2.0), (844, 390, 1.0))
+  player = open_paused_viaduct(width, height, ratio)
+  (across, down) = (Point { x: 1.0 / ratio }, Point { y: 1.0 / ratio })
+
+  // The grid shows on the lit wall, and any line in the viaduct is fainter.
+  grid = line_strength(colors_across(player, 4.0, 7.5, across))
+  expect grid > 6.0
+  for column in 1..14 {
+    expect line_strength(colors_across(player, F64(column), 6.5, across)) <= grid
+  }
+
+  expect line_strength(colors_across(player, 1.5, 7.0, down)) <= grid
+  expect line_strength(colors_across(player, 2.0, 1.5, across)) == 0.0
+  expect line_strength(colors_across(player, 2.5, 2.0, down)) == 0.0
+
+  // Where the train stands on the viaduct, the red stays between theirs, but for the grid.
+  reds = colors_across(player, 2.5, 6.0, down).map(color => color[0])
+  expect reds.all(red => reds[0] - grid / 2.0 <= red <= reds[4] + 3.0)
+}
+
+test "a cell fades straight from one shade to the next, and one that keeps its shade stays still" {
+  player = Player { tab: open_tab("/") }
+  player.solve_first()
+  player.tab.click("Pause")
+  wait(3s)
+  player.tab.press_in(css("#stage"), "left")
+  wait(1s)
+  expect player.read_play()[4] == "...00011"
+
+  // The next step takes one cell from near to lit, one from middle to near, and leaves one near.
+  player.tab.press("left")
+  wait(100ms)
+  plane = playhouse(:wide, :small).wall
+  seen = [3, 6, 5].map(column => player.channels_at(player.pixel(plane.middle_of(column, 4))))
+  (black, lit) = (player.play_color(:meadow, 3, 4, 0.0), player.play_color(:meadow, 3, 4, 1.0))
+  share = (seen[0][1] - black[1]) / (lit[1] - black[1])
+  expect 0.2 < share < 0.8
+  expect contrast(seen[1], player.play_color(:meadow, 6, 4, 0.25 * (1.0 - share))) <= 3.0
+  expect seen[2] == black
 }

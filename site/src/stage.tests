@@ -1,5 +1,8 @@
-import test_tabs { css, open_tab }
+import sim { always }
+import test_tabs { css, open_tab, wait }
+import ./paint/layout { playhouse }
 import ./player { Player, far, middle, near }
+import ./rules/scenes { scenes }
 
 with test_tabs
 
@@ -41,4 +44,43 @@ test "a square casts its shadow in every view, and a wrong one shows red" {
 
   player.click(middle(3, 0))
   expect player.tallies() == ["1 of 1", "0 of 1", "0 of 3"]
+}
+
+test "an unsolved puzzle's dark spots are all one black, whichever pane shades them" {
+  set_time_limit(2m)
+  player = Player { tab: open_tab("/") }
+  for cell in [near(1, 1), middle(3, 2), far(5, 0)] { player.click(cell) }
+  player.tab.hover(css("h1"))
+  expect player.read_wall(player.layout().wall)
+    == [".....#..", "o.......", "????..??", "????..??", ".###.##.", ".###.##."]
+
+  // This reads beside the dot, so it also takes in the spots that are still waiting for a shadow.
+  for spot in scenes[0].puzzle().clues.dark {
+    (x, y) = (F64(spot.column) + 0.5, F64(spot.row) + 0.2)
+    expect player.color_at(player.layout().view_from(spot.lamp).at(x, y)) == "#0a0710"
+    if spot.lamp == :center {
+      expect player.color_at(player.layout().wall.at(x, y)) == "#0a0710"
+    }
+  }
+}
+
+test "going from a play to an unsolved puzzle shows its shades in no frame" {
+  player = Player { tab: open_tab("/") }
+  player.solve_first()
+  player.tab.click("Pause")
+  wait(3s)
+
+  // In a play, this place is behind a far square of the second scene, and of none of the first.
+  pixel = player.pixel(playhouse(:wide, :small).wall.middle_of(0, 2))
+  play = player.channels_at(pixel)
+  workbench = Player { tab: open_tab("/?play=2", browser: "other") }.channels_at(pixel)
+  always(
+    () => [play, workbench].has(player.channels_at(pixel)),
+    () => {
+      player.tab.click("Next")
+      wait(100ms)
+    },
+  )
+
+  expect player.channels_at(pixel) == workbench and workbench != play
 }
