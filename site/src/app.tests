@@ -1,28 +1,13 @@
 import json
-import test_tabs { BrowserTab, css, open_blank_tab, open_tab, wait }
-import ./paint/layout { Shape }
+import test_tabs { BrowserTab, css, open_tab, wait }
 import ./paint/plane { Point }
-import ./player { Player, far, middle, near }
+import ./player { Player, far, middle, near, open_phone, tap }
 import ./rules/answers { marked, scene }
 import ./rules/hints { answer_for }
 import ./rules/optics { Depth, Lamp, Spot }
 import ./rules/record { Record }
 
 with test_tabs
-
-fn open_phone(address: Str, width: Int = 390, height: Int = 844) -> Player {
-  tab = open_blank_tab()
-  tab.add_touch_screen()
-  tab.resize(width, height, pixel_ratio: 2.0)
-  tab.visit(address)
-  Player { tab, shape: Shape.for_window(width, height) }
-}
-
-fn tap(player: Player, point: Point) {
-  pixel = player.pixel(point)
-  player.tab.finger_down(css("#stage"), pixel.x, pixel.y)
-  player.tab.finger_up()
-}
 
 test "the page opens on the first scene" {
   tab = open_tab("/")

@@ -43,6 +43,10 @@ var gesture: Gesture? = none
 var history = undo.History<Panes>.new()
 var request: Request? = none
 
+// This changes just when help appears afresh. The hint itself doesn't tell that: it's the same if
+// a question is repeated, and it goes and comes back when a touch on a pane turns into a scroll.
+pub var request_count = 0
+
 live saved = storage.slot("record", Record {}, on.outside_change: catch_up())
 
 pub live record = @saved.value
@@ -199,6 +203,7 @@ pub fn ask(cell: Cell) {
 
 fn show_help(topic: Topic) {
   @request = Request { topic, board: @board }
+  @request_count += 1
   if @hint is some(shown) and (shown.dark + shown.lit).first() is some(spot) { @lamp = spot.lamp }
 }
 

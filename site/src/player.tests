@@ -1,5 +1,5 @@
 // Helpers with which a page test plays as a person would, and reads the canvas back.
-import test_tabs { BrowserTab, css, role }
+import test_tabs { BrowserTab, css, open_blank_tab, role }
 import ./paint/layout { Layout, Shape, playhouse, workbench }
 import ./paint/plane { Plane, Point }
 import ./rules/optics { Cell, Depth, Lamp, Wall }
@@ -34,6 +34,20 @@ pub fn Player.click_at(self, point: Point) {
 }
 
 pub fn Player.click(self, cell: Cell) { @click_at(@middle_of(cell)) }
+
+pub fn open_phone(address: Str, width: Int = 390, height: Int = 844) -> Player {
+  tab = open_blank_tab()
+  tab.add_touch_screen()
+  tab.resize(width, height, pixel_ratio: 2.0)
+  tab.visit(address)
+  Player { tab, shape: Shape.for_window(width, height) }
+}
+
+pub fn tap(player: Player, point: Point) {
+  pixel = player.pixel(point)
+  player.tab.finger_down(css("#stage"), pixel.x, pixel.y)
+  player.tab.finger_up()
+}
 
 pub fn Player.tallies(self) -> List<Text> { @tab.texts(css(".tally b")) }
 pub fn Player.status(self) -> Text { @tab.texts(css(".words [role=status]")).join("") }
@@ -89,8 +103,8 @@ fn blend(from: [F64], to: [F64], share: F64) -> List<F64> {
   List.filled_by(3, i => from[i] + (to[i] - from[i]) * share)
 }
 
-// The color of the middle of a cell in a play, if it gets this share of its light. When it's lit, it
-// has the gel's color for its row, and a glow that fades from the wall's center to its sides.
+// The color of the middle of a cell in a play, if it gets this share of its light. When it's lit,
+// it has the gel's color for its row, and a glow that fades from the wall's center to its sides.
 pub fn Player.play_color(self, gel: Gel, column: Int, row: Int, light: F64) -> List<F64> {
   (x, y) = (F64(column) + 0.5, F64(row) + 0.5)
   (width, height) = (F64(@wall.columns), F64(@wall.rows))

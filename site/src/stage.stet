@@ -5,6 +5,7 @@ import ./game
 import ./help { Legend }
 import ./keyboard
 import ./pointer
+import ./scrolling
 import ./show
 import ./rules/optics { Depth, Lamp }
 import ./paint/layout { Shape, workbench }
@@ -55,6 +56,12 @@ pub view Stage() {
 
     await next_draw()
     paint(document.element("canvas#stage"), @picture)
+  }
+
+  task follow_help {
+    restart on game.request_count
+
+    await scrolling.show_ring(@layout)
   }
 
   <div class="stage {@shape.name}" class.playing={show.is_on}>

@@ -9,6 +9,10 @@ import ./brush { Pen }
 import ./layout { Layout }
 import ./plane { Plane, Point }
 
+// The radius that a hint's ring settles at, in cells, and the width of its line.
+const ring_radius = 0.8
+const ring_width = 4.5
+
 pub fn paint_target(pen: Pen, layout: Layout, lamp: Lamp, clues: Clues, target: Target) {
   match target {
     :cell(cell) => paint_reach(pen, layout, lamp, cell)
@@ -66,10 +70,18 @@ pub fn paint_hint(pen: Pen, layout: Layout, lamp: Lamp, clues: Clues, hint: Hint
     highlight_cell(pen, layout, hint.cell, "white")
     plane = layout.pane(hint.cell.depth)
     center = plane.middle_of(hint.cell.column, hint.cell.row)
-    radius = plane.down * (0.8 + 0.6 * (1.0 - progress))
-    brush.ring(pen, center, radius, brush.shadow, 4.5)
+    radius = plane.down * (ring_radius + 0.6 * (1.0 - progress))
+    brush.ring(pen, center, radius, brush.shadow, ring_width)
     brush.ring(pen, center, radius, "white", 2.0)
   })
+}
+
+// How far down the stage the top and the foot of a cell's ring are, once it has settled.
+pub fn ring_span(layout: Layout, cell: Cell) -> (F64, F64) {
+  plane = layout.pane(cell.depth)
+  center = plane.middle_of(cell.column, cell.row)
+  reach = plane.down * ring_radius + ring_width / 2.0
+  (center.y - reach, center.y + reach)
 }
 
 // A cell that's waiting for its answer has a question mark in a dashed box, and no ring.

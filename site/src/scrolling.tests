@@ -1,0 +1,125 @@
+// Cells count from 1 here, as they do in the page's words.
+import test_tabs { css, wait }
+import ./player { Player, open_phone, tap }
+import ./rules/answers { far, middle, near, scene }
+import ./rules/hints { next_hint }
+import ./rules/optics { Cell }
+import ./rules/panes { Panes }
+
+with test_tabs
+
+fn scroll_of(player: Player) -> F64 { -player.tab.bounding_box(css("html")).y }
+fn scroll_by(player: Player, pixels: F64) { player.tab.scroll_by(css("#bar"), 0.0, pixels) }
+
+// The pixels from the window's top down to a cell's ring, and from the ring down to the bar.
+fn room_round_ring(player: Player, cell: Cell) -> (F64, F64) {
+  (stage, bar) = (player.tab.bounding_box(css("#stage")), player.tab.bounding_box(css("#bar")))
+  center = stage.y + player.pixel(player.middle_of(cell)).y
+  reach = (player.layout().pane(cell.depth).down * 0.8 + 2.25) * stage.width / 380.0
+  (center - reach, bar.y - center - reach)
+}
+
+fn is_just_above_bar(player: Player, cell: Cell) -> Bool {
+  0.0 <= room_round_ring(player, cell).1 < 1.0
+}
+
+test "the first hint's ring is scrolled just clear of the bar, and the page can be scrolled back" {
+  player = open_phone("/", 360, 740)
+  expect room_round_ring(player, near(2, 2)).1 < 0.0
+  player.tab.tap("Hint")
+  expect player.status().ends_with("the ringed near cell holds paper.")
+  expect is_just_above_bar(player, near(2, 2))
+  wait(1s)
+  expect is_just_above_bar(player, near(2, 2))
+
+  scroll_by(player, -500.0)
+  player.tab.tap("Right lamp")
+  player.tab.tap("Rule out")
+  player.tab.resize(360, 700, pixel_ratio: 2.0)
+  wait(1s)
+  expect scroll_of(player) == 0.0 and player.tab.is_visible("Do it")
+}
+
+test "a finger that scrolls away from a hint isn't pulled back, though it began on a pane" {
+  player = open_phone("/", 360, 740)
+  player.tab.tap("Hint")
+  from = player.pixel(player.middle_of(far(3, 1)))
+  player.tab.finger_down(css("#stage"), from.x, from.y)
+  expect not player.tab.is_visible("Do it")
+  player.tab.finger_move(css("#stage"), from.x, from.y + 200.0)
+  player.tab.finger_up()
+  wait(1s)
+  expect scroll_of(player) == 0.0 and player.tab.is_visible("Do it")
+
+  player.tab.finger_down(css("#stage"), from.x, from.y)
+  player.tab.cancel_touch()
+  wait(1s)
+  expect scroll_of(player) == 0.0 and player.tab.is_visible("Do it")
+}
+
+test "a ring that's in view moves nothing, wherever the page is scrolled to" {
+  player = open_phone("/?play=3", 360, 740)
+  start = each(0.0, 30.0)
+  player.tab.tap("Ask")
+  scroll_by(player, start)
+  tap(player, player.middle_of(middle(4, 3)))
+  wait(1s)
+  expect player.status().contains("missing before") and room_round_ring(player, far(1, 5)).1 > 0.0
+  expect scroll_of(player) == start
+}
+
+test "each step of a question is brought into view, and so is the same question asked again" {
+  set_time_limit(2m)
+  player = open_phone("/?play=3", 360, 740)
+  player.tab.tap("Ask")
+  for _ in 0..2 {
+    tap(player, player.middle_of(middle(4, 3)))
+    while player.status().contains("missing before") {
+      scroll_by(player, -500.0)
+      player.tab.tap("Do it")
+    }
+
+    expect scroll_of(player) > 0.0 and is_just_above_bar(player, middle(4, 3))
+    scroll_by(player, -500.0)
+  }
+}
+
+test "a ring that's above the window is scrolled just into it" {
+  player = open_phone("/?play=2", 320, 400)
+  for _ in 0..2 { player.tab.press("h") }
+  scroll_by(player, 1000.0)
+  expect room_round_ring(player, far(1, 3)).0 < 0.0
+  player.tab.tap("Hint")
+  expect 0.0 <= room_round_ring(player, far(1, 3)).0 < 1.0
+}
+
+test "every hint of a large scene has its ring in view, however tall its words make the bar" {
+  set_time_limit(3m)
+  player = Player { ..open_phone("/?play=11", 360, 740), wall: :large }
+  puzzle = scene(11)
+  var board = Panes()
+  while next_hint(puzzle, board) is some(hint) {
+    scroll_by(player, -500.0)
+    player.tab.press("h")
+    (above, below) = room_round_ring(player, hint.cell)
+    expect above >= 0.0 and below >= 0.0 and (scroll_of(player) == 0.0 or below < 1.0)
+    player.tab.press("h")
+    hint.apply(edit board)
+  }
+
+  expect player.tab.is_visible("Next")
+}
+
+test "a hint in the middle of a press waits for it to end, and gives way to a scroll" {
+  scrolls = each(false, true)
+  player = open_phone("/", 360, 740)
+  player.point_at(player.layout().wall.middle_of(5, 0))
+  player.tab.pointer_down()
+  player.tab.press("h")
+  wait(100ms)
+  expect scroll_of(player) == 0.0 and player.tab.is_visible("Do it")
+  if scrolls { scroll_by(player, 10.0) }
+  player.tab.pointer_up()
+  wait(100ms)
+  expect if scrolls { scroll_of(player) == 10.0 } else { is_just_above_bar(player, near(2, 2)) }
+}
