@@ -53,10 +53,14 @@ pub fn Player.tallies(self) -> List<Text> { @tab.texts(css(".tally b")) }
 pub fn Player.status(self) -> Text { @tab.texts(css(".words [role=status]")).join("") }
 
 // The color at a point of the stage, as in "#ffd98a".
-pub fn Player.color_at(self, point: Point) -> Text {
-  pixel = @pixel(point)
-  color = @tab.color_at(css("#stage"), pixel.x, pixel.y)
-  "#{color.r.hex(2)}{color.g.hex(2)}{color.b.hex(2)}"
+pub fn Player.color_at(self, point: Point) -> Text { @colors_at([point])[0] }
+
+pub fn Player.colors_at(self, points: [Point]) -> List<Text> {
+  scale = @pixel(Point { x: 1.0 }).x
+  points.map(point => {
+    color = @tab.color_at(css("#stage"), point.x * scale, point.y * scale)
+    "#{color.r.hex(2)}{color.g.hex(2)}{color.b.hex(2)}"
+  })
 }
 
 // Reads a wall from the canvas. A spot is . if it's lit, ! if it's lit but the player shades it,

@@ -1,0 +1,74 @@
+// Reads a hint's bright rays from the canvas. Cells count from 1 here, as in the page's words.
+import json
+import test_tabs { wait }
+import ./paint/plane { Point }
+import ./player { Player, open_phone, tap }
+import ./rules/answers { far, scene }
+import ./rules/hints { next_hint }
+import ./rules/optics { Depth }
+import ./rules/panes { Panes }
+import ./rules/record { Record }
+import ./rules/scenes { scenes }
+
+with test_tabs
+
+const blue = "#6ec1ff"
+const gold = "#ffae2e"
+
+// Opens a scene as the hints before this one leave it, and shows this one.
+fn show_hint(width: Int, height: Int, number: Int, nth: Int) -> Player {
+  (puzzle, wall) = (scene(number), scenes[number - 1].wall)
+  var board = Panes(), record = Record {}
+  for _ in 1..nth {
+    (next_hint(puzzle, board) else panic("too few hints")).apply(edit board)
+  }
+
+  record.keep_board(:scene(number), wall, board)
+
+  player = Player { ..open_phone("/?play={number}", width, height), wall }
+  player.tab.store(:local, "record", json.encode(record))
+  player.tab.tap("Hint")
+  wait(1s)
+  player
+}
+
+// How many gold lines and blue ones there are side by side, halfway from one pane to the next.
+fn lines_between(player: Player, nearer: Depth, farther: Depth) -> (Int, Int) {
+  (first, second) =
+    (player.layout().pane(nearer).outline(), player.layout().pane(farther).outline())
+  (from, to) = if player.shape == :tall {
+    ((first[0] + second[3]) / 2.0, (first[1] + second[2]) / 2.0)
+  } else {
+    ((first[1] + second[0]) / 2.0, (first[2] + second[3]) / 2.0)
+  }
+
+  colors = player.colors_at(List.filled_by(300, i => from.toward(to, F64(i) / 300.0)))
+  starts = List.filled_by(299, i => i + 1).filter(i => colors[i] != colors[i - 1])
+  (starts.count(i => colors[i] == gold), starts.count(i => colors[i] == blue))
+}
+
+test "the gold ray that an answer argues from shows beside the blue one" {
+  player = Player { ..open_phone("/?play=12", 360, 740), wall: scenes[11].wall }
+  player.tab.tap("Ask")
+  tap(player, player.middle_of(far(6, 2)))
+  wait(1s)
+  expect player.status()
+    == "Something stops the blue ray, since its spot is dark. "
+      + "The gold ray clears its near and middle cells. So the ringed far cell holds paper."
+  expect lines_between(player, :near, :middle) == (1, 1)
+  expect lines_between(player, :middle, :far) == (1, 1)
+}
+
+test "rays that cross the same cells can be counted, in every layout" {
+  set_time_limit(2m)
+  (width, height, number, nth, lines) =
+    each((360, 740, 12, 11, (0, 2)), (360, 740, 5, 1, (2, 1)), (844, 390, 10, 23, (1, 1)))
+  player = show_hint(width, height, number, nth)
+  expect [lines_between(player, :near, :middle), lines_between(player, :middle, :far)].has(lines)
+}
+
+test "on a desktop, a gold ray shows among four blue ones" {
+  player = show_hint(1280, 800, 11, 10)
+  expect player.status().starts_with("4 dark rays")
+  expect lines_between(player, :middle, :far).0 == 1
+}
