@@ -1,11 +1,12 @@
 // Reads a hint's bright rays from the canvas. Cells count from 1 here, as in the page's words.
 import json
 import test_tabs { wait }
+import ./paint/lanes { Ray, bright_rays, marks_along }
 import ./paint/plane { Point }
 import ./player { Player, open_phone, tap }
 import ./rules/answers { far, scene }
 import ./rules/hints { next_hint }
-import ./rules/optics { Depth }
+import ./rules/optics { Depth, Lamp, Spot }
 import ./rules/panes { Panes }
 import ./rules/record { Record }
 import ./rules/scenes { scenes }
@@ -15,16 +16,21 @@ with test_tabs
 const blue = "#6ec1ff"
 const gold = "#ffae2e"
 
-// Opens a scene as the hints before this one leave it, and shows this one.
-fn show_hint(width: Int, height: Int, number: Int, nth: Int) -> Player {
-  (puzzle, wall) = (scene(number), scenes[number - 1].wall)
-  var board = Panes(), record = Record {}
+// The panes as the hints before this one leave them.
+fn panes_before(number: Int, nth: Int) -> Panes {
+  puzzle = scene(number)
+  var board = Panes()
   for _ in 1..nth {
     (next_hint(puzzle, board) else panic("too few hints")).apply(edit board)
   }
 
-  record.keep_board(:scene(number), wall, board)
+  board
+}
 
+fn show_hint(width: Int, height: Int, number: Int, nth: Int) -> Player {
+  wall = scenes[number - 1].wall
+  var record = Record {}
+  record.keep_board(:scene(number), wall, panes_before(number, nth))
   player = Player { ..open_phone("/?play={number}", width, height), wall }
   player.tab.store(:local, "record", json.encode(record))
   player.tab.tap("Hint")
@@ -71,4 +77,39 @@ test "on a desktop, a gold ray shows among four blue ones" {
   player = show_hint(1280, 800, 11, 10)
   expect player.status().starts_with("4 dark rays")
   expect lines_between(player, :middle, :far).0 == 1
+}
+
+fn expect_own_colors(player: Player, rays: [Ray], lamp: Lamp) {
+  for ray in rays {
+    path = if ray.spot.lamp == lamp { ray.points[..] } else { ray.points[..4] }
+    expect player.colors_at(marks_along(path)).count(color => color == ray.color) >= 34
+  }
+}
+
+// paint/lanes.tests keeps the rays apart. This sees that nothing else is painted over them.
+test "a third of each ray has its own color, wherever the lamp is and whatever is pointed at" {
+  set_time_limit(3m)
+  (width, height, number, nth) = each(
+    (360, 740, 12, 3),
+    (360, 740, 12, 11),
+    (360, 740, 5, 1),
+    (844, 390, 10, 23),
+    (1280, 800, 11, 10),
+  )
+  player = show_hint(width, height, number, nth)
+  hint = next_hint(scene(number), panes_before(number, nth)) else panic("no hint")
+  rays = bright_rays(player.layout(), hint)
+  for lamp in Lamp.all {
+    player.tab.press("{Int(lamp) + 1}")
+    expect_own_colors(player, rays, lamp)
+  }
+
+  player.point_at(player.middle_of(hint.dark[0].crossing(:middle)))
+  expect_own_colors(player, rays, :right)
+
+  // This spot's ray runs beside the blue one, or under it.
+  beside = Spot { ..hint.dark[0], row: (hint.dark[0].row - 1).abs() }
+  player.tab.press("{Int(beside.lamp) + 1}")
+  player.point_at(player.layout().wall.middle_of(beside.column, beside.row))
+  expect_own_colors(player, rays, beside.lamp)
 }

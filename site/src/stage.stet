@@ -8,6 +8,7 @@ import ./pointer
 import ./scrolling
 import ./show
 import ./rules/optics { Depth, Lamp }
+import ./paint/lanes { Ray }
 import ./paint/layout { Shape, workbench }
 import ./paint/picture { Performance, Picture, paint }
 import ./paint/plane { Point }
@@ -16,6 +17,12 @@ var window_size = Window.size()
 
 pub live shape = Shape.for_window(@window_size.0, @window_size.1)
 live layout = workbench(@shape, game.scene.wall)
+
+live bright_rays: List<Ray> = if game.hint is some(hint) {
+  lanes.bright_rays(@layout, hint)
+} else {
+  []
+}
 
 live performance: Performance? = if show.entrance > 0.0 {
   Performance {
@@ -37,6 +44,7 @@ live picture = Picture {
   lamp_x: animation.lamp_x,
   pointed: game.pointed,
   hint: game.hint,
+  bright_rays: @bright_rays,
   unanswered: game.reply?.waiting?.cell,
   hint_progress: animation.hint_progress,
   performance: @performance,

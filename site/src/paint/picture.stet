@@ -7,6 +7,7 @@ import ../rules/optics { Cell, Lamp }
 import ../rules/panes { Panes }
 import ./bench
 import ./brush { Pen }
+import ./lanes { Ray }
 import ./layout { Layout, playhouse }
 import ./plane { Point }
 import ./rays
@@ -24,6 +25,7 @@ pub data Picture {
   lamp_x: F64,
   pointed: Target?,
   hint: Hint?,
+  bright_rays: List<Ray>,
   // This was asked about, and the hint is only a step on the way to it.
   unanswered: Cell?,
   hint_progress: F64,
@@ -66,7 +68,7 @@ fn paint_workbench(pen: Pen, picture: Picture) {
 fn paint_rays(pen: Pen, picture: Picture) {
   (layout, lamp) = (picture.layout, picture.lamp)
   if picture.hint is some(hint) {
-    rays.paint_hint(pen, layout, lamp, picture.clues, hint, picture.hint_progress)
+    rays.paint_hint(pen, layout, lamp, picture.clues, hint, picture.bright_rays, picture.hint_progress)
   }
 
   if picture.pointed is some(target) {

@@ -6,6 +6,7 @@ import ../rules/moves { Target }
 import ../rules/optics { Block, Cell, Depth, Lamp, Spot }
 import ./bench
 import ./brush { Pen }
+import ./lanes { Ray }
 import ./layout { Layout }
 import ./plane { Plane, Point }
 
@@ -24,7 +25,7 @@ pub fn paint_target(pen: Pen, layout: Layout, lamp: Lamp, clues: Clues, target: 
       }
 
       for depth in Depth.all { highlight_cell(pen, layout, spot.crossing(depth), color) }
-      paint_ray(pen, layout, lamp, spot, color, 1.0)
+      paint_ray(pen, layout, lamp, Ray { spot, color, points: layout.ray(spot) }, 1.0)
     }
   }
 }
@@ -53,15 +54,14 @@ fn paint_shaft(pen: Pen, layout: Layout, cell: Cell, shadow: Block, color: Str) 
 }
 
 // The rays grow from the lamp as `progress` goes from 0 to 1.
-pub fn paint_hint(pen: Pen, layout: Layout, lamp: Lamp, clues: Clues, hint: Hint, progress: F64) {
+pub fn paint_hint(pen: Pen, layout: Layout, lamp: Lamp, clues: Clues, hint: Hint, bright: [Ray], progress: F64) {
   brush.faded(pen, progress, () => {
     for spot in hint.faint_lit { paint_faint_ray(pen, layout, lamp, spot, brush.lit_ray) }
     for spot in hint.faint_dark { paint_faint_ray(pen, layout, lamp, spot, brush.dark_ray) }
     for cell in hint.outlined { paint_proved(pen, layout, cell) }
   })
 
-  for spot in hint.lit { paint_ray(pen, layout, lamp, spot, brush.lit_ray, progress) }
-  for spot in hint.dark { paint_ray(pen, layout, lamp, spot, brush.dark_ray, progress) }
+  for ray in bright { paint_ray(pen, layout, lamp, ray, progress) }
   brush.faded(pen, progress, () => {
     for cell in hint.cells_cleared_by_light(clues) {
       highlight_cell(pen, layout, cell, brush.lit_ray)
@@ -106,8 +106,8 @@ pub fn paint_question(pen: Pen, layout: Layout, cell: Cell) {
 
 // The bench's wall only shows one lamp's light. So a ray from another position stops at the far
 // pane, and dots lead from there to its spot in that lamp's view.
-fn paint_ray(pen: Pen, layout: Layout, lamp: Lamp, spot: Spot, color: Str, progress: F64) {
-  points = layout.ray(spot)
+fn paint_ray(pen: Pen, layout: Layout, lamp: Lamp, ray: Ray, progress: F64) {
+  Ray { spot, color, points } = ray
   drawn = first_part(if spot.lamp == lamp { points[..] } else { points[..4] }, progress)
   brush.line(pen, drawn, "rgb(10 7 16 / 0.55)", 5.0)
   brush.line(pen, drawn, color, 2.4)
