@@ -1,6 +1,8 @@
 import json
 import test_tabs { css, open_tab, wait }
+import ./paint/lanes { bright_rays }
 import ./player { Player, far, middle, near }
+import ./rules/hints { next_hint }
 import ./rules/optics { Lamp, Spot }
 import ./rules/panes { Panes }
 import ./rules/record { Record }
@@ -15,6 +17,13 @@ const gold = "#ffae2e"
 fn ray_color(player: Player, lamp: Lamp, column: Int, row: Int) -> Text {
   points = player.layout().ray(Spot { lamp, column, row })
   player.color_at((points[1] + points[2]) / 2.0)
+}
+
+// The same for a bright ray of a scene's first hint, which may have moved into a lane.
+fn lane_color(player: Player, scene: Int, spot: Spot) -> Text {
+  hint = next_hint(scenes[scene - 1].puzzle(), Panes()) else panic("no hint")
+  ray = bright_rays(player.layout(), hint).first_where(it => it.spot == spot) else panic("no ray")
+  player.color_at((ray.points[1] + ray.points[2]) / 2.0)
 }
 
 test "pointing at a spot draws its ray, and says what it shows" {
@@ -44,7 +53,8 @@ test "a hint draws its rays, and changes nothing until it's taken" {
       + "The gold rays clear its middle and far cells. So the ringed near cell holds paper."
   expect player.tab.texts(css(".lamp[aria-pressed=true]")) == ["Left lamp"]
   expect ray_color(player, :left, 4, 3) == blue
-  expect ray_color(player, :left, 4, 2) == gold and ray_color(player, :center, 4, 3) == gold
+  expect ray_color(player, :left, 4, 2) == gold
+  expect lane_color(player, 1, Spot { lamp: :center, column: 4, row: 3 }) == gold
   expect player.color_at(player.layout().view_from(:center).at(4.5, 4.0)) == gold
   expect player.color_at(player.layout().pane(:near).at(1.5, 2.0)) == "#ffffff"
   expect player.tallies() == ["0 of 1", "0 of 1", "0 of 3"]
@@ -61,7 +71,8 @@ test "a hint draws no gold ray or outline for a pane whose count is zero" {
   player.tab.click("Hint")
   wait(1s)
   expect player.status().contains("The near pane holds no paper.")
-  expect ray_color(player, :left, 4, 2) == blue and ray_color(player, :right, 4, 2) == gold
+  expect ray_color(player, :left, 4, 2) == blue
+  expect lane_color(player, 2, Spot { lamp: :right, column: 4, row: 2 }) == gold
   expect ray_color(player, :left, 3, 0) != gold
   expect player.color_at(player.layout().pane(:far).at(4.5, 3.0)) == gold
   expect player.color_at(player.layout().pane(:near).at(1.2, 0.0)) != gold

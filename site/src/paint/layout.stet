@@ -54,6 +54,16 @@ pub fn Layout.ray(self, spot: Spot) -> List<Point> {
   [@lamp_at(Point { x: F64(spot.lamp.x) })] + crossings + [@wall.middle_of(spot.column, spot.row)]
 }
 
+// The same ray, moved to one side by `shift`, but kept `margin` inside its own cells. Both are in
+// cells. It ends clear of its spot's outline.
+pub fn Layout.shifted_ray(self, spot: Spot, shift: F64, margin: F64) -> List<Point> {
+  by = if @shape == :tall { Point { x: shift } } else { Point { y: shift } }
+  var points = @ray(spot)
+  for i, pane in @panes { points[i + 1] = pane.nudged(points[i + 1], by, margin) }
+  points[4] = @wall.nudged(points[4], by, max(margin, 0.25))
+  points
+}
+
 // The cell or spot that's at a point. The bench's wall is lit by `lamp`.
 pub fn Layout.target_at(self, point: Point, lamp: Lamp) -> Target? {
   for depth in Depth.all {

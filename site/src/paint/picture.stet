@@ -66,17 +66,16 @@ fn paint_workbench(pen: Pen, picture: Picture) {
 }
 
 fn paint_rays(pen: Pen, picture: Picture) {
-  (layout, lamp) = (picture.layout, picture.lamp)
-  if picture.hint is some(hint) {
-    rays.paint_hint(pen, layout, lamp, picture.clues, hint, picture.bright_rays, picture.hint_progress)
-  }
-
+  (layout, lamp, clues) = (picture.layout, picture.lamp, picture.clues)
+  (bright, progress) = (picture.bright_rays, picture.hint_progress)
+  if picture.hint is some(hint) { rays.paint_groundwork(pen, layout, lamp, hint, progress) }
   if picture.pointed is some(target) {
-    // A hint's rays are what matter while it shows.
+    // A hint's bright rays are what matter while it shows, so this is fainter, and goes under them.
     opacity = if picture.hint is none { 1.0 } else { 0.45 }
-    brush.faded(pen, opacity, () => rays.paint_target(pen, layout, lamp, picture.clues, target))
+    brush.faded(pen, opacity, () => rays.paint_target(pen, layout, lamp, clues, target, bright))
   }
 
+  if picture.hint is some(hint) { rays.paint_hint(pen, layout, lamp, clues, hint, bright, progress) }
   if picture.unanswered is some(cell) { rays.paint_question(pen, layout, cell) }
 }
 

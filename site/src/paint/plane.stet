@@ -7,6 +7,17 @@ pub Point is vector
 
 pub fn Point.toward(self, other: Point, share: F64) -> Point { self + (other - self) * share }
 
+pub fn Point.distance_to(self, other: Point) -> F64 { (other - self).squared().sqrt() }
+
+// The distance to the nearest point that's between the line's ends.
+pub fn Point.distance_to_line(self, from: Point, to: Point) -> F64 {
+  (line, reach) = (to - from, self - from)
+  share = (reach.x * line.x + reach.y * line.y) / line.squared()
+  @distance_to(from.toward(to, share.clamp(0.0, 1.0)))
+}
+
+fn Point.squared(self) -> F64 { @x * @x + @y * @y }
+
 pub data Plane {
   origin: Point,
   // How far one cell reaches along a row, and down a column.
@@ -31,10 +42,25 @@ pub fn Plane.centered_on(self, center: Point) -> Plane {
   Plane { ..self, origin: @origin + center - @center() }
 }
 
+// How many cells a point is from the top left corner.
+fn Plane.place_of(self, point: Point) -> (F64, F64) {
+  column = (point.x - @origin.x) / @across.x
+  (column, (point.y - @origin.y - column * @across.y) / @down)
+}
+
+// Moves a point within its cell, to no less than `margin` from the edges. Both are in cells.
+pub fn Plane.nudged(self, point: Point, by: Point, margin: F64) -> Point {
+  (column, row) = @place_of(point)
+  (left, top) = (column.floor(), row.floor())
+  @at(
+    (column + by.x).clamp(left + margin, left + 1.0 - margin),
+    (row + by.y).clamp(top + margin, top + 1.0 - margin),
+  )
+}
+
 // The column and row that a point is in, if it's on the grid.
 pub fn Plane.locate(self, point: Point) -> (Int, Int)? {
-  column = (point.x - @origin.x) / @across.x
-  row = (point.y - @origin.y - column * @across.y) / @down
+  (column, row) = @place_of(point)
   (try column.floor().to_int(0, @columns - 1), try row.floor().to_int(0, @rows - 1))
 }
 

@@ -14,7 +14,7 @@ import ./plane { Plane, Point }
 const ring_radius = 0.8
 const ring_width = 4.5
 
-pub fn paint_target(pen: Pen, layout: Layout, lamp: Lamp, clues: Clues, target: Target) {
+pub fn paint_target(pen: Pen, layout: Layout, lamp: Lamp, clues: Clues, target: Target, bright: [Ray]) {
   match target {
     :cell(cell) => paint_reach(pen, layout, lamp, cell)
     :spot(spot) => {
@@ -25,7 +25,10 @@ pub fn paint_target(pen: Pen, layout: Layout, lamp: Lamp, clues: Clues, target: 
       }
 
       for depth in Depth.all { highlight_cell(pen, layout, spot.crossing(depth), color) }
-      paint_ray(pen, layout, lamp, Ray { spot, color, points: layout.ray(spot) }, 1.0)
+
+      // If it's one of a hint's rays, a second line would be counted as another.
+      ray = bright.first_where(it => it.spot == spot) else Ray { spot, color, points: layout.ray(spot) }
+      paint_rays(pen, layout, lamp, [ray], 1.0)
     }
   }
 }
@@ -53,21 +56,35 @@ fn paint_shaft(pen: Pen, layout: Layout, cell: Cell, shadow: Block, color: Str) 
   }
 }
 
-// The rays grow from the lamp as `progress` goes from 0 to 1.
-pub fn paint_hint(pen: Pen, layout: Layout, lamp: Lamp, clues: Clues, hint: Hint, bright: [Ray], progress: F64) {
+// What a hint rests on fades in as `progress` goes from 0 to 1.
+pub fn paint_groundwork(pen: Pen, layout: Layout, lamp: Lamp, hint: Hint, progress: F64) {
   brush.faded(pen, progress, () => {
     for spot in hint.faint_lit { paint_faint_ray(pen, layout, lamp, spot, brush.lit_ray) }
     for spot in hint.faint_dark { paint_faint_ray(pen, layout, lamp, spot, brush.dark_ray) }
     for cell in hint.outlined { paint_proved(pen, layout, cell) }
   })
+}
 
-  for ray in bright { paint_ray(pen, layout, lamp, ray, progress) }
+// The rays grow from the lamp as `progress` goes from 0 to 1.
+pub fn paint_hint(
+  pen: Pen,
+  layout: Layout,
+  lamp: Lamp,
+  clues: Clues,
+  hint: Hint,
+  bright: [Ray],
+  progress: F64,
+) {
   brush.faded(pen, progress, () => {
     for cell in hint.cells_cleared_by_light(clues) {
       highlight_cell(pen, layout, cell, brush.lit_ray)
     }
 
     highlight_cell(pen, layout, hint.cell, "white")
+  })
+
+  paint_rays(pen, layout, lamp, bright, progress)
+  brush.faded(pen, progress, () => {
     plane = layout.pane(hint.cell.depth)
     center = plane.middle_of(hint.cell.column, hint.cell.row)
     radius = plane.down * (ring_radius + 0.6 * (1.0 - progress))
@@ -106,26 +123,33 @@ pub fn paint_question(pen: Pen, layout: Layout, cell: Cell) {
 
 // The bench's wall only shows one lamp's light. So a ray from another position stops at the far
 // pane, and dots lead from there to its spot in that lamp's view.
-fn paint_ray(pen: Pen, layout: Layout, lamp: Lamp, ray: Ray, progress: F64) {
-  Ray { spot, color, points } = ray
-  drawn = first_part(if spot.lamp == lamp { points[..] } else { points[..4] }, progress)
-  brush.line(pen, drawn, "rgb(10 7 16 / 0.55)", 5.0)
-  brush.line(pen, drawn, color, 2.4)
-  for point in drawn { brush.dot(pen, point, 3.6, color) }
-  if progress < 1.0 { return }
+fn paint_rays(pen: Pen, layout: Layout, lamp: Lamp, rays: [Ray], progress: F64) {
+  paths = rays.map(ray => first_part(ray.points[..if ray.spot.lamp == lamp { 5 } else { 4 }], progress))
 
-  block = Block { left: spot.column, top: spot.row, size: 1 }
-  card = layout.view_from(spot.lamp)
-  highlight(pen, card, block, color)
-  if spot.lamp == lamp {
-    highlight(pen, layout.wall, block, color)
-  } else {
-    leader: List<Point> = [points[3], card.middle_of(spot.column, spot.row)]
-    pen.set_line_dash([0.1, 7.0])
-    brush.line(pen, leader, brush.shadow, 4.6)
-    brush.line(pen, leader, color, 2.6)
-    pen.set_line_dash(List<F64>())
+  // All the dots and dark edges go first, so that they cover no ray's color.
+  for i, ray in rays {
+    if progress == 1.0 and ray.spot.lamp != lamp { paint_leader(pen, layout, ray) }
+    brush.line(pen, paths[i], "rgb(10 7 16 / 0.55)", 5.0)
   }
+
+  for i, ray in rays {
+    brush.line(pen, paths[i], ray.color, 2.4)
+    for point in paths[i] { brush.dot(pen, point, 3.6, ray.color) }
+    if progress < 1.0 { continue }
+
+    block = Block { left: ray.spot.column, top: ray.spot.row, size: 1 }
+    highlight(pen, layout.view_from(ray.spot.lamp), block, ray.color)
+    if ray.spot.lamp == lamp { highlight(pen, layout.wall, block, ray.color) }
+  }
+}
+
+fn paint_leader(pen: Pen, layout: Layout, ray: Ray) {
+  spot = ray.spot
+  leader: List<Point> = [ray.points[3], layout.view_from(spot.lamp).middle_of(spot.column, spot.row)]
+  pen.set_line_dash([0.1, 7.0])
+  brush.line(pen, leader, brush.shadow, 4.6)
+  brush.line(pen, leader, ray.color, 2.6)
+  pen.set_line_dash(List<F64>())
 }
 
 // A hint can have dozens of these, so each is just a thread, and a thin outline on its spot.
