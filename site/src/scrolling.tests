@@ -1,10 +1,14 @@
 // Cells count from 1 here, as they do in the page's words.
+import json
 import test_tabs { css, wait }
+import ./paint/layout { playhouse }
 import ./player { Player, open_phone, tap }
 import ./rules/answers { far, middle, near, scene }
 import ./rules/hints { next_hint }
 import ./rules/optics { Cell }
 import ./rules/panes { Panes }
+import ./rules/place { Place }
+import ./rules/record { Record }
 
 with test_tabs
 
@@ -122,4 +126,69 @@ test "a hint in the middle of a press waits for it to end, and gives way to a sc
   player.tab.pointer_up()
   wait(100ms)
   expect if scrolls { scroll_of(player) == 10.0 } else { is_just_above_bar(player, near(2, 2)) }
+}
+
+// The pixels from the window's top down to a play's wall, and from the wall down to the bar.
+fn room_round_wall(player: Player) -> (F64, F64) {
+  (stage, bar) = (player.tab.bounding_box(css("#stage")), player.tab.bounding_box(css("#bar")))
+  corners = playhouse(:tall, player.wall).wall.outline()
+  (stage.y + player.pixel(corners[0]).y, bar.y - stage.y - player.pixel(corners[2]).y)
+}
+
+fn shows_whole_wall(player: Player) -> Bool {
+  (above, below) = room_round_wall(player)
+  above >= 0.0 and below >= 0.0
+}
+
+const curtain_time = 3s
+
+// Saves panes as another tab would.
+fn save_panes(player: Player, place: Place, squares: [Cell]) {
+  var record = json.decode<Record>(player.tab.stored(:local, "record") else "\{}")
+  record.keep_board(place, player.wall, Panes.with_paper(squares))
+  player.tab.store(:local, "record", json.encode(record))
+}
+
+fn open_panes(place: Place, squares: [Cell], width: Int, height: Int) -> Player {
+  player = open_phone("/?play={place.code()}", width, height)
+  player.tab.set_frame_rate(5)
+  save_panes(player, place, squares)
+  player
+}
+
+// Leaves just near (2,2) to place, and shows the hint for that.
+fn almost_solve_first(width: Int, height: Int) -> Player {
+  player = open_panes(:scene(1), [far(6, 1), far(1, 2), far(8, 3), middle(4, 3)], width, height)
+  player.tab.tap("Hint")
+  player
+}
+
+test "a play's wall is scrolled into view on a short phone, and the page can be scrolled back" {
+  (width, height) = each((375, 553), (360, 640))
+  player = almost_solve_first(width, height)
+  expect not shows_whole_wall(player)
+  player.tab.tap("Do it")
+  wait(curtain_time)
+  expect shows_whole_wall(player) and player.tab.is_visible("Next")
+
+  scroll_by(player, 1000.0)
+  scrolled = scroll_of(player)
+  wait(2s)
+  expect scroll_of(player) == scrolled and not shows_whole_wall(player)
+}
+
+test "a play whose wall is in view leaves the page where the hint left it" {
+  player = almost_solve_first(360, 740)
+  scrolled = scroll_of(player)
+  player.tab.tap("Do it")
+  wait(curtain_time)
+  expect scrolled > 0.0 and scroll_of(player) == scrolled and shows_whole_wall(player)
+}
+
+test "a rehearsal's wall is scrolled into view too" {
+  player = open_panes(:workshop(:small), [near(2, 2)], 375, 553)
+  scroll_by(player, 1000.0)
+  player.tab.tap("Rehearse")
+  wait(curtain_time)
+  expect shows_whole_wall(player)
 }
