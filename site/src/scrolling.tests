@@ -192,3 +192,79 @@ test "a rehearsal's wall is scrolled into view too" {
   wait(curtain_time)
   expect shows_whole_wall(player)
 }
+
+const first_answer: List<Cell> = [far(6, 1), far(1, 2), far(8, 3), near(2, 2), middle(4, 3)]
+
+// The wall is under the bar at the top of the smallest window, and above it at the foot of the
+// rest.
+test "however a play begins, the page moves just if its wall is out of view, and only that once" {
+  set_time_limit(3m)
+  way = each("hint", "other tab", "rehearsal", "second rehearsal")
+  (width, height, start) =
+    each((320, 380, 0.0), (375, 553, 0.0), (375, 553, 1000.0), (360, 640, 90.0))
+  is_rehearsal = way.ends_with("rehearsal")
+  place = if is_rehearsal { Place.workshop(:small) } else { Place.scene(1) }
+  player = open_panes(place, first_answer[..4], width, height)
+  if way == "hint" { player.tab.press("h") }
+  if way == "second rehearsal" {
+    for button in ["Rehearse", "Edit"] { player.tab.tap(button) }
+  }
+
+  scroll_by(player, start - scroll_of(player))
+  before = scroll_of(player)
+  match way {
+    "hint" => player.tab.press("h")
+    "other tab" => save_panes(player, place, first_answer)
+    else => player.tab.tap("Rehearse")
+  }
+
+  wait(curtain_time)
+  (above, below) = room_round_wall(player)
+  moved = scroll_of(player) - before
+  expect above >= 0.0 and below >= 0.0
+  expect (moved >= 0.0 or above < 1.0) and (moved <= 0.0 or below < 1.0)
+
+  scroll_by(player, 1000.0)
+  foot = scroll_of(player)
+  if is_rehearsal { player.tab.type("Light", "Sea") }
+  player.tab.tap("Pause")
+  wait(1s)
+  expect scroll_of(player) == foot
+}
+
+test "a play's wall is in view after a tap that solves it, a reload, or a link from another play" {
+  set_time_limit(2m)
+  player = open_panes(:scene(1), first_answer[..4], 375, 553)
+  save_panes(player, :scene(2), scene(2).solution.squares(:small))
+  scroll_by(player, 150.0)
+  tap(player, player.middle_of(first_answer[4]))
+  wait(curtain_time)
+  expect player.tab.is_visible("Next") and shows_whole_wall(player)
+
+  scroll_by(player, 1000.0)
+  player.tab.reload()
+  wait(curtain_time)
+  expect shows_whole_wall(player)
+
+  player.tab.tap("Program")
+  player.tab.tap(css("a[href='?play=2']"))
+  scroll_by(player, 1000.0)
+  player.tab.back()
+  wait(curtain_time)
+  expect player.tab.address() == "/?play=1" and shows_whole_wall(player)
+
+  scroll_by(player, 1000.0)
+  player.tab.forward()
+  wait(curtain_time)
+  expect player.tab.address() == "/?play=2" and shows_whole_wall(player)
+}
+
+test "someone who scrolls away from the wall while the curtains open isn't pulled back" {
+  (width, height) = each((375, 553), (360, 700))
+  player = almost_solve_first(width, height)
+  player.tab.tap("Do it")
+  scroll_by(player, 1000.0)
+  foot = scroll_of(player)
+  wait(curtain_time)
+  expect scroll_of(player) == foot and not shows_whole_wall(player)
+}
