@@ -1,8 +1,8 @@
-// On an upright phone, brings a new hint's ring into view.
+// On an upright phone, brings a new hint's ring or a new play's wall into view.
 import browser
 import page
 import ./game
-import ./paint/layout { Layout }
+import ./paint/layout { Layout, Shape, playhouse }
 import ./paint/rays { ring_span }
 import ./pointer
 
@@ -18,10 +18,26 @@ pub fn show_ring(layout: Layout) {
 
   await next_draw()
   hint = game.hint else return
+  (top, foot) = ring_span(layout, hint.cell)
+  bring_into_view(top, foot)
+}
+
+// This doesn't wait for the curtains, since by then the player may have scrolled for themselves.
+pub fn show_wall(layout: Layout) {
+  if layout.shape != :tall { return }
+
+  // After Back or Forward, the browser puts the scroll back once the page has been drawn.
+  await next_draw()
+  await sleep(0ms)
+  corners = playhouse(layout.shape, game.scene.wall).wall.outline()
+  bring_into_view(corners[0].y, corners[2].y)
+}
+
+// Scrolls just far enough to show this much of the stage, between the window's top and the bar.
+fn bring_into_view(top: F64, foot: F64) {
   stage = page.rect("#stage") else return
   bar = page.rect("#bar") else return
-  scale = stage.width / layout.shape.width
-  (top, foot) = ring_span(layout, hint.cell)
+  scale = stage.width / Shape.tall.width
   above_window = -(stage.y + top * scale)
   under_bar = stage.y + foot * scale - bar.y
 

@@ -207,7 +207,10 @@ test "however a play begins, the page moves just if its wall is out of view, and
   player = open_panes(place, first_answer[..4], width, height)
   if way == "hint" { player.tab.press("h") }
   if way == "second rehearsal" {
-    for button in ["Rehearse", "Edit"] { player.tab.tap(button) }
+    for button in ["Rehearse", "Edit"] {
+      player.tab.tap(button)
+      wait(1s)
+    }
   }
 
   scroll_by(player, start - scroll_of(player))

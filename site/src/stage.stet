@@ -72,6 +72,13 @@ pub view Stage() {
     await scrolling.show_ring(@layout)
   }
 
+  task follow_play {
+    run while show.is_on
+    restart on game.place
+
+    await scrolling.show_wall(@layout)
+  }
+
   <div class="stage {@shape.name}" class.playing={show.is_on}>
     <canvas
       id="stage"
