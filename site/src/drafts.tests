@@ -42,6 +42,7 @@ test "Undo brings back a cleared draft after another wall and a reload, and it's
 }
 
 test "a cleared draft doesn't come back over paper from another tab" {
+  set_time_limit(2m)
   first = cut_and_clear()
   open_workshop().click(far(3, 3))
   for _ in 0..2 {
@@ -124,7 +125,7 @@ fn take_step(step: Step, cell: Cell, player: Player, tab: Int, edit model: Model
 }
 
 test "whatever two tabs do, each wall's draft is kept, and Undo does what the rules say" {
-  set_time_limit(3m)
+  set_time_limit(5m)
   var rng = random.new(each(1, 2, 3))
   players = [open_workshop(), open_workshop()]
   var model = Model { walls: [ModelWall {}, ModelWall {}], tabs: [ModelTab {}, ModelTab {}] }

@@ -43,6 +43,9 @@ var gesture: Gesture? = none
 var history = undo.History<Panes>.new()
 var request: Request? = none
 
+// In the workshop, what the last move cleared away. It's saved, so that Undo outlasts the history.
+var cleared_draft: Panes? = none
+
 // This changes just when help appears afresh. The hint itself doesn't tell that: it's the same if
 // a question is repeated, and it goes and comes back when a touch on a pane turns into a scroll.
 pub var request_count = 0
@@ -99,13 +102,18 @@ pub fn open(next: Place) {
 fn restore_board() {
   @board = @record.board(@place, @scene.wall)
   @gesture = none
+  @cleared_draft = @record.cleared_draft(@place, @scene.wall)
   @history.clear()
+  if @cleared_draft is some(draft) { @history.record(draft) }
   dismiss_hint()
 }
 
 // Another tab has saved. If it changed these panes, Undo mustn't erase its work.
 fn catch_up() {
-  if @record.board(@place, @scene.wall) != @settled_board { restore_board() }
+  if @record.board(@place, @scene.wall) != @settled_board
+      or @record.cleared_draft(@place, @scene.wall) != @cleared_draft {
+    restore_board()
+  }
 }
 
 // Every move begins here, so that it builds on a save that this tab hasn't heard of yet.
@@ -116,14 +124,15 @@ fn begin_move() {
   @saved.read_again()
 }
 
-// Every move ends here.
-fn finish_move() {
+// Every move ends here. If it cleared the panes, `swept` has what was on them.
+fn finish_move(swept: Panes? = none) {
   dismiss_hint()
+  @cleared_draft = if @is_workshop { swept } else { none }
 
   // The closure may run again later, so it can't read the vars.
-  (played, wall, panes, is_done) = (@place, @scene.wall, @board, @is_solved)
+  (played, wall, panes, cleared, is_done) = (@place, @scene.wall, @board, @cleared_draft, @is_solved)
   @saved.change(it => {
-    it.keep_board(played, wall, panes)
+    it.keep_board(played, wall, panes, cleared: cleared)
     if is_done { it.mark_solved(played) }
   })
 }
@@ -177,7 +186,10 @@ pub fn undo_move() {
 
 pub fn redo_move() {
   begin_move()
-  if @can_redo and @history.redo(edit @board) { finish_move() }
+  before = copy @board
+  if @can_redo and @history.redo(edit @board) {
+    finish_move(swept: if @board == Panes() { before } else { none })
+  }
 }
 
 // The first call shows a hint, and the second does what it says.
@@ -211,7 +223,11 @@ pub fn dismiss_hint() { @request = none }
 
 pub fn start_over() {
   begin_move()
-  @history.change(edit @board, it => it = Panes())
+
+  // Another tab may have cleared them already, and its draft has to stay within reach.
+  if @board == Panes() { return }
+  before = replace(edit @board, Panes())
+  @history.record(before)
   @pointed = none
-  finish_move()
+  finish_move(swept: before)
 }

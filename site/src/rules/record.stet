@@ -12,8 +12,9 @@ import ./setter { trimmed }
 // There's no end to improvised and shared puzzles, so only this many are kept.
 const most_extra_boards = 30
 
-// `marks` has a letter for each of the wall's cells.
-pub data SavedBoard { code: Text, marks: Text }
+// `marks` has a letter for each of the wall's cells. If a draft's last move was to clear it,
+// `cleared` has the marks from before that.
+pub data SavedBoard { code: Text, marks: Text, cleared: Text? = none }
 
 // The least recently played board comes first.
 pub data Record { boards: List<SavedBoard> = [], solved: List<Int> = [] }
@@ -36,17 +37,32 @@ pub fn Record.board(self, place: Place, wall: Wall) -> Panes {
   claim result.is_within(wall)
 
   saved = @boards.first_where(it => it.code == place.code()) else return Panes()
-  saved.panes(wall)
+  panes_from(saved.marks, wall)
 }
 
-fn SavedBoard.panes(self, wall: Wall) -> Panes {
+// The draft that was cleared from these panes, if they've stayed empty since.
+pub fn Record.cleared_draft(self, place: Place, wall: Wall) -> Panes? {
+  // However the record was damaged, bringing it back replaces no paper, and puts none off the
+  // panes.
+  claim if result is some(draft) { @board(place, wall) == Panes() and draft.is_within(wall) }
+
+  saved = try @boards.first_where(it => it.code == place.code())
+  if panes_from(saved.marks, wall) != Panes() { return none }
+  panes_from(try saved.cleared, wall)
+}
+
+fn marks_of(board: Panes, wall: Wall) -> Text {
+  wall.cells().map(cell => letter(board.at(cell))).join("")
+}
+
+fn panes_from(marks: Str, wall: Wall) -> Panes {
   claim result.is_within(wall)
 
   var board = Panes()
   cells = wall.cells()
-  if @marks.size != cells.size { return board }
+  if marks.size != cells.size { return board }
   for i, cell in cells {
-    board.set(cell, Mark.all.first_where(mark => letter(mark)[0] == @marks[i]) else :blank)
+    board.set(cell, Mark.all.first_where(mark => letter(mark)[0] == marks[i]) else :blank)
   }
 
   board
@@ -56,11 +72,17 @@ fn SavedBoard.panes(self, wall: Wall) -> Panes {
 spec fn is_unfinished(saved: SavedBoard) -> Bool {
   place = Place.from_code(saved.code) else return false
   scene = place.staging()
-  board = saved.panes(scene.wall)
+  board = panes_from(saved.marks, scene.wall)
   board != Panes() and not scene.puzzle().clues.fit(board)
 }
 
-pub fn Record.keep_board(edit self, place: Place, wall: Wall, board: Panes) {
+pub fn Record.keep_board(
+  edit self,
+  place: Place,
+  wall: Wall,
+  board: Panes,
+  cleared: Panes? = none,
+) {
   // The puzzle that's being played never goes.
   claim @boards.last() is some(latest) and latest.code == place.code()
 
@@ -79,7 +101,8 @@ pub fn Record.keep_board(edit self, place: Place, wall: Wall, board: Panes) {
   @boards.retain(it => it.code != code)
   @boards.push(SavedBoard {
     code,
-    marks: wall.cells().map(cell => letter(board.at(cell))).join(""),
+    marks: marks_of(board, wall),
+    cleared: cleared.map(draft => marks_of(draft, wall)),
   })
 
   if @boards.count(is_extra) <= most_extra_boards { return }
@@ -109,7 +132,7 @@ fn is_solved_or_blank(saved: SavedBoard) -> Bool {
 
   place = Place.from_code(saved.code) else return true
   scene = place.staging()
-  board = saved.panes(scene.wall)
+  board = panes_from(saved.marks, scene.wall)
   if board == Panes() { return true }
   answer = trimmed(scene.panes, scene.wall)
   is_solved = scene.wall.cells().all(cell => board.has_paper(cell) == answer.has_paper(cell))
