@@ -203,3 +203,15 @@ test "Share warns if a Gentle or Tricky puzzle would take counting" {
   expect maker.tab.address() == "/?play=cut-small-gentle-sway-dusk-720040088861000000"
   expect maker.tab.texts(css("h2")) == ["Cut by Hand Gentle, takes counting"]
 }
+
+test "Share still has the level that was tried, after Back and a reload" {
+  maker = Player { tab: open_tab("/?play=workshop-small") }
+  for cell in [near(1, 0), middle(3, 2), far(0, 5)] { maker.click(cell) }
+  maker.tab.click("Share")
+  expect maker.tab.value("Level") == "tricky"
+  maker.tab.type("Level", "Fiendish")
+  maker.tab.click("Try it")
+  maker.tab.back()
+  maker.tab.reload()
+  expect shared_link(maker).ends_with("?play=cut-small-fiendish-sway-dusk-020020000000008000")
+}
