@@ -1,5 +1,6 @@
-import test_tabs { css, open_tab, wait }
+import test_tabs { css, open_blank_tab, open_tab, wait }
 import ./player { Player, far, middle, near }
+import ./rules/optics { Wall }
 import ./rules/scenes { Gel }
 
 with test_tabs
@@ -214,4 +215,45 @@ test "Share still has the level that was tried, after Back and a reload" {
   maker.tab.back()
   maker.tab.reload()
   expect shared_link(maker).ends_with("?play=cut-small-fiendish-sway-dusk-020020000000008000")
+}
+
+fn choose_level(maker: Player, level: Str) {
+  maker.tab.click("Share")
+  maker.tab.type("Level", level)
+  maker.tab.click("Close")
+}
+
+// These are all the choices that a link holds, and none may undo another.
+test "the level, the motion and the light are all kept, for every wall and in every tab" {
+  set_time_limit(3m)
+  is_level_first = each(false, true)
+  (other, maker) = (Player { tab: open_tab("/?play=workshop-small") }, cut_draft())
+  if is_level_first { choose_level(maker, "Gentle") }
+  maker.tab.click("Rehearse")
+  maker.tab.type("Motion", "Fall")
+  maker.tab.type("Light", "Ember")
+  if not is_level_first { choose_level(maker, "Gentle") }
+  expect shared_link(maker).contains("cut-small-gentle-fall-ember-")
+  maker.tab.close()
+  expect shared_link(other).contains("cut-small-gentle-fall-ember-")
+  for wall in Wall.all {
+    other.tab.visit("/?play=workshop-{wall.name}")
+    Player { ..other, wall }.click(near(1, 1))
+    expect shared_link(other).contains("cut-{wall.name}-gentle-fall-ember-")
+  }
+}
+
+test "a save from before levels were kept still has its motion and light, and is Tricky" {
+  maker = Player { tab: open_blank_tab() }
+  maker.tab.store(:local, "rehearsal", `{"motion":"rise","gel":"sea"}`)
+  maker.tab.visit("/?play=workshop-small")
+  maker.click(near(1, 0))
+  expect shared_link(maker).contains("cut-small-tricky-rise-sea-")
+}
+
+test "a level that's chosen while storage is full is kept for the visit" {
+  maker = cut_draft()
+  maker.tab.set_storage_full(true)
+  choose_level(maker, "Fiendish")
+  expect shared_link(maker).contains("cut-small-fiendish-")
 }
