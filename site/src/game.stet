@@ -12,7 +12,7 @@ import ./rules/puzzle { Puzzle }
 import ./rules/questions { Reply, reply_to }
 import ./rules/record { Record, Rehearsal }
 import ./rules/scenes { Gel, Scene }
-import ./rules/setter { trimmed }
+import ./rules/setter { Level, trimmed }
 
 // A stroke that's under way, and the panes as it found them.
 data Gesture { stroke: Stroke, before: Panes }
@@ -30,6 +30,8 @@ pub live scene = if @place is :workshop(_) {
 } else {
   @place.staging()
 }
+
+pub live share_level = @rehearsal.value.level
 
 // There's no puzzle in the workshop, where the wall shows whatever the panes cast.
 live puzzle: Puzzle? = if @place is :workshop(_) { none } else { @scene.puzzle() }
@@ -141,6 +143,7 @@ pub fn choose_tool(chosen: Tool) { @tool = chosen }
 pub fn rehearse(is_on: Bool) { @is_rehearsing = is_on }
 pub fn choose_motion(motion: Motion) { @rehearsal.change(it => it.motion = motion) }
 pub fn choose_gel(gel: Gel) { @rehearsal.change(it => it.gel = gel) }
+pub fn choose_level(level: Level) { @rehearsal.change(it => it.level = level) }
 
 pub fn move_lamp(to: Lamp) {
   @lamp = to

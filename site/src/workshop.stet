@@ -73,7 +73,7 @@ view RehearsalTools() {
 }
 
 view Share(on.close) {
-  var level = Level.tricky
+  live level = game.share_level
   live design = Design.cut(game.scene.wall, @level, game.scene.motion, game.scene.gel, game.cast)
   live warns_of_counting =
     @design is some(design) and @level.understates(Place.shared(design).staging().puzzle())
@@ -84,7 +84,7 @@ view Share(on.close) {
     </p>
     <label>
       "Level"
-      <select value={edit @level}>
+      <select value={@level} on.change={game.choose_level(value)}>
         for choice in Level.all { <option value={choice.name}>{choice.label}</option> }
       </select>
     </label>

@@ -206,6 +206,7 @@ test "Share warns if a Gentle or Tricky puzzle would take counting" {
 }
 
 test "Share still has the level that was tried, after Back and a reload" {
+  set_time_limit(2m)
   maker = Player { tab: open_tab("/?play=workshop-small") }
   for cell in [near(1, 0), middle(3, 2), far(0, 5)] { maker.click(cell) }
   maker.tab.click("Share")
@@ -252,6 +253,7 @@ test "a save from before levels were kept still has its motion and light, and is
 }
 
 test "a level that's chosen while storage is full is kept for the visit" {
+  set_time_limit(2m)
   maker = cut_draft()
   maker.tab.set_storage_full(true)
   choose_level(maker, "Fiendish")

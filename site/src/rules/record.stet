@@ -7,7 +7,7 @@ import ./panes { Mark, Panes }
 import ./place { Place, SceneNumber }
 import ./puzzle { only_answer_fits }
 import ./scenes { Gel, scenes }
-import ./setter { trimmed }
+import ./setter { Level, trimmed }
 
 // There's no end to improvised and shared puzzles, so only this many are kept.
 const most_extra_boards = 30
@@ -19,8 +19,8 @@ pub data SavedBoard { code: Text, marks: Text, cleared: Text? = none }
 // The least recently played board comes first.
 pub data Record { boards: List<SavedBoard> = [], solved: List<Int> = [] }
 
-// The motion and the light that were last chosen in the workshop, for drafts of every size.
-pub data Rehearsal { motion: Motion = :sway, gel: Gel = :dusk }
+// The motion, the light and the level that were last chosen in the workshop, for drafts of every size.
+pub data Rehearsal { motion: Motion = :sway, gel: Gel = :dusk, level: Level = :tricky }
 
 pub SavedBoard is Json
 pub Record is Json
