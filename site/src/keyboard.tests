@@ -85,3 +85,23 @@ test "holding any other key does just what pressing it does" {
 
   expect screens[0] == screens[1]
 }
+
+fn cursor_of(player: Player) -> Text { player.tab.texts(css("#pointed")).join("") }
+
+// The cursor is on far (7,4), counting from 1.
+fn open_at_far_cell() -> Player {
+  player = Player { tab: open_tab("/?play=1") }
+  player.tab.focus(css("#stage"))
+  press_all(player, "right " + "right ".repeat(15) + "down down down")
+  expect cursor_of(player) == "Far pane, column 7, row 4: empty."
+  player
+}
+
+test "after a hint, taken or not, the next arrow goes on from where the cursor was" {
+  player = open_at_far_cell()
+  press_all(player, "h escape right")
+  expect cursor_of(player) == "Far pane, column 8, row 4: empty."
+  press_all(player, "h h left")
+  expect player.tallies() == ["1 of 1", "0 of 1", "0 of 3"]
+  expect cursor_of(player).starts_with("Far pane, column 7, row 4:")
+}
