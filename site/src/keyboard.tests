@@ -105,3 +105,45 @@ test "after a hint, taken or not, the next arrow goes on from where the cursor w
   expect player.tallies() == ["1 of 1", "0 of 1", "0 of 3"]
   expect cursor_of(player).starts_with("Far pane, column 7, row 4:")
 }
+
+test "no kind of help changes where the next arrow goes, from a pane or from the wall" {
+  set_time_limit(2m)
+  help = each("h", "h escape h", "h h h h", "h h ctrl+z", "a h", "a h h", "h 3")
+  player = open_at_far_cell()
+  press_all(player, "{help} escape up")
+  expect cursor_of(player).starts_with("Far pane, column 7, row 3:")
+  press_all(player, "right right right {help} escape down")
+  expect cursor_of(player).contains("lamp, column 2, row 4:")
+}
+
+test "Space, Enter, X and A do nothing while a hint has hidden the cursor" {
+  player = open_at_far_cell()
+  press_all(player, "h escape")
+  before = player.tab.screen()
+  for key in ["space", "enter", "x", "a"] {
+    player.tab.press(key)
+    expect player.tab.screen() == before and player.tab.is_disabled("Undo")
+  }
+}
+
+test "a hidden cursor waits while the mouse leaves the stage, but not for another puzzle" {
+  player = Player { tab: open_tab("/?play=1") }
+  player.point_at(player.middle_of(far(6, 3)))
+  player.tab.press_in(css("#stage"), "h")
+  player.tab.hover(css("h1"))
+  press_all(player, "escape right")
+  expect cursor_of(player) == "Far pane, column 8, row 4: empty."
+
+  player.tab.press("h")
+  player.tab.click("Program")
+  player.tab.click(css("a[href='?play=2']"))
+  player.tab.press_in(css("#stage"), "right")
+  expect cursor_of(player) == "Near pane, column 1, row 1: empty."
+}
+
+test "H keeps the cursor's place in the workshop too, where it gives no hint" {
+  player = Player { tab: open_tab("/?play=workshop-small") }
+  player.tab.focus(css("#stage"))
+  press_all(player, "right right right right h right space")
+  expect player.tallies() == ["0", "1", "0"]
+}
