@@ -48,6 +48,10 @@ var request: Request? = none
 // In the workshop, what the last move cleared away. It's saved, so that Undo outlasts the history.
 var cleared_draft: Panes? = none
 
+// Hint stops pointing, to leave the stage to its rays. The arrow keys still go on from this place.
+var hidden_cursor: Target? = none
+pub live cursor = @pointed else @hidden_cursor
+
 // This changes just when help appears afresh. The hint itself doesn't tell that: it's the same if
 // a question is repeated, and it goes and comes back when a touch on a pane turns into a scroll.
 pub var request_count = 0
@@ -97,7 +101,7 @@ pub fn open(next: Place) {
   @place = next
   @is_rehearsing = false
   @lamp = :center
-  @pointed = none
+  reset_cursor()
   restore_board()
 }
 
@@ -150,7 +154,17 @@ pub fn move_lamp(to: Lamp) {
   if @pointed is some(:spot(spot)) { @pointed = :spot(Spot { ..spot, lamp: to }) }
 }
 
-pub fn point_at(target: Target?) { @pointed = target }
+pub fn point_at(target: Target?) {
+  @pointed = target
+
+  // A hint's words can push the stage out from under the mouse, which mustn't lose the place.
+  if target is not none { @hidden_cursor = none }
+}
+
+fn reset_cursor() {
+  @pointed = none
+  @hidden_cursor = none
+}
 
 pub fn begin_stroke(target: Target, used: Tool) {
   begin_move()
@@ -206,6 +220,7 @@ pub fn take_hint() {
     return
   }
 
+  @hidden_cursor = @cursor
   @pointed = none
   show_help(:next_step)
 }
@@ -231,6 +246,6 @@ pub fn start_over() {
   if @board == Panes() { return }
   before = replace(edit @board, Panes())
   @history.record(before)
-  @pointed = none
+  reset_cursor()
   finish_move(swept: before)
 }

@@ -54,7 +54,7 @@ fn step(by: Offset) {
   if show.is_on {
     show.carry_lamp(Offset { x: show.lamp.x + by.x, y: show.lamp.y + by.y })
   } else {
-    game.point_at(cursor.moved(game.pointed, by, game.scene.wall, game.lamp))
+    game.point_at(cursor.moved(game.cursor, by, game.scene.wall, game.lamp))
   }
 }
 
