@@ -157,3 +157,12 @@ test "the hint for a 35th far square leaves the other 34 in plain sight, and cha
   expected.set(far(4, 0), :clear)
   expect saved_night_watch(player) == expected
 }
+
+test "pointing at a hint's own spot draws no second line beside its lane" {
+  player = Player { tab: open_tab("/") }
+  player.tab.click("Hint")
+  wait(1s)
+  beside = ray_color(player, :center, 4, 3)
+  player.point_at(player.layout().view_from(:center).middle_of(4, 3))
+  expect beside != gold and ray_color(player, :center, 4, 3) == beside
+}
