@@ -136,7 +136,8 @@ fn finish_move(swept: Panes? = none) {
   @cleared_draft = if @is_workshop { swept } else { none }
 
   // The closure may run again later, so it can't read the vars.
-  (played, wall, panes, cleared, is_done) = (@place, @scene.wall, @board, @cleared_draft, @is_solved)
+  (played, wall, panes, cleared, is_done) =
+    (@place, @scene.wall, @board, @cleared_draft, @is_solved)
   @saved.change(it => {
     it.keep_board(played, wall, panes, cleared: cleared)
     if is_done { it.mark_solved(played) }

@@ -75,7 +75,10 @@ fn paint_rays(pen: Pen, picture: Picture) {
     brush.faded(pen, opacity, () => rays.paint_target(pen, layout, lamp, clues, target, bright))
   }
 
-  if picture.hint is some(hint) { rays.paint_hint(pen, layout, lamp, clues, hint, bright, progress) }
+  if picture.hint is some(hint) {
+    rays.paint_hint(pen, layout, lamp, clues, hint, bright, progress)
+  }
+
   if picture.unanswered is some(cell) { rays.paint_question(pen, layout, cell) }
 }
 

@@ -14,7 +14,14 @@ import ./plane { Plane, Point }
 const ring_radius = 0.8
 const ring_width = 4.5
 
-pub fn paint_target(pen: Pen, layout: Layout, lamp: Lamp, clues: Clues, target: Target, bright: [Ray]) {
+pub fn paint_target(
+  pen: Pen,
+  layout: Layout,
+  lamp: Lamp,
+  clues: Clues,
+  target: Target,
+  bright: [Ray],
+) {
   match target {
     :cell(cell) => paint_reach(pen, layout, lamp, cell)
     :spot(spot) => {
@@ -27,7 +34,8 @@ pub fn paint_target(pen: Pen, layout: Layout, lamp: Lamp, clues: Clues, target: 
       for depth in Depth.all { highlight_cell(pen, layout, spot.crossing(depth), color) }
 
       // If it's one of a hint's rays, a second line would be counted as another.
-      ray = bright.first_where(it => it.spot == spot) else Ray { spot, color, points: layout.ray(spot) }
+      ray = bright.first_where(it => it.spot == spot)
+        else Ray { spot, color, points: layout.ray(spot) }
       paint_rays(pen, layout, lamp, [ray], 1.0)
     }
   }
@@ -124,9 +132,10 @@ pub fn paint_question(pen: Pen, layout: Layout, cell: Cell) {
 // The bench's wall only shows one lamp's light. So a ray from another position stops at the far
 // pane, and dots lead from there to its spot in that lamp's view.
 fn paint_rays(pen: Pen, layout: Layout, lamp: Lamp, rays: [Ray], progress: F64) {
-  paths = rays.map(ray => first_part(ray.points[..if ray.spot.lamp == lamp { 5 } else { 4 }], progress))
+  paths =
+    rays.map(ray => first_part(ray.points[..if ray.spot.lamp == lamp { 5 } else { 4 }], progress))
 
-  // All the dots and dark edges go first, so that they cover no ray's color.
+  // The leaders and the dark edges all go first, so that they cover no ray's color.
   for i, ray in rays {
     if progress == 1.0 and ray.spot.lamp != lamp { paint_leader(pen, layout, ray) }
     brush.line(pen, paths[i], "rgb(10 7 16 / 0.55)", 5.0)
@@ -145,7 +154,10 @@ fn paint_rays(pen: Pen, layout: Layout, lamp: Lamp, rays: [Ray], progress: F64) 
 
 fn paint_leader(pen: Pen, layout: Layout, ray: Ray) {
   spot = ray.spot
-  leader: List<Point> = [ray.points[3], layout.view_from(spot.lamp).middle_of(spot.column, spot.row)]
+  leader: List<Point> = [
+    ray.points[3],
+    layout.view_from(spot.lamp).middle_of(spot.column, spot.row),
+  ]
   pen.set_line_dash([0.1, 7.0])
   brush.line(pen, leader, brush.shadow, 4.6)
   brush.line(pen, leader, ray.color, 2.6)

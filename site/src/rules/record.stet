@@ -19,7 +19,8 @@ pub data SavedBoard { code: Text, marks: Text, cleared: Text? = none }
 // The least recently played board comes first.
 pub data Record { boards: List<SavedBoard> = [], solved: List<Int> = [] }
 
-// The motion, the light and the level that were last chosen in the workshop, for drafts of every size.
+// The motion, the light and the level that were last chosen in the workshop, for drafts of every
+// size.
 pub data Rehearsal { motion: Motion = :sway, gel: Gel = :dusk, level: Level = :tricky }
 
 pub SavedBoard is Json
