@@ -1,10 +1,11 @@
 import json
 import test_tabs { BrowserTab, css, open_tab, wait }
 import ./paint/plane { Point }
-import ./player { Player, far, middle, near, open_phone, tap }
+import ./player { Player, open_phone, tap }
 import ./rules/answers { marked, scene }
+import ./rules/examples { far, middle, near, spot_at }
 import ./rules/hints { answer_for }
-import ./rules/optics { Depth, Lamp, Spot }
+import ./rules/optics { Depth, Lamp }
 import ./rules/record { Record }
 
 with test_tabs
@@ -17,12 +18,12 @@ test "the page opens on the first scene" {
 
 test "a puzzle can be solved on a phone, where a tap on a view only moves the lamp" {
   player = open_phone("/")
-  tap(player, player.layout().view_from(:right).middle_of(3, 1))
+  tap(player, player.in_view(spot_at(:right, 4, 2)))
   expect player.tab.texts(css(".lamp[aria-pressed=true]")) == ["Right lamp"]
   expect player.tab.is_disabled("Undo")
   expect player.read_wall(player.layout().wall)[0] == ".....o??"
 
-  for cell in [near(1, 1), middle(3, 2), far(5, 0), far(0, 1), far(7, 2)] {
+  for cell in [near(2, 2), middle(4, 3), far(6, 1), far(1, 2), far(8, 3)] {
     tap(player, player.middle_of(cell))
   }
 
@@ -84,7 +85,7 @@ test "every screen fits on the side of any phone" {
   expect_to_fit(tab, width, height)
 
   tab.visit("/?play=1")
-  for cell in [near(1, 1), middle(3, 2), far(5, 0), far(0, 1), far(7, 2)] {
+  for cell in [near(2, 2), middle(4, 3), far(6, 1), far(1, 2), far(8, 3)] {
     tap(player, player.middle_of(cell))
   }
 
@@ -92,7 +93,7 @@ test "every screen fits on the side of any phone" {
   expect_to_fit(tab, width, height)
 
   tab.visit("/?play=workshop-small")
-  tap(player, player.middle_of(far(0, 0)))
+  tap(player, player.middle_of(far(1, 1)))
   expect_to_fit(tab, width, height)
   tab.tap("Rehearse")
   expect_to_fit(tab, width, height)
@@ -171,7 +172,7 @@ test "on a phone's side, a gold ray shows beside a blue one in the same row" {
   player.tab.tap("Hint")
   wait(1s)
   for (lamp, color) in [(Lamp.left, "#6ec1ff"), (Lamp.center, "#ffae2e")] {
-    points = player.layout().ray(Spot { lamp, column: 5, row: 4 })
+    points = player.layout().ray(spot_at(lamp, 6, 5))
     expect player.color_at(points[2].toward(points[3], 0.5)) == color
   }
 }
@@ -179,7 +180,7 @@ test "on a phone's side, a gold ray shows beside a blue one in the same row" {
 test "on a phone's side, where nothing scrolls, a drag down a pane lays paper" {
   player = open_phone("/", 844, 390)
   (from, to) =
-    (player.pixel(player.middle_of(far(2, 0))), player.pixel(player.middle_of(far(2, 4))))
+    (player.pixel(player.middle_of(far(3, 1))), player.pixel(player.middle_of(far(3, 5))))
   player.tab.finger_down(css("#stage"), from.x, from.y)
   player.tab.finger_move(css("#stage"), to.x, to.y)
   player.tab.finger_up()
@@ -188,7 +189,7 @@ test "on a phone's side, where nothing scrolls, a drag down a pane lays paper" {
 
 test "on a narrow phone, Redo brings back a move that was undone" {
   player = open_phone("/", 360, 740)
-  tap(player, player.middle_of(far(2, 2)))
+  tap(player, player.middle_of(far(3, 3)))
   player.tab.tap("Undo")
   expect player.tallies()[2] == "0 of 3" and player.tab.is_visible("Redo")
   player.tab.tap("Redo")
@@ -225,7 +226,7 @@ test "on a phone, every tool and all of a question's words are in the window" {
   expect_in_window(tab, ".tools button", width, height)
   expect not tools.any(name => tab.overflows_horizontally(name))
   tab.tap("Ask")
-  tap(player, player.middle_of(far(0, 2)))
+  tap(player, player.middle_of(far(1, 3)))
   expect player.status().starts_with("8 squares are missing")
   wait(1s)
   expect_in_window(tab, ".hint, .tools button", width, height)
@@ -235,7 +236,7 @@ test "on a phone, every tool and all of a question's words are in the window" {
 // The next step for scene 11's first far cell then takes counting, has been ruled out, and has a
 // square on each cell of its gold ray.
 fn wordiest_record() -> Record {
-  step = answer_for(middle(4, 0), scene(11))
+  step = answer_for(middle(5, 1), scene(11))
   on_gold_ray = Depth.all.map(depth => step.lit[0].crossing(depth))
   found = scene(11).steps.filter_map(it => it.square())[..9]
   var record = Record {}
@@ -260,7 +261,7 @@ test "the longest words for any scene's question fit on any phone" {
   tab.store(:local, "record", json.encode(wordiest_record()))
   tab.visit("/?play=11")
   tab.tap("Ask")
-  tap(player, player.middle_of(far(0, 0)))
+  tap(player, player.middle_of(far(1, 1)))
   expect player.status().char_count() > 400
   expect player.status().ends_with("your near, middle and far squares have to go.")
   wait(1s)

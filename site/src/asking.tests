@@ -1,10 +1,11 @@
-// Asks about cells on the page. Cells count from 1 here, as they do in the page's words.
+// Asks about cells on the page.
 import json
 import test_tabs { css, open_blank_tab, open_tab, wait }
 import ./paint/plane { Point }
 import ./player { Player }
-import ./rules/answers { far, marked, middle, near }
-import ./rules/optics { Cell, Lamp, Spot }
+import ./rules/answers { marked }
+import ./rules/examples { far, middle, near, spot_at }
+import ./rules/optics { Cell }
 import ./rules/panes { Panes }
 import ./rules/record { Record }
 import ./rules/scenes { scenes }
@@ -55,7 +56,7 @@ test "a cell that two rays settle is answered at once, and asking isn't a move" 
   settle(player)
   expect player.status().ends_with("So the ringed far cell holds paper.")
   expect is_ringed(player, far(8, 9)) and not has_question_mark(player, far(8, 9))
-  points = player.layout().ray(Spot { lamp: :right, column: 7, row: 8 })
+  points = player.layout().ray(spot_at(:right, 8, 9))
   expect player.color_at(points[3].toward(points[4], 0.5)) == "#6ec1ff"
   expect player.tab.is_disabled("Undo") and player.tab.stored(:local, "record") is none
 
@@ -209,7 +210,7 @@ test "with the Ask tool, a press or Space asks about a cell, and a drag about it
   player.point_at(player.middle_of(far(1, 3)))
   player.tab.pointer_down()
   player.point_at(player.middle_of(far(8, 2)))
-  player.point_at(player.layout().wall.middle_of(0, 0))
+  player.point_at(player.on_wall(1, 1))
   player.tab.pointer_up()
   expect player.status().starts_with("8 squares are missing")
     and has_question_mark(player, far(1, 3))
@@ -224,7 +225,7 @@ test "with the Ask tool, a press or Space asks about a cell, and a drag about it
 test "with the Ask tool, the wall and the right button still rule cells out" {
   player = open_scene(1)
   player.tab.click("Ask")
-  player.click_at(player.layout().view_from(:right).middle_of(3, 1))
+  player.click_at(player.in_view(spot_at(:right, 4, 2)))
   player.point_at(player.middle_of(near(1, 1)))
   player.tab.right_click(css("#stage"))
   expect saved(player, 1) == marked([], [near(3, 1), middle(3, 1), far(4, 2), near(1, 1)])

@@ -1,10 +1,10 @@
-// Reads a hint's bright rays from the canvas. Cells count from 1 here, as in the page's words.
+// Reads a hint's bright rays from the canvas.
 import json
 import test_tabs { wait }
 import ./paint/lanes { Ray, bright_rays, marks_along }
-import ./paint/plane { Point }
 import ./player { Player, open_phone, tap }
-import ./rules/answers { far, scene }
+import ./rules/answers { scene }
+import ./rules/examples { far }
 import ./rules/hints { next_hint }
 import ./rules/optics { Depth, Lamp, Spot }
 import ./rules/panes { Panes }

@@ -1,7 +1,8 @@
 import json
 import test_tabs { css, open_tab, wait }
 import ./paint/lanes { bright_rays }
-import ./player { Player, far, middle, near }
+import ./player { Player }
+import ./rules/examples { far, middle, near, spot_at }
 import ./rules/hints { next_hint }
 import ./rules/optics { Lamp, Spot }
 import ./rules/panes { Panes }
@@ -14,8 +15,8 @@ const blue = "#6ec1ff"
 const gold = "#ffae2e"
 
 // The color of a spot's ray, in the gap between the near and middle panes.
-fn ray_color(player: Player, lamp: Lamp, column: Int, row: Int) -> Text {
-  points = player.layout().ray(Spot { lamp, column, row })
+fn ray_color(player: Player, spot: Spot) -> Text {
+  points = player.layout().ray(spot)
   player.color_at((points[1] + points[2]) / 2.0)
 }
 
@@ -28,17 +29,18 @@ fn lane_color(player: Player, scene: Int, spot: Spot) -> Text {
 
 test "pointing at a spot draws its ray, and says what it shows" {
   player = Player { tab: open_tab("/") }
-  player.point_at(player.layout().view_from(:right).middle_of(5, 0))
+  player.point_at(player.in_view(spot_at(:right, 6, 1)))
   expect player.tab.texts(css("#pointed"))
     == ["Right lamp, column 6, row 1: dark, so there's paper on its ray."]
-  expect ray_color(player, :right, 5, 0) == blue
-  player.point_at(player.layout().wall.middle_of(2, 5))
-  expect ray_color(player, :right, 2, 5) == gold and ray_color(player, :right, 5, 0) != blue
+  expect ray_color(player, spot_at(:right, 6, 1)) == blue
+  player.point_at(player.on_wall(3, 6))
+  expect ray_color(player, spot_at(:right, 3, 6)) == gold
+    and ray_color(player, spot_at(:right, 6, 1)) != blue
 }
 
 test "pointing at a cell outlines its shadow under each lamp" {
   player = Player { tab: open_tab("/") }
-  player.point_at(player.middle_of(near(1, 0)))
+  player.point_at(player.middle_of(near(2, 1)))
   for (lamp, right_edge) in [(Lamp.left, 6.0), (Lamp.center, 4.0), (Lamp.right, 2.0)] {
     expect player.color_at(player.layout().view_from(lamp).at(right_edge, 1.5)) == "#ff8fb1"
   }
@@ -52,16 +54,16 @@ test "a hint draws its rays, and changes nothing until it's taken" {
     == "Something stops the blue ray, since its spot is dark. "
       + "The gold rays clear its middle and far cells. So the ringed near cell holds paper."
   expect player.tab.texts(css(".lamp[aria-pressed=true]")) == ["Left lamp"]
-  expect ray_color(player, :left, 4, 3) == blue
-  expect ray_color(player, :left, 4, 2) == gold
-  expect lane_color(player, 1, Spot { lamp: :center, column: 4, row: 3 }) == gold
+  expect ray_color(player, spot_at(:left, 5, 4)) == blue
+  expect ray_color(player, spot_at(:left, 5, 3)) == gold
+  expect lane_color(player, 1, spot_at(:center, 5, 4)) == gold
   expect player.color_at(player.layout().view_from(:center).at(4.5, 4.0)) == gold
   expect player.color_at(player.layout().pane(:near).at(1.5, 2.0)) == "#ffffff"
   expect player.tallies() == ["0 of 1", "0 of 1", "0 of 3"]
 
   player.tab.click("Do it")
-  expect player.color_at(player.middle_of(near(1, 1))) == "#ff8fb1"
-  expect ray_color(player, :left, 4, 3) != blue
+  expect player.color_at(player.middle_of(near(2, 2))) == "#ff8fb1"
+  expect ray_color(player, spot_at(:left, 5, 4)) != blue
   player.tab.click("Undo")
   expect player.status() == "32 dark spots need a shadow." and player.tab.is_visible("Hint")
 }
@@ -71,23 +73,23 @@ test "a hint draws no gold ray or outline for a pane whose count is zero" {
   player.tab.click("Hint")
   wait(1s)
   expect player.status().contains("The near pane holds no paper.")
-  expect ray_color(player, :left, 4, 2) == blue
-  expect lane_color(player, 2, Spot { lamp: :right, column: 4, row: 2 }) == gold
-  expect ray_color(player, :left, 3, 0) != gold
+  expect ray_color(player, spot_at(:left, 5, 3)) == blue
+  expect lane_color(player, 2, spot_at(:right, 5, 3)) == gold
+  expect ray_color(player, spot_at(:left, 4, 1)) != gold
   expect player.color_at(player.layout().pane(:far).at(4.5, 3.0)) == gold
   expect player.color_at(player.layout().pane(:near).at(1.2, 0.0)) != gold
 }
 
 test "a hint points out paper on a lit ray, and goes once that's taken off" {
   player = Player { tab: open_tab("/") }
-  player.click(far(2, 0))
+  player.click(far(3, 1))
   player.tab.click("Hint")
   wait(1s)
   expect player.status()
     == "This spot is lit, so its whole ray is clear. The ringed far square has to go. "
       + "You placed it wrongly."
-  expect ray_color(player, :left, 2, 0) == gold
-  player.click(far(2, 0))
+  expect ray_color(player, spot_at(:left, 3, 1)) == gold
+  player.click(far(3, 1))
   expect player.status() == "32 dark spots need a shadow."
 }
 
@@ -95,24 +97,24 @@ test "a hint's ray reaches the bench's wall only while that shows its lamp" {
   player = Player { tab: open_tab("/") }
   player.tab.click("Hint")
   wait(1s)
-  points = player.layout().ray(Spot { lamp: :left, column: 4, row: 3 })
+  points = player.layout().ray(spot_at(:left, 5, 4))
   expect player.color_at(points[3].toward(points[4], 0.5)) == blue
   player.tab.click("Right lamp")
   expect player.color_at(points[3].toward(points[4], 0.5)) != blue
-  expect ray_color(player, :left, 4, 3) == blue
+  expect ray_color(player, spot_at(:left, 5, 4)) == blue
 }
 
 test "a hint about a full pane draws its blue and gold rays faintly, and outlines the squares" {
   player = Player { tab: open_tab("/?play=4") }
-  player.click(middle(0, 1))
+  player.click(middle(1, 2))
   for _ in 0..2 * 12 { player.tab.click(css(".hint-button")) }
   player.tab.click("Left lamp")
   wait(1s)
 
   // These are on a faint blue ray and a faint gold one, and on the outlines of their spots.
   (layout, view) = (player.layout(), player.layout().view_from(:left))
-  threads = [(5, 4), (6, 0)].map(((column, row)) => {
-    points = layout.ray(Spot { lamp: :left, column, row })
+  threads = [(6, 5), (7, 1)].map(((column, row)) => {
+    points = layout.ray(spot_at(:left, column, row))
     points[3].toward(points[4], 0.3)
   })
 
@@ -123,7 +125,7 @@ test "a hint about a full pane draws its blue and gold rays faintly, and outline
   expect player.status()
     == "The middle pane holds 4 squares, and the faint rays prove the outlined ones. "
       + "The ringed one has to go. You placed it wrongly."
-  expect ray_color(player, :left, 4, 2) != blue
+  expect ray_color(player, spot_at(:left, 5, 3)) != blue
   expect player.color_at(layout.view_from(:right).at(0.5, 1.0)) != gold
   expect player.color_at(layout.pane(:middle).at(2.5, 0.0)) == blue
   for i, point in probes { expect player.color_at(point) != before[i] }
@@ -140,7 +142,7 @@ fn saved_night_watch(player: Player) -> Panes {
 test "the hint for a 35th far square leaves the other 34 in plain sight, and changes one cell" {
   set_time_limit(2m)
   player = Player { tab: open_tab("/?play=10"), wall: :large }
-  player.click(far(4, 0))
+  player.click(far(5, 1))
   for _ in 0..2 * 35 { player.tab.press("h") }
   var expected = saved_night_watch(player)
   player.tab.click("Hint")
@@ -154,7 +156,7 @@ test "the hint for a 35th far square leaves the other 34 in plain sight, and cha
       + "The ringed one has to go. You placed it wrongly."
 
   player.tab.click("Do it")
-  expected.set(far(4, 0), :clear)
+  expected.set(far(5, 1), :clear)
   expect saved_night_watch(player) == expected
 }
 
@@ -162,7 +164,7 @@ test "pointing at a hint's own spot draws no second line beside its lane" {
   player = Player { tab: open_tab("/") }
   player.tab.click("Hint")
   wait(1s)
-  beside = ray_color(player, :center, 4, 3)
-  player.point_at(player.layout().view_from(:center).middle_of(4, 3))
-  expect beside != gold and ray_color(player, :center, 4, 3) == beside
+  beside = ray_color(player, spot_at(:center, 5, 4))
+  player.point_at(player.in_view(spot_at(:center, 5, 4)))
+  expect beside != gold and ray_color(player, spot_at(:center, 5, 4)) == beside
 }

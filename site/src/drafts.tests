@@ -1,9 +1,9 @@
-// Undo in the workshop, where a cleared draft can be brought back. Cells count from 1 here.
+// Undo in the workshop, where a cleared draft can be brought back.
 import json
 import random
 import test_tabs { css, open_blank_tab, open_tab }
 import ./player { Player }
-import ./rules/answers { far, middle, near }
+import ./rules/examples { far, middle, near }
 import ./rules/optics { Cell, Depth, Wall }
 import ./rules/record { Record }
 

@@ -1,5 +1,6 @@
 import test_tabs { css, open_tab, role, wait }
-import ./player { Player, far }
+import ./player { Player }
+import ./rules/examples { far }
 
 with test_tabs
 
@@ -41,11 +42,11 @@ test "the shortcuts that the help lists do what it says" {
 
 test "Undo in the middle of a drag takes back that drag, and ends it" {
   player = Player { tab: open_tab("/") }
-  player.click(far(0, 0))
-  player.point_at(player.middle_of(far(0, 3)))
+  player.click(far(1, 1))
+  player.point_at(player.middle_of(far(1, 4)))
   player.tab.pointer_down()
   press_all(player, "ctrl+z")
-  player.point_at(player.middle_of(far(4, 3)))
+  player.point_at(player.middle_of(far(5, 4)))
   player.tab.pointer_up()
   expect player.tallies()[2] == "1 of 3"
 }
@@ -88,7 +89,6 @@ test "holding any other key does just what pressing it does" {
 
 fn cursor_of(player: Player) -> Text { player.tab.texts(css("#pointed")).join("") }
 
-// The cursor is on far (7,4), counting from 1.
 fn open_at_far_cell() -> Player {
   player = Player { tab: open_tab("/?play=1") }
   player.tab.focus(css("#stage"))
@@ -128,7 +128,7 @@ test "Space, Enter, X and A do nothing while a hint has hidden the cursor" {
 
 test "a hidden cursor waits while the mouse leaves the stage, but not for another puzzle" {
   player = Player { tab: open_tab("/?play=1") }
-  player.point_at(player.middle_of(far(6, 3)))
+  player.point_at(player.middle_of(far(7, 4)))
   player.tab.press_in(css("#stage"), "h")
   player.tab.hover(css("h1"))
   press_all(player, "escape right")

@@ -1,7 +1,8 @@
 import json
 import test_tabs { css, open_blank_tab, open_tab, wait }
-import ./player { Player, far, middle, near }
+import ./player { Player }
 import ./rules/counting { hints_count }
+import ./rules/examples { far, middle, near }
 import ./rules/panes { Panes }
 import ./rules/place { Place }
 import ./rules/record { Record }
@@ -23,7 +24,7 @@ test "Next leads on, and a later visit starts at the first scene that's unsolved
 
 test "each puzzle's panes are kept, through a reload too" {
   player = Player { tab: open_tab("/?play=3") }
-  player.click(near(0, 0))
+  player.click(near(1, 1))
   player.tab.visit("/?play=1")
   expect player.tallies() == ["0 of 1", "0 of 1", "0 of 3"]
   player.tab.visit("/?play=3")
@@ -32,8 +33,8 @@ test "each puzzle's panes are kept, through a reload too" {
 
 test "two tabs on one puzzle share their moves, and neither can undo the other's" {
   (first, second) = (Player { tab: open_tab("/?play=1") }, Player { tab: open_tab("/?play=1") })
-  first.click(near(1, 1))
-  second.click(far(5, 0))
+  first.click(near(2, 2))
+  second.click(far(6, 1))
   expect first.tallies() == ["1 of 1", "0 of 1", "1 of 3"] and second.tallies() == first.tallies()
   expect first.tab.is_disabled("Undo")
 }
@@ -57,8 +58,8 @@ test "a link can hold a whole puzzle, and the setter removes its hidden square" 
   // This has two near squares side by side, and a far one that's always in their shadow.
   player = Player { tab: open_tab("/?play=cut-small-gentle-hop-sea-060000000800000000") }
   expect player.tallies() == ["0 of 2", "0 of 0", "0 of 0"]
-  player.click(near(1, 0))
-  player.click(near(2, 0))
+  player.click(near(2, 1))
+  player.click(near(3, 1))
   expect player.status() == "Applause for whoever cut this one."
 }
 
@@ -89,7 +90,7 @@ test "a link of any kind has that warning just when its hints count, unless it's
 
 test "an improvisation leads to another, and only a solved scene counts as solved" {
   player = Player { tab: open_tab("/?play=1") }
-  player.click(near(1, 1))
+  player.click(near(2, 2))
   player.tab.visit("/?play=improvised-small-gentle-7")
   while player.tab.count(css(".hint-button")) == 1 { player.tab.click(css(".hint-button")) }
   wait(2s)
@@ -112,7 +113,7 @@ test "an old link gives its old puzzle in the browser, with the panes that were 
   expect player.read_view(:right)
     == ["..??????", "#.??????", "??????..", "??????..", "????oooo", "????oooo"]
 
-  for cell in [near(2, 1), middle(3, 2), middle(4, 2), far(3, 2), far(2, 3), far(3, 4)] {
+  for cell in [near(3, 2), middle(4, 3), middle(5, 3), far(4, 3), far(3, 4), far(4, 5)] {
     player.click(cell)
   }
 
@@ -123,7 +124,7 @@ test "a friend's half-finished puzzle is still there after the 30th improvisatio
   set_time_limit(2m)
   friends_link = "cut-small-gentle-sway-dusk-720040088861000000"
   player = Player { tab: open_tab("/?play={friends_link}") }
-  player.click(near(1, 0))
+  player.click(near(2, 1))
 
   // The first 29 are solved without the page, which would take minutes.
   var record = json.decode<Record>(player.tab.stored(:local, "record") else panic("not saved"))
@@ -156,7 +157,7 @@ fn save_elsewhere(player: Player, scene: Int, is_heard: Bool) {
 test "a tab that missed another's save doesn't write over it" {
   player = Player { tab: open_tab("/?play=1") }
   save_elsewhere(player, 1, is_heard: false)
-  player.click(far(1, 0))
+  player.click(far(2, 1))
   player.tab.reload()
   expect player.tallies() == ["3 of 1", "0 of 1", "1 of 3"]
 }
@@ -172,7 +173,7 @@ test "every move ends the same way, whether or not the tab had heard of another'
     for key in ["h", "h", "h", "h", "ctrl+z", "h"] { player.tab.press(key) }
     save_elsewhere(player, scene, is_heard)
     match move {
-      "press" => player.click(far(1, 0))
+      "press" => player.click(far(2, 1))
       "clear" => player.tab.click("Clear the panes")
       else => player.tab.press(move)
     }

@@ -1,15 +1,12 @@
 // Helpers with which a page test plays as a person would, and reads the canvas back.
-import test_tabs { BrowserTab, css, open_blank_tab, role }
+import test_tabs { BrowserTab, css, open_blank_tab }
 import ./paint/layout { Layout, Shape, playhouse, workbench }
 import ./paint/plane { Plane, Point }
-import ./rules/optics { Cell, Depth, Lamp, Wall }
+import ./rules/examples { far, middle, near }
+import ./rules/optics { Cell, Lamp, Spot, Wall }
 import ./rules/scenes { Gel }
 
 pub data Player { tab: BrowserTab, wall: Wall = :small, shape: Shape = :wide }
-
-pub fn near(column: Int, row: Int) -> Cell { Cell { depth: :near, column, row } }
-pub fn middle(column: Int, row: Int) -> Cell { Cell { depth: :middle, column, row } }
-pub fn far(column: Int, row: Int) -> Cell { Cell { depth: :far, column, row } }
 
 pub fn Player.layout(self) -> Layout { workbench(@shape, @wall) }
 
@@ -20,6 +17,23 @@ pub fn Player.pixel(self, point: Point) -> Point {
 
 pub fn Player.middle_of(self, cell: Cell) -> Point {
   @layout().pane(cell.depth).middle_of(cell.column, cell.row)
+}
+
+pub fn Player.in_view(self, spot: Spot) -> Point {
+  @layout().view_from(spot.lamp).middle_of(spot.column, spot.row)
+}
+
+// Columns and rows count from 1, as in rules/examples.tests.
+pub fn middle_on(plane: Plane, column: Int, row: Int) -> Point {
+  plane.middle_of(column - 1, row - 1)
+}
+
+pub fn Player.on_wall(self, column: Int, row: Int) -> Point {
+  middle_on(@layout().wall, column, row)
+}
+
+pub fn Player.on_play_wall(self, column: Int, row: Int) -> Point {
+  middle_on(playhouse(@shape, @wall).wall, column, row)
 }
 
 pub fn Player.point_at(self, point: Point) {
@@ -90,7 +104,7 @@ pub fn Player.read_view(self, lamp: Lamp) -> List<Text> { @read_wall(@layout().v
 
 // Solves the first puzzle.
 pub fn Player.solve_first(self) {
-  for cell in [near(1, 1), middle(3, 2), far(5, 0), far(0, 1), far(7, 2)] { @click(cell) }
+  for cell in [near(2, 2), middle(4, 3), far(6, 1), far(1, 2), far(8, 3)] { @click(cell) }
 }
 
 // The red, green and blue at a pixel of the canvas.
@@ -110,7 +124,7 @@ fn blend(from: [F64], to: [F64], share: F64) -> List<F64> {
 // The color of the middle of a cell in a play, if it gets this share of its light. When it's lit,
 // it has the gel's color for its row, and a glow that fades from the wall's center to its sides.
 pub fn Player.play_color(self, gel: Gel, column: Int, row: Int, light: F64) -> List<F64> {
-  (x, y) = (F64(column) + 0.5, F64(row) + 0.5)
+  (x, y) = (F64(column) - 0.5, F64(row) - 0.5)
   (width, height) = (F64(@wall.columns), F64(@wall.rows))
   tint = blend(channels(gel.top), channels(gel.foot), y / height)
   glow = 0.55 * max(1.0 - (x - width / 2.0).hypot(y - height / 2.0) / (width / 2.0), 0.0)
@@ -133,7 +147,9 @@ pub fn Player.read_play(self, gel: Gel = :meadow) -> List<Text> {
     row => List
       .filled_by(plane.columns, column => {
         seen = @channels_at(plane.middle_of(column, row) * scale)
-        shade = shades.first_where(it => contrast(seen, @play_color(gel, column, row, it.1)) <= 3.0)
+        shade = shades.first_where(
+          it => contrast(seen, @play_color(gel, column + 1, row + 1, it.1)) <= 3.0
+        )
         shade?.0 else "?"
       })
       .join(""),

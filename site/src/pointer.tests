@@ -1,6 +1,7 @@
 import test_tabs { css, open_tab }
 import ./paint/layout { Shape }
-import ./player { Player, far, middle, near }
+import ./player { Player }
+import ./rules/examples { far, middle, near, spot_at }
 import ./rules/optics { Cell, Wall }
 
 with test_tabs
@@ -12,9 +13,9 @@ fn is_ruled_out(player: Player, cell: Cell) -> Bool {
 
 test "a quick drag fills every cell on its way, and is undone as one move" {
   player = Player { tab: open_tab("/") }
-  player.point_at(player.middle_of(far(0, 2)))
+  player.point_at(player.middle_of(far(1, 3)))
   player.tab.pointer_down()
-  player.point_at(player.middle_of(far(6, 2)))
+  player.point_at(player.middle_of(far(7, 3)))
   player.tab.pointer_up()
   expect player.tallies()[2] == "7 of 3"
   expect player.tab.texts(css(".tally.over")) == ["Far 7 of 3"]
@@ -30,30 +31,29 @@ test "a quick drag fills every cell on its way, and is undone as one move" {
 
 test "a cell is ruled out by the right button, or by the other tool" {
   player = Player { tab: open_tab("/") }
-  player.point_at(player.middle_of(near(0, 0)))
+  player.point_at(player.middle_of(near(1, 1)))
   player.tab.right_click(css("#stage"))
   player.tab.click("Rule out")
-  player.click(near(2, 0))
-  expect [0, 1, 2].map(column => is_ruled_out(player, near(column, 0))) == [true, false, true]
+  player.click(near(3, 1))
+  expect [1, 2, 3].map(column => is_ruled_out(player, near(column, 1))) == [true, false, true]
   expect player.tallies() == ["0 of 1", "0 of 1", "0 of 3"]
 }
 
 test "a click on a lit spot clears its whole ray, and a click on a dark one does nothing" {
   player = Player { tab: open_tab("/") }
-  right = player.layout().view_from(:right)
-  player.click_at(right.middle_of(5, 0))
+  player.click_at(player.in_view(spot_at(:right, 6, 1)))
   expect player.tab.is_disabled("Undo")
-  player.click_at(right.middle_of(3, 1))
+  player.click_at(player.in_view(spot_at(:right, 4, 2)))
   player.tab.hover("Undo")
   expect Wall.small.cells().filter(cell => is_ruled_out(player, cell))
-    == [near(2, 0), middle(2, 0), far(3, 1)]
+    == [near(3, 1), middle(3, 1), far(4, 2)]
 }
 
 test "the lamp can be dragged along its rail" {
   player = Player { tab: open_tab("/") }
   player.point_at(player.layout().lamp)
   player.tab.pointer_down()
-  player.point_at(player.middle_of(near(0, 0)))
+  player.point_at(player.middle_of(near(1, 1)))
   player.tab.pointer_up()
   expect player.tab.texts(css(".lamp[aria-pressed=true]")) == ["Right lamp"]
   expect player.tallies()[0] == "0 of 1"
@@ -62,7 +62,7 @@ test "the lamp can be dragged along its rail" {
 test "a touch that's interrupted leaves no paper, and a second finger is ignored" {
   player = Player { tab: open_tab("/") }
   (first, second) =
-    (player.pixel(player.middle_of(far(1, 1))), player.pixel(player.middle_of(near(1, 1))))
+    (player.pixel(player.middle_of(far(2, 2))), player.pixel(player.middle_of(near(2, 2))))
   player.tab.finger_down(css("#stage"), first.x, first.y)
   player.tab.finger_down(css("#stage"), second.x, second.y, finger: 2)
   expect player.tallies() == ["0 of 1", "0 of 1", "1 of 3"]
@@ -103,9 +103,9 @@ test "the stage stays where it is for as long as it's pressed, whatever the word
   player.tab.resize(width, height)
 
   // The presses come after the opening words, a short hint and a long one.
-  for row, presses in [0, 1, 3] {
+  for (row, presses) in [(1, 0), (2, 1), (3, 3)] {
     for _ in 0..presses { player.tab.click(css(".hint-button")) }
-    player.point_at(player.middle_of(far(2, row)))
+    player.point_at(player.middle_of(far(3, row)))
     stage = player.tab.bounding_box(css("#stage"))
     player.tab.pointer_down()
     expect player.tab.bounding_box(css("#stage")) == stage

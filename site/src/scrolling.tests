@@ -1,9 +1,9 @@
-// Cells count from 1 here, as they do in the page's words.
 import json
 import test_tabs { css, wait }
 import ./paint/layout { playhouse }
 import ./player { Player, open_phone, tap }
-import ./rules/answers { far, middle, near, scene }
+import ./rules/answers { scene }
+import ./rules/examples { far, middle, near }
 import ./rules/hints { next_hint }
 import ./rules/optics { Cell }
 import ./rules/panes { Panes }
@@ -117,7 +117,7 @@ test "every hint of a large scene has its ring in view, however tall its words m
 test "a hint in the middle of a press waits for it to end, and gives way to a scroll" {
   scrolls = each(false, true)
   player = open_phone("/", 360, 740)
-  player.point_at(player.layout().wall.middle_of(5, 0))
+  player.point_at(player.on_wall(6, 1))
   player.tab.pointer_down()
   player.tab.press("h")
   wait(100ms)

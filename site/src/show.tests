@@ -1,7 +1,8 @@
 import json
 import test_tabs { css, open_blank_tab, open_tab, wait }
 import ./paint/layout { Shape, playhouse }
-import ./player { Player, contrast, far, middle, near }
+import ./player { Player, contrast }
+import ./rules/examples { far, middle, near }
 import ./rules/record { Record }
 import ./rules/scenes { scenes }
 
@@ -59,7 +60,7 @@ test "carrying the lamp down lifts the shadows, and carrying it up drops them" {
 test "solved panes can't be changed by a stray click, but they can be solved again" {
   player = Player { tab: open_tab("/") }
   player.solve_first()
-  player.click(near(1, 1))
+  player.click(near(2, 2))
   expect player.tab.is_visible("Pause")
   expect player.tab.is_disabled("Solve it again")
   wait(2s)
@@ -70,11 +71,11 @@ test "solved panes can't be changed by a stray click, but they can be solved aga
 
 test "a drag that passes through the answer doesn't solve the puzzle" {
   player = Player { tab: open_tab("/") }
-  for cell in [near(1, 1), middle(3, 2), far(0, 1), far(7, 2)] { player.click(cell) }
-  player.point_at(player.middle_of(far(5, 0)))
+  for cell in [near(2, 2), middle(4, 3), far(1, 2), far(8, 3)] { player.click(cell) }
+  player.point_at(player.middle_of(far(6, 1)))
   player.tab.pointer_down()
   wait(1s)
-  player.point_at(player.middle_of(far(6, 0)))
+  player.point_at(player.middle_of(far(7, 1)))
   player.tab.pointer_up()
   expect player.tallies() == ["1 of 1", "1 of 1", "4 of 3"]
 }
@@ -161,11 +162,10 @@ test "a cell fades straight from one shade to the next, and one that keeps its s
   // The next step takes one cell from near to lit, one from middle to near, and leaves one near.
   player.tab.press("left")
   wait(100ms)
-  plane = playhouse(:wide, :small).wall
-  seen = [3, 6, 5].map(column => player.channels_at(player.pixel(plane.middle_of(column, 4))))
-  (black, lit) = (player.play_color(:meadow, 3, 4, 0.0), player.play_color(:meadow, 3, 4, 1.0))
+  seen = [4, 7, 6].map(column => player.channels_at(player.pixel(player.on_play_wall(column, 5))))
+  (black, lit) = (player.play_color(:meadow, 4, 5, 0.0), player.play_color(:meadow, 4, 5, 1.0))
   share = (seen[0][1] - black[1]) / (lit[1] - black[1])
   expect 0.2 < share < 0.8
-  expect contrast(seen[1], player.play_color(:meadow, 6, 4, 0.25 * (1.0 - share))) <= 3.0
+  expect contrast(seen[1], player.play_color(:meadow, 7, 5, 0.25 * (1.0 - share))) <= 3.0
   expect seen[2] == black
 }

@@ -1,7 +1,7 @@
 import sim { always }
 import test_tabs { css, open_tab, wait }
-import ./paint/layout { playhouse }
-import ./player { Player, far, middle, near }
+import ./player { Player }
+import ./rules/examples { far, middle, near }
 import ./rules/scenes { scenes }
 
 with test_tabs
@@ -23,11 +23,11 @@ test "the first puzzle shows its three views, and the bench's wall follows the l
 
 test "a square casts its shadow in every view, and a wrong one shows red" {
   player = Player { tab: open_tab("/") }
-  player.click(near(1, 1))
+  player.click(near(2, 2))
 
   // The pointer's highlight would tint the paper.
   player.tab.hover("Undo")
-  expect player.color_at(player.middle_of(near(1, 1))) == "#ff8fb1"
+  expect player.color_at(player.middle_of(near(2, 2))) == "#ff8fb1"
   expect player.read_view(:left)[3..] == ["..??##..", "...###oo", "...###oo"]
   expect player.read_view(:right)[3] == "##??...."
 
@@ -37,19 +37,19 @@ test "a square casts its shadow in every view, and a wrong one shows red" {
   expect player.tab.texts(css(".tally.met")) == ["Near 1 of 1"]
   expect player.status() == "16 dark spots need a shadow."
 
-  player.click(middle(3, 0))
+  player.click(middle(4, 1))
   expect player.read_view(:center)[..2] == [".....#!.", "o....!!."]
   expect player.tallies() == ["1 of 1", "1 of 1", "0 of 3"]
   expect player.status() == "Your paper shades 10 spots that should be lit."
 
-  player.click(middle(3, 0))
+  player.click(middle(4, 1))
   expect player.tallies() == ["1 of 1", "0 of 1", "0 of 3"]
 }
 
 test "an unsolved puzzle's dark spots are all one black, whichever pane shades them" {
   set_time_limit(2m)
   player = Player { tab: open_tab("/") }
-  for cell in [near(1, 1), middle(3, 2), far(5, 0)] { player.click(cell) }
+  for cell in [near(2, 2), middle(4, 3), far(6, 1)] { player.click(cell) }
   player.tab.hover(css("h1"))
   expect player.read_wall(player.layout().wall)
     == [".....#..", "o.......", "????..??", "????..??", ".###.##.", ".###.##."]
@@ -71,7 +71,7 @@ test "going from a play to an unsolved puzzle shows its shades in no frame" {
   wait(3s)
 
   // In a play, this place is behind a far square of the second scene, and of none of the first.
-  pixel = player.pixel(playhouse(:wide, :small).wall.middle_of(0, 2))
+  pixel = player.pixel(player.on_play_wall(1, 3))
   play = player.channels_at(pixel)
   workbench = Player { tab: open_tab("/?play=2", browser: "other") }.channels_at(pixel)
   always(

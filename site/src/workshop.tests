@@ -1,5 +1,6 @@
 import test_tabs { css, open_blank_tab, open_tab, wait }
-import ./player { Player, far, middle, near }
+import ./player { Player, middle_on }
+import ./rules/examples { far, middle, near }
 import ./rules/optics { Wall }
 import ./rules/scenes { Gel }
 
@@ -8,7 +9,7 @@ with test_tabs
 // The far square in the top row is hidden by the two near ones under every lamp.
 fn cut_draft() -> Player {
   player = Player { tab: open_tab("/?play=workshop-small") }
-  for cell in [near(1, 0), near(2, 0), far(4, 0), far(0, 5)] { player.click(cell) }
+  for cell in [near(2, 1), near(3, 1), far(5, 1), far(1, 6)] { player.click(cell) }
   player
 }
 
@@ -19,7 +20,7 @@ test "the workshop starts empty, with nothing to share" {
   expect player.status() == "Put paper on the panes to make a puzzle of your own."
   expect player.tab.is_disabled("Share") and player.tab.is_disabled("Rehearse")
   player.tab.press("h")
-  player.click_at(player.layout().wall.middle_of(0, 0))
+  player.click_at(player.on_wall(1, 1))
   expect player.tab.is_disabled("Undo")
 }
 
@@ -31,7 +32,7 @@ test "the wall shows the draft's shadows, and a hidden square is crossed out unt
   expect player.status()
     == "The setter will remove 1 crossed-out square, which a player couldn't find."
   expect player.color_at(player.layout().pane(:far).at(4.5, 0.2)) == "#e5484d"
-  player.click(near(2, 0))
+  player.click(near(3, 1))
   expect player.status() == "The three views show all of your paper."
 }
 
@@ -46,7 +47,7 @@ test "each wall has a draft of its own" {
 test "a friend gets the puzzle as it was rehearsed, without its hidden square" {
   maker = cut_draft()
   maker.tab.click("Rehearse")
-  maker.click(near(0, 0))
+  maker.click(near(1, 1))
   maker.tab.type("Motion", "Rise")
   maker.tab.type("Light", "Sea")
   maker.tab.click("Share")
@@ -79,12 +80,12 @@ test "a rehearsal leaves out the hidden square, even where the lamp would show i
 test "three shadows look alike while they're cut, and have three shades in every rehearsal's light" {
   set_time_limit(2m)
   player = Player { tab: open_tab("/?play=workshop-small") }
-  for cell in [near(1, 0), middle(3, 2), far(0, 5)] { player.click(cell) }
+  for cell in [near(2, 1), middle(4, 3), far(1, 6)] { player.click(cell) }
   player.tab.hover(css("h1"))
   walls = [player.layout().wall, player.layout().view_from(:center)]
   for plane in walls {
-    for (column, row) in [(2, 1), (5, 4), (0, 5)] {
-      expect player.color_at(plane.middle_of(column, row)) == "#0a0710"
+    for (column, row) in [(3, 2), (6, 5), (1, 6)] {
+      expect player.color_at(middle_on(plane, column, row)) == "#0a0710"
     }
   }
 
@@ -98,7 +99,7 @@ test "three shadows look alike while they're cut, and have three shades in every
   }
 
   player.tab.click("Edit")
-  expect walls.all(plane => player.color_at(plane.middle_of(0, 5)) == "#0a0710")
+  expect walls.all(plane => player.color_at(middle_on(plane, 1, 6)) == "#0a0710")
 }
 
 test "the motion and the light that were rehearsed are still there after a reload" {
@@ -137,7 +138,7 @@ test "a draft gives the same link in a tab that's open already, and on a later v
 test "Share offers no link while there's no paper, as after going back to an empty draft" {
   maker = Player { tab: open_tab("/?play=workshop-large") }
   maker.tab.type("Wall", "Small")
-  maker.click(near(1, 0))
+  maker.click(near(2, 1))
   maker.tab.click("Share")
   expect maker.tab.is_visible("Copy the link") and maker.tab.is_visible("Try it")
   maker.tab.back()
@@ -148,27 +149,27 @@ const needs_actor = "The play needs a near or middle square to move, so there's 
 
 test "a draft with only far squares gets no link until it has a nearer one" {
   maker = Player { tab: open_tab("/?play=workshop-small") }
-  for column in 1..=3 { maker.click(far(column, 1)) }
+  for column in 2..=4 { maker.click(far(column, 2)) }
   expect maker.tab.is_disabled("Share") and maker.tab.is_visible(needs_actor)
-  maker.click(middle(2, 2))
+  maker.click(middle(3, 3))
   expect not maker.tab.is_visible(needs_actor)
   expect shared_link(maker).ends_with("?play=cut-small-tricky-sway-dusk-000010000700000000")
 }
 
 test "a link with only far squares that was sent already can still be solved" {
   player = Player { tab: open_tab("/?play=cut-small-gentle-sway-dusk-000000000700000000") }
-  for column in 1..=3 { player.click(far(column, 1)) }
+  for column in 2..=4 { player.click(far(column, 2)) }
   expect player.status() == "Applause for whoever cut this one."
 }
 
 test "a middle square that the setter will remove doesn't count, in a rehearsal either" {
   maker = Player { tab: open_tab("/?play=workshop-small") }
   expect maker.tab.is_visible(needs_actor)
-  for column in 2..=5 {
-    for row in 0..=1 { maker.click(far(column, row)) }
+  for column in 3..=6 {
+    for row in 1..=2 { maker.click(far(column, row)) }
   }
 
-  maker.click(middle(2, 0))
+  maker.click(middle(3, 1))
   expect maker.status().starts_with("The setter will remove")
   expect maker.tab.is_disabled("Share") and maker.tab.is_visible(needs_actor)
   maker.tab.click("Rehearse")
@@ -178,9 +179,9 @@ test "a middle square that the setter will remove doesn't count, in a rehearsal 
 test "the link goes if another tab takes the last nearer square while Share is open" {
   (maker, other) = (cut_draft(), Player { tab: open_tab("/?play=workshop-small") })
   maker.tab.click("Share")
-  other.click(near(1, 0))
+  other.click(near(2, 1))
   expect maker.tab.is_visible("Copy the link") and maker.tab.is_visible("Try it")
-  other.click(near(2, 0))
+  other.click(near(3, 1))
   expect not maker.tab.is_visible("Copy the link") and not maker.tab.is_visible("Try it")
   expect maker.tab.texts(css("dialog [role=alert]")) == [needs_actor]
 }
@@ -189,8 +190,8 @@ const counting_warning = "This puzzle takes counting, which players only expect 
 
 test "Share warns if a Gentle or Tricky puzzle would take counting" {
   maker = Player { tab: open_tab("/?play=workshop-small") }
-  for cell in [near(1, 0), near(0, 1), near(1, 1), near(2, 1), middle(4, 2)] { maker.click(cell) }
-  for cell in [far(4, 0), far(4, 1), far(0, 2), far(1, 2), far(6, 2), far(7, 2)] {
+  for cell in [near(2, 1), near(1, 2), near(2, 2), near(3, 2), middle(5, 3)] { maker.click(cell) }
+  for cell in [far(5, 1), far(5, 2), far(1, 3), far(2, 3), far(7, 3), far(8, 3)] {
     maker.click(cell)
   }
 
@@ -208,7 +209,7 @@ test "Share warns if a Gentle or Tricky puzzle would take counting" {
 test "Share still has the level that was tried, after Back and a reload" {
   set_time_limit(2m)
   maker = Player { tab: open_tab("/?play=workshop-small") }
-  for cell in [near(1, 0), middle(3, 2), far(0, 5)] { maker.click(cell) }
+  for cell in [near(2, 1), middle(4, 3), far(1, 6)] { maker.click(cell) }
   maker.tab.click("Share")
   expect maker.tab.value("Level") == "tricky"
   maker.tab.type("Level", "Fiendish")
@@ -239,7 +240,7 @@ test "the level, the motion and the light are all kept, for every wall and in ev
   expect shared_link(other).contains("cut-small-gentle-fall-ember-")
   for wall in Wall.all {
     other.tab.visit("/?play=workshop-{wall.name}")
-    Player { ..other, wall }.click(near(1, 1))
+    Player { ..other, wall }.click(near(2, 2))
     expect shared_link(other).contains("cut-{wall.name}-gentle-fall-ember-")
   }
 }
@@ -248,7 +249,7 @@ test "a save from before levels were kept still has its motion and light, and is
   maker = Player { tab: open_blank_tab() }
   maker.tab.store(:local, "rehearsal", `{"motion":"rise","gel":"sea"}`)
   maker.tab.visit("/?play=workshop-small")
-  maker.click(near(1, 0))
+  maker.click(near(2, 1))
   expect shared_link(maker).contains("cut-small-tricky-rise-sea-")
 }
 

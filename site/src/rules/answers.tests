@@ -1,21 +1,14 @@
 // Tests the answer for each cell against a slow model, which is written from the README's rules.
 import random
+import ./examples { far, middle, near, spot_at }
 import ./hints { Hint, answer_for, next_hint }
-import ./optics { Cell, Depth, Spot, Wall }
+import ./optics { Cell, Depth, Wall }
 import ./panes { Panes }
 import ./puzzle { Puzzle }
 import ./scenes { scenes }
 import ./setter { Level, scatter, set_puzzle }
 
-// These count from 1, as the page does.
-pub fn near(column: Int, row: Int) -> Cell { at(:near, column, row) }
-pub fn middle(column: Int, row: Int) -> Cell { at(:middle, column, row) }
-pub fn far(column: Int, row: Int) -> Cell { at(:far, column, row) }
 pub fn scene(number: Int) -> Puzzle { scenes[number - 1].puzzle() }
-
-fn at(depth: Depth, column: Int, row: Int) -> Cell {
-  Cell { depth, column: column - 1, row: row - 1 }
-}
 
 // The twelve scenes, and then an improvisation for each wall and level.
 pub const sample_count = 21
@@ -116,7 +109,7 @@ test "every cell is answered by the first rule that applies, and rests on what t
 
 test "two rays settle the far square that Hint leaves until late in scene 10" {
   answer = answer_for(far(8, 9), scene(10))
-  expect answer.holds_paper and answer.dark == [Spot { lamp: :right, column: 7, row: 8 }]
+  expect answer.holds_paper and answer.dark == [spot_at(:right, 8, 9)]
   expect answer.lit.size == 1 and answer.lit[0].crosses(middle(5, 5))
   expect answer.faint_dark.is_empty() and answer.faint_lit.is_empty()
 }

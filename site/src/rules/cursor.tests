@@ -1,12 +1,13 @@
-test "the arrows cross from each pane to the next, and stop at the ends" {
-  far = Target.cell(Cell { depth: :far, column: 0, row: 5 })
-  expect moved(far, Offset { x: -1 }, :small, :left)
-    == :cell(Cell { depth: :middle, column: 4, row: 2 })
-  expect moved(far, Offset { y: 1 }, :small, :left) == far
+import ./examples { far, middle, near, spot_at }
 
-  var cursor = far
+test "the arrows cross from each pane to the next, and stop at the ends" {
+  corner = Target.cell(far(1, 6))
+  expect moved(corner, Offset { x: -1 }, :small, :left) == :cell(middle(5, 3))
+  expect moved(corner, Offset { y: 1 }, :small, :left) == corner
+
+  var cursor = corner
   for _ in 0..30 { cursor = moved(cursor, Offset { x: 1 }, :small, :left) }
-  expect cursor == :spot(Spot { lamp: :left, column: 7, row: 5 })
+  expect cursor == :spot(spot_at(:left, 8, 6))
   for _ in 0..30 { cursor = moved(cursor, Offset { x: -1 }, :small, :left) }
-  expect cursor == :cell(Cell { depth: :near, column: 0, row: 1 })
+  expect cursor == :cell(near(1, 2))
 }

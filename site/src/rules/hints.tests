@@ -1,14 +1,13 @@
 import random
-import ./optics { Lamp, Wall }
+import ./examples { far, middle, near, spot_at }
+import ./optics { Wall }
 import ./scenes { scenes }
 import ./search { choices }
 import ./setter { Level, scatter, set_puzzle }
 
-fn at(lamp: Lamp, column: Int, row: Int) -> Spot { Spot { lamp, column, row } }
-
-const near_square = Cell { depth: :near, column: 1, row: 0 }
-const far_square = Cell { depth: :far, column: 7, row: 5 }
-const middle_square = Cell { depth: :middle, column: 2, row: 2 }
+const near_square = near(2, 1)
+const far_square = far(8, 6)
+const middle_square = middle(3, 3)
 
 fn puzzle_showing(spots: [Spot], also: Cell? = none) -> Puzzle {
   var panes = Panes.with_paper([near_square, far_square])
@@ -21,10 +20,11 @@ fn hint_on(puzzle: Puzzle, paper: [Cell]) -> Hint {
 }
 
 test "a hint for a square has its dark ray, and the lit ray that rules out another cell" {
-  puzzle = puzzle_showing(Wall.small.spots_under(:left) + [at(:right, 3, 0)], also: middle_square)
+  puzzle =
+    puzzle_showing(Wall.small.spots_under(:left) + [spot_at(:right, 4, 1)], also: middle_square)
   hint = hint_on(puzzle, [])
-  expect (hint.cell, hint.dark) == (near_square, [at(:left, 3, 0)])
-  expect hint.lit == [at(:left, 2, 0), at(:right, 3, 0)]
+  expect (hint.cell, hint.dark) == (near_square, [spot_at(:left, 4, 1)])
+  expect hint.lit == [spot_at(:left, 3, 1), spot_at(:right, 4, 1)]
   expect hint.explain(puzzle.clues, Panes())
     == "Something stops the blue ray, since its spot is dark. "
       + "The gold rays clear its middle and far cells. So the ringed near cell holds paper."
@@ -32,20 +32,21 @@ test "a hint for a square has its dark ray, and the lit ray that rules out anoth
 
 test "paper on a lit ray is pointed out before anything else" {
   puzzle = puzzle_showing(Wall.small.spots(), also: middle_square)
-  wrong = Cell { depth: :middle, column: 0, row: 2 }
+  wrong = middle(1, 3)
   hint = hint_on(puzzle, [wrong])
-  expect hint == Hint { cell: wrong, holds_paper: false, reason: :lit_ray, lit: [at(:left, 0, 4)] }
+  expect hint
+    == Hint { cell: wrong, holds_paper: false, reason: :lit_ray, lit: [spot_at(:left, 1, 5)] }
 }
 
 test "a hint can count squares" {
-  puzzle = puzzle_showing([at(:left, 3, 0), at(:left, 4, 0), at(:left, 7, 5)])
+  puzzle = puzzle_showing([spot_at(:left, 4, 1), spot_at(:left, 5, 1), spot_at(:left, 8, 6)])
   expect hint_on(puzzle, []).explain(puzzle.clues, Panes())
     == "2 dark rays cross the ringed near cell. The middle pane holds no paper. "
       + "The far pane has only 1 square not yet proved, too few to stop them all. "
       + "So the ringed cell holds paper."
 
-  extra = hint_on(puzzle, [near_square, Cell { depth: :near, column: 0, row: 1 }])
-  expect extra.faint_dark == [at(:left, 3, 0), at(:left, 4, 0)]
+  extra = hint_on(puzzle, [near_square, near(1, 2)])
+  expect extra.faint_dark == [spot_at(:left, 4, 1), spot_at(:left, 5, 1)]
   expect extra.explain(puzzle.clues, Panes.with_paper([near_square, extra.cell]))
     == "The near pane holds 1 square, and the faint rays prove the outlined one. "
       + "The ringed one has to go. You placed it wrongly."
@@ -54,16 +55,16 @@ test "a hint can count squares" {
 test "one faint ray can show where a full pane's square is" {
   panes = Panes.with_paper([near_square])
   puzzle =
-    Puzzle.of(panes, Clues.of(panes, :small, [at(:left, 3, 0)]), false) else panic("unsolved")
-  extra = hint_on(puzzle, [near_square, Cell { depth: :near, column: 0, row: 1 }])
+    Puzzle.of(panes, Clues.of(panes, :small, [spot_at(:left, 4, 1)]), false) else panic("unsolved")
+  extra = hint_on(puzzle, [near_square, near(1, 2)])
   expect extra.explain(puzzle.clues, Panes.with_paper([near_square, extra.cell]))
     == "The near pane holds 1 square, and the faint ray proves the outlined one. "
       + "The ringed one has to go. You placed it wrongly."
 }
 
 test "paper on a pane whose count is zero needs no ray" {
-  puzzle = puzzle_showing([at(:left, 3, 0), at(:left, 4, 0), at(:left, 7, 5)])
-  wrong = Cell { depth: :middle, column: 0, row: 2 }
+  puzzle = puzzle_showing([spot_at(:left, 4, 1), spot_at(:left, 5, 1), spot_at(:left, 8, 6)])
+  wrong = middle(1, 3)
   hint = hint_on(puzzle, [wrong])
   expect hint == Hint { cell: wrong, holds_paper: false, reason: :pane_full }
   expect hint.explain(puzzle.clues, Panes.with_paper([wrong]))
@@ -71,20 +72,16 @@ test "paper on a pane whose count is zero needs no ray" {
 }
 
 test "it has none even if it's on a lit ray" {
-  hint = hint_on(scenes[1].puzzle(), [Cell { depth: :near, column: 0, row: 0 }])
-  expect hint == Hint {
-    cell: Cell { depth: :near, column: 0, row: 0 },
-    holds_paper: false,
-    reason: :pane_full,
-  }
+  hint = hint_on(scenes[1].puzzle(), [near(1, 1)])
+  expect hint == Hint { cell: near(1, 1), holds_paper: false, reason: :pane_full }
 }
 
 test "no gold ray is spent on a pane whose count is zero" {
   puzzle = scenes[1].puzzle()
   hint = hint_on(puzzle, [])
-  expect hint.cell == Cell { depth: :middle, column: 2, row: 1 }
-  expect hint.dark + hint.faint_dark == [at(:left, 4, 2)]
-  expect hint.lit + hint.faint_lit == [at(:right, 4, 2)]
+  expect hint.cell == middle(3, 2)
+  expect hint.dark + hint.faint_dark == [spot_at(:left, 5, 3)]
+  expect hint.lit + hint.faint_lit == [spot_at(:right, 5, 3)]
   expect hint.explain(puzzle.clues, Panes())
     == "Something stops the blue ray, since its spot is dark. The gold ray clears its far cell. "
       + "The near pane holds no paper. So the ringed middle cell holds paper."
@@ -163,9 +160,9 @@ test "it takes a hint for each missing square, and none for a solved puzzle" {
 fn can_be_doubted(hint: Hint, clues: Clues) -> Bool {
   (lit, dark) = (hint.lit + hint.faint_lit, hint.dark + hint.faint_dark)
   open = clues.wall.cells().filter(cell => not lit.any(ray => ray.crosses(cell)))
-  for near in choices(open.filter(cell => cell.depth == :near), clues.quota(:near)) {
-    for middle in choices(open.filter(cell => cell.depth == :middle), clues.quota(:middle)) {
-      var paper = near + middle
+  for on_near in choices(open.filter(cell => cell.depth == :near), clues.quota(:near)) {
+    for on_middle in choices(open.filter(cell => cell.depth == :middle), clues.quota(:middle)) {
+      var paper = on_near + on_middle
       for spot in dark {
         if not paper.any(cell => spot.crosses(cell)) { paper.push(spot.crossing(:far)) }
       }
@@ -194,7 +191,7 @@ fn hint_against(extra: Cell, puzzle: Puzzle) -> Hint {
 
 test "the rays for a full pane rule out its extra square" {
   puzzle = scenes[3].puzzle()
-  hint = hint_against(Cell { depth: :middle, column: 0, row: 1 }, puzzle)
+  hint = hint_against(middle(1, 2), puzzle)
   expect hint.reason == :pane_full
   expect not can_be_doubted(hint, puzzle.clues)
 

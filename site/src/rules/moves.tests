@@ -1,6 +1,5 @@
+import ./examples { far, middle, near, spot_at }
 import ./optics { Wall }
-
-fn far(column: Int) -> Cell { Cell { depth: :far, column, row: 0 } }
 
 const answer = Panes.from_pictures("", "", "##")
 
@@ -12,35 +11,34 @@ fn drag(edit board: Panes, tool: Tool, targets: [Target]) {
 
 test "a drag lays paper on one pane, and leaves notes alone" {
   var board = Panes()
-  drag(edit board, :clear, [:cell(far(1))])
-  middle = Cell { depth: :middle, column: 0, row: 0 }
+  drag(edit board, :clear, [:cell(far(2, 1))])
   drag(edit board, :paper, [
-    :cell(far(0)),
-    :cell(far(1)),
-    :cell(far(2)),
-    :cell(middle),
-    :cell(far(0)),
+    :cell(far(1, 1)),
+    :cell(far(2, 1)),
+    :cell(far(3, 1)),
+    :cell(middle(1, 1)),
+    :cell(far(1, 1)),
   ])
-  expect [far(0), far(1), far(2), middle].map(cell => board.at(cell))
+  expect [far(1, 1), far(2, 1), far(3, 1), middle(1, 1)].map(cell => board.at(cell))
     == [:paper, :clear, :paper, :blank]
 
-  drag(edit board, :paper, [:cell(far(2)), :cell(far(1)), :cell(far(0))])
-  expect [far(0), far(1), far(2)].map(cell => board.at(cell)) == [:blank, :clear, :blank]
+  drag(edit board, :paper, [:cell(far(3, 1)), :cell(far(2, 1)), :cell(far(1, 1))])
+  expect [far(1, 1), far(2, 1), far(3, 1)].map(cell => board.at(cell)) == [:blank, :clear, :blank]
 }
 
 test "a drag over the wall clears the lit rays, and not the dark ones" {
   var board = Panes()
-  drag(edit board, :paper, [1, 2].map(column => Target.spot(Spot { lamp: :left, column, row: 0 })))
+  drag(edit board, :paper, [2, 3].map(column => Target.spot(spot_at(:left, column, 1))))
   cleared = Wall.small.cells().filter(cell => board.at(cell) == :clear)
   expect cleared == [
-    Cell { depth: :near, column: 0, row: 0 },
-    Cell { depth: :middle, column: 1, row: 0 },
-    far(2),
+    near(1, 1),
+    middle(2, 1),
+    far(3, 1),
   ]
 }
 
 test "progress names a mistake first, and then what's missing" {
-  spots = [0, 1, 2].map(column => Spot { lamp: :right, column, row: 0 })
+  spots = [1, 2, 3].map(column => spot_at(:right, column, 1))
   clues = Clues.of(answer, :small, spots)
   expect progress(clues, Panes()) == "2 dark spots need a shadow."
   expect progress(clues, Panes.from_pictures("", "", "#")) == "1 dark spot needs a shadow."

@@ -1,5 +1,8 @@
+import ./examples { far, near }
+
+// A block's left and top are its distances from the wall's corner.
 test "a near square shades a block of nine, which moves two cells for each step of the lamp" {
-  cell = Cell { depth: :near, column: 1, row: 1 }
+  cell = near(2, 2)
   expect cell.shadow(Lamp.left.offset()) == Block { left: 3, top: 3, size: 3 }
   expect cell.shadow(Lamp.center.offset()) == Block { left: 1, top: 3, size: 3 }
   expect cell.shadow(Lamp.right.offset()) == Block { left: -1, top: 3, size: 3 }
@@ -7,7 +10,7 @@ test "a near square shades a block of nine, which moves two cells for each step 
 }
 
 test "a far square shades the cell behind it, wherever the lamp is" (x: i8, y: i8) {
-  cell = Cell { depth: :far, column: 5, row: 2 }
+  cell = far(6, 3)
   expect cell.shadow(Offset { x, y }) == Block { left: 5, top: 2, size: 1 }
 }
 

@@ -1,3 +1,4 @@
+import ./examples { far, spot_at }
 import ./optics { Lamp }
 
 fn picture(panes: Panes, lamp: Offset) -> List<Text> {
@@ -22,10 +23,10 @@ test "overlapping shadows look the same as a single one" {
 
 test "a square shades a spot alone only if no other is on that ray" {
   panes = Panes.from_pictures(".#..", "", "..#.....")
-  far = Cell { depth: :far, column: 2, row: 0 }
-  expect panes.shades_alone(far, Spot { lamp: :left, column: 2, row: 0 })
-  expect not panes.shades_alone(far, Spot { lamp: :center, column: 2, row: 0 })
-  expect not panes.shades_alone(far, Spot { lamp: :left, column: 3, row: 0 })
+  square = far(3, 1)
+  expect panes.shades_alone(square, spot_at(:left, 3, 1))
+  expect not panes.shades_alone(square, spot_at(:center, 3, 1))
+  expect not panes.shades_alone(square, spot_at(:left, 4, 1))
 }
 
 test "following rays and casting shadows give the same wall" (
