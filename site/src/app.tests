@@ -2,8 +2,7 @@ import json
 import test_tabs { BrowserTab, css, open_tab, wait }
 import ./paint/plane { Point }
 import ./player { Player, open_phone, tap }
-import ./rules/answers { marked, scene }
-import ./rules/examples { far, middle, near, spot_at }
+import ./rules/examples { far, first_answer, marked, middle, scene, spot_at }
 import ./rules/hints { answer_for }
 import ./rules/optics { Depth, Lamp }
 import ./rules/record { Record }
@@ -23,9 +22,7 @@ test "a puzzle can be solved on a phone, where a tap on a view only moves the la
   expect player.tab.is_disabled("Undo")
   expect player.read_wall(player.layout().wall)[0] == ".....o??"
 
-  for cell in [near(2, 2), middle(4, 3), far(6, 1), far(1, 2), far(8, 3)] {
-    tap(player, player.middle_of(cell))
-  }
+  for cell in first_answer { tap(player, player.middle_of(cell)) }
 
   expect player.tab.is_visible("Next")
 }
@@ -85,9 +82,7 @@ test "every screen fits on the side of any phone" {
   expect_to_fit(tab, width, height)
 
   tab.visit("/?play=1")
-  for cell in [near(2, 2), middle(4, 3), far(6, 1), far(1, 2), far(8, 3)] {
-    tap(player, player.middle_of(cell))
-  }
+  for cell in first_answer { tap(player, player.middle_of(cell)) }
 
   expect tab.is_visible("Next")
   expect_to_fit(tab, width, height)

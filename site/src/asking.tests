@@ -3,8 +3,7 @@ import json
 import test_tabs { css, open_blank_tab, open_tab, wait }
 import ./paint/plane { Point }
 import ./player { Player }
-import ./rules/answers { marked }
-import ./rules/examples { far, middle, near, spot_at }
+import ./rules/examples { far, marked, middle, near, spot_at }
 import ./rules/optics { Cell }
 import ./rules/panes { Panes }
 import ./rules/record { Record }

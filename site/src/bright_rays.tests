@@ -3,9 +3,7 @@ import json
 import test_tabs { wait }
 import ./paint/lanes { Ray, bright_rays, marks_along }
 import ./player { Player, open_phone, tap }
-import ./rules/answers { scene }
-import ./rules/examples { far }
-import ./rules/hints { next_hint }
+import ./rules/examples { far, hint_on, hints_of, scene }
 import ./rules/optics { Depth, Lamp, Spot }
 import ./rules/panes { Panes }
 import ./rules/record { Record }
@@ -18,12 +16,8 @@ const gold = "#ffae2e"
 
 // The panes as the hints before this one leave them.
 fn panes_before(number: Int, nth: Int) -> Panes {
-  puzzle = scene(number)
   var board = Panes()
-  for _ in 1..nth {
-    (next_hint(puzzle, board) else panic("too few hints")).apply(edit board)
-  }
-
+  for hint in hints_of(scene(number))[..nth - 1] { hint.apply(edit board) }
   board
 }
 
@@ -97,7 +91,7 @@ test "a third of each ray has its own color, wherever the lamp is and whatever i
     (1280, 800, 11, 10),
   )
   player = show_hint(width, height, number, nth)
-  hint = next_hint(scene(number), panes_before(number, nth)) else panic("no hint")
+  hint = hint_on(panes_before(number, nth), scene(number))
   rays = bright_rays(player.layout(), hint)
   for lamp in Lamp.all {
     player.tab.press("{Int(lamp) + 1}")

@@ -2,8 +2,7 @@ import json
 import test_tabs { css, open_tab, wait }
 import ./paint/lanes { bright_rays }
 import ./player { Player }
-import ./rules/examples { far, middle, near, spot_at }
-import ./rules/hints { next_hint }
+import ./rules/examples { far, hint_on, middle, near, scene, spot_at }
 import ./rules/optics { Lamp, Spot }
 import ./rules/panes { Panes }
 import ./rules/record { Record }
@@ -21,8 +20,8 @@ fn ray_color(player: Player, spot: Spot) -> Text {
 }
 
 // The same for a bright ray of a scene's first hint, which may have moved into a lane.
-fn lane_color(player: Player, scene: Int, spot: Spot) -> Text {
-  hint = next_hint(scenes[scene - 1].puzzle(), Panes()) else panic("no hint")
+fn lane_color(player: Player, number: Int, spot: Spot) -> Text {
+  hint = hint_on(Panes(), scene(number))
   ray = bright_rays(player.layout(), hint).first_where(it => it.spot == spot) else panic("no ray")
   player.color_at((ray.points[1] + ray.points[2]) / 2.0)
 }

@@ -2,7 +2,7 @@ import json
 import test_tabs { css, open_blank_tab, open_tab, wait }
 import ./player { Player }
 import ./rules/counting { hints_count }
-import ./rules/examples { far, middle, near }
+import ./rules/examples { far, friends_link, middle, near }
 import ./rules/panes { Panes }
 import ./rules/place { Place }
 import ./rules/record { Record }
@@ -122,7 +122,6 @@ test "an old link gives its old puzzle in the browser, with the panes that were 
 
 test "a friend's half-finished puzzle is still there after the 30th improvisation is solved" {
   set_time_limit(2m)
-  friends_link = "cut-small-gentle-sway-dusk-720040088861000000"
   player = Player { tab: open_tab("/?play={friends_link}") }
   player.click(near(2, 1))
 

@@ -2,7 +2,7 @@
 import test_tabs { BrowserTab, css, open_blank_tab }
 import ./paint/layout { Layout, Shape, playhouse, workbench }
 import ./paint/plane { Plane, Point }
-import ./rules/examples { far, middle, near }
+import ./rules/examples { first_answer }
 import ./rules/optics { Cell, Lamp, Spot, Wall }
 import ./rules/scenes { Gel }
 
@@ -104,7 +104,7 @@ pub fn Player.read_view(self, lamp: Lamp) -> List<Text> { @read_wall(@layout().v
 
 // Solves the first puzzle.
 pub fn Player.solve_first(self) {
-  for cell in [near(2, 2), middle(4, 3), far(6, 1), far(1, 2), far(8, 3)] { @click(cell) }
+  for cell in first_answer { @click(cell) }
 }
 
 // The red, green and blue at a pixel of the canvas.

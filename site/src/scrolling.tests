@@ -2,8 +2,7 @@ import json
 import test_tabs { css, wait }
 import ./paint/layout { playhouse }
 import ./player { Player, open_phone, tap }
-import ./rules/answers { scene }
-import ./rules/examples { far, middle, near }
+import ./rules/examples { far, first_answer, first_answer_without, middle, near, scene }
 import ./rules/hints { next_hint }
 import ./rules/optics { Cell }
 import ./rules/panes { Panes }
@@ -158,7 +157,7 @@ fn open_panes(place: Place, squares: [Cell], width: Int, height: Int) -> Player 
 
 // Leaves just near (2,2) to place, and shows the hint for that.
 fn almost_solve_first(width: Int, height: Int) -> Player {
-  player = open_panes(:scene(1), [far(6, 1), far(1, 2), far(8, 3), middle(4, 3)], width, height)
+  player = open_panes(:scene(1), first_answer_without(near(2, 2)), width, height)
   player.tab.tap("Hint")
   player
 }
@@ -193,8 +192,6 @@ test "a rehearsal's wall is scrolled into view too" {
   expect shows_whole_wall(player)
 }
 
-const first_answer: List<Cell> = [far(6, 1), far(1, 2), far(8, 3), near(2, 2), middle(4, 3)]
-
 // The wall is under the bar at the top of the smallest window, and above it at the foot of the
 // rest.
 test "however a play begins, the page moves just if its wall is out of view, and only that once" {
@@ -204,7 +201,7 @@ test "however a play begins, the page moves just if its wall is out of view, and
     each((320, 380, 0.0), (375, 553, 0.0), (375, 553, 1000.0), (360, 640, 90.0))
   is_rehearsal = way.ends_with("rehearsal")
   place = if is_rehearsal { Place.workshop(:small) } else { Place.scene(1) }
-  player = open_panes(place, first_answer[..4], width, height)
+  player = open_panes(place, first_answer_without(middle(4, 3)), width, height)
   if way == "hint" { player.tab.press("h") }
   if way == "second rehearsal" {
     for button in ["Rehearse", "Edit"] {
@@ -237,10 +234,10 @@ test "however a play begins, the page moves just if its wall is out of view, and
 
 test "a play's wall is in view after a tap that solves it, a reload, or a link from another play" {
   set_time_limit(2m)
-  player = open_panes(:scene(1), first_answer[..4], 375, 553)
+  player = open_panes(:scene(1), first_answer_without(middle(4, 3)), 375, 553)
   save_panes(player, :scene(2), scene(2).solution.squares(:small))
   scroll_by(player, 150.0)
-  tap(player, player.middle_of(first_answer[4]))
+  tap(player, player.middle_of(middle(4, 3)))
   wait(curtain_time)
   expect player.tab.is_visible("Next") and shows_whole_wall(player)
 

@@ -2,7 +2,7 @@ import json
 import test_tabs { css, open_blank_tab, open_tab, wait }
 import ./paint/layout { Shape, playhouse }
 import ./player { Player, contrast }
-import ./rules/examples { far, middle, near }
+import ./rules/examples { far, first_answer_without, near }
 import ./rules/record { Record }
 import ./rules/scenes { scenes }
 
@@ -71,7 +71,7 @@ test "solved panes can't be changed by a stray click, but they can be solved aga
 
 test "a drag that passes through the answer doesn't solve the puzzle" {
   player = Player { tab: open_tab("/") }
-  for cell in [near(2, 2), middle(4, 3), far(1, 2), far(8, 3)] { player.click(cell) }
+  for cell in first_answer_without(far(6, 1)) { player.click(cell) }
   player.point_at(player.middle_of(far(6, 1)))
   player.tab.pointer_down()
   wait(1s)

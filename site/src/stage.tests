@@ -1,8 +1,7 @@
 import sim { always }
 import test_tabs { css, open_tab, wait }
 import ./player { Player }
-import ./rules/examples { far, middle, near }
-import ./rules/scenes { scenes }
+import ./rules/examples { far, middle, near, scene }
 
 with test_tabs
 
@@ -55,7 +54,7 @@ test "an unsolved puzzle's dark spots are all one black, whichever pane shades t
     == [".....#..", "o.......", "????..??", "????..??", ".###.##.", ".###.##."]
 
   // This reads beside the dot, so it also takes in the spots that are still waiting for a shadow.
-  for spot in scenes[0].puzzle().clues.dark {
+  for spot in scene(1).clues.dark {
     (x, y) = (F64(spot.column) + 0.5, F64(spot.row) + 0.2)
     expect player.color_at(player.layout().view_from(spot.lamp).at(x, y)) == "#0a0710"
     if spot.lamp == :center {

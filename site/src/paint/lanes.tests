@@ -1,8 +1,6 @@
-import ../rules/answers { sample, sample_count }
-import ../rules/hints { answer_for, next_hint }
+import ../rules/examples { hints_of, sample, sample_count }
+import ../rules/hints { answer_for }
 import ../rules/optics { Depth, Wall }
-import ../rules/panes { Panes }
-import ../rules/puzzle { Puzzle }
 import ../rules/setter { scatter, set_puzzle }
 import ./layout { Shape, workbench }
 
@@ -64,16 +62,6 @@ fn expect_rays_to_show(hint: Hint, wall: Wall) {
       }
     }
   }
-}
-
-fn hints_of(puzzle: Puzzle) -> List<Hint> {
-  var board = Panes(), hints = List<Hint>()
-  while next_hint(puzzle, board) is some(hint) {
-    hint.apply(edit board)
-    hints.push(hint)
-  }
-
-  hints
 }
 
 test "each bright ray of a scene's hints and answers shows, and goes through its own cells" {

@@ -1,23 +1,13 @@
 // Tests the answer for each cell against a slow model, which is written from the README's rules.
 import random
-import ./examples { far, middle, near, spot_at }
+import ./examples {
+  far, hint_on, marked, middle, muddle, near, sample, sample_count, scene, spot_at,
+}
 import ./hints { Hint, answer_for, next_hint }
-import ./optics { Cell, Depth, Wall }
+import ./optics { Cell, Depth }
 import ./panes { Panes }
 import ./puzzle { Puzzle }
-import ./scenes { scenes }
-import ./setter { Level, scatter, set_puzzle }
-
-pub fn scene(number: Int) -> Puzzle { scenes[number - 1].puzzle() }
-
-// The twelve scenes, and then an improvisation for each wall and level.
-pub const sample_count = 21
-
-pub fn sample(index: Int) -> Puzzle {
-  if index < scenes.size { return scenes[index].puzzle() }
-  wall = Wall.all[index % 3]
-  set_puzzle(scatter(wall, index), wall, Level.all[index / 3 % 3], index)
-}
+import ./setter { set_puzzle }
 
 // Which of the four rules answers the cell.
 fn rule_for(cell: Cell, puzzle: Puzzle) -> Int {
@@ -120,12 +110,6 @@ test "a square doesn't rest on those that Hint only happened to use for the ones
     == Set.of([far(1, 5), far(2, 5), far(1, 6), far(2, 4), far(3, 5), far(3, 6)])
 }
 
-pub fn marked(paper: [Cell], ruled_out: [Cell] = []) -> Panes {
-  var board = Panes.with_paper(paper)
-  for cell in ruled_out { board.set(cell, :clear) }
-  board
-}
-
 fn words_for(cell: Cell, number: Int, board: Panes) -> Text {
   puzzle = scene(number)
   answer_for(cell, puzzle).explain(puzzle.clues, board)
@@ -185,8 +169,6 @@ test "the words name the pane of each other square that Do it takes off, and no 
   }
 }
 
-fn hint_on(board: Panes, puzzle: Puzzle) -> Hint { next_hint(puzzle, board) else panic("no hint") }
-
 test "Hint takes the cells that were ruled out wrongly, and then goes on as it did" {
   puzzle = scene(10)
   var board = marked([], [far(8, 9), far(3, 3)])
@@ -213,17 +195,6 @@ test "paper on a lit ray comes before a nearer mistake, even on a pane whose cou
   panes = marked([near(2, 1)])
   puzzle = set_puzzle(panes, :small, :gentle, 0)
   expect hint_on(marked([far(1, 6)], [near(2, 1)]), puzzle).cell == far(1, 6)
-}
-
-// Some of the answer's squares, with a few marks of each kind anywhere.
-pub fn muddle(puzzle: Puzzle, seed: Int) -> Panes {
-  var rng = random.new(seed)
-  (cells, squares) = (puzzle.clues.wall.cells(), puzzle.solution.squares(puzzle.clues.wall))
-  unlit = cells.filter(cell => plain_rule_for(cell, puzzle) != 2)
-  paper = rng.sample(squares, rng.below(squares.size + 1))
-    + rng.sample(unlit, rng.below(3))
-    + rng.sample(cells, rng.below(2))
-  marked(paper, rng.sample(unlit, rng.below(4)) + rng.sample(cells, rng.below(4)))
 }
 
 test "from any muddle, each hint is Ask's answer for the first provable mistake, or the next square" {

@@ -1,7 +1,6 @@
 import random
-import ./examples { far, middle, near, spot_at }
+import ./examples { far, hint_on, marked, middle, near, scene, spot_at }
 import ./optics { Wall }
-import ./scenes { scenes }
 import ./search { choices }
 import ./setter { Level, scatter, set_puzzle }
 
@@ -15,14 +14,10 @@ fn puzzle_showing(spots: [Spot], also: Cell? = none) -> Puzzle {
   Puzzle.of(panes, Clues.of(panes, :small, spots), true) else panic("not a puzzle")
 }
 
-fn hint_on(puzzle: Puzzle, paper: [Cell]) -> Hint {
-  next_hint(puzzle, Panes.with_paper(paper)) else panic("no hint")
-}
-
 test "a hint for a square has its dark ray, and the lit ray that rules out another cell" {
   puzzle =
     puzzle_showing(Wall.small.spots_under(:left) + [spot_at(:right, 4, 1)], also: middle_square)
-  hint = hint_on(puzzle, [])
+  hint = hint_on(Panes(), puzzle)
   expect (hint.cell, hint.dark) == (near_square, [spot_at(:left, 4, 1)])
   expect hint.lit == [spot_at(:left, 3, 1), spot_at(:right, 4, 1)]
   expect hint.explain(puzzle.clues, Panes())
@@ -33,19 +28,19 @@ test "a hint for a square has its dark ray, and the lit ray that rules out anoth
 test "paper on a lit ray is pointed out before anything else" {
   puzzle = puzzle_showing(Wall.small.spots(), also: middle_square)
   wrong = middle(1, 3)
-  hint = hint_on(puzzle, [wrong])
+  hint = hint_on(marked([wrong]), puzzle)
   expect hint
     == Hint { cell: wrong, holds_paper: false, reason: :lit_ray, lit: [spot_at(:left, 1, 5)] }
 }
 
 test "a hint can count squares" {
   puzzle = puzzle_showing([spot_at(:left, 4, 1), spot_at(:left, 5, 1), spot_at(:left, 8, 6)])
-  expect hint_on(puzzle, []).explain(puzzle.clues, Panes())
+  expect hint_on(Panes(), puzzle).explain(puzzle.clues, Panes())
     == "2 dark rays cross the ringed near cell. The middle pane holds no paper. "
       + "The far pane has only 1 square not yet proved, too few to stop them all. "
       + "So the ringed cell holds paper."
 
-  extra = hint_on(puzzle, [near_square, near(1, 2)])
+  extra = hint_on(marked([near_square, near(1, 2)]), puzzle)
   expect extra.faint_dark == [spot_at(:left, 4, 1), spot_at(:left, 5, 1)]
   expect extra.explain(puzzle.clues, Panes.with_paper([near_square, extra.cell]))
     == "The near pane holds 1 square, and the faint rays prove the outlined one. "
@@ -56,7 +51,7 @@ test "one faint ray can show where a full pane's square is" {
   panes = Panes.with_paper([near_square])
   puzzle =
     Puzzle.of(panes, Clues.of(panes, :small, [spot_at(:left, 4, 1)]), false) else panic("unsolved")
-  extra = hint_on(puzzle, [near_square, near(1, 2)])
+  extra = hint_on(marked([near_square, near(1, 2)]), puzzle)
   expect extra.explain(puzzle.clues, Panes.with_paper([near_square, extra.cell]))
     == "The near pane holds 1 square, and the faint ray proves the outlined one. "
       + "The ringed one has to go. You placed it wrongly."
@@ -65,20 +60,20 @@ test "one faint ray can show where a full pane's square is" {
 test "paper on a pane whose count is zero needs no ray" {
   puzzle = puzzle_showing([spot_at(:left, 4, 1), spot_at(:left, 5, 1), spot_at(:left, 8, 6)])
   wrong = middle(1, 3)
-  hint = hint_on(puzzle, [wrong])
+  hint = hint_on(marked([wrong]), puzzle)
   expect hint == Hint { cell: wrong, holds_paper: false, reason: :pane_full }
   expect hint.explain(puzzle.clues, Panes.with_paper([wrong]))
     == "The middle pane holds no paper, so the ringed square has to go. You placed it wrongly."
 }
 
 test "it has none even if it's on a lit ray" {
-  hint = hint_on(scenes[1].puzzle(), [near(1, 1)])
+  hint = hint_on(marked([near(1, 1)]), scene(2))
   expect hint == Hint { cell: near(1, 1), holds_paper: false, reason: :pane_full }
 }
 
 test "no gold ray is spent on a pane whose count is zero" {
-  puzzle = scenes[1].puzzle()
-  hint = hint_on(puzzle, [])
+  puzzle = scene(2)
+  hint = hint_on(Panes(), puzzle)
   expect hint.cell == middle(3, 2)
   expect hint.dark + hint.faint_dark == [spot_at(:left, 5, 3)]
   expect hint.lit + hint.faint_lit == [spot_at(:right, 5, 3)]
@@ -190,7 +185,7 @@ fn hint_against(extra: Cell, puzzle: Puzzle) -> Hint {
 }
 
 test "the rays for a full pane rule out its extra square" {
-  puzzle = scenes[3].puzzle()
+  puzzle = scene(4)
   hint = hint_against(middle(1, 2), puzzle)
   expect hint.reason == :pane_full
   expect not can_be_doubted(hint, puzzle.clues)

@@ -1,5 +1,5 @@
-import ./answers { counted_directly, marked, muddle, rests_on, sample, sample_count, scene }
-import ./examples { far, middle, near }
+import ./answers { counted_directly, rests_on }
+import ./examples { far, marked, middle, muddle, near, sample, sample_count, scene }
 
 // Takes each step on the way to this cell's answer, and returns the squares that they placed.
 fn take_steps(cell: Cell, puzzle: Puzzle, edit board: Panes) -> List<Cell> {

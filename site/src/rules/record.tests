@@ -1,3 +1,4 @@
+import ./examples { friends_link }
 import ./optics { Cell }
 
 test "a board comes back as it was left" (marks: List<(Cell, Mark)>, wall: Wall) {
@@ -37,7 +38,6 @@ test "a draft for each wall is kept too, and a puzzle that's played again counts
   expect record.board(:improvised(:small, :gentle, 1), :small) == Panes()
 }
 
-const friends_link = "cut-small-gentle-sway-dusk-720040088861000000"
 const one_square = Panes.from_pictures("#", "", "")
 
 fn improvisation(seed: Int) -> Place { :improvised(:small, :gentle, u32(seed)) }
