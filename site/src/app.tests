@@ -1,11 +1,10 @@
-import json
 import test_tabs { BrowserTab, css, open_tab, wait }
 import ./paint/plane { Point }
-import ./player { Player, open_phone, tap }
+import ./player { Player, blue, gold, open_touch_screen }
 import ./rules/examples { far, first_answer, marked, middle, scene, spot_at }
 import ./rules/hints { answer_for }
 import ./rules/optics { Depth, Lamp }
-import ./rules/record { Record }
+import ./rules/panes { Panes }
 
 with test_tabs
 
@@ -16,19 +15,19 @@ test "the page opens on the first scene" {
 }
 
 test "a puzzle can be solved on a phone, where a tap on a view only moves the lamp" {
-  player = open_phone("/")
-  tap(player, player.in_view(spot_at(:right, 4, 2)))
+  player = open_touch_screen("/")
+  player.tap_at(player.in_view(spot_at(:right, 4, 2)))
   expect player.tab.texts(css(".lamp[aria-pressed=true]")) == ["Right lamp"]
   expect player.tab.is_disabled("Undo")
   expect player.read_wall(player.layout().wall)[0] == ".....o??"
 
-  for cell in first_answer { tap(player, player.middle_of(cell)) }
+  for cell in first_answer { player.tap(cell) }
 
   expect player.tab.is_visible("Next")
 }
 
 test "everything fits on a phone, and the canvas has a pixel for each of the screen's" {
-  player = open_phone(each("/?play=10", "/?play=workshop-large"))
+  player = open_touch_screen(each("/?play=10", "/?play=workshop-large"))
   tab = player.tab
   expect not tab.overflows_horizontally(css("html"))
   stage = tab.bounding_box(css("#stage"))
@@ -47,7 +46,7 @@ fn expect_in_window(tab: BrowserTab, selector: Str, width: Int, height: Int) {
 }
 
 test "on a phone's side, a hint's rays and its words are in the window together" {
-  tab = open_phone("/?play=10", 844, 390).tab
+  tab = open_touch_screen("/?play=10", 844, 390).tab
   tab.tap("Hint")
   expect tab.count(css(".tally")) == 3 and tab.is_visible("Do it")
   for selector in [".tally", "#stage", ".hint", ".hint-button", "html"] {
@@ -71,7 +70,7 @@ fn expect_to_fit(tab: BrowserTab, width: Int, height: Int) {
 test "every screen fits on the side of any phone" {
   set_time_limit(3m)
   (width, height) = each((568, 320), (667, 375), (740, 360), (844, 340), (844, 390), (932, 430))
-  player = open_phone("/?play=improvised-medium-tricky-108", width, height)
+  player = open_touch_screen("/?play=improvised-medium-tricky-108", width, height)
   tab = player.tab
   expect_to_fit(tab, width, height)
 
@@ -82,13 +81,13 @@ test "every screen fits on the side of any phone" {
   expect_to_fit(tab, width, height)
 
   tab.visit("/?play=1")
-  for cell in first_answer { tap(player, player.middle_of(cell)) }
+  for cell in first_answer { player.tap(cell) }
 
   expect tab.is_visible("Next")
   expect_to_fit(tab, width, height)
 
   tab.visit("/?play=workshop-small")
-  tap(player, player.middle_of(far(1, 1)))
+  player.tap(far(1, 1))
   expect_to_fit(tab, width, height)
   tab.tap("Rehearse")
   expect_to_fit(tab, width, height)
@@ -96,7 +95,7 @@ test "every screen fits on the side of any phone" {
 
 test "turning a phone on its side leaves the cells and spots as large as they were, or nearly" {
   sizes = [(390, 844), (844, 390)].map(((width, height)) => {
-    player = Player { ..open_phone("/?play=10", width, height), wall: :large }
+    player = open_touch_screen("/?play=10", width, height, wall: :large)
     layout = player.layout()
     (layout.panes + layout.views).map(
       plane => player.pixel(Point { x: min(plane.across.x, plane.down) }).x
@@ -121,7 +120,7 @@ test "the page stands up to being used at random" {
 }
 
 fn open_paused_play() -> Player {
-  player = open_phone("/")
+  player = open_touch_screen("/")
   player.solve_first()
   player.tab.click("Pause")
   wait(3s)
@@ -163,17 +162,17 @@ test "in any direction, a finger carries the lamp as far as a mouse does" {
 }
 
 test "on a phone's side, a gold ray shows beside a blue one in the same row" {
-  player = Player { ..open_phone("/?play=10", 844, 390), wall: :large }
+  player = open_touch_screen("/?play=10", 844, 390, wall: :large)
   player.tab.tap("Hint")
   wait(1s)
-  for (lamp, color) in [(Lamp.left, "#6ec1ff"), (Lamp.center, "#ffae2e")] {
+  for (lamp, color) in [(Lamp.left, blue), (Lamp.center, gold)] {
     points = player.layout().ray(spot_at(lamp, 6, 5))
     expect player.color_at(points[2].toward(points[3], 0.5)) == color
   }
 }
 
 test "on a phone's side, where nothing scrolls, a drag down a pane lays paper" {
-  player = open_phone("/", 844, 390)
+  player = open_touch_screen("/", 844, 390)
   (from, to) =
     (player.pixel(player.middle_of(far(3, 1))), player.pixel(player.middle_of(far(3, 5))))
   player.tab.finger_down(css("#stage"), from.x, from.y)
@@ -183,8 +182,8 @@ test "on a phone's side, where nothing scrolls, a drag down a pane lays paper" {
 }
 
 test "on a narrow phone, Redo brings back a move that was undone" {
-  player = open_phone("/", 360, 740)
-  tap(player, player.middle_of(far(3, 3)))
+  player = open_touch_screen("/", 360, 740)
+  player.tap(far(3, 3))
   player.tab.tap("Undo")
   expect player.tallies()[2] == "0 of 3" and player.tab.is_visible("Redo")
   player.tab.tap("Redo")
@@ -195,7 +194,7 @@ test "a phone has every tool that a desktop has, and upright they're in one row"
   set_time_limit(2m)
   address = each("/?play=1", "/?play=workshop-medium")
   tools = ".tools button, .tools select"
-  tab = open_phone(address, 1280, 800).tab
+  tab = open_touch_screen(address, 1280, 800).tab
   tab.press("h")
   on_desktop = tab.texts(css(tools))
   for (width, height) in [
@@ -214,14 +213,14 @@ test "a phone has every tool that a desktop has, and upright they're in one row"
 
 test "on a phone, every tool and all of a question's words are in the window" {
   (width, height) = each((360, 740), (844, 390))
-  player = open_phone("/?play=4", width, height)
+  player = open_touch_screen("/?play=4", width, height)
   tab = player.tab
   tools = ["Paper", "Rule out", "Ask", "Undo", "Redo", "Clear the panes", "Hint"]
   expect tools.all(name => tab.is_visible(name))
   expect_in_window(tab, ".tools button", width, height)
   expect not tools.any(name => tab.overflows_horizontally(name))
   tab.tap("Ask")
-  tap(player, player.middle_of(far(1, 3)))
+  player.tap(far(1, 3))
   expect player.status().starts_with("8 squares are missing")
   wait(1s)
   expect_in_window(tab, ".hint, .tools button", width, height)
@@ -230,13 +229,11 @@ test "on a phone, every tool and all of a question's words are in the window" {
 
 // The next step for scene 11's first far cell then takes counting, has been ruled out, and has a
 // square on each cell of its gold ray.
-fn wordiest_record() -> Record {
+fn wordiest_panes() -> Panes {
   step = answer_for(middle(5, 1), scene(11))
   on_gold_ray = Depth.all.map(depth => step.lit[0].crossing(depth))
   found = scene(11).steps.filter_map(it => it.square())[..9]
-  var record = Record {}
-  record.keep_board(:scene(11), :large, marked(found + on_gold_ray, [step.cell]))
-  record
+  marked(found + on_gold_ray, [step.cell])
 }
 
 test "the longest words for any scene's question fit on any phone" {
@@ -251,12 +248,12 @@ test "the longest words for any scene's question fit on any phone" {
     (844, 390),
     (932, 430),
   )
-  player = Player { ..open_phone("/", width, height), wall: :large }
+  player = open_touch_screen("/", width, height, wall: :large)
   tab = player.tab
-  tab.store(:local, "record", json.encode(wordiest_record()))
+  player.save_panes(:scene(11), wordiest_panes())
   tab.visit("/?play=11")
   tab.tap("Ask")
-  tap(player, player.middle_of(far(1, 1)))
+  player.tap(far(1, 1))
   expect player.status().char_count() > 400
   expect player.status().ends_with("your near, middle and far squares have to go.")
   wait(1s)

@@ -1,28 +1,16 @@
 // Asks about cells on the page.
-import json
 import test_tabs { css, open_blank_tab, open_tab, wait }
 import ./paint/plane { Point }
-import ./player { Player }
+import ./player { Player, blue, gold, open_scene }
 import ./rules/examples { far, marked, middle, near, spot_at }
 import ./rules/optics { Cell }
-import ./rules/panes { Panes }
-import ./rules/record { Record }
 import ./rules/scenes { scenes }
 
 with test_tabs
 
-fn open_scene(number: Int) -> Player {
-  Player { tab: open_tab("/?play={number}"), wall: scenes[number - 1].wall }
-}
-
 fn ask_by_key(player: Player, cell: Cell) {
   player.point_at(player.middle_of(cell))
   player.tab.press("a")
-}
-
-fn saved(player: Player, number: Int) -> Panes {
-  record = json.decode<Record>(player.tab.stored(:local, "record") else "\{}")
-  record.board(:scene(number), player.wall)
 }
 
 // Takes the pointer's tint off the stage, and lets the rays finish growing.
@@ -56,11 +44,11 @@ test "a cell that two rays settle is answered at once, and asking isn't a move" 
   expect player.status().ends_with("So the ringed far cell holds paper.")
   expect is_ringed(player, far(8, 9)) and not has_question_mark(player, far(8, 9))
   points = player.layout().ray(spot_at(:right, 8, 9))
-  expect player.color_at(points[3].toward(points[4], 0.5)) == "#6ec1ff"
+  expect player.color_at(points[3].toward(points[4], 0.5)) == blue
   expect player.tab.is_disabled("Undo") and player.tab.stored(:local, "record") is none
 
   player.tab.click("Do it")
-  expect saved(player, 10).squares(:large) == [far(8, 9)] and not is_asking(player)
+  expect player.saved_panes(:scene(10)).squares(:large) == [far(8, 9)] and not is_asking(player)
 }
 
 test "an answer says that a square on its gold ray has to go, and Do it takes that off" {
@@ -69,7 +57,7 @@ test "an answer says that a square on its gold ray has to go, and Do it takes th
   ask_by_key(player, far(8, 9))
   expect player.status().ends_with("holds paper. On the gold ray, your middle square has to go.")
   player.tab.click("Do it")
-  expect saved(player, 10).squares(:large) == [far(8, 9)]
+  expect player.saved_panes(:scene(10)).squares(:large) == [far(8, 9)]
 }
 
 test "a clear cell is ruled out by Do it, and after that there's nothing to do" {
@@ -80,7 +68,7 @@ test "a clear cell is ruled out by Do it, and after that there's nothing to do" 
   argument = "This spot is lit, so its whole ray is clear. The ringed far cell is clear."
   expect player.status() == argument
   player.tab.click("Do it")
-  expect saved(player, 2).at(far(1, 1)) == :clear
+  expect player.saved_panes(:scene(2)).at(far(1, 1)) == :clear
 
   ask_by_key(player, far(1, 1))
   expect player.status() == "{argument} Your mark is right." and button(player) == "Hint"
@@ -107,7 +95,7 @@ test "Do it counts the missing squares down, and then the question mark becomes 
     == "The far pane holds 8 squares, and the faint rays prove the outlined ones. "
       + "The ringed cell is clear."
   player.tab.click("Do it")
-  expect saved(player, 4).at(far(1, 3)) == :clear and not is_asking(player)
+  expect player.saved_panes(:scene(4)).at(far(1, 3)) == :clear and not is_asking(player)
   expect player.tallies() == ["0 of 0", "0 of 4", "8 of 8"]
 }
 
@@ -121,7 +109,7 @@ test "a question outlasts the lamp and the tool, and Undo takes back one step an
   expect player.status().starts_with("6 squares are missing")
 
   player.tab.click("Undo")
-  expect saved(player, 4).squares(:small) == [far(8, 2)] and not is_asking(player)
+  expect player.saved_panes(:scene(4)).squares(:small) == [far(8, 2)] and not is_asking(player)
   player.tab.click("Hint")
   settle(player)
   expect is_ringed(player, middle(3, 1))
@@ -146,11 +134,7 @@ test "a question is ended by Escape, a move, Redo, another puzzle, a reload or a
       player.tab.back()
     }
     "reload" => player.tab.reload()
-    "other tab" => {
-      var record = Record {}
-      record.keep_board(:scene(4), :small, marked([middle(3, 1)], [far(4, 1)]))
-      player.tab.store(:local, "record", json.encode(record))
-    }
+    "other tab" => player.save_panes(:scene(4), marked([middle(3, 1)], [far(4, 1)]))
     else => player.tab.press(ending)
   }
 
@@ -184,7 +168,7 @@ test "Hint rings a cell that was ruled out wrongly, and says so" {
   settle(player)
   expect is_ringed(player, far(3, 3)) and player.status().ends_with("You ruled it out wrongly.")
   player.tab.click("Do it")
-  expect saved(player, 10).squares(:large) == [far(3, 3)] and not is_asking(player)
+  expect player.saved_panes(:scene(10)).squares(:large) == [far(3, 3)] and not is_asking(player)
 }
 
 test "the A key does nothing on the wall, or in the workshop" {
@@ -227,7 +211,8 @@ test "with the Ask tool, the wall and the right button still rule cells out" {
   player.click_at(player.in_view(spot_at(:right, 4, 2)))
   player.point_at(player.middle_of(near(1, 1)))
   player.tab.right_click(css("#stage"))
-  expect saved(player, 1) == marked([], [near(3, 1), middle(3, 1), far(4, 2), near(1, 1)])
+  expect player.saved_panes(:scene(1))
+    == marked([], [near(3, 1), middle(3, 1), far(4, 2), near(1, 1)])
   expect not is_asking(player)
 }
 

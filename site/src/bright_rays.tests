@@ -1,18 +1,13 @@
 // Reads a hint's bright rays from the canvas.
-import json
 import test_tabs { wait }
 import ./paint/lanes { Ray, bright_rays, marks_along }
-import ./player { Player, open_phone, tap }
+import ./player { Player, blue, gold, open_touch_screen }
 import ./rules/examples { far, hint_on, hints_of, scene }
 import ./rules/optics { Depth, Lamp, Spot }
 import ./rules/panes { Panes }
-import ./rules/record { Record }
 import ./rules/scenes { scenes }
 
 with test_tabs
-
-const blue = "#6ec1ff"
-const gold = "#ffae2e"
 
 // The panes as the hints before this one leave them.
 fn panes_before(number: Int, nth: Int) -> Panes {
@@ -22,11 +17,8 @@ fn panes_before(number: Int, nth: Int) -> Panes {
 }
 
 fn show_hint(width: Int, height: Int, number: Int, nth: Int) -> Player {
-  wall = scenes[number - 1].wall
-  var record = Record {}
-  record.keep_board(:scene(number), wall, panes_before(number, nth))
-  player = Player { ..open_phone("/?play={number}", width, height), wall }
-  player.tab.store(:local, "record", json.encode(record))
+  player = open_touch_screen("/?play={number}", width, height, wall: scenes[number - 1].wall)
+  player.save_panes(:scene(number), panes_before(number, nth))
   player.tab.tap("Hint")
   wait(1s)
   player
@@ -48,9 +40,9 @@ fn lines_between(player: Player, nearer: Depth, farther: Depth) -> (Int, Int) {
 }
 
 test "the gold ray that an answer argues from shows beside the blue one" {
-  player = Player { ..open_phone("/?play=12", 360, 740), wall: scenes[11].wall }
+  player = open_touch_screen("/?play=12", 360, 740, wall: scenes[11].wall)
   player.tab.tap("Ask")
-  tap(player, player.middle_of(far(6, 2)))
+  player.tap(far(6, 2))
   wait(1s)
   expect player.status()
     == "Something stops the blue ray, since its spot is dark. "

@@ -1,17 +1,12 @@
-import json
 import test_tabs { css, open_tab, wait }
 import ./paint/lanes { bright_rays }
-import ./player { Player }
+import ./player { Player, blue, gold, open_scene }
 import ./rules/examples { far, hint_on, middle, near, scene, spot_at }
 import ./rules/optics { Lamp, Spot }
 import ./rules/panes { Panes }
-import ./rules/record { Record }
 import ./rules/scenes { scenes }
 
 with test_tabs
-
-const blue = "#6ec1ff"
-const gold = "#ffae2e"
 
 // The color of a spot's ray, in the gap between the near and middle panes.
 fn ray_color(player: Player, spot: Spot) -> Text {
@@ -68,7 +63,7 @@ test "a hint draws its rays, and changes nothing until it's taken" {
 }
 
 test "a hint draws no gold ray or outline for a pane whose count is zero" {
-  player = Player { tab: open_tab("/?play=2") }
+  player = open_scene(2)
   player.tab.click("Hint")
   wait(1s)
   expect player.status().contains("The near pane holds no paper.")
@@ -104,7 +99,7 @@ test "a hint's ray reaches the bench's wall only while that shows its lamp" {
 }
 
 test "a hint about a full pane draws its blue and gold rays faintly, and outlines the squares" {
-  player = Player { tab: open_tab("/?play=4") }
+  player = open_scene(4)
   player.click(middle(1, 2))
   for _ in 0..2 * 12 { player.tab.click(css(".hint-button")) }
   player.tab.click("Left lamp")
@@ -133,17 +128,12 @@ test "a hint about a full pane draws its blue and gold rays faintly, and outline
   expect player.tab.is_visible("Solve it again")
 }
 
-fn saved_night_watch(player: Player) -> Panes {
-  record = json.decode<Record>(player.tab.stored(:local, "record") else panic("not saved"))
-  record.board(:scene(10), :large)
-}
-
 test "the hint for a 35th far square leaves the other 34 in plain sight, and changes one cell" {
   set_time_limit(2m)
-  player = Player { tab: open_tab("/?play=10"), wall: :large }
+  player = open_scene(10)
   player.click(far(5, 1))
   for _ in 0..2 * 35 { player.tab.press("h") }
-  var expected = saved_night_watch(player)
+  var expected = player.saved_panes(:scene(10))
   player.tab.click("Hint")
   wait(1s)
 
@@ -156,7 +146,7 @@ test "the hint for a 35th far square leaves the other 34 in plain sight, and cha
 
   player.tab.click("Do it")
   expected.set(far(5, 1), :clear)
-  expect saved_night_watch(player) == expected
+  expect player.saved_panes(:scene(10)) == expected
 }
 
 test "pointing at a hint's own spot draws no second line beside its lane" {

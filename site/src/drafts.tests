@@ -1,17 +1,13 @@
 // Undo in the workshop, where a cleared draft can be brought back.
-import json
 import random
-import test_tabs { css, open_blank_tab, open_tab }
-import ./player { Player }
+import test_tabs { css, open_blank_tab }
+import ./player { Player, open_scene, open_workshop }
 import ./rules/examples { far, middle, near }
 import ./rules/optics { Cell, Depth, Wall }
-import ./rules/record { Record }
 
 with test_tabs
 
 const draft: List<Cell> = [near(2, 1), middle(4, 3), far(1, 6)]
-
-fn open_workshop() -> Player { Player { tab: open_tab("/?play=workshop-small") } }
 
 fn cut_and_clear() -> Player {
   player = open_workshop()
@@ -20,12 +16,8 @@ fn cut_and_clear() -> Player {
   player
 }
 
-fn saved_record(player: Player) -> Record {
-  json.decode<Record>(player.tab.stored(:local, "record") else "\{}")
-}
-
 fn saved_draft(player: Player, wall: Wall) -> List<Cell> {
-  saved_record(player).board(:workshop(wall), wall).squares(wall)
+  player.saved_panes(:workshop(wall)).squares(wall)
 }
 
 test "Undo brings back a cleared draft after another wall and a reload, and it's kept again" {
@@ -148,10 +140,10 @@ test "whatever two tabs do, each wall's draft is kept, and Undo does what the ru
 // Plays on from this tab's save in a browser of its own, and saves the result without a word.
 fn miss_work(player: Player, work: fn(Player)) {
   other = Player { tab: open_blank_tab(browser: "other") }
-  other.tab.store(:local, "record", player.tab.stored(:local, "record"))
+  other.save_record(player.saved_record())
   other.tab.visit("/?play=workshop-small")
   work(other)
-  player.tab.store(:local, "record", other.tab.stored(:local, "record"), is_heard: false)
+  player.save_record(other.saved_record(), is_heard: false)
 }
 
 test "Undo in a tab that missed another's save loses neither its paper nor the draft it cleared" {
@@ -196,7 +188,7 @@ test "a draft that's cleared while storage is full can be brought back after ano
 }
 
 test "unlike a draft, a puzzle's cleared panes can't be brought back after a reload" {
-  player = Player { tab: open_tab("/?play=1") }
+  player = open_scene(1)
   player.click(far(3, 3))
   player.tab.click("Clear the panes")
   expect player.tab.is_enabled("Undo")

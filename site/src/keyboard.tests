@@ -1,5 +1,5 @@
 import test_tabs { css, open_tab, role, wait }
-import ./player { Player }
+import ./player { Player, open_scene, open_workshop }
 import ./rules/examples { far }
 
 with test_tabs
@@ -90,7 +90,7 @@ test "holding any other key does just what pressing it does" {
 fn cursor_of(player: Player) -> Text { player.tab.texts(css("#pointed")).join("") }
 
 fn open_at_far_cell() -> Player {
-  player = Player { tab: open_tab("/?play=1") }
+  player = open_scene(1)
   player.tab.focus(css("#stage"))
   press_all(player, "right " + "right ".repeat(15) + "down down down")
   expect cursor_of(player) == "Far pane, column 7, row 4: empty."
@@ -127,7 +127,7 @@ test "Space, Enter, X and A do nothing while a hint has hidden the cursor" {
 }
 
 test "a hidden cursor waits while the mouse leaves the stage, but not for another puzzle" {
-  player = Player { tab: open_tab("/?play=1") }
+  player = open_scene(1)
   player.point_at(player.middle_of(far(7, 4)))
   player.tab.press_in(css("#stage"), "h")
   player.tab.hover(css("h1"))
@@ -142,7 +142,7 @@ test "a hidden cursor waits while the mouse leaves the stage, but not for anothe
 }
 
 test "H keeps the cursor's place in the workshop too, where it gives no hint" {
-  player = Player { tab: open_tab("/?play=workshop-small") }
+  player = open_workshop()
   player.tab.focus(css("#stage"))
   press_all(player, "right right right right h right space")
   expect player.tallies() == ["0", "1", "0"]

@@ -1,11 +1,9 @@
-import json
 import test_tabs { css, open_blank_tab, open_tab, wait }
-import ./player { Player }
+import ./player { Player, open_scene }
 import ./rules/counting { hints_count }
 import ./rules/examples { far, friends_link, middle, near }
 import ./rules/panes { Panes }
 import ./rules/place { Place }
-import ./rules/record { Record }
 
 with test_tabs
 
@@ -23,7 +21,7 @@ test "Next leads on, and a later visit starts at the first scene that's unsolved
 }
 
 test "each puzzle's panes are kept, through a reload too" {
-  player = Player { tab: open_tab("/?play=3") }
+  player = open_scene(3)
   player.click(near(1, 1))
   player.tab.visit("/?play=1")
   expect player.tallies() == ["0 of 1", "0 of 1", "0 of 3"]
@@ -32,7 +30,7 @@ test "each puzzle's panes are kept, through a reload too" {
 }
 
 test "two tabs on one puzzle share their moves, and neither can undo the other's" {
-  (first, second) = (Player { tab: open_tab("/?play=1") }, Player { tab: open_tab("/?play=1") })
+  (first, second) = (open_scene(1), open_scene(1))
   first.click(near(2, 2))
   second.click(far(6, 1))
   expect first.tallies() == ["1 of 1", "0 of 1", "1 of 3"] and second.tallies() == first.tallies()
@@ -89,7 +87,7 @@ test "a link of any kind has that warning just when its hints count, unless it's
 }
 
 test "an improvisation leads to another, and only a solved scene counts as solved" {
-  player = Player { tab: open_tab("/?play=1") }
+  player = open_scene(1)
   player.click(near(2, 2))
   player.tab.visit("/?play=improvised-small-gentle-7")
   while player.tab.count(css(".hint-button")) == 1 { player.tab.click(css(".hint-button")) }
@@ -126,13 +124,13 @@ test "a friend's half-finished puzzle is still there after the 30th improvisatio
   player.click(near(2, 1))
 
   // The first 29 are solved without the page, which would take minutes.
-  var record = json.decode<Record>(player.tab.stored(:local, "record") else panic("not saved"))
+  var record = player.saved_record()
   for seed in 1..30 {
     place = Place.improvised(:small, :gentle, u32(seed))
     record.keep_board(place, :small, place.staging().panes)
   }
 
-  player.tab.store(:local, "record", json.encode(record))
+  player.save_record(record)
   player.tab.visit("/?play=improvised-small-gentle-30")
   for cell in Place.improvised(:small, :gentle, 30).staging().panes.squares(:small) {
     player.click(cell)
@@ -146,16 +144,11 @@ test "a friend's half-finished puzzle is still there after the 30th improvisatio
   }
 }
 
-// Saves three near squares for a scene, as another tab would.
-fn save_elsewhere(player: Player, scene: Int, is_heard: Bool) {
-  var record = json.decode<Record>(player.tab.stored(:local, "record") else "\{}")
-  record.keep_board(:scene(scene), :small, Panes.from_pictures("###", "", ""))
-  player.tab.store(:local, "record", json.encode(record), is_heard: is_heard)
-}
+const three_near_squares = Panes.from_pictures("###", "", "")
 
 test "a tab that missed another's save doesn't write over it" {
-  player = Player { tab: open_tab("/?play=1") }
-  save_elsewhere(player, 1, is_heard: false)
+  player = open_scene(1)
+  player.save_panes(:scene(1), three_near_squares, is_heard: false)
   player.click(far(2, 1))
   player.tab.reload()
   expect player.tallies() == ["3 of 1", "0 of 1", "1 of 3"]
@@ -170,7 +163,7 @@ test "every move ends the same way, whether or not the tab had heard of another'
 
     // This leaves a move to undo, one to redo, and a hint to take.
     for key in ["h", "h", "h", "h", "ctrl+z", "h"] { player.tab.press(key) }
-    save_elsewhere(player, scene, is_heard)
+    player.save_panes(:scene(scene), three_near_squares, is_heard: is_heard)
     match move {
       "press" => player.click(far(2, 1))
       "clear" => player.tab.click("Clear the panes")

@@ -1,12 +1,40 @@
 // Helpers with which a page test plays as a person would, and reads the canvas back.
-import test_tabs { BrowserTab, css, open_blank_tab }
+import json
+import test_tabs { BrowserTab, css, open_blank_tab, open_tab }
 import ./paint/layout { Layout, Shape, playhouse, workbench }
 import ./paint/plane { Plane, Point }
 import ./rules/examples { first_answer }
 import ./rules/optics { Cell, Lamp, Spot, Wall }
-import ./rules/scenes { Gel }
+import ./rules/panes { Panes }
+import ./rules/place { Place }
+import ./rules/record { Record }
+import ./rules/scenes { Gel, scenes }
+
+// The colors of a dark ray and a lit one.
+pub const blue = "#6ec1ff"
+pub const gold = "#ffae2e"
 
 pub data Player { tab: BrowserTab, wall: Wall = :small, shape: Shape = :wide }
+
+pub fn open_scene(number: Int) -> Player {
+  Player { tab: open_tab("/?play={number}"), wall: scenes[number - 1].wall }
+}
+
+pub fn open_workshop() -> Player { Player { tab: open_tab("/?play=workshop-small") } }
+
+// The window is an upright phone's, unless it's given another size.
+pub fn open_touch_screen(
+  address: Str,
+  width: Int = 390,
+  height: Int = 844,
+  wall: Wall = :small,
+) -> Player {
+  tab = open_blank_tab()
+  tab.add_touch_screen()
+  tab.resize(width, height, pixel_ratio: 2.0)
+  tab.visit(address)
+  Player { tab, wall, shape: Shape.for_window(width, height) }
+}
 
 pub fn Player.layout(self) -> Layout { workbench(@shape, @wall) }
 
@@ -49,18 +77,31 @@ pub fn Player.click_at(self, point: Point) {
 
 pub fn Player.click(self, cell: Cell) { @click_at(@middle_of(cell)) }
 
-pub fn open_phone(address: Str, width: Int = 390, height: Int = 844) -> Player {
-  tab = open_blank_tab()
-  tab.add_touch_screen()
-  tab.resize(width, height, pixel_ratio: 2.0)
-  tab.visit(address)
-  Player { tab, shape: Shape.for_window(width, height) }
+pub fn Player.tap_at(self, point: Point) {
+  pixel = @pixel(point)
+  @tab.finger_down(css("#stage"), pixel.x, pixel.y)
+  @tab.finger_up()
 }
 
-pub fn tap(player: Player, point: Point) {
-  pixel = player.pixel(point)
-  player.tab.finger_down(css("#stage"), pixel.x, pixel.y)
-  player.tab.finger_up()
+pub fn Player.tap(self, cell: Cell) { @tap_at(@middle_of(cell)) }
+
+pub fn Player.saved_record(self) -> Record {
+  json.decode<Record>(@tab.stored(:local, "record") else "\{}")
+}
+
+pub fn Player.saved_panes(self, place: Place) -> Panes {
+  @saved_record().board(place, place.staging().wall)
+}
+
+// These save as another tab would. This one may miss the news.
+pub fn Player.save_record(self, record: Record, is_heard: Bool = true) {
+  @tab.store(:local, "record", json.encode(record), is_heard: is_heard)
+}
+
+pub fn Player.save_panes(self, place: Place, panes: Panes, is_heard: Bool = true) {
+  var record = @saved_record()
+  record.keep_board(place, place.staging().wall, panes)
+  @save_record(record, is_heard: is_heard)
 }
 
 pub fn Player.tallies(self) -> List<Text> { @tab.texts(css(".tally b")) }

@@ -1,6 +1,6 @@
 import test_tabs { css, open_tab }
 import ./paint/layout { Shape }
-import ./player { Player }
+import ./player { Player, open_scene }
 import ./rules/examples { far, middle, near, spot_at }
 import ./rules/optics { Cell, Wall }
 
@@ -75,7 +75,7 @@ test "a touch that's interrupted leaves no paper, and a second finger is ignored
 }
 
 test "a click that puts a long hint away places one square, though the hand shakes" {
-  player = Player { tab: open_tab("/?play=11"), wall: :large }
+  player = open_scene(11)
   player.tab.resize(900, 600)
   for _ in 0..3 { player.tab.click(css(".hint-button")) }
   expect player.tallies() == ["1 of 1", "0 of 10", "0 of 9"]

@@ -1,13 +1,11 @@
-import json
 import test_tabs { css, wait }
 import ./paint/layout { playhouse }
-import ./player { Player, open_phone, tap }
-import ./rules/examples { far, first_answer, first_answer_without, middle, near, scene }
+import ./player { Player, open_touch_screen }
+import ./rules/examples { far, first_answer, first_answer_without, marked, middle, near, scene }
 import ./rules/hints { next_hint }
 import ./rules/optics { Cell }
 import ./rules/panes { Panes }
 import ./rules/place { Place }
-import ./rules/record { Record }
 
 with test_tabs
 
@@ -27,7 +25,7 @@ fn is_just_above_bar(player: Player, cell: Cell) -> Bool {
 }
 
 test "the first hint's ring is scrolled just clear of the bar, and the page can be scrolled back" {
-  player = open_phone("/", 360, 740)
+  player = open_touch_screen("/", 360, 740)
   expect room_round_ring(player, near(2, 2)).1 < 0.0
   player.tab.tap("Hint")
   expect player.status().ends_with("the ringed near cell holds paper.")
@@ -44,7 +42,7 @@ test "the first hint's ring is scrolled just clear of the bar, and the page can 
 }
 
 test "a finger that scrolls away from a hint isn't pulled back, though it began on a pane" {
-  player = open_phone("/", 360, 740)
+  player = open_touch_screen("/", 360, 740)
   player.tab.tap("Hint")
   from = player.pixel(player.middle_of(far(3, 1)))
   player.tab.finger_down(css("#stage"), from.x, from.y)
@@ -61,11 +59,11 @@ test "a finger that scrolls away from a hint isn't pulled back, though it began 
 }
 
 test "a ring that's in view moves nothing, wherever the page is scrolled to" {
-  player = open_phone("/?play=3", 360, 740)
+  player = open_touch_screen("/?play=3", 360, 740)
   start = each(0.0, 30.0)
   player.tab.tap("Ask")
   scroll_by(player, start)
-  tap(player, player.middle_of(middle(4, 3)))
+  player.tap(middle(4, 3))
   wait(1s)
   expect player.status().contains("missing before") and room_round_ring(player, far(1, 5)).1 > 0.0
   expect scroll_of(player) == start
@@ -73,10 +71,10 @@ test "a ring that's in view moves nothing, wherever the page is scrolled to" {
 
 test "each step of a question is brought into view, and so is the same question asked again" {
   set_time_limit(2m)
-  player = open_phone("/?play=3", 360, 740)
+  player = open_touch_screen("/?play=3", 360, 740)
   player.tab.tap("Ask")
   for _ in 0..2 {
-    tap(player, player.middle_of(middle(4, 3)))
+    player.tap(middle(4, 3))
     while player.status().contains("missing before") {
       scroll_by(player, -500.0)
       player.tab.tap("Do it")
@@ -88,7 +86,7 @@ test "each step of a question is brought into view, and so is the same question 
 }
 
 test "a ring that's above the window is scrolled just into it" {
-  player = open_phone("/?play=2", 320, 400)
+  player = open_touch_screen("/?play=2", 320, 400)
   for _ in 0..2 { player.tab.press("h") }
   scroll_by(player, 1000.0)
   expect room_round_ring(player, far(1, 3)).0 < 0.0
@@ -98,7 +96,7 @@ test "a ring that's above the window is scrolled just into it" {
 
 test "every hint of a large scene has its ring in view, however tall its words make the bar" {
   set_time_limit(3m)
-  player = Player { ..open_phone("/?play=11", 360, 740), wall: :large }
+  player = open_touch_screen("/?play=11", 360, 740, wall: :large)
   puzzle = scene(11)
   var board = Panes()
   while next_hint(puzzle, board) is some(hint) {
@@ -115,7 +113,7 @@ test "every hint of a large scene has its ring in view, however tall its words m
 
 test "a hint in the middle of a press waits for it to end, and gives way to a scroll" {
   scrolls = each(false, true)
-  player = open_phone("/", 360, 740)
+  player = open_touch_screen("/", 360, 740)
   player.point_at(player.on_wall(6, 1))
   player.tab.pointer_down()
   player.tab.press("h")
@@ -141,17 +139,10 @@ fn shows_whole_wall(player: Player) -> Bool {
 
 const curtain_time = 3s
 
-// Saves panes as another tab would.
-fn save_panes(player: Player, place: Place, squares: [Cell]) {
-  var record = json.decode<Record>(player.tab.stored(:local, "record") else "\{}")
-  record.keep_board(place, player.wall, Panes.with_paper(squares))
-  player.tab.store(:local, "record", json.encode(record))
-}
-
 fn open_panes(place: Place, squares: [Cell], width: Int, height: Int) -> Player {
-  player = open_phone("/?play={place.code()}", width, height)
+  player = open_touch_screen("/?play={place.code()}", width, height)
   player.tab.set_frame_rate(5)
-  save_panes(player, place, squares)
+  player.save_panes(place, marked(squares))
   player
 }
 
@@ -214,7 +205,7 @@ test "however a play begins, the page moves just if its wall is out of view, and
   before = scroll_of(player)
   match way {
     "hint" => player.tab.press("h")
-    "other tab" => save_panes(player, place, first_answer)
+    "other tab" => player.save_panes(place, marked(first_answer))
     else => player.tab.tap("Rehearse")
   }
 
@@ -235,9 +226,9 @@ test "however a play begins, the page moves just if its wall is out of view, and
 test "a play's wall is in view after a tap that solves it, a reload, or a link from another play" {
   set_time_limit(2m)
   player = open_panes(:scene(1), first_answer_without(middle(4, 3)), 375, 553)
-  save_panes(player, :scene(2), scene(2).solution.squares(:small))
+  player.save_panes(:scene(2), scene(2).solution)
   scroll_by(player, 150.0)
-  tap(player, player.middle_of(middle(4, 3)))
+  player.tap(middle(4, 3))
   wait(curtain_time)
   expect player.tab.is_visible("Next") and shows_whole_wall(player)
 

@@ -1,9 +1,7 @@
-import json
 import test_tabs { css, open_blank_tab, open_tab, wait }
 import ./paint/layout { Shape, playhouse }
 import ./player { Player, contrast }
 import ./rules/examples { far, first_answer_without, near }
-import ./rules/record { Record }
 import ./rules/scenes { scenes }
 
 with test_tabs
@@ -90,15 +88,13 @@ test "for someone who asks for less motion, the play waits to be started" {
 }
 
 fn open_paused_viaduct(width: Int, height: Int, pixel_ratio: F64) -> Player {
-  tab = open_blank_tab()
-  tab.resize(width, height, pixel_ratio: pixel_ratio)
-  var record = Record {}
-  record.keep_board(:scene(9), :large, scenes[8].panes)
-  tab.store(:local, "record", json.encode(record))
-  tab.visit("/?play=9")
-  tab.click("Pause")
+  player = Player { tab: open_blank_tab(), wall: :large, shape: Shape.for_window(width, height) }
+  player.tab.resize(width, height, pixel_ratio: pixel_ratio)
+  player.save_panes(:scene(9), scenes[8].panes)
+  player.tab.visit("/?play=9")
+  player.tab.click("Pause")
   wait(3s)
-  Player { tab, wall: :large, shape: Shape.for_window(width, height) }
+  player
 }
 
 test "the cloud, the train and the viaduct each have their own shade" {

@@ -1,5 +1,5 @@
 import test_tabs { css, open_blank_tab, open_tab, wait }
-import ./player { Player, middle_on }
+import ./player { Player, middle_on, open_workshop }
 import ./rules/examples { far, middle, near }
 import ./rules/optics { Wall }
 import ./rules/scenes { Gel }
@@ -8,7 +8,7 @@ with test_tabs
 
 // The far square in the top row is hidden by the two near ones under every lamp.
 fn cut_draft() -> Player {
-  player = Player { tab: open_tab("/?play=workshop-small") }
+  player = open_workshop()
   for cell in [near(2, 1), near(3, 1), far(5, 1), far(1, 6)] { player.click(cell) }
   player
 }
@@ -79,7 +79,7 @@ test "a rehearsal leaves out the hidden square, even where the lamp would show i
 
 test "three shadows look alike while they're cut, and have three shades in every rehearsal's light" {
   set_time_limit(2m)
-  player = Player { tab: open_tab("/?play=workshop-small") }
+  player = open_workshop()
   for cell in [near(2, 1), middle(4, 3), far(1, 6)] { player.click(cell) }
   player.tab.hover(css("h1"))
   walls = [player.layout().wall, player.layout().view_from(:center)]
@@ -122,7 +122,7 @@ fn shared_link(maker: Player) -> Text {
 // A link holds all that a draft is made of, so it shows if any of that is lost.
 test "a draft gives the same link in a tab that's open already, and on a later visit" {
   set_time_limit(2m)
-  other = Player { tab: open_tab("/?play=workshop-small") }
+  other = open_workshop()
   maker = cut_draft()
   maker.tab.click("Rehearse")
   maker.tab.type("Motion", "Fall")
@@ -148,7 +148,7 @@ test "Share offers no link while there's no paper, as after going back to an emp
 const needs_actor = "The play needs a near or middle square to move, so there's no link yet."
 
 test "a draft with only far squares gets no link until it has a nearer one" {
-  maker = Player { tab: open_tab("/?play=workshop-small") }
+  maker = open_workshop()
   for column in 2..=4 { maker.click(far(column, 2)) }
   expect maker.tab.is_disabled("Share") and maker.tab.is_visible(needs_actor)
   maker.click(middle(3, 3))
@@ -163,7 +163,7 @@ test "a link with only far squares that was sent already can still be solved" {
 }
 
 test "a middle square that the setter will remove doesn't count, in a rehearsal either" {
-  maker = Player { tab: open_tab("/?play=workshop-small") }
+  maker = open_workshop()
   expect maker.tab.is_visible(needs_actor)
   for column in 3..=6 {
     for row in 1..=2 { maker.click(far(column, row)) }
@@ -177,7 +177,7 @@ test "a middle square that the setter will remove doesn't count, in a rehearsal 
 }
 
 test "the link goes if another tab takes the last nearer square while Share is open" {
-  (maker, other) = (cut_draft(), Player { tab: open_tab("/?play=workshop-small") })
+  (maker, other) = (cut_draft(), open_workshop())
   maker.tab.click("Share")
   other.click(near(2, 1))
   expect maker.tab.is_visible("Copy the link") and maker.tab.is_visible("Try it")
@@ -189,7 +189,7 @@ test "the link goes if another tab takes the last nearer square while Share is o
 const counting_warning = "This puzzle takes counting, which players only expect of a Fiendish one."
 
 test "Share warns if a Gentle or Tricky puzzle would take counting" {
-  maker = Player { tab: open_tab("/?play=workshop-small") }
+  maker = open_workshop()
   for cell in [near(2, 1), near(1, 2), near(2, 2), near(3, 2), middle(5, 3)] { maker.click(cell) }
   for cell in [far(5, 1), far(5, 2), far(1, 3), far(2, 3), far(7, 3), far(8, 3)] {
     maker.click(cell)
@@ -208,7 +208,7 @@ test "Share warns if a Gentle or Tricky puzzle would take counting" {
 
 test "Share still has the level that was tried, after Back and a reload" {
   set_time_limit(2m)
-  maker = Player { tab: open_tab("/?play=workshop-small") }
+  maker = open_workshop()
   for cell in [near(2, 1), middle(4, 3), far(1, 6)] { maker.click(cell) }
   maker.tab.click("Share")
   expect maker.tab.value("Level") == "tricky"
@@ -229,7 +229,7 @@ fn choose_level(maker: Player, level: Str) {
 test "the level, the motion and the light are all kept, for every wall and in every tab" {
   set_time_limit(3m)
   is_level_first = each(false, true)
-  (other, maker) = (Player { tab: open_tab("/?play=workshop-small") }, cut_draft())
+  (other, maker) = (open_workshop(), cut_draft())
   if is_level_first { choose_level(maker, "Gentle") }
   maker.tab.click("Rehearse")
   maker.tab.type("Motion", "Fall")
