@@ -1,7 +1,7 @@
 // Asks about cells on the page.
 import test_tabs { css, open_blank_tab, open_tab, wait }
 import ./paint/plane { Point }
-import ./player { Player, blue, gold, open_scene }
+import ./player { Player, blue, gold, open_scene, ring_radius }
 import ./rules/examples { far, marked, middle, near, spot_at }
 import ./rules/optics { Cell }
 import ./rules/scenes { scenes }
@@ -20,7 +20,7 @@ fn settle(player: Player) {
 }
 
 fn is_ringed(player: Player, cell: Cell) -> Bool {
-  radius = player.layout().pane(cell.depth).down * 0.8
+  radius = player.layout().pane(cell.depth).down * ring_radius
   [Point { y: radius }, Point { y: -radius }].all(
     offset => player.color_at(player.middle_of(cell) + offset) == "#ffffff"
   )

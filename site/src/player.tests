@@ -14,6 +14,9 @@ import ./rules/scenes { Gel, scenes }
 pub const blue = "#6ec1ff"
 pub const gold = "#ffae2e"
 
+// A hint's ring settles at this radius, in cells.
+pub const ring_radius = 0.8
+
 pub data Player { tab: BrowserTab, wall: Wall = :small, shape: Shape = :wide }
 
 pub fn open_scene(number: Int) -> Player {
@@ -196,3 +199,6 @@ pub fn Player.read_play(self, gel: Gel = :meadow) -> List<Text> {
       .join(""),
   )
 }
+
+// The wall as the first play begins, in the letters of `read_play`.
+pub const first_picture: List<Text> = [".....2..", "2.......", ".......2", ".000....", ".000.11.", ".000.11."]

@@ -1,6 +1,6 @@
 import test_tabs { css, wait }
 import ./paint/layout { playhouse }
-import ./player { Player, open_touch_screen }
+import ./player { Player, open_touch_screen, ring_radius }
 import ./rules/examples { far, first_answer, first_answer_without, marked, middle, near, scene }
 import ./rules/hints { next_hint }
 import ./rules/optics { Cell }
@@ -9,6 +9,10 @@ import ./rules/place { Place }
 
 with test_tabs
 
+// These are in the stage's own units. The code has them too, and sharing them would hide a slip.
+const upright_stage_width = 380.0
+const ring_line_width = 4.5
+
 fn scroll_of(player: Player) -> F64 { -player.tab.bounding_box(css("html")).y }
 fn scroll_by(player: Player, pixels: F64) { player.tab.scroll_by(css("#bar"), 0.0, pixels) }
 
@@ -16,7 +20,8 @@ fn scroll_by(player: Player, pixels: F64) { player.tab.scroll_by(css("#bar"), 0.
 fn room_round_ring(player: Player, cell: Cell) -> (F64, F64) {
   (stage, bar) = (player.tab.bounding_box(css("#stage")), player.tab.bounding_box(css("#bar")))
   center = stage.y + player.pixel(player.middle_of(cell)).y
-  reach = (player.layout().pane(cell.depth).down * 0.8 + 2.25) * stage.width / 380.0
+  radius = player.layout().pane(cell.depth).down * ring_radius
+  reach = (radius + ring_line_width / 2.0) * stage.width / upright_stage_width
   (center - reach, bar.y - center - reach)
 }
 

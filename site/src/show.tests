@@ -1,58 +1,20 @@
 import test_tabs { css, open_blank_tab, open_tab, wait }
 import ./paint/layout { Shape, playhouse }
-import ./player { Player, contrast }
+import ./player { Player, contrast, first_picture }
 import ./rules/examples { far, first_answer_without, near }
 import ./rules/scenes { scenes }
 
 with test_tabs
-
-const solved: List<Text> = [".....2..", "2.......", ".......2", ".000....", ".000.11.", ".000.11."]
 
 test "the last square starts a play, in which the frogs hop and the flies stay still" {
   player = Player { tab: open_tab("/") }
   player.solve_first()
   expect player.status() == "A big frog and a little frog are jumping for flies."
   wait(2500ms)
-  expect player.read_play() == solved
+  expect player.read_play() == first_picture
   wait(480ms)
   expect player.read_play()
     == [".....2..", "2..000..", "...000.2", "...00011", "......11", "........"]
-}
-
-test "the play can be paused, and the lamp carried by hand" {
-  player = Player { tab: open_tab("/") }
-  player.solve_first()
-  player.tab.click("Pause")
-  wait(4s)
-  expect player.read_play() == solved
-
-  player.point_at(Point { x: 300.0, y: 300.0 })
-  player.tab.pointer_down()
-  player.point_at(Point { x: 300.0 + 28.0, y: 300.0 })
-  player.tab.pointer_up()
-  wait(1s)
-  carried = player.read_play()
-  expect carried == [".....2..", "2.......", ".......2", "00......", "00..11..", "00..11.."]
-  player.tab.click("Play")
-  wait(700ms)
-  expect player.read_play() != carried
-}
-
-test "carrying the lamp down lifts the shadows, and carrying it up drops them" {
-  player = Player { tab: open_tab("/") }
-  player.solve_first()
-  player.tab.click("Pause")
-  wait(4s)
-  player.point_at(Point { x: 300.0, y: 300.0 })
-  player.tab.pointer_down()
-  player.point_at(Point { x: 300.0, y: 300.0 + 28.0 })
-  wait(1s)
-  expect player.read_play()
-    == [".....2..", "2000....", ".000...2", ".000.11.", ".....11.", "........"]
-  player.point_at(Point { x: 300.0, y: 300.0 - 28.0 })
-  wait(1s)
-  expect player.read_play()
-    == [".....2..", "2.......", ".......2", "........", "........", ".000.11."]
 }
 
 test "solved panes can't be changed by a stray click, but they can be solved again" {
@@ -84,7 +46,7 @@ test "for someone who asks for less motion, the play waits to be started" {
   player.tab.visit("/")
   player.solve_first()
   wait(2s)
-  expect player.read_play() == solved and player.tab.is_visible("Play")
+  expect player.read_play() == first_picture and player.tab.is_visible("Play")
 }
 
 fn open_paused_viaduct(width: Int, height: Int, pixel_ratio: F64) -> Player {

@@ -83,3 +83,10 @@ test "going from a play to an unsolved puzzle shows its shades in no frame" {
 
   expect player.channels_at(pixel) == workbench and workbench != play
 }
+
+test "the stage is drawn again when the window turns" {
+  tab = open_tab("/")
+  tab.resize(600, 900)
+  wait(100ms)
+  expect Player { tab, shape: :tall }.read_view(:left)[0] == ".....o.."
+}

@@ -18,7 +18,7 @@ test "a code that's been mangled leads nowhere" {
   }
 }
 
-test "an improvisation has paper on every pane" {
+test "sixty improvisations, twenty on each wall, happen to have paper on every pane" {
   for seed in 0..60 {
     scene = Place.improvised(Wall.all[seed % 3], :gentle, u32(seed)).staging()
     expect Depth.all.all(depth => scene.panes.paper_count(depth) > 0)
