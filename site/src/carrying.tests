@@ -1,7 +1,7 @@
 // Carries the lamp by hand in a shadow play.
 import test_tabs { css, open_tab, wait }
 import ./paint/plane { Point }
-import ./player { Player, first_picture, open_touch_screen }
+import ./player { Player, first_picture, open_scene, open_touch_screen }
 
 with test_tabs
 
@@ -81,4 +81,20 @@ test "in any direction, a finger carries the lamp as far as a mouse does" {
   player.point_at(Point { x: 190.0, y: 400.0 } + Point { x, y } * 28.0)
   wait(1s)
   expect player.read_play() == by_finger
+}
+
+test "the lamp stops after 14 steps, so 14 more bring it back" {
+  player = open_scene(1)
+  player.solve_first()
+  player.tab.click("Pause")
+  wait(3s)
+  player.tab.focus(css("#stage"))
+  for _ in 0..20 { player.tab.press("right") }
+  wait(1s)
+  expect player.read_play()
+    == [".....2..", "2.......", ".......2", "........", "........", "........"]
+
+  for _ in 0..14 { player.tab.press("left") }
+  wait(1s)
+  expect player.read_play() == first_picture
 }

@@ -195,3 +195,12 @@ test "unlike a draft, a puzzle's cleared panes can't be brought back after a rel
   player.tab.reload()
   expect player.tab.is_disabled("Undo")
 }
+
+test "once paper is placed after Clear, the old draft isn't saved, even if that's undone" {
+  player = cut_and_clear()
+  player.click(far(3, 3))
+  player.tab.click("Undo")
+  expect player.tallies() == ["0", "0", "0"] and player.tab.is_enabled("Undo")
+  player.tab.reload()
+  expect player.tallies() == ["0", "0", "0"] and player.tab.is_disabled("Undo")
+}

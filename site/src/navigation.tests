@@ -1,7 +1,9 @@
 import test_tabs { css, open_blank_tab, open_tab, wait }
 import ./player { Player, open_scene }
 import ./rules/counting { hints_count }
-import ./rules/examples { near }
+import ./rules/examples { near, scene }
+import ./rules/optics { Cell }
+import ./rules/record { Record }
 
 with test_tabs
 
@@ -71,4 +73,36 @@ test "an improvisation leads to another, and only a solved scene counts as solve
   expect player.tab.is_visible("Hint")
   player.tab.click("Program")
   expect player.tab.is_visible("0 of 12 solved")
+}
+
+// Solves a puzzle on the small wall, and returns the address that Next leads to.
+fn next_after(code: Str, squares: [Cell], solved_scenes: List<Int>) -> Text {
+  player = Player { tab: open_blank_tab() }
+  player.save_record(Record { solved: solved_scenes })
+  player.tab.visit("/?play={code}")
+  for cell in squares { player.click(cell) }
+  wait(2s)
+  player.tab.click("Next")
+  player.tab.address()
+}
+
+test "Next goes round to an earlier scene if no later one is unsolved" {
+  all_but_2_and_4: List<Int> = [1, 3, 5, 6, 7, 8, 9, 10, 11, 12]
+  expect next_after("4", scene(4).solution.squares(:small), all_but_2_and_4) == "/?play=2"
+}
+
+test "Next after the last unsolved scene improvises on that scene's wall, at its level" {
+  all_but_3: List<Int> = [1, 2, 4, 5, 6, 7, 8, 9, 10, 11, 12]
+  expect next_after("3", scene(3).solution.squares(:small), all_but_3)
+    .starts_with("/?play=improvised-small-tricky-")
+}
+
+test "Next after a shared puzzle opens the first scene that's unsolved" {
+  shared = "cut-small-gentle-hop-sea-060000000800000000"
+  expect next_after(shared, [near(2, 1), near(3, 1)], [1, 2, 4]) == "/?play=3"
+}
+
+test "an improvisation can have a pane with no paper" {
+  player = Player { tab: open_tab("/?play=improvised-small-gentle-205") }
+  expect player.tallies() == ["0 of 2", "0 of 0", "0 of 4"]
 }

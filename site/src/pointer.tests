@@ -118,3 +118,13 @@ test "the stage stays where it is for as long as it's pressed, whatever the word
     player.tab.click("Undo")
   }
 }
+
+test "a covered spot says that it could be either, and pressing it does nothing" {
+  player = open_scene(1)
+  spot = player.in_view(spot_at(:left, 3, 3))
+  player.point_at(spot)
+  expect player.tab.texts(css("#pointed"))
+    == ["Left lamp, column 3, row 3: covered, so it could be either."]
+  player.click_at(spot)
+  expect player.tab.is_disabled("Undo") and player.tab.is_disabled("Clear the panes")
+}

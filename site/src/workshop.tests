@@ -260,3 +260,23 @@ test "a level that's chosen while storage is full is kept for the visit" {
   choose_level(maker, "Fiendish")
   expect shared_link(maker).contains("cut-small-fiendish-")
 }
+
+test "in a rehearsal, a cell under a middle shadow and a far one has the middle one's shade" {
+  player = open_workshop()
+  for cell in [middle(3, 1), far(4, 1), far(6, 1)] { player.click(cell) }
+  player.tab.click("Rehearse")
+  player.tab.click("Pause")
+  wait(2s)
+  expect player.read_play(gel: :dusk)[0] == "...112.."
+}
+
+test "two hidden squares are both crossed out, and both left out of the link" {
+  maker = open_workshop()
+  for cell in [near(2, 1), near(3, 1), far(5, 1), far(5, 2)] { maker.click(cell) }
+  expect maker.status()
+    == "The setter will remove 2 crossed-out squares, which a player couldn't find."
+  maker.tab.click("Share")
+  maker.tab.click("Try it")
+  expect maker.tab.address() == "/?play=cut-small-tricky-sway-dusk-060000000000000000"
+  expect maker.tallies() == ["0 of 2", "0 of 0", "0 of 0"]
+}

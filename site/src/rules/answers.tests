@@ -197,6 +197,15 @@ test "paper on a lit ray comes before a nearer mistake, even on a pane whose cou
   expect hint_on(marked([far(1, 6)], [near(2, 1)]), puzzle).cell == far(1, 6)
 }
 
+test "among squares on lit rays, Hint goes by ray, and by cell on panes whose count is zero" {
+  // The left lamp's first lit ray is in the top row, and crosses far (1,1) and near (1,1).
+  expect hint_on(marked([near(1, 2), far(1, 1)]), scene(1)).cell == far(1, 1)
+  expect hint_on(marked([near(1, 1), far(1, 1)]), scene(1)).cell == near(1, 1)
+
+  puzzle = set_puzzle(marked([near(2, 1)]), :small, :gentle, 0)
+  expect hint_on(marked([middle(2, 3), far(1, 1)]), puzzle).cell == middle(2, 3)
+}
+
 test "from any muddle, each hint is Ask's answer for the first provable mistake, or the next square" {
   set_time_limit(2m)
   puzzle = sample(each(0..sample_count))
