@@ -10,7 +10,7 @@ import ./rules/panes { Panes }
 import ./rules/place { Place }
 import ./rules/puzzle { Puzzle }
 import ./rules/questions { Reply, reply_to }
-import ./rules/record { Record, Rehearsal }
+import ./rules/record { Record, WorkshopChoices }
 import ./rules/scenes { Gel, Scene }
 import ./rules/setter { Level, trimmed }
 
@@ -23,15 +23,16 @@ type Topic = next_step | cell(Cell)
 
 pub var place = Place.scene(1)
 
-live rehearsal = storage.slot("rehearsal", Rehearsal {})
+// The key is older than the level, and has to stay for the sake of what's been saved.
+live choices = storage.slot("rehearsal", WorkshopChoices {})
 
 pub live scene = if @place is :workshop(_) {
-  Scene { ..@place.staging(), motion: @rehearsal.value.motion, gel: @rehearsal.value.gel }
+  Scene { ..@place.staging(), motion: @choices.value.motion, gel: @choices.value.gel }
 } else {
   @place.staging()
 }
 
-pub live share_level = @rehearsal.value.level
+pub live share_level = @choices.value.level
 
 // There's no puzzle in the workshop, where the wall shows whatever the panes cast.
 live puzzle: Puzzle? = if @place is :workshop(_) { none } else { @scene.puzzle() }
@@ -146,9 +147,9 @@ fn finish_move(swept: Panes? = none) {
 
 pub fn choose_tool(chosen: Tool) { @tool = chosen }
 pub fn rehearse(is_on: Bool) { @is_rehearsing = is_on }
-pub fn choose_motion(motion: Motion) { @rehearsal.change(it => it.motion = motion) }
-pub fn choose_gel(gel: Gel) { @rehearsal.change(it => it.gel = gel) }
-pub fn choose_level(level: Level) { @rehearsal.change(it => it.level = level) }
+pub fn choose_motion(motion: Motion) { @choices.change(it => it.motion = motion) }
+pub fn choose_gel(gel: Gel) { @choices.change(it => it.gel = gel) }
+pub fn choose_level(level: Level) { @choices.change(it => it.level = level) }
 
 pub fn move_lamp(to: Lamp) {
   @lamp = to

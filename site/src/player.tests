@@ -201,4 +201,6 @@ pub fn Player.read_play(self, gel: Gel = :meadow) -> List<Text> {
 }
 
 // The wall as the first play begins, in the letters of `read_play`.
-pub const first_picture: List<Text> = [".....2..", "2.......", ".......2", ".000....", ".000.11.", ".000.11."]
+pub const first_picture: List<Text> = [
+  ".....2..", "2.......", ".......2", ".000....", ".000.11.", ".000.11.",
+]

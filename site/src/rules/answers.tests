@@ -51,7 +51,7 @@ pub fn counted_directly(puzzle: Puzzle) -> Map<Cell, List<Cell>> {
       cell,
       argument.placed.filter(square => {
         argument.hint.full_panes.has(square.depth)
-          or argument.hint.reason == :only_thrifty_way(square.depth)
+          or argument.hint.reason == :counting(square.depth)
       }),
     )
   })

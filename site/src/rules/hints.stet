@@ -12,7 +12,7 @@ import ./steps {
 
 part proofs/hints
 
-pub type Reason = lit_ray | only_way | only_thrifty_way(crowded: Depth) | pane_full
+pub type Reason = lit_ray | only_way | counting(crowded: Depth) | pane_full
 
 pub data Hint {
   cell: Cell,
@@ -108,7 +108,7 @@ pub fn next_hint(puzzle: Puzzle, board: Panes) -> Hint? {
   claim if result is some(hint) { hint.wastes_no_light(puzzle.clues) }
 
   // Whatever the player has done, it only argues by counting in a puzzle that's said to take that.
-  claim if result is some(hint) and hint.reason is :only_thrifty_way(_) { puzzle.takes_counting() }
+  claim if result is some(hint) and hint.reason is :counting(_) { puzzle.takes_counting() }
 
   // Every square that it rests on is on the player's panes.
   claim if result is some(hint) {
@@ -224,7 +224,7 @@ pub spec fn Hint.answers(self, cell: Cell, puzzle: Puzzle) -> Bool {
     and (@reason != :pane_full or (not @holds_paper and @outlines_pane_of(puzzle.solution)))
     and (@holds_paper
       or (@dark.is_empty() and @lit.size <= 1 and every ray in @lit { ray.crosses(cell) }))
-    and (@reason is not :only_thrifty_way(_) or is_found_by_counting(cell, puzzle))
+    and (@reason is not :counting(_) or is_found_by_counting(cell, puzzle))
 }
 
 // The squares that a cell's answer rests on.
@@ -236,7 +236,7 @@ pub spec fn squares_under(cell: Cell, puzzle: Puzzle) -> [Cell] {
 }
 
 spec fn is_found_by_counting(cell: Cell, puzzle: Puzzle) -> Bool {
-  any step in puzzle.steps { step is :only_thrifty_way(_, _, _) and step.square() == cell }
+  any step in puzzle.steps { step is :counting(_, _, _) and step.square() == cell }
 }
 
 spec fn is_provable_mistake(cell: Cell, puzzle: Puzzle, board: Panes) -> Bool {
@@ -284,7 +284,7 @@ fn hint_from(step: Step, earlier: [Step], clues: Clues) -> Hint {
   proved require step.follows(earlier, clues) and follow_in_order(earlier, clues)
   claim result.holds_paper and step.square() == result.cell and result.dark.size > 0
   claim result.reason != :pane_full
-    and (result.reason is :only_thrifty_way(_)) == (step is :only_thrifty_way(_, _, _))
+    and (result.reason is :counting(_)) == (step is :counting(_, _, _))
   claim result.quotes(clues) and result.is_justified(clues) and result.wastes_no_light(clues)
   claim result.counted == groundwork(earlier, step.widen([], clues), clues)
   claim if result.counted.is_empty() {
@@ -312,7 +312,7 @@ fn hint_to_place(step: Step, clues: Clues) -> Hint? {
     if step is :only_way(cell, spot) {
       hint.reason == :only_way and (not spot.crosses(cell) or hint.lit.size <= 2)
     } else {
-      hint.reason is :only_thrifty_way(_)
+      hint.reason is :counting(_)
     }
   }
 
@@ -321,8 +321,8 @@ fn hint_to_place(step: Step, clues: Clues) -> Hint? {
       hint = Hint { cell, holds_paper: true, reason: :only_way, dark: [spot] }
       with_grounds(hint, clues, [])
     }
-    :only_thrifty_way(cell, crowded, spots) => {
-      hint = Hint { cell, holds_paper: true, reason: :only_thrifty_way(crowded), dark: spots }
+    :counting(cell, crowded, spots) => {
+      hint = Hint { cell, holds_paper: true, reason: :counting(crowded), dark: spots }
       with_grounds(hint, clues, [crowded])
     }
     :pane_full(_) => none
@@ -333,7 +333,7 @@ fn hint_to_place(step: Step, clues: Clues) -> Hint? {
 fn Hint.counts(self, depth: Depth) -> Bool {
   @full_panes.has(depth) or match @reason {
     :lit_ray | :only_way => false
-    :only_thrifty_way(crowded) => depth == crowded
+    :counting(crowded) => depth == crowded
     :pane_full => depth == @cell.depth
   }
 }
@@ -490,7 +490,7 @@ fn Hint.argument(self, clues: Clues, has_paper: Bool) -> Text {
     :lit_ray => "This spot is lit, so its whole ray is clear. The ringed {pane} {is_clear}."
     :only_way => "Something stops the blue ray, since its spot is dark. {@grounds(clues)}"
       + "So the ringed {pane} cell holds paper."
-    :only_thrifty_way(crowded) => {
+    :counting(crowded) => {
       left = (@dark.size - 1).with_noun("square", "squares")
       "{@dark.size} dark rays cross the ringed {pane} cell. {@grounds(clues)}"
         + "The {crowded.name} pane has only {left} not yet proved, too few to stop them all. "

@@ -108,7 +108,7 @@ fn expect_justified(hint: Hint, puzzle: Puzzle, board: Panes) {
   match hint.reason {
     :lit_ray => expect hint.lit.any(ray => ray.crosses(hint.cell))
     :only_way => expect ways == [[hint.cell]]
-    :only_thrifty_way(crowded) => {
+    :counting(crowded) => {
       expect ways.all(cells => cells.size == 2 and cells.has(hint.cell))
       others = Set.of(ways.flat_map(cells => cells.filter(cell => cell.depth == crowded)))
       expect others.size == hint.dark.size and not others.any(cell => proved.has_paper(cell))

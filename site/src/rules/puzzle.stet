@@ -31,15 +31,15 @@ pub type Puzzle {
   claim are_shortcuts(@shortcuts, @steps, @clues) and follow_in_order(@shortcuts, @clues)
 
 // Returns none if the clues leave any doubt about these panes.
-pub fn Puzzle.of(panes: Panes, clues: Clues, may_suppose: Bool) -> Puzzle? {
+pub fn Puzzle.of(panes: Panes, clues: Clues, may_count: Bool) -> Puzzle? {
   proved require panes.is_within(clues.wall)
-  claim (result is none) == (not clues.fit(panes) or solve(clues, may_suppose) is none)
+  claim (result is none) == (not clues.fit(panes) or solve(clues, may_count) is none)
   claim if result is some(puzzle) {
     identical(puzzle.solution, panes) and identical(puzzle.clues, clues)
   }
 
   if not clues.fit(panes) { return none }
-  reasoning = try solve(clues, may_suppose)
+  reasoning = try solve(clues, may_count)
   proof same_paper_counts(panes, reasoning.known)
   prove every cell in panes.squares(clues.wall) { not panes.is_hidden(cell, clues.dark) } by {
     found_squares_show(cell, panes, reasoning.steps, clues)
@@ -51,9 +51,7 @@ pub fn Puzzle.of(panes: Panes, clues: Clues, may_suppose: Bool) -> Puzzle? {
 }
 
 // Whether one of its hints argues that a pane has too few squares to stop several rays.
-pub fn Puzzle.takes_counting(self) -> Bool {
-  @steps.any(step => step is :only_thrifty_way(_, _, _))
-}
+pub fn Puzzle.takes_counting(self) -> Bool { @steps.any(step => step is :counting(_, _, _)) }
 
 pub proof fn only_answer_fits(puzzle: Puzzle, board: Panes) {
   claim puzzle.clues.fit(board) == board.has_same_paper(puzzle.solution)

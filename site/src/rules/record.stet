@@ -21,11 +21,11 @@ pub data Record { boards: List<SavedBoard> = [], solved: List<Int> = [] }
 
 // The motion, the light and the level that were last chosen in the workshop, for drafts of every
 // size.
-pub data Rehearsal { motion: Motion = :sway, gel: Gel = :dusk, level: Level = :tricky }
+pub data WorkshopChoices { motion: Motion = :sway, gel: Gel = :dusk, level: Level = :tricky }
 
 pub SavedBoard is Json
 pub Record is Json
-pub Rehearsal is Json
+pub WorkshopChoices is Json
 
 table letter(mark: Mark) -> Str {
   :blank => "."

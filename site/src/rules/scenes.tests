@@ -18,7 +18,7 @@ test "something moves in every scene's play" {
 
 test "a scene takes counting to solve if it's fiendish, and otherwise doesn't" {
   for scene in scenes {
-    needs_counting = scene.puzzle().steps.any(step => step is :only_thrifty_way(_, _, _))
+    needs_counting = scene.puzzle().steps.any(step => step is :counting(_, _, _))
     expect (scene.title, needs_counting) == (scene.title, scene.level == :fiendish)
   }
 }

@@ -12,7 +12,7 @@ part proofs/setter
 const patch_size = 2
 
 // The setter stops covering the wall when this much of it is left, or when no more can be spared.
-pub table Level | label: Str | percent_in_view: Int | may_suppose: Bool {
+pub table Level | label: Str | percent_in_view: Int | may_count: Bool {
   gentle        | "Gentle"   | 75                   | false
   tricky        | "Tricky"   | 45                   | false
   fiendish      | "Fiendish" | 0                    | true
@@ -36,13 +36,13 @@ pub fn set_puzzle(draft: Panes, wall: Wall, level: Level, seed: Int) -> Puzzle {
   whole_wall = Clues.of(panes, wall, wall.spots())
   proof whole_wall_is_solved(panes, wall, whole_wall)
 
-  // Some pictures can't be solved without supposing, even with nothing covered.
-  may_suppose = level.may_suppose or solve(whole_wall, false) is none
-  clues = cover(whole_wall, level, may_suppose, seed)
+  // Some pictures can't be solved without counting, even with nothing covered.
+  may_count = level.may_count or solve(whole_wall, false) is none
+  clues = cover(whole_wall, level, may_count, seed)
   prove clues.fit(panes)
-  prove solve(whole_wall, may_suppose) is not none
-  prove solve(clues, may_suppose) is not none
-  Puzzle.of(panes, clues, may_suppose) else panic("the setter covered a spot that was needed")
+  prove solve(whole_wall, may_count) is not none
+  prove solve(clues, may_count) is not none
+  Puzzle.of(panes, clues, may_count) else panic("the setter covered a spot that was needed")
 }
 
 // The squares of a draft that can be worked out from the three views.
@@ -163,7 +163,7 @@ fn without_hidden(draft: Panes, wall: Wall, spots: [Spot]) -> Panes {
 }
 
 // Covers a patch at a time, so that what's left is parts of the wall and not just specks.
-fn cover(whole_wall: Clues, level: Level, may_suppose: Bool, seed: Int) -> Clues {
+fn cover(whole_wall: Clues, level: Level, may_count: Bool, seed: Int) -> Clues {
   claim result.wall == whole_wall.wall
 
   // It only takes clues away, and never one that the solver needs.
@@ -173,7 +173,7 @@ fn cover(whole_wall: Clues, level: Level, may_suppose: Bool, seed: Int) -> Clues
 
   claim every spot in result.lit { whole_wall.lit.has(spot) }
   claim every spot in result.dark { whole_wall.dark.has(spot) }
-  claim if solve(whole_wall, may_suppose) is not none { solve(result, may_suppose) is not none }
+  claim if solve(whole_wall, may_count) is not none { solve(result, may_count) is not none }
 
   var rng = random.new(seed), clues = copy whole_wall
   spots = whole_wall.wall.spots()
@@ -187,7 +187,7 @@ fn cover(whole_wall: Clues, level: Level, may_suppose: Bool, seed: Int) -> Clues
       dark: clues.dark.filter(spot => not is_in_patch(spot, corner)),
     }
 
-    if solve(fewer, may_suppose) is not none { clues = fewer }
+    if solve(fewer, may_count) is not none { clues = fewer }
   }
 
   clues

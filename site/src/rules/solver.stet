@@ -11,7 +11,7 @@ part proofs/solver
 pub data Reasoning { known: Panes, steps: List<Step> }
 
 // Returns none if the steps don't find every square.
-pub fn solve(clues: Clues, may_suppose: Bool) -> Reasoning? {
+pub fn solve(clues: Clues, may_count: Bool) -> Reasoning? {
   // No other arrangement of paper fits the clues.
   claim if result is some(reasoning) {
     every answer: Panes {
@@ -24,9 +24,9 @@ pub fn solve(clues: Clues, may_suppose: Bool) -> Reasoning? {
   }
 
   claim if result is some(reasoning) { follow_in_order(reasoning.steps, clues) }
-  claim (result is none) == not clues.are_quotas_met(deduce(clues, may_suppose).known)
+  claim (result is none) == not clues.are_quotas_met(deduce(clues, may_count).known)
 
-  reasoning = deduce(clues, may_suppose)
+  reasoning = deduce(clues, may_count)
   if not clues.are_quotas_met(reasoning.known) { return none }
 
   // Every answer has the squares that were found, and the counts leave it none besides.
@@ -43,9 +43,9 @@ pub fn solve(clues: Clues, may_suppose: Bool) -> Reasoning? {
   reasoning
 }
 
-// Takes steps until there are none left. With `may_suppose`, they include asking what would follow
-// if a cell were clear.
-pub fn deduce(clues: Clues, may_suppose: Bool) -> Reasoning {
+// Takes steps until there are none left. With `may_count`, they include counting, which shows
+// that if a cell were clear, some pane would have too few squares.
+pub fn deduce(clues: Clues, may_count: Bool) -> Reasoning {
   claim clues.imply(result.known) and are_sound(result.steps, clues)
   claim follow_in_order(result.steps, clues)
   claim terminates
@@ -72,7 +72,7 @@ pub fn deduce(clues: Clues, may_suppose: Bool) -> Reasoning {
       steps.push(:pane_full(depth))
       unfinished.retain(other => other != depth)
     } else {
-      step = find_square(clues, known, may_suppose) else break
+      step = find_square(clues, known, may_count) else break
       proof square_follows(step, known, steps, clues)
       proof one_more_step(steps, step, clues)
       known.set(step.square() else break, :paper)
@@ -157,7 +157,7 @@ fn clear_full_pane(edit known: Panes, clues: Clues, depth: Depth) {
   }
 }
 
-fn find_square(clues: Clues, known: Panes, may_suppose: Bool) -> Step? {
+fn find_square(clues: Clues, known: Panes, may_count: Bool) -> Step? {
   proved require clues.imply(known)
   claim if result is some(step) {
     step.square() is some(cell) and clues.need(cell) and known.at(cell) == :blank
@@ -173,12 +173,12 @@ fn find_square(clues: Clues, known: Panes, may_suppose: Bool) -> Step? {
     }
   }
 
-  if not may_suppose { return none }
+  if not may_count { return none }
   for cell in clues.wall.pane(:near) + clues.wall.pane(:middle) {
     if known.at(cell) != :blank { continue }
     for crowded in Depth.all {
       if overflow_without(clues, known, cell, crowded) is some(spots) {
-        return :only_thrifty_way(cell, crowded, spots)
+        return :counting(cell, crowded, spots)
       }
     }
   }
@@ -199,9 +199,7 @@ fn is_last_chance(known: Panes, spot: Spot, depth: Depth) -> Bool {
 fn overflow_without(clues: Clues, known: Panes, cell: Cell, crowded: Depth) -> List<Spot>? {
   proved require clues.imply(known)
   claim if result is not none { clues.need(cell) }
-  claim if result is some(found) {
-    is_forced(:only_thrifty_way(cell, crowded, found), known, clues)
-  }
+  claim if result is some(found) { is_forced(:counting(cell, crowded, found), known, clues) }
 
   var supposed = copy known, spots = List<Spot>()
   supposed.set(cell, :clear)

@@ -28,7 +28,7 @@ test "two dark spots that one far square can't both explain need the near one" {
   clues = Clues.of(panes, :small, spots + [spot_at(:left, 8, 6)])
   expect solve(clues, false) is none
   solution = solve(clues, true) else panic("unsolved")
-  expect solution.steps[1] == :only_thrifty_way(near_square, :far, spots)
+  expect solution.steps[1] == :counting(near_square, :far, spots)
   expect solution.known.squares(:small) == [near_square, far_square]
 }
 

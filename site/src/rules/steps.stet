@@ -9,15 +9,15 @@ part proofs/steps
 pub type Step =
   // The other two cells on this dark spot's ray are clear.
   | only_way(cell: Cell, spot: Spot)
-  // Without this square, these dark spots would need more squares than another pane has left.
-  | only_thrifty_way(cell: Cell, crowded: Depth, spots: List<Spot>)
+  // Without this square, the crowded pane would have too few squares left to stop these rays.
+  | counting(cell: Cell, crowded: Depth, spots: List<Spot>)
   // The pane has all of its squares, so the rest of it is clear.
   | pane_full(depth: Depth)
 
 // The cell in which the step puts paper.
 pub fn Step.square(self) -> Cell? {
   match self {
-    :only_way(cell, _) | :only_thrifty_way(cell, _, _) => cell
+    :only_way(cell, _) | :counting(cell, _, _) => cell
     :pane_full(_) => none
   }
 }
@@ -64,7 +64,7 @@ pub spec fn Step.follows(self, earlier: [Step], clues: Clues) -> Bool {
   match self {
     :only_way(cell, spot) =>
       spot.crosses(cell) and is_hemmed_in(spot, cell, cell.depth, earlier, clues)
-    :only_thrifty_way(cell, crowded, spots) => spots.size > 0
+    :counting(cell, crowded, spots) => spots.size > 0
       and (every spot in spots { is_hemmed_in(spot, cell, crowded, earlier, clues) })
       and are_too_many(spots, crowded, earlier, clues)
     :pane_full(depth) => (clues.quota(depth) == 0 or find_any(earlier, depth))
@@ -145,7 +145,7 @@ proof fn finds_are_needed(panes: Panes, steps: [Step], clues: Clues) {
       if is_ruled_out(cell, earlier, clues) { not panes.has_paper(cell) }
     }
 
-    if step is :only_thrifty_way(cell, crowded, spots) {
+    if step is :counting(cell, crowded, spots) {
       prove every spot in spots {
         panes.has_paper(cell) or panes.has_paper(spot.crossing(crowded))
       }

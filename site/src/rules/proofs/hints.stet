@@ -169,7 +169,7 @@ spec fn Hint.presents(self, step: Step, clues: Clues) -> Bool {
     and (every spot in @lit { clues.lit.has(spot) })
     and match step {
       :only_way(_, spot) => @dark == [spot] and @has_grounds([], clues)
-      :only_thrifty_way(_, crowded, spots) =>
+      :counting(_, crowded, spots) =>
         @dark == spots and @counts(crowded) and @has_grounds([crowded], clues)
       :pane_full(_) => false
     }
@@ -218,7 +218,7 @@ proof fn placing_rests_on(hint: Hint, step: Step, earlier: [Step], clues: Clues)
       true_marks_count(Panes(), panes, cell.depth)
     }
 
-    if step is :only_thrifty_way(_, crowded, spots) {
+    if step is :counting(_, crowded, spots) {
       prove every spot in spots {
         panes.has_paper(hint.cell) or panes.has_paper(spot.crossing(crowded))
       }

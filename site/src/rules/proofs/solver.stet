@@ -12,7 +12,7 @@ spec fn is_forced(step: Step, known: Panes, clues: Clues) -> Bool {
   match step {
     :only_way(cell, spot) =>
       spot.crosses(cell) and is_cornered(spot, cell, cell.depth, known, clues)
-    :only_thrifty_way(cell, crowded, spots) => spots.size > 0
+    :counting(cell, crowded, spots) => spots.size > 0
       and (every spot in spots { is_cornered(spot, cell, crowded, known, clues) })
       and would_overflow(spots, crowded, known, clues)
     :pane_full(_) => false

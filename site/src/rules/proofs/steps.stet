@@ -4,7 +4,7 @@ part of steps
 pub spec fn Step.counts(self, depth: Depth, clues: Clues) -> Bool {
   match self {
     :only_way(cell, spot) => is_left_open(spot.crossing(depth), cell, clues)
-    :only_thrifty_way(cell, crowded, spots) => depth == crowded
+    :counting(cell, crowded, spots) => depth == crowded
       or any spot in spots { is_left_open(spot.crossing(depth), cell, clues) }
     :pane_full(full) => depth == full
   }
