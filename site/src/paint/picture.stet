@@ -68,7 +68,7 @@ fn paint_workbench(pen: Pen, picture: Picture) {
 fn paint_rays(pen: Pen, picture: Picture) {
   (layout, lamp, clues) = (picture.layout, picture.lamp, picture.clues)
   (bright, progress) = (picture.bright_rays, picture.hint_progress)
-  if picture.hint is some(hint) { rays.paint_groundwork(pen, layout, lamp, hint, progress) }
+  if picture.hint is some(hint) { rays.paint_faint_rays(pen, layout, lamp, hint, progress) }
   if picture.pointed is some(target) {
     // A hint's bright rays are what matter while it shows, so this is fainter, and goes under them.
     opacity = if picture.hint is none { 1.0 } else { 0.45 }

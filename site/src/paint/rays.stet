@@ -64,8 +64,8 @@ fn paint_shaft(pen: Pen, layout: Layout, cell: Cell, shadow: Block, color: Str) 
   }
 }
 
-// What a hint rests on fades in as `progress` goes from 0 to 1.
-pub fn paint_groundwork(pen: Pen, layout: Layout, lamp: Lamp, hint: Hint, progress: F64) {
+// The proof of what a hint rests on fades in as `progress` goes from 0 to 1.
+pub fn paint_faint_rays(pen: Pen, layout: Layout, lamp: Lamp, hint: Hint, progress: F64) {
   brush.faded(pen, progress, () => {
     for spot in hint.faint_lit { paint_faint_ray(pen, layout, lamp, spot, brush.lit_ray) }
     for spot in hint.faint_dark { paint_faint_ray(pen, layout, lamp, spot, brush.dark_ray) }

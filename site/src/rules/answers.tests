@@ -40,8 +40,8 @@ fn arguments(puzzle: Puzzle) -> Map<Cell, Argument> {
   found
 }
 
-// For each cell, the squares that its own argument counts.
-pub fn counted_directly(puzzle: Puzzle) -> Map<Cell, List<Cell>> {
+// For each cell, the squares that its own argument relies on.
+pub fn rests_directly_on(puzzle: Puzzle) -> Map<Cell, List<Cell>> {
   by_hint = arguments(puzzle)
   Map.of(puzzle.clues.wall.cells(), cell => {
     if rule_for(cell, puzzle) < 4 { return (cell, List<Cell>()) }
@@ -57,7 +57,7 @@ pub fn counted_directly(puzzle: Puzzle) -> Map<Cell, List<Cell>> {
   })
 }
 
-pub fn rests_on(cell: Cell, direct: Map<Cell, List<Cell>>) -> Set<Cell> {
+pub fn model_rests_on(cell: Cell, direct: Map<Cell, List<Cell>>) -> Set<Cell> {
   var squares = Set<Cell>(), waiting: List<Cell> = [cell]
   while waiting.pop() is some(next) {
     for square in direct.get(next) else panic("not on the panes") {
@@ -72,17 +72,17 @@ pub fn rests_on(cell: Cell, direct: Map<Cell, List<Cell>>) -> Set<Cell> {
 test "every cell is answered by the first rule that applies, and rests on what the model says" {
   set_time_limit(2m)
   puzzle = sample(each(0..sample_count))
-  (by_hint, direct) = (arguments(puzzle), counted_directly(puzzle))
+  (by_hint, direct) = (arguments(puzzle), rests_directly_on(puzzle))
   for cell in puzzle.clues.wall.cells() {
     answer = answer_for(cell, puzzle)
     expect answer.cell == cell and answer.holds_paper == puzzle.solution.has_paper(cell)
-    expect Set.of(answer.counted) == rests_on(cell, direct)
-    expect Set.of(answer.counted).size == answer.counted.size
+    expect Set.of(answer.rests_on) == model_rests_on(cell, direct)
+    expect Set.of(answer.rests_on).size == answer.rests_on.size
 
     // There's no faint blue ray but those of the squares that it rests on.
-    expect answer.faint_dark.all(spot => answer.counted.any(square => spot.crosses(square)))
+    expect answer.faint_dark.all(spot => answer.rests_on.any(square => spot.crosses(square)))
     has_faint = not (answer.faint_dark + answer.faint_lit).is_empty()
-    expect has_faint == not answer.counted.is_empty()
+    expect has_faint == not answer.rests_on.is_empty()
     bright = (answer.dark.size, answer.lit.size)
     match rule_for(cell, puzzle) {
       1 => expect bright == (0, 0)
@@ -104,9 +104,9 @@ test "two rays settle the far square that Hint leaves until late in scene 10" {
   expect answer.faint_dark.is_empty() and answer.faint_lit.is_empty()
 }
 
-test "a square doesn't rest on those that Hint only happened to use for the ones that it counts" {
+test "a square doesn't rest on those that Hint only happened to use for the ones that it does rest on" {
   answer = answer_for(middle(4, 3), scene(3))
-  expect Set.of(answer.counted)
+  expect Set.of(answer.rests_on)
     == Set.of([far(1, 5), far(2, 5), far(1, 6), far(2, 4), far(3, 5), far(3, 6)])
 }
 
@@ -209,14 +209,14 @@ test "among squares on lit rays, Hint goes by ray, and by cell on panes whose co
 test "from any muddle, each hint is Ask's answer for the first provable mistake, or the next square" {
   set_time_limit(2m)
   puzzle = sample(each(0..sample_count))
-  (clues, by_hint, direct) = (puzzle.clues, arguments(puzzle), counted_directly(puzzle))
+  (clues, by_hint, direct) = (puzzle.clues, arguments(puzzle), rests_directly_on(puzzle))
   for seed in 0..8 {
     var board = muddle(puzzle, seed)
     while next_hint(puzzle, board) is some(hint) {
       provable = clues.wall.cells().filter(cell => {
         board.at(cell) != :blank
           and board.has_paper(cell) != puzzle.solution.has_paper(cell)
-          and rests_on(cell, direct).all(square => board.has_paper(square))
+          and model_rests_on(cell, direct).all(square => board.has_paper(square))
       })
 
       lit = provable.filter(cell => clues.lit.any(spot => spot.crosses(cell)))

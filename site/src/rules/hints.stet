@@ -5,10 +5,8 @@ import ./clues { Clues }
 import ./optics { Cell, Depth, Spot }
 import ./panes { Mark, Panes, same_paper_counts, true_marks_count }
 import ./puzzle { Puzzle }
-import ./steps {
-  Step, follow_in_order, groundwork, groundwork_at, has_finds, is_found_by, is_left_open,
-  is_ruled_out, is_spare,
-}
+import ./rests_on { argument_rests_on, cell_rests_on, is_left_open, panes_relied_on, relies_on }
+import ./steps { Step, follow_in_order, has_finds, is_found_by, is_ruled_out, is_spare }
 
 part proofs/hints
 
@@ -23,9 +21,8 @@ pub data Hint {
   lit: List<Spot> = [],
   // The rays' cells on these panes are clear because the pane has all of its squares.
   full_panes: List<Depth> = [],
-  // It rests on these squares: those that it counts, and those that they count in turn. They're in
-  // the order that the solver finds them.
-  counted: List<Cell> = [],
+  // These are the squares that rests_on.stet defines, in the order that the solver finds them.
+  rests_on: List<Cell> = [],
   // These are the rest of the rays that found those squares.
   faint_dark: List<Spot> = [],
   faint_lit: List<Spot> = [],
@@ -49,7 +46,7 @@ pub spec fn Hint.allows(self, panes: Panes) -> Bool {
 
 spec fn Hint.is_right_about(self, panes: Panes) -> Bool {
   panes.has_paper(@cell) == @holds_paper
-    and every cell in @outlined + @counted { panes.has_paper(cell) }
+    and every cell in @outlined + @rests_on { panes.has_paper(cell) }
 }
 
 // Whether it's right about any paper that its rays allow, if no pane has more than its count.
@@ -112,7 +109,7 @@ pub fn next_hint(puzzle: Puzzle, board: Panes) -> Hint? {
 
   // Every square that it rests on is on the player's panes.
   claim if result is some(hint) {
-    every cell in hint.counted { board.has_paper(cell) }
+    every cell in hint.rests_on { board.has_paper(cell) }
   }
 
   // If Ask would show a mark to be wrong at once, it rings a wrong mark.
@@ -123,7 +120,7 @@ pub fn next_hint(puzzle: Puzzle, board: Panes) -> Hint? {
   if blocked_light(puzzle.clues, board) is some(hint) { return hint }
   if provable_mistake(puzzle, board) is some(hint) { return hint }
   for i, step in puzzle.steps {
-    // So any square that a hint counts is already on the board.
+    // So any square that a hint rests on is already on the board.
     invariant every cell: Cell {
       if is_found_by(puzzle.steps[..i], cell) { board.has_paper(cell) }
     }
@@ -154,7 +151,7 @@ fn provable_mistake(puzzle: Puzzle, board: Panes) -> Hint? {
 
     answer = answer_for(cell, puzzle)
     if answer.missing_from(board).is_empty() { return answer }
-    proof still_missing(answer.counted, board)
+    proof still_missing(answer.rests_on, board)
   }
 
   none
@@ -166,7 +163,7 @@ fn is_mistake(cell: Cell, puzzle: Puzzle, board: Panes) -> Bool {
 
 // The squares that it rests on and that these panes lack. With none, it can be shown at once.
 pub fn Hint.missing_from(self, board: Panes) -> List<Cell> {
-  @counted.filter(cell => not board.has_paper(cell))
+  @rests_on.filter(cell => not board.has_paper(cell))
 }
 
 // The hint that rings this cell. It depends on nothing that the player has marked.
@@ -178,7 +175,7 @@ pub fn answer_for(cell: Cell, puzzle: Puzzle) -> Hint {
   spec blue = result.dark.size
   spec gold = result.lit.size
   spec stands_alone =
-    result.counted.is_empty() and (result.faint_dark + result.faint_lit).is_empty()
+    result.rests_on.is_empty() and (result.faint_dark + result.faint_lit).is_empty()
   claim if puzzle.clues.quota(cell.depth) == 0 {
     not result.holds_paper and blue == 0 and gold == 0 and stands_alone
   } else if puzzle.clues.lit.any(ray => ray.crosses(cell)) {
@@ -186,7 +183,7 @@ pub fn answer_for(cell: Cell, puzzle: Puzzle) -> Hint {
   } else if any spot in puzzle.clues.dark { puzzle.clues.leave_only(cell, spot) } {
     result.holds_paper and blue == 1 and gold <= 2 and stands_alone
   } else {
-    result.holds_paper or every square in result.outlined { result.counted.has(square) }
+    result.holds_paper or every square in result.outlined { result.rests_on.has(square) }
   }
 
   clues = puzzle.clues
@@ -207,7 +204,7 @@ pub fn answer_for(cell: Cell, puzzle: Puzzle) -> Hint {
 
   outlined = clues.wall.pane(cell.depth).filter(it => puzzle.solution.has_paper(it))
   hint = Hint { cell, holds_paper: false, reason: :pane_full, outlined }
-  proof clearing_rests_on(hint, puzzle)
+  proof clearing_lacks_only_faint_rays(hint, puzzle)
   proof last_chance_holds_paper(cell, puzzle)
   with_faint_rays(hint, steps, clues)
 }
@@ -216,7 +213,7 @@ pub fn answer_for(cell: Cell, puzzle: Puzzle) -> Hint {
 pub spec fn Hint.answers(self, cell: Cell, puzzle: Puzzle) -> Bool {
   @cell == cell
     and @holds_paper == puzzle.solution.has_paper(cell)
-    and @counted == squares_under(cell, puzzle)
+    and @rests_on == cell_rests_on(cell, puzzle)
     and @quotes(puzzle.clues)
     and @is_justified(puzzle.clues)
     and @wastes_no_light(puzzle.clues)
@@ -227,14 +224,6 @@ pub spec fn Hint.answers(self, cell: Cell, puzzle: Puzzle) -> Bool {
     and (@reason is not :counting(_) or is_found_by_counting(cell, puzzle))
 }
 
-// The squares that a cell's answer rests on.
-pub spec fn squares_under(cell: Cell, puzzle: Puzzle) -> [Cell] {
-  if puzzle.clues.rule_out(cell) { return [] }
-  i = puzzle.shortcuts.find_where(step => step.square() == cell)
-    else return groundwork(puzzle.shortcuts, [cell.depth], puzzle.clues)
-  groundwork_at(i, puzzle.shortcuts, puzzle.clues)
-}
-
 spec fn is_found_by_counting(cell: Cell, puzzle: Puzzle) -> Bool {
   any step in puzzle.steps { step is :counting(_, _, _) and step.square() == cell }
 }
@@ -242,7 +231,7 @@ spec fn is_found_by_counting(cell: Cell, puzzle: Puzzle) -> Bool {
 spec fn is_provable_mistake(cell: Cell, puzzle: Puzzle, board: Panes) -> Bool {
   puzzle.clues.wall.has_cell(cell)
     and is_mistake(cell, puzzle, board)
-    and every square in squares_under(cell, puzzle) { board.has_paper(square) }
+    and every square in cell_rests_on(cell, puzzle) { board.has_paper(square) }
 }
 
 spec fn Hint.outlines_pane_of(self, answer: Panes) -> Bool {
@@ -258,7 +247,7 @@ fn blocked_light(clues: Clues, board: Panes) -> Hint? {
       and board.has_paper(hint.cell)
       and hint.quotes(clues)
       and hint.outlined.is_empty()
-      and hint.counted.is_empty()
+      and hint.rests_on.is_empty()
       and hint.reason == :lit_ray
       and hint.dark.is_empty()
       and hint.lit.size == 1
@@ -286,15 +275,15 @@ fn hint_from(step: Step, earlier: [Step], clues: Clues) -> Hint {
   claim result.reason != :pane_full
     and (result.reason is :counting(_)) == (step is :counting(_, _, _))
   claim result.quotes(clues) and result.is_justified(clues) and result.wastes_no_light(clues)
-  claim result.counted == groundwork(earlier, step.widen([], clues), clues)
-  claim if result.counted.is_empty() {
+  claim result.rests_on == argument_rests_on(earlier, panes_relied_on(step, [], clues), clues)
+  claim if result.rests_on.is_empty() {
     result.faint_dark.is_empty() and result.faint_lit.is_empty()
   }
 
   claim if step is :only_way(_, _) { result.dark.size == 1 and result.lit.size <= 2 }
 
   hint = hint_to_place(step, clues) else panic("the step finds no square")
-  proof placing_rests_on(hint, step, earlier, clues)
+  proof placing_lacks_only_faint_rays(hint, step, earlier, clues)
   with_faint_rays(hint, earlier, clues)
 }
 
@@ -305,7 +294,7 @@ fn hint_to_place(step: Step, clues: Clues) -> Hint? {
   }
 
   claim if result is some(hint) {
-    every depth: Depth { hint.counts(depth) == step.counts(depth, clues) }
+    every depth: Depth { hint.relies_on(depth) == relies_on(step, depth, clues) }
   }
 
   claim if result is some(hint) {
@@ -330,7 +319,7 @@ fn hint_to_place(step: Step, clues: Clues) -> Hint? {
 }
 
 // Whether the hint relies on how many squares have been found on this pane.
-fn Hint.counts(self, depth: Depth) -> Bool {
+fn Hint.relies_on(self, depth: Depth) -> Bool {
   @full_panes.has(depth) or match @reason {
     :lit_ray | :only_way => false
     :counting(crowded) => depth == crowded
@@ -338,37 +327,38 @@ fn Hint.counts(self, depth: Depth) -> Bool {
   }
 }
 
-// The steps that found the counted squares may have counted others, so this works backward.
+// The squares that it rests on may rest on others, so this works backward through the steps.
 fn with_faint_rays(hint: Hint, earlier: [Step], clues: Clues) -> Hint {
-  proved require follow_in_order(earlier, clues) and hint.rests_on(earlier, clues)
+  proved require follow_in_order(earlier, clues) and hint.lacks_only_faint_rays(earlier, clues)
   proved require hint.wastes_no_light(clues)
   claim result.looks_like(hint) and result.quotes(clues) and result.is_justified(clues)
   claim result.wastes_no_light(clues)
-  claim result.counted == groundwork(earlier, Depth.all.filter(depth => hint.counts(depth)), clues)
-  claim if result.counted.is_empty() {
+  claim result.rests_on
+    == argument_rests_on(earlier, Depth.all.filter(depth => hint.relies_on(depth)), clues)
+  claim if result.rests_on.is_empty() {
     result.faint_dark.is_empty() and result.faint_lit.is_empty()
   }
 
-  var whole = copy hint, depths = Depth.all.filter(depth => hint.counts(depth))
-  spec all_counted = groundwork(earlier, depths, clues)
+  var whole = copy hint, depths = Depth.all.filter(depth => hint.relies_on(depth))
+  spec all_squares = argument_rests_on(earlier, depths, clues)
   for i, step in reverse earlier {
-    invariant groundwork(earlier[..i], depths, clues) + whole.counted == all_counted
-    invariant if whole.counted.is_empty() {
+    invariant argument_rests_on(earlier[..i], depths, clues) + whole.rests_on == all_squares
+    invariant if whole.rests_on.is_empty() {
       whole.faint_dark.is_empty() and whole.faint_lit.is_empty()
     }
 
     invariant whole.looks_like(hint) and whole.quotes(clues) and whole.wastes_no_light(clues)
 
-    // All that's still taken for granted is what the remaining steps find on the counted panes.
+    // All that's still taken for granted is what the remaining steps find on these panes.
     invariant whole.is_justified_given(earlier[..i], depths, clues)
 
     spec before = whole
     if hint_to_place(step, clues) is some(found) and depths.has(found.cell.depth) {
-      whole.counted.insert(0, found.cell)
+      whole.rests_on.insert(0, found.cell)
       add_rays(edit whole.faint_dark, found.dark, hint.dark)
       add_rays(edit whole.faint_lit, found.lit, hint.lit)
-      depths = Depth.all.filter(depth => depths.has(depth) or found.counts(depth))
-      proof placing_rests_on(found, step, earlier[..i], clues)
+      depths = Depth.all.filter(depth => depths.has(depth) or found.relies_on(depth))
+      proof placing_lacks_only_faint_rays(found, step, earlier[..i], clues)
       proof still_wastes_no_light(before, found, whole, clues)
       prove every panes: Panes {
         if whole.allows(panes) { before.allows(panes) and found.allows(panes) }
@@ -451,7 +441,7 @@ fn Hint.casualties(self, clues: Clues, board: Panes) -> List<Cell> {
 
 pub fn Hint.explain(self, clues: Clues, board: Panes) -> Text {
   var text = @argument(clues, board.has_paper(@cell)) + verdict(board.at(@cell), @holds_paper)
-  if @reason != :pane_full and not @counted.is_empty() {
+  if @reason != :pane_full and not @rests_on.is_empty() {
     text.add(" Faint rays prove the counted squares.")
   }
 

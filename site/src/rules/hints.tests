@@ -33,7 +33,7 @@ test "paper on a lit ray is pointed out before anything else" {
     == Hint { cell: wrong, holds_paper: false, reason: :lit_ray, lit: [spot_at(:left, 1, 5)] }
 }
 
-test "a hint can count squares" {
+test "a hint can argue by counting" {
   puzzle = puzzle_showing([spot_at(:left, 4, 1), spot_at(:left, 5, 1), spot_at(:left, 8, 6)])
   expect hint_on(Panes(), puzzle).explain(puzzle.clues, Panes())
     == "2 dark rays cross the ringed near cell. The middle pane holds no paper. "
@@ -91,7 +91,7 @@ fn expect_justified(hint: Hint, puzzle: Puzzle, board: Panes) {
   proved = Panes.with_paper(found[..placed])
   expect hint.full_panes.all(depth => proved.paper_count(depth) == clues.quota(depth))
 
-  // No ray is drawn twice, and there are only faint ones if some proved square is counted.
+  // No ray is drawn twice, and there are only faint ones if it rests on some proved square.
   rays = hint.dark + hint.lit + hint.faint_dark + hint.faint_lit
   expect Set.of(rays).size == rays.size
   if hint.reason is :lit_ray | :only_way and hint.full_panes.is_empty() {
@@ -190,7 +190,7 @@ test "the rays for a full pane rule out its extra square" {
   expect hint.reason == :pane_full
   expect not can_be_doubted(hint, puzzle.clues)
 
-  // Three of the four middle squares are found by counting the far pane's eight.
+  // Three of the four middle squares rest on the far pane's eight.
   squares = puzzle.solution.squares(:small)
   for_middle = hint.faint_dark.filter(spot => hint.outlined.has(spot.crossing(:middle)))
   for_far = hint.faint_dark.filter(spot => not for_middle.has(spot))
@@ -249,7 +249,7 @@ test "no arrangement that an answer's rays and the counts allow goes against it,
     answer = answer_for(cell, puzzle)
     if answer.reason == :lit_ray { continue }
     expect not can_be_doubted(answer, puzzle.clues)
-    for square in answer.counted {
+    for square in answer.rests_on {
       expect not can_be_doubted(Hint { ..answer, cell: square, holds_paper: true }, puzzle.clues)
     }
   }

@@ -1,10 +1,10 @@
 // What the player is shown when they ask about a cell: its answer, or else a step toward that.
 import ./clues { Clues }
-import ./hints { Hint, answer_for, squares_under }
+import ./hints { Hint, answer_for }
 import ./optics { Cell }
 import ./panes { Panes }
 import ./puzzle { Puzzle }
-import ./steps { groundwork, groundwork_is_in_order, is_first_find }
+import ./rests_on { cell_rests_on, is_first_find, panes_relied_on, rests_on_earlier_squares }
 
 part proofs/questions
 
@@ -14,7 +14,7 @@ pub data Waiting { cell: Cell, missing: Int }
 pub data Reply { hint: Hint, waiting: Waiting? = none }
 
 pub fn reply_to(cell: Cell, puzzle: Puzzle, board: Panes) -> Reply {
-  spec lacking = squares_under(cell, puzzle).filter(square => not board.has_paper(square))
+  spec lacking = cell_rests_on(cell, puzzle).filter(square => not board.has_paper(square))
 
   // The cell is answered just when all that it rests on is there. Until then, what's shown is one
   // of the missing squares, and never the cell itself.
@@ -28,7 +28,7 @@ pub fn reply_to(cell: Cell, puzzle: Puzzle, board: Panes) -> Reply {
 
   // Whatever is shown is that cell's own answer, which rests on no square that's missing.
   claim result.hint.answers(result.hint.cell, puzzle)
-  claim every square in result.hint.counted { board.has_paper(square) }
+  claim every square in result.hint.rests_on { board.has_paper(square) }
   claim never panics
 
   answer = answer_for(cell, puzzle)

@@ -1,4 +1,4 @@
-import ./answers { counted_directly, rests_on }
+import ./answers { rests_directly_on, model_rests_on }
 import ./examples { far, marked, middle, muddle, near, sample, sample_count, scene }
 
 // Takes each step on the way to this cell's answer, and returns the squares that they placed.
@@ -52,17 +52,17 @@ test "from any muddle, a question shows just the missing squares, one at a time,
   set_time_limit(2m)
   index = each(0..sample_count)
   puzzle = sample(index)
-  direct = counted_directly(puzzle)
+  direct = rests_directly_on(puzzle)
   for i, cell in puzzle.clues.wall.cells() {
     var board = muddle(puzzle, index * 1000 + i)
-    var missing = rests_on(cell, direct).filter(square => not board.has_paper(square))
+    var missing = model_rests_on(cell, direct).filter(square => not board.has_paper(square))
     last = answer_for(cell, puzzle)
     while not missing.is_empty() {
       reply = reply_to(cell, puzzle, board)
       shown = reply.hint.cell
       expect reply.waiting == Waiting { cell, missing: missing.size }
       expect missing.has(shown) and reply.hint == answer_for(shown, puzzle)
-      expect rests_on(shown, direct).all(square => board.has_paper(square))
+      expect model_rests_on(shown, direct).all(square => board.has_paper(square))
 
       // The last answer draws every ray that was shown on the way.
       expect (reply.hint.dark + reply.hint.faint_dark).all(

@@ -22,8 +22,9 @@ pub fn Step.square(self) -> Cell? {
   }
 }
 
-// The solver takes the first ray that will do, which may count squares where another ray wouldn't.
-// These steps find the same squares in the same order, and count none if one dark ray is enough.
+// The solver takes the first ray that will do, which may rely on a pane where another ray wouldn't.
+// These steps find the same squares in the same order, and rely on no pane if one dark ray is
+// enough.
 pub fn with_shortcuts(steps: [Step], clues: Clues) -> List<Step> {
   claim are_shortcuts(result, steps, clues)
 
@@ -36,6 +37,22 @@ fn Step.shortcut(self, clues: Clues) -> Step {
   cell = @square() else return self
   spot = clues.dark.first_where(it => clues.leave_only(cell, it)) else return self
   :only_way(cell, spot)
+}
+
+// Whether the shortcuts are the same steps, but with one dark ray for each square that has one.
+pub spec fn are_shortcuts(shortcuts: [Step], steps: [Step], clues: Clues) -> Bool {
+  shortcuts.size == steps.size and every i, step in steps { is_shortcut(shortcuts[i], step, clues) }
+}
+
+pub spec fn is_shortcut(shortcut: Step, step: Step, clues: Clues) -> Bool {
+  if step.square() is some(cell) and any spot in clues.dark { clues.leave_only(cell, spot) } {
+    shortcut is :only_way(same, spot)
+      and same == cell
+      and clues.dark.has(spot)
+      and clues.leave_only(cell, spot)
+  } else {
+    identical(shortcut, step)
+  }
 }
 
 pub spec fn are_sound(steps: [Step], clues: Clues) -> Bool {

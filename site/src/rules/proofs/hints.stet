@@ -56,7 +56,7 @@ proof fn nothing_left_to_mend(puzzle: Puzzle, board: Panes) {
   shortcuts_find_all(puzzle)
   if board.is_within(puzzle.clues.wall) {
     prove every cell: Cell { board.has_paper(cell) == puzzle.solution.has_paper(cell) } by {
-      prove every square in squares_under(cell, puzzle) { is_found_by(puzzle.shortcuts, square) }
+      prove every square in cell_rests_on(cell, puzzle) { is_found_by(puzzle.shortcuts, square) }
       prove not is_provable_mistake(cell, puzzle, board)
     }
 
@@ -97,7 +97,7 @@ proof fn still_missing(squares: [Cell], board: Panes) {
 }
 
 // A pane that has all of its squares has no paper for another cell.
-proof fn clearing_rests_on(hint: Hint, puzzle: Puzzle) {
+proof fn clearing_lacks_only_faint_rays(hint: Hint, puzzle: Puzzle) {
   require identical(hint, Hint {
     cell: hint.cell,
     holds_paper: false,
@@ -106,7 +106,7 @@ proof fn clearing_rests_on(hint: Hint, puzzle: Puzzle) {
   })
 
   require hint.outlines_pane_of(puzzle.solution) and not puzzle.solution.has_paper(hint.cell)
-  claim hint.rests_on(puzzle.shortcuts, puzzle.clues)
+  claim hint.lacks_only_faint_rays(puzzle.shortcuts, puzzle.clues)
 
   shortcuts_find_all(puzzle)
   prove every panes: Panes {
@@ -118,19 +118,20 @@ proof fn clearing_rests_on(hint: Hint, puzzle: Puzzle) {
 }
 
 // Whether the hint is justified once the steps' squares on these panes are taken for granted.
-spec fn Hint.is_justified_given(self, steps: [Step], counted: [Depth], clues: Clues) -> Bool {
+spec fn Hint.is_justified_given(self, steps: [Step], depths: [Depth], clues: Clues) -> Bool {
   every panes: Panes {
     if @allows(panes)
         and clues.can_afford(panes)
-        and every depth in counted { has_finds(panes, steps, depth) } {
+        and every depth in depths { has_finds(panes, steps, depth) } {
       @is_right_about(panes)
     }
   }
 }
 
-// Whether it would be a good hint if the player could take the counted squares for granted.
-spec fn Hint.rests_on(self, earlier: [Step], clues: Clues) -> Bool {
-  @counted.is_empty()
+// Whether it would be a good hint if the player could take the squares that it rests on for
+// granted.
+spec fn Hint.lacks_only_faint_rays(self, earlier: [Step], clues: Clues) -> Bool {
+  @rests_on.is_empty()
     and @faint_dark.is_empty()
     and @faint_lit.is_empty()
     and @quotes(clues)
@@ -139,18 +140,18 @@ spec fn Hint.rests_on(self, earlier: [Step], clues: Clues) -> Bool {
     }
 }
 
-// Whether this paper agrees with the hint's rays, the counts and the squares that it counts.
+// Whether this paper agrees with the hint's rays, the counts and the squares that it rests on.
 spec fn Hint.grants(self, panes: Panes, earlier: [Step], clues: Clues) -> Bool {
   @allows(panes)
     and clues.can_afford(panes)
-    and every depth: Depth { not @counts(depth) or has_finds(panes, earlier, depth) }
+    and every depth: Depth { not @relies_on(depth) or has_finds(panes, earlier, depth) }
 }
 
 // Whether the two hints are the same apart from their faint rays, and the squares that those prove.
 spec fn Hint.looks_like(self, other: Hint) -> Bool {
   identical(self, Hint {
     ..other,
-    counted: @counted,
+    rests_on: @rests_on,
     faint_dark: @faint_dark,
     faint_lit: @faint_lit,
   })
@@ -163,14 +164,14 @@ spec fn Hint.presents(self, step: Step, clues: Clues) -> Bool {
     and step.square() == @cell
     and @reason != :pane_full
     and @outlined.is_empty()
-    and @counted.is_empty()
+    and @rests_on.is_empty()
     and @faint_dark.is_empty()
     and @faint_lit.is_empty()
     and (every spot in @lit { clues.lit.has(spot) })
     and match step {
       :only_way(_, spot) => @dark == [spot] and @has_grounds([], clues)
       :counting(_, crowded, spots) =>
-        @dark == spots and @counts(crowded) and @has_grounds([crowded], clues)
+        @dark == spots and @relies_on(crowded) and @has_grounds([crowded], clues)
       :pane_full(_) => false
     }
 }
@@ -200,9 +201,9 @@ spec fn has_ground(
     or (full_panes.has(cell.depth) and not clues.lit.any(ray => ray.crosses(cell)))
 }
 
-proof fn placing_rests_on(hint: Hint, step: Step, earlier: [Step], clues: Clues) {
+proof fn placing_lacks_only_faint_rays(hint: Hint, step: Step, earlier: [Step], clues: Clues) {
   require step.follows(earlier, clues) and hint.presents(step, clues)
-  claim hint.rests_on(earlier, clues) and hint.dark.size > 0
+  claim hint.lacks_only_faint_rays(earlier, clues) and hint.dark.size > 0
 
   // The cells that the hint passes over really are clear, so each dark ray is stopped where it
   // says.

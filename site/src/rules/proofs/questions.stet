@@ -17,7 +17,7 @@ pub fn follow_question(cell: Cell, puzzle: Puzzle, edit board: Panes) -> (Hint, 
   }
 
   // It gives away no square that the cell doesn't rest on, and takes off none that was right.
-  claim every square in result.1 { squares_under(cell, puzzle).has(square) }
+  claim every square in result.1 { cell_rests_on(cell, puzzle).has(square) }
   claim every other: Cell {
     if board.has_paper(other) {
       old board.has_paper(other) or other == cell or result.1.has(other)
@@ -28,16 +28,16 @@ pub fn follow_question(cell: Cell, puzzle: Puzzle, edit board: Panes) -> (Hint, 
 
   var shown = List<Cell>()
   loop {
-    invariant every square in shown { squares_under(cell, puzzle).has(square) }
-    decreases squares_under(cell, puzzle).count(square => not board.has_paper(square))
+    invariant every square in shown { cell_rests_on(cell, puzzle).has(square) }
+    decreases cell_rests_on(cell, puzzle).count(square => not board.has_paper(square))
 
     reply = reply_to(cell, puzzle, board)
     spec before = board
     if not reply.hint.confirms(board) { reply.hint.apply(edit board) }
     prove keeps_right_squares(before, board, puzzle)
     if reply.waiting is none { return (reply.hint, shown) }
-    proof squares_under_are_right(cell, puzzle)
-    proof fewer_are_missing(squares_under(cell, puzzle), reply.hint.cell, before, board)
+    proof rests_on_right_squares(cell, puzzle)
+    proof fewer_are_missing(cell_rests_on(cell, puzzle), reply.hint.cell, before, board)
     shown.push(reply.hint.cell)
   }
 }
@@ -63,8 +63,8 @@ proof fn fewer_are_missing(squares: [Cell], placed: Cell, before: Panes, after: 
 }
 
 // A cell only rests on squares of the answer, and never on itself.
-proof fn squares_under_are_right(cell: Cell, puzzle: Puzzle) {
-  claim every square in squares_under(cell, puzzle) {
+proof fn rests_on_right_squares(cell: Cell, puzzle: Puzzle) {
+  claim every square in cell_rests_on(cell, puzzle) {
     puzzle.solution.has_paper(square) and square != cell
   }
 
@@ -72,23 +72,23 @@ proof fn squares_under_are_right(cell: Cell, puzzle: Puzzle) {
 }
 
 proof fn first_missing_is_ready(first: Cell, cell: Cell, puzzle: Puzzle, board: Panes) {
-  spec squares = squares_under(cell, puzzle)
+  spec squares = cell_rests_on(cell, puzzle)
 
   require squares.filter(square => not board.has_paper(square)).first() == first
 
-  claim every square in squares_under(first, puzzle) { board.has_paper(square) }
+  claim every square in cell_rests_on(first, puzzle) { board.has_paper(square) }
   claim first != cell and puzzle.solution.has_paper(first)
 
-  squares_under_are_right(cell, puzzle)
+  rests_on_right_squares(cell, puzzle)
   hints.shortcuts_find_all(puzzle)
   (steps, clues) = (puzzle.shortcuts, puzzle.clues)
   if squares.find_where(square => not board.has_paper(square)) is some(at)
       and steps.find_where(step => step.square() == first) is some(i) {
     prove squares[at] == first and is_first_find(i, first, steps)
     if steps.find_where(step => step.square() == cell) is some(last) {
-      groundwork_is_in_order(at, i, steps[..last], steps[last].widen([], clues), clues)
+      rests_on_earlier_squares(at, i, steps[..last], panes_relied_on(steps[last], [], clues), clues)
     } else {
-      groundwork_is_in_order(at, i, steps, [cell.depth], clues)
+      rests_on_earlier_squares(at, i, steps, [cell.depth], clues)
     }
   }
 }
