@@ -85,7 +85,7 @@ test "every cell is answered by the first rule that applies, and rests on what t
     expect has_faint == not answer.rests_on.is_empty()
     bright = (answer.dark.size, answer.lit.size)
     match rule_for(cell, puzzle) {
-      1 => expect bright == (0, 0)
+      1 => expect answer.reason == :zero_count and bright == (0, 0)
       2 => expect bright == (0, 1) and answer.lit[0].crosses(cell)
       3 => expect answer.reason == :only_way and bright.0 == 1 and bright.1 <= 2
       else => if by_hint.get(cell) is some(argument) {

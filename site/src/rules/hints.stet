@@ -10,7 +10,17 @@ import ./steps { Step, follow_in_order, has_finds, is_found_by, is_ruled_out, is
 
 part proofs/hints
 
-pub type Reason = lit_ray | only_way | counting(crowded: Depth) | pane_full
+pub type Reason =
+  // The cell is clear, since its pane's count is zero.
+  | zero_count
+  // It's clear, since it's on a lit ray.
+  | lit_ray
+  // It holds paper, since a dark ray's other two cells are clear.
+  | only_way
+  // It holds paper, since the crowded pane has too few squares to stop several dark rays.
+  | counting(crowded: Depth)
+  // It's clear, since its pane's squares are all elsewhere.
+  | pane_full
 
 pub data Hint {
   cell: Cell,
@@ -43,6 +53,9 @@ pub spec fn Hint.allows(self, panes: Panes) -> Bool {
   (every spot in @lit + @faint_lit { not panes.shades(spot) })
     and every spot in @dark + @faint_dark { panes.shades(spot) }
 }
+
+// Whether its cell is clear because of its pane's count.
+spec fn Hint.is_cleared_by_quota(self) -> Bool { @reason is :zero_count | :pane_full }
 
 spec fn Hint.is_right_about(self, panes: Panes) -> Bool {
   panes.has_paper(@cell) == @holds_paper
@@ -86,13 +99,13 @@ pub fn next_hint(puzzle: Puzzle, board: Panes) -> Hint? {
     hint.quotes(puzzle.clues) and hint.is_justified(puzzle.clues)
   }
 
-  // It has a bright ray, unless it takes a square off a full pane. Then it has none, and outlines
-  // the pane's own squares.
+  // It has a bright ray, unless it takes a square off a pane that has none to spare. Then it has
+  // none, and outlines the pane's own squares.
   claim if result is some(hint) {
-    (hint.dark.is_empty() and hint.lit.is_empty()) == (hint.reason == :pane_full)
+    (hint.dark.is_empty() and hint.lit.is_empty()) == hint.is_cleared_by_quota()
   }
 
-  claim if result is some(hint) and hint.reason == :pane_full {
+  claim if result is some(hint) and hint.is_cleared_by_quota() {
     not hint.holds_paper and hint.outlines_pane_of(puzzle.solution)
   }
 
@@ -189,7 +202,7 @@ pub fn answer_for(cell: Cell, puzzle: Puzzle) -> Hint {
   clues = puzzle.clues
   if clues.quota(cell.depth) == 0 {
     proof bare_pane_is_clear(cell.depth, clues)
-    return Hint { cell, holds_paper: false, reason: :pane_full }
+    return Hint { cell, holds_paper: false, reason: :zero_count }
   }
 
   if clues.lit.first_where(ray => ray.crosses(cell)) is some(ray) {
@@ -217,8 +230,9 @@ pub spec fn Hint.answers(self, cell: Cell, puzzle: Puzzle) -> Bool {
     and @quotes(puzzle.clues)
     and @is_justified(puzzle.clues)
     and @wastes_no_light(puzzle.clues)
-    and (@dark.is_empty() and @lit.is_empty()) == (@reason == :pane_full)
-    and (@reason != :pane_full or (not @holds_paper and @outlines_pane_of(puzzle.solution)))
+    and (@dark.is_empty() and @lit.is_empty()) == @is_cleared_by_quota()
+    and (@reason == :zero_count) == (puzzle.clues.quota(cell.depth) == 0)
+    and (not @is_cleared_by_quota() or (not @holds_paper and @outlines_pane_of(puzzle.solution)))
     and (@holds_paper
       or (@dark.is_empty() and @lit.size <= 1 and every ray in @lit { ray.crosses(cell) }))
     and (@reason is not :counting(_) or is_found_by_counting(cell, puzzle))
@@ -272,7 +286,7 @@ fn hint_from(step: Step, earlier: [Step], clues: Clues) -> Hint {
   proved require step.square() is not none
   proved require step.follows(earlier, clues) and follow_in_order(earlier, clues)
   claim result.holds_paper and step.square() == result.cell and result.dark.size > 0
-  claim result.reason != :pane_full
+  claim not result.is_cleared_by_quota()
     and (result.reason is :counting(_)) == (step is :counting(_, _, _))
   claim result.quotes(clues) and result.is_justified(clues) and result.wastes_no_light(clues)
   claim result.rests_on == argument_rests_on(earlier, panes_relied_on(step, [], clues), clues)
@@ -321,7 +335,7 @@ fn hint_to_place(step: Step, clues: Clues) -> Hint? {
 // Whether the hint relies on how many squares have been found on this pane.
 fn Hint.relies_on(self, depth: Depth) -> Bool {
   @full_panes.has(depth) or match @reason {
-    :lit_ray | :only_way => false
+    :zero_count | :lit_ray | :only_way => false
     :counting(crowded) => depth == crowded
     :pane_full => depth == @cell.depth
   }
@@ -477,6 +491,7 @@ fn Hint.argument(self, clues: Clues, has_paper: Bool) -> Text {
   pane = @cell.depth.name
   is_clear = if has_paper { "square has to go" } else { "cell is clear" }
   match @reason {
+    :zero_count => "The {pane} pane holds no paper, so the ringed {is_clear}."
     :lit_ray => "This spot is lit, so its whole ray is clear. The ringed {pane} {is_clear}."
     :only_way => "Something stops the blue ray, since its spot is dark. {@grounds(clues)}"
       + "So the ringed {pane} cell holds paper."
@@ -488,10 +503,6 @@ fn Hint.argument(self, clues: Clues, has_paper: Bool) -> Text {
     }
     :pane_full => {
       quota = clues.quota(@cell.depth)
-      if quota == 0 {
-        return "The {pane} pane holds no paper, so the ringed {is_clear}."
-      }
-
       rays_prove = if @faint_dark.size + @faint_lit.size == 1 { "ray proves" } else { "rays prove" }
       ones = if quota == 1 { "one" } else { "ones" }
       "The {pane} pane holds {quota.with_noun("square", "squares")}, and the faint {rays_prove} "

@@ -61,14 +61,14 @@ test "paper on a pane whose count is zero needs no ray" {
   puzzle = puzzle_showing([spot_at(:left, 4, 1), spot_at(:left, 5, 1), spot_at(:left, 8, 6)])
   wrong = middle(1, 3)
   hint = hint_on(marked([wrong]), puzzle)
-  expect hint == Hint { cell: wrong, holds_paper: false, reason: :pane_full }
+  expect hint == Hint { cell: wrong, holds_paper: false, reason: :zero_count }
   expect hint.explain(puzzle.clues, Panes.with_paper([wrong]))
     == "The middle pane holds no paper, so the ringed square has to go. You placed it wrongly."
 }
 
 test "it has none even if it's on a lit ray" {
   hint = hint_on(marked([near(1, 1)]), scene(2))
-  expect hint == Hint { cell: near(1, 1), holds_paper: false, reason: :pane_full }
+  expect hint == Hint { cell: near(1, 1), holds_paper: false, reason: :zero_count }
 }
 
 test "no gold ray is spent on a pane whose count is zero" {
@@ -106,6 +106,8 @@ fn expect_justified(hint: Hint, puzzle: Puzzle, board: Panes) {
   }))
 
   match hint.reason {
+    :zero_count =>
+      expect clues.quota(hint.cell.depth) == 0 and hint.outlined.is_empty() and rays.is_empty()
     :lit_ray => expect hint.lit.any(ray => ray.crosses(hint.cell))
     :only_way => expect ways == [[hint.cell]]
     :counting(crowded) => {

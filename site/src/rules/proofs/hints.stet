@@ -162,7 +162,7 @@ spec fn Hint.looks_like(self, other: Hint) -> Bool {
 spec fn Hint.presents(self, step: Step, clues: Clues) -> Bool {
   @holds_paper
     and step.square() == @cell
-    and @reason != :pane_full
+    and not @is_cleared_by_quota()
     and @outlined.is_empty()
     and @rests_on.is_empty()
     and @faint_dark.is_empty()
