@@ -130,7 +130,7 @@ pub fn next_hint(puzzle: Puzzle, board: Panes) -> Hint? {
     result is some(hint) and is_mistake(hint.cell, puzzle, board)
   }
 
-  if blocked_light(puzzle.clues, board) is some(hint) { return hint }
+  if paper_on_lit_ray(puzzle.clues, board) is some(cell) { return answer_for(cell, puzzle) }
   if provable_mistake(puzzle, board) is some(hint) { return hint }
   for i, step in puzzle.steps {
     // So any square that a hint rests on is already on the board.
@@ -146,6 +146,26 @@ pub fn next_hint(puzzle: Puzzle, board: Panes) -> Hint? {
   none
 }
 
+// The square to take off first, of those that stop a lit ray. They go in the order of their rays,
+// but those on panes whose count is zero come last, from the nearest pane's top left.
+fn paper_on_lit_ray(clues: Clues, board: Panes) -> Cell? {
+  claim if result is some(cell) {
+    board.has_paper(cell) and clues.lit.any(ray => ray.crosses(cell))
+  }
+
+  var last = List<Cell>()
+  for ray in clues.lit {
+    for depth in Depth.all {
+      cell = ray.crossing(depth)
+      if not board.has_paper(cell) { continue }
+      if clues.quota(depth) != 0 { return cell }
+      last.push(cell)
+    }
+  }
+
+  last.min_by(cell => (Int(cell.depth), cell.row, cell.column))
+}
+
 // The answer for the first wrong mark that can be answered at once.
 fn provable_mistake(puzzle: Puzzle, board: Panes) -> Hint? {
   claim if result is some(hint) {
@@ -155,12 +175,8 @@ fn provable_mistake(puzzle: Puzzle, board: Panes) -> Hint? {
   }
 
   wrong = puzzle.clues.wall.cells().filter(cell => is_mistake(cell, puzzle, board))
-
-  // Paper on a lit ray comes first even on a pane whose count is zero, where it needs no ray.
-  on_lit_rays = wrong.filter(cell => puzzle.clues.lit.any(ray => ray.crosses(cell)))
-  candidates = on_lit_rays + wrong
-  for i, cell in candidates {
-    invariant every passed in candidates[..i] { not is_provable_mistake(passed, puzzle, board) }
+  for i, cell in wrong {
+    invariant every passed in wrong[..i] { not is_provable_mistake(passed, puzzle, board) }
 
     answer = answer_for(cell, puzzle)
     if answer.missing_from(board).is_empty() { return answer }
@@ -252,33 +268,6 @@ spec fn Hint.outlines_pane_of(self, answer: Panes) -> Bool {
   every cell: Cell {
     @outlined.has(cell) == (cell.depth == @cell.depth and answer.has_paper(cell))
   }
-}
-
-// Paper on a pane whose count is zero is left to `provable_mistake`, since it needs no ray.
-fn blocked_light(clues: Clues, board: Panes) -> Hint? {
-  claim if result is some(hint) {
-    not hint.holds_paper
-      and board.has_paper(hint.cell)
-      and hint.quotes(clues)
-      and hint.outlined.is_empty()
-      and hint.rests_on.is_empty()
-      and hint.reason == :lit_ray
-      and hint.dark.is_empty()
-      and hint.lit.size == 1
-      and hint.lit[0].crosses(hint.cell)
-      and clues.quota(hint.cell.depth) != 0
-  }
-
-  for spot in clues.lit {
-    for depth in Depth.all {
-      cell = spot.crossing(depth)
-      if board.has_paper(cell) and clues.quota(depth) != 0 {
-        return Hint { cell, holds_paper: false, reason: :lit_ray, lit: [spot] }
-      }
-    }
-  }
-
-  none
 }
 
 // The hint for the square that this step finds.
