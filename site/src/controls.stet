@@ -2,6 +2,7 @@
 import icons { Icon }
 import ./game
 import ./navigation { go_to_next }
+import ./rules/hint_words { explain_reply }
 import ./rules/moves { describe, progress }
 import ./rules/panes { Panes }
 import ./show
@@ -22,7 +23,7 @@ pub view Controls() {
       <p role="status" class="caption">{game.scene.caption}</p>
       <p class="aside">"Solved. Drag on the stage to move the lamp yourself."</p>
     } else if game.reply is some(reply) {
-      words = reply.explain(game.clues, game.board)
+      words = explain_reply(reply, game.clues, game.board)
       <p role="status" class="hint" class.lengthy={words.size > lengthy_size}>{words}</p>
     } else {
       <p role="status">{progress(game.clues, game.board)}</p>

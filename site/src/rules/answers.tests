@@ -1,8 +1,8 @@
 // Tests the answer for each cell against a slow model, which is written from the README's rules.
-import random
 import ./examples {
   far, hint_on, marked, middle, muddle, near, sample, sample_count, scene, spot_at,
 }
+import ./hint_words { explain }
 import ./hints { Hint, answer_for, next_hint }
 import ./optics { Cell, Depth }
 import ./panes { Panes }
@@ -110,72 +110,13 @@ test "a square doesn't rest on those that Hint only happened to use for the ones
     == Set.of([far(1, 5), far(2, 5), far(1, 6), far(2, 4), far(3, 5), far(3, 6)])
 }
 
-fn words_for(cell: Cell, number: Int, board: Panes) -> Text {
-  puzzle = scene(number)
-  answer_for(cell, puzzle).explain(puzzle.clues, board)
-}
-
-test "the words for a square say whether the player's mark on it is right" {
-  argument = "Something stops the blue ray, since its spot is dark. "
-    + "The gold ray clears its middle cell. The near pane holds no paper. "
-    + "So the ringed far cell holds paper."
-  cell = far(8, 9)
-  expect words_for(cell, 10, Panes()) == argument
-  expect words_for(cell, 10, marked([cell])) == "{argument} Your square is right."
-  expect words_for(cell, 10, marked([], [cell])) == "{argument} You ruled it out wrongly."
-  expect words_for(cell, 10, marked([middle(5, 5)]))
-    == "{argument} On the gold ray, your middle square has to go."
-
-  // There's nothing to do, so nothing will be taken off.
-  expect words_for(cell, 10, marked([cell, middle(5, 5)])) == "{argument} Your square is right."
-}
-
-test "so do the words for each kind of clear cell" {
-  for (cell, number, start, if_paper) in [
-    (near(1, 1), 2, "The near pane holds no paper, so the ringed", "square"),
-    (far(1, 1), 2, "This spot is lit, so its whole ray is clear. The ringed far", "square"),
-    (
-      far(1, 3),
-      4,
-      "The far pane holds 8 squares, and the faint rays prove the outlined ones. The ringed",
-      "one",
-    ),
-  ] {
-    expect words_for(cell, number, Panes()) == "{start} cell is clear."
-    expect words_for(cell, number, marked([], [cell]))
-      == "{start} cell is clear. Your mark is right."
-    expect words_for(cell, number, marked([cell]))
-      == "{start} {if_paper} has to go. You placed it wrongly."
-  }
-}
-
-test "the words name the pane of each other square that Do it takes off, and no other" {
-  set_time_limit(2m)
-  index = each(0..sample_count)
-  puzzle = sample(index)
-  wall = puzzle.clues.wall
-  var rng = random.new(index)
-  for cell in wall.cells() {
-    before = marked(rng.sample(wall.cells(), rng.below(60)))
-    answer = answer_for(cell, puzzle)
-    var after = copy before
-    if not answer.confirms(before) { answer.apply(edit after) }
-    lost = before.squares(wall).filter(square => square != cell and not after.has_paper(square))
-    words = answer.explain(puzzle.clues, before).cut_text(" On the gold ").1 else ""
-    expect words.contains("square has") == (lost.size == 1)
-    for depth in Depth.all {
-      expect words.contains(depth.name) == lost.any(square => square.depth == depth)
-    }
-  }
-}
-
 test "Hint takes the cells that were ruled out wrongly, and then goes on as it did" {
   puzzle = scene(10)
   var board = marked([], [far(8, 9), far(3, 3)])
   for cell in [far(3, 3), far(8, 9), middle(3, 3)] {
     hint = hint_on(board, puzzle)
     expect hint.cell == cell
-    expect hint.explain(puzzle.clues, board).ends_with("You ruled it out wrongly.")
+    expect explain(hint, puzzle.clues, board).ends_with("You ruled it out wrongly.")
       == (cell.depth == :far)
     hint.apply(edit board)
   }
@@ -185,7 +126,7 @@ test "Hint says nothing of a mistake that it can't yet prove" {
   puzzle = scene(4)
   (board, first) = (marked([middle(1, 2)]), hint_on(Panes(), puzzle))
   expect first.cell == middle(3, 1) and hint_on(board, puzzle) == first
-  expect first.explain(puzzle.clues, board) == first.explain(puzzle.clues, Panes())
+  expect explain(first, puzzle.clues, board) == explain(first, puzzle.clues, Panes())
 }
 
 test "paper on a lit ray comes before a nearer mistake, even on a pane whose count is zero" {

@@ -1,3 +1,4 @@
+import ./hint_words { explain }
 import ./hints { next_hint }
 import ./optics { Wall }
 import ./panes { Panes }
@@ -9,7 +10,7 @@ pub fn hints_count(code: Str) -> Bool {
   puzzle = (Place.from_code(code) else panic("a broken link")).staging().puzzle()
   var board = Panes()
   while next_hint(puzzle, board) is some(hint) {
-    if hint.explain(puzzle.clues, board).contains("too few to stop them all") { return true }
+    if explain(hint, puzzle.clues, board).contains("too few to stop them all") { return true }
     hint.apply(edit board)
   }
 

@@ -3,10 +3,10 @@
 // whatever the player has placed or guessed.
 import ./clues { Clues }
 import ./optics { Cell, Depth, Spot }
-import ./panes { Mark, Panes, same_paper_counts, true_marks_count }
+import ./panes { Panes, same_paper_counts, true_marks_count }
 import ./puzzle { Puzzle }
 import ./rests_on { argument_rests_on, cell_rests_on, is_left_open, panes_relied_on, relies_on }
-import ./steps { Step, follow_in_order, has_finds, is_found_by, is_ruled_out, is_spare }
+import ./steps { Step, follow_in_order, has_finds, is_found_by, is_ruled_out }
 
 part proofs/hints
 
@@ -435,88 +435,6 @@ pub fn Hint.apply(self, edit board: Panes) {
 // Whether the player has marked its cell rightly, which leaves nothing to do.
 pub fn Hint.confirms(self, board: Panes) -> Bool {
   board.at(@cell) == if @holds_paper { :paper } else { :clear }
-}
-
-// The player's other squares that taking it would take off.
-fn Hint.casualties(self, clues: Clues, board: Panes) -> List<Cell> {
-  board.squares(clues.wall).filter(cell => cell != @cell and @lit.any(ray => ray.crosses(cell)))
-}
-
-pub fn Hint.explain(self, clues: Clues, board: Panes) -> Text {
-  var text = @argument(clues, board.has_paper(@cell)) + verdict(board.at(@cell), @holds_paper)
-  if @reason != :pane_full and not @rests_on.is_empty() {
-    text.add(" Faint rays prove the counted squares.")
-  }
-
-  casualties = @casualties(clues, board)
-  if not casualties.is_empty() and not @confirms(board) {
-    squares = if casualties.size == 1 { "square has" } else { "squares have" }
-    rays = if @lit.size == 1 { "ray" } else { "rays" }
-    text.add(" On the gold {rays}, your {name_panes(casualties)} {squares} to go.")
-  }
-
-  text
-}
-
-table verdict(mark: Mark, holds_paper: Bool) -> Str {
-  :blank | _     => ""
-  :paper | true  => " Your square is right."
-  :paper | false => " You placed it wrongly."
-  :clear | true  => " You ruled it out wrongly."
-  :clear | false => " Your mark is right."
-}
-
-// Names the panes that these cells are on, as in "near and far".
-fn name_panes(cells: [Cell]) -> Text {
-  panes = Depth.all.filter(depth => cells.any(cell => cell.depth == depth))
-  if panes.size == 3 {
-    "near, middle and far"
-  } else {
-    panes.map(depth => depth.name).join(" and ")
-  }
-}
-
-fn Hint.argument(self, clues: Clues, has_paper: Bool) -> Text {
-  pane = @cell.depth.name
-  is_clear = if has_paper { "square has to go" } else { "cell is clear" }
-  match @reason {
-    :zero_count => "The {pane} pane holds no paper, so the ringed {is_clear}."
-    :lit_ray => "This spot is lit, so its whole ray is clear. The ringed {pane} {is_clear}."
-    :only_way => "Something stops the blue ray, since its spot is dark. {@grounds(clues)}"
-      + "So the ringed {pane} cell holds paper."
-    :counting(crowded) => {
-      left = (@dark.size - 1).with_noun("square", "squares")
-      "{@dark.size} dark rays cross the ringed {pane} cell. {@grounds(clues)}"
-        + "The {crowded.name} pane has only {left} not yet proved, too few to stop them all. "
-        + "So the ringed cell holds paper."
-    }
-    :pane_full => {
-      quota = clues.quota(@cell.depth)
-      rays_prove = if @faint_dark.size + @faint_lit.size == 1 { "ray proves" } else { "rays prove" }
-      ones = if quota == 1 { "one" } else { "ones" }
-      "The {pane} pane holds {quota.with_noun("square", "squares")}, and the faint {rays_prove} "
-        + "the outlined {ones}. The ringed {if has_paper { "one has to go" } else { is_clear }}."
-    }
-  }
-}
-
-// Says why the dark rays' other cells are clear, in sentences that each end with a space.
-fn Hint.grounds(self, clues: Clues) -> Text {
-  var text = ""
-  cleared = @cells_cleared_by_light(clues)
-  if not cleared.is_empty() {
-    text.add(if @lit.size == 1 { "The gold ray clears " } else { "The gold rays clear " })
-    text.add(if @dark.size == 1 { "its " } else { "their " })
-    text.add(name_panes(cleared))
-    text.add(if cleared.size == 1 { " cell. " } else { " cells. " })
-  }
-
-  for depth in Depth.all {
-    if clues.quota(depth) == 0 { text.add("The {depth.name} pane holds no paper. ") }
-  }
-
-  for depth in @full_panes { text.add("The {depth.name} pane has no squares to spare. ") }
-  text
 }
 
 // The cells in which the hint's lit rays meet its dark ones, on panes whose count isn't zero.

@@ -1,5 +1,6 @@
 import random
 import ./examples { far, hint_on, marked, middle, near, scene, spot_at }
+import ./hint_words { explain }
 import ./optics { Wall }
 import ./search { choices }
 import ./setter { Level, scatter, set_puzzle }
@@ -20,7 +21,7 @@ test "a hint for a square has its dark ray, and the lit ray that rules out anoth
   hint = hint_on(Panes(), puzzle)
   expect (hint.cell, hint.dark) == (near_square, [spot_at(:left, 4, 1)])
   expect hint.lit == [spot_at(:left, 3, 1), spot_at(:right, 4, 1)]
-  expect hint.explain(puzzle.clues, Panes())
+  expect explain(hint, puzzle.clues, Panes())
     == "Something stops the blue ray, since its spot is dark. "
       + "The gold rays clear its middle and far cells. So the ringed near cell holds paper."
 }
@@ -35,14 +36,14 @@ test "paper on a lit ray is pointed out before anything else" {
 
 test "a hint can argue by counting" {
   puzzle = puzzle_showing([spot_at(:left, 4, 1), spot_at(:left, 5, 1), spot_at(:left, 8, 6)])
-  expect hint_on(Panes(), puzzle).explain(puzzle.clues, Panes())
+  expect explain(hint_on(Panes(), puzzle), puzzle.clues, Panes())
     == "2 dark rays cross the ringed near cell. The middle pane holds no paper. "
       + "The far pane has only 1 square not yet proved, too few to stop them all. "
       + "So the ringed cell holds paper."
 
   extra = hint_on(marked([near_square, near(1, 2)]), puzzle)
   expect extra.faint_dark == [spot_at(:left, 4, 1), spot_at(:left, 5, 1)]
-  expect extra.explain(puzzle.clues, Panes.with_paper([near_square, extra.cell]))
+  expect explain(extra, puzzle.clues, Panes.with_paper([near_square, extra.cell]))
     == "The near pane holds 1 square, and the faint rays prove the outlined one. "
       + "The ringed one has to go. You placed it wrongly."
 }
@@ -52,7 +53,7 @@ test "one faint ray can show where a full pane's square is" {
   puzzle =
     Puzzle.of(panes, Clues.of(panes, :small, [spot_at(:left, 4, 1)]), false) else panic("unsolved")
   extra = hint_on(marked([near_square, near(1, 2)]), puzzle)
-  expect extra.explain(puzzle.clues, Panes.with_paper([near_square, extra.cell]))
+  expect explain(extra, puzzle.clues, Panes.with_paper([near_square, extra.cell]))
     == "The near pane holds 1 square, and the faint ray proves the outlined one. "
       + "The ringed one has to go. You placed it wrongly."
 }
@@ -62,7 +63,7 @@ test "paper on a pane whose count is zero needs no ray" {
   wrong = middle(1, 3)
   hint = hint_on(marked([wrong]), puzzle)
   expect hint == Hint { cell: wrong, holds_paper: false, reason: :zero_count }
-  expect hint.explain(puzzle.clues, Panes.with_paper([wrong]))
+  expect explain(hint, puzzle.clues, Panes.with_paper([wrong]))
     == "The middle pane holds no paper, so the ringed square has to go. You placed it wrongly."
 }
 
@@ -77,7 +78,7 @@ test "no gold ray is spent on a pane whose count is zero" {
   expect hint.cell == middle(3, 2)
   expect hint.dark + hint.faint_dark == [spot_at(:left, 5, 3)]
   expect hint.lit + hint.faint_lit == [spot_at(:right, 5, 3)]
-  expect hint.explain(puzzle.clues, Panes())
+  expect explain(hint, puzzle.clues, Panes())
     == "Something stops the blue ray, since its spot is dark. The gold ray clears its far cell. "
       + "The near pane holds no paper. So the ringed middle cell holds paper."
 }
@@ -230,7 +231,7 @@ test "the words say of an empty pane that it holds no paper, and nothing else" {
     var board = Panes.with_paper(wall.pane(empty[0]))
     while next_hint(puzzle, board) is some(hint) {
       expect_justified(hint, puzzle, board)
-      words = hint.explain(puzzle.clues, board)
+      words = explain(hint, puzzle.clues, board)
       for depth in empty {
         is_argued = hint.holds_paper or hint.cell.depth == depth
         sentence = "The {depth.name} pane holds no paper"

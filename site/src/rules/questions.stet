@@ -1,5 +1,4 @@
 // What the player is shown when they ask about a cell: its answer, or else a step toward that.
-import ./clues { Clues }
 import ./hints { Hint, answer_for }
 import ./optics { Cell }
 import ./panes { Panes }
@@ -38,10 +37,4 @@ pub fn reply_to(cell: Cell, puzzle: Puzzle, board: Panes) -> Reply {
   first = missing.first() else return Reply { hint: answer }
   proof first_missing_is_ready(first, cell, puzzle, board)
   Reply { hint: answer_for(first, puzzle), waiting: Waiting { cell, missing: missing.size } }
-}
-
-pub fn Reply.explain(self, clues: Clues, board: Panes) -> Text {
-  words = @hint.explain(clues, board)
-  waiting = @waiting else return words
-  "{waiting.missing.with_noun("square is", "squares are")} missing before the “?” can be answered. {words}"
 }

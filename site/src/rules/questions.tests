@@ -1,5 +1,6 @@
 import ./answers { rests_directly_on, model_rests_on }
 import ./examples { far, marked, middle, muddle, near, sample, sample_count, scene }
+import ./hint_words { explain_reply }
 
 // Takes each step on the way to this cell's answer, and returns the squares that they placed.
 fn take_steps(cell: Cell, puzzle: Puzzle, edit board: Panes) -> List<Cell> {
@@ -13,7 +14,7 @@ fn take_steps(cell: Cell, puzzle: Puzzle, edit board: Panes) -> List<Cell> {
 }
 
 fn words(cell: Cell, puzzle: Puzzle, board: Panes) -> Text {
-  reply_to(cell, puzzle, board).explain(puzzle.clues, board)
+  explain_reply(reply_to(cell, puzzle, board), puzzle.clues, board)
 }
 
 test "a clear cell waits for all of its pane's squares, and for no others" {
@@ -76,7 +77,7 @@ test "from any muddle, a question shows just the missing squares, one at a time,
       mark = board.at(cell)
       var unmarked = copy board
       unmarked.set(cell, :blank)
-      expect words(cell, puzzle, unmarked) == reply.explain(puzzle.clues, board)
+      expect words(cell, puzzle, unmarked) == explain_reply(reply, puzzle.clues, board)
       reply.hint.apply(edit board)
       expect board.at(cell) == mark and not reply.hint.dark.is_empty()
       missing.retain(square => square != shown)
