@@ -2,7 +2,7 @@
 import storage
 import extra/undo
 import ./rules/clues { Clues }
-import ./rules/hints { next_hint }
+import ./rules/hint_order { next_hint }
 import ./rules/motion { Motion }
 import ./rules/moves { Stroke, Target, Tool }
 import ./rules/optics { Cell, Depth, Lamp, Spot }

@@ -2,8 +2,8 @@
 import test_tabs { BrowserTab, css, wait }
 import ./paint/plane { Point }
 import ./player { open_touch_screen }
+import ./rules/answers { answer_for }
 import ./rules/examples { far, first_answer, marked, middle, scene, spot_at }
-import ./rules/hints { answer_for }
 import ./rules/optics { Depth }
 import ./rules/panes { Panes }
 

@@ -2,7 +2,7 @@ import test_tabs { css, wait }
 import ./paint/layout { playhouse }
 import ./player { Player, open_touch_screen, ring_radius }
 import ./rules/examples { far, first_answer, first_answer_without, marked, middle, near, scene }
-import ./rules/hints { next_hint }
+import ./rules/hint_order { next_hint }
 import ./rules/optics { Cell }
 import ./rules/panes { Panes }
 import ./rules/place { Place }

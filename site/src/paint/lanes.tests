@@ -1,5 +1,5 @@
+import ../rules/answers { answer_for }
 import ../rules/examples { hints_of, sample, sample_count }
-import ../rules/hints { answer_for }
 import ../rules/optics { Depth, Wall }
 import ../rules/setter { scatter, set_puzzle }
 import ./layout { Shape, workbench }

@@ -1,5 +1,5 @@
+import ./hint_order { next_hint }
 import ./hint_words { explain }
-import ./hints { next_hint }
 import ./optics { Wall }
 import ./panes { Panes }
 import ./place { Place, new_seeds }

@@ -1,7 +1,9 @@
 // The cells, panes and puzzles that tests use as examples. Tests count columns and rows from 1, as
 // the page's words do. Only a Cell's or a Spot's own fields count from 0.
 import random
-import ./hints { Hint, next_hint }
+import ./clues { Clues }
+import ./hint_order { next_hint }
+import ./hints { Hint }
 import ./optics { Cell, Depth, Lamp, Spot, Wall }
 import ./panes { Panes }
 import ./puzzle { Puzzle }
@@ -73,4 +75,14 @@ pub fn hints_of(puzzle: Puzzle) -> List<Hint> {
   }
 
   hints
+}
+
+pub const near_square = near(2, 1)
+pub const far_square = far(8, 6)
+
+// A puzzle of those two squares, and perhaps a third, in which just these spots can be seen.
+pub fn puzzle_showing(spots: [Spot], also: Cell? = none) -> Puzzle {
+  var panes = Panes.with_paper([near_square, far_square])
+  if also is some(cell) { panes.set(cell, :paper) }
+  Puzzle.of(panes, Clues.of(panes, :small, spots), true) else panic("not a puzzle")
 }

@@ -1,6 +1,10 @@
 import random
+import ./answers { answer_for }
 import ./examples { far, marked, middle, near, sample, sample_count, scene }
-import ./hints { answer_for }
+import ./hint_order { next_hint }
+import ./hint_rays { expect_justified }
+import ./optics { Wall }
+import ./setter { Level, scatter, set_puzzle }
 
 fn words_for(cell: Cell, number: Int, board: Panes) -> Text {
   puzzle = scene(number)
@@ -57,6 +61,31 @@ test "the words name the pane of each other square that Do it takes off, and no 
     expect words.contains("square has") == (lost.size == 1)
     for depth in Depth.all {
       expect words.contains(depth.name) == lost.any(square => square.depth == depth)
+    }
+  }
+}
+
+test "the words say of an empty pane that it holds no paper, and nothing else" {
+  empty = each("near", "middle", "far", "near far")
+    .words()
+    .list()
+    .filter_map(name => Depth.from_name(name))
+  for seed in 0..12 {
+    wall = Wall.all[seed % 3]
+    squares = scatter(wall, seed).squares(wall).filter(cell => not empty.has(cell.depth))
+    puzzle = set_puzzle(Panes.with_paper(squares), wall, Level.all[seed / 4], seed)
+    var board = Panes.with_paper(wall.pane(empty[0]))
+    while next_hint(puzzle, board) is some(hint) {
+      expect_justified(hint, puzzle, board)
+      words = explain(hint, puzzle.clues, board)
+      for depth in empty {
+        is_argued = hint.holds_paper or hint.cell.depth == depth
+        sentence = "The {depth.name} pane holds no paper"
+        expect words.contains(sentence) == is_argued
+        expect not words.replace(sentence, "").contains(depth.name)
+      }
+
+      hint.apply(edit board)
     }
   }
 }

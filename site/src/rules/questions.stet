@@ -1,5 +1,6 @@
 // What the player is shown when they ask about a cell: its answer, or else a step toward that.
-import ./hints { Hint, answer_for }
+import ./answers { answer_for, shortcuts_find_all }
+import ./hints { Hint }
 import ./optics { Cell }
 import ./panes { Panes }
 import ./puzzle { Puzzle }

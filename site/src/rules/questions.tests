@@ -1,6 +1,6 @@
-import ./answers { rests_directly_on, model_rests_on }
 import ./examples { far, marked, middle, muddle, near, sample, sample_count, scene }
 import ./hint_words { explain_reply }
+import ./slow_model { model_rests_on, rests_directly_on }
 
 // Takes each step on the way to this cell's answer, and returns the squares that they placed.
 fn take_steps(cell: Cell, puzzle: Puzzle, edit board: Panes) -> List<Cell> {

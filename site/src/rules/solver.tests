@@ -1,8 +1,5 @@
-import ./examples { far, near, spot_at }
+import ./examples { far_square, near_square, spot_at }
 import ./optics { Wall }
-
-const near_square = near(2, 1)
-const far_square = far(8, 6)
 
 test "with the whole wall in view, the solver finds each square by a ray that only it can stop" {
   panes = Panes.with_paper([near_square, far_square])

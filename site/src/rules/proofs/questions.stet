@@ -68,7 +68,7 @@ proof fn rests_on_right_squares(cell: Cell, puzzle: Puzzle) {
     puzzle.solution.has_paper(square) and square != cell
   }
 
-  hints.shortcuts_find_all(puzzle)
+  shortcuts_find_all(puzzle)
 }
 
 proof fn first_missing_is_ready(first: Cell, cell: Cell, puzzle: Puzzle, board: Panes) {
@@ -80,7 +80,7 @@ proof fn first_missing_is_ready(first: Cell, cell: Cell, puzzle: Puzzle, board: 
   claim first != cell and puzzle.solution.has_paper(first)
 
   rests_on_right_squares(cell, puzzle)
-  hints.shortcuts_find_all(puzzle)
+  shortcuts_find_all(puzzle)
   (steps, clues) = (puzzle.shortcuts, puzzle.clues)
   if squares.find_where(square => not board.has_paper(square)) is some(at)
       and steps.find_where(step => step.square() == first) is some(i) {

@@ -1,37 +1,22 @@
 import random
-import ./examples { far, hint_on, marked, middle, near, scene, spot_at }
+import ./answers { answer_for }
+import ./examples { hint_on, marked, middle, near, near_square, puzzle_showing, scene, spot_at }
+import ./hint_order { next_hint }
 import ./hint_words { explain }
 import ./optics { Wall }
+import ./puzzle { Puzzle }
 import ./search { choices }
 import ./setter { Level, scatter, set_puzzle }
 
-const near_square = near(2, 1)
-const far_square = far(8, 6)
-const middle_square = middle(3, 3)
-
-fn puzzle_showing(spots: [Spot], also: Cell? = none) -> Puzzle {
-  var panes = Panes.with_paper([near_square, far_square])
-  if also is some(cell) { panes.set(cell, :paper) }
-  Puzzle.of(panes, Clues.of(panes, :small, spots), true) else panic("not a puzzle")
-}
-
 test "a hint for a square has its dark ray, and the lit ray that rules out another cell" {
   puzzle =
-    puzzle_showing(Wall.small.spots_under(:left) + [spot_at(:right, 4, 1)], also: middle_square)
+    puzzle_showing(Wall.small.spots_under(:left) + [spot_at(:right, 4, 1)], also: middle(3, 3))
   hint = hint_on(Panes(), puzzle)
   expect (hint.cell, hint.dark) == (near_square, [spot_at(:left, 4, 1)])
   expect hint.lit == [spot_at(:left, 3, 1), spot_at(:right, 4, 1)]
   expect explain(hint, puzzle.clues, Panes())
     == "Something stops the blue ray, since its spot is dark. "
       + "The gold rays clear its middle and far cells. So the ringed near cell holds paper."
-}
-
-test "paper on a lit ray is pointed out before anything else" {
-  puzzle = puzzle_showing(Wall.small.spots(), also: middle_square)
-  wrong = middle(1, 3)
-  hint = hint_on(marked([wrong]), puzzle)
-  expect hint
-    == Hint { cell: wrong, holds_paper: false, reason: :lit_ray, lit: [spot_at(:left, 1, 5)] }
 }
 
 test "a hint can argue by counting" {
@@ -84,7 +69,7 @@ test "no gold ray is spent on a pane whose count is zero" {
 }
 
 // Checks the argument that a hint puts in words, from its bright rays and the proved squares.
-fn expect_justified(hint: Hint, puzzle: Puzzle, board: Panes) {
+pub fn expect_justified(hint: Hint, puzzle: Puzzle, board: Panes) {
   clues = puzzle.clues
   expect hint.lit.all(spot => clues.lit.has(spot)) and hint.dark.all(spot => clues.dark.has(spot))
   found = puzzle.steps.filter_map(step => step.square())
@@ -142,14 +127,6 @@ test "hints lead from any muddle to the answer, and each is justified by its own
 
     expect puzzle.clues.fit(board)
   }
-}
-
-test "it takes a hint for each missing square, and none for a solved puzzle" {
-  puzzle = puzzle_showing(Wall.small.spots())
-  var board = Panes()
-  expect take_every_hint(puzzle, edit board) == 2
-  expect board.squares(:small) == [near_square, far_square]
-  expect take_every_hint(puzzle, edit board) == 0
 }
 
 // Looks for paper that the hint's rays and the counts allow, but that the hint is wrong about. It
@@ -216,31 +193,6 @@ test "no arrangement that a hint's rays and the counts allow goes against it" {
   while next_hint(puzzle, board) is some(hint) {
     expect not can_be_doubted(hint, puzzle.clues)
     hint.apply(edit board)
-  }
-}
-
-test "the words say of an empty pane that it holds no paper, and nothing else" {
-  empty = each("near", "middle", "far", "near far")
-    .words()
-    .list()
-    .filter_map(name => Depth.from_name(name))
-  for seed in 0..12 {
-    wall = Wall.all[seed % 3]
-    squares = scatter(wall, seed).squares(wall).filter(cell => not empty.has(cell.depth))
-    puzzle = set_puzzle(Panes.with_paper(squares), wall, Level.all[seed / 4], seed)
-    var board = Panes.with_paper(wall.pane(empty[0]))
-    while next_hint(puzzle, board) is some(hint) {
-      expect_justified(hint, puzzle, board)
-      words = explain(hint, puzzle.clues, board)
-      for depth in empty {
-        is_argued = hint.holds_paper or hint.cell.depth == depth
-        sentence = "The {depth.name} pane holds no paper"
-        expect words.contains(sentence) == is_argued
-        expect not words.replace(sentence, "").contains(depth.name)
-      }
-
-      hint.apply(edit board)
-    }
   }
 }
 
