@@ -1,13 +1,14 @@
 // The values that change smoothly after a move. Each stops asking for frames once it has arrived.
+import ./aim
 import ./game
 
 pub var lamp_x = 0.0
 pub var hint_progress = 0.0
 
 task slide_lamp {
-  restart on game.lamp
+  restart on aim.lamp
 
-  (from, to) = (@lamp_x, F64(game.lamp.x))
+  (from, to) = (@lamp_x, F64(aim.lamp.x))
   await ease(160ms, share => @lamp_x = from + (to - from) * share)
 }
 

@@ -1,5 +1,6 @@
 // The bar under the stage, which says how things stand and has the tools.
 import icons { Icon }
+import ./aim
 import ./game
 import ./navigation { go_to_next }
 import ./rules/hint_words { explain_reply }
@@ -10,7 +11,7 @@ import ./show
 // On a phone's side, longer words than this are set smaller, to leave the stage its room.
 const lengthy_size = 230
 
-live aside = match game.pointed {
+live aside = match aim.pointed {
   some(target) => describe(target, game.clues, game.board)
   none if game.tool == :ask => "Press a cell of the glass to ask what it holds."
   none =>

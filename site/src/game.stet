@@ -1,18 +1,19 @@
 // The state of the puzzle that's being played, and every way to change it.
 import storage
 import extra/undo
+import ./aim
+import ./choices
 import ./rules/clues { Clues }
 import ./rules/hint_order { next_hint }
-import ./rules/motion { Motion }
 import ./rules/moves { Stroke, Target, Tool }
-import ./rules/optics { Cell, Depth, Lamp, Spot }
+import ./rules/optics { Cell, Depth }
 import ./rules/panes { Panes }
 import ./rules/place { Place }
 import ./rules/puzzle { Puzzle }
 import ./rules/questions { Reply, reply_to }
-import ./rules/record { Record, WorkshopChoices }
-import ./rules/scenes { Gel, Scene }
-import ./rules/setter { Level, trimmed }
+import ./rules/record { Record }
+import ./rules/scenes { Scene }
+import ./rules/setter { trimmed }
 
 // A stroke that's under way, and the panes as it found them.
 data Gesture { stroke: Stroke, before: Panes }
@@ -23,35 +24,24 @@ type Topic = next_step | cell(Cell)
 
 pub var place = Place.scene(1)
 
-// The key is older than the level, and has to stay for the sake of what's been saved.
-live choices = storage.slot("rehearsal", WorkshopChoices {})
-
 pub live scene = if @place is :workshop(_) {
-  Scene { ..@place.staging(), motion: @choices.value.motion, gel: @choices.value.gel }
+  Scene { ..@place.staging(), motion: choices.chosen.motion, gel: choices.chosen.gel }
 } else {
   @place.staging()
 }
-
-pub live share_level = @choices.value.level
 
 // There's no puzzle in the workshop, where the wall shows whatever the panes cast.
 live puzzle: Puzzle? = if @place is :workshop(_) { none } else { @scene.puzzle() }
 
 pub var is_rehearsing = false
 pub var board = Panes()
-pub var lamp = Lamp.center
 pub var tool = Tool.paper
-pub var pointed: Target? = none
 var gesture: Gesture? = none
 var history = undo.History<Panes>.new()
 var request: Request? = none
 
 // In the workshop, what the last move cleared away. It's saved, so that Undo outlasts the history.
 var cleared_draft: Panes? = none
-
-// Hint stops pointing, to leave the stage to its rays. The arrow keys still go on from this place.
-var hidden_cursor: Target? = none
-pub live cursor = @pointed else @hidden_cursor
 
 // This changes just when help appears afresh. The hint itself doesn't tell that: it's the same if
 // a question is repeated, and it goes and comes back when a touch on a pane turns into a scroll.
@@ -101,8 +91,8 @@ tested claim @board.squares(@scene.wall).size == Depth.all.sum(depth => @board.p
 pub fn open(next: Place) {
   @place = next
   @is_rehearsing = false
-  @lamp = :center
-  reset_cursor()
+  aim.reset_cursor()
+  aim.move_lamp(:center)
   restore_board()
 }
 
@@ -147,26 +137,6 @@ fn finish_move(swept: Panes? = none) {
 
 pub fn choose_tool(chosen: Tool) { @tool = chosen }
 pub fn rehearse(is_on: Bool) { @is_rehearsing = is_on }
-pub fn choose_motion(motion: Motion) { @choices.change(it => it.motion = motion) }
-pub fn choose_gel(gel: Gel) { @choices.change(it => it.gel = gel) }
-pub fn choose_level(level: Level) { @choices.change(it => it.level = level) }
-
-pub fn move_lamp(to: Lamp) {
-  @lamp = to
-  if @pointed is some(:spot(spot)) { @pointed = :spot(Spot { ..spot, lamp: to }) }
-}
-
-pub fn point_at(target: Target?) {
-  @pointed = target
-
-  // A hint's words can push the stage out from under the mouse, which mustn't lose the place.
-  if target is not none { @hidden_cursor = none }
-}
-
-fn reset_cursor() {
-  @pointed = none
-  @hidden_cursor = none
-}
 
 pub fn begin_stroke(target: Target, used: Tool) {
   begin_move()
@@ -222,8 +192,7 @@ pub fn take_hint() {
     return
   }
 
-  @hidden_cursor = @cursor
-  @pointed = none
+  aim.hide_cursor()
   show_help(:next_step)
 }
 
@@ -236,7 +205,9 @@ pub fn ask(cell: Cell) {
 fn show_help(topic: Topic) {
   @request = Request { topic, board: @board }
   @request_count += 1
-  if @hint is some(shown) and (shown.dark + shown.lit).first() is some(spot) { @lamp = spot.lamp }
+  if @hint is some(shown) and (shown.dark + shown.lit).first() is some(spot) {
+    aim.show_lamp(spot.lamp)
+  }
 }
 
 pub fn dismiss_hint() { @request = none }
@@ -248,6 +219,6 @@ pub fn start_over() {
   if @board == Panes() { return }
   before = replace(edit @board, Panes())
   @history.record(before)
-  reset_cursor()
+  aim.reset_cursor()
   finish_move(swept: before)
 }

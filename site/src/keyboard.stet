@@ -1,7 +1,7 @@
 // Everything that the pointer does can be done with keys.
 import widgets/shortcuts { Command }
+import ./aim
 import ./game
-import ./rules/cursor
 import ./rules/moves { Tool }
 import ./rules/optics { Lamp, Offset }
 import ./show
@@ -25,9 +25,9 @@ var listener = shortcuts.Listener()
 pub fn press_shortcut(event: KeyEvent) {
   if show.is_on { return }
   match @listener.press(event, commands) else return {
-    :lamp(lamp) => game.move_lamp(lamp)
+    :lamp(lamp) => aim.move_lamp(lamp)
     :hint => if not event.repeat { game.take_hint() }
-    :ask => if not event.repeat and game.pointed is some(:cell(cell)) { game.ask(copy cell) }
+    :ask => if not event.repeat and aim.pointed is some(:cell(cell)) { game.ask(copy cell) }
     :dismiss_hint => game.dismiss_hint()
     :undo => game.undo_move()
     :redo => game.redo_move()
@@ -54,12 +54,12 @@ fn step(by: Offset) {
   if show.is_on {
     show.carry_lamp(Offset { x: show.lamp.x + by.x, y: show.lamp.y + by.y })
   } else {
-    game.point_at(cursor.moved(game.cursor, by, game.scene.wall, game.lamp))
+    aim.move_cursor(by, game.scene.wall)
   }
 }
 
 fn use_tool(tool: Tool) {
-  target = copy game.pointed else return
+  target = copy aim.pointed else return
   game.begin_stroke(target, tool)
   game.end_stroke()
 }

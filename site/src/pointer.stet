@@ -1,5 +1,6 @@
 // Turns what a mouse, a pen or a finger does on the stage into moves.
 import page
+import ./aim
 import ./game
 import ./paint/layout { Layout }
 import ./paint/plane { Point }
@@ -35,23 +36,23 @@ pub fn press(event: PointerEvent, layout: Layout) {
   tool = tool_for(event.button, game.tool) else return
   if @drag is some(drag) and drag.pointer != event.id { return }
   point = position(event, layout)
-  target = layout.target_at(point, game.lamp)
+  target = layout.target_at(point, aim.lamp)
   if show.is_on {
     take_hold(event, :lamp_in_play(point, show.lamp))
   } else if target is none and layout.is_on_rail(point) {
     take_hold(event, :lamp_on_rail)
-    game.move_lamp(layout.nearest_stop(point))
+    aim.move_lamp(layout.nearest_stop(point))
   } else {
     take_hold(event, :stroke(point))
-    game.point_at(target)
+    aim.point_at(target)
     if target is some(pressed) { press_target(pressed, tool) }
   }
 }
 
 fn press_target(target: Target, tool: Tool) {
   // A finger can't hover, so its first tap on another view only brings the lamp there.
-  if target is :spot(spot) and spot.lamp != game.lamp {
-    game.move_lamp(spot.lamp)
+  if target is :spot(spot) and spot.lamp != aim.lamp {
+    aim.move_lamp(spot.lamp)
   } else {
     game.begin_stroke(target, tool)
   }
@@ -67,7 +68,7 @@ pub fn move(event: PointerEvent, layout: Layout) {
       hover(point, layout)
       @drag = Drag { ..held, grip: :stroke(point) }
     }
-    :lamp_on_rail => game.move_lamp(layout.nearest_stop(point))
+    :lamp_on_rail => aim.move_lamp(layout.nearest_stop(point))
     :lamp_in_play(pressed, lamp) => {
       steps = (point - pressed) / stride
       show.carry_lamp(Offset { x: lamp.x + whole(steps.x), y: lamp.y + whole(steps.y) })
@@ -79,14 +80,14 @@ fn whole(steps: F64) -> Int { steps.round().to_int_clamped(-100, 100) }
 
 fn hover(point: Point, layout: Layout) {
   if show.is_on { return }
-  target = layout.target_at(point, game.lamp)
-  game.point_at(target)
-  if target is some(:spot(spot)) { game.move_lamp(spot.lamp) }
+  target = layout.target_at(point, aim.lamp)
+  aim.point_at(target)
+  if target is some(:spot(spot)) { aim.move_lamp(spot.lamp) }
 }
 
 // What a finger last touched stays marked, since that's its only way to look at a ray.
 pub fn leave(event: PointerEvent) {
-  if not event.touch { game.point_at(none) }
+  if not event.touch { aim.point_at(none) }
 }
 
 // A quick drag is reported in leaps, so this visits the cells in between.
@@ -95,7 +96,7 @@ fn sweep(from: Point, to: Point, layout: Layout) {
   steps = (leap.x.hypot(leap.y) / 4.0).ceil().to_int_clamped(1, 500)
   for step in 1..=steps {
     point = from.toward(to, F64(step) / F64(steps))
-    if layout.target_at(point, game.lamp) is some(target) { game.continue_stroke(target) }
+    if layout.target_at(point, aim.lamp) is some(target) { game.continue_stroke(target) }
   }
 }
 

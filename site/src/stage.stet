@@ -1,5 +1,6 @@
 // The canvas, and the labels that lie over it.
 import browser
+import ./aim
 import ./animation
 import ./game
 import ./help { Legend }
@@ -40,9 +41,9 @@ live picture = Picture {
   clues: game.clues,
   board: game.board,
   doomed: game.doomed,
-  lamp: game.lamp,
+  lamp: aim.lamp,
   lamp_x: animation.lamp_x,
-  pointed: game.pointed,
+  pointed: aim.pointed,
   hint: game.hint,
   bright_rays: @bright_rays,
   unanswered: game.reply?.waiting?.cell,
@@ -107,7 +108,7 @@ view LampButton(lamp: Lamp) {
   live plane = @layout.view_from(lamp)
 
   <Pinned at={@plane.at(F64(@plane.columns) / 2.0, 0.0)}>
-    <button class="plain lamp" aria-pressed={game.lamp == lamp} on.click={game.move_lamp(lamp)}>
+    <button class="plain lamp" aria-pressed={aim.lamp == lamp} on.click={aim.move_lamp(lamp)}>
       "{lamp.label} lamp"
     </button>
   </Pinned>

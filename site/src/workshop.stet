@@ -2,6 +2,7 @@
 import browser
 import router
 import widgets/toasts
+import ./choices
 import ./controls { HistoryButtons, PauseButton }
 import ./game
 import ./navigation { link_to }
@@ -62,10 +63,10 @@ view CuttingTools() {
 }
 
 view RehearsalTools() {
-  <select aria-label="Motion" value={game.scene.motion} on.change={game.choose_motion(value)}>
+  <select aria-label="Motion" value={game.scene.motion} on.change={choices.choose_motion(value)}>
     for choice in Motion.all { <option value={choice.name}>{choice.label}</option> }
   </select>
-  <select aria-label="Light" value={game.scene.gel} on.change={game.choose_gel(value)}>
+  <select aria-label="Light" value={game.scene.gel} on.change={choices.choose_gel(value)}>
     for choice in Gel.all { <option value={choice.name}>{choice.label}</option> }
   </select>
   <PauseButton/>
@@ -73,7 +74,7 @@ view RehearsalTools() {
 }
 
 view Share(on.close) {
-  live level = game.share_level
+  live level = choices.chosen.level
   live design = Design.cut(game.scene.wall, @level, game.scene.motion, game.scene.gel, game.cast)
   live warns_of_counting =
     @design is some(design) and @level.understates(Place.shared(design).staging().puzzle())
@@ -84,7 +85,7 @@ view Share(on.close) {
     </p>
     <label>
       "Level"
-      <select value={@level} on.change={game.choose_level(value)}>
+      <select value={@level} on.change={choices.choose_level(value)}>
         for choice in Level.all { <option value={choice.name}>{choice.label}</option> }
       </select>
     </label>

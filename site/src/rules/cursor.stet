@@ -1,10 +1,34 @@
-// Where the arrow keys go. The three panes and the wall are one strip, in the order that light
-// reaches them, so running off one's side leads onto the next.
+// What the player is pointing at, and where the arrow keys go. The three panes and the wall are one
+// strip, in the order that light reaches them, so running off one's side leads onto the next.
 import ./moves { Target }
 import ./optics { Cell, Depth, Lamp, Offset, Spot, Wall }
 
 // The grids are numbered along the strip, and the wall comes after the panes.
 const wall_grid = 3
+
+// The pointer and the arrow keys move the same cursor. Hint hides it, to leave the stage to its
+// rays, and the next arrow goes on from where it was.
+pub type Cursor = nowhere | shown(Target) | hidden(Target)
+
+pub fn Cursor.place(self) -> Target? {
+  match self {
+    :shown(target) | :hidden(target) => target
+    :nowhere => none
+  }
+}
+
+pub fn Cursor.point_at(edit self, target: Target?) {
+  if target is some(pointed) {
+    self = :shown(pointed)
+  } else if self is :shown(_) {
+    // A hidden one stays, since a hint's words can push the stage out from under the mouse.
+    self = :nowhere
+  }
+}
+
+pub fn Cursor.hide(edit self) {
+  if self is :shown(target) { self = :hidden(target) }
+}
 
 pub fn moved(from: Target?, by: Offset, wall: Wall, lamp: Lamp) -> Target {
   // The keys can't put paper off the panes, where it would count but never be drawn.

@@ -11,3 +11,18 @@ test "the arrows cross from each pane to the next, and stop at the ends" {
   for _ in 0..30 { cursor = moved(cursor, Offset { x: -1 }, :small, :left) }
   expect cursor == :cell(near(1, 2))
 }
+
+test "a hidden cursor keeps its place when the pointer leaves, and one that shows doesn't" {
+  target = Target.cell(far(7, 4))
+  var cursor = Cursor.shown(target)
+  cursor.hide()
+  cursor.point_at(none)
+  cursor.hide()
+  expect cursor == :hidden(target) and cursor.place() == target
+
+  cursor.point_at(target)
+  expect cursor == :shown(target)
+  cursor.point_at(none)
+  cursor.hide()
+  expect cursor.place() is none
+}
