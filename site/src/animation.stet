@@ -1,6 +1,7 @@
 // The values that change smoothly after a move. Each stops asking for frames once it has arrived.
 import ./aim
 import ./game
+import ./hinting
 
 pub var lamp_x = 0.0
 pub var hint_progress = 0.0
@@ -13,10 +14,10 @@ task slide_lamp {
 }
 
 task grow_rays {
-  restart on game.hint
+  restart on hinting.hint
 
   @hint_progress = 0.0
-  if game.hint is not none { await ease(600ms, share => @hint_progress = share) }
+  if hinting.hint is not none { await ease(600ms, share => @hint_progress = share) }
 }
 
 pub fn prefers_stillness() -> Bool { Window.matches_media("(prefers-reduced-motion: reduce)") }

@@ -2,6 +2,7 @@
 import icons { Icon }
 import ./aim
 import ./game
+import ./hinting
 import ./navigation { go_to_next }
 import ./rules/hint_words { explain_reply }
 import ./rules/moves { describe, progress }
@@ -23,7 +24,7 @@ pub view Controls() {
     if show.is_on {
       <p role="status" class="caption">{game.scene.caption}</p>
       <p class="aside">"Solved. Drag on the stage to move the lamp yourself."</p>
-    } else if game.reply is some(reply) {
+    } else if hinting.reply is some(reply) {
       words = explain_reply(reply, game.clues, game.board)
       <p role="status" class="hint" class.lengthy={words.size > lengthy_size}>{words}</p>
     } else {
@@ -52,9 +53,9 @@ view Tools() {
     </button>
   </div>
   <HistoryButtons/>
-  <button class="primary hint-button" on.click={game.take_hint()}>
-    <Icon name={if game.can_take_hint { icons.check } else { icons.lightbulb }}/>
-    if game.can_take_hint { "Do it" } else { "Hint" }
+  <button class="primary hint-button" on.click={hinting.press_hint()}>
+    <Icon name={if hinting.can_take_hint { icons.check } else { icons.lightbulb }}/>
+    if hinting.can_take_hint { "Do it" } else { "Hint" }
   </button>
 }
 

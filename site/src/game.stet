@@ -3,24 +3,20 @@ import storage
 import extra/undo
 import ./aim
 import ./choices
+import ./hinting
 import ./rules/clues { Clues }
-import ./rules/hint_order { next_hint }
+import ./rules/hints { Hint }
 import ./rules/moves { Stroke, Target, Tool }
 import ./rules/optics { Cell, Depth }
 import ./rules/panes { Panes }
 import ./rules/place { Place }
 import ./rules/puzzle { Puzzle }
-import ./rules/questions { Reply, reply_to }
 import ./rules/record { Record }
 import ./rules/scenes { Scene }
 import ./rules/setter { trimmed }
 
 // A stroke that's under way, and the panes as it found them.
 data Gesture { stroke: Stroke, before: Panes }
-
-// The help that the player asked for, and the panes as they were then. It shows until they change.
-data Request { topic: Topic, board: Panes }
-type Topic = next_step | cell(Cell)
 
 pub var place = Place.scene(1)
 
@@ -31,39 +27,20 @@ pub live scene = if @place is :workshop(_) {
 }
 
 // There's no puzzle in the workshop, where the wall shows whatever the panes cast.
-live puzzle: Puzzle? = if @place is :workshop(_) { none } else { @scene.puzzle() }
+pub live puzzle: Puzzle? = if @place is :workshop(_) { none } else { @scene.puzzle() }
 
 pub var is_rehearsing = false
 pub var board = Panes()
 pub var tool = Tool.paper
 var gesture: Gesture? = none
 var history = undo.History<Panes>.new()
-var request: Request? = none
 
 // In the workshop, what the last move cleared away. It's saved, so that Undo outlasts the history.
 var cleared_draft: Panes? = none
 
-// This changes just when help appears afresh. The hint itself doesn't tell that: it's the same if
-// a question is repeated, and it goes and comes back when a touch on a pane turns into a scroll.
-pub var request_count = 0
-
 live saved = storage.slot("record", Record {}, on.outside_change: catch_up())
 
 pub live record = @saved.value
-
-pub live reply: Reply? = if @request is some(request)
-    and request.board == @board
-    and @puzzle is some(puzzle) {
-  match request.topic {
-    :next_step => next_hint(puzzle, @board).map(hint => Reply { hint })
-    :cell(cell) => reply_to(cell, puzzle, @board)
-  }
-} else {
-  none
-}
-
-pub live hint = @reply?.hint
-pub live can_take_hint = @hint is some(hint) and not hint.confirms(@board)
 
 pub live is_workshop = @puzzle is none
 pub live warns_of_counting = @puzzle is some(puzzle) and @scene.level.understates(puzzle)
@@ -102,7 +79,7 @@ fn restore_board() {
   @cleared_draft = @record.cleared_draft(@place, @scene.wall)
   @history.clear()
   if @cleared_draft is some(draft) { @history.record(draft) }
-  dismiss_hint()
+  hinting.dismiss()
 }
 
 // Another tab has saved. If it changed these panes, Undo mustn't erase its work.
@@ -114,7 +91,7 @@ fn catch_up() {
 }
 
 // Every move begins here, so that it builds on a save that this tab hasn't heard of yet.
-fn begin_move() {
+pub fn begin_move() {
   // A press that's interrupted asks nothing, or H would take an answer that was never shown.
   if @gesture?.stroke is some(:asking(_)) { cancel_stroke() }
   end_stroke()
@@ -123,7 +100,7 @@ fn begin_move() {
 
 // Every move ends here. If it cleared the panes, `swept` has what was on them.
 fn finish_move(swept: Panes? = none) {
-  dismiss_hint()
+  hinting.dismiss()
   @cleared_draft = if @is_workshop { swept } else { none }
 
   // The closure may run again later, so it can't read the vars.
@@ -157,7 +134,7 @@ pub fn end_stroke() {
   ended = @gesture.take() else return
 
   // A question waits for the press to end, since a touch may turn out to be a scroll.
-  if ended.stroke is :asking(cell) { return ask(cell) }
+  if ended.stroke is :asking(cell) { return hinting.ask(cell) }
   if ended.before == @board { return }
   @history.record(ended.before)
   finish_move()
@@ -181,36 +158,11 @@ pub fn redo_move() {
   }
 }
 
-// The first call shows a hint, and the second does what it says.
-pub fn take_hint() {
-  begin_move()
-  if @can_take_hint and @reply is some(shown) {
-    followed = copy shown
-    @history.change(edit @board, it => followed.hint.apply(edit it))
-    finish_move()
-    if followed.waiting is some(waiting) { ask(waiting.cell) }
-    return
-  }
-
-  aim.hide_cursor()
-  show_help(:next_step)
+// The caller has begun the move, so that the hint is for the latest panes.
+pub fn take_hint(hint: Hint) {
+  @history.change(edit @board, it => hint.apply(edit it))
+  finish_move()
 }
-
-pub fn ask(cell: Cell) {
-  if @is_workshop { return }
-  begin_move()
-  if not @is_solved { show_help(:cell(cell)) }
-}
-
-fn show_help(topic: Topic) {
-  @request = Request { topic, board: @board }
-  @request_count += 1
-  if @hint is some(shown) and (shown.dark + shown.lit).first() is some(spot) {
-    aim.show_lamp(spot.lamp)
-  }
-}
-
-pub fn dismiss_hint() { @request = none }
 
 pub fn start_over() {
   begin_move()

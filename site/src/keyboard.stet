@@ -2,6 +2,7 @@
 import widgets/shortcuts { Command }
 import ./aim
 import ./game
+import ./hinting
 import ./rules/moves { Tool }
 import ./rules/optics { Lamp, Offset }
 import ./show
@@ -26,9 +27,9 @@ pub fn press_shortcut(event: KeyEvent) {
   if show.is_on { return }
   match @listener.press(event, commands) else return {
     :lamp(lamp) => aim.move_lamp(lamp)
-    :hint => if not event.repeat { game.take_hint() }
-    :ask => if not event.repeat and aim.pointed is some(:cell(cell)) { game.ask(copy cell) }
-    :dismiss_hint => game.dismiss_hint()
+    :hint => if not event.repeat { hinting.press_hint() }
+    :ask => if not event.repeat and aim.pointed is some(:cell(cell)) { hinting.ask(copy cell) }
+    :dismiss_hint => hinting.dismiss()
     :undo => game.undo_move()
     :redo => game.redo_move()
   }

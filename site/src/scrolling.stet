@@ -2,6 +2,7 @@
 import browser
 import page
 import ./game
+import ./hinting
 import ./paint/layout { Layout, Shape, playhouse }
 import ./paint/rays { ring_span }
 import ./pointer
@@ -17,7 +18,7 @@ pub fn show_ring(layout: Layout) {
   }
 
   await next_draw()
-  hint = game.hint else return
+  hint = hinting.hint else return
   (top, foot) = ring_span(layout, hint.cell)
   bring_into_view(top, foot)
 }

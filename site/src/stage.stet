@@ -4,6 +4,7 @@ import ./aim
 import ./animation
 import ./game
 import ./help { Legend }
+import ./hinting
 import ./keyboard
 import ./pointer
 import ./scrolling
@@ -19,7 +20,7 @@ var window_size = Window.size()
 pub live shape = Shape.for_window(@window_size.0, @window_size.1)
 live layout = workbench(@shape, game.scene.wall)
 
-live bright_rays: List<Ray> = if game.hint is some(hint) {
+live bright_rays: List<Ray> = if hinting.hint is some(hint) {
   lanes.bright_rays(@layout, hint)
 } else {
   []
@@ -44,9 +45,9 @@ live picture = Picture {
   lamp: aim.lamp,
   lamp_x: animation.lamp_x,
   pointed: aim.pointed,
-  hint: game.hint,
+  hint: hinting.hint,
   bright_rays: @bright_rays,
-  unanswered: game.reply?.waiting?.cell,
+  unanswered: hinting.reply?.waiting?.cell,
   hint_progress: animation.hint_progress,
   performance: @performance,
 }
@@ -68,7 +69,7 @@ pub view Stage() {
   }
 
   task follow_help {
-    restart on game.request_count
+    restart on hinting.request_count
 
     await scrolling.show_ring(@layout)
   }
