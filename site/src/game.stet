@@ -1,5 +1,4 @@
-// The state of the puzzle that's being played, and every way to change it.
-import storage
+// What's on the stage, and the moves that change its panes.
 import extra/undo
 import ./aim
 import ./choices
@@ -11,12 +10,14 @@ import ./rules/optics { Cell, Depth }
 import ./rules/panes { Panes }
 import ./rules/place { Place }
 import ./rules/puzzle { Puzzle }
-import ./rules/record { Record }
 import ./rules/scenes { Scene }
 import ./rules/setter { trimmed }
+import ./saving
 
 // A stroke that's under way, and the panes as it found them.
 data Gesture { stroke: Stroke, before: Panes }
+
+type Move = stroke | hint | clear | undo | redo
 
 pub var place = Place.scene(1)
 
@@ -35,20 +36,15 @@ pub var tool = Tool.paper
 var gesture: Gesture? = none
 var history = undo.History<Panes>.new()
 
-// In the workshop, what the last move cleared away. It's saved, so that Undo outlasts the history.
-var cleared_draft: Panes? = none
-
-live saved = storage.slot("record", Record {}, on.outside_change: catch_up())
-
-pub live record = @saved.value
-
 pub live is_workshop = @puzzle is none
 pub live warns_of_counting = @puzzle is some(puzzle) and @scene.level.understates(puzzle)
 pub live clues = @puzzle?.clues else Clues.of(@board, @scene.wall, @scene.wall.spots())
 
+// The panes without any drag that's under way.
+pub live settled_board = @gesture?.before else @board
+
 // The squares that take part in a shadow play, and those of a draft that the setter will remove.
 // Trimming can be slow, so it waits for a drag to end.
-live settled_board = @gesture?.before else @board
 pub live cast = @puzzle?.solution else trimmed(@settled_board, @scene.wall)
 
 pub live doomed: List<Cell> = if @is_workshop {
@@ -70,50 +66,38 @@ pub fn open(next: Place) {
   @is_rehearsing = false
   aim.reset_cursor()
   aim.move_lamp(:center)
-  restore_board()
+  saving.load()
 }
 
-fn restore_board() {
-  @board = @record.board(@place, @scene.wall)
+// Goes on from saved panes. All that Undo can then bring back is a draft that was cleared.
+pub fn resume(saved: Panes, cleared_draft: Panes?) {
+  @board = saved
   @gesture = none
-  @cleared_draft = @record.cleared_draft(@place, @scene.wall)
   @history.clear()
-  if @cleared_draft is some(draft) { @history.record(draft) }
+  if cleared_draft is some(draft) { @history.record(draft) }
   hinting.dismiss()
 }
 
-// Another tab has saved. If it changed these panes, Undo mustn't erase its work.
-fn catch_up() {
-  if @record.board(@place, @scene.wall) != @settled_board
-      or @record.cleared_draft(@place, @scene.wall) != @cleared_draft {
-    restore_board()
-  }
-}
+pub fn choose_tool(chosen: Tool) { @tool = chosen }
+pub fn rehearse(is_on: Bool) { @is_rehearsing = is_on }
 
 // Every move begins here, so that it builds on a save that this tab hasn't heard of yet.
 pub fn begin_move() {
   // A press that's interrupted asks nothing, or H would take an answer that was never shown.
   if @gesture?.stroke is some(:asking(_)) { cancel_stroke() }
   end_stroke()
-  @saved.read_again()
+  saving.read_again()
 }
 
-// Every move ends here. If it cleared the panes, `swept` has what was on them.
-fn finish_move(swept: Panes? = none) {
+// Every move ends here, once it has changed the panes.
+fn finish_move(move: Move, before: Panes) {
+  if move is :stroke | :hint | :clear { @history.record(before) }
   hinting.dismiss()
-  @cleared_draft = if @is_workshop { swept } else { none }
 
-  // The closure may run again later, so it can't read the vars.
-  (played, wall, panes, cleared, is_done) =
-    (@place, @scene.wall, @board, @cleared_draft, @is_solved)
-  @saved.change(it => {
-    it.keep_board(played, wall, panes, cleared: cleared)
-    if is_done { it.mark_solved(played) }
-  })
+  // A Redo that empties the panes counts as clearing them.
+  clears_draft = @is_workshop and move is :clear | :redo and @board == Panes()
+  saving.save(if clears_draft { before } else { none })
 }
-
-pub fn choose_tool(chosen: Tool) { @tool = chosen }
-pub fn rehearse(is_on: Bool) { @is_rehearsing = is_on }
 
 pub fn begin_stroke(target: Target, used: Tool) {
   begin_move()
@@ -135,9 +119,7 @@ pub fn end_stroke() {
 
   // A question waits for the press to end, since a touch may turn out to be a scroll.
   if ended.stroke is :asking(cell) { return hinting.ask(cell) }
-  if ended.before == @board { return }
-  @history.record(ended.before)
-  finish_move()
+  if ended.before != @board { finish_move(:stroke, ended.before) }
 }
 
 // The browser cancels a touch that turns out to be a scroll, which shouldn't leave paper behind.
@@ -147,21 +129,21 @@ pub fn cancel_stroke() {
 
 pub fn undo_move() {
   begin_move()
-  if @can_undo and @history.undo(edit @board) { finish_move() }
+  before = copy @board
+  if @can_undo and @history.undo(edit @board) { finish_move(:undo, before) }
 }
 
 pub fn redo_move() {
   begin_move()
   before = copy @board
-  if @can_redo and @history.redo(edit @board) {
-    finish_move(swept: if @board == Panes() { before } else { none })
-  }
+  if @can_redo and @history.redo(edit @board) { finish_move(:redo, before) }
 }
 
 // The caller has begun the move, so that the hint is for the latest panes.
 pub fn take_hint(hint: Hint) {
-  @history.change(edit @board, it => hint.apply(edit it))
-  finish_move()
+  before = copy @board
+  hint.apply(edit @board)
+  finish_move(:hint, before)
 }
 
 pub fn start_over() {
@@ -170,7 +152,6 @@ pub fn start_over() {
   // Another tab may have cleared them already, and its draft has to stay within reach.
   if @board == Panes() { return }
   before = replace(edit @board, Panes())
-  @history.record(before)
   aim.reset_cursor()
-  finish_move(swept: before)
+  finish_move(:clear, before)
 }

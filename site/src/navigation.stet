@@ -5,6 +5,7 @@ import ./game
 import ./rules/optics { Wall }
 import ./rules/place { Place, new_seeds }
 import ./rules/setter { Level }
+import ./saving
 
 live code = router.query("play")
 
@@ -20,7 +21,7 @@ task follow_address {
     toasts.show("That link doesn't lead to a puzzle, so here's another.")
   }
 
-  router.replace(link_to(:scene(game.record.next_unsolved(0) else 1)))
+  router.replace(link_to(:scene(saving.record.next_unsolved(0) else 1)))
 }
 
 pub fn link_to(place: Place) -> Href { "?play={place.code()}" }
@@ -32,7 +33,7 @@ pub fn improvise(wall: Wall, level: Level) {
 // An improvisation leads to another, and so does the end of the program.
 pub fn go_to_next() {
   after = if game.place is :scene(number) { Int(number) } else { 0 }
-  if game.place is not :improvised(_, _, _) and game.record.next_unsolved(after) is some(next) {
+  if game.place is not :improvised(_, _, _) and saving.record.next_unsolved(after) is some(next) {
     router.push(link_to(:scene(next)))
   } else {
     improvise(game.scene.wall, game.scene.level)

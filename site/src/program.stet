@@ -6,9 +6,10 @@ import ./rules/optics { Offset, Wall }
 import ./rules/place { SceneNumber }
 import ./rules/scenes { Scene, scenes }
 import ./rules/setter { Level }
+import ./saving
 
 pub view Program(on.close) {
-  live solved_count = game.record.solved.count(number => SceneNumber.of(number) is not none)
+  live solved_count = saving.record.solved.count(number => SceneNumber.of(number) is not none)
 
   <Notice class="program" heading="Tonight's program" on.close={on.close()}>
     <p class="muted">"{@solved_count} of {scenes.size} solved"</p>
@@ -31,7 +32,7 @@ pub view Program(on.close) {
 }
 
 view Ticket(number: SceneNumber, scene: Scene, on.choose) {
-  live is_solved = game.record.solved.has(number)
+  live is_solved = saving.record.solved.has(number)
 
   <a
     href={link_to(:scene(number))}

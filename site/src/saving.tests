@@ -57,13 +57,13 @@ test "a friend's half-finished puzzle is still there after the 30th improvisatio
   player.click(near(2, 1))
 
   // The first 29 are solved without the page, which would take minutes.
-  var record = player.saved_record()
+  var crowded = player.saved_record()
   for seed in 1..30 {
     place = Place.improvised(:small, :gentle, u32(seed))
-    record.keep_board(place, :small, place.staging().panes)
+    crowded.keep_board(place, :small, place.staging().panes)
   }
 
-  player.save_record(record)
+  player.save_record(crowded)
   player.tab.visit("/?play=improvised-small-gentle-30")
   for cell in Place.improvised(:small, :gentle, 30).staging().panes.squares(:small) {
     player.click(cell)
