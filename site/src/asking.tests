@@ -43,8 +43,8 @@ test "a cell that two rays settle is answered at once, and asking isn't a move" 
   settle(player)
   expect player.status().ends_with("So the ringed far cell holds paper.")
   expect is_ringed(player, far(8, 9)) and not has_question_mark(player, far(8, 9))
-  points = player.layout().ray(spot_at(:right, 8, 9))
-  expect player.color_at(points[3].toward(points[4], 0.5)) == blue
+  ray = player.ray_to(spot_at(:right, 8, 9))
+  expect player.color_at(ray.far.toward(ray.wall, 0.5)) == blue
   expect player.tab.is_disabled("Undo") and player.tab.stored(:local, "record") is none
 
   player.tab.click("Do it")

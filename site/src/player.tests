@@ -1,6 +1,7 @@
 // Helpers with which a page test plays as a person would, and reads the canvas back.
 import json
 import test_tabs { BrowserTab, css, open_blank_tab, open_tab }
+import ./paint/drawn_ray { Ray }
 import ./paint/layout { Layout, Shape, playhouse, workbench }
 import ./paint/plane { Plane, Point }
 import ./rules/examples { first_answer }
@@ -49,6 +50,9 @@ pub fn Player.pixel(self, point: Point) -> Point {
 pub fn Player.middle_of(self, cell: Cell) -> Point {
   @layout().pane(cell.depth).middle_of(cell.column, cell.row)
 }
+
+// Where a spot's ray runs, unless it has moved into a lane.
+pub fn Player.ray_to(self, spot: Spot) -> Ray { Ray(@layout(), spot, "") }
 
 pub fn Player.in_view(self, spot: Spot) -> Point {
   @layout().view_from(spot.lamp).middle_of(spot.column, spot.row)

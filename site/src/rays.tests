@@ -1,6 +1,7 @@
 // Reads rays from the canvas: those of a hint, and that of whatever is pointed at.
 import test_tabs { css, open_tab, wait }
-import ./paint/lanes { Ray, bright_rays, marks_along }
+import ./paint/drawn_ray { Ray, to_far_pane, to_wall }
+import ./paint/lanes { bright_rays, marks_along }
 import ./player { Player, blue, gold, open_scene, open_touch_screen }
 import ./rules/examples { far, hint_on, hints_of, middle, near, scene, spot_at }
 import ./rules/optics { Depth, Lamp, Spot }
@@ -11,15 +12,15 @@ with test_tabs
 
 // The color of a spot's ray, in the gap between the near and middle panes.
 fn ray_color(player: Player, spot: Spot) -> Text {
-  points = player.layout().ray(spot)
-  player.color_at((points[1] + points[2]) / 2.0)
+  ray = player.ray_to(spot)
+  player.color_at((ray.near + ray.middle) / 2.0)
 }
 
 // The same for a bright ray of a scene's first hint, which may have moved into a lane.
 fn lane_color(player: Player, number: Int, spot: Spot) -> Text {
   hint = hint_on(Panes(), scene(number))
   ray = bright_rays(player.layout(), hint).first_where(it => it.spot == spot) else panic("no ray")
-  player.color_at((ray.points[1] + ray.points[2]) / 2.0)
+  player.color_at((ray.near + ray.middle) / 2.0)
 }
 
 test "pointing at a spot draws its ray, and says what it shows" {
@@ -92,10 +93,10 @@ test "a hint's ray reaches the bench's wall only while that shows its lamp" {
   player = Player { tab: open_tab("/") }
   player.tab.click("Hint")
   wait(1s)
-  points = player.layout().ray(spot_at(:left, 5, 4))
-  expect player.color_at(points[3].toward(points[4], 0.5)) == blue
+  ray = player.ray_to(spot_at(:left, 5, 4))
+  expect player.color_at(ray.far.toward(ray.wall, 0.5)) == blue
   player.tab.click("Right lamp")
-  expect player.color_at(points[3].toward(points[4], 0.5)) != blue
+  expect player.color_at(ray.far.toward(ray.wall, 0.5)) != blue
   expect ray_color(player, spot_at(:left, 5, 4)) == blue
 }
 
@@ -109,8 +110,8 @@ test "a hint about a full pane draws its blue and gold rays faintly, and outline
   // These are on a faint blue ray and a faint gold one, and on the outlines of their spots.
   (layout, view) = (player.layout(), player.layout().view_from(:left))
   threads = [(6, 5), (7, 1)].map(((column, row)) => {
-    points = layout.ray(spot_at(:left, column, row))
-    points[3].toward(points[4], 0.3)
+    ray = player.ray_to(spot_at(:left, column, row))
+    ray.far.toward(ray.wall, 0.3)
   })
 
   probes = threads + [view.at(5.5, 4.12), view.at(6.5, 0.12)]
@@ -164,8 +165,8 @@ test "on a phone's side, a gold ray shows beside a blue one in the same row" {
   player.tab.tap("Hint")
   wait(1s)
   for (lamp, color) in [(Lamp.left, blue), (Lamp.center, gold)] {
-    points = player.layout().ray(spot_at(lamp, 6, 5))
-    expect player.color_at(points[2].toward(points[3], 0.5)) == color
+    ray = player.ray_to(spot_at(lamp, 6, 5))
+    expect player.color_at(ray.middle.toward(ray.far, 0.5)) == color
   }
 }
 
@@ -227,7 +228,7 @@ test "on a desktop, a gold ray shows among four blue ones" {
 
 fn expect_own_colors(player: Player, rays: [Ray], lamp: Lamp) {
   for ray in rays {
-    path = if ray.spot.lamp == lamp { ray.points[..] } else { ray.points[..4] }
+    path = if ray.spot.lamp == lamp { to_wall(ray) } else { to_far_pane(ray) }
     expect player.colors_at(marks_along(path)).count(color => color == ray.color) >= 34
   }
 }

@@ -6,11 +6,12 @@ import ./game
 import ./help { Legend }
 import ./hinting
 import ./keyboard
+import ./paint/drawn_ray { Ray }
+import ./paint/lanes
 import ./pointer
 import ./scrolling
 import ./show
 import ./rules/optics { Depth, Lamp }
-import ./paint/lanes { Ray }
 import ./paint/layout { Shape, workbench }
 import ./paint/picture { Performance, Picture, paint }
 import ./paint/plane { Point }

@@ -1,8 +1,10 @@
 import ../rules/answers { answer_for }
 import ../rules/examples { hints_of, sample, sample_count }
-import ../rules/optics { Depth, Wall }
+import ../rules/optics { Depth, Spot, Wall }
 import ../rules/setter { scatter, set_puzzle }
+import ./drawn_ray { expect_own_cells, to_far_pane, to_wall }
 import ./layout { Shape, workbench }
+import ./plane { Point }
 
 fn span(from: Point, to: Point) -> F64 { (to.x - from.x).hypot(to.y - from.y) }
 
@@ -46,19 +48,13 @@ fn expect_rays_to_show(hint: Hint, wall: Wall) {
     expect rays.size == spots.size and spots.all(spot => rays.any(ray => ray.spot == spot))
     for ray in rays {
       expect ray.color == if hint.lit.has(ray.spot) { brush.lit_ray } else { brush.dark_ray }
-      expect ray.points.size == 5
-        and ray.points[0] == layout.lamp_at(Point { x: F64(ray.spot.lamp.x) })
-      expect layout.wall.locate(ray.points[4]) == some((ray.spot.column, ray.spot.row))
-      for i, depth in Depth.all {
-        cell = ray.spot.crossing(depth)
-        expect layout.pane(depth).locate(ray.points[i + 1]) == some((cell.column, cell.row))
-      }
+      expect_own_cells(ray, layout)
 
       // It ends at the far pane while the lamp is elsewhere. A third of it has to show, and the
       // rest of these 40 marks are for the ring to cover.
-      others = rivals_of(ray, rays)
-      for path in [ray.points[..4], ray.points[..]] {
-        expect marks_along(path).count(mark => not others.any(it => touches(it.points, mark))) >= 40
+      others = rivals_of(ray, rays).map(to_wall)
+      for path in [to_far_pane(ray), to_wall(ray)] {
+        expect marks_along(path).count(mark => not others.any(it => touches(it, mark))) >= 40
       }
     }
   }

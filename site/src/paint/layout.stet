@@ -24,9 +24,9 @@ pub data Layout {
   lamp_step: Point,
   panes: List<Plane>,
   wall: Plane,
-  // Where the light runs along level rows, neighboring rays keep to lanes this far apart, or one
+  // Where the light runs along level rows, neighboring rays are staggered by this much, or one
   // would hide another.
-  ray_gap: F64 = 0.0,
+  ray_stagger: F64 = 0.0,
 }
 
 pub fn Layout.pane(self, depth: Depth) -> Plane { @panes[Int(depth)] }
@@ -35,33 +35,6 @@ pub fn Layout.view_from(self, lamp: Lamp) -> Plane { @views[Int(lamp)] }
 // Where the lamp is when it's this many steps to the right of its rail's center, and below it.
 pub fn Layout.lamp_at(self, steps: Point) -> Point {
   @lamp + @lamp_step * steps.x + Point { y: @lamp_step.x * steps.y }
-}
-
-// The points that a ray goes through: the lamp, each pane, and the wall.
-pub fn Layout.ray(self, spot: Spot) -> List<Point> {
-  lane = Point { y: @ray_gap * F64((spot.column - spot.lamp.x).floor_mod(3) - 1) }
-  crossings = Depth.all.map(depth => {
-    shift = (depth.scale - 1) * (spot.lamp.x + 1)
-    scale = F64(depth.scale)
-    point = @pane(depth).at((F64(spot.column + shift) + 0.5) / scale, (F64(spot.row) + 0.5) / scale)
-    if @ray_gap == 0.0 { return point }
-
-    // It's drawn in from the cell's edges, to leave room for the lanes.
-    cell = spot.crossing(depth)
-    point.toward(@pane(depth).middle_of(cell.column, cell.row), 0.5) + lane
-  })
-
-  [@lamp_at(Point { x: F64(spot.lamp.x) })] + crossings + [@wall.middle_of(spot.column, spot.row)]
-}
-
-// The same ray, moved to one side by `shift`, but kept `margin` inside its own cells. Both are in
-// cells. It ends clear of its spot's outline.
-pub fn Layout.shifted_ray(self, spot: Spot, shift: F64, margin: F64) -> List<Point> {
-  by = if @shape == :tall { Point { x: shift } } else { Point { y: shift } }
-  var points = @ray(spot)
-  for i, pane in @panes { points[i + 1] = pane.nudged(points[i + 1], by, margin) }
-  points[4] = @wall.nudged(points[4], by, max(margin, 0.25))
-  points
 }
 
 // The cell or spot that's at a point. The bench's wall is lit by `lamp`.
@@ -182,7 +155,7 @@ fn low_workbench(wall: Wall) -> Layout {
     ],
     wall: narrowed(flat(wall.columns, wall.rows, 340.0, 171.0), 176.0)
       .centered_on(Point { x: 746.0, y }),
-    ray_gap: 4.2,
+    ray_stagger: 4.2,
   }
 }
 

@@ -1,18 +1,3 @@
-test "a ray is drawn through the cells that it really crosses" {
-  shape = each(Shape.wide, Shape.tall, Shape.low)
-  for wall in Wall.all {
-    layout = workbench(shape, wall)
-    for spot in wall.spots() {
-      points = layout.ray(spot)
-      expect layout.wall.locate(points[4]) == some((spot.column, spot.row))
-      for i, depth in Depth.all {
-        cell = spot.crossing(depth)
-        expect layout.pane(depth).locate(points[i + 1]) == some((cell.column, cell.row))
-      }
-    }
-  }
-}
-
 test "every grid is on the stage, and none overlaps another" {
   shape = each(Shape.wide, Shape.tall, Shape.low)
   for wall in Wall.all {

@@ -7,7 +7,7 @@ import ../rules/optics { Cell, Lamp }
 import ../rules/panes { Panes }
 import ./bench
 import ./brush { Pen }
-import ./lanes { Ray }
+import ./drawn_ray { Ray }
 import ./layout { Layout, playhouse }
 import ./plane { Point }
 import ./rays
@@ -48,7 +48,7 @@ pub fn paint(canvas: HTMLCanvasElement, picture: Picture) {
     paint_performance(pen, picture, performance)
   } else {
     paint_workbench(pen, picture)
-    paint_rays(pen, picture)
+    paint_target_and_hint(pen, picture)
   }
 }
 
@@ -65,7 +65,7 @@ fn paint_workbench(pen: Pen, picture: Picture) {
   bench.paint_lamp(pen, lamp)
 }
 
-fn paint_rays(pen: Pen, picture: Picture) {
+fn paint_target_and_hint(pen: Pen, picture: Picture) {
   (layout, lamp, clues) = (picture.layout, picture.lamp, picture.clues)
   (bright, progress) = (picture.bright_rays, picture.hint_progress)
   if picture.hint is some(hint) { rays.paint_faint_rays(pen, layout, lamp, hint, progress) }

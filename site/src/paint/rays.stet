@@ -6,7 +6,7 @@ import ../rules/moves { Target }
 import ../rules/optics { Block, Cell, Depth, Lamp, Spot }
 import ./bench
 import ./brush { Pen }
-import ./lanes { Ray }
+import ./drawn_ray { Ray }
 import ./layout { Layout }
 import ./plane { Plane, Point }
 
@@ -34,9 +34,8 @@ pub fn paint_target(
       for depth in Depth.all { highlight_cell(pen, layout, spot.crossing(depth), color) }
 
       // If it's one of a hint's rays, a second line would be counted as another.
-      ray = bright.first_where(it => it.spot == spot)
-        else Ray { spot, color, points: layout.ray(spot) }
-      paint_rays(pen, layout, lamp, [ray], 1.0)
+      ray = bright.first_where(it => it.spot == spot) else Ray(layout, spot, color)
+      paint_bright_rays(pen, layout, lamp, [ray], 1.0)
     }
   }
 }
@@ -91,7 +90,7 @@ pub fn paint_hint(
     highlight_cell(pen, layout, hint.cell, "white")
   })
 
-  paint_rays(pen, layout, lamp, bright, progress)
+  paint_bright_rays(pen, layout, lamp, bright, progress)
   brush.faded(pen, progress, () => {
     plane = layout.pane(hint.cell.depth)
     center = plane.middle_of(hint.cell.column, hint.cell.row)
@@ -129,15 +128,12 @@ pub fn paint_question(pen: Pen, layout: Layout, cell: Cell) {
   pen.fill_text("?", center.x, center.y + size * 0.36)
 }
 
-// The bench's wall only shows one lamp's light. So a ray from another position stops at the far
-// pane, and dots lead from there to its spot in that lamp's view.
-fn paint_rays(pen: Pen, layout: Layout, lamp: Lamp, rays: [Ray], progress: F64) {
-  paths =
-    rays.map(ray => first_part(ray.points[..if ray.spot.lamp == lamp { 5 } else { 4 }], progress))
+fn paint_bright_rays(pen: Pen, layout: Layout, lamp: Lamp, rays: [Ray], progress: F64) {
+  paths = rays.map(ray => first_part(ray.path(lamp), progress))
 
   // The leaders and the dark edges all go first, so that they cover no ray's color.
   for i, ray in rays {
-    if progress == 1.0 and ray.spot.lamp != lamp { paint_leader(pen, layout, ray) }
+    if progress == 1.0 and not ray.reaches_wall(lamp) { paint_leader(pen, layout, ray) }
     brush.line(pen, paths[i], "rgb(10 7 16 / 0.55)", 5.0)
   }
 
@@ -148,16 +144,14 @@ fn paint_rays(pen: Pen, layout: Layout, lamp: Lamp, rays: [Ray], progress: F64) 
 
     block = Block { left: ray.spot.column, top: ray.spot.row, size: 1 }
     highlight(pen, layout.view_from(ray.spot.lamp), block, ray.color)
-    if ray.spot.lamp == lamp { highlight(pen, layout.wall, block, ray.color) }
+    if ray.reaches_wall(lamp) { highlight(pen, layout.wall, block, ray.color) }
   }
 }
 
+// Dots lead from a ray that stops short to its spot in its own lamp's view.
 fn paint_leader(pen: Pen, layout: Layout, ray: Ray) {
   spot = ray.spot
-  leader: List<Point> = [
-    ray.points[3],
-    layout.view_from(spot.lamp).middle_of(spot.column, spot.row),
-  ]
+  leader: List<Point> = [ray.far, layout.view_from(spot.lamp).middle_of(spot.column, spot.row)]
   pen.set_line_dash([0.1, 7.0])
   brush.line(pen, leader, brush.shadow, 4.6)
   brush.line(pen, leader, ray.color, 2.6)
@@ -166,9 +160,8 @@ fn paint_leader(pen: Pen, layout: Layout, ray: Ray) {
 
 // A hint can have dozens of these, so each is just a thread, and a thin outline on its spot.
 fn paint_faint_ray(pen: Pen, layout: Layout, lamp: Lamp, spot: Spot, color: Str) {
-  points = layout.ray(spot)
-  drawn = if spot.lamp == lamp { points[..] } else { points[..4] }
-  brush.faded(pen, 0.25, () => brush.line(pen, drawn, color, 1.0))
+  path = Ray(layout, spot, color).path(lamp)
+  brush.faded(pen, 0.25, () => brush.line(pen, path, color, 1.0))
   corners = layout.view_from(spot.lamp).patch(spot.column, spot.row, 1, margin: 0.12)
   brush.faded(pen, 0.7, () => brush.outline(pen, corners, color, 1.2))
 }
